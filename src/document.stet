@@ -1,0 +1,125 @@
+// A file as it's stored in the folder. Each reference in it is rewritten as NAME?ADDRESS#FRAGMENT,
+// where NAME is a file in the folder, and a browser ignores the ADDRESS.
+//
+// All names are equally long, so a document's size is known before it's decided which of its links
+// will be kept. And since the addresses stay, the folder is its own cache for the next run.
+import codec
+import sha256
+import ./addresses { Target }
+
+// The page that a link leads to if its own page isn't kept.
+pub const absent_name = "not-in-this-pack.html"
+const name_size = 21
+
+pub type FileName = Text where it.size == name_size
+
+// A document can be displayed without what it links to, but not without what it needs.
+pub type Role = link | need
+
+// A place in a document's body for a file's name.
+pub data Slot { at: Size, role: Role, address: Text }
+
+pub data Document { extension: Text, title: Text = "", body: List<u8> = [], slots: List<Slot> = [] }
+
+// These need no escaping in an attribute, a srcset or CSS.
+const plain_in_address = ascii_set_where(c => c.is_letter() or c.is_digit() or "-._~/:".has(c))
+const plain_or_escaped = ascii_set_where(c => plain_in_address.has(c) or c == '%')
+
+pub fn Document.add(edit self, bytes: [u8]) { @body.extend(bytes) }
+
+// `home` is the origin of the documentation server.
+pub fn Document.add_reference(edit self, role: Role, target: Target, home: Str) {
+  @slots.push(Slot { at: @body.size, role, address: target.address })
+  @add("{absent_name}?{addresses.shorten(target.address, home).percent_encode(plain_in_address)}")
+  if not target.fragment.is_empty() { @add("#{target.fragment.percent_encode(plain_or_escaped)}") }
+}
+
+// Returns the addresses that it refers to in this role, each once.
+pub fn Document.references(self, role: Role) -> List<Text> {
+  var found = Set<Text>()
+  for slot in @slots {
+    if slot.role == role { found.add(slot.address) }
+  }
+
+  found.into_list()
+}
+
+// Returns the body with a name in each slot.
+pub fn Document.render(self, name_for: fn(Slot) -> FileName) -> List<u8> {
+  claim result.size == @body.size
+
+  var bytes = copy @body
+  for slot in @slots {
+    name = name_for(slot)
+    for offset, byte in name.bytes { bytes[slot.at + offset] = byte }
+  }
+
+  bytes
+}
+
+pub fn Document.digest(self) -> Text {
+  var hash = sha256.Sha256.new()
+  hash.add("{@extension} {@title.size} {@title} {@slots.size}\n")
+  for slot in @slots { hash.add("{slot.at} {slot.role.name} {slot.address}\n") }
+  codec.hex(hash.digest_with(@body)[..12])
+}
+
+// A page is named after its address, so that a bookmark outlives a refresh. Any other file is named
+// after its contents, so that a picture that's served at several addresses is stored once.
+pub fn Document.file_name(self, address: Str) -> FileName {
+  hash = if @extension == "html" { codec.hex(sha256.sha256(address)) } else { @digest() }
+  "{hash[..name_size - @extension.size - 1]}.{@extension}"
+}
+
+// Whether `file_name` could have given this name.
+pub fn is_file_name(name: Str) -> Bool {
+  (hash, some(_)) = name.cut('.') else return false
+  name.size == name_size and hash.size >= 15 and hash.bytes.all(c => c is '0'..='9' | 'a'..='f')
+}
+
+// All that it takes to turn a rendered file back into its document.
+pub data Outline {
+  extension: Text,
+  title: Text,
+  links: List<Size>,  // the positions of the slots
+  needs: List<Size>,
+  digest: Text,
+}
+
+pub fn Document.outline(self) -> Outline {
+  Outline {
+    extension: @extension,
+    title: @title,
+    links: @positions(:link),
+    needs: @positions(:need),
+    digest: @digest(),
+  }
+}
+
+fn Document.positions(self, role: Role) -> List<Size> {
+  @slots.filter_map(slot => if slot.role == role { some(slot.at) } else { none })
+}
+
+// Undoes `render`. Returns none if the file or the outline has been damaged.
+pub fn restore(outline: Outline, take rendered: List<u8>, home: Str) -> Document? {
+  var slots = List<Slot>()
+  for at in outline.links { slots.push(try read_slot(rendered, at, :link, home)) }
+  for at in outline.needs { slots.push(try read_slot(rendered, at, :need, home)) }
+  slots.sort_by(slot => slot.at)
+
+  var restored = Document {
+    extension: outline.extension,
+    title: outline.title,
+    body: rendered,
+    slots,
+  }
+
+  restored.body = restored.render(_ => absent_name)
+  if restored.digest() == outline.digest { restored } else { none }
+}
+
+fn read_slot(rendered: [u8], at: Size, role: Role, home: Str) -> Slot? {
+  rest = try rendered.slice(at + name_size + "?".size, rendered.size)
+  decoded = try rest[..rest.skip(0, plain_or_escaped)].percent_decode()
+  Slot { at, role, address: addresses.lengthen(try decoded.utf8(), home) }
+}

@@ -1,0 +1,51 @@
+const home = "https://docs.example"
+const some_name = "0123456789abcdef.html"
+
+fn sample() -> Document {
+  var page = Document { extension: "html", title: "Sample" }
+  page.add("<a href='")
+  page.add_reference(:link, Target { address: "{home}/a%20b?c='d'", fragment: "f(x)%20" }, home)
+  page.add("'><img src='")
+  page.add_reference(:need, Target { address: "https://cdn.example/i.png" }, home)
+  page.add("'>")
+  page
+}
+
+test "a reference becomes a file's name, with nothing after it that could end a quote" {
+  rendered = sample().render(slot => if slot.role is :need { some_name } else { absent_name })
+  expect rendered.utf8()
+    == "<a href='not-in-this-pack.html?/a%2520b%3Fc%3D%27d%27#f%28x%29%20'>"
+      + "<img src='0123456789abcdef.html?https://cdn.example/i.png'>"
+}
+
+test "a rendered file gives its document back" (references: List<(Role, Text, Text)>) {
+  var page = Document { extension: "html" }
+  for (role, path, fragment) in references {
+    page.add_reference(role, Target { address: "{home}/{path}", fragment }, home)
+    page.add(" ")
+  }
+
+  expect restore(page.outline(), page.render(_ => some_name), home) == page
+}
+
+test "a damaged file is never taken for another document" (position: u8, byte: u8?) {
+  var rendered = sample().render(_ => some_name)
+  at = Int(position) % rendered.size
+  if byte is some(other) { rendered[at] = other } else { rendered.truncate(at) }
+  if restore(sample().outline(), rendered, home) is some(restored) { expect restored == sample() }
+}
+
+test "a damaged outline is refused, and so is another server's file" {
+  expect restore(Outline { ..sample().outline(), needs: [] }, sample().body, home) is none
+  expect restore(Outline { ..sample().outline(), needs: [1 << 50] }, sample().body, home) is none
+  expect restore(sample().outline(), sample().body, "https://other.example") is none
+}
+
+test "pictures are named by their contents, and pages by their addresses" {
+  picture = Document { extension: each("png", "woff2"), body: [1] }
+  expect picture.file_name("a") == picture.file_name("b")
+  expect picture.file_name("a") != Document { ..picture, body: [2] }.file_name("a")
+  expect sample().file_name("a") == Document { extension: "html" }.file_name("a")
+  expect sample().file_name("a") != sample().file_name("b")
+  expect is_file_name(picture.file_name("a")) and not is_file_name("my-holiday-notes.html")
+}
