@@ -1,0 +1,106 @@
+const home = "https://docs.example"
+
+fn read(source: Str) -> Page { page(source, "{home}/lib/a.html", home) }
+
+// Shows a body without what every page gets, and with @ for each slot.
+fn shown(stored: Document) -> Text {
+  stored.body.utf8_lossy()
+    .replace(page_head, "")
+    .replace("\u{feff}", "")
+    .replace(document.absent_name, "@")
+}
+
+fn rewritten(source: Str) -> Text { shown(read(source).document) }
+
+fn needs(source: Str) -> Text {
+  read(source).document.references(:need).join(" ").replace("{home}/lib/", "")
+}
+
+test "links get slots, and the rest stays as it's written" {
+  expect rewritten(`<P id=x>a &amp; <A title='"&lt;' HREF=b.html#top>b</A><!-- <a href=c> -->`)
+    == `<P id=x>a &amp; <A title="&quot;&lt;" HREF="@?/lib/b.html#top">b</A><!-- <a href=c> -->`
+  same = each(`<a href="#top">`, `<a href="mailto:a@b.example">`, `<img src="data:image/png,x">`)
+  expect rewritten(same) == same
+}
+
+test "everything that a browser would load is a need" {
+  expect needs(`<link rel="Alternate StyleSheet" href=a><img src=b srcset="c, d,e 2x,f 3x">`)
+    == "a b c d,e f"
+  expect needs(`<style>@import "a"; p{b:url(b)}</style><p style="b:url(&quot;c&quot;)">`) == "a b c"
+  expect needs(`<video poster=a><source src=b></video><object data=c></object><iframe src=d>`)
+    == "a b c d"
+  expect needs(`<body background=a><svg><image href=b /><use xlink:href="c#icon"/></svg>`)
+    == "a b c"
+  expect needs(`<img src="file:///a.png">`) == "invalid:file:///a.png"
+  expect needs("<img src=/\u{0}>") == "invalid:/\u{0}"
+}
+
+test "values are escaped again around their slots" {
+  expect rewritten(`<p style='b:url("c")'>`) == `<p style="b:url(&quot;@?/lib/c&quot;)">`
+  expect rewritten(`<img srcset="a, b 2x,">`) == `<img srcset="@?/lib/a, @?/lib/b 2x">`
+}
+
+test "what can't work without a network is dropped" {
+  expect rewritten(`<script src=a></script><script>"<img src=b>"</script><noscript>c</noscript>`)
+    == "c"
+  expect rewritten(`<script src="a"/><p>b`) == "<p>b"
+  expect rewritten(
+    `<meta charset=latin1><link rel=icon href=a><link rel=stylesheet href=b integrity=c>`
+  ) == `<link rel="stylesheet" href="@?/lib/b">`
+  expect rewritten(`<form action=search.html>`) == `<form action="@">`
+}
+
+test "the title, the base and an immediate refresh are read" {
+  expect read("<title>A &amp;\n B</title><svg><title>C</title></svg>").document.title == "A & B"
+  expect rewritten(`<base href=/v2/><base href=/v3/><img src=a>`) == `<img src="@?/v2/a">`
+  expect read(`<meta http-equiv=Refresh content="0; URL='b?c=d'">`).moved_to == "{home}/lib/b?c=d"
+  expect read(`<meta http-equiv=refresh content="600; url=b">`).moved_to is none
+}
+
+test "the doctype stays first" {
+  expect read("<!doctype html><p>").document.body.starts_with("\u{feff}<!doctype html><meta")
+}
+
+test "drawings and style sheets have needs too" {
+  expect shown(
+    drawing(`<svg viewBox="0" style="a:b"><feImage href="a.png"/></svg>`, "{home}/d", home)
+  ) == `<svg viewBox="0" style="a:b"><feImage href="@?/a.png"/></svg>`
+  expect shown(style_sheet(`a{b:url(../f.woff2) url(#c)}`, "{home}/css/a", home))
+    == `a{b:url(@?/f.woff2) url(#c)}`
+}
+
+const pieces: List<Text> = [
+  "<a href=",
+  "<img src=",
+  " srcset=",
+  " style=",
+  "<style>",
+  "</style>",
+  "<script",
+  "<svg>",
+  "<meta ",
+  "url(",
+  ")",
+  "<",
+  ">",
+  "/",
+  "</>",
+  "\"",
+  "'",
+  " ",
+  ",",
+  "é",
+  "x",
+  "#",
+  "&",
+  "\u{feff}",
+  "\r",
+  "\u{0}",
+  "<!--",
+  "<a href=b>",
+]
+
+test "any jumble of markup is stored in a form that can be read back" (choices: List<u8>) {
+  stored = read(choices.map(choice => copy pieces[Int(choice) % pieces.size]).join("")).document
+  expect document.restore(stored.outline(), stored.body, home) == stored
+}
