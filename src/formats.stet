@@ -1,0 +1,37 @@
+// A browser that reads from a folder goes by a file's extension, so each has to get the right one.
+
+// For a file of any other format. It's kept only if a page needs it.
+pub const unknown = "bin"
+
+table Format | media_type: Str {
+  html       | "text/html"
+  css        | "text/css"
+  svg        | "image/svg+xml"
+  txt        | "text/plain"
+  pdf        | "application/pdf"
+  png        | "image/png"
+  jpg        | "image/jpeg"
+  gif        | "image/gif"
+  webp       | "image/webp"
+  avif       | "image/avif"
+  woff       | "font/woff"
+  woff2      | "font/woff2"
+  mp4        | "video/mp4"
+  webm       | "video/webm"
+}
+
+// Goes by the content type, or by the address if that type isn't one that it knows.
+pub fn extension(content_type: Str, address: Str) -> Text {
+  stated = content_type.cut(';').0.trim().lower_ascii()
+  if stated == "application/xhtml+xml" { return "html" }
+  if Format.all.first_where(format => format.media_type == stated) is some(known) {
+    return known.name
+  }
+
+  ending = (address.cut('?').0.cut_last('.').1 else "").lower_ascii()
+  if Format.from_name(ending) is none { unknown } else { ending }
+}
+
+expect extension("Text/HTML; charset=utf-8", "http://a/b.css") == "html"
+expect extension("application/octet-stream", "http://a/b.WOFF2?v=1.2") == "woff2"
+expect extension("application/zip", "http://a/b.zip") == unknown

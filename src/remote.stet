@@ -1,0 +1,153 @@
+// All calls to other servers.
+import net
+import web
+import extra/mime
+import ./addresses
+import ./document { Document }
+import ./formats
+import ./index { Index }
+import ./rewrite
+
+// `allowed` has the origins that may be called, among them `home`, the documentation server's.
+pub data Remote { allowed: List<Url>, home: Text, max_download: Int }
+
+// What a conditional request says about the version that we have.
+pub data Validators { etag: Text? = none, last_modified: Text? = none }
+
+pub data Version { document: Document, validators: Validators = Validators {} }
+
+// `absent` is final. `doubtful` may be a passing fault, so it's no reason to give up an old
+// version.
+pub type Answer = new(Version) | unchanged | moved(Text) | absent(Text) | doubtful(Text)
+
+// The run can't go on.
+pub data Unreachable { address: Text, reason: Text }
+
+pub const max_redirects = 20  // as in browsers
+
+// Fetches one file, unless it's still the version that `known` describes.
+pub fn Remote.fetch(self, address: Str, known: Validators) -> Answer {
+  if not @allows(address) {
+    return :absent("isn't on a server that's allowed (see --allow)")
+  }
+
+  match @get(address, known) {
+    :response(response) => @interpret(address, response, known)
+    :too_large(_, :body | :decompressed) => :absent("is larger than the allowance")
+    :invalid(why) => :absent("can't be requested: {why}")
+    other => fail Unreachable { address, reason: other.describe() }
+  }
+}
+
+fn Remote.interpret(self, address: Str, take response: web.Response, known: Validators) -> Answer {
+  if redirect_target(address, response) is some(target) {
+    // A train's own network may send every request to its sign-in page.
+    return if @allows(target) { :moved(target) } else { :doubtful("redirects to {target}") }
+  }
+
+  reason = "was answered with status {response.status}"
+  match response.status {
+    200 | 203 => @convert(address, response)
+    304 if known != Validators {} => :unchanged
+    404 | 410 => :absent(reason)
+    408 | 429 | 502..=504 | 511 => fail Unreachable { address, reason: "it {reason}" }
+    else => :doubtful(reason)
+  }
+}
+
+fn redirect_target(address: Str, response: web.Response) -> Text? {
+  if response.status is not 301..=303 | 307 | 308 { return none }
+  addresses.resolve(address, try response.header("location"))?.address
+}
+
+fn Remote.allows(self, address: Str) -> Bool {
+  @allowed.any(
+    origin => addresses.resolve(origin, "/") is some(top) and address.starts_with(top.address)
+  )
+}
+
+fn Remote.convert(self, address: Str, take response: web.Response) -> Answer {
+  validators = Validators {
+    etag: echoable(response.header("etag")),
+    last_modified: echoable(response.header("last-modified")),
+  }
+
+  extension = formats.extension(response.header("content-type") else "", address)
+  stored = match extension {
+    "html" => {
+      page = rewrite.page(text_of(response), address, @home)
+      if page.moved_to is some(target) { return :moved(target) }
+      take page.document
+    }
+    "svg" => rewrite.drawing(text_of(response), address, @home)
+    "css" => rewrite.style_sheet(response.body, address, @home)
+    else => Document { extension, body: take response.body }
+  }
+
+  :new(Version { document: stored, validators })
+}
+
+// A value that couldn't be sent back would make tomorrow's request invalid.
+fn echoable(value: Str?) -> Text? {
+  if value is some(text) and web.is_valid_header_value(text) { text } else { none }
+}
+
+fn text_of(response: web.Response) -> Text {
+  mime.decode_web_page_lossy(response.body, response.header("content-type") else "")
+}
+
+pub fn Remote.read_index(self, first_address: Str) -> Index {
+  var address: Text = first_address
+  for _ in 0..=max_redirects {
+    if not @allows(address) {
+      fail Unreachable { address: first_address, reason: "it redirects to {address}" }
+    }
+
+    sent = @get(address, Validators {})
+    :response(response) = sent else fail Unreachable { address, reason: sent.describe() }
+    if response.ok() {
+      return index.parse(text_of(response), address)
+        else fail Unreachable { address, reason: "it isn't an index of names" }
+    }
+
+    address = redirect_target(address, response)
+      else fail Unreachable { address, reason: "it was answered with status {response.status}" }
+  }
+
+  fail Unreachable { address: first_address, reason: "it redirects in a loop" }
+}
+
+fn Remote.get(self, address: Str, known: Validators) -> web.SendResult {
+  var headers: List<(Str, Str)> = [("user-agent", "tunnel")]
+  if known.etag is some(etag) { headers.push(("if-none-match", etag)) }
+  if known.last_modified is some(date) { headers.push(("if-modified-since", date)) }
+  request = web.Request { headers, timeout: 30s, max_body: @max_download, decompress: true }
+  retry = web.Retry { max_attempts: 3, first_delay: 500ms, retry_truncated: true }
+  first = web.with_retries(request, retry, () => @download(address, request))
+  if first is not :response(web.Response { status: 200 | 203, may_have_dropped: true, .. }) {
+    return first
+  }
+
+  // A body with no stated length looks whole even if it was cut off, so get a second opinion.
+  second = web.with_retries(request, retry, () => @download(address, request))
+  match (first, second) {
+    (:response(a), :response(b)) if b.ok() and b.body.size < a.body.size => first
+    else => second
+  }
+}
+
+// This reads in pieces so that the timeout limits a silence, and not a slow download of a large
+// file.
+fn Remote.download(self, address: Str, request: web.Request) -> web.SendResult {
+  {
+    var call = web.open(request, each => web.send_listed(@allowed, web.full_url(address), each))
+    var body = List<u8>(), piece = List<u8>()
+    while call.next(edit piece) { body.extend(piece) }
+    web.SendResult.response(web.Response { ..call.response, body })
+  } catch e {
+    match e {
+      web.SendResult(other) => other
+      net.NotAllowed(why) => :invalid(why.text())
+    }
+  }
+}

@@ -1,0 +1,72 @@
+import web
+
+const address = "https://docs.example/a"
+
+with Http = web.FakeHttp {}
+
+fn docs() -> Remote {
+  Remote { allowed: ["https://docs.example"], home: "https://docs.example", max_download: 100 }
+}
+
+fn answer_to(reply: web.SendResult, known: Validators = Validators {}) -> Answer {
+  Http.by_url[address] = reply
+  docs().fetch(address, known)
+}
+
+test "a page is decoded, and its validators are sent back to recheck it" {
+  headers: [(Str, Str)] = [
+    ("content-type", "text/html"),
+    ("etag", `"7"`),
+    ("last-modified", "Thursday"),
+  ]
+  :new(version) =
+    answer_to(web.reply(200, "<title>A</title>", headers)) else panic("expected a file")
+  expect version.document.title == "A" and Http.sent[0].header("if-none-match") is none
+  expect answer_to(web.reply(304), version.validators) is :unchanged
+  expect Http.sent[1].header("if-none-match") == `"7"`
+  expect Http.sent[1].header("if-modified-since") == "Thursday"
+}
+
+test "only a clear answer makes a file absent" {
+  expect answer_to(web.reply(each(404, 410))) is :absent(_)
+  expect answer_to(web.reply(200, "x".repeat(101))) == :absent("is larger than the allowance")
+  expect answer_to(web.reply(each(206, 304, 403, 500))) is :doubtful(_)
+  expect answer_to(web.reply(302, "", [("location", "https://wifi.example/")])) is :doubtful(_)
+}
+
+test "redirects are reported, and not followed" {
+  expect answer_to(web.reply(301, "", [("location", "a/")])) == :moved("{address}/")
+  stub = `<meta http-equiv=refresh content="0;url=a/">`
+  expect answer_to(web.reply(200, stub, [("content-type", "text/html")])) == :moved("{address}/")
+}
+
+test "a server that can't be reached is tried three times" {
+  expect answer_to(each(web.reply(503), web.SendResult.timed_out)) fails Unreachable { .. }
+  expect Http.sent.size == 3
+}
+
+test "no other server is called" {
+  expect docs().fetch(each("https://cdn.example/a", "invalid:a"), Validators {}) is :absent(_)
+  expect Http.sent.is_empty()
+}
+
+test "a body of no stated length is fetched twice, in case it was cut off" {
+  for body in each(["who", "whole"], ["whole", "who"]) {
+    Http.replies.push(:response(web.Response {
+      status: 200,
+      body: copy body.bytes,
+      may_have_dropped: true,
+    }))
+  }
+
+  :new(version) = docs().fetch(address, Validators {}) else panic("expected a file")
+  expect version.document.body == "whole".bytes
+}
+
+test "an index's addresses are relative to where it ends up" {
+  Http.replies = [web.reply(302, "", [("location", "/v2/")]), web.reply(200, `{"b": "b"}`)]
+  expect docs().read_index(address).look_up("b")[0].address == "https://docs.example/v2/b"
+  Http.by_url[address] =
+    each(web.reply(404), web.reply(200, "hi"), web.reply(302, "", [("location", "a")]))
+  expect docs().read_index(address) fails Unreachable { .. }
+}
