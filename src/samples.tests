@@ -1,0 +1,29 @@
+// Builds small sites for tests, with no server.
+import ./document { Document }
+import ./remote { Version }
+import ./rewrite
+import ./site { Outcome, Site }
+
+pub const home = "https://docs.example"
+
+// A source that starts with > is a redirect. Otherwise the name says what kind of file it is.
+pub fn site_of(files: [(Str, Str)]) -> Site {
+  var found = Site { scope: "{home}/" }
+  for (name, source) in files {
+    found.outcomes["{home}/{name}"] = outcome("{home}/{name}", source)
+  }
+
+  found
+}
+
+fn outcome(address: Str, source: Str) -> Outcome {
+  if source == "404" { return :absent("is gone") }
+  if source.strip_prefix(">") is some(name) { return :moved("{home}/{name}") }
+  :file(Version {
+    document: match address.last_bytes(4) {
+      ".png" => Document { extension: "png", body: copy source.bytes }
+      ".css" => rewrite.style_sheet(source, address, home)
+      else => rewrite.page(source, address, home).document
+    },
+  })
+}

@@ -1,0 +1,78 @@
+// What a run has found out about the documentation.
+import ./importance
+import ./remote { Version }
+
+pub type Outcome = file(Version) | moved(Text) | absent(Text)
+
+// Links are followed only to addresses that start with `scope`.
+pub data Site { scope: Text, outcomes: Map<Text, Outcome> = Map() }
+
+// Returns where an address's redirects end.
+pub fn Site.locate(self, address: Str) -> Str {
+  var current = address
+  for _ in 0..remote.max_redirects {
+    some(:moved(next)) = @outcomes.get(current) else break
+    current = next
+  }
+
+  current
+}
+
+pub fn Site.version(self, address: Str) -> read Version? {
+  some(:file(version)) = @outcomes.get(@locate(address)) else return none
+  version
+}
+
+// Returns the other pages in scope that a page links to.
+pub fn Site.mentions(self, page: Str) -> List<Text> {
+  version = @version(page) else return []
+  version.document.references(:link).filter(link => link.starts_with(@scope) and link != page)
+}
+
+// Says why a page can't be displayed from what was fetched, or returns none if it can.
+pub fn Site.problem(self, page: Str) -> Text? {
+  var wanted = Set<Text>(), done = 0
+  wanted.add(page)
+  while done < wanted.size {
+    address = copy wanted.key_at(done)
+    version = @version(address) else {
+      reason = @why_missing(address)
+      return if done == 0 { "it {reason}" } else { "it needs {address}, which {reason}" }
+    }
+
+    wanted.extend(version.document.references(:need))
+    done += 1
+  }
+
+  none
+}
+
+fn Site.why_missing(self, address: Str) -> Str {
+  some(:absent(reason)) =
+    @outcomes.get(@locate(address)) else return "is behind too many redirects or imports"
+  reason
+}
+
+// Spreads the seeds' importance, and returns what each file ends up with, by its final address.
+pub fn Site.importance(self, seeds: Map<Text, F64>) -> Map<Text, F64> {
+  // A page that wasn't fetched still takes its share, or its neighbors would get too much.
+  var pages = Set.of(@outcomes.keys()), links = List<List<Size>>()
+  for address, outcome in @outcomes {
+    mentioned = if outcome is :file(_) { @mentions(address) } else { [] }
+    links.push(mentioned.map(link => number(edit pages, @locate(link))))
+  }
+
+  numbered_seeds = seeds.map((address, amount) => (number(edit pages, @locate(address)), amount))
+  var own = List.filled(pages.size, 0.0)
+  for (page, amount) in numbered_seeds { own[page] += amount }
+  links.grow_to(pages.size, [])
+
+  var result = Map<Text, F64>()
+  for page, amount in importance.spread(own, links) { result[pages.key_at(page)] = amount }
+  result
+}
+
+fn number(edit pages: Set<Text>, address: Str) -> Size {
+  pages.add(address)
+  pages.position(address) else panic("it was just added")
+}

@@ -1,0 +1,26 @@
+import ./samples { home, site_of }
+
+test "a page has a problem if anything that it needs has one, however indirectly" {
+  found = site_of([
+    ("a", "<link rel=stylesheet href=a.css>"),
+    ("a.css", "@import 'a.css'; @import 'b.css';"),
+    ("b.css", "p\{b:url(gone)\}"),
+    ("b", "<a href=gone></a><iframe src=b></iframe>"),
+    ("gone", "404"),
+    ("loop", ">loop"),
+  ])
+  expect found.problem("{home}/a") == "it needs {home}/gone, which is gone"
+  expect found.problem("{home}/b") is none
+  expect found.problem("{home}/loop") == "it is behind too many redirects or imports"
+}
+
+test "importance goes through redirects, and none is spent on other servers" {
+  found = site_of([
+    ("start", ">a"),
+    ("a", "<a href=old><a href=b><a href=unfetched><a href=//other.example/>"),
+    ("old", ">b"),
+    ("b", ""),
+  ])
+  amounts = found.importance(Map.of_pairs([("{home}/start", 4.0)]))
+  expect amounts.get("{home}/a") == 4.0 and amounts.get("{home}/b") == 1.0
+}
