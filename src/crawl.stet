@@ -1,0 +1,140 @@
+// Fetches the pages that are likeliest to be kept, with all that they need.
+import tasks
+import ./importance
+import ./remote { Answer, Remote, Validators, Version }
+import ./site { Outcome, Site }
+
+const parallel_requests = 6
+const pages_per_round = 12
+
+// `unchecked` has the files whose old versions were kept because the server's answer was doubtful.
+pub data Tally { downloaded: Int = 0, unchanged: Int = 0, unchecked: List<Text> = [] }
+
+// How many bytes' worth of linked pages to look at, so that the plan has some choice.
+pub fn budget_for(allowance: Size) -> Int { max(2 * allowance, 4_000_000) }
+
+// Fetches every seed, and then follows the most important links until `budget` is spent. Files in
+// `yesterday` are only rechecked, but are charged the same, so they don't change what's found.
+pub fn explore(
+  server: Remote,
+  seeds: Map<Text, F64>,
+  scope: Str,
+  budget: Int,
+  take yesterday: Map<Text, Version>,
+) -> (Site, Tally) {
+  var crawl = Crawl { found: Site { scope }, yesterday }, frontier = Frontier {}, spent = 0
+  for address, amount in seeds { frontier.give(address, amount) }
+  crawl.visit(server, edit frontier, seeds.size)
+
+  while spent < budget and not frontier.queue.is_empty() {
+    for size in crawl.visit(server, edit frontier, pages_per_round) {
+      spent += charge(size, budget)
+    }
+  }
+
+  (take crawl.found, take crawl.tally)
+}
+
+// Every request costs something, so an endless site ends. And a huge file doesn't end it early.
+fn charge(size: Int, budget: Int) -> Int { max(1000, min(size, budget / 16)) }
+
+type Crawl { found: Site, yesterday: Map<Text, Version>, tally: Tally = Tally {} }
+
+// Fetches the frontier's best pages, and passes on their importance. Returns each new file's size.
+fn Crawl.visit(
+  edit self,
+  server: Remote,
+  edit frontier: Frontier,
+  count: Int,
+) -> ignorable List<Int> {
+  pages = frontier.take_best(count)
+  sizes = @fetch_with_needs(server, pages.keys())
+  for page, amount in pages {
+    mentioned = @found.mentions(@found.locate(page))
+    for link in mentioned {
+      frontier.give(link, importance.share(amount, mentioned.size))
+    }
+  }
+
+  sizes
+}
+
+fn Crawl.fetch_with_needs(edit self, server: Remote, pages: [Text]) -> List<Int> {
+  var wanted = Set.of(pages), sizes = List<Int>()
+  for _ in 0..=remote.max_redirects {
+    wave = wanted.keys().filter(address => not @found.outcomes.has(address))
+    if wave.is_empty() { break }
+    requests =
+      wave.map(address => (copy address, @yesterday.get(address)?.validators else Validators {}))
+    answers = tasks.map(
+      requests,
+      max_tasks: parallel_requests,
+      ((address, known)) => server.fetch(address, known),
+    )
+
+    for at, answer in take answers {
+      outcome = @settle(wave[at], answer)
+      match outcome {
+        :file(version) => wanted.extend(version.document.references(:need))
+        :moved(target) => wanted.add(target)
+        :absent(_) => {}
+      }
+
+      sizes.push(if outcome is :file(version) { version.document.body.size } else { 0 })
+      @found.outcomes[wave[at]] = outcome
+    }
+  }
+
+  sizes
+}
+
+fn Crawl.settle(edit self, address: Str, take answer: Answer) -> Outcome {
+  previous = @yesterday.swap_remove(address)
+  match take answer {
+    :new(version) => {
+      @tally.downloaded += 1
+      :file(version)
+    }
+    :unchanged => {
+      @tally.unchanged += 1
+      :file(previous else panic("only a conditional request finds a file unchanged"))
+    }
+    :doubtful(reason) => {
+      version = previous else return :absent(reason)
+      @tally.unchecked.push(address)
+      :file(version)
+    }
+    :moved(target) => :moved(target)
+    :absent(reason) => :absent(reason)
+  }
+}
+
+// The pages that have been mentioned, with the importance that each has gathered so far.
+type Frontier {
+  pages: Set<Text> = Set(),
+  gathered: List<F64?> = [],  // none once the page has been taken
+  queue: Heap<Lead> = Heap(),
+}
+
+type Lead { page: Size, amount: F64 }
+
+fn is_better(a: Lead, b: Lead) -> Bool {
+  a.amount > b.amount or (a.amount == b.amount and a.page < b.page)
+}
+
+fn Frontier.give(edit self, address: Str, gift: F64) {
+  if @pages.add(address) { @gathered.push(0.0) }
+  page = @pages.position(address) else panic("it was just added")
+  so_far = @gathered[page] else return
+  @gathered[page] = so_far + gift
+  @queue.push(Lead { page, amount: so_far + gift }, is_better)
+}
+
+fn Frontier.take_best(edit self, count: Int) -> Map<Text, F64> {
+  var best = Map<Text, F64>()
+  while best.size < count and @queue.pop(is_better) is some(lead) {
+    if @gathered[lead.page].take() is some(amount) { best[@pages.key_at(lead.page)] = amount }
+  }
+
+  best
+}

@@ -1,0 +1,51 @@
+import web
+import ./samples { home }
+
+with Http = web.FakeHttp {}
+
+fn serve(name: Str, source: Str) {
+  kind = if name.ends_with(".css") { "text/css" } else { "text/html" }
+  Http.by_url["{home}/{name}"] = web.reply(200, source, [("content-type", kind), ("etag", "1")])
+}
+
+fn from_start(budget: Int = 100_000, take yesterday: Map<Text, Version> = Map()) -> (Site, Tally) {
+  server = Remote { allowed: ["https://docs.example"], home, max_download: 1 << 20 }
+  explore(server, Map.of_pairs([("{home}/v1/start", 1.0)]), "{home}/v1/", budget, yesterday)
+}
+
+test "needs are fetched once, even out of scope, and links only in scope" {
+  serve("v1/start", "<link rel=stylesheet href=/a.css><a href=next><a href=/v2/start>")
+  serve("v1/next", "<link rel=stylesheet href=/a.css><a href=start#top>")
+  serve("a.css", "@import 'b.css';")
+  serve("b.css", "@import 'a.css';")
+  expect from_start().0.outcomes.keys().join(" ").replace(home, "")
+    == "/v1/start /a.css /b.css /v1/next"
+  expect Http.sent.size == 4
+}
+
+test "a long chain of pages is followed as far as the budget goes" {
+  serve("v1/start", "<a href=0>")
+  for page in 0..60 { serve("v1/{page}", "<a href={page + 1}>") }
+  expect from_start(budget: 5000).1.downloaded == 6
+  expect from_start().1.downloaded == 61
+}
+
+test "a page that many others mention goes ahead of those that were found earlier" {
+  serve("v1/start", List.filled_by(50, page => "<a href={page}>").join(""))
+  for page in 0..50 { serve("v1/{page}", "<a href=popular>") }
+  (found, _) = from_start(budget: 20_000)
+  expect found.outcomes.has("{home}/v1/popular") and not found.outcomes.has("{home}/v1/49")
+}
+
+test "yesterday's version is given up only if the server says that it's gone" {
+  start = "{home}/v1/start"
+  serve("v1/start", "old")
+  (first, _) = from_start()
+  version = copy first.version(start) else panic("it was served")
+
+  status: u16 = each(304, 403, 404, 500)
+  Http.by_url[start] = web.reply(status)
+  (second, tally) = from_start(yesterday: Map.of_pairs([(start, version)]))
+  expect if status == 404 { second.version(start) is none } else { second == first }
+  expect tally.unchecked.has(start) == (status is 403 | 500)
+}
