@@ -1,0 +1,57 @@
+// The folder's own two pages: its table of contents, and the one that stands in for absent pages.
+import markup
+import ./document { Document }
+import ./index { Wish }
+import ./rewrite
+
+pub const file_name = "index.html"
+
+const style: Html = embed "style.html"
+const absent_body: Html = embed "absent.html"
+const max_places_per_name = 3
+
+pub fn absent_page(home: Str) -> Html {
+  origin = markup.attribute_text(home)
+  "<!doctype html><title>Absent</title>{style}<body data-home=\"{origin}\">{absent_body}</body>"
+}
+
+// The contents page is this, followed by a `row` for each page that's kept. It lists as many of the
+// project's names as fit in `room_for_names` bytes.
+pub fn top(wishes: [Wish], room_for_names: Int, home: Str) -> Document {
+  var page = Document { extension: "html" }
+  page.add("<!doctype html>{rewrite.page_head}{style.text()}")
+  page.add("<title>Manuals for the Tunnel</title><h1>Manuals for the Tunnel</h1>\n")
+
+  end = page.body.size + room_for_names
+  for wish in wishes {
+    if wish.targets.is_empty() { continue }
+    (size, slots) = (page.body.size, page.slots.size)
+    if slots == 0 { page.add("<h2>Your names</h2>\n") }
+    add_wish(edit page, wish, home)
+    if page.body.size > end {
+      page.body.truncate(size)
+      page.slots.truncate(slots)
+      break
+    }
+  }
+
+  page.add("<h2>Packed pages</h2>\n")
+  page
+}
+
+fn add_wish(edit page: Document, wish: Wish, home: Str) {
+  page.add("<div>")
+  for at, target in wish.targets.first_items(max_places_per_name) {
+    label: Html = if at == 0 { "{wish.name}" } else { "({at + 1})" }
+    page.add("<a href=\"")
+    page.add_reference(:link, target, home)
+    page.add("\">{label.text()}</a> ")
+  }
+
+  page.add("</div>\n")
+}
+
+pub fn row(file: Str, title: Str, is_pinned: Bool) -> Html {
+  mark = if is_pinned { " (pinned)" } else { "" }
+  "<div><a href=\"{file}\">{title}</a>{mark}</div>\n"
+}
