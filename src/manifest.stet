@@ -1,0 +1,15 @@
+// The file that tells the next run what's in the folder. It has a line of JSON for each address.
+import json { Json }
+import ./document { Outline }
+import ./remote { Validators, Version }
+
+pub const file_name = "tunnel-manifest.jsonl"
+
+pub data Entry { address: Text, file: Text, validators: Validators, outline: Outline }
+
+Entry is Json { is_saved = true }
+
+pub fn line(address: Str, file: Str, version: Version) -> Text {
+  outline = version.document.outline()
+  json.encode(Entry { address, file, validators: version.validators, outline }) + "\n"
+}

@@ -1,0 +1,74 @@
+import ./addresses { Target }
+import ./samples { home, site_of }
+
+fn order(names: [Str], allowance: Size, pins: [Str] = []) -> Order {
+  wishes = names.map(name => Wish { name, uses: 1, targets: [Target { address: "{home}/{name}" }] })
+  Order { wishes, pins: pins.map(pin => "{home}/{pin}"), allowance, home }
+}
+
+fn Pack.listed(self) -> Text { @pages.keys().sorted().join(" ").replace("{home}/", "") }
+
+fn Pack.copies_of(self, text: Str) -> Int { @files.count(file => file.bytes.contains(text)) }
+
+fn illustrated() -> Site {
+  site_of([
+    ("a", "<img src=map.png><a href=old-b#top></a><a href=broken></a>"),
+    ("b", "<img src=same-map.png>"),
+    ("broken", "<img src=gone.png>"),
+    ("old-b", ">b"),
+    ("map.png", "MAP"),
+    ("same-map.png", "MAP"),
+    ("gone.png", "404"),
+  ])
+}
+
+test "a link leads to its page if that's kept, and otherwise to the absent page" {
+  packed = assemble(illustrated(), order(["a"], 100_000))
+  b = document.Document { extension: "html" }.file_name("{home}/b")
+  expect packed.listed() == "a b"
+  expect packed.copies_of("{b}?/old-b#top") == 1
+    and packed.copies_of("not-in-this-pack.html?/broken") == 1
+}
+
+test "a picture is stored once, even if it has two addresses" {
+  expect assemble(illustrated(), order(["a", "b"], 100_000)).copies_of("MAP") == 1
+}
+
+test "pins fit in exactly the size that a refusal asks for" {
+  pins: [Str] = ["a", "old-b"]
+  var needed: Size = 0
+  _ = assemble(illustrated(), order(["a"], 0, pins)) catch :too_small(size) { needed = size }
+  expect assemble(illustrated(), order(["a"], needed, pins)).size() == needed
+  expect assemble(illustrated(), order(["a"], needed - 1, pins)) fails :too_small(_)
+}
+
+test "there's no pack without its pins, or without any page" {
+  expect assemble(illustrated(), order(["a"], 100_000, ["broken"])) fails :broken_pin(_, _)
+  expect assemble(illustrated(), order(["a"], 1500)) fails :no_page_fits
+}
+
+type Sample { padding: u8, picture: u8, link: u8 }
+
+test "at any allowance the folder fits, and each page has its picture" (
+  samples: [Sample; 6],
+  extra: u16,
+) {
+  var sources = List<(Text, Text)>()
+  for at, sample in samples {
+    markup = "<img src={sample.picture % 6}.png><a href={sample.link % 6}></a>"
+    sources.push(("{at}", "PAGE{at}{markup}{" ".repeat(sample.padding)}"))
+    sources.push(("{at}.png", "PICTURE{at}".repeat(1 + 20 * at)))
+  }
+
+  allowance: Size = 4000 + Int(extra) % 6000
+  found = site_of(sources.map(((name, source)) => (name[..], source[..])))
+  packed = assemble(found, order(["1", "2"], allowance, pins: ["0"]))
+  expect packed.size() <= allowance and packed.copies_of("PAGE0") == 1
+  for picture in 0..6 {
+    is_needed = any at in 0..6 {
+      samples[at].picture % 6 == picture and packed.copies_of("PAGE{at}") == 1
+    }
+
+    expect packed.copies_of("PICTURE{picture}") == if is_needed { 1 } else { 0 }
+  }
+}
