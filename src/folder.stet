@@ -1,0 +1,43 @@
+// The folder on disk. It's only ever replaced whole.
+import file_trees
+import io
+import system
+import ./contents
+import ./document
+import ./manifest
+import ./pack { Pack }
+
+// The folder has a file that replacing it would destroy.
+pub data Stranger { name: Text }
+
+// Creates the folder if it's missing, and fails unless it's safe to replace.
+pub fn prepare(path: Path) {
+  io.make_folders(path)
+  names = io.list_names(path).filter(name => name is not ".DS_Store" | "Thumbs.db")
+  is_marked = names.has(manifest.file_name) or names.has(document.absent_name)
+  for name in names {
+    if not (is_marked and is_ours(name)) { fail Stranger { name } }
+  }
+}
+
+fn is_ours(name: Str) -> Bool {
+  [contents.file_name, manifest.file_name, document.absent_name].has(name)
+    or document.is_file_name(name)
+}
+
+// Builds the new folder beside the old one, and then swaps them.
+pub fn replace_with(path: Path, packed: Pack) {
+  claim before file_trees.save_tree_with(_, _, _) { prepare returned _ }
+
+  prepare(path)  // The user may have put a file there since the run began.
+  options = system.TreeOptions {
+    max_total_bytes: packed.allowance,
+    max_entries: packed.files.size,
+    mode: 0o666,
+    replace_target: true,
+  }
+
+  file_trees.save_tree_with(path, options, (edit tree) => {
+    for file in packed.files { tree.add_file(file.name, add => add(file.bytes)) }
+  })
+}
