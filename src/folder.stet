@@ -6,6 +6,7 @@ import ./contents
 import ./document
 import ./manifest
 import ./pack { Pack }
+import ./remote { Version }
 
 // The folder has a file that replacing it would destroy.
 pub data Stranger { name: Text }
@@ -23,6 +24,26 @@ pub fn prepare(path: Path) {
 fn is_ours(name: Str) -> Bool {
   [contents.file_name, manifest.file_name, document.absent_name].has(name)
     or document.is_file_name(name)
+}
+
+// Returns the folder's intact files, by address. Another run may replace the folder meanwhile,
+// which does no harm, since each file is checked against the digest that was saved with its
+// validators.
+pub fn read_versions(path: Path, home: Str) -> Map<Text, Version> {
+  var versions = Map<Text, Version>()
+  listing = read_if_present(path, manifest.file_name) else return versions
+  for entry in manifest.parse(listing) {
+    if not document.is_file_name(entry.file) { continue }
+    bytes = read_if_present(path, entry.file) else continue
+    restored = document.restore(entry.outline, bytes, home) else continue
+    versions[entry.address] = Version { document: restored, validators: entry.validators }
+  }
+
+  versions
+}
+
+fn read_if_present(path: Path, name: Str) -> List<u8>? {
+  io.read("{path}/{name}") catch io.Error { reason: :missing | :invalid, .. } { none }
 }
 
 // Builds the new folder beside the old one, and then swaps them.

@@ -70,7 +70,8 @@ fn run(options: Options) {
   seeds = order.seeds()
   if seeds.is_empty() { fail Failure.refused("none of the names is in the index") }
 
-  (found, tally) = crawl.explore(server, seeds, scope, crawl.budget_for(allowance), Map())
+  yesterday = folder.read_versions(options.out.path(), home)
+  (found, tally) = crawl.explore(server, seeds, scope, crawl.budget_for(allowance), yesterday)
   packed = pack.assemble(found, order) catch refusal {
     fail Failure.refused(report.refusal(refusal, order, found))
   }

@@ -1,7 +1,9 @@
 // These tests run the real main on a simulated machine, against a fake documentation server.
+import codec
+import sha256
 import server/scenarios {
-  CommandResult, FakeResponse, PeerRequest, Peers, main_host, peer_address, read_file, run_command,
-  write_file,
+  CommandResult, FakeResponse, PeerRequest, Peers, main_host, peer_address, read_file, remove_file,
+  run_command, write_file,
 }
 
 with scenarios
@@ -20,7 +22,9 @@ shared type Docs { files: Map<Text, Text> = manuals() }
 Docs is Peers {
   fn respond(edit self, request: PeerRequest) -> FakeResponse {
     body = @files.get(request.route[1..].join("/")) else return FakeResponse { status: 404 }
-    FakeResponse { body }
+    etag = "\"{codec.hex(sha256.sha256(body)[..4])}\""
+    status = if request.header("if-none-match") == etag { 304 } else { 200 }
+    FakeResponse { status, headers: [("etag", etag)], body }
   }
 }
 
@@ -124,5 +128,54 @@ test "wrong options and useless names are refused" {
 
     result = run_command(command().replace("names", "-"), input: "mine")
     expect result.exit_code == 1 and result.stderr.contains("none of the names")
+  })
+}
+
+test "yesterday's files are rechecked, and only changed ones are downloaded" {
+  with_docs(() => {
+    _ = run_command(command())
+    expect run_command(command()).stdout.contains("Downloaded 0 files, and found 3 unchanged")
+    Peers.files["tree.png"] = "OAK"
+    expect run_command(command()).stdout.contains("Downloaded 1 file, and found 2 unchanged")
+    expect has("OAK") and not has("TREE")
+  })
+}
+
+type Event =
+  | nothing
+  | page_edited
+  | page_deleted
+  | picture_deleted
+  | copy_damaged
+  | copy_lost
+  | manifest_damaged
+  | manifest_lost
+
+fn happen(event: Event) {
+  picture =
+    files_in().keys().first_where(name => name.ends_with(".png")) else panic("it was packed")
+  match event {
+    :nothing => {}
+    :page_edited => Peers.files["os.html"] = "NEW<a href=art.html>"
+    :page_deleted => _ = Peers.files.swap_remove("os.html")
+    :picture_deleted => {
+      _ = Peers.files.swap_remove("tree.png")
+      Peers.files["os.html"] = "PLAIN"
+    }
+    :copy_damaged => write_file("out/{picture}", "TRAP")
+    :copy_lost => remove_file("out/{picture}")
+    :manifest_damaged => write_file("out/tunnel-manifest.jsonl", "\{")
+    :manifest_lost => remove_file("out/tunnel-manifest.jsonl")
+  }
+}
+
+test "whatever happened overnight, a refreshed folder is the same as a new one" {
+  with_docs(() => {
+    (first, second) = each(("7300", "1MB"), ("1MB", "7300"), ("1MB", "1MB"))
+    expect run_command(command(allowance: first)).exit_code == 0
+    happen(each(Event.all))
+    expect run_command(command(allowance: second)).exit_code == 0
+    expect run_command(command(allowance: second, out: "new")).exit_code == 0
+    expect files_in() == files_in("new")
   })
 }

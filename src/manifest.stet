@@ -13,3 +13,8 @@ pub fn line(address: Str, file: Str, version: Version) -> Text {
   outline = version.document.outline()
   json.encode(Entry { address, file, validators: version.validators, outline }) + "\n"
 }
+
+// It's only a cache, so a damaged line is passed over, and its file is downloaded again.
+pub fn parse(text: [u8]) -> List<Entry> {
+  text.split('\n').filter_map(each => json.try_decode<Entry>(try each.utf8()))
+}
