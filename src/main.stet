@@ -36,12 +36,19 @@ Options is cli.Cli {
   allow as "--allow ORIGINS"
 }
 
+claim never uses files except [files.read, io.make_folders, folder.replace_with]
+
 type Failure = usage(Text) | refused(Text)
 
 // A page can be larger than the allowance, and yet fit once its scripts are gone.
 const min_download_limit = 16 << 20
 
 fn run(options: Options) {
+  // A lost connection stops the run before the folder is touched.
+  claim before folder.replace_with(_, _) {
+    crawl.explore returned _ and Remote.read_index never failed
+  }
+
   allowance = parse_allowance(options.allowance)
     else fail Failure.usage("--allowance must be a size, such as 50MB")
   index_url = settings.parse_url(options.index.setting())
@@ -72,6 +79,12 @@ fn run(options: Options) {
 
   yesterday = folder.read_versions(options.out.path(), home)
   (found, tally) = crawl.explore(server, seeds, scope, crawl.budget_for(allowance), yesterday)
+
+  // If a sign-in page or an outage took over halfway, what was fetched isn't the documentation.
+  if server.read_index(index_address) != entries {
+    fail remote.Unreachable { address: index_address, reason: "it changed during the run" }
+  }
+
   packed = pack.assemble(found, order) catch refusal {
     fail Failure.refused(report.refusal(refusal, order, found))
   }

@@ -1,6 +1,7 @@
 // These tests run the real main on a simulated machine, against a fake documentation server.
 import codec
 import sha256
+import tasks
 import server/scenarios {
   CommandResult, FakeResponse, PeerRequest, Peers, main_host, peer_address, read_file, remove_file,
   run_command, write_file,
@@ -17,10 +18,20 @@ fn manuals() -> Map<Text, Text> {
   ])
 }
 
-shared type Docs { files: Map<Text, Text> = manuals() }
+// Once `good_answers` have run out, every request gets `outage`, if there is one.
+shared type Docs {
+  files: Map<Text, Text> = manuals(),
+  good_answers: Int = 0,
+  outage: FakeResponse? = none,
+}
 
 Docs is Peers {
   fn respond(edit self, request: PeerRequest) -> FakeResponse {
+    if @outage is some(response) {
+      if @good_answers == 0 { return response }
+      @good_answers -= 1
+    }
+
     body = @files.get(request.route[1..].join("/")) else return FakeResponse { status: 404 }
     etag = "\"{codec.hex(sha256.sha256(body)[..4])}\""
     status = if request.header("if-none-match") == etag { 304 } else { 200 }
@@ -177,5 +188,56 @@ test "whatever happened overnight, a refreshed folder is the same as a new one" 
     expect run_command(command(allowance: second)).exit_code == 0
     expect run_command(command(allowance: second, out: "new")).exit_code == 0
     expect files_in() == files_in("new")
+  })
+}
+
+test "losing the connection at any request leaves yesterday's folder as it was" {
+  with_docs(() => {
+    _ = run_command(command())
+    before = files_in()
+    Peers.files["json.html"] = "<img src=tree.png><img src=new.png><a href=os.html>"
+    Peers.files["new.png"] = "NEW"
+    Peers.good_answers = each(0..6)
+    Peers.outage = each(
+      FakeResponse { status: 0 },
+      FakeResponse { delay_ms: 100_000 },
+      FakeResponse { status: 404 },
+      FakeResponse { status: 500 },
+      FakeResponse { status: 503 },
+      FakeResponse { status: 302, headers: [("location", "http://wifi.example/")] },
+      FakeResponse { body: "Welcome aboard! <a href=/terms>Sign in</a>" },
+    )
+    expect run_command(command()).exit_code != 0 and files_in() == before
+  })
+}
+
+test "whatever fails, the folder is yesterday's or today's, and the next run finishes the job" {
+  set_time_limit(120s)
+  with_docs(() => {
+    _ = run_command(command())
+    yesterday = files_in()
+    Peers.files["tree.png"] = "OAK"
+    result = simulate(() => run_command(command()))
+    after_fault = files_in()
+
+    expect run_command(command()).exit_code == 0 and has("OAK")
+    expect after_fault == files_in() or after_fault == yesterday
+    if result.exit_code == 0 and not result.stdout.contains("Couldn't recheck") {
+      expect after_fault == files_in()
+    }
+  })
+}
+
+test "two runs at once leave the whole folder of one of them" {
+  with_docs(() => {
+    allowances = ["7300", "1MB"]
+    _ = run_command(command())
+    Peers.files["tree.png"] = "OAK"
+    for allowance in allowances { _ = run_command(command("", allowance, allowance)) }
+    codes = simulate(
+      only: [],
+      () => tasks.map(allowances, size => run_command(command("", size)).exit_code),
+    )
+    expect any at in 0..2 { codes[at] == 0 and files_in() == files_in(allowances[at]) }
   })
 }
