@@ -75,7 +75,7 @@ fn Crawl.fetch_with_needs(edit self, server: Remote, pages: [Text]) -> List<Int>
     for at, answer in take answers {
       outcome = @settle(wave[at], answer)
       match outcome {
-        :file(version) => wanted.extend(version.document.references(:need))
+        :file(version) => wanted.extend(version.document.needs())
         :moved(target) => wanted.add(target)
         :absent(_) => {}
       }

@@ -13,8 +13,9 @@ const name_size = 21
 
 pub type FileName = Text where it.size == name_size
 
-// A document can be displayed without what it links to, but not without what it needs.
-pub type Role = link | need
+// A document can be displayed without what it links to, but not without what it needs. A `frame` is
+// a need that may be a page itself.
+pub type Role = link | need | frame
 
 // A place in a document's body for a file's name.
 pub data Slot { at: Size, role: Role, address: Text }
@@ -43,6 +44,8 @@ pub fn Document.references(self, role: Role) -> List<Text> {
 
   found.into_list()
 }
+
+pub fn Document.needs(self) -> List<Text> { @references(:need) + @references(:frame) }
 
 // Returns the body with a name in each slot.
 pub fn Document.render(self, name_for: fn(Slot) -> FileName) -> List<u8> {
@@ -83,6 +86,7 @@ pub data Outline {
   title: Text,
   links: List<Size>,  // the positions of the slots
   needs: List<Size>,
+  frames: List<Size> = [],
   digest: Text,
 }
 
@@ -92,6 +96,7 @@ pub fn Document.outline(self) -> Outline {
     title: @title,
     links: @positions(:link),
     needs: @positions(:need),
+    frames: @positions(:frame),
     digest: @digest(),
   }
 }
@@ -105,6 +110,7 @@ pub fn restore(outline: Outline, take rendered: List<u8>, home: Str) -> Document
   var slots = List<Slot>()
   for at in outline.links { slots.push(try read_slot(rendered, at, :link, home)) }
   for at in outline.needs { slots.push(try read_slot(rendered, at, :need, home)) }
+  for at in outline.frames { slots.push(try read_slot(rendered, at, :frame, home)) }
   slots.sort_by(slot => slot.at)
 
   var restored = Document {

@@ -129,7 +129,7 @@ fn parts_for(found: Site, items: Map<Text, Item>) -> List<Part> {
   var parts = List<Part>(), files = Map<Text, Part>()
   for _, item in items {
     files[item.file] = Part { size: item.version.document.body.size }
-    var needs = item.version.document.references(:need).map(need => position_of(found, items, need))
+    var needs = item.version.document.needs().map(need => position_of(found, items, need))
     needs.push(items.size + (files.position(item.file) else panic("it was just added")))
     parts.push(Part { size: item.manifest_line().size + item.contents_row().size, needs })
   }
@@ -164,6 +164,6 @@ fn render(found: Site, chosen: [Item], top: document.Document) -> List<File> {
 
 fn name_for(found: Site, names: Map<Text, FileName>, slot: Slot) -> FileName {
   if names.get(found.locate(slot.address)) is some(name) { return name }
-  if slot.role is :need { panic("the plan keeps all that a page needs") }
+  if slot.role is not :link { panic("the plan keeps all that a page needs") }
   document.absent_name
 }

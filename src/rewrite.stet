@@ -165,7 +165,8 @@ type Meaning = reference(Role) | image_list | style | form_target | dropped | ot
 table meaning(element: Str, attribute: Str) -> Meaning {
   "a" or "area"                           | "href" or "xlink:href"            => :reference(:link)
   "link" or "image" or "use" or "feimage" | "href" or "xlink:href"            => :reference(:need)
-  "object"                                | "data"                            => :reference(:need)
+  "object"                                | "data"                            => :reference(:frame)
+  "iframe" or "frame" or "embed"          | "src"                             => :reference(:frame)
   _                                       | "src" or "poster" or "background" => :reference(:need)
   _                                       | "srcset"                          => :image_list
   _                                       | "style"                           => :style

@@ -13,7 +13,7 @@ fn shown(stored: Document) -> Text {
 fn rewritten(source: Str) -> Text { shown(read(source).document) }
 
 fn needs(source: Str) -> Text {
-  read(source).document.references(:need).join(" ").replace("{home}/lib/", "")
+  read(source).document.needs().join(" ").replace("{home}/lib/", "")
 }
 
 test "links get slots, and the rest stays as it's written" {

@@ -40,7 +40,14 @@ pub fn Site.problem(self, page: Str) -> Text? {
       return if done == 0 { "it {reason}" } else { "it needs {address}, which {reason}" }
     }
 
-    wanted.extend(version.document.references(:need))
+    // Some servers answer for a missing picture or style sheet with an ordinary page.
+    for need in version.document.references(:need) {
+      if @version(need) is some(served) and served.document.extension == "html" {
+        return "it needs {need}, which was answered with a web page"
+      }
+    }
+
+    wanted.extend(version.document.needs())
     done += 1
   }
 

@@ -24,3 +24,8 @@ test "importance goes through redirects, and none is spent on other servers" {
   amounts = found.importance(Map.of_pairs([("{home}/start", 4.0)]))
   expect amounts.get("{home}/a") == 4.0 and amounts.get("{home}/b") == 1.0
 }
+
+test "a web page can't stand in for a picture" {
+  found = site_of([("a", "<img src=lost.png>"), ("lost.png", ">welcome"), ("welcome", "Hello")])
+  expect found.problem("{home}/a") == "it needs {home}/lost.png, which was answered with a web page"
+}
