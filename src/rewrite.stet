@@ -159,7 +159,7 @@ fn is_dropped(tag: html.Tag) -> Bool {
   }
 }
 
-type Meaning = reference(Role) | image_list | style | form_target | dropped | other
+type Meaning = reference(Role) | image_list | style | inline_page | form_target | dropped | other
 
 // An integrity or crossorigin attribute would stop a browser from loading a file from a folder.
 table meaning(element: Str, attribute: Str) -> Meaning {
@@ -170,6 +170,7 @@ table meaning(element: Str, attribute: Str) -> Meaning {
   _                                       | "src" or "poster" or "background" => :reference(:need)
   _                                       | "srcset"                          => :image_list
   _                                       | "style"                           => :style
+  "iframe"                                | "srcdoc"                          => :inline_page
   "form"                                  | "action"                          => :form_target
   _                                       | "integrity" or "crossorigin"      => :dropped
   _                                       | _                                 => :other
@@ -201,11 +202,25 @@ fn Writer.add_attribute(edit self, name: Str, value: Str, kind: Meaning) {
     :reference(role) => if not @add_reference(role, value) { @add_text(value, is_attribute: true) }
     :image_list => @add_image_list(value)
     :style => @add_css(value, is_attribute: true)
+    :inline_page => @add_inline_page(value)
     :form_target => @document.add(document.absent_name)
     :dropped | :other => @add_text(value, is_attribute: true)
   }
 
   @document.add("\"")
+}
+
+// Adds a page that's written in an attribute. Its needs and links become the outer page's.
+fn Writer.add_inline_page(edit self, source: Str) {
+  var inner = Writer { ..Writer("html", @address, @home), base: @base }, copied = 0
+  inner.add_markup(source)
+  for slot in inner.document.slots {
+    @add_text(inner.document.body[copied..slot.at], is_attribute: true)
+    @document.slots.push(document.Slot { ..slot, at: @document.body.size })
+    copied = slot.at
+  }
+
+  @add_text(inner.document.body[copied..], is_attribute: true)
 }
 
 const between_images = ascii_set(", \t\r\n")

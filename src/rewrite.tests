@@ -36,6 +36,8 @@ test "everything that a browser would load is a need" {
 }
 
 test "values are escaped again around their slots" {
+  expect rewritten(`<iframe srcdoc="<img src=a>">`)
+    == `<iframe srcdoc="&lt;img src=&quot;@?/lib/a&quot;>">`
   expect rewritten(`<p style='b:url("c")'>`) == `<p style="b:url(&quot;@?/lib/c&quot;)">`
   expect rewritten(`<img srcset="a, b 2x,">`) == `<img srcset="@?/lib/a, @?/lib/b 2x">`
 }
@@ -73,6 +75,7 @@ const pieces: List<Text> = [
   "<a href=",
   "<img src=",
   " srcset=",
+  "<iframe srcdoc='<a href=b><img src=c>'>",
   " style=",
   "<style>",
   "</style>",
