@@ -1,0 +1,131 @@
+#!/usr/bin/env python3
+"""Runs the built program against a real server of 3,000 pages, and audits each folder it writes."""
+import gzip
+import os
+import re
+import subprocess
+import threading
+import zlib
+from html.parser import HTMLParser
+from http.server import BaseHTTPRequestHandler, ThreadingHTTPServer
+from pathlib import Path
+
+PAGES = 3000
+ABSENT = "not-in-this-pack.html"
+
+site = {
+    "/index.html": "".join(f'<a href="p{n}.html">lib.name{n}</a>' for n in range(PAGES)),
+    "/main.css": '@import "fonts.css";',
+    "/fonts.css": "@font-face { src: url(serif.woff2) }",
+    "/serif.woff2": "font" * 2000,
+}
+for n in range(40):
+    site[f"/figure{n}.png"] = f"figure {n} " * 1000
+for n in range(PAGES):
+    links = "".join(f'<a href="p{(n * 7 + k) % PAGES}.html#top">see</a>' for k in range(1, 20))
+    site[f"/p{n}.html"] = (
+        f"<!doctype html><meta charset=latin1><title>Café {n}</title>"
+        f'<link rel=stylesheet href=main.css><img src="figure{n % 40}.png">{links}'
+        + "words " * (n % 50 * 60)
+    )
+
+sent = []
+cut_off = set()
+
+
+class Handler(BaseHTTPRequestHandler):
+    protocol_version = "HTTP/1.1"
+    disable_nagle_algorithm = True
+
+    def do_GET(self):
+        body = gzip.compress(site[self.path].encode("latin-1"), mtime=0)
+        etag = f'"{zlib.crc32(body)}"'
+        is_unchanged = self.headers["If-None-Match"] == etag
+        self.send_response(304 if is_unchanged else 200)
+        self.send_header("ETag", etag)
+        if is_unchanged:
+            return self.end_headers()
+
+        sent.append(self.path)
+        self.send_header("Content-Encoding", "gzip")
+        self.send_header("Content-Length", str(len(body)))
+        self.end_headers()
+        self.close_connection = self.path in cut_off
+        self.wfile.write(body[: len(body) // 2] if self.path in cut_off else body)
+
+    def log_message(self, *_):
+        pass
+
+
+class Server(ThreadingHTTPServer):
+    request_queue_size = 64
+
+
+class Auditor(HTMLParser):
+    """Checks that each reference opens the right file, or is marked and has no file to open."""
+
+    def __init__(self, files, titles):
+        super().__init__()
+        self.files, self.titles = files, titles
+
+    def handle_starttag(self, tag, attributes):
+        for attribute, value in attributes:
+            if attribute not in ("href", "src"):
+                continue
+            name, _, original = value.split("#")[0].partition("?")
+            assert name in self.files and (tag == "a" or name != ABSENT), value
+            if tag == "img":
+                assert self.files[name].decode() == site[original], value
+            if page := re.fullmatch(r"/p(\d+).html", original):
+                assert name == self.titles.get(f"Café {page[1]}", ABSENT), value
+
+
+def folder():
+    return {path.name: path.read_bytes() for path in Path("docs").iterdir()}
+
+
+def audit(allowance):
+    """Returns the paths of the pages that were kept."""
+    files = folder()
+    assert sum(map(len, files.values())) <= allowance
+    pages = {name: body.decode() for name, body in files.items() if name.endswith(".html")}
+    titles = {re.search("<title>(.*?)<", text)[1]: name for name, text in pages.items()}
+    for text in pages.values():
+        Auditor(files, titles).feed(text)
+    styles = "".join(body.decode() for name, body in files.items() if name.endswith(".css"))
+    assert [name in files for name in re.findall(r'["(]([^"(]+)\?', styles)] == [True, True]
+    return {f"/p{title[5:]}.html" for title in titles if title.startswith("Café")}
+
+
+def pack(allowance):
+    sent.clear()
+    command = [os.environ["PROGRAM"], "-", "--index", os.environ["URL"] + "/index.html"]
+    command += ["--allowance", str(allowance), "--out", "docs", "--pin", "name49"]
+    return subprocess.run(command, input=b"name1\nlib.name2\n", timeout=120).returncode
+
+
+server = Server(("127.0.0.1", int(os.environ["PORT"])), Handler)
+threading.Thread(target=server.serve_forever, daemon=True).start()
+
+assert pack(100_000_000) == 0
+assert len(audit(100_000_000)) == PAGES
+
+for allowance in [1_000_000, 40_000, 300_000]:
+    assert pack(allowance) == 0
+    kept = audit(allowance)
+    assert "/p49.html" in kept
+    assert sum(map(len, folder().values())) > allowance - 15_000, "room was wasted"
+
+yesterday = folder()
+assert pack(300_000) == 0
+assert folder() == yesterday and not kept & set(sent)
+
+site["/figure9.png"] = "redrawn " * 500
+cut_off.add("/figure9.png")
+assert pack(300_000) == 3
+assert folder() == yesterday
+
+cut_off.clear()
+assert pack(300_000) == 0
+assert "/p49.html" in audit(300_000)
+assert os.listdir(".") == ["docs"]
