@@ -3,6 +3,7 @@
 ## Open questions
 - **What is the server's index?** The spec gives no format. We read either an HTML page of links, as most documentation generators make, or a JSON object from names to addresses.
 - **Are scripts "needed to display" a page?** We take it that they aren't. Nobody can tell what a script will load, so pages are packed as a browser with scripts turned off shows them. A site that draws its text by script can't be packed usefully.
+- **What if a picture is missing on the server too?** We follow the spec's words, and leave the page out, saying why. So one dead picture in a shared style sheet rules out a whole site, as it does Debian's copy of the Valgrind manual. The owner may prefer to keep such pages.
 - **What if a pinned page can't be packed?** We refuse the run and leave the folder alone, so that no other page ever takes a pinned page's room.
 - **What does the allowance count?** The bytes in all of the folder's files, and not the disk's blocks. The new folder is built beside the old one, so during a run the disk needs room for both.
 
@@ -13,3 +14,15 @@
 4. If the connection or the power goes halfway, I can still use yesterday's folder.
 5. A picture that many pages share costs me its size once.
 6. Every link either opens its page or is marked as absent.
+
+## Other rules
+- A name matches the longest tail of it that the index has, so `std::vec::Vec` and `Vec` both find `vec::Vec`. If it matches several places, they split its weight. A pin has to be in the index whole, and pins every place that it matches.
+- In an HTML index, a link's names are its label, up to any bracket, and its fragment.
+- Every named or pinned page is fetched. Links are then followed, on the index's server only, until about twice the allowance has been looked at, or 4 MB if that's more.
+- Each run chooses afresh. A page of yesterday's that today's names don't lead to is dropped, and one that was looked at but not kept is downloaded again.
+- A linked PDF, text file, picture or video counts as a page. An archive doesn't, unless it's pinned.
+- A 404 or a 410 makes a file absent. After another error, or a redirect to a server that isn't allowed, yesterday's copy stands in if there is one, and the user is told.
+- A dropped connection, 30 seconds of silence, or a 429, 502, 503 or 504 stops the run at the third try, and a 408 or a 511 at the first.
+- The index is read again after the crawl. If it's gone or its entries differ, as when a sign-in page has taken over, the run stops.
+- A run that would keep no page is refused. So is one whose folder has a file that isn't ours, apart from .DS_Store and Thumbs.db.
+- The contents page lists every kept page, and as many of the user's names as fit in a twentieth of the room that the pins leave.
