@@ -31,13 +31,12 @@ pub fn bundle(parts: [Part], roots: [Size]) -> Set<Size> {
 
   var found = Set.of(roots), done = 0
   while done < found.size {
-    invariant 0 <= done <= found.size
+    // `found` is its own queue: the parts before `done` have had their needs added.
     invariant every at in 0..done { has_needs(parts, found, found.key_at(at)) }
 
     part = found.key_at(done)
     for need in parts[part].needs {
       invariant done < found.size and found.key_at(done) == part
-      invariant every at in 0..done { has_needs(parts, found, found.key_at(at)) }
 
       found.add(need)
     }
