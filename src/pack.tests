@@ -1,4 +1,5 @@
 import ./addresses { Target }
+import ./browser
 import ./samples { home, site_of }
 
 fn order(names: [Str], allowance: Size, pins: [Str] = []) -> Order {
@@ -28,6 +29,46 @@ test "a link leads to its page if that's kept, and otherwise to the absent page"
   expect packed.listed() == "a b"
   expect packed.copies_of("{b}?/old-b#top") == 1
     and packed.copies_of("not-in-this-pack.html?/broken") == 1
+}
+
+// Each of these has a link to the page NAME.
+const places: List<Text> = [
+  `<a title=NAME href=NAME>text</a>`,
+  `<iframe srcdoc="<a title=NAME href=NAME>text</a>"></iframe>`,
+  `<iframe srcdoc="<iframe srcdoc='<a title=NAME href=NAME>text</a>'></iframe>"></iframe>`,
+  `<iframe srcdoc="<svg><a title=NAME href=NAME><text>text</text></a></svg>"></iframe>`,
+  `<map><area title=NAME alt="" href=NAME></map>`,
+  `<svg><a title="NAME" href="NAME"><rect/></a></svg>`,
+  `<svg><text><a title="NAME" xlink:href="NAME">text</a></text></svg>`,
+  `<svg><foreignObject><a title="NAME" href="NAME">text</a></foreignObject></svg>`,
+]
+
+fn Pack.links(self) -> List<browser.Link> {
+  @files.flat_map(file => browser.links(file.bytes.utf8_lossy()))
+}
+
+test "wherever a link is, it's marked if its page is absent, and only then" {
+  place = places[each(0..places.size)]
+  markup = place.replace("NAME", "kept") + place.replace("NAME", "gone")
+  is_own_file = place.starts_with("<svg") and each(false, true)
+  found = site_of([
+    ("a", if is_own_file { "<object data=a.svg></object>" } else { markup }),
+    ("a.svg", markup),
+    ("kept", ""),
+    ("gone", "404"),
+  ])
+  links = assemble(found, order(["a", "kept"], 100_000)).links().filter(link => link.label != "")
+  expect links.map(link => "{link.label} {link.is_marked}") == ["kept false", "gone true"]
+}
+
+test "the contents page marks a name whose page is absent" {
+  packed = assemble(illustrated(), order(["b", "broken"], 100_000))
+  links = packed.links()
+  expect links.count(link => link.is_marked) == 2  // The other is in the page a.
+  for link in links {
+    expect link.is_marked == (link.file == "not-in-this-pack.html")
+    expect packed.files.any(file => file.name == link.file)
+  }
 }
 
 test "a picture is stored once, even if it has two addresses" {

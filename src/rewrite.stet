@@ -5,12 +5,12 @@ import html/scan
 import ./addresses { Target }
 import ./css
 import ./document { Document, Role }
+import ./marks
 
 // Goes in each page's head. It turns off inline event handlers, and marks links to absent pages.
-pub const page_head = """
-  <meta charset="utf-8"><meta http-equiv="Content-Security-Policy" content="script-src 'none'">
-  <style>a[href^=not-in-this-pack]\{opacity:.7\}a[href^=not-in-this-pack]::after\{content:"[absent]"!important;color:#d22;font:10px sans-serif;vertical-align:super\}</style>
-  """
+pub const page_head = `<meta charset="utf-8">`
+  + `<meta http-equiv="Content-Security-Policy" content="script-src 'none'">`
+  + "\n{marks.for_text}"
 
 // `moved_to` is set if the page does nothing but send the browser to another.
 pub data Page { document: Document, moved_to: Text? }
@@ -19,6 +19,7 @@ pub data Page { document: Document, moved_to: Text? }
 pub fn page(source: Str, address: Str, home: Str) -> Page {
   head = editing.place_in_head(source)
   var writer = Writer("html", address, home)
+  writer.styles.add(marks.for_text)
   writer.document.add("\u{feff}")  // A browser only looks for a charset in the first kilobyte.
   writer.add_markup(source[..head])
   writer.document.add(page_head)
@@ -44,6 +45,7 @@ type Writer {
   home: Str,
   base: Text? = none,
   moved_to: Text? = none,
+  styles: Set<Text> = Set(),  // the marks that the document has, or that its head will have
 }
 
 fn Writer.new(extension: Str, address: Str, home: Str) -> Writer {
@@ -183,6 +185,7 @@ fn Writer.add_tag(edit self, tag: html.Tag, written: Str) {
   }
 
   var places = List<scan.Attribute>()
+  first_slot = @document.slots.size
   scanned = scan.tag(written, written.find_or_end('<') + 1, edit places)
     else panic("the tokenizer found this tag")
   @document.add(written[..scanned.name_end])
@@ -193,6 +196,26 @@ fn Writer.add_tag(edit self, tag: html.Tag, written: Str) {
   }
 
   @document.add(if tag.is_self_closing { "/>" } else { ">" })
+  if @document.slots[first_slot..].any(slot => slot.role is :link) { @add_mark(tag) }
+}
+
+// Adds what it takes to mark the link that was just written, in case its page isn't kept.
+fn Writer.add_mark(edit self, tag: html.Tag) {
+  if tag.foreign or @document.extension == "svg" {
+    @add_style(marks.for_drawing)
+  } else if tag.name == "area" {
+    labels = ["alt", "title", "href"].filter_map(name => tag.get(name))
+    @document.add(`<span style="display:none">`)
+    @add_text(labels.first_where(label => not label.is_blank()) else "", is_attribute: true)
+    @document.add(" [absent] </span>")
+    @add_style(marks.for_area)
+  } else {
+    @add_style(marks.for_text)
+  }
+}
+
+fn Writer.add_style(edit self, style: Str) {
+  if @styles.add(style) { @document.add(style) }
 }
 
 fn Writer.add_attribute(edit self, name: Str, value: Str, kind: Meaning) {

@@ -59,6 +59,16 @@ test "the title, the base and an immediate refresh are read" {
   expect read(`<meta http-equiv=refresh content="600; url=b">`).moved_to is none
 }
 
+test "a drawing pays for its marks once, and only if it has a link" {
+  links = each(0, 1, 2)
+  stored = drawing("<svg>{`<a href="b"/>`.repeat(links)}</svg>", "{home}/d", home)
+  expect stored.body.utf8_lossy().count("<style") == min(links, 1)
+}
+
+test "an area's label is escaped" {
+  expect rewritten(`<area alt="Vec<T>" href=b>`).contains(">Vec&lt;T> [absent]")
+}
+
 test "the doctype stays first" {
   expect read("<!doctype html><p>").document.body.starts_with("\u{feff}<!doctype html><meta")
 }
@@ -101,6 +111,7 @@ const pieces: List<Text> = [
   "\u{0}",
   "<!--",
   "<a href=b>",
+  "<area href=b>",
 ]
 
 test "any jumble of markup is stored in a form that can be read back" (choices: List<u8>) {

@@ -23,6 +23,7 @@ fn outcome(address: Str, source: Str) -> Outcome {
     document: match address.last_bytes(4) {
       ".png" => Document { extension: "png", body: copy source.bytes }
       ".css" => rewrite.style_sheet(source, address, home)
+      ".svg" => rewrite.drawing(source, address, home)
       else => rewrite.page(source, address, home).document
     },
   })

@@ -12,6 +12,7 @@ from pathlib import Path
 
 PAGES = 3000
 ABSENT = "not-in-this-pack.html"
+MARK = r'a\[href\^=([\w-]+)\]::after\{content:"\[absent\]"'
 
 site = {
     "/index.html": "".join(f'<a href="p{n}.html">lib.name{n}</a>' for n in range(PAGES)),
@@ -67,6 +68,11 @@ class Auditor(HTMLParser):
     def __init__(self, files, titles):
         super().__init__()
         self.files, self.titles = files, titles
+        self.marked = ()
+
+    def handle_data(self, text):
+        if self.lasttag == "style":
+            self.marked += tuple(re.findall(MARK, text))
 
     def handle_starttag(self, tag, attributes):
         for attribute, value in attributes:
@@ -74,6 +80,7 @@ class Auditor(HTMLParser):
                 continue
             name, _, original = value.split("#")[0].partition("?")
             assert name in self.files and (tag == "a" or name != ABSENT), value
+            assert value.startswith(self.marked) == (name == ABSENT), value
             if tag == "img":
                 assert self.files[name].decode() == site[original], value
             if page := re.fullmatch(r"/p(\d+).html", original):
