@@ -5,4 +5,5 @@
   let to = decodeURIComponent(location.search.slice(1));
   if (to[0] == "/") to = document.body.dataset.home + to;
   if (/^https?:/.test(to)) online.href = online.textContent = to + location.hash;
+  else online.textContent = to.replace("invalid:", "");
 </script>

@@ -63,11 +63,18 @@ fn Writer.add_reference(edit self, role: Role, reference: Str) -> Bool {
     ["data:", "about:"].any(scheme => text.first_bytes(scheme.size).equals_no_case_ascii(scheme))
   if text.is_empty() or text.starts_with("#") or is_inline { return false }
   target = @resolve(text)
-  if role is :link and target is none { return false }
+  if role is :link and target is none and not names_a_file(text) { return false }
 
-  // A need that doesn't resolve still gets a slot, so that its page counts as incomplete.
+  // One that doesn't resolve still gets a slot, so that a link is marked as absent, and a need
+  // makes its page incomplete.
   @document.add_reference(role, target else Target { address: "invalid:{text}" }, @home)
   true
+}
+
+// Tells a link to a file from one that's for another app, such as mailto:.
+fn names_a_file(reference: Str) -> Bool {
+  (scheme, some(_)) = reference.cut(':') else return true
+  scheme.has('/') or scheme.lower_ascii() is "http" | "https" | "ftp" | "file"
 }
 
 fn Writer.add_css(edit self, source: [u8], is_attribute: Bool) {
@@ -98,7 +105,7 @@ fn Writer.add_tokens(edit self, source: Str) -> Size {
     match span.token {
       :start(tag) => {
         if tag.name == "script" and tag.is_self_closing and not tag.foreign { return span.hi }
-        element = if tag.is_self_closing { "" } else { tag.name }
+        element = if tag.is_self_closing { "" } else { copy @local_name(tag.name) }
         @obey(tag)
         if not is_dropped(tag) { @add_tag(tag, written) }
       }
@@ -107,12 +114,25 @@ fn Writer.add_tokens(edit self, source: Str) -> Size {
         if name is not "script" | "noscript" | "link" { @document.add(written) }
       }
       :text(_) => @add_contents(element, written)
-      // An XML declaration may name an encoding that the text is no longer in.
-      :comment(_) => if not written.starts_with("<?xml ") { @document.add(written) }
+      :comment(_) => @add_comment(written)
     }
   }
 
   source.size
+}
+
+// The tokenizer takes XML's instructions for comments.
+fn Writer.add_comment(edit self, written: Str) {
+  // An XML declaration may name an encoding that the text is no longer in.
+  if written.starts_with("<?xml ") { return }
+  if @document.extension != "svg" { return @document.add(written) }
+
+  attributes =
+    written.strip_prefix("<?xml-stylesheet")?.strip_suffix("?>") else return @document.add(written)
+  [:start(tag)] = html.tokens("<link {attributes}>") else return @document.add(written)
+  @document.add("<?xml-stylesheet")
+  for (name, value) in tag.attributes { @add_attribute(name, value, meaning("link", name)) }
+  @document.add("?>")
 }
 
 fn Writer.add_contents(edit self, element: Str, written: Str) {
@@ -165,8 +185,8 @@ type Meaning = reference(Role) | image_list | style | inline_page | form_target 
 
 // An integrity or crossorigin attribute would stop a browser from loading a file from a folder.
 table meaning(element: Str, attribute: Str) -> Meaning {
-  "a" or "area"                           | "href" or "xlink:href"            => :reference(:link)
-  "link" or "image" or "use" or "feimage" | "href" or "xlink:href"            => :reference(:need)
+  "a" or "area"                           | "href"                            => :reference(:link)
+  "link" or "image" or "use" or "feimage" | "href"                            => :reference(:need)
   "object"                                | "data"                            => :reference(:frame)
   "iframe" or "frame" or "embed"          | "src"                             => :reference(:frame)
   _                                       | "src" or "poster" or "background" => :reference(:need)
@@ -178,9 +198,22 @@ table meaning(element: Str, attribute: Str) -> Meaning {
   _                                       | _                                 => :other
 }
 
+// A drawing chooses its own prefixes, so it may write <a xlink:href> as <ns0:a ns1:href>.
+fn Writer.local_name(self, name: Str) -> Str {
+  if @document.extension == "svg" or name == "xlink:href" {
+    name.cut(':').1 else name
+  } else {
+    name
+  }
+}
+
+fn Writer.meaning_of(self, element: Str, attribute: Str) -> Meaning {
+  meaning(@local_name(element), if @local_name(attribute) == "href" { "href" } else { attribute })
+}
+
 // Names are copied from `written` and not from `tag`, since their case matters in a drawing.
 fn Writer.add_tag(edit self, tag: html.Tag, written: Str) {
-  if tag.attributes.all(((name, _)) => meaning(tag.name, name) is :other) {
+  if tag.attributes.all(((name, _)) => @meaning_of(tag.name, name) is :other) {
     return @document.add(written)
   }
 
@@ -192,7 +225,7 @@ fn Writer.add_tag(edit self, tag: html.Tag, written: Str) {
   for place in places {
     name = written[place.name_start..place.name_end]
     value = html.unescape_attribute(written[place.value_start..place.value_end])
-    @add_attribute(name, value, meaning(tag.name, name.lower_ascii()))
+    @add_attribute(name, value, @meaning_of(tag.name, name.lower_ascii()))
   }
 
   @document.add(if tag.is_self_closing { "/>" } else { ">" })

@@ -59,6 +59,23 @@ test "the title, the base and an immediate refresh are read" {
   expect read(`<meta http-equiv=refresh content="600; url=b">`).moved_to is none
 }
 
+test "a drawing's references are found in XML's other spellings" {
+  stored = drawing(
+    `<?xml version="1.0"?><?xml-stylesheet href='a' type="text/css"?>`
+      + `<n:svg><n:style>@import "b";</n:style><n:image l:href="c"/><n:a l:href="d"/></n:svg>`,
+    "{home}/drawing",
+    home,
+  )
+  expect stored.needs() == ["{home}/a", "{home}/b", "{home}/c"]
+  expect stored.references(:link) == ["{home}/d"] and stored.body.contains(marks.for_drawing)
+  expect shown(stored).starts_with(`<?xml-stylesheet href="@?/a" type="text/css"?><n:svg>`)
+}
+
+test "a link to a file that could never be packed leads to the absent page" {
+  reference = each("ftp://a.example/b", "FILE:///b.html", "http://[b", "//[b:c")
+  expect rewritten("<a href={reference}>").starts_with(`<a href="@?invalid:`)
+}
+
 test "a drawing pays for its marks once, and only if it has a link" {
   links = each(0, 1, 2)
   stored = drawing("<svg>{`<a href="b"/>`.repeat(links)}</svg>", "{home}/d", home)
@@ -112,9 +129,13 @@ const pieces: List<Text> = [
   "<!--",
   "<a href=b>",
   "<area href=b>",
+  "<?xml-stylesheet href=",
+  "?>",
 ]
 
 test "any jumble of markup is stored in a form that can be read back" (choices: List<u8>) {
-  stored = read(choices.map(choice => copy pieces[Int(choice) % pieces.size]).join("")).document
-  expect document.restore(stored.outline(), stored.body, home) == stored
+  source = choices.map(choice => copy pieces[Int(choice) % pieces.size]).join("")
+  for stored in [read(source).document, drawing(source, "{home}/d", home)] {
+    expect document.restore(stored.outline(), stored.body, home) == stored
+  }
 }
