@@ -24,6 +24,8 @@ pub fn links(source: Str) -> List<Link> {
     } else if tag.foreign {
       has_rule(css, "svg a[*|href^=?]", href, "outline:1px dashed")
         and has_rule(css, "svg a[*|href^=?] *", href, "text-decoration:line-through")
+        and has_rule(css, "a[*|href^=?] text", href, "fill:#d22")
+        and has_rule(css, "text a[*|href^=?]", href, "fill:#d22")
     } else {
       has_rule(css, "a[href^=?]::after", href, `content:"[absent]"`)
     }

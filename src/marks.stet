@@ -6,12 +6,13 @@ pub const for_text = `<style>a[href^=not-in-this-pack]{opacity:.7}`
   + `a[href^=not-in-this-pack]::after{content:"[absent]"!important;`
   + `color:#d22;font:10px sans-serif;vertical-align:super}</style>`
 
-// CSS can't add words to a drawing, so there a link is struck through and outlined. The last rule
-// is for HTML inside a drawing, and `*|href` matches xlink:href too.
+// CSS can't add words to a drawing, so there a link is red, struck through and outlined. The last
+// rule is for HTML inside a drawing, and `*|href` matches xlink:href too.
 pub const for_drawing = `<style xmlns="http://www.w3.org/2000/svg">`
   + `svg a[*|href^=not-in-this-pack]{opacity:.5;outline:1px dashed #d22}`
   + `svg a[*|href^=not-in-this-pack],svg a[*|href^=not-in-this-pack] *`
-  + `{text-decoration:line-through!important}`
+  + `{text-decoration:line-through}`
+  + `a[*|href^=not-in-this-pack] text,text a[*|href^=not-in-this-pack]{fill:#d22!important}`
   + `a[href^=not-in-this-pack]::after{content:"[absent]"}</style>`
 
 // An area of an image map is invisible, so a hidden label follows it, which this shows.
