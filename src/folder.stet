@@ -36,7 +36,7 @@ pub fn read_versions(path: Path, home: Str) -> Map<Text, Version> {
     if not document.is_file_name(entry.file) { continue }
     bytes = read_if_present(path, entry.file) else continue
     restored = document.restore(entry.outline, bytes, home) else continue
-    versions[entry.address] = Version { document: restored, validators: entry.validators }
+    versions[entry.address] = Version { document: restored, validators: entry.usable_validators() }
   }
 
   versions

@@ -152,6 +152,15 @@ test "yesterday's files are rechecked, and only changed ones are downloaded" {
   })
 }
 
+test "files that an earlier edition packed are downloaded again, to get today's marks" {
+  with_docs(() => {
+    _ = run_command(command())
+    listing = read_file("out/tunnel-manifest.jsonl") else panic("it was written")
+    write_file("out/tunnel-manifest.jsonl", listing.replace(`"edition"`, `"unknown"`))
+    expect run_command(command()).stdout.contains("Downloaded 3 files, and found 0 unchanged")
+  })
+}
+
 type Event =
   | nothing
   | page_edited

@@ -2,16 +2,35 @@
 import json { Json }
 import ./document { Outline }
 import ./remote { Validators, Version }
+import ./rewrite
 
 pub const file_name = "tunnel-manifest.jsonl"
 
-pub data Entry { address: Text, file: Text, validators: Validators, outline: Outline }
+pub data Entry {
+  address: Text,
+  file: Text,
+  validators: Validators,
+  outline: Outline,
+  edition: Int = 0,
+}
 
 Entry is Json { is_saved = true }
 
 pub fn line(address: Str, file: Str, version: Version) -> Text {
   outline = version.document.outline()
-  json.encode(Entry { address, file, validators: version.validators, outline }) + "\n"
+  json.encode(Entry {
+    address,
+    file,
+    validators: version.validators,
+    outline,
+    edition: rewrite.edition,
+  }) + "\n"
+}
+
+// A file that another edition rewrote has to be downloaded again, but can still stand in for
+// itself.
+pub fn Entry.usable_validators(self) -> Validators {
+  if @edition == rewrite.edition { @validators } else { Validators {} }
 }
 
 // It's only a cache, so a damaged line is passed over, and its file is downloaded again.

@@ -7,6 +7,10 @@ import ./css
 import ./document { Document, Role }
 import ./marks
 
+// Raise this when a change here should reach files that are already packed. Otherwise they're kept
+// as they are for as long as the server says that they're unchanged.
+pub const edition = 1
+
 // Goes in each page's head. It turns off inline event handlers, and marks links to absent pages.
 pub const page_head = `<meta charset="utf-8">`
   + `<meta http-equiv="Content-Security-Policy" content="script-src 'none'">`
