@@ -59,6 +59,6 @@ pub fn replace_with(path: Path, packed: Pack) {
   }
 
   file_trees.save_tree_with(path, options, (edit tree) => {
-    for file in packed.files { tree.add_file(file.name, add => add(file.bytes)) }
+    for name, bytes in packed.files { tree.add_file(name, add => add(bytes)) }
   })
 }

@@ -5,7 +5,8 @@ import ./document { FileName, Slot }
 import ./formats
 import ./index { Wish }
 import ./manifest
-import ./plan { Candidate, Part }
+import ./pieces { Piece, PieceId, Pieces }
+import ./plan
 import ./remote { Version }
 import ./site { Site }
 
@@ -24,57 +25,56 @@ pub fn Order.seeds(self) -> Map<Text, F64> {
   seeds
 }
 
-pub data File { name: Text, bytes: List<u8> }
-
-// `pages` has the addresses of the pages that were kept.
 pub type Pack {
-  pub readonly files: List<File>,
-  pub readonly pages: Set<Text>,
+  pub readonly files: Map<Text, List<u8>>,  // by name
+  pub readonly names: Map<Text, FileName>,  // the file for each address that was kept
+  pub readonly pages: Set<Text>,            // which of those addresses are pages
   pub readonly allowance: Size,
 }
-  claim @files.sum(file => file.bytes.size) <= @allowance
+  claim total(@files) <= @allowance
 
-pub fn Pack.size(self) -> Int { @files.sum(file => file.bytes.size) }
+spec fn total(files: Map<Text, List<u8>>) -> Int { files.values().sum(bytes => bytes.size) }
+
+pub fn Pack.size(self) -> Int { @files.map((_, bytes) => Int(bytes.size)).sum() }
 
 pub type Refusal = broken_pin(address: Text, problem: Text) | too_small(needed: Int) | no_page_fits
 
 pub fn assemble(found: Site, order: Order) -> Pack {
-  claim if succeeds { result.files.sum(file => file.bytes.size) <= order.allowance }
+  claim if succeeds { total(result.files) <= order.allowance }
 
   for pin in order.pins {
     if found.problem(pin) is some(problem) { fail Refusal.broken_pin(pin, problem) }
   }
 
   items = list_items(found, order)
-  parts = parts_for(found, items)
-  pins = order.pins.map(pin => position_of(found, items, pin))
+  offered = pieces_for(found, items)
+  pins = order.pins.map(pin => PieceId.entry(found.locate(pin)))
   absent_page = contents.absent_page(order.home).into_text()
-  overhead = absent_page.size + contents.top([], 0, order.home).body.size
+  needed =
+    absent_page.size + contents.top([], 0, order.home).body.size + pieces.room_for(offered, pins)
 
   // The list of names gets up to a twentieth of what the pins leave.
-  spare = order.allowance - overhead - plan.size_of(parts, plan.bundle(parts, pins))
-  top = contents.top(order.wishes, spare / 20, order.home)
+  top = contents.top(order.wishes, (order.allowance - needed) / 20, order.home)
   room = order.allowance - absent_page.size - top.body.size
-  kept = plan.choose(parts, pins, candidates_of(items), room) catch plan.PinsTooLarge(pinned) {
-    fail Refusal.too_small(overhead + pinned.size)
+  kept = pieces.choose(offered, pins, candidates_of(items), room) catch plan.PinsTooLarge(_) {
+    fail Refusal.too_small(needed)
   }
 
-  chosen = items.values().filter(item => kept.has(item.position))
-  pages = Set.of(chosen.filter(item => item.is_page).map(item => copy item.address))
+  var names = Map<Text, FileName>(), pages = Set<Text>()
+  for item in items {
+    if not kept.has(PieceId.entry(item.address)) { continue }
+    names[item.address] = item.file
+    if item.is_page { pages.add(item.address) }
+  }
+
   if pages.is_empty() { fail Refusal.no_page_fits }
 
-  var files = render(found, chosen, top)
-  files.push(File { name: document.absent_name, bytes: absent_page.into_bytes() })
-  if files.sum(file => file.bytes.size) > order.allowance {
-    panic("a file is larger than was planned")
-  }
-
-  Pack { files, pages, allowance: order.allowance }
+  files = render(found, names, offered, kept.keys(), top, absent_page)
+  Pack { files, names, pages, allowance: order.allowance }
 }
 
-// An address whose file can be displayed. Its `position` is the same among the items and the parts.
+// An address whose file can be displayed.
 type Item {
-  position: Size,
   address: Text,
   version: read Version,
   file: FileName,
@@ -83,9 +83,10 @@ type Item {
   is_pinned: Bool,
 }
 
-fn list_items(found: Site, order: Order) -> Map<Text, Item> {
+// Returns the items in the order that the contents page lists them.
+fn list_items(found: Site, order: Order) -> List<Item> {
   pinned = Set.of(order.pins.map(pin => copy found.locate(pin)))
-  var items = Map<Text, Item>()
+  var items = List<Item>()
   for address, importance in found.importance(order.seeds()) {
     some(:file(version)) = found.outcomes.get(address) else continue
     if found.problem(address) is not none { continue }
@@ -96,21 +97,12 @@ fn list_items(found: Site, order: Order) -> Map<Text, Item> {
     is_page =
       is_pinned or extension == "html" or (importance > 0.0 and extension != formats.unknown)
     file = version.document.file_name(address)
-    items[address] = Item {
-      position: items.size,
-      address,
-      version,
-      file,
-      importance,
-      is_page,
-      is_pinned,
-    }
+    items.push(Item { address, version, file, importance, is_page, is_pinned })
   }
 
+  items.sort_by(item => (not item.is_pinned, -item.importance))
   items
 }
-
-fn Item.manifest_line(self) -> Text { manifest.line(@address, @file, @version) }
 
 fn Item.contents_row(self) -> Text {
   if not @is_page { return "" }
@@ -119,46 +111,55 @@ fn Item.contents_row(self) -> Text {
   contents.row(@file, if title.is_empty() { path } else { title }, @is_pinned).into_text()
 }
 
-fn position_of(found: Site, items: Map<Text, Item>, address: Str) -> Size {
-  items.get(found.locate(address))?.position else panic("a file that has no problem is an item")
-}
+fn pieces_for(found: Site, items: [Item]) -> Pieces {
+  var offered = Map<PieceId, Piece>()
+  for item in items {
+    offered[PieceId.entry(item.address)] = Piece {
+      needs: [:file(item.file)],
+      line: manifest.line(item.address, item.file, item.version),
+      row: item.contents_row(),
+    }
 
-// An item's part is just its lines in the manifest and the contents. Its file is a part of its own,
-// since several items may have the same one.
-fn parts_for(found: Site, items: Map<Text, Item>) -> List<Part> {
-  var parts = List<Part>(), files = Map<Text, Part>()
-  for _, item in items {
-    files[item.file] = Part { size: item.version.document.body.size }
-    var needs = item.version.document.needs().map(need => position_of(found, items, need))
-    needs.push(items.size + (files.position(item.file) else panic("it was just added")))
-    parts.push(Part { size: item.manifest_line().size + item.contents_row().size, needs })
+    offered[PieceId.file(item.file)] = Piece {
+      needs: item.version.document.needs().map(need => PieceId.entry(found.locate(need))),
+      document: item.version.document,
+    }
   }
 
-  parts + files.values()
+  offered
 }
 
-fn candidates_of(items: Map<Text, Item>) -> List<Candidate> {
-  items.values()
-    .filter(item => item.is_page)
-    .map(item => Candidate { part: item.position, importance: item.importance })
+fn candidates_of(items: [Item]) -> Map<PieceId, F64> {
+  Map.of(items.filter(item => item.is_page), item => (PieceId.entry(item.address), item.importance))
 }
 
-fn render(found: Site, chosen: [Item], top: document.Document) -> List<File> {
-  names = Map.of(chosen, item => (copy item.address, copy item.file))
+fn render(
+  found: Site,
+  names: Map<Text, FileName>,
+  offered: Pieces,
+  kept: [PieceId],
+  top: document.Document,
+  absent_page: Str,
+) -> Map<Text, List<u8>> {
+  claim total(result) <= pieces.total(offered, kept) + top.body.size + absent_page.size
+
+  var files = Map<Text, List<u8>>(), lines = List<u8>()
   var listing = top.render(slot => name_for(found, names, slot))
-  var files = List<File>(), written = Set<Text>(), lines = ""
-  for item in chosen.sorted_by(each => (not each.is_pinned, -each.importance)) {
-    listing.extend(item.contents_row())
-    lines.add(item.manifest_line())
-    if not written.add(item.file) { continue }
-    files.push(File {
-      name: item.file,
-      bytes: item.version.document.render(slot => name_for(found, names, slot)),
-    })
+  for at, id in kept {
+    invariant total(files) + lines.size + listing.size
+      <= top.body.size + pieces.total(offered, kept[..at])
+
+    piece = offered[id]
+    listing.extend(piece.row)
+    lines.extend(piece.line)
+    if id is :file(name) and piece.document is some(stored) {
+      files[name] = stored.render(slot => name_for(found, names, slot))
+    }
   }
 
-  files.push(File { name: contents.file_name, bytes: listing })
-  files.push(File { name: manifest.file_name, bytes: lines.into_bytes() })
+  files[contents.file_name] = listing
+  files[manifest.file_name] = lines
+  files[document.absent_name] = absent_page.bytes
   files
 }
 

@@ -9,7 +9,7 @@ fn order(names: [Str], allowance: Size, pins: [Str] = []) -> Order {
 
 fn Pack.listed(self) -> Text { @pages.keys().sorted().join(" ").replace("{home}/", "") }
 
-fn Pack.copies_of(self, text: Str) -> Int { @files.count(file => file.bytes.contains(text)) }
+fn Pack.copies_of(self, text: Str) -> Int { @files.count((_, bytes) => bytes.contains(text)) }
 
 fn illustrated() -> Site {
   site_of([
@@ -44,7 +44,7 @@ const places: List<Text> = [
 ]
 
 fn Pack.links(self) -> List<browser.Link> {
-  @files.flat_map(file => browser.links(file.bytes.utf8_lossy()))
+  @files.values().flat_map(bytes => browser.links(bytes.utf8_lossy()))
 }
 
 test "wherever a link is, it's marked if its page is absent, and only then" {
@@ -67,7 +67,7 @@ test "the contents page marks a name whose page is absent" {
   expect links.count(link => link.is_marked) == 2  // The other is in the page a.
   for link in links {
     expect link.is_marked == (link.file == "not-in-this-pack.html")
-    expect packed.files.any(file => file.name == link.file)
+    expect packed.files.has(link.file)
   }
 }
 

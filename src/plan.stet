@@ -17,7 +17,7 @@ pub spec fn is_complete(parts: [Part], kept: Set<Size>) -> Bool {
   every part in kept { has_needs(parts, kept, part) }
 }
 
-spec fn total(parts: [Part], listed: [Size]) -> Int {
+pub spec fn total(parts: [Part], listed: [Size]) -> Int {
   listed.sum(part => if part < parts.size { parts[part].size } else { 0 })
 }
 

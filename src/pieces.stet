@@ -1,0 +1,131 @@
+// What could go in the folder. The plan is made from these pieces' sizes, and the folder from their
+// bytes, so the two can't disagree.
+import ./document { Document }
+import ./plan { Candidate, Part }
+
+// An `entry` lists an address. It's apart from its `file`, since several may have the same one.
+pub type PieceId = entry(address: Text) | file(name: Text)
+
+pub data Piece {
+  needs: List<PieceId>,
+  line: Text = "",  // for the manifest
+  row: Text = "",   // for the contents page
+  document: read Document? = none,
+}
+
+pub type Pieces = Map<PieceId, Piece>
+
+pub spec fn size_of(piece: Piece) -> Int {
+  piece.line.size
+    + piece.row.size
+    + if piece.document is some(stored) { stored.body.size } else { 0 }
+}
+
+pub spec fn total(pieces: Pieces, ids: [PieceId]) -> Int {
+  ids.sum(id => if pieces.get(id) is some(piece) { size_of(piece) } else { 0 })
+}
+
+// Returns a part for each piece, at the same position.
+pub fn parts_of(pieces: Pieces) -> List<Part> {
+  claim are_parts_of(result, pieces)
+
+  var parts = List<Part>()
+  for at in 0..pieces.size {
+    invariant parts.size == at
+    invariant every done in 0..at { is_part_of(parts[done], pieces.value_at(done), pieces) }
+
+    parts.push(part_of(pieces.value_at(at), pieces))
+  }
+
+  parts
+}
+
+fn part_of(piece: Piece, pieces: Pieces) -> Part {
+  claim is_part_of(result, piece, pieces)
+
+  Part {
+    size: piece.line.size + piece.row.size + (piece.document?.body.size else 0),
+    needs: positions(pieces, piece.needs),
+  }
+}
+
+spec fn is_part_of(part: Part, piece: Piece, pieces: Pieces) -> Bool {
+  part.size == size_of(piece) and are_positions(part.needs, pieces, piece.needs)
+}
+
+pub spec fn are_parts_of(parts: [Part], pieces: Pieces) -> Bool {
+  parts.size == pieces.size
+    and every at, part in parts { is_part_of(part, pieces.value_at(at), pieces) }
+}
+
+spec fn are_positions(numbers: [Size], pieces: Pieces, ids: [PieceId]) -> Bool {
+  numbers.size == ids.size and every at, id in ids {
+    numbers[at] < pieces.size and pieces.key_at(numbers[at]) == id
+  }
+}
+
+fn positions(pieces: Pieces, ids: [PieceId]) -> List<Size> {
+  claim are_positions(result, pieces, ids)
+
+  var numbers = List<Size>()
+  for at, id in ids {
+    invariant are_positions(numbers, pieces, ids[..at])
+
+    numbers.push(pieces.position(id) else panic("a file that has no problem has its pieces"))
+  }
+
+  numbers
+}
+
+// Returns the room that `pins` take, with all that they need.
+pub fn room_for(pieces: Pieces, pins: [PieceId]) -> Int {
+  parts = parts_of(pieces)
+  plan.size_of(parts, plan.bundle(parts, positions(pieces, pins)))
+}
+
+// Returns the pieces to keep, in their order. `pages` has the importance of each candidate.
+pub fn choose(
+  pieces: Pieces,
+  pins: [PieceId],
+  pages: Map<PieceId, F64>,
+  room: Int,
+) -> Set<PieceId> {
+  claim fails == (room_for(pieces, pins) > room)
+  claim if succeeds { total(pieces, result.keys()) <= room }
+  claim if succeeds {
+    every pin in pins { result.has(pin) }
+  }
+
+  claim if succeeds { is_complete(pieces, result) }
+
+  parts = parts_of(pieces)
+  places = positions(pieces, pages.keys())
+  candidates =
+    List.filled_by(pages.size, at => Candidate { part: places[at], importance: pages.value_at(at) })
+  pick(pieces, parts, plan.choose(parts, positions(pieces, pins), candidates, room))
+}
+
+pub spec fn is_complete(pieces: Pieces, kept: Set<PieceId>) -> Bool {
+  every id in kept {
+    pieces.has(id) and every need in pieces[id].needs { kept.has(need) }
+  }
+}
+
+fn pick(pieces: Pieces, parts: [Part], planned: Set<Size>) -> Set<PieceId> {
+  proved require are_parts_of(parts, pieces) and plan.is_complete(parts, planned)
+  claim total(pieces, result.keys()) <= plan.weight(parts, planned)
+  claim every part in planned { result.has(pieces.key_at(part)) }
+  claim is_complete(pieces, result)
+
+  in_order = planned.keys().sorted()
+  var kept = Set<PieceId>()
+  for at, part in in_order {
+    invariant total(pieces, kept.keys()) <= plan.total(parts, in_order[..at])
+    invariant every done in 0..at { kept.has(pieces.key_at(in_order[done])) }
+    invariant every id in kept { pieces.position(id) is some(place) and planned.has(place) }
+
+    kept.add(pieces.key_at(part))
+  }
+
+  kept
+}
