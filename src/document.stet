@@ -37,27 +37,66 @@ pub fn Document.add_reference(edit self, role: Role, target: Target, home: Str) 
 
 // Returns the addresses that it refers to in this role, each once.
 pub fn Document.references(self, role: Role) -> List<Text> {
+  claim every slot in @slots { slot.role != role or result.has(slot.address) }
+
   var found = Set<Text>()
-  for slot in @slots {
+  for at, slot in @slots {
+    invariant every done in 0..at { @slots[done].role != role or found.has(@slots[done].address) }
+
     if slot.role == role { found.add(slot.address) }
   }
 
-  found.into_list()
+  prove every address in found { found.keys().has(address) }
+  found.keys()
 }
 
-pub fn Document.needs(self) -> List<Text> { @references(:need) + @references(:frame) }
+pub fn Document.needs(self) -> List<Text> {
+  claim every slot in @slots { slot.role is :link or result.has(slot.address) }
+
+  @references(:need) + @references(:frame)
+}
+
+// Whether each slot has room for a name, inside the body and before the next slot.
+fn Document.has_room_for_names(self) -> Bool {
+  every at, slot in @slots {
+    slot.at + name_size <= @body.size and (at == 0 or @slots[at - 1].at + name_size <= slot.at)
+  }
+}
+
+// Whether `bytes` differ from the body only in its slots.
+pub spec fn Document.is_intact_in(self, bytes: [u8]) -> Bool {
+  bytes.size == @body.size and every at in 0..bytes.size {
+    bytes[at] == @body[at] or any slot in @slots { slot.at <= at < slot.at + name_size }
+  }
+}
 
 // Returns the body with a name in each slot.
 pub fn Document.render(self, name_for: fn(Slot) -> FileName) -> List<u8> {
+  require @has_room_for_names()
   claim result.size == @body.size
+  claim @is_intact_in(result)
+  claim every slot in @slots { appears_at(result, name_for(slot), slot.at) }
 
   var bytes = copy @body
-  for slot in @slots {
-    name = name_for(slot)
-    for offset, byte in name.bytes { bytes[slot.at + offset] = byte }
+  for done, slot in @slots {
+    invariant @is_intact_in(bytes)
+    invariant every at in 0..done { appears_at(bytes, name_for(@slots[at]), @slots[at].at) }
+    invariant every at in 0..done { @slots[at].at <= @slots[done - 1].at }
+
+    overwrite(edit bytes, slot.at, name_for(slot))
   }
 
   bytes
+}
+
+fn overwrite(edit bytes: List<u8>, start: Size, name: [u8]) {
+  proved require start + name.size <= bytes.size
+  claim bytes.size == (old bytes).size and appears_at(bytes, name, start)
+  claim every at in 0..bytes.size {
+    start <= at < start + name.size or bytes[at] == (old bytes)[at]
+  }
+
+  for offset, byte in name { bytes[start + offset] = byte }
 }
 
 pub fn Document.digest(self) -> Text {
@@ -120,6 +159,7 @@ pub fn restore(outline: Outline, take rendered: List<u8>, home: Str) -> Document
     slots,
   }
 
+  if not restored.has_room_for_names() { return none }
   restored.body = restored.render(_ => absent_name)
   if restored.digest() == outline.digest { restored } else { none }
 }

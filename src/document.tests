@@ -38,6 +38,7 @@ test "a damaged file is never taken for another document" (position: u8, byte: u
 test "a damaged outline is refused, and so is another server's file" {
   expect restore(Outline { ..sample().outline(), needs: [] }, sample().body, home) is none
   expect restore(Outline { ..sample().outline(), needs: [1 << 50] }, sample().body, home) is none
+  expect restore(Outline { ..sample().outline(), links: [9, 10] }, sample().body, home) is none
   expect restore(sample().outline(), sample().body, "https://other.example") is none
 }
 
