@@ -10,6 +10,14 @@ const style: Html = embed "style.html"
 const absent_body: Html = embed "absent.html"
 const max_places_per_name = 3
 
+const opening: Text = "<!doctype html>{rewrite.page_head}{style.text()}"
+  + "<title>Manuals for the Tunnel</title><h1>Manuals for the Tunnel</h1>\n"
+
+const pages_heading = "<h2>Packed pages</h2>\n"
+
+// The size of a `top` that lists no names.
+pub const bare_top_size = opening.size + pages_heading.size
+
 pub fn absent_page(home: Str) -> Html {
   origin = markup.attribute_text(home)
   "<!doctype html><title>Absent</title>{style}<body data-home=\"{origin}\">{absent_body}</body>"
@@ -18,9 +26,10 @@ pub fn absent_page(home: Str) -> Html {
 // The contents page is this, followed by a `row` for each page that's kept. It lists as many of the
 // project's names as fit in `room_for_names` bytes.
 pub fn top(wishes: [Wish], room_for_names: Int, home: Str) -> Document {
+  claim result.body.size <= bare_top_size + max(room_for_names, 0)
+
   var page = Document { extension: "html" }
-  page.add("<!doctype html>{rewrite.page_head}{style.text()}")
-  page.add("<title>Manuals for the Tunnel</title><h1>Manuals for the Tunnel</h1>\n")
+  page.add(opening)
 
   end = page.body.size + room_for_names
   for wish in wishes {
@@ -35,7 +44,7 @@ pub fn top(wishes: [Wish], room_for_names: Int, home: Str) -> Document {
     }
   }
 
-  page.add("<h2>Packed pages</h2>\n")
+  page.add(pages_heading)
   page
 }
 

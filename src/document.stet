@@ -113,6 +113,10 @@ pub fn Document.file_name(self, address: Str) -> FileName {
   "{hash[..name_size - @extension.size - 1]}.{@extension}"
 }
 
+pub spec fn Document.is_named(self, address: Str, name: Str) -> Bool {
+  @file_name(address) returns _ and @file_name(address) == name
+}
+
 // Whether `file_name` could have given this name.
 pub fn is_file_name(name: Str) -> Bool {
   (hash, some(_)) = name.cut('.') else return false

@@ -1,7 +1,9 @@
 // Works out every byte of the new folder from what was fetched.
+part proofs/pack
+
 import ./addresses
 import ./contents
-import ./document { FileName, Slot }
+import ./document { Document, FileName, Slot }
 import ./formats
 import ./index { Wish }
 import ./manifest
@@ -42,6 +44,27 @@ pub type Refusal = broken_pin(address: Text, problem: Text) | too_small(needed: 
 pub fn assemble(found: Site, order: Order) -> Pack {
   claim if succeeds { total(result.files) <= order.allowance }
 
+  // Every pin is kept, and all that's kept has its file.
+  claim if succeeds {
+    every pin in order.pins { result.names.has(found.locate(pin)) }
+  }
+
+  claim if succeeds {
+    every page in result.pages { result.names.has(page) }
+  }
+
+  claim if succeeds {
+    every address, name in result.names {
+      result.files.has(name) and is_named(found, address, name)
+    }
+  }
+
+  // Every file is a whole copy of one that was fetched, and refers to a kept file for each need.
+  claim if succeeds { are_copies(found, result.names, result.files) }
+
+  // The list of names can't cause the pins to be refused, since `needed` leaves it out.
+  claim if fails Refusal.too_small(needed) { needed > order.allowance }
+
   for pin in order.pins {
     if found.problem(pin) is some(problem) { fail Refusal.broken_pin(pin, problem) }
   }
@@ -50,8 +73,7 @@ pub fn assemble(found: Site, order: Order) -> Pack {
   offered = pieces_for(found, items)
   pins = order.pins.map(pin => PieceId.entry(found.locate(pin)))
   absent_page = contents.absent_page(order.home).into_text()
-  needed =
-    absent_page.size + contents.top([], 0, order.home).body.size + pieces.room_for(offered, pins)
+  needed = absent_page.size + contents.bare_top_size + pieces.room_for(offered, pins)
 
   // The list of names gets up to a twentieth of what the pins leave.
   top = contents.top(order.wishes, (order.allowance - needed) / 20, order.home)
@@ -60,6 +82,76 @@ pub fn assemble(found: Site, order: Order) -> Pack {
     fail Refusal.too_small(needed)
   }
 
+  (names, pages) = list_kept(found, items, kept)
+  if pages.is_empty() { fail Refusal.no_page_fits }
+
+  prove every address, name in names { kept.has(PieceId.file(name)) } by {
+    entry_brings_its_file(found, items, offered, kept, address, name)
+  }
+
+  prove every id in kept { kept.keys().has(id) }
+
+  files = render(found, names, offered, kept.keys(), top, absent_page)
+  Pack { files, names, pages, allowance: order.allowance }
+}
+
+// A picture has one name at all of its addresses, so the folder can't have two copies of it.
+pub proof fn a_picture_has_one_name(picture: Document, places: (Text, Text), names: (Text, Text)) {
+  require picture.extension != "html"
+  require picture.is_named(places.0, names.0), picture.is_named(places.1, names.1)
+  claim names.0 == names.1
+}
+
+// The folder's own files never take the place of one that was fetched.
+pub proof fn own_names_are_free(stored: Document, address: Str, name: Str) {
+  require stored.is_named(address, name)
+  claim not is_own(name)
+}
+
+// Whether a file was fetched from `address`, and is stored under `name`.
+spec fn is_named(found: Site, address: Str, name: Str) -> Bool {
+  found.outcomes.get(address) is some(:file(version)) and version.document.is_named(address, name)
+}
+
+spec fn are_copies(found: Site, names: Map<Text, FileName>, files: Map<Text, List<u8>>) -> Bool {
+  every name, bytes in files {
+    is_own(name) or any address, outcome in found.outcomes {
+      outcome is :file(version)
+        and version.document.is_named(address, name)
+        and is_copy(found, names, version.document, bytes)
+    }
+  }
+}
+
+spec fn is_own(name: Str) -> Bool {
+  name == "index.html" or name == "tunnel-manifest.jsonl" or name == "not-in-this-pack.html"
+}
+
+// Each reference has its file's name if that's kept. Only a link may have the absent page's
+// instead.
+spec fn is_copy(found: Site, names: Map<Text, FileName>, stored: Document, bytes: [u8]) -> Bool {
+  stored.is_intact_in(bytes) and every slot in stored.slots {
+    if names.get(found.locate(slot.address)) is some(name) {
+      appears_at(bytes, name, slot.at)
+    } else {
+      slot.role is :link and appears_at(bytes, "not-in-this-pack.html", slot.at)
+    }
+  }
+}
+
+// Returns the file of each address that's kept, and which of them are pages.
+fn list_kept(found: Site, items: [Item], kept: Set<PieceId>) -> (Map<Text, FileName>, Set<Text>) {
+  proved require every item in items { is_fetched(found, item) }
+  claim every item in items {
+    if kept.has(PieceId.entry(item.address)) { result.0.has(item.address) }
+  }
+
+  claim every address, name in result.0 {
+    kept.has(PieceId.entry(address)) and is_named(found, address, name)
+  }
+
+  claim every page in result.1 { result.0.has(page) }
+
   var names = Map<Text, FileName>(), pages = Set<Text>()
   for item in items {
     if not kept.has(PieceId.entry(item.address)) { continue }
@@ -67,10 +159,7 @@ pub fn assemble(found: Site, order: Order) -> Pack {
     if item.is_page { pages.add(item.address) }
   }
 
-  if pages.is_empty() { fail Refusal.no_page_fits }
-
-  files = render(found, names, offered, kept.keys(), top, absent_page)
-  Pack { files, names, pages, allowance: order.allowance }
+  (names, pages)
 }
 
 // An address whose file can be displayed.
@@ -85,6 +174,8 @@ type Item {
 
 // Returns the items in the order that the contents page lists them.
 fn list_items(found: Site, order: Order) -> List<Item> {
+  claim every item in result { is_fetched(found, item) }
+
   pinned = Set.of(order.pins.map(pin => copy found.locate(pin)))
   var items = List<Item>()
   for address, importance in found.importance(order.seeds()) {
@@ -112,6 +203,9 @@ fn Item.contents_row(self) -> Text {
 }
 
 fn pieces_for(found: Site, items: [Item]) -> Pieces {
+  proved require every item in items { is_fetched(found, item) }
+  claim are_pieces_for(found, items, result)
+
   var offered = Map<PieceId, Piece>()
   for item in items {
     offered[PieceId.entry(item.address)] = Piece {
@@ -120,13 +214,18 @@ fn pieces_for(found: Site, items: [Item]) -> Pieces {
       row: item.contents_row(),
     }
 
-    offered[PieceId.file(item.file)] = Piece {
-      needs: item.version.document.needs().map(need => PieceId.entry(found.locate(need))),
-      document: item.version.document,
-    }
+    offered[PieceId.file(item.file)] = file_piece(found, item)
   }
 
   offered
+}
+
+fn file_piece(found: Site, item: Item) -> Piece {
+  proved require is_fetched(found, item)
+  claim is_file_piece(found, item.file, result)
+
+  stored = item.version.document
+  Piece { needs: stored.needs().map(need => PieceId.entry(found.locate(need))), document: stored }
 }
 
 fn candidates_of(items: [Item]) -> Map<PieceId, F64> {
@@ -138,16 +237,31 @@ fn render(
   names: Map<Text, FileName>,
   offered: Pieces,
   kept: [PieceId],
-  top: document.Document,
+  top: Document,
   absent_page: Str,
 ) -> Map<Text, List<u8>> {
+  proved require every id in kept {
+    offered.has(id)
+      and if id is :file(name) { is_ready(found, names, name, offered[id]) } else { true }
+  }
+
   claim total(result) <= pieces.total(offered, kept) + top.body.size + absent_page.size
+  claim every id in kept {
+    if id is :file(name) { result.has(name) }
+  }
+
+  claim are_copies(found, names, result)
 
   var files = Map<Text, List<u8>>(), lines = List<u8>()
   var listing = top.render(slot => name_for(found, names, slot))
   for at, id in kept {
     invariant total(files) + lines.size + listing.size
       <= top.body.size + pieces.total(offered, kept[..at])
+    invariant every done in 0..at {
+      if kept[done] is :file(name) { files.has(name) }
+    }
+
+    invariant are_copies(found, names, files)
 
     piece = offered[id]
     listing.extend(piece.row)
@@ -165,6 +279,5 @@ fn render(
 
 fn name_for(found: Site, names: Map<Text, FileName>, slot: Slot) -> FileName {
   if names.get(found.locate(slot.address)) is some(name) { return name }
-  if slot.role is not :link { panic("the plan keeps all that a page needs") }
   document.absent_name
 }

@@ -9,6 +9,8 @@ pub data Site { scope: Text, outcomes: Map<Text, Outcome> = Map() }
 
 // Returns where an address's redirects end.
 pub fn Site.locate(self, address: Str) -> Str {
+  claim never panics
+
   var current = address
   for _ in 0..remote.max_redirects {
     some(:moved(next)) = @outcomes.get(current) else break
