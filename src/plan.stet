@@ -24,19 +24,31 @@ pub spec fn total(parts: [Part], listed: [Size]) -> Int {
 // A part counts once, however many others need it.
 pub spec fn weight(parts: [Part], kept: Set<Size>) -> Int { total(parts, kept.keys()) }
 
+spec fn is_called_for(parts: [Part], roots: [Size], found: Set<Size>, at: Int) -> Bool {
+  0 <= at < found.size
+    and (roots.has(found.key_at(at)) or any earlier in 0..at {
+      parts.get(found.key_at(earlier)) is some(user) and user.needs.has(found.key_at(at))
+    })
+}
+
 // Returns `roots` and all that they need, however indirectly.
 pub fn bundle(parts: [Part], roots: [Size]) -> Set<Size> {
   claim every root in roots { result.has(root) }
   claim is_complete(parts, result)
 
+  // It has nothing else: each part is a root, or is needed by one that comes before it.
+  claim every at in 0..result.size { is_called_for(parts, roots, result, at) }
+
   var found = Set.of(roots), done = 0
   while done < found.size {
     // `found` is its own queue: the parts before `done` have had their needs added.
     invariant every at in 0..done { has_needs(parts, found, found.key_at(at)) }
+    invariant every at in 0..found.size { is_called_for(parts, roots, found, at) }
 
     part = found.key_at(done)
     for need in parts[part].needs {
       invariant done < found.size and found.key_at(done) == part
+      invariant every at in 0..found.size { is_called_for(parts, roots, found, at) }
 
       found.add(need)
     }
