@@ -20,7 +20,7 @@ pub fn explore(
   seeds: Map<Text, F64>,
   scope: Str,
   budget: Int,
-  take yesterday: Map<Text, Version>,
+  take yesterday: Map<Text, Outcome>,
 ) -> (Site, Tally) {
   var crawl = Crawl { found: Site { scope }, yesterday }, frontier = Frontier {}, spent = 0
   for address, amount in seeds { frontier.give(address, amount) }
@@ -38,7 +38,7 @@ pub fn explore(
 // Every request costs something, so an endless site ends. And a huge file doesn't end it early.
 fn charge(size: Int, budget: Int) -> Int { max(1000, min(size, budget / 16)) }
 
-type Crawl { found: Site, yesterday: Map<Text, Version>, tally: Tally = Tally {} }
+type Crawl { found: Site, yesterday: Map<Text, Outcome>, tally: Tally = Tally {} }
 
 // Fetches the frontier's best pages, and passes on their importance. Returns each new file's size.
 fn Crawl.visit(
@@ -65,7 +65,7 @@ fn Crawl.fetch_with_needs(edit self, server: Remote, pages: [Text]) -> List<Int>
     wave = wanted.keys().filter(address => not @found.outcomes.has(address))
     if wave.is_empty() { break }
     requests =
-      wave.map(address => (copy address, @yesterday.get(address)?.validators else Validators {}))
+      wave.map(address => (copy address, @yesterday.get(address)?.validators() else Validators {}))
     answers = tasks.map(
       requests,
       max_tasks: parallel_requests,
@@ -74,12 +74,7 @@ fn Crawl.fetch_with_needs(edit self, server: Remote, pages: [Text]) -> List<Int>
 
     for at, answer in take answers {
       outcome = @settle(wave[at], answer)
-      match outcome {
-        :file(version) => wanted.extend(version.document.needs())
-        :moved(target) => wanted.add(target)
-        :absent(_) => {}
-      }
-
+      wanted.extend(outcome.leads_to())
       sizes.push(if outcome is :file(version) { version.document.body.size } else { 0 })
       @found.outcomes[wave[at]] = outcome
     }
@@ -97,12 +92,12 @@ fn Crawl.settle(edit self, address: Str, take answer: Answer) -> Outcome {
     }
     :unchanged => {
       @tally.unchanged += 1
-      :file(previous else panic("only a conditional request finds a file unchanged"))
+      previous else panic("only a conditional request finds a file unchanged")
     }
     :doubtful(reason) => {
-      version = previous else return :absent(reason)
+      stand_in = previous else return :absent(reason)
       @tally.unchecked.push(address)
-      :file(version)
+      stand_in
     }
     :moved(target) => :moved(target)
     :absent(reason) => :absent(reason)

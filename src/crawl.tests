@@ -8,7 +8,7 @@ fn serve(name: Str, source: Str) {
   Http.by_url["{home}/{name}"] = web.reply(200, source, [("content-type", kind), ("etag", "1")])
 }
 
-fn from_start(budget: Int = 100_000, take yesterday: Map<Text, Version> = Map()) -> (Site, Tally) {
+fn from_start(budget: Int = 100_000, take yesterday: Map<Text, Outcome> = Map()) -> (Site, Tally) {
   server = Remote { allowed: ["https://docs.example"], home, max_download: 1 << 20 }
   explore(server, Map.of_pairs([("{home}/v1/start", 1.0)]), "{home}/v1/", budget, yesterday)
 }
@@ -45,7 +45,7 @@ test "yesterday's version is given up only if the server says that it's gone" {
 
   status: u16 = each(304, 403, 404, 500)
   Http.by_url[start] = web.reply(status)
-  (second, tally) = from_start(yesterday: Map.of_pairs([(start, version)]))
+  (second, tally) = from_start(yesterday: Map.of_pairs([(start, Outcome.file(version))]))
   expect if status == 404 { second.version(start) is none } else { second == first }
   expect tally.unchecked.has(start) == (status is 403 | 500)
 }

@@ -7,6 +7,7 @@ import ./document
 import ./manifest
 import ./pack { Pack }
 import ./remote { Version }
+import ./site { Outcome }
 
 // The folder has a file that replacing it would destroy.
 pub data Stranger { name: Text }
@@ -26,20 +27,25 @@ fn is_ours(name: Str) -> Bool {
     or document.is_file_name(name)
 }
 
-// Returns the folder's intact files, by address. Another run may replace the folder meanwhile,
-// which does no harm, since each file is checked against the digest that was saved with its
-// validators.
-pub fn read_versions(path: Path, home: Str) -> Map<Text, Version> {
-  var versions = Map<Text, Version>()
-  listing = read_if_present(path, manifest.file_name) else return versions
+// Returns the folder's intact files and its redirects, by address. Another run may replace the
+// folder meanwhile, which does no harm, since each file is checked against the digest that was
+// saved with its validators.
+pub fn read_outcomes(path: Path, home: Str) -> Map<Text, Outcome> {
+  var outcomes = Map<Text, Outcome>()
+  listing = read_if_present(path, manifest.file_name) else return outcomes
+  for redirect in manifest.parse_redirects(listing) {
+    outcomes[redirect.address] = :moved(redirect.moved_to)
+  }
+
   for entry in manifest.parse(listing) {
     if not document.is_file_name(entry.file) { continue }
     bytes = read_if_present(path, entry.file) else continue
     restored = document.restore(entry.outline, bytes, home) else continue
-    versions[entry.address] = Version { document: restored, validators: entry.usable_validators() }
+    outcomes[entry.address] =
+      :file(Version { document: restored, validators: entry.usable_validators() })
   }
 
-  versions
+  outcomes
 }
 
 fn read_if_present(path: Path, name: Str) -> List<u8>? {

@@ -77,7 +77,7 @@ fn run(options: Options) {
   seeds = order.seeds()
   if seeds.is_empty() { fail Failure.refused("none of the names is in the index") }
 
-  yesterday = folder.read_versions(options.out.path(), home)
+  yesterday = folder.read_outcomes(options.out.path(), home)
   (found, tally) = crawl.explore(server, seeds, scope, crawl.budget_for(allowance), yesterday)
 
   // If a sign-in page or an outage took over halfway, what was fetched isn't the documentation.

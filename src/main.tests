@@ -18,9 +18,11 @@ fn manuals() -> Map<Text, Text> {
   ])
 }
 
+// A file that starts with > is a redirect, and one that's in `faults` gets that answer instead.
 // Once `good_answers` have run out, every request gets `outage`, if there is one.
 shared type Docs {
   files: Map<Text, Text> = manuals(),
+  faults: Map<Text, FakeResponse> = Map(),
   good_answers: Int = 0,
   outage: FakeResponse? = none,
 }
@@ -32,7 +34,13 @@ Docs is Peers {
       @good_answers -= 1
     }
 
-    body = @files.get(request.route[1..].join("/")) else return FakeResponse { status: 404 }
+    path = request.route[1..].join("/")
+    if @faults.get(path) is some(fault) { return fault }
+    body = @files.get(path) else return FakeResponse { status: 404 }
+    if body.strip_prefix(">") is some(target) {
+      return FakeResponse { status: 301, headers: [("location", target)] }
+    }
+
     etag = "\"{codec.hex(sha256.sha256(body)[..4])}\""
     status = if request.header("if-none-match") == etag { 304 } else { 200 }
     FakeResponse { status, headers: [("etag", etag)], body }
@@ -165,6 +173,7 @@ type Event =
   | nothing
   | page_edited
   | page_deleted
+  | files_moved
   | picture_deleted
   | copy_damaged
   | copy_lost
@@ -178,6 +187,7 @@ fn happen(event: Event) {
     :nothing => {}
     :page_edited => Peers.files["os.html"] = "NEW<a href=art.html>"
     :page_deleted => _ = Peers.files.swap_remove("os.html")
+    :files_moved => move_everything()
     :picture_deleted => {
       _ = Peers.files.swap_remove("tree.png")
       Peers.files["os.html"] = "PLAIN"
@@ -197,6 +207,55 @@ test "whatever happened overnight, a refreshed folder is the same as a new one" 
     expect run_command(command(allowance: second)).exit_code == 0
     expect run_command(command(allowance: second, out: "new")).exit_code == 0
     expect files_in() == files_in("new")
+  })
+}
+
+fn move(from: Str, to: Str) {
+  Peers.files[to] = copy Peers.files[from]
+  Peers.files[from] = ">{to}"
+}
+
+// Puts a named page behind two redirects, and a linked page and a picture behind one each.
+fn move_everything() {
+  move("json.html", "json2.html")
+  move("json2.html", "json3.html")
+  move("os.html", "os2.html")
+  move("tree.png", "tree2.png")
+}
+
+test "files behind redirects are rechecked too" {
+  with_docs(() => {
+    move_everything()
+    _ = run_command(command())
+    before = files_in()
+    expect run_command(command()).stdout.contains("Downloaded 0 files, and found 3 unchanged")
+    expect files_in() == before and has("JSON") and has("WALK") and has("TREE")
+  })
+}
+
+test "yesterday's copy stands in after an error at any step of a redirect, day after day" {
+  with_docs(() => {
+    move_everything()
+    refresh = command(each("", "--pin json.load"))
+    _ = run_command(refresh)
+    before = files_in()
+    path =
+      each("json.html", "json2.html", "json3.html", "os.html", "os2.html", "tree.png", "tree2.png")
+    Peers.faults[path] = FakeResponse { status: 500 }
+    for _ in 0..2 {
+      result = run_command(refresh)
+      expect result.exit_code == 0 and files_in() == before
+      expect result.stdout.contains("so took as unchanged: {peer_address("docs")}/{path}\n")
+    }
+  })
+}
+
+test "a redirect that's gone takes its page with it" {
+  with_docs(() => {
+    move_everything()
+    _ = run_command(command())
+    Peers.faults[each("os.html", "os2.html")] = FakeResponse { status: 404 }
+    expect run_command(command()).exit_code == 0 and not has("WALK") and not has("os2.html")
   })
 }
 

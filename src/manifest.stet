@@ -16,6 +16,15 @@ pub data Entry {
 
 Entry is Json { is_saved = true }
 
+// One step on the way to a file in the folder.
+pub data Redirect { address: Text, moved_to: Text }
+
+Redirect is Json { is_saved = true }
+
+pub fn redirect_line(address: Str, moved_to: Str) -> Text {
+  json.encode(Redirect { address, moved_to }) + "\n"
+}
+
 pub fn line(address: Str, file: Str, version: Version) -> Text {
   outline = version.document.outline()
   json.encode(Entry {
@@ -36,4 +45,8 @@ pub fn Entry.usable_validators(self) -> Validators {
 // It's only a cache, so a damaged line is passed over, and its file is downloaded again.
 pub fn parse(text: [u8]) -> List<Entry> {
   text.split('\n').filter_map(each => json.try_decode<Entry>(try each.utf8()))
+}
+
+pub fn parse_redirects(text: [u8]) -> List<Redirect> {
+  text.split('\n').filter_map(each => json.try_decode<Redirect>(try each.utf8()))
 }

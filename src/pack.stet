@@ -71,7 +71,7 @@ pub fn assemble(found: Site, order: Order) -> Pack {
 
   items = list_items(found, order)
   offered = pieces_for(found, items)
-  pins = order.pins.map(pin => PieceId.entry(found.locate(pin)))
+  pins = routes_to(found, order.pins)
   absent_page = contents.absent_page(order.home).into_text()
   needed = absent_page.size + contents.bare_top_size + pieces.room_for(offered, pins)
 
@@ -90,6 +90,7 @@ pub fn assemble(found: Site, order: Order) -> Pack {
   }
 
   prove every id in kept { kept.keys().has(id) }
+  proof kept_files_are_ready(found, items, offered, kept, names)
 
   files = render(found, names, offered, kept.keys(), top, absent_page)
   Pack { files, names, pages, allowance: order.allowance }
@@ -215,9 +216,33 @@ fn pieces_for(found: Site, items: [Item]) -> Pieces {
     }
 
     offered[PieceId.file(item.file)] = file_piece(found, item)
+    offered[PieceId.page(item.address)] = Piece { needs: [:entry(item.address)] }
+  }
+
+  for address, outcome in found.outcomes {
+    :moved(next) = outcome else continue
+    edit page = offered.get(PieceId.page(found.locate(address))) else continue
+    page.needs.push(:redirect(address))
+    offered[PieceId.redirect(address)] = Piece {
+      needs: redirects_among(found, [next]),
+      line: manifest.redirect_line(address, next),
+    }
   }
 
   offered
+}
+
+// Returns the pieces that it takes to get from each of `starts` to its file, today and tomorrow.
+fn routes_to(found: Site, starts: [Text]) -> List<PieceId> {
+  claim every start in starts { result.has(PieceId.entry(found.locate(start))) }
+
+  starts.map(start => PieceId.entry(found.locate(start))) + redirects_among(found, starts)
+}
+
+fn redirects_among(found: Site, starts: [Text]) -> List<PieceId> {
+  starts
+    .filter(start => found.outcomes.get(start) is some(:moved(_)))
+    .map(start => PieceId.redirect(start))
 }
 
 fn file_piece(found: Site, item: Item) -> Piece {
@@ -225,11 +250,15 @@ fn file_piece(found: Site, item: Item) -> Piece {
   claim is_file_piece(found, item.file, result)
 
   stored = item.version.document
-  Piece { needs: stored.needs().map(need => PieceId.entry(found.locate(need))), document: stored }
+  Piece { needs: routes_to(found, stored.needs()), document: stored }
 }
 
+// A pinned page is kept anyway, so other pages' redirects to it only get room that's left over.
 fn candidates_of(items: [Item]) -> Map<PieceId, F64> {
-  Map.of(items.filter(item => item.is_page), item => (PieceId.entry(item.address), item.importance))
+  Map.of(
+    items.filter(item => item.is_page),
+    item => (PieceId.page(item.address), if item.is_pinned { 0.0 } else { item.importance }),
+  )
 }
 
 fn render(
@@ -240,11 +269,7 @@ fn render(
   top: Document,
   absent_page: Str,
 ) -> Map<Text, List<u8>> {
-  proved require every id in kept {
-    offered.has(id)
-      and if id is :file(name) { is_ready(found, names, name, offered[id]) } else { true }
-  }
-
+  proved require are_ready(found, names, offered, kept)
   claim total(result) <= pieces.total(offered, kept) + top.body.size + absent_page.size
   claim every id in kept {
     if id is :file(name) { result.has(name) }

@@ -83,6 +83,26 @@ test "pins fit in exactly the size that a refusal asks for" {
   expect assemble(illustrated(), order(["a"], needed - 1, pins)) fails :too_small(_)
 }
 
+test "other pages' redirects to a pinned page cost it no room" {
+  var needed: Size = 0
+  alone = site_of([("b", "")])
+  _ = assemble(alone, order([], 0, ["b"])) catch :too_small(size) { needed = size }
+  linked = site_of([("a", "<a href=old-b></a>"), ("old-b", ">b"), ("b", "")])
+  expect assemble(linked, order(["a"], needed, ["b"])).listed() == "b"
+}
+
+test "beside a pin, a tiny page still doesn't shut out the page that matters most" {
+  found = site_of([
+    ("pin", "<iframe src=frame></iframe>"),
+    ("frame", ""),
+    ("large", " ".repeat(50_000)),
+    ("tiny", ""),
+  ])
+  names: [Str] = ["frame", "frame", "frame", "large", "large", "tiny"]
+  everything = assemble(found, order(names, 100_000, ["pin"])).size()
+  expect assemble(found, order(names, everything - 1, ["pin"])).listed() == "frame large pin"
+}
+
 test "there's no pack without its pins, or without any page" {
   expect assemble(illustrated(), order(["a"], 100_000, ["broken"])) fails :broken_pin(_, _)
   expect assemble(illustrated(), order(["a"], 1500)) fails :no_page_fits

@@ -3,8 +3,13 @@
 import ./document { Document }
 import ./plan { Candidate, Part }
 
-// An `entry` lists an address. It's apart from its `file`, since several may have the same one.
-pub type PieceId = entry(address: Text) | file(name: Text)
+// An `entry` lists an address. It's apart from its `file`, since several may have the same one. A
+// `page` has no bytes of its own, and needs an entry and each `redirect` that leads there.
+pub type PieceId =
+  | entry(address: Text)
+  | file(name: Text)
+  | redirect(address: Text)
+  | page(address: Text)
 
 pub data Piece {
   needs: List<PieceId>,

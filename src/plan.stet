@@ -137,8 +137,9 @@ fn with_most_important(
 
   var kept = copy start, free = room - size_of(parts, start)
   for candidate in candidates.sorted_by(each => -each.importance) {
-    added = keep_if_fits(parts, edit kept, edit free, bundle(parts, [candidate.part]))
-    if not added.is_empty() { break }
+    was_free = free
+    _ = keep_if_fits(parts, edit kept, edit free, bundle(parts, [candidate.part]))
+    if free < was_free { break }
   }
 
   kept

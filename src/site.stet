@@ -1,8 +1,21 @@
 // What a run has found out about the documentation.
 import ./importance
-import ./remote { Version }
+import ./remote { Validators, Version }
 
 pub type Outcome = file(Version) | moved(Text) | absent(Text)
+
+// Returns the addresses that have to be fetched next, to display what's here.
+pub fn Outcome.leads_to(self) -> List<Text> {
+  match self {
+    :file(version) => version.document.needs()
+    :moved(target) => [target]
+    :absent(_) => []
+  }
+}
+
+pub fn Outcome.validators(self) -> Validators {
+  if self is :file(version) { version.validators } else { Validators {} }
+}
 
 // Links are followed only to addresses that start with `scope`.
 pub data Site { scope: Text, outcomes: Map<Text, Outcome> = Map() }

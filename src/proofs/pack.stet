@@ -29,6 +29,7 @@ spec fn are_pieces_for(found: Site, items: [Item], offered: Pieces) -> Bool {
         item.address == address and piece.needs.has(PieceId.file(item.file))
       }
       :file(name) => is_file_piece(found, name, piece)
+      :redirect(_) | :page(_) => true
     }
   }
 }
@@ -38,6 +39,18 @@ spec fn is_ready(found: Site, names: Map<Text, FileName>, name: Str, piece: Piec
   piece.document is some(stored)
     and is_source(found, name, stored)
     and every slot in stored.slots { slot.role is :link or names.has(found.locate(slot.address)) }
+}
+
+spec fn are_ready(
+  found: Site,
+  names: Map<Text, FileName>,
+  offered: Pieces,
+  kept: [PieceId],
+) -> Bool {
+  every id in kept {
+    offered.has(id)
+      and if id is :file(name) { is_ready(found, names, name, offered[id]) } else { true }
+  }
 }
 
 proof fn entry_brings_its_file(
@@ -52,4 +65,24 @@ proof fn entry_brings_its_file(
   require are_pieces_for(found, items, offered), pieces.is_complete(offered, kept)
   require kept.has(PieceId.entry(address)), is_named(found, address, name)
   claim kept.has(PieceId.file(name))
+}
+
+proof fn kept_files_are_ready(
+  found: Site,
+  items: [Item],
+  offered: Pieces,
+  kept: Set<PieceId>,
+  names: Map<Text, FileName>,
+) {
+  require are_pieces_for(found, items, offered), pieces.is_complete(offered, kept)
+  require every item in items {
+    if kept.has(PieceId.entry(item.address)) { names.has(item.address) }
+  }
+
+  claim are_ready(found, names, offered, kept.keys())
+
+  prove every id in kept.keys() { kept.has(id) }
+  prove every address: Text {
+    if kept.has(PieceId.entry(address)) { names.has(address) }
+  }
 }
