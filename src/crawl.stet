@@ -38,7 +38,13 @@ pub fn explore(
 // Every request costs something, so an endless site ends. And a huge file doesn't end it early.
 fn charge(size: Int, budget: Int) -> Int { max(1000, min(size, budget / 16)) }
 
-type Crawl { found: Site, yesterday: Map<Text, Outcome>, tally: Tally = Tally {} }
+type Crawl {
+  found: Site,
+  yesterday: Map<Text, Outcome>,
+  tally: Tally = Tally {},
+  rerouted: Map<Text, Outcome> = Map(),  // yesterday's, for redirects whose end isn't known yet
+  doubted: Set<Text> = Set(),            // absent for a doubtful reason
+}
 
 // Fetches the frontier's best pages, and passes on their importance. Returns each new file's size.
 fn Crawl.visit(
@@ -60,6 +66,27 @@ fn Crawl.visit(
 }
 
 fn Crawl.fetch_with_needs(edit self, server: Remote, pages: [Text]) -> List<Int> {
+  var sizes = @fetch_in_waves(server, pages)
+  while not @rerouted.is_empty() { sizes.append(@fetch_in_waves(server, @undo_dead_ends())) }
+  sizes
+}
+
+// Goes back to yesterday's outcome wherever a redirect ended in a doubtful answer or a loop.
+// Returns what those outcomes lead to.
+fn Crawl.undo_dead_ends(edit self) -> List<Text> {
+  var wanted = List<Text>()
+  for (address, previous) in take replace(edit @rerouted, Map()).into_list() {
+    end = @found.locate(address)
+    if not @doubted.has(end) and @found.outcomes.get(end) is not some(:moved(_)) { continue }
+    wanted.append(previous.leads_to())
+    @tally.unchecked.push(address)
+    @found.outcomes[address] = previous
+  }
+
+  wanted
+}
+
+fn Crawl.fetch_in_waves(edit self, server: Remote, pages: [Text]) -> List<Int> {
   var wanted = Set.of(pages), sizes = List<Int>()
   for _ in 0..=remote.max_redirects {
     wave = wanted.keys().filter(address => not @found.outcomes.has(address))
@@ -95,11 +122,19 @@ fn Crawl.settle(edit self, address: Str, take answer: Answer) -> Outcome {
       previous else panic("only a conditional request finds a file unchanged")
     }
     :doubtful(reason) => {
-      stand_in = previous else return :absent(reason)
+      stand_in = previous else {
+        @doubted.add(address)
+        return :absent(reason)
+      }
+
       @tally.unchecked.push(address)
       stand_in
     }
-    :moved(target) => :moved(target)
+    :moved(target) => {
+      moved = Outcome.moved(target)
+      if take previous is some(was) and was != moved { @rerouted[address] = was }
+      moved
+    }
     :absent(reason) => :absent(reason)
   }
 }

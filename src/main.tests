@@ -6,6 +6,7 @@ import server/scenarios {
   CommandResult, FakeResponse, PeerRequest, Peers, main_host, peer_address, read_file, remove_file,
   run_command, write_file,
 }
+import ./manifest
 
 with scenarios
 
@@ -247,6 +248,41 @@ test "yesterday's copy stands in after an error at any step of a redirect, day a
       expect result.exit_code == 0 and files_in() == before
       expect result.stdout.contains("so took as unchanged: {peer_address("docs")}/{path}\n")
     }
+  })
+}
+
+test "yesterday's copy stands in if a new redirect leads only to an error" {
+  with_docs(() => {
+    if each(false, true) { move_everything() }
+    _ = run_command(command())
+    before = files_in()
+    path = each("json.html", "os.html", "tree.png")
+    Peers.files[path] = ">detour"
+    Peers.faults["detour"] = each(
+      FakeResponse { status: 500 },
+      FakeResponse { status: 302, headers: [("location", "http://wifi.example/")] },
+      FakeResponse { status: 302, headers: [("location", path)] },
+    )
+    result = run_command(command())
+
+    // In the loop, the detour does lead to a kept file, so it's remembered like any redirect.
+    var after = files_in()
+    detour =
+      manifest.redirect_line("{peer_address("docs")}/detour", "{peer_address("docs")}/{path}")
+    after[manifest.file_name] = after[manifest.file_name].replace(detour, "")
+    expect result.exit_code == 0 and after == before
+    expect result.stdout.contains("so took as unchanged: {peer_address("docs")}/{path}\n")
+  })
+}
+
+test "a redirect that has turned round, and then fails, doesn't become a loop" {
+  with_docs(() => {
+    move("os.html", "os2.html")
+    _ = run_command(command())
+    before = files_in()
+    Peers.files["os2.html"] = ">os.html"
+    Peers.faults["os.html"] = FakeResponse { status: 500 }
+    expect run_command(command()).exit_code == 0 and files_in() == before
   })
 }
 

@@ -40,10 +40,7 @@ pub fn Remote.fetch(self, address: Str, known: Validators) -> Answer {
 }
 
 fn Remote.interpret(self, address: Str, take response: web.Response, known: Validators) -> Answer {
-  if redirect_target(address, response) is some(target) {
-    // A train's own network may send every request to its sign-in page.
-    return if @allows(target) { :moved(target) } else { :doubtful("redirects to {target}") }
-  }
+  if redirect_target(address, response) is some(target) { return @redirect_to(target) }
 
   reason = "was answered with status {response.status}"
   match response.status {
@@ -53,6 +50,11 @@ fn Remote.interpret(self, address: Str, take response: web.Response, known: Vali
     408 | 429 | 502..=504 | 511 => fail Unreachable { address, reason: "it {reason}" }
     else => :doubtful(reason)
   }
+}
+
+// A train's own network may send every request to its sign-in page.
+fn Remote.redirect_to(self, target: Str) -> Answer {
+  if @allows(target) { :moved(target) } else { :doubtful("redirects to {target}") }
 }
 
 fn redirect_target(address: Str, response: web.Response) -> Text? {
@@ -76,7 +78,7 @@ fn Remote.convert(self, address: Str, take response: web.Response) -> Answer {
   stored = match extension {
     "html" => {
       page = rewrite.page(text_of(response), address, @home)
-      if page.moved_to is some(target) { return :moved(target) }
+      if page.moved_to is some(target) { return @redirect_to(target) }
       take page.document
     }
     "svg" => rewrite.drawing(text_of(response), address, @home)

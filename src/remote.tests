@@ -32,6 +32,8 @@ test "only a clear answer makes a file absent" {
   expect answer_to(web.reply(200, "x".repeat(101))) == :absent("is larger than the allowance")
   expect answer_to(web.reply(each(206, 304, 403, 500))) is :doubtful(_)
   expect answer_to(web.reply(302, "", [("location", "https://wifi.example/")])) is :doubtful(_)
+  stub = `<meta http-equiv=refresh content="0;url=https://wifi.example/">`
+  expect answer_to(web.reply(200, stub, [("content-type", "text/html")])) is :doubtful(_)
 }
 
 test "redirects are reported, and not followed" {
