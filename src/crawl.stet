@@ -2,13 +2,18 @@
 import tasks
 import ./importance
 import ./remote { Answer, Remote, Validators, Version }
-import ./site { Outcome, Site }
+import ./site { Difference, Outcome, Site }
 
-const parallel_requests = 6
 const pages_per_round = 12
 
 // `unchecked` has the files whose old versions were kept because the server's answer was doubtful.
-pub data Tally { downloaded: Int = 0, unchanged: Int = 0, unchecked: List<Text> = [] }
+// `since_yesterday` has each address of yesterday's that was asked for.
+pub data Tally {
+  downloaded: Int = 0,
+  unchanged: Int = 0,
+  unchecked: List<Text> = [],
+  since_yesterday: Map<Text, Difference> = Map(),
+}
 
 // How many bytes' worth of linked pages to look at, so that the plan has some choice.
 pub fn budget_for(allowance: Size) -> Int { max(2 * allowance, 4_000_000) }
@@ -80,6 +85,7 @@ fn Crawl.undo_dead_ends(edit self) -> List<Text> {
     if not @doubted.has(end) and @found.outcomes.get(end) is not some(:moved(_)) { continue }
     wanted.append(previous.leads_to())
     @tally.unchecked.push(address)
+    @tally.since_yesterday[address] = :same
     @found.outcomes[address] = previous
   }
 
@@ -95,7 +101,7 @@ fn Crawl.fetch_in_waves(edit self, server: Remote, pages: [Text]) -> List<Int> {
       wave.map(address => (copy address, @yesterday.get(address)?.validators() else Validators {}))
     answers = tasks.map(
       requests,
-      max_tasks: parallel_requests,
+      max_tasks: remote.parallel_requests,
       ((address, known)) => server.fetch(address, known),
     )
 
@@ -112,31 +118,35 @@ fn Crawl.fetch_in_waves(edit self, server: Remote, pages: [Text]) -> List<Int> {
 
 fn Crawl.settle(edit self, address: Str, take answer: Answer) -> Outcome {
   previous = @yesterday.swap_remove(address)
-  match take answer {
+  if previous is not none { @tally.since_yesterday[address] = :same }
+  outcome: Outcome = match take answer {
     :new(version) => {
       @tally.downloaded += 1
       :file(version)
     }
     :unchanged => {
       @tally.unchanged += 1
-      previous else panic("only a conditional request finds a file unchanged")
+      return previous else panic("only a conditional request finds a file unchanged")
     }
     :doubtful(reason) => {
-      stand_in = previous else {
-        @doubted.add(address)
-        return :absent(reason)
+      if take previous is some(stand_in) {
+        @tally.unchecked.push(address)
+        return stand_in
       }
 
-      @tally.unchecked.push(address)
-      stand_in
+      @doubted.add(address)
+      return :absent(reason)
     }
-    :moved(target) => {
-      moved = Outcome.moved(target)
-      if take previous is some(was) and was != moved { @rerouted[address] = was }
-      moved
-    }
+    :moved(target) => :moved(target)
     :absent(reason) => :absent(reason)
   }
+
+  if take previous is some(was) and was != outcome {
+    @tally.since_yesterday[address] = was.compare(outcome)
+    if outcome is :moved(_) { @rerouted[address] = was }
+  }
+
+  outcome
 }
 
 // The pages that have been mentioned, with the importance that each has gathered so far.

@@ -7,6 +7,7 @@ import printf
 import settings
 import system
 import ./addresses
+import ./confirm
 import ./crawl
 import ./folder
 import ./index { Index }
@@ -46,8 +47,12 @@ const min_download_limit = 16 << 20
 fn run(options: Options) {
   // A lost connection stops the run before the folder is touched.
   claim before folder.replace_with(_, _) {
-    crawl.explore returned _ and Remote.read_index never failed
+    crawl.explore returned _ and Remote.read_index never failed and confirm.changes returned _
   }
+
+  // The index is read between a file's first answer and its second.
+  claim before confirm.changes(_, _, _, _) { Remote.read_index.calls.size == 2 }
+  claim before crawl.explore(_, _, _, _, _) { Remote.read_index.calls.size == 1 }
 
   allowance = parse_allowance(options.allowance)
     else fail Failure.usage("--allowance must be a size, such as 50MB")
@@ -84,6 +89,8 @@ fn run(options: Options) {
   if server.read_index(index_address) != entries {
     fail remote.Unreachable { address: index_address, reason: "it changed during the run" }
   }
+
+  confirm.changes(server, found, tally, order.pins)
 
   packed = pack.assemble(found, order) catch refusal {
     fail Failure.refused(report.refusal(refusal, order, found))

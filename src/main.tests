@@ -20,18 +20,25 @@ fn manuals() -> Map<Text, Text> {
 }
 
 // A file that starts with > is a redirect, and one that's in `faults` gets that answer instead.
-// Once `good_answers` have run out, every request gets `outage`, if there is one.
+// Once `good_answers` have run out, the next `bad_answers` requests get `outage`, if there is one.
 shared type Docs {
   files: Map<Text, Text> = manuals(),
   faults: Map<Text, FakeResponse> = Map(),
   good_answers: Int = 0,
+  bad_answers: Int = Int.max_value(),
+  requests: Int = 0,
   outage: FakeResponse? = none,
 }
 
 Docs is Peers {
   fn respond(edit self, request: PeerRequest) -> FakeResponse {
-    if @outage is some(response) {
-      if @good_answers == 0 { return response }
+    @requests += 1
+    if @outage is some(response) and @bad_answers > 0 {
+      if @good_answers == 0 {
+        @bad_answers -= 1
+        return response
+      }
+
       @good_answers -= 1
     }
 
@@ -295,23 +302,92 @@ test "a redirect that's gone takes its page with it" {
   })
 }
 
+fn sign_in_page(
+  source: Str = "<title>Wi-Fi</title>Welcome aboard! <a href=/terms>Sign in</a>",
+) -> FakeResponse {
+  FakeResponse { headers: [("content-type", "text/html"), ("etag", `"wifi"`)], body: source }
+}
+
+fn each_outage() -> FakeResponse {
+  each(
+    FakeResponse { status: 0 },
+    FakeResponse { delay_ms: 100_000 },
+    FakeResponse { status: 404 },
+    FakeResponse { status: 500 },
+    FakeResponse { status: 503 },
+    FakeResponse { status: 302, headers: [("location", "http://wifi.example/")] },
+    FakeResponse { status: 302, headers: [("location", "/sign-in")] },
+    FakeResponse { body: "Welcome aboard! <a href=/terms>Sign in</a>" },
+    sign_in_page(),
+    sign_in_page(`<meta http-equiv=refresh content="0;url=http://wifi.example/">`),
+  )
+}
+
+fn add_a_picture() {
+  Peers.files["json.html"] = "JSON<img src=tree.png><img src=new.png><a href=os.html>"
+  Peers.files["new.png"] = "NEW"
+}
+
+// After `add_a_picture`: the index, four files, the index again, and the two files that changed.
+const requests_in_refresh = 8
+
+test "only what has changed is asked for twice" {
+  with_docs(() => {
+    _ = run_command(command())
+    add_a_picture()
+    for expected in [requests_in_refresh, requests_in_refresh - 2] {
+      Peers.requests = 0
+      expect run_command(command()).exit_code == 0 and has("NEW") and Peers.requests == expected
+    }
+  })
+}
+
 test "losing the connection at any request leaves yesterday's folder as it was" {
   with_docs(() => {
     _ = run_command(command())
     before = files_in()
-    Peers.files["json.html"] = "<img src=tree.png><img src=new.png><a href=os.html>"
-    Peers.files["new.png"] = "NEW"
-    Peers.good_answers = each(0..6)
-    Peers.outage = each(
-      FakeResponse { status: 0 },
-      FakeResponse { delay_ms: 100_000 },
-      FakeResponse { status: 404 },
-      FakeResponse { status: 500 },
-      FakeResponse { status: 503 },
-      FakeResponse { status: 302, headers: [("location", "http://wifi.example/")] },
-      FakeResponse { body: "Welcome aboard! <a href=/terms>Sign in</a>" },
-    )
+    add_a_picture()
+    Peers.good_answers = each(0..requests_in_refresh)
+    Peers.outage = each_outage()
     expect run_command(command()).exit_code != 0 and files_in() == before
+  })
+}
+
+test "an outage that ends, however long it was, costs none of yesterday's pages" {
+  set_time_limit(120s)
+  with_docs(() => {
+    _ = run_command(command())
+    before = files_in()
+    add_a_picture()
+    start = each(0..requests_in_refresh)
+    Peers.good_answers = start
+    Peers.bad_answers = each(1..=requests_in_refresh - start)
+    Peers.outage = each_outage()
+    if run_command(command()).exit_code != 0 { expect files_in() == before }
+    expect has("JSON") and has("WALK") and has("TREE") and not has("Welcome")
+  })
+}
+
+test "a sign-in page that answers once for a pin stops even a first run" {
+  with_docs(() => {
+    Peers.good_answers = 1
+    Peers.bad_answers = 1
+    Peers.outage = sign_in_page()
+    result = run_command(command("--pin json.load"))
+    expect result.exit_code == 3 and result.stderr.contains("json.html: it changed during the run")
+    expect files_in().is_empty()
+  })
+}
+
+// README.md gives this limit.
+test "a sign-in page that answers for one page all through a run is packed, until the next run" {
+  with_docs(() => {
+    _ = run_command(command())
+    before = files_in()
+    Peers.faults["os.html"] = sign_in_page()
+    expect run_command(command()).exit_code == 0 and has("Welcome")
+    Peers.faults.clear()
+    expect run_command(command()).exit_code == 0 and files_in() == before
   })
 }
 

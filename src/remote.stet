@@ -24,6 +24,7 @@ pub type Answer = new(Version) | unchanged | moved(Text) | absent(Text) | doubtf
 pub data Unreachable { address: Text, reason: Text }
 
 pub const max_redirects = 20  // as in browsers
+pub const parallel_requests = 6
 
 // Fetches one file, unless it's still the version that `known` describes.
 pub fn Remote.fetch(self, address: Str, known: Validators) -> Answer {

@@ -1,4 +1,5 @@
 // What a run has found out about the documentation.
+import ./document { Document }
 import ./importance
 import ./remote { Validators, Version }
 
@@ -15,6 +16,26 @@ pub fn Outcome.leads_to(self) -> List<Text> {
 
 pub fn Outcome.validators(self) -> Validators {
   if self is :file(version) { version.validators } else { Validators {} }
+}
+
+// How far apart two outcomes are, from least to most. A time or a token in a page is `slight`, and
+// another title or type of file is `total`.
+pub type Difference = same | slight | large | total
+
+pub fn Outcome.compare(self, other: Outcome) -> Difference {
+  match (self, other) {
+    (:file(a), :file(b)) => compare_documents(a.document, b.document)
+    (:moved(a), :moved(b)) if a == b => :same
+    (:moved(a), :moved(b)) => if a.cut('?').0 == b.cut('?').0 { :slight } else { :large }
+    (:absent(_), :absent(_)) => :same
+    else => :total
+  }
+}
+
+fn compare_documents(a: Document, b: Document) -> Difference {
+  if a == b { return :same }
+  if a.extension != b.extension or a.title != b.title { return :total }
+  if (a.body.size - b.body.size).abs() <= a.body.size / 10 { :slight } else { :large }
 }
 
 // Links are followed only to addresses that start with `scope`.
