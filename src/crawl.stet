@@ -15,6 +15,10 @@ pub data Tally {
   since_yesterday: Map<Text, Difference> = Map(),
 }
 
+pub fn Tally.has_everything_changed(self) -> Bool {
+  not @since_yesterday.is_empty() and @since_yesterday.all((_, difference) => difference is :total)
+}
+
 // How many bytes' worth of linked pages to look at, so that the plan has some choice.
 pub fn budget_for(allowance: Size) -> Int { max(2 * allowance, 4_000_000) }
 

@@ -92,6 +92,14 @@ fn run(options: Options) {
 
   confirm.changes(server, found, tally, order.pins)
 
+  // A sign-in page that was there from the start passes for an index, and for any pinned address.
+  is_index_familiar = order.wishes.any(wish => not wish.targets.is_empty())
+    or options.pin.any(pin => not entries.look_up_whole(pin).is_empty())
+  if not is_index_familiar and tally.has_everything_changed() {
+    reason = "it has none of the names, and no file is like yesterday's"
+    fail remote.Unreachable { address: index_address, reason }
+  }
+
   packed = pack.assemble(found, order) catch refusal {
     fail Failure.refused(report.refusal(refusal, order, found))
   }

@@ -379,6 +379,31 @@ test "a sign-in page that answers once for a pin stops even a first run" {
   })
 }
 
+test "a sign-in page that's there from the start doesn't replace a page that's pinned by address" {
+  with_docs(() => {
+    write_file("names", each("json.load", ""))
+    refresh = command("--pin /os.html")
+    _ = run_command(refresh)
+    before = files_in()
+    Peers.outage = sign_in_page()
+    expect run_command(refresh).exit_code == 3 and files_in() == before
+
+    Peers.outage = none
+    Peers.files["os.html"] = "<title>Os</title>REWRITTEN"
+    expect run_command(refresh).exit_code == 0 and has("REWRITTEN")
+  })
+}
+
+test "a site may change completely, so long as its index has one of the names" {
+  with_docs(() => {
+    (names, options) = each(("os.walk", ""), ("", "--pin os.walk"))
+    write_file("names", names)
+    _ = run_command(command(options))
+    Peers.files["os.html"] = "<title>Other</title>REWRITTEN"
+    expect run_command(command(options)).exit_code == 0 and has("REWRITTEN")
+  })
+}
+
 // README.md gives this limit.
 test "a sign-in page that answers for one page all through a run is packed, until the next run" {
   with_docs(() => {
