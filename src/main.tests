@@ -6,6 +6,7 @@ import server/scenarios {
   CommandResult, FakeResponse, PeerRequest, Peers, main_host, peer_address, read_file, remove_file,
   run_command, write_file,
 }
+import ./browser
 import ./manifest
 
 with scenarios
@@ -125,6 +126,30 @@ test "a picture on another server has to be allowed" {
     write_file("names", "art\nwalk")
     expect run_command(command()).stdout.contains("(see --allow)") and not has("GALLERY")
     expect run_command(command("--allow {peer_address("cdn")}")).exit_code == 0 and has("GALLERY")
+  })
+}
+
+test "a linked PDF counts as a page, and an archive only if it's pinned" {
+  with_docs(() => {
+    Peers.files["json.html"] = "<a href=book.pdf></a><a href=all.zip></a>"
+    Peers.files["book.pdf"] = "BOOK"
+    Peers.files["all.zip"] = "ARCHIVE"
+    expect run_command(command()).exit_code == 0 and has("BOOK") and not has("ARCHIVE")
+    expect run_command(command("--pin all.zip")).exit_code == 0 and has("ARCHIVE")
+  })
+}
+
+test "a drawing that's unchanged gains and loses its mark as its link's page goes and comes" {
+  with_docs(() => {
+    // The page has the link too, since a drawing passes on no importance (see NOTES.md).
+    Peers.files["json.html"] = "<object data=graph.svg></object><a href=os.html></a>"
+    Peers.files["graph.svg"] = `<svg><a href="os.html"><image href="tree.png"/></a></svg>`
+    for allowance in ["1MB", "7300", "1MB"] {
+      expect run_command(command("--pin json.load", allowance)).exit_code == 0 and has("TREE")
+      drawings = files_in().filter((name, _) => name.ends_with(".svg")).values()
+      marks = browser.links(drawings[0].utf8_lossy()).map(link => link.is_marked)
+      expect marks == [allowance == "7300"] and has("WALK") == (allowance == "1MB")
+    }
   })
 }
 

@@ -61,6 +61,7 @@ pub fn assemble(found: Site, order: Order) -> Pack {
 
   // Every file is a whole copy of one that was fetched, and refers to a kept file for each need.
   claim if succeeds { are_copies(found, result.names, result.files) }
+  claim if succeeds { has_own_files(result.files) }
 
   // The list of names can't cause the pins to be refused, since `needed` leaves it out.
   claim if fails Refusal.too_small(needed) { needed > order.allowance }
@@ -126,6 +127,12 @@ spec fn are_copies(found: Site, names: Map<Text, FileName>, files: Map<Text, Lis
 
 spec fn is_own(name: Str) -> Bool {
   name == "index.html" or name == "tunnel-manifest.jsonl" or name == "not-in-this-pack.html"
+}
+
+spec fn has_own_files(files: Map<Text, List<u8>>) -> Bool {
+  every name: Text {
+    if is_own(name) { files.has(name) }
+  }
 }
 
 // Each reference has its file's name if that's kept. Only a link may have the absent page's
@@ -275,7 +282,7 @@ fn render(
     if id is :file(name) { result.has(name) }
   }
 
-  claim are_copies(found, names, result)
+  claim are_copies(found, names, result) and has_own_files(result)
 
   var files = Map<Text, List<u8>>(), lines = List<u8>()
   var listing = top.render(slot => name_for(found, names, slot))
@@ -303,6 +310,5 @@ fn render(
 }
 
 fn name_for(found: Site, names: Map<Text, FileName>, slot: Slot) -> FileName {
-  if names.get(found.locate(slot.address)) is some(name) { return name }
-  document.absent_name
+  names.get(found.locate(slot.address)) else document.absent_name
 }

@@ -133,3 +133,68 @@ test "at any allowance the folder fits, and each page has its picture" (
     expect packed.copies_of("PICTURE{picture}") == if is_needed { 1 } else { 0 }
   }
 }
+
+type Node = page(frame: u8?, link: u8) | redirect(u8) | gone
+
+// Follows redirects in a way that shares nothing with `Site`. Returns none unless they reach a
+// page.
+fn page_at(nodes: [Node], start: u8) -> Int? {
+  var at = Int(start) % nodes.size
+  for _ in nodes {
+    if nodes[at] is :redirect(next) { at = Int(next) % nodes.size }
+  }
+
+  if nodes[at] is :page(_, _) { at } else { none }
+}
+
+fn can_show(nodes: [Node], start: u8) -> Bool {
+  var next = start
+  for _ in 0..=nodes.size {
+    at = page_at(nodes, next) else return false
+    :page(some(frame), _) = nodes[at] else break
+    next = frame
+  }
+
+  true
+}
+
+test "with room to spare, just the pages that can be shown are kept, however tangled the site" (
+  nodes: [Node; 6],
+) {
+  var sources: List<(Text, Text)> = [("start", "")]
+  for at, node in nodes {
+    sources.push(
+      (
+        "{at}",
+        match node {
+          :page(some(frame), link) =>
+            "<iframe src={frame % 6}></iframe><a title={link} href={link % 6}>"
+          :page(none, link) => "<a title={link} href={link % 6}>"
+          :redirect(next) => ">{next % 6}"
+          :gone => "404"
+        },
+      )
+    )
+  }
+
+  found = site_of(sources.map(((name, source)) => (name[..], source[..])))
+  packed = assemble(found, order(["start"], 100_000))
+  for at, node in nodes {
+    expect packed.pages.has("{home}/{at}") == (node is :page(_, _) and can_show(nodes, u8(at)))
+  }
+
+  for link in packed.links() {
+    expect packed.files.has(link.file)
+    if link.label.to_int() is some(to) { expect link.is_marked == not can_show(nodes, u8(to)) }
+  }
+}
+
+test "a picture is followed through as many redirects as a browser would follow" {
+  hops = each(20, 21)
+  var found = site_of([("a", "<img src=0.png>"), ("b", ""), ("{hops}.png", "MAP")])
+  for at in 0..hops {
+    found.outcomes["{home}/{at}.png"] = :moved("{home}/{at + 1}.png")
+  }
+
+  expect assemble(found, order(["a"], 100_000)).listed() == if hops == 20 { "a b" } else { "b" }
+}

@@ -44,6 +44,7 @@ pub data Site { scope: Text, outcomes: Map<Text, Outcome> = Map() }
 // Returns where an address's redirects end.
 pub fn Site.locate(self, address: Str) -> Str {
   claim never panics
+  claim @outcomes.get(address) is some(:moved(_)) or result == address
 
   var current = address
   for _ in 0..remote.max_redirects {

@@ -32,6 +32,8 @@ for n in range(PAGES):
 
 sent = []
 cut_off = set()
+statuses = {}
+sign_in_once = set()
 
 
 class Handler(BaseHTTPRequestHandler):
@@ -39,7 +41,15 @@ class Handler(BaseHTTPRequestHandler):
     disable_nagle_algorithm = True
 
     def do_GET(self):
-        body = gzip.compress(site[self.path].encode("latin-1"), mtime=0)
+        if self.path in statuses:
+            self.send_response(statuses[self.path])
+            self.send_header("Location", "/moved.png")
+            self.send_header("Content-Length", "0")
+            return self.end_headers()
+
+        text = "<title>Wi-Fi</title>" if self.path in sign_in_once else site[self.path]
+        sign_in_once.discard(self.path)
+        body = gzip.compress(text.encode("latin-1"), mtime=0)
         etag = f'"{zlib.crc32(body)}"'
         is_unchanged = self.headers["If-None-Match"] == etag
         self.send_response(304 if is_unchanged else 200)
@@ -135,4 +145,16 @@ assert folder() == yesterday
 cut_off.clear()
 assert pack(300_000) == 0
 assert "/p49.html" in audit(300_000)
+
+site["/moved.png"] = site["/figure9.png"]
+statuses["/figure9.png"] = 302
+assert pack(300_000) == 0
+yesterday = folder()
+statuses["/figure9.png"] = 500
+assert pack(300_000) == 0
+assert folder() == yesterday and "/p49.html" in audit(300_000)
+
+sign_in_once.add("/p1.html")
+assert pack(300_000) == 3
+assert folder() == yesterday
 assert os.listdir(".") == ["docs"]
