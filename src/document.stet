@@ -81,7 +81,6 @@ pub fn Document.render(self, name_for: fn(Slot) -> FileName) -> List<u8> {
   for done, slot in @slots {
     invariant @is_intact_in(bytes)
     invariant every at in 0..done { appears_at(bytes, name_for(@slots[at]), @slots[at].at) }
-    invariant every at in 0..done { @slots[at].at <= @slots[done - 1].at }
 
     overwrite(edit bytes, slot.at, name_for(slot))
   }

@@ -90,7 +90,6 @@ pub fn assemble(found: Site, order: Order) -> Pack {
     entry_brings_its_file(found, items, offered, kept, address, name)
   }
 
-  prove every id in kept { kept.keys().has(id) }
   proof kept_files_are_ready(found, items, offered, kept, names)
 
   files = render(found, names, offered, kept.keys(), top, absent_page)

@@ -34,15 +34,7 @@ pub spec fn total(pieces: Pieces, ids: [PieceId]) -> Int {
 pub fn parts_of(pieces: Pieces) -> List<Part> {
   claim are_parts_of(result, pieces)
 
-  var parts = List<Part>()
-  for at in 0..pieces.size {
-    invariant parts.size == at
-    invariant every done in 0..at { is_part_of(parts[done], pieces.value_at(done), pieces) }
-
-    parts.push(part_of(pieces.value_at(at), pieces))
-  }
-
-  parts
+  pieces.map((_, piece) => part_of(piece, pieces))
 }
 
 fn part_of(piece: Piece, pieces: Pieces) -> Part {
@@ -72,14 +64,7 @@ spec fn are_positions(numbers: [Size], pieces: Pieces, ids: [PieceId]) -> Bool {
 fn positions(pieces: Pieces, ids: [PieceId]) -> List<Size> {
   claim are_positions(result, pieces, ids)
 
-  var numbers = List<Size>()
-  for at, id in ids {
-    invariant are_positions(numbers, pieces, ids[..at])
-
-    numbers.push(pieces.position(id) else panic("a file that has no problem has its pieces"))
-  }
-
-  numbers
+  ids.map(id => Size(pieces.position(id) else panic("a file that has no problem has its pieces")))
 }
 
 // Returns the room that `pins` take, with all that they need.

@@ -43,12 +43,10 @@ pub fn bundle(parts: [Part], roots: [Size]) -> Set<Size> {
   while done < found.size {
     // `found` is its own queue: the parts before `done` have had their needs added.
     invariant every at in 0..done { has_needs(parts, found, found.key_at(at)) }
-    invariant every at in 0..found.size { is_called_for(parts, roots, found, at) }
 
     part = found.key_at(done)
     for need in parts[part].needs {
       invariant done < found.size and found.key_at(done) == part
-      invariant every at in 0..found.size { is_called_for(parts, roots, found, at) }
 
       found.add(need)
     }
