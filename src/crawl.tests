@@ -49,3 +49,7 @@ test "yesterday's version is given up only if the server says that it's gone" {
   expect if status == 404 { second.version(start) is none } else { second == first }
   expect tally.unchecked.has(start) == (status is 403 | 500)
 }
+
+test "it looks at twice the allowance, or at 4 MB if that's more" {
+  expect budget_for(1000) == 4_000_000 and budget_for(50_000_000) == 100_000_000
+}

@@ -105,6 +105,13 @@ test "a pinned page displaces a more important one" {
   })
 }
 
+test "a pin keeps every place that its name matches" {
+  with_docs(() => {
+    Peers.files["index.json"] = `{"json.load": "json.html", "os.load": "os.html"}`
+    expect run_command(command("--pin load", "7300")).stderr.contains("the pinned pages need")
+  })
+}
+
 test "a refusal says why, and leaves the folder as it was" {
   with_docs(() => {
     _ = run_command(command())
@@ -165,6 +172,15 @@ test "the user's own files are never replaced" {
     if name == "out/notes.txt" { _ = run_command(command()) }
     write_file(name, "mine")
     expect run_command(command()).exit_code == 4 and read_file(name) == "mine"
+  })
+}
+
+test "a file manager's own files don't stop a refresh" {
+  with_docs(() => {
+    _ = run_command(command())
+    before = files_in()
+    write_file("out/{each(".DS_Store", "Thumbs.db")}", "icons")
+    expect run_command(command()).exit_code == 0 and files_in() == before
   })
 }
 

@@ -91,6 +91,38 @@ test "other pages' redirects to a pinned page cost it no room" {
   expect assemble(linked, order(["a"], needed, ["b"])).listed() == "b"
 }
 
+test "a pin keeps every step of its own redirects, however little room there is" {
+  found = site_of([("older", ">old"), ("old", ">b"), ("b", "")])
+  var needed: Size = 0
+  _ = assemble(found, order([], 0, ["older"])) catch :too_small(size) { needed = size }
+  listing = copy assemble(found, order([], needed, ["older"])).files[manifest.file_name]
+  expect manifest.parse_redirects(listing).size == 2
+}
+
+test "a page goes ahead of other pages' redirects to a pin" {
+  found = site_of([("old", ">pin"), ("pin", "<a href=next></a>"), ("next", "")])
+  everything = assemble(found, order([], 100_000, ["pin"])).size()
+  expect assemble(found, order([], everything - 1, ["pin"])).listed() == "next pin"
+}
+
+test "the contents page lists the pins, and then the most important pages" {
+  found = site_of([("other", ""), ("named", ""), ("pin", "")])
+  packed = assemble(found, order(["named", "named"], 100_000, ["pin"]))
+  rows = browser.links(packed.files["index.html"].utf8_lossy()).map(link => copy link.file)
+  expect rows[2..] == ["pin", "named", "other"].map(name => "{packed.names["{home}/{name}"]}")
+}
+
+test "a long list of names doesn't crowd out the pages" {
+  found = site_of([("a", " ".repeat(16_000))])
+  expect assemble(found, order(List.filled(1000, "a"[..]), 20_000)).listed() == "a"
+}
+
+test "a name's uses are split among its places" {
+  targets: List<Target> = [Target { address: "a" }, Target { address: "b" }]
+  wishes: List<Wish> = [Wish { name: "open", uses: 3, targets }]
+  expect Order { wishes, pins: ["b"], allowance: 0, home }.seeds().values() == [2.5, 1.5]
+}
+
 test "beside a pin, a tiny page still doesn't shut out the page that matters most" {
   found = site_of([
     ("pin", "<iframe src=frame></iframe>"),

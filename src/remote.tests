@@ -43,8 +43,15 @@ test "redirects are reported, and not followed" {
 }
 
 test "a server that can't be reached is tried three times" {
-  expect answer_to(each(web.reply(503), web.SendResult.timed_out)) fails Unreachable { .. }
+  expect answer_to(
+    each(web.reply(each(429, 502, 503, 504)), web.SendResult.timed_out)
+  ) fails Unreachable { .. }
   expect Http.sent.size == 3
+}
+
+test "a 408 or a 511 stops the run at once" {
+  expect answer_to(web.reply(each(408, 511))) fails Unreachable { .. }
+  expect Http.sent.size == 1
 }
 
 test "no other server is called" {
