@@ -5,6 +5,7 @@
 - **Are scripts "needed to display" a page?** We take it that they aren't. Nobody can tell what a script will load, so pages are packed as a browser with scripts turned off shows them. A site that draws its text by script can't be packed usefully.
 - **What if a picture is missing on the server too?** We follow the spec's words, and leave the page out, saying why. So one dead picture in a shared style sheet rules out a whole site, as it does Debian's copy of the Valgrind manual. The owner may prefer to keep such pages.
 - **What if a pinned page can't be packed?** We refuse the run and leave the folder alone, so that no other page ever takes a pinned page's room.
+- **Does a page "mention" what its frames and drawings link to?** We take it that it doesn't, if they're files of their own. Their links open if something else led to those pages, and are marked as absent otherwise. So little is packed of a site whose only menu is in a frame.
 - **What does the allowance count?** The bytes in all of the folder's files, and not the disk's blocks. The new folder is built beside the old one, so during a run the disk needs room for both.
 
 ## Rules that must always hold
@@ -21,8 +22,11 @@
 - Every named or pinned page is fetched. Links are then followed, on the index's server only, until about twice the allowance has been looked at, or 4 MB if that's more.
 - Each run chooses afresh. A page of yesterday's that today's names don't lead to is dropped, and one that was looked at but not kept is downloaded again.
 - A linked PDF, text file, picture or video counts as a page. An archive doesn't, unless it's pinned.
-- A 404 or a 410 makes a file absent. After another error, or a redirect to a server that isn't allowed, yesterday's copy stands in if there is one, and the user is told.
+- A 404 or a 410 makes a file absent. After another error, a loop of redirects, or a redirect or meta refresh to a server that isn't allowed, yesterday's copy stands in if there is one, and the user is told. That holds at any step of a redirect, yesterday's or today's.
+- The redirects to kept files are remembered in the manifest, and count against the allowance. A pin pays only for those on the way to it and to its needs.
+- A link to an ftp: or file: address, or to a malformed one, is marked as absent. One with another scheme, such as mailto: or javascript:, is left as it is. An absent area of an image map is named in a label beside the map.
+- Files that an earlier edition of the rewriting packed are downloaded again, once.
 - A dropped connection, 30 seconds of silence, or a 429, 502, 503 or 504 stops the run at the third try, and a 408 or a 511 at the first.
-- The index is read again after the crawl. If it's gone or its entries differ, as when a sign-in page has taken over, the run stops.
+- The index is read again after the crawl. If it's gone or its entries differ, as when a sign-in page has taken over, the run stops. It also stops if the index has none of the names or pins, and every file of yesterday's that was asked for is gone, or has another type or title. If the site really changed so, pack into a new folder.
 - A run that would keep no page is refused. So is one whose folder has a file that isn't ours, apart from .DS_Store and Thumbs.db.
 - The contents page lists every kept page, and as many of the user's names as fit in a twentieth of the room that the pins leave.

@@ -7,7 +7,7 @@ Packs the documentation that your project is likeliest to need into a folder of 
     tmp/main names.txt --index https://doc.rust-lang.org/std/all.html \
       --allowance 20MB --out docs --pin BufReader
 
-Then open docs/index.html. A link to a page that wasn't packed is marked **[absent]**, and leads to a page that gives its online address. Run the same command tomorrow, and the folder's files are only downloaded again if they've changed.
+Then open docs/index.html. A link to a page that wasn't packed is marked **[absent]**, and leads to a page that gives its online address. In a drawing, such a link is faded and outlined instead, and its text is red and struck through. Run the same command tomorrow, and the folder's files are only downloaded again if they've changed.
 
 | Argument | Meaning |
 |-|-|
@@ -19,21 +19,36 @@ Then open docs/index.html. A link to a page that wasn't packed is marked **[abse
 | `--within PATH` | Follow links only to addresses that start with this, such as `/std/` |
 | `--allow ORIGINS` | Other servers that may be called, for pictures and styles, such as `https://cdn.example` |
 
-It exits with 0 if it packed the folder, 1 if the pins or all pages can't be kept, 2 for a wrong argument, 3 if the server couldn't be reached, and 4 for a problem with a file. After 1, 2 or 3, the folder's files are as they were.
+It exits with 0 if it packed the folder, 1 if the pins or all pages can't be kept, 2 for a wrong argument, 3 if the server couldn't be reached or its answers changed during the run, and 4 for a problem with a file. After 1, 2 or 3, the folder's files are as they were.
 
 ## How it chooses
 Each use of a name gives its page an importance of 1. A page passes half of its importance on, split evenly among the pages that it links to. The pins are kept first, and then the pages with the most importance per byte, where a picture or a style sheet that's already kept costs nothing more. That's a good choice, though not always the best possible one. Scripts aren't packed.
 
 A run works in memory. Packing 200 MB of Rust's documentation from a local server took 15 seconds and 900 MB.
 
+## Sign-in pages
+A train's network may answer with its own sign-in page, as if that were the page that was asked for. So after the crawl, the index is read again. Then each answer that would change one of yesterday's pages, or be packed for a pin, is asked for a second time. If either disagrees with the first, the run stops with 3.
+
+These can't be told from a real change, so the sign-in page is packed and the run exits with 0:
+- It answers for the same page again when that's asked for later, while the index still gets through.
+- It has the real page's type and title, and nearly its size. Or the real page differs as much by itself at every request.
+- It answers everything from the start, you pinned an address, and yesterday's folder has no page there with another title to tell it from.
+
+A page that's neither pinned nor in yesterday's folder is asked for only once. So a sign-in page may be packed in its place too, and the pages that only it led to are dropped.
+
+The next run on a good network mends all this, unless the server goes by dates alone and the sign-in page had a later one. Then delete tunnel-manifest.jsonl from the folder first.
+
 ## What's checked
-**Proved,** for any sizes and needs that the planner is given:
-- What it chooses fits in its room, with each shared file counted once.
-- It chooses a page only with all that the page needs, however indirectly.
-- It chooses every pin, and refuses only if the files that it gathered for the pins are too large by themselves.
+**Proved** of the finished files, as they're handed over to be saved, whatever was fetched:
+- They fit in the allowance, with the contents page, the absent page and the manifest among them.
+- Every pin has its file. The allowance is called too small only if it can't hold the folder's own files, the pins and what's listed as their needs. That nothing else gets on that list is only tested.
+- Each file but those three is a whole copy of one that was fetched and rewritten. Every need that was found in it has the name of the right file, which is in the folder. Every link that was found has its page's name if that's kept, and otherwise the absent page's.
+- The same picture, of the same type, is in the folder at most once, however many pages and addresses it has.
 
-Also proved: putting file names into a page's links doesn't change its size, and the folder isn't replaced after the crawl or a read of the index has reported a failure.
+These know a file by its name, which has at least 60 bits of a SHA-256 hash, and we assume that different files get different names. Where an address's redirects end is only tested. So is that unpinned pages are kept when there's room, and that a run isn't refused for another reason when it needn't be.
 
-**Checked on every run,** before anything is saved: the finished files, including the contents page and the manifest, fit in the allowance, and every need that was found in a kept page has its file.
+Also proved: the folder is replaced only after the crawl, the second read of the index and the second round of requests, in that order, and never after one of them has reported a failure.
 
-**Only tested:** finding a page's needs and links, looking up names, spreading importance, marking absent pages, conditional requests, and noticing a lost connection. So is that a kill, a power cut, a failing disk or a second run leaves a whole folder, old or new. The folders have been audited by a script, but not viewed in a browser.
+**Checked on every run,** before anything is saved: a page that's offered to the planner needs nothing that's missing, and the places for names in a file don't overlap or run past its end.
+
+**Only tested:** finding a page's needs and links, looking up names, spreading importance, what the contents page and the manifest say, the marks on absent links, conditional requests, yesterday's copy standing in, and noticing a lost connection or a sign-in page. So is saving the files, and that a kill, a power cut, a failing disk or a second run leaves a whole folder, old or new. The folders have been audited by a script and a small model of a browser, but not viewed in a real one.
