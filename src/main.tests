@@ -21,6 +21,7 @@ fn manuals() -> Map<Text, Text> {
 }
 
 // A file that starts with > is a redirect, and one that's in `faults` gets that answer instead.
+// TOKEN in a file is different at each request.
 // Once `good_answers` have run out, the next `bad_answers` requests get `outage`, if there is one.
 shared type Docs {
   files: Map<Text, Text> = manuals(),
@@ -45,7 +46,8 @@ Docs is Peers {
 
     path = request.route[1..].join("/")
     if @faults.get(path) is some(fault) { return fault }
-    body = @files.get(path) else return FakeResponse { status: 404 }
+    body = @files.get(path)?.replace("TOKEN", "{@requests}")
+      else return FakeResponse { status: 404 }
     if body.strip_prefix(">") is some(target) {
       return FakeResponse { status: 301, headers: [("location", target)] }
     }
@@ -485,5 +487,12 @@ test "two runs at once leave the whole folder of one of them" {
       () => tasks.map(allowances, size => run_command(command("", size)).exit_code),
     )
     expect any at in 0..2 { codes[at] == 0 and files_in() == files_in(allowances[at]) }
+  })
+}
+
+test "a token in one of the index's links doesn't stop the run" {
+  with_docs(() => {
+    Peers.files["index.json"] = "<a href=json.html>json.load</a><a href=/mail#TOKEN>write to us</a>"
+    expect run_command(command()).exit_code == 0 and has("JSON")
   })
 }
