@@ -21,7 +21,7 @@ fn manuals() -> Map<Text, Text> {
 }
 
 // A file that starts with > is a redirect, and one that's in `faults` gets that answer instead.
-// TOKEN in a file is different at each request.
+// TOKEN in a file is different at each request, and the index becomes `later_index` once it's read.
 // Once `good_answers` have run out, the next `bad_answers` requests get `outage`, if there is one.
 shared type Docs {
   files: Map<Text, Text> = manuals(),
@@ -30,6 +30,7 @@ shared type Docs {
   bad_answers: Int = Int.max_value(),
   requests: Int = 0,
   outage: FakeResponse? = none,
+  later_index: Text? = none,
 }
 
 Docs is Peers {
@@ -48,6 +49,7 @@ Docs is Peers {
     if @faults.get(path) is some(fault) { return fault }
     body = @files.get(path)?.replace("TOKEN", "{@requests}")
       else return FakeResponse { status: 404 }
+    if path == "index.json" and @later_index.take() is some(later) { @files[path] = later }
     if body.strip_prefix(">") is some(target) {
       return FakeResponse { status: 301, headers: [("location", target)] }
     }
@@ -494,5 +496,20 @@ test "a token in one of the index's links doesn't stop the run" {
   with_docs(() => {
     Peers.files["index.json"] = "<a href=json.html>json.load</a><a href=/mail#TOKEN>write to us</a>"
     expect run_command(command()).exit_code == 0 and has("JSON")
+  })
+}
+
+test "an index that changes stops the run just if that concerns the user, or most of its names" {
+  with_docs(() => {
+    links: List<Text> = ["json.html>json.load", "os.html>os.walk", "a>one", "b>two", "c>three"]
+    var later = copy links
+    changed = each(0..links.size)
+    later[changed] = each("d>{links[changed].cut('>').1 else ""}", "d>other", "d>")
+    is_rest_gone = each(false, true)
+    if is_rest_gone { later.truncate(2) }
+    Peers.files["index.json"] = links.map(link => "<a href={link}</a>").join("")
+    Peers.later_index = later.map(link => "<a href={link}</a>").join("")
+    expect run_command(command("--pin os.walk")).exit_code
+      == if changed < 2 or is_rest_gone { 3 } else { 0 }
   })
 }
