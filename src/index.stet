@@ -8,8 +8,6 @@ pub type Index {
   by_tail: Map<Text, Set<Target>> = Map(),  // `a.b.c` is here as `b.c` and as `c`
 }
 
-pub Index is Equal
-
 // Reads a JSON object from names to addresses, or else an HTML page of links. `address` is the
 // index's own. Returns none if it has no names.
 pub fn parse(source: Str, address: Str) -> Index? {
@@ -85,6 +83,14 @@ pub fn Index.look_up(self, name: Str) -> List<Target> {
 pub fn Index.look_up_whole(self, name: Str) -> List<Target> {
   found = @by_name.get(name) else @by_tail.get(name) else return []
   found.keys()
+}
+
+// Whether two reads gave the same index, as far as `names` go. Some of its other links may have a
+// token or a time in them, but a page that has few of its names is something else.
+pub fn Index.agrees_with(self, other: Index, names: [Text]) -> Bool {
+  common = @by_name.count((name, _) => other.by_name.has(name))
+  2 * common > max(@by_name.size, other.by_name.size)
+    and names.all(name => @look_up(name) == other.look_up(name))
 }
 
 // A name that the project uses. It has no targets if the index doesn't have it.

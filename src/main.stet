@@ -86,7 +86,8 @@ fn run(options: Options) {
   (found, tally) = crawl.explore(server, seeds, scope, crawl.budget_for(allowance), yesterday)
 
   // If a sign-in page or an outage took over halfway, what was fetched isn't the documentation.
-  if server.read_index(index_address) != entries {
+  asked = order.wishes.map(wish => copy wish.name) + options.pin
+  if not server.read_index(index_address).agrees_with(entries, asked) {
     fail remote.Unreachable { address: index_address, reason: "it changed during the run" }
   }
 
