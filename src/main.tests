@@ -513,3 +513,15 @@ test "an index that changes stops the run just if that concerns the user, or mos
       == if changed < 2 or is_rest_gone { 3 } else { 0 }
   })
 }
+
+fn move_into_v2(origin: Str = "") {
+  for path, body in manuals() { Peers.files["v2/{path}"] = body }
+  Peers.files["index.json"] = ">{origin}/v2/index.json"
+}
+
+test "links are followed on the server that the index has moved to" {
+  with_docs(() => {
+    move_into_v2("{peer_address("cdn")}")
+    expect run_command(command("--allow {peer_address("cdn")}")).exit_code == 0 and has("WALK")
+  })
+}
