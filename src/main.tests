@@ -525,3 +525,15 @@ test "links are followed on the server that the index has moved to" {
     expect run_command(command("--allow {peer_address("cdn")}")).exit_code == 0 and has("WALK")
   })
 }
+
+test "an index behind a redirect gives the same folder as its final address" {
+  with_docs(() => {
+    origin = "{peer_address(each("docs", "cdn"))}"
+    move_into_v2(origin)
+    options = "--allow {origin} " + each("", "--pin os.html", "--within os", "--within /v2/j")
+    direct = command(options, out: "direct")
+      .replace("{peer_address("docs")}/index.json", "{origin}/v2/index.json")
+    expect run_command(direct).exit_code == 0 and run_command(command(options)).exit_code == 0
+    expect files_in() == files_in("direct")
+  })
+}
