@@ -4,6 +4,7 @@ import json
 import ./addresses { Target }
 
 pub type Index {
+  pub readonly address: Text,  // its own, after any redirects
   by_name: Map<Text, Set<Target>> = Map(),
   by_tail: Map<Text, Set<Target>> = Map(),  // `a.b.c` is here as `b.c` and as `c`
 }
@@ -11,20 +12,20 @@ pub type Index {
 // Reads a JSON object from names to addresses, or else an HTML page of links. `address` is the
 // index's own. Returns none if it has no names.
 pub fn parse(source: Str, address: Str) -> Index? {
-  var index = Index {}
+  var index = Index { address }
   if source.trim().starts_with("\{") {
     for name, reference in try json.try_decode<Map<Text, Text>>(source) {
       index.add(name, try addresses.resolve(address, reference))
     }
   } else {
-    index.add_links(source, address)
+    index.add_links(source)
   }
 
   if index.by_name.is_empty() { none } else { index }
 }
 
-fn Index.add_links(edit self, source: Str, address: Str) {
-  var base: Text = address, open_link: Target? = none, label = ""
+fn Index.add_links(edit self, source: Str) {
+  var base = copy @address, open_link: Target? = none, label = ""
   for token in html.tokenizer(source) {
     match token {
       :start(tag) => if tag.get("href") is some(href)

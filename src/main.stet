@@ -60,8 +60,6 @@ fn run(options: Options) {
     else fail Failure.usage("--index must be an http or https address")
   index_address = addresses.resolve(index_url, "")?.address
     else fail Failure.usage("--index must be an http or https address")
-  scope = addresses.resolve(index_address, options.within)?.address
-    else fail Failure.usage("--within must be a path, such as /3/library/")
   names = io.reader_or_stdin(options.names.path()).read_all().into_text()
     else fail Failure.usage("the names aren't UTF-8 text")
 
@@ -73,11 +71,17 @@ fn run(options: Options) {
     )
   }
 
-  home = addresses.origin(index_address)
-  server = Remote { allowed, home, max_download: max(allowance, min_download_limit) }
+  max_download = max(allowance, min_download_limit)
+  var server = Remote { allowed, home: addresses.origin(index_address), max_download }
   folder.prepare(options.out.path())
   entries = server.read_index(index_address)
-  pins = options.pin.flat_map(pin => find_pin(entries, index_address, pin))
+
+  // The documentation is wherever the index's redirects ended.
+  home = addresses.origin(entries.address)
+  server.home = home
+  scope = addresses.resolve(entries.address, options.within)?.address
+    else fail Failure.usage("--within must be a path, such as /3/library/")
+  pins = options.pin.flat_map(pin => find_pin(entries, pin))
   order = Order { wishes: entries.wishes(names), pins, allowance, home }
   seeds = order.seeds()
   if seeds.is_empty() { fail Failure.refused("none of the names is in the index") }
@@ -114,10 +118,10 @@ fn run(options: Options) {
 fn parse_allowance(text: Str) -> Size? { Size.of(try settings.SizeBase.decimal.parse_size(text)) }
 
 // A pin is a name in the index, or else an address relative to the index's.
-fn find_pin(entries: Index, index_address: Str, pin: Str) -> List<Text> {
+fn find_pin(entries: Index, pin: Str) -> List<Text> {
   named = entries.look_up_whole(pin)
   if not named.is_empty() { return named.map(target => copy target.address) }
-  target = addresses.resolve(index_address, pin)
+  target = addresses.resolve(entries.address, pin)
     else fail Failure.refused("the pin {pin} is neither a name in the index nor an address")
   [target.address]
 }
