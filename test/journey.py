@@ -157,4 +157,9 @@ assert folder() == yesterday and "/p49.html" in audit(300_000)
 sign_in_once.add("/p1.html")
 assert pack(300_000) == 3
 assert folder() == yesterday
+
+# The index isn't packed, so it may be far larger than the allowance.
+site["/index.html"] += " " * 20_000_000
+assert pack(300_000) == 0
+assert folder() == yesterday
 assert os.listdir(".") == ["docs"]
