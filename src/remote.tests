@@ -79,3 +79,8 @@ test "an index's addresses are relative to where it ends up" {
     each(web.reply(404), web.reply(200, "hi"), web.reply(302, "", [("location", "a")]))
   expect docs().read_index(address) fails Unreachable { .. }
 }
+
+test "the limit on a file's size doesn't apply to the index" (max_download: u8, padding: u8) {
+  Http.by_url[address] = web.reply(200, `{"b": "b"}` + " ".repeat(padding))
+  expect Remote { ..docs(), max_download }.read_index(address) succeeds
+}
