@@ -19,6 +19,7 @@
 ## Other rules
 - A name matches the longest tail of it that the index has, so `std::vec::Vec` and `Vec` both find `vec::Vec`. If it matches several places, they split its weight. A pin has to be in the index whole, and pins every place that it matches.
 - If the index redirects, its final address is the one that pins and --within are relative to, and its server is the one whose links are followed.
+- The index may have up to 256 MiB, whatever the allowance.
 - In an HTML index, a link's names are its label, up to any bracket, and its fragment.
 - Every named or pinned page is fetched. Links are then followed, on the index's server only, until about twice the allowance has been looked at, or 4 MB if that's more.
 - Each run chooses afresh. A page of yesterday's that today's names don't lead to is dropped, and one that was looked at but not kept is downloaded again.

@@ -25,6 +25,7 @@ pub data Unreachable { address: Text, reason: Text }
 
 pub const max_redirects = 20  // as in browsers
 pub const parallel_requests = 6
+const max_index_size = 256 << 20  // only so that an endless answer can't fill the memory
 
 // Fetches one file, unless it's still the version that `known` describes.
 pub fn Remote.fetch(self, address: Str, known: Validators) -> Answer {
@@ -32,7 +33,7 @@ pub fn Remote.fetch(self, address: Str, known: Validators) -> Answer {
     return :absent("isn't on a server that's allowed (see --allow)")
   }
 
-  match @get(address, known) {
+  match @get(address, known, @max_download) {
     :response(response) => @interpret(address, response, known)
     :too_large(_, :body | :decompressed) => :absent("is larger than the allowance")
     :invalid(why) => :absent("can't be requested: {why}")
@@ -106,7 +107,7 @@ pub fn Remote.read_index(self, first_address: Str) -> Index {
       fail Unreachable { address: first_address, reason: "it redirects to {address}" }
     }
 
-    sent = @get(address, Validators {})
+    sent = @get(address, Validators {}, max_index_size)
     :response(response) = sent else fail Unreachable { address, reason: sent.describe() }
     if response.ok() {
       return index.parse(text_of(response), address)
@@ -120,11 +121,11 @@ pub fn Remote.read_index(self, first_address: Str) -> Index {
   fail Unreachable { address: first_address, reason: "it redirects in a loop" }
 }
 
-fn Remote.get(self, address: Str, known: Validators) -> web.SendResult {
+fn Remote.get(self, address: Str, known: Validators, max_body: Int) -> web.SendResult {
   var headers: List<(Str, Str)> = [("user-agent", "tunnel")]
   if known.etag is some(etag) { headers.push(("if-none-match", etag)) }
   if known.last_modified is some(date) { headers.push(("if-modified-since", date)) }
-  request = web.Request { headers, timeout: 30s, max_body: @max_download, decompress: true }
+  request = web.Request { headers, timeout: 30s, max_body, decompress: true }
   retry = web.Retry { max_attempts: 3, first_delay: 500ms, retry_truncated: true }
   first = web.with_retries(request, retry, () => @download(address, request))
   if first is not :response(web.Response { status: 200 | 203, may_have_dropped: true, .. }) {
