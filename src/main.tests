@@ -537,3 +537,13 @@ test "an index behind a redirect gives the same folder as its final address" {
     expect files_in() == files_in("direct")
   })
 }
+
+test "a sign-in page isn't taken for the index because a link on it has one of the names" {
+  with_docs(() => {
+    write_file("names", "json.load\nuser.login")
+    _ = run_command(command())
+    before = files_in()
+    Peers.outage = sign_in_page("<title>Wi-Fi</title><a href=/login>login</a>")
+    expect run_command(command()).exit_code == 3 and files_in() == before
+  })
+}
