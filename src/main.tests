@@ -547,3 +547,35 @@ test "a sign-in page isn't taken for the index because a link on it has one of t
     expect run_command(command()).exit_code == 3 and files_in() == before
   })
 }
+
+test "a network that has only its sign-in page never replaces the folder, whatever is asked for" {
+  set_time_limit(120s)
+  with_docs(() => {
+    _ = run_command(command())
+    before = files_in()
+    page = sign_in_page(
+      "<title>Wi-Fi</title><a href={each("/login", "#top", "json.html")}>{each("load", "Go")}</a>"
+    )
+    is_redirected = each(false, true)
+    for path in manuals().keys() + ["login", "new.html"] {
+      if is_redirected { Peers.files[path] = ">sign-in" } else { Peers.faults[path] = page }
+    }
+
+    Peers.faults["sign-in"] = page
+    refresh = command(each("", "--pin load", "--pin os.html", "--pin new.html"))
+    expect run_command(refresh).exit_code != 0 and files_in() == before
+  })
+}
+
+test "a site may move all of its pages, and a project may change all of its names" {
+  with_docs(() => {
+    _ = run_command(command())
+    Peers.files["art.html"] = "<title>Art</title>GALLERY"
+    write_file("names", "art")
+    if each(false, true) {
+      for path in ["json.html", "os.html"] { Peers.files[path] = each(">gone", ">art.html") }
+    }
+
+    expect run_command(command()).exit_code == 0 and has("GALLERY") and not has("JSON")
+  })
+}
