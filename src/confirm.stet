@@ -4,7 +4,7 @@
 import tasks
 import ./crawl { Tally }
 import ./remote { Remote, Unreachable, Validators }
-import ./site { Outcome, Site }
+import ./site { Difference, Outcome, Site }
 
 // Fails unless the server stands by what it said during the crawl.
 pub fn changes(server: Remote, found: Site, tally: Tally, pins: [Text]) {
@@ -49,4 +49,46 @@ fn ask_again(server: Remote, address: Str, first: Outcome) -> Outcome? {
     :moved(target) => Outcome.moved(target)
     :absent(reason) | :doubtful(reason) => Outcome.absent(reason)
   }
+}
+
+// Returns a few of yesterday's files to know the site by, with pages first.
+pub fn landmarks(yesterday: Map<Text, Outcome>, index_address: Str) -> Map<Text, Outcome> {
+  files =
+    yesterday.keys().filter(address => address != index_address and yesterday[address] is :file(_))
+  pages = files.filter(
+    address => yesterday[address] is :file(version) and version.document.extension == "html"
+  )
+  chosen = if pages.is_empty() { files } else { pages }
+  Map.of(chosen.first_items(3), address => (copy address, copy yesterday[address]))
+}
+
+// A sign-in page that's there from the start passes for an index. But it also answers for each of
+// the `landmarks`, and then this fails.
+pub fn same_site(server: Remote, index_address: Str, landmarks: Map<Text, Outcome>, tally: Tally) {
+  if landmarks.is_empty() or (tally.unchanged > 0 and tally.unasked == 0) { return }
+  var answers = List<(Outcome, Difference)>()
+  for address, was in landmarks {
+    now = follow(server, address)
+    difference = now.compare(was)
+    if difference is :same | :slight { return }
+    answers.push((now, difference))
+  }
+
+  index = follow(server, index_address)
+  if answers.all(((now, from_yesterday)) => Int(now.compare(index)) < Int(from_yesterday)) {
+    reason = "the same page answers for yesterday's pages, as a sign-in page would"
+    fail Unreachable { address: index_address, reason }
+  }
+}
+
+// Returns what's at the end of an address's redirects now.
+fn follow(server: Remote, address: Str) -> Outcome {
+  var outcome = Outcome.moved(address)
+  for _ in 0..=remote.max_redirects {
+    :moved(next) = outcome else break
+    outcome = ask_again(server, next, outcome)
+      else panic("only a conditional request finds a file unchanged")
+  }
+
+  outcome
 }

@@ -7,10 +7,12 @@ import ./site { Difference, Outcome, Site }
 const pages_per_round = 12
 
 // `unchecked` has the files whose old versions were kept because the server's answer was doubtful.
-// `since_yesterday` has each address of yesterday's that was asked for.
+// `since_yesterday` has each address of yesterday's that was asked for, and `unasked` counts the
+// rest.
 pub data Tally {
   downloaded: Int = 0,
   unchanged: Int = 0,
+  unasked: Int = 0,
   unchecked: List<Text> = [],
   since_yesterday: Map<Text, Difference> = Map(),
 }
@@ -41,6 +43,7 @@ pub fn explore(
     }
   }
 
+  crawl.tally.unasked = crawl.yesterday.size
   (take crawl.found, take crawl.tally)
 }
 

@@ -47,7 +47,10 @@ const min_download_limit = 16 << 20
 fn run(options: Options) {
   // A lost connection stops the run before the folder is touched.
   claim before folder.replace_with(_, _) {
-    crawl.explore returned _ and Remote.read_index never failed and confirm.changes returned _
+    crawl.explore returned _
+      and Remote.read_index never failed
+      and confirm.same_site returned _
+      and confirm.changes returned _
   }
 
   // The index is read between a file's first answer and its second.
@@ -87,7 +90,9 @@ fn run(options: Options) {
   if seeds.is_empty() { fail Failure.refused("none of the names is in the index") }
 
   yesterday = folder.read_outcomes(options.out.path(), home)
+  landmarks = confirm.landmarks(yesterday, entries.address)
   (found, tally) = crawl.explore(server, seeds, scope, crawl.budget_for(allowance), yesterday)
+  confirm.same_site(server, entries.address, landmarks, tally)
 
   // If a sign-in page or an outage took over halfway, what was fetched isn't the documentation.
   asked = order.wishes.map(wish => copy wish.name) + options.pin
@@ -97,7 +102,7 @@ fn run(options: Options) {
 
   confirm.changes(server, found, tally, order.pins)
 
-  // A sign-in page that was there from the start passes for an index, and for any pinned address.
+  // A sign-in page may also have one title at the index's address, and another at a pinned one.
   is_index_familiar = order.wishes.any(wish => not wish.targets.is_empty())
     or options.pin.any(pin => not entries.look_up_whole(pin).is_empty())
   if not is_index_familiar and tally.has_everything_changed() {

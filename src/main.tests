@@ -579,3 +579,13 @@ test "a site may move all of its pages, and a project may change all of its name
     expect run_command(command()).exit_code == 0 and has("GALLERY") and not has("JSON")
   })
 }
+
+test "a sign-in page that has another title at a pinned address doesn't replace that page" {
+  with_docs(() => {
+    _ = run_command(command("--pin os.html"))
+    before = files_in()
+    Peers.faults["index.json"] = sign_in_page()
+    Peers.faults["os.html"] = sign_in_page("<title>Blocked</title>")
+    expect run_command(command("--pin os.html")).exit_code == 3 and files_in() == before
+  })
+}
