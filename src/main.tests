@@ -589,3 +589,12 @@ test "a sign-in page that has another title at a pinned address doesn't replace 
     expect run_command(command("--pin os.html")).exit_code == 3 and files_in() == before
   })
 }
+
+test "a sign-in page that answers once for a named page stops even a first run" {
+  with_docs(() => {
+    Peers.good_answers = 1
+    Peers.bad_answers = 1
+    Peers.outage = sign_in_page()
+    expect run_command(command()).exit_code == 3 and files_in().is_empty()
+  })
+}
