@@ -598,3 +598,21 @@ test "a sign-in page that answers once for a named page stops even a first run" 
     expect run_command(command()).exit_code == 3 and files_in().is_empty()
   })
 }
+
+test "an outage that ends never spoils a named page that's new today" {
+  set_time_limit(120s)
+  with_docs(() => {
+    Peers.files["json.html"] = "<title>Json</title>JSON<img src=tree.png>"
+
+    // The index, the page and its picture are each asked for twice.
+    start = each(0..6)
+    Peers.good_answers = start
+    Peers.bad_answers = each(1..=6 - start)
+    Peers.outage = each_outage()
+    if run_command(command()).exit_code == 0 {
+      expect has("JSON") and has("TREE") and not has("Welcome")
+    } else {
+      expect files_in().is_empty()
+    }
+  })
+}
