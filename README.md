@@ -27,14 +27,14 @@ Each use of a name gives its page an importance of 1. A page passes half of its 
 A run works in memory. Packing 200 MB of Rust's documentation from a local server took 15 seconds and 900 MB.
 
 ## Sign-in pages
-A train's network may answer with its own sign-in page, as if that were the page that was asked for. So after the crawl, the index is read again. Then each answer that would change one of yesterday's pages, or be packed for a pin, is asked for a second time. If either disagrees with the first, the run stops with 3. It also does if the index's own page answers for yesterday's pages.
+A train's network may answer with its own sign-in page, as if that were the page that was asked for. So after the crawl, the index is read again. Then each answer that would change one of yesterday's pages, or be packed for a pin or a name, is asked for a second time. If either disagrees with the first, the run stops with 3. It also does if the index's own page answers for yesterday's pages.
 
 These can't be told from a real change, so the sign-in page is packed and the run exits with 0:
 - It answers for the same page again when that's asked for later, while the index still gets through.
 - It has the real page's type and title, and nearly its size. Or the real page differs as much by itself at every request.
 - It answers everything from the start, one of its links has one of your names or you pinned an address, and there's no folder of yesterday's to tell it from.
 
-A page that's neither pinned nor in yesterday's folder is asked for only once. So a sign-in page may be packed in its place too, and the pages that only it led to are dropped.
+A page that isn't named, pinned or in yesterday's folder is asked for only once. So a sign-in page may be packed in its place too, and the pages that only it led to are dropped.
 
 The next run on a good network mends all this, unless the server goes by dates alone and the sign-in page had a later one. Then delete tunnel-manifest.jsonl from the folder first.
 

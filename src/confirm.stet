@@ -1,14 +1,14 @@
 // A sign-in page may answer a few requests and be gone by the last read of the index. So what
-// would change yesterday's folder, or be packed for a pin, is asked for again after that read. One
-// outage can't spoil both answers and yet leave the index alone.
+// would change yesterday's folder, or be packed for a pin or a name, is asked for again after that
+// read. One outage can't spoil both answers and yet leave the index alone.
 import tasks
 import ./crawl { Tally }
 import ./remote { Remote, Unreachable, Validators }
 import ./site { Difference, Outcome, Site }
 
 // Fails unless the server stands by what it said during the crawl.
-pub fn changes(server: Remote, found: Site, tally: Tally, pins: [Text]) {
-  _ = tasks.map(suspects(found, tally, pins), max_tasks: remote.parallel_requests, address => {
+pub fn changes(server: Remote, found: Site, tally: Tally, seeds: [Text]) {
+  _ = tasks.map(suspects(found, tally, seeds), max_tasks: remote.parallel_requests, address => {
     if not stands(server, address, found.outcomes[address]) {
       fail Unreachable { address, reason: "it changed during the run" }
     }
@@ -17,8 +17,8 @@ pub fn changes(server: Remote, found: Site, tally: Tally, pins: [Text]) {
 
 // A page is lost with any of its needs or redirects, so those are suspects too, even if they're
 // new.
-fn suspects(found: Site, tally: Tally, pins: [Text]) -> List<Text> {
-  var reached = Set.of(tally.since_yesterday.keys() + pins), all = List<Text>(), done = 0
+fn suspects(found: Site, tally: Tally, seeds: [Text]) -> List<Text> {
+  var reached = Set.of(tally.since_yesterday.keys() + seeds), all = List<Text>(), done = 0
   while done < reached.size {
     address = copy reached.key_at(done)
     done += 1

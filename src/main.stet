@@ -100,7 +100,7 @@ fn run(options: Options) {
     fail remote.Unreachable { address: index_address, reason: "it changed during the run" }
   }
 
-  confirm.changes(server, found, tally, order.pins)
+  confirm.changes(server, found, tally, seeds.keys())
 
   // A sign-in page may also have one title at the index's address, and another at a pinned one.
   is_index_familiar = order.wishes.any(wish => not wish.targets.is_empty())
