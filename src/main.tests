@@ -616,3 +616,12 @@ test "an outage that ends never spoils a named page that's new today" {
     }
   })
 }
+
+test "a photo that's named after its time isn't taken for a packed file" {
+  with_docs(() => {
+    _ = run_command(command())
+    write_file("out/20270108123000123.jpg", "mine")
+    expect run_command(command()).exit_code == 4
+      and read_file("out/20270108123000123.jpg") == "mine"
+  })
+}
