@@ -625,3 +625,14 @@ test "a photo that's named after its time isn't taken for a packed file" {
       and read_file("out/20270108123000123.jpg") == "mine"
   })
 }
+
+test "nothing that the user adds is deleted, however like a packed file it is" {
+  with_docs(() => {
+    _ = run_command(command())
+    before = files_in()
+    (name, bytes) = before.map((key, value) => (copy key, copy value))[each(0..before.size)]
+    mine = each("{if name[0] == '0' { 1 } else { 0 }}{name[1..]}", "Thumbs.db/{name}")
+    write_file("out/{mine}", bytes)
+    expect run_command(command()).exit_code == 4 and files_in().get(mine) == bytes
+  })
+}
