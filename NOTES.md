@@ -30,5 +30,5 @@
 - Files that an earlier edition of the rewriting packed are downloaded again, once.
 - A dropped connection, 30 seconds of silence, or a 429, 502, 503 or 504 stops the run at the third try, and a 408 or a 511 at the first.
 - The index is read again after the crawl. If it's gone, has another place for one of the user's names or pins, or shares no more than half of its names with the first read, as when a sign-in page has taken over, the run stops. It also stops if the index has none of the names or pins, and every file of yesterday's that was asked for is gone, or has another type or title. And it stops if yesterday's first three pages are all answered with the index's own page. If the site really changed so, pack into a new folder.
-- A run that would keep no page is refused. So is one whose folder has a file that isn't ours, apart from .DS_Store and Thumbs.db.
+- A run that would keep no page is refused. So is one whose folder has a file that the manifest doesn't list, apart from .DS_Store and Thumbs.db. If the manifest is missing or damaged, any file that's named like a packed one is taken for one.
 - The contents page lists every kept page, and as many of the user's names as fit in a twentieth of the room that the pins leave.

@@ -15,16 +15,19 @@ pub data Stranger { name: Text }
 // Creates the folder if it's missing, and fails unless it's safe to replace.
 pub fn prepare(path: Path) {
   io.make_folders(path)
-  names = io.list_names(path).filter(name => name is not ".DS_Store" | "Thumbs.db")
+  names = io.list_names(path)
   is_marked = names.has(manifest.file_name) or names.has(document.absent_name)
+  listed = manifest.file_names(read_if_present(path, manifest.file_name) else [])
   for name in names {
-    if not (is_marked and is_ours(name)) { fail Stranger { name } }
+    if name is ".DS_Store" | "Thumbs.db" and io.stat("{path}/{name}")?.kind == :file { continue }
+    if not (is_marked and is_ours(name, listed)) { fail Stranger { name } }
   }
 }
 
-fn is_ours(name: Str) -> Bool {
+// Without a whole manifest to list the files, there's only the look of a name to go by.
+fn is_ours(name: Str, listed: Set<Text>?) -> Bool {
   [contents.file_name, manifest.file_name, document.absent_name].has(name)
-    or document.is_file_name(name)
+    or if listed is some(files) { files.has(name) } else { document.is_file_name(name) }
 }
 
 // Returns the folder's intact files and its redirects, by address. Another run may replace the

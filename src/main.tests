@@ -231,6 +231,7 @@ type Event =
   | copy_damaged
   | copy_lost
   | manifest_damaged
+  | manifest_cut_off
   | manifest_lost
 
 fn happen(event: Event) {
@@ -248,6 +249,10 @@ fn happen(event: Event) {
     :copy_damaged => write_file("out/{picture}", "TRAP")
     :copy_lost => remove_file("out/{picture}")
     :manifest_damaged => write_file("out/tunnel-manifest.jsonl", "\{")
+    :manifest_cut_off => {
+      listing = read_file("out/tunnel-manifest.jsonl") else panic("it was written")
+      write_file("out/tunnel-manifest.jsonl", listing[..listing.size - 10])
+    }
     :manifest_lost => remove_file("out/tunnel-manifest.jsonl")
   }
 }

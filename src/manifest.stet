@@ -50,3 +50,11 @@ pub fn parse(text: [u8]) -> List<Entry> {
 pub fn parse_redirects(text: [u8]) -> List<Redirect> {
   text.split('\n').filter_map(each => json.try_decode<Redirect>(try each.utf8()))
 }
+
+// Returns the files that it lists, or none if it's damaged.
+pub fn file_names(text: [u8]) -> Set<Text>? {
+  entries = parse(text)
+  lines = text.split('\n').filter(each => not each.is_empty()).size
+  if entries.is_empty() or entries.size + parse_redirects(text).size != lines { return none }
+  Set.of(entries.map(entry => copy entry.file))
+}
