@@ -230,3 +230,13 @@ test "a picture is followed through as many redirects as a browser would follow"
 
   expect assemble(found, order(["a"], 100_000)).listed() == if hops == 20 { "a b" } else { "b" }
 }
+
+fn room_for_pin(found: Site, names: [Str]) -> Size {
+  _ = assemble(found, order(names, 0, ["pin"])) catch :too_small(size) { return size }
+  panic("nothing fits in no room")
+}
+
+test "another page's link to a pin's picture costs the pin no room" {
+  found = site_of([("pin", "<img src=map.png>"), ("map.png", "MAP"), ("a", "<a href=map.png>")])
+  expect assemble(found, order(["a"], room_for_pin(found, []), ["pin"])).listed() == "pin"
+}
