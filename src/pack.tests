@@ -240,3 +240,35 @@ test "another page's link to a pin's picture costs the pin no room" {
   found = site_of([("pin", "<img src=map.png>"), ("map.png", "MAP"), ("a", "<a href=map.png>")])
   expect assemble(found, order(["a"], room_for_pin(found, []), ["pin"])).listed() == "pin"
 }
+
+table Mention | markup: Str {
+  link        | "<a href=NAME></a>"
+  picture     | "<img src=NAME>"
+  frame       | "<iframe src=NAME></iframe>"
+}
+
+test "the room that a pin takes doesn't depend on any other page, or on the names" (
+  mentions: List<(Mention, u8)>,
+  named: List<u8>,
+) {
+  own: List<(Str, Str)> = [
+    ("pin", "<link rel=stylesheet href=a.css><iframe src=frame></iframe><a href=other></a>"),
+    ("a.css", "p\{b:url(old.png)\}"),
+    ("frame", "<object data=a.svg></object>"),
+    ("a.svg", "<svg><title>A drawing</title></svg>"),
+    ("old.png", ">map.png"),
+    ("map.png", "MAP"),
+  ]
+  all: List<Str> = own.map(file => file.0) + ["other", "same.png", "older.png", "old-pin"]
+  other =
+    mentions.map(((kind, to)) => kind.markup.replace("NAME", all[Int(to) % all.size])).join("")
+  rest: List<(Str, Str)> = [
+    ("other", other),
+    ("same.png", "MAP"),
+    ("older.png", ">old.png"),
+    ("old-pin", ">pin"),
+  ]
+  names = named.map(at => all[Int(at) % all.size])
+  room = room_for_pin(site_of(own), [])
+  expect assemble(site_of(own + rest), order(names, room, ["pin"])).size() == room
+}
