@@ -163,7 +163,7 @@ fn list_kept(found: Site, items: [Item], kept: Set<PieceId>) -> (Map<Text, FileN
   for item in items {
     if not kept.has(PieceId.entry(item.address)) { continue }
     names[item.address] = item.file
-    if item.is_page { pages.add(item.address) }
+    if item.is_page and kept.has(item.listed_by()) { pages.add(item.address) }
   }
 
   (names, pages)
@@ -202,6 +202,16 @@ fn list_items(found: Site, order: Order) -> List<Item> {
   items
 }
 
+// Returns the piece that pays for its row. A picture is a page only because something leads to it,
+// so a page that just needs it doesn't pay.
+fn Item.listed_by(self) -> PieceId {
+  if @is_pinned or @version.document.extension == "html" {
+    :entry(@address)
+  } else {
+    :page(@address)
+  }
+}
+
 fn Item.contents_row(self) -> Text {
   if not @is_page { return "" }
   title = @version.document.title
@@ -218,11 +228,11 @@ fn pieces_for(found: Site, items: [Item]) -> Pieces {
     offered[PieceId.entry(item.address)] = Piece {
       needs: [:file(item.file)],
       line: manifest.line(item.address, item.file, item.version),
-      row: item.contents_row(),
     }
 
     offered[PieceId.file(item.file)] = file_piece(found, item)
     offered[PieceId.page(item.address)] = Piece { needs: [:entry(item.address)] }
+    offered[item.listed_by()].row = item.contents_row()
   }
 
   for address, outcome in found.outcomes {

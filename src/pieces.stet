@@ -4,7 +4,7 @@ import ./document { Document }
 import ./plan { Candidate, Part }
 
 // An `entry` lists an address. It's apart from its `file`, since several may have the same one. A
-// `page` has no bytes of its own, and needs an entry and each `redirect` that leads there.
+// `page` has at most a row of its own, and needs an entry and each `redirect` that leads there.
 pub type PieceId =
   | entry(address: Text)
   | file(name: Text)
