@@ -53,3 +53,10 @@ test "yesterday's version is given up only if the server says that it's gone" {
 test "it looks at twice the allowance, or at 4 MB if that's more" {
   expect budget_for(1000) == 4_000_000 and budget_for(50_000_000) == 100_000_000
 }
+
+test "the links in a frameset's menu are followed" {
+  serve("v1/start", "<frameset><frame src=menu></frameset>")
+  serve("v1/menu", "<a href=next>")
+  serve("v1/next", "")
+  expect from_start().0.outcomes.has("{home}/v1/next")
+}
