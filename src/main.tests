@@ -641,3 +641,23 @@ test "nothing that the user adds is deleted, however like a packed file it is" {
     expect run_command(command()).exit_code == 4 and files_in().get(mine) == bytes
   })
 }
+
+test "with room to spare, every link that a reader can click opens its page" {
+  with_docs(() => {
+    var markup = "<a href=os.html>os</a>"
+    for depth in 0..2 {
+      (kind, opening) = each(
+        ("html", "<iframe src"),
+        ("html", "<frame src"),
+        ("svg", "<object data"),
+        ("svg", "<embed src"),
+      )
+      Peers.files["{depth}.{kind}"] = markup
+      markup = "{opening}=\"{depth}.{kind}\"/>"
+    }
+
+    Peers.files["json.html"] = markup
+    expect run_command(command()).exit_code == 0 and has("WALK")
+    expect not has("not-in-this-pack.html?")
+  })
+}
