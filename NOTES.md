@@ -5,7 +5,6 @@
 - **Are scripts "needed to display" a page?** We take it that they aren't. Nobody can tell what a script will load, so pages are packed as a browser with scripts turned off shows them. A site that draws its text by script can't be packed usefully.
 - **What if a picture is missing on the server too?** We follow the spec's words, and leave the page out, saying why. So one dead picture in a shared style sheet rules out a whole site, as it does Debian's copy of the Valgrind manual. The owner may prefer to keep such pages.
 - **What if a pinned page can't be packed?** We refuse the run and leave the folder alone, so that no other page ever takes a pinned page's room.
-- **Does a page "mention" what its frames and drawings link to?** We take it that it doesn't, if they're files of their own. Their links open if something else led to those pages, and are marked as absent otherwise. So little is packed of a site whose only menu is in a frame.
 - **What does the allowance count?** The bytes in all of the folder's files, and not the disk's blocks. The new folder is built beside the old one, so during a run the disk needs room for both.
 
 ## Rules that must always hold
@@ -22,6 +21,7 @@
 - The index may have up to 256 MiB, whatever the allowance.
 - In an HTML index, a link's names are its label, up to any bracket, and its fragment.
 - Every named or pinned page is fetched. Links are then followed, on the index's server only, until about twice the allowance has been looked at, or 4 MB if that's more.
+- A frame or an embedded drawing that has links counts as one more page that its page mentions, and passes its share on.
 - Each run chooses afresh. A page of yesterday's that today's names don't lead to is dropped, and one that was looked at but not kept is downloaded again.
 - A linked PDF, text file, picture or video counts as a page. An archive doesn't, unless it's pinned.
 - A 404 or a 410 makes a file absent. After another error, a loop of redirects, or a redirect or meta refresh to a server that isn't allowed, yesterday's copy stands in if there is one, and the user is told. That holds at any step of a redirect, yesterday's or today's.

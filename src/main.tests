@@ -152,8 +152,7 @@ test "a linked PDF counts as a page, and an archive only if it's pinned" {
 
 test "a drawing that's unchanged gains and loses its mark as its link's page goes and comes" {
   with_docs(() => {
-    // The page has the link too, since a drawing passes on no importance (see NOTES.md).
-    Peers.files["json.html"] = "<object data=graph.svg></object><a href=os.html></a>"
+    Peers.files["json.html"] = "<object data=graph.svg></object>"
     Peers.files["graph.svg"] = `<svg><a href="os.html"><image href="tree.png"/></a></svg>`
     for allowance in ["1MB", "7300", "1MB"] {
       expect run_command(command("--pin json.load", allowance)).exit_code == 0 and has("TREE")

@@ -60,10 +60,17 @@ pub fn Site.version(self, address: Str) -> read Version? {
   version
 }
 
-// Returns the other pages in scope that a page links to.
+// Returns the other pages in scope that a page links to. A frame counts if it leads any further, so
+// that it can pass its share on.
 pub fn Site.mentions(self, page: Str) -> List<Text> {
   version = @version(page) else return []
-  version.document.references(:link).filter(link => link.starts_with(@scope) and link != page)
+  var mentioned = version.document.references(:link)
+  for frame in version.document.references(:frame) {
+    inner = @version(frame) else continue
+    if inner.document.slots.any(slot => slot.role is not :need) { mentioned.push_unique(frame) }
+  }
+
+  mentioned.filter(link => link.starts_with(@scope) and link != page)
 }
 
 // Says why a page can't be displayed from what was fetched, or returns none if it can.
