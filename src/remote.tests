@@ -84,3 +84,10 @@ test "the limit on a file's size doesn't apply to the index" (max_download: u8, 
   Http.by_url[address] = web.reply(200, `{"b": "b"}` + " ".repeat(padding))
   expect Remote { ..docs(), max_download }.read_index(address) succeeds
 }
+
+test "an XHTML page's empty title doesn't hide the rest of it" {
+  source = `<html><head><title/></head><body><img src="b.png"/></body></html>`
+  :new(version) = answer_to(web.reply(200, source, [("content-type", "application/xhtml+xml")]))
+    else panic("expected a file")
+  expect version.document.needs() == ["https://docs.example/b.png"]
+}

@@ -139,3 +139,26 @@ test "any jumble of markup is stored in a form that can be read back" (choices: 
     expect document.restore(stored.outline(), stored.body, home) == stored
   }
 }
+
+fn drawn(source: Str) -> Text { shown(drawing(source, "{home}/d", home)) }
+
+test "a drawing's own entities are left as they are" {
+  source = `<!DOCTYPE svg [<!ENTITY ns "http://www.w3.org/2000/svg"><!ENTITY st0 "fill:red">]>`
+    + `<svg xmlns="&ns;" style="a:b"><rect style="&st0;"/></svg>`
+  expect drawn(source) == source
+}
+
+test "a drawing's tags stay in pairs" {
+  expect drawn(`<svg><link rel="stylesheet" href="a"></link><meta charset="x"></meta></svg>`)
+    == `<svg><link rel="stylesheet" href="@?/a"></link></svg>`
+}
+
+test "an empty element doesn't hide the rest of a drawing" {
+  expect drawn(`<svg><desc><style/></desc><image href="a"/></svg>`).contains(`href="@?/a"`)
+}
+
+test "a drawing's style sheet has character references, as a page's hasn't" {
+  source = `<svg><style>a{b:url(&quot;#c&quot;) url(d?e&amp;f)}</style></svg>`
+  expect needs(source) == "d?e&f" and needs(`<style>a{b:url(d?e&amp;f)}`) == "d?e&amp;f"
+  expect drawing(source, "{home}/d", home).needs() == ["{home}/d?e&f"]
+}
