@@ -20,10 +20,14 @@ table Format | media_type: Str {
   webm       | "video/webm"
 }
 
+fn media_type(content_type: Str) -> Text { content_type.cut(';').0.trim().lower_ascii() }
+
+pub fn is_xhtml(content_type: Str) -> Bool { media_type(content_type) == "application/xhtml+xml" }
+
 // Goes by the content type, or by the address if that type isn't one that it knows.
 pub fn extension(content_type: Str, address: Str) -> Text {
-  stated = content_type.cut(';').0.trim().lower_ascii()
-  if stated == "application/xhtml+xml" { return "html" }
+  if is_xhtml(content_type) { return "html" }
+  stated = media_type(content_type)
   if Format.all.first_where(format => format.media_type == stated) is some(known) {
     return known.name
   }

@@ -7,6 +7,7 @@ import ./document { Document }
 import ./formats
 import ./index { Index }
 import ./rewrite
+import ./xml_markup
 
 // `allowed` has the origins that may be called, among them `home`, the documentation server's.
 pub data Remote { allowed: List<Url>, home: Text, max_download: Int }
@@ -76,10 +77,13 @@ fn Remote.convert(self, address: Str, take response: web.Response) -> Answer {
     last_modified: echoable(response.header("last-modified")),
   }
 
-  extension = formats.extension(response.header("content-type") else "", address)
+  content_type = response.header("content-type") else ""
+  extension = formats.extension(content_type, address)
   stored = match extension {
     "html" => {
-      page = rewrite.page(text_of(response), address, @home)
+      var source = text_of(response)
+      if formats.is_xhtml(content_type) { source = xml_markup.to_html(source) }
+      page = rewrite.page(source, address, @home)
       if page.moved_to is some(target) { return @redirect_to(target) }
       take page.document
     }

@@ -6,10 +6,11 @@ import ./addresses { Target }
 import ./css
 import ./document { Document, Role }
 import ./marks
+import ./xml_markup
 
 // Raise this when a change here should reach files that are already packed. Otherwise they're kept
 // as they are for as long as the server says that they're unchanged.
-pub const edition = 1
+pub const edition = 2
 
 // Goes in each page's head. It turns off inline event handlers, and marks links to absent pages.
 pub const page_head = `<meta charset="utf-8">`
@@ -33,13 +34,13 @@ pub fn page(source: Str, address: Str, home: Str) -> Page {
 
 pub fn drawing(source: Str, address: Str, home: Str) -> Document {
   var writer = Writer("svg", address, home)
-  writer.add_markup(source)
+  writer.add_spans(source, xml_markup.spans(source))
   take writer.document
 }
 
 pub fn style_sheet(source: [u8], address: Str, home: Str) -> Document {
   var writer = Writer("css", address, home)
-  writer.add_css(source, is_attribute: false)
+  writer.add_css(source, escape: false)
   take writer.document
 }
 
@@ -63,9 +64,7 @@ fn Writer.resolve(self, reference: Str) -> Target? {
 // Adds a slot for `reference`, or returns false if it should be left as it's written.
 fn Writer.add_reference(edit self, role: Role, reference: Str) -> Bool {
   text = reference.trim()
-  is_inline =
-    ["data:", "about:"].any(scheme => text.first_bytes(scheme.size).equals_no_case_ascii(scheme))
-  if text.is_empty() or text.starts_with("#") or is_inline { return false }
+  if is_inline(text) { return false }
   target = @resolve(text)
   if role is :link and target is none and not names_a_file(text) { return false }
 
@@ -75,73 +74,114 @@ fn Writer.add_reference(edit self, role: Role, reference: Str) -> Bool {
   true
 }
 
+// Whether a reference is to nothing outside the file that it's in.
+fn is_inline(reference: Str) -> Bool {
+  reference.is_empty()
+    or ["#", "data:", "about:"].any(
+      start => reference.first_bytes(start.size).equals_no_case_ascii(start)
+    )
+}
+
+fn has_needs(style: Str) -> Bool {
+  css.references(style).any(reference => not is_inline(reference.text.trim()))
+}
+
 // Tells a link to a file from one that's for another app, such as mailto:.
 fn names_a_file(reference: Str) -> Bool {
   (scheme, some(_)) = reference.cut(':') else return true
   scheme.has('/') or scheme.lower_ascii() is "http" | "https" | "ftp" | "file"
 }
 
-fn Writer.add_css(edit self, source: [u8], is_attribute: Bool) {
+fn Writer.add_css(edit self, source: [u8], escape: Bool) {
   var copied = 0
   for reference in css.references(source) {
-    @add_text(source[copied..reference.start], is_attribute)
+    @add_text(source[copied..reference.start], escape)
     copied = if @add_reference(:need, reference.text) { reference.end } else { reference.start }
   }
 
-  @add_text(source[copied..], is_attribute)
+  @add_text(source[copied..], escape)
 }
 
-fn Writer.add_text(edit self, text: [u8], is_attribute: Bool) {
-  if not is_attribute { return @document.add(text) }
+fn Writer.add_text(edit self, text: [u8], escape: Bool) {
+  if not escape { return @document.add(text) }
   @document.add(text.replace("&", "&amp;").replace("\"", "&quot;").replace("<", "&lt;"))
 }
 
-fn Writer.add_markup(edit self, source: Str) {
-  var rest = source
-  while not rest.is_empty() { rest = rest[@add_tokens(rest)..] }
+fn Writer.add_markup(edit self, source: Str) { @add_spans(source, html_spans(source)) }
+
+// Leaves out XHTML's <script/>, which the tokenizer takes to be open.
+fn html_spans(source: Str) -> List<editing.Span> {
+  var spans = List<editing.Span>(), start = 0, lo = 0, tokens = html.tokenizer(source)
+  while tokens.next() is some(token) {
+    hi = start + tokens.position
+    if token is :start(tag) and tag.name == "script" and tag.is_self_closing and not tag.foreign {
+      start = hi
+      tokens = html.tokenizer(source[hi..])
+    } else {
+      spans.push(editing.Span { lo, hi, token })
+    }
+
+    lo = hi
+  }
+
+  spans
 }
 
-// Returns how much it read. It stops after XHTML's <script/>, which the tokenizer takes to be open.
-fn Writer.add_tokens(edit self, source: Str) -> Size {
-  var element = ""  // what the text that comes next is directly inside
-  for span in editing.spans_of(source) {
+fn Writer.is_drawing(self) -> Bool { @document.extension == "svg" }
+
+fn Writer.add_spans(edit self, source: Str, spans: [editing.Span]) {
+  var parent: read html.Tag? = none  // what the text that comes next is directly inside
+  var open = List<Bool>()            // in a drawing, whether each open element was kept
+  for span in spans {
     written = source[span.lo..span.hi]
     match span.token {
       :start(tag) => {
-        if tag.name == "script" and tag.is_self_closing and not tag.foreign { return span.hi }
-        element = if tag.is_self_closing { "" } else { copy @local_name(tag.name) }
+        parent = if tag.is_self_closing { none } else { tag }
         @obey(tag)
-        if not is_dropped(tag) { @add_tag(tag, written) }
+        is_kept = not @is_dropped(tag)
+        if is_kept { @add_tag(tag, written) }
+        if @is_drawing() and not tag.is_self_closing { open.push(is_kept) }
       }
       :end(name) => {
-        element = ""
-        if name is not "script" | "noscript" | "link" { @document.add(written) }
+        parent = none
+        if open.pop() else (name is not "script" | "noscript" | "link") { @document.add(written) }
       }
-      :text(_) => @add_contents(element, written)
+      :text(_) => if parent is some(tag) {
+        @add_contents(tag, written)
+      } else {
+        @document.add(written)
+      }
       :comment(_) => @add_comment(written)
     }
   }
-
-  source.size
 }
 
-// The tokenizer takes XML's instructions for comments.
+// XML's instructions count as comments.
 fn Writer.add_comment(edit self, written: Str) {
   // An XML declaration may name an encoding that the text is no longer in.
-  if written.starts_with("<?xml ") { return }
-  if @document.extension != "svg" { return @document.add(written) }
+  if written.words().first() == "<?xml" { return }
+  if not @is_drawing() { return @document.add(written) }
 
   attributes =
     written.strip_prefix("<?xml-stylesheet")?.strip_suffix("?>") else return @document.add(written)
-  [:start(tag)] = html.tokens("<link {attributes}>") else return @document.add(written)
+  link = "<link {attributes}>"
+  var places = List<scan.Attribute>()
+  if scan.tag(link, "<".size, edit places) is none { return @document.add(written) }
   @document.add("<?xml-stylesheet")
-  for (name, value) in tag.attributes { @add_attribute(name, value, meaning("link", name)) }
+  @add_attributes("link", link, places)
   @document.add("?>")
 }
 
-fn Writer.add_contents(edit self, element: Str, written: Str) {
+fn Writer.add_contents(edit self, parent: html.Tag, written: Str) {
+  element = @local_name(parent.name)
   if element == "script" { return }
-  if element == "style" { return @add_css(written, is_attribute: false) }
+  if element == "style" {
+    is_raw = not (parent.foreign or @is_drawing()) or xml_markup.is_cdata(written)
+    if is_raw { return @add_css(written, escape: false) }
+    style = html.unescape(written)
+    if has_needs(style) { return @add_css(style, escape: true) }
+  }
+
   if element == "title" and @document.title.is_empty() {
     @document.title = html.unescape(written).words().list().join(" ")
   }
@@ -176,8 +216,8 @@ fn refresh_target(tag: html.Tag) -> Str? {
 const quotes = ascii_set(" '\"")
 
 // Scripts go, and what stands in for them is shown. Icons and prefetches aren't part of the page.
-fn is_dropped(tag: html.Tag) -> Bool {
-  match tag.name {
+fn Writer.is_dropped(self, tag: html.Tag) -> Bool {
+  match @local_name(tag.name) {
     "script" | "noscript" | "base" => true
     "meta" => tag.get("http-equiv") is not none or tag.get("charset") is not none
     "link" => not (tag.get("rel") else "").lower_ascii().words().has("stylesheet")
@@ -204,11 +244,7 @@ table meaning(element: Str, attribute: Str) -> Meaning {
 
 // A drawing chooses its own prefixes, so it may write <a xlink:href> as <ns0:a ns1:href>.
 fn Writer.local_name(self, name: Str) -> Str {
-  if @document.extension == "svg" or name == "xlink:href" {
-    name.cut(':').1 else name
-  } else {
-    name
-  }
+  if @is_drawing() or name == "xlink:href" { name.cut(':').1 else name } else { name }
 }
 
 fn Writer.meaning_of(self, element: Str, attribute: Str) -> Meaning {
@@ -226,24 +262,19 @@ fn Writer.add_tag(edit self, tag: html.Tag, written: Str) {
   scanned = scan.tag(written, written.find_or_end('<') + 1, edit places)
     else panic("the tokenizer found this tag")
   @document.add(written[..scanned.name_end])
-  for place in places {
-    name = written[place.name_start..place.name_end]
-    value = html.unescape_attribute(written[place.value_start..place.value_end])
-    @add_attribute(name, value, @meaning_of(tag.name, name.lower_ascii()))
-  }
-
+  @add_attributes(tag.name, written, places)
   @document.add(if tag.is_self_closing { "/>" } else { ">" })
   if @document.slots[first_slot..].any(slot => slot.role is :link) { @add_mark(tag) }
 }
 
 // Adds what it takes to mark the link that was just written, in case its page isn't kept.
 fn Writer.add_mark(edit self, tag: html.Tag) {
-  if tag.foreign or @document.extension == "svg" {
+  if tag.foreign or @is_drawing() {
     @add_style(marks.for_drawing)
   } else if tag.name == "area" {
     labels = ["alt", "title", "href"].filter_map(name => tag.get(name))
     @document.add(`<span style="display:none">`)
-    @add_text(labels.first_where(label => not label.is_blank()) else "", is_attribute: true)
+    @add_text(labels.first_where(label => not label.is_blank()) else "", escape: true)
     @document.add(" [absent] </span>")
     @add_style(marks.for_area)
   } else {
@@ -255,19 +286,30 @@ fn Writer.add_style(edit self, style: Str) {
   if @styles.add(style) { @document.add(style) }
 }
 
-fn Writer.add_attribute(edit self, name: Str, value: Str, kind: Meaning) {
-  if kind is :dropped { return }
-  @document.add(" {name}=\"")
+fn Writer.add_attributes(edit self, element: Str, tag: Str, places: [scan.Attribute]) {
+  for place in places {
+    name = tag[place.name_start..place.name_end]
+    kind = @meaning_of(element, name.lower_ascii())
+    if kind is :dropped { continue }
+    @document.add(" {name}=\"")
+    @add_value(tag[place.value_start..place.value_end], kind)
+    @document.add("\"")
+  }
+}
+
+// A value that has no slot is copied as it's written, since a drawing may define its own entities.
+fn Writer.add_value(edit self, written: Str, kind: Meaning) {
+  value = html.unescape_attribute(written)
   match kind {
-    :reference(role) => if not @add_reference(role, value) { @add_text(value, is_attribute: true) }
-    :image_list => @add_image_list(value)
-    :style => @add_css(value, is_attribute: true)
-    :inline_page => @add_inline_page(value)
-    :form_target => @document.add(document.absent_name)
-    :dropped | :other => @add_text(value, is_attribute: true)
+    :reference(role) => if @add_reference(role, value) { return }
+    :style => if has_needs(value) { return @add_css(value, escape: true) }
+    :image_list => return @add_image_list(value)
+    :inline_page => return @add_inline_page(value)
+    :form_target => return @document.add(document.absent_name)
+    :dropped | :other => {}
   }
 
-  @document.add("\"")
+  @document.add(written.replace("\"", "&quot;"))
 }
 
 // Adds a page that's written in an attribute. Its needs and links become the outer page's.
@@ -275,12 +317,12 @@ fn Writer.add_inline_page(edit self, source: Str) {
   var inner = Writer { ..Writer("html", @address, @home), base: @base }, copied = 0
   inner.add_markup(source)
   for slot in inner.document.slots {
-    @add_text(inner.document.body[copied..slot.at], is_attribute: true)
+    @add_text(inner.document.body[copied..slot.at], escape: true)
     @document.slots.push(document.Slot { ..slot, at: @document.body.size })
     copied = slot.at
   }
 
-  @add_text(inner.document.body[copied..], is_attribute: true)
+  @add_text(inner.document.body[copied..], escape: true)
 }
 
 const between_images = ascii_set(", \t\r\n")
@@ -292,8 +334,8 @@ fn Writer.add_image_list(edit self, value: Str) {
   while not rest.is_empty() {
     reference = rest[..rest.find_in(blank) else rest.size].trim_chars(",")
     (descriptor, after) = rest[reference.size..].cut(',')
-    if not @add_reference(:need, reference) { @add_text(reference, is_attribute: true) }
-    @add_text(descriptor, is_attribute: true)
+    if not @add_reference(:need, reference) { @add_text(reference, escape: true) }
+    @add_text(descriptor, escape: true)
     rest = (after else "").trim_chars(between_images)
     if not rest.is_empty() { @document.add(", ") }
   }

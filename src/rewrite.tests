@@ -162,3 +162,7 @@ test "a drawing's style sheet has character references, as a page's hasn't" {
   expect needs(source) == "d?e&f" and needs(`<style>a{b:url(d?e&amp;f)}`) == "d?e&amp;f"
   expect drawing(source, "{home}/d", home).needs() == ["{home}/d?e&f"]
 }
+
+test "a page of many empty scripts is read in one pass" {
+  expect rewritten("<script/></script>a".repeat(50_000)) == "a".repeat(50_000)
+}

@@ -122,7 +122,7 @@ for name, body in files.items():
         continue
     source = sources[int(number[1])]
     seen.add(source)
-    before = xml_tree(ElementTree.fromstring(source.encode("latin-1")))
+    before = xml_tree(ElementTree.fromstring(source))
     if name.endswith(".svg"):
         after = xml_tree(ElementTree.fromstring(body))
     else:
