@@ -166,3 +166,8 @@ test "a drawing's style sheet has character references, as a page's hasn't" {
 test "a page of many empty scripts is read in one pass" {
   expect rewritten("<script/></script>a".repeat(50_000)) == "a".repeat(50_000)
 }
+
+test "a link still leads to its place in the page" {
+  fragment = each("impl-Iterator-for-%26mut+I", "page=3")
+  expect rewritten("<a href='b#{fragment}'>") == "<a href=\"@?/lib/b#{fragment}\">"
+}
