@@ -171,3 +171,12 @@ test "a link still leads to its place in the page" {
   fragment = each("impl-Iterator-for-%26mut+I", "page=3")
   expect rewritten("<a href='b#{fragment}'>") == "<a href=\"@?/lib/b#{fragment}\">"
 }
+
+test "a browser reads the same fragment as before, whatever is in it" (choices: List<u8>) {
+  characters = `a%2F+=,;&#()[]<>"'\|^é `.char_list()
+  fragment = choices.map(choice => "{characters[Int(choice) % characters.size]}").join("") + "z"
+  var source = "<a href='b#"
+  source.add_html_escaped(fragment)
+  [:start(tag)] = html.tokens(rewritten("{source}'>")) else panic("it's still one tag")
+  expect tag.get("href") == "@?/lib/b#{fragment}"
+}
