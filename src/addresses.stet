@@ -1,12 +1,15 @@
 // Gives each file on a server one spelling, so that it's fetched and counted once.
 import url
 
-// `address` is a whole http or https URL without a fragment. `fragment` may be empty.
+// `address` is a whole http or https URL without a fragment. `fragment` is as it was written,
+// and may be empty.
 pub data Target { address: Text, fragment: Text = "" }
 
 // Resolves a reference as a browser would. Returns none unless it leads to an http or https URL.
 pub fn resolve(base: Str, reference: Str) -> Target? {
-  whole = try url.resolve(base, tidy(reference))
+  tidied = tidy(reference)
+  (place, fragment) = tidied.cut('#')
+  whole = try url.resolve(base, "{place}#")  // It refuses a space at the very end.
   parts = try url.parse(whole)
   scheme = try parts.normalized_scheme()
   usual_port = try default_port(scheme)
@@ -17,7 +20,7 @@ pub fn resolve(base: Str, reference: Str) -> Target? {
     fragment: none,
   }
 
-  Target { address: try plain.text(), fragment: parts.fragment else "" }
+  Target { address: try plain.text(), fragment: fragment else "" }
 }
 
 table default_port(scheme: Str) -> u16? {

@@ -32,7 +32,21 @@ pub fn Document.add(edit self, bytes: [u8]) { @body.extend(bytes) }
 pub fn Document.add_reference(edit self, role: Role, target: Target, home: Str) {
   @slots.push(Slot { at: @body.size, role, address: target.address })
   @add("{absent_name}?{addresses.shorten(target.address, home).percent_encode(plain_in_address)}")
-  if not target.fragment.is_empty() { @add("#{target.fragment.percent_encode(plain_or_escaped)}") }
+  @add_fragment(role, target.fragment)
+}
+
+// Only a need can be in CSS or a srcset. Any other is in an attribute, and keeps its spelling,
+// since a browser may look for just that.
+pub fn Document.add_fragment(edit self, role: Role, fragment: Str) {
+  if fragment.is_empty() { return }
+  var escaped = "#"
+  if role is :need {
+    escaped.add(fragment.percent_encode(plain_or_escaped))
+  } else {
+    escaped.add_html_escaped(fragment)
+  }
+
+  @add(escaped)
 }
 
 // Returns the addresses that it refers to in this role, each once.

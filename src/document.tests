@@ -4,9 +4,13 @@ const some_name = "0123456789abcdef.html"
 fn sample() -> Document {
   var page = Document { extension: "html", title: "Sample" }
   page.add("<a href='")
-  page.add_reference(:link, Target { address: "{home}/a%20b?c='d'", fragment: "f(x)%20" }, home)
+  page.add_reference(:link, Target { address: "{home}/a%20b?c='d'", fragment: "f(')%20" }, home)
   page.add("'><img src='")
-  page.add_reference(:need, Target { address: "https://cdn.example/i.png" }, home)
+  page.add_reference(
+    :need,
+    Target { address: "https://cdn.example/i.png", fragment: "f(')%20" },
+    home,
+  )
   page.add("'>")
   page
 }
@@ -14,8 +18,8 @@ fn sample() -> Document {
 test "a reference becomes a file's name, with nothing after it that could end a quote" {
   rendered = sample().render(slot => if slot.role is :need { some_name } else { absent_name })
   expect rendered.utf8()
-    == "<a href='not-in-this-pack.html?/a%2520b%3Fc%3D%27d%27#f%28x%29%20'>"
-      + "<img src='0123456789abcdef.html?https://cdn.example/i.png'>"
+    == "<a href='not-in-this-pack.html?/a%2520b%3Fc%3D%27d%27#f(&#39;)%20'>"
+      + "<img src='0123456789abcdef.html?https://cdn.example/i.png#f%28%27%29%20'>"
 }
 
 test "a rendered file gives its document back" (references: List<(Role, Text, Text)>) {

@@ -47,7 +47,8 @@ fn Index.add_links(edit self, source: Str) {
 // <a href="json.html#json.loads">loads() (in module json)</a>.
 fn Index.add_link(edit self, label: Str, target: Target) {
   @add(label.cut('(').0.words().list().join(" "), target)
-  if target.fragment.percent_decode() is some(name) { @add(name.trim_prefix("module-"), target) }
+  name = target.fragment.percent_decode() else target.fragment
+  @add(name.trim_prefix("module-"), target)
 }
 
 fn Index.add(edit self, name: Str, target: Target) {
