@@ -180,3 +180,11 @@ test "a browser reads the same fragment as before, whatever is in it" (choices: 
   [:start(tag)] = html.tokens(rewritten("{source}'>")) else panic("it's still one tag")
   expect tag.get("href") == "@?/lib/b#{fragment}"
 }
+
+test "a template's picture isn't a need, since only a script could show it" {
+  expect needs(`<template><img src="{{url}}"></template>`) == ""
+}
+
+test "a gradient from another file is a need" {
+  expect needs(`<svg><rect fill="url(paints.svg#sky)"/></svg>`) == "paints.svg"
+}
