@@ -188,3 +188,55 @@ test "a template's picture isn't a need, since only a script could show it" {
 test "a gradient from another file is a need" {
   expect needs(`<svg><rect fill="url(paints.svg#sky)"/></svg>`) == "paints.svg"
 }
+
+// With scripts turned off, a browser loads x for each of these.
+const loading: List<Text> = [
+  `<img src=x>`,
+  `<image src=x>`,
+  `<input type=image src=x>`,
+  `<audio src=x></audio>`,
+  `<video src=x></video>`,
+  `<video><track src=x></video>`,
+  `<picture><source srcset=x></picture>`,
+  `<table><tr><td background=x></table>`,
+  `<svg><rect fill="url(x#a)"/></svg>`,
+  `<svg><rect stroke="url(x#a) red"/></svg>`,
+  `<svg><g filter="url(x#a)"/></svg>`,
+  `<svg><g mask="url(x#a)"/></svg>`,
+  `<svg><g clip-path="url(x#a)"/></svg>`,
+  `<svg><path marker-end="url(x#a)"/></svg>`,
+  `<svg><linearGradient href="x#a"/></svg>`,
+  `<svg><pattern xlink:href="x#a"/></svg>`,
+  `<svg><text><textPath href="x#a"/></text></svg>`,
+]
+
+// And nothing for any of these.
+const not_loading: List<Text> = [
+  `<include-fragment src=x></include-fragment>`,
+  `<lite-video poster=x srcset=x background=x></lite-video>`,
+  `<iframe src="javascript:''"></iframe>`,
+  `<iframe src=x srcdoc=text></iframe>`,
+  `<svg><use href="a.html#icon"/><rect style="fill:url(/lib/a.html#sky)"/></svg>`,
+  `<svg><rect fill="url(#sky)" stroke="red"/></svg>`,
+]
+
+table Surroundings | markup: Str              | is_shown: Bool {
+  plain            | `@`                      | true
+  noscript         | `<noscript>@</noscript>` | true
+  shadow_tree      | `<p><template shadowrootmode=open>@</template>` | true
+  after            | `<template><template></template></template>@` | true
+  template         | `<template>@</template>` | false
+  nested           | `<template><template shadowrootmode=open></template>@</template>` | false
+  comment          | `<!-- @ -->`             | false
+  textarea         | `<textarea>@</textarea>` | false
+}
+
+test "a page needs just what a browser would load" {
+  for around in Surroundings.all {
+    for markup in loading + not_loading {
+      is_loaded = around.is_shown and loading.has(markup)
+      source = around.markup.replace("@", markup)
+      expect (source, needs(source)) == (source, if is_loaded { "x" } else { "" })
+    }
+  }
+}
