@@ -27,6 +27,7 @@
 - A 404 or a 410 makes a file absent. After another error, a loop of redirects, or a redirect or meta refresh to a server that isn't allowed, yesterday's copy stands in if there is one, and the user is told. That holds at any step of a redirect, yesterday's or today's.
 - The redirects to kept files are remembered in the manifest, and count against the allowance. A pin pays only for those on the way to it and to its needs.
 - A link to an ftp: or file: address, or to a malformed one, is marked as absent. One with another scheme, such as mailto: or javascript:, is left as it is. An absent area of an image map is named in a label beside the map.
+- A page needs only what a browser with scripts turned off would load. Its templates are dropped with its scripts. An XHTML page is stored as HTML.
 - Files that an earlier edition of the rewriting packed are downloaded again, once.
 - A dropped connection, 30 seconds of silence, or a 429, 502, 503 or 504 stops the run at the third try, and a 408 or a 511 at the first.
 - The index is read again after the crawl. If it's gone, has another place for one of the user's names or pins, or shares no more than half of its names with the first read, as when a sign-in page has taken over, the run stops. It also stops if the index has none of the names or pins, and every file of yesterday's that was asked for is gone, or has another type or title. And it stops if yesterday's first three pages are all answered with the index's own page. If the site really changed so, pack into a new folder.

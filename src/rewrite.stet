@@ -61,12 +61,17 @@ fn Writer.resolve(self, reference: Str) -> Target? {
   addresses.resolve(@base else @address, reference)
 }
 
-// Adds a slot for `reference`, or returns false if it should be left as it's written.
+// Rewrites `reference`, or returns false if it should be left as it's written.
 fn Writer.add_reference(edit self, role: Role, reference: Str) -> Bool {
   text = reference.trim()
   if is_inline(text) { return false }
   target = @resolve(text)
   if role is :link and target is none and not names_a_file(text) { return false }
+
+  if role is :need and target is some(own) and own.address == @address and own.fragment != "" {
+    @document.add_fragment(role, own.fragment)  // It's a part of this file, such as an icon.
+    return true
+  }
 
   // One that doesn't resolve still gets a slot, so that a link is marked as absent, and a need
   // makes its page incomplete.
@@ -77,7 +82,7 @@ fn Writer.add_reference(edit self, role: Role, reference: Str) -> Bool {
 // Whether a reference is to nothing outside the file that it's in.
 fn is_inline(reference: Str) -> Bool {
   reference.is_empty()
-    or ["#", "data:", "about:"].any(
+    or ["#", "data:", "about:", "javascript:"].any(
       start => reference.first_bytes(start.size).equals_no_case_ascii(start)
     )
 }
@@ -107,7 +112,9 @@ fn Writer.add_text(edit self, text: [u8], escape: Bool) {
   @document.add(text.replace("&", "&amp;").replace("\"", "&quot;").replace("<", "&lt;"))
 }
 
-fn Writer.add_markup(edit self, source: Str) { @add_spans(source, html_spans(source)) }
+fn Writer.add_markup(edit self, source: Str) {
+  @add_spans(source, without_templates(html_spans(source)))
+}
 
 // Leaves out XHTML's <script/>, which the tokenizer takes to be open.
 fn html_spans(source: Str) -> List<editing.Span> {
@@ -125,6 +132,22 @@ fn html_spans(source: Str) -> List<editing.Span> {
   }
 
   spans
+}
+
+// Only a script can show a template, unless it's a shadow tree.
+fn without_templates(take spans: List<editing.Span>) -> List<editing.Span> {
+  var shown = List<editing.Span>(), depth = 0
+  for span in take spans {
+    if span.is_start_tag("template") and (depth > 0 or span.attribute("shadowrootmode") is none) {
+      depth += 1
+    } else if depth == 0 {
+      shown.push(span)
+    } else if span.is_end_tag("template") {
+      depth -= 1
+    }
+  }
+
+  shown
 }
 
 fn Writer.is_drawing(self) -> Bool { @document.extension == "svg" }
@@ -229,17 +252,27 @@ type Meaning = reference(Role) | image_list | style | inline_page | form_target 
 
 // An integrity or crossorigin attribute would stop a browser from loading a file from a folder.
 table meaning(element: Str, attribute: Str) -> Meaning {
-  "a" or "area"                           | "href"                            => :reference(:link)
-  "link" or "image" or "use" or "feimage" | "href"                            => :reference(:need)
-  "object"                                | "data"                            => :reference(:frame)
-  "iframe" or "frame" or "embed"          | "src"                             => :reference(:frame)
-  _                                       | "src" or "poster" or "background" => :reference(:need)
-  _                                       | "srcset"                          => :image_list
-  _                                       | "style"                           => :style
-  "iframe"                                | "srcdoc"                          => :inline_page
-  "form"                                  | "action"                          => :form_target
-  _                                       | "integrity" or "crossorigin"      => :dropped
-  _                                       | _                                 => :other
+  "a" or "area"                             | "href"                            => :reference(:link)
+  "link" or "image" or "use" or "feimage"   | "href"                            => :reference(:need)
+  "lineargradient" or "radialgradient"      | "href"                            => :reference(:need)
+  "pattern" or "filter" or "textpath"       | "href"                            => :reference(:need)
+  "mpath"                                   | "href"                            => :reference(:need)
+  "img" or "image" or "input"               | "src"                             => :reference(:need)
+  "video" or "audio" or "source" or "track" | "src"                             => :reference(:need)
+  "video"                                   | "poster"                          => :reference(:need)
+  "body" or "table" or "tr" or "td" or "th" | "background"                      => :reference(:need)
+  "thead" or "tbody" or "tfoot"             | "background"                      => :reference(:need)
+  "object"                                  | "data"                            => :reference(:frame)
+  "iframe" or "frame" or "embed"            | "src"                             => :reference(:frame)
+  "img" or "image" or "source"              | "srcset"                          => :image_list
+  _                                         | "style" or "fill" or "stroke"     => :style
+  _                                         | "filter" or "mask" or "clip-path" => :style
+  _                                         | "marker-start" or "marker-mid"    => :style
+  _                                         | "marker-end" or "cursor"          => :style
+  "iframe"                                  | "srcdoc"                          => :inline_page
+  "form"                                    | "action"                          => :form_target
+  _                                         | "integrity" or "crossorigin"      => :dropped
+  _                                         | _                                 => :other
 }
 
 // A drawing chooses its own prefixes, so it may write <a xlink:href> as <ns0:a ns1:href>.
@@ -287,10 +320,13 @@ fn Writer.add_style(edit self, style: Str) {
 }
 
 fn Writer.add_attributes(edit self, element: Str, tag: Str, places: [scan.Attribute]) {
-  for place in places {
-    name = tag[place.name_start..place.name_end]
-    kind = @meaning_of(element, name.lower_ascii())
-    if kind is :dropped { continue }
+  names = places.map(place => tag[place.name_start..place.name_end])
+  kinds = names.map(name => @meaning_of(element, name.lower_ascii()))
+  for at, place in places {
+    (name, kind) = (names[at], kinds[at])
+
+    // A frame's src is only for browsers that don't know srcdoc.
+    if kind is :dropped or (kind is :reference(:frame) and kinds.has(:inline_page)) { continue }
     @document.add(" {name}=\"")
     @add_value(tag[place.value_start..place.value_end], kind)
     @document.add("\"")

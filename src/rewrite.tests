@@ -49,6 +49,7 @@ test "what can't work without a network is dropped" {
   expect rewritten(
     `<meta charset=latin1><link rel=icon href=a><link rel=stylesheet href=b integrity=c>`
   ) == `<link rel="stylesheet" href="@?/lib/b">`
+  expect rewritten(`<template><p>a</template>b`) == "b"
   expect rewritten(`<form action=search.html>`) == `<form action="@">`
 }
 
@@ -183,6 +184,10 @@ test "a browser reads the same fragment as before, whatever is in it" (choices: 
 
 test "a template's picture isn't a need, since only a script could show it" {
   expect needs(`<template><img src="{{url}}"></template>`) == ""
+}
+
+test "a page that names itself for an icon gets it from its own copy" {
+  expect rewritten(`<svg><use href="a.html#icon"/></svg>`) == `<svg><use href="#icon"/></svg>`
 }
 
 test "a gradient from another file is a need" {
