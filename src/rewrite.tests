@@ -245,3 +245,11 @@ test "a page needs just what a browser would load" {
     }
   }
 }
+
+test "a shadow tree has its own marks, which the page's don't reach" {
+  expect rewritten(`<template shadowrootmode=open><a href=b>`).contains(marks.for_text)
+}
+
+test "a form's button leads to the absent page, as its form does" {
+  expect rewritten(`<button formaction=b>`) == `<button formaction="@">`
+}
