@@ -7,10 +7,11 @@ pub data Link { label: Text, file: Text, is_marked: Bool }
 
 pub fn links(source: Str) -> List<Link> {
   tokens = html.tokens(source)
-  var css = "", found = List<Link>()
+  trees = trees_of(tokens)
+  var styles = List.filled(tokens.size + 1, Text()), found = List<Link>()
   for at, token in tokens {
     if token is :start(tag) and tag.name == "style" and tokens.get(at + 1) is some(:text(rules)) {
-      css.add(rules)
+      styles[trees[at]].add(rules)
     }
   }
 
@@ -19,6 +20,7 @@ pub fn links(source: Str) -> List<Link> {
     if tag.get("srcdoc") is some(inner) { found.append(links(inner)) }
     if tag.name is not "a" | "area" { continue }
     href = tag.get("href") else tag.get("xlink:href") else continue
+    css = styles[trees[at]]
     is_marked = if tag.name == "area" {
       has_rule(css, "area[href^=?]+span", href, "display:inline") and is_label(tokens[at + 1..])
     } else if tag.foreign {
@@ -34,6 +36,18 @@ pub fn links(source: Str) -> List<Link> {
   }
 
   found
+}
+
+// Numbers the tree that each token is in. A style sheet reaches neither into a shadow tree nor out.
+fn trees_of(tokens: [html.Token]) -> List<Int> {
+  var open = List<Int>(), trees = List<Int>()
+  for at, token in tokens {
+    if token is :start(tag) and tag.name == "template" { open.push(at + 1) }
+    if token is :end(name) and name == "template" { _ = open.pop() }
+    trees.push(open.last() else 0)
+  }
+
+  trees
 }
 
 // Whether a rule with this selector makes the declaration. A ? stands for any start of `href`.

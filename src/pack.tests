@@ -33,6 +33,8 @@ test "a link leads to its page if that's kept, and otherwise to the absent page"
 
 // Each of these has a link to the page NAME.
 const places: List<Text> = [
+  `<p><template shadowrootmode=open><a title=NAME href=NAME>text</a></template>`,
+  `<p><template shadowrootmode=open><area href=x></template><area title=NAME href=NAME>`,
   `<a title=NAME href=NAME>text</a>`,
   `<iframe srcdoc="<a title=NAME href=NAME>text</a>"></iframe>`,
   `<iframe srcdoc="<iframe srcdoc='<a title=NAME href=NAME>text</a>'></iframe>"></iframe>`,
