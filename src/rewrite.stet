@@ -50,7 +50,7 @@ type Writer {
   home: Str,
   base: Text? = none,
   moved_to: Text? = none,
-  styles: Set<Text> = Set(),  // the marks that the document has, or that its head will have
+  styles: Set<Text> = Set(),  // the marks that reach the place that's being written
 }
 
 fn Writer.new(extension: Str, address: Str, home: Str) -> Writer {
@@ -156,6 +156,9 @@ fn Writer.add_spans(edit self, source: Str, spans: [editing.Span]) {
   var parent: read html.Tag? = none  // what the text that comes next is directly inside
   var open = List<Bool>()            // in a drawing, whether each open element was kept
   for span in spans {
+    // A style sheet reaches neither into a shadow tree nor out of one.
+    if span.is_start_tag("template") or span.is_end_tag("template") { @styles.clear() }
+
     written = source[span.lo..span.hi]
     match span.token {
       :start(tag) => {
@@ -271,6 +274,7 @@ table meaning(element: Str, attribute: Str) -> Meaning {
   _                                         | "marker-end" or "cursor"          => :style
   "iframe"                                  | "srcdoc"                          => :inline_page
   "form"                                    | "action"                          => :form_target
+  "button" or "input"                       | "formaction"                      => :form_target
   _                                         | "integrity" or "crossorigin"      => :dropped
   _                                         | _                                 => :other
 }
