@@ -91,3 +91,16 @@ test "an XHTML page's empty title doesn't hide the rest of it" {
     else panic("expected a file")
   expect version.document.needs() == ["https://docs.example/b.png"]
 }
+
+fn style_sheet_of(body: [u8], content_type: Str) -> Document {
+  :response(empty) =
+    web.reply(200, "", [("content-type", content_type)]) else panic("it's a response")
+  :new(version) = answer_to(:response(web.Response { ..empty, body })) else panic("expected a file")
+  version.document
+}
+
+test "a style sheet in Latin-1 needs the picture that it names" {
+  source = concat(["a\{b:url(", [u8(0xe9)], ".png)}"])
+  expect style_sheet_of(source, "text/css; charset=iso-8859-1").needs()
+    == ["https://docs.example/%C3%A9.png"]
+}
