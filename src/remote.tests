@@ -104,3 +104,20 @@ test "a style sheet in Latin-1 needs the picture that it names" {
   expect style_sheet_of(source, "text/css; charset=iso-8859-1").needs()
     == ["https://docs.example/%C3%A9.png"]
 }
+
+test "a style sheet is stored the same, and as UTF-8, however its encoding is given" {
+  source = `@charset "latin1";a{content:"é";b:url(é.png)}`
+  latin = source.char_list().map(letter => u8(Int(letter)))
+  wide = concat([[u8(0xff), 0xfe], latin.flat_map(byte => [byte, u8(0)])])
+  for (body, content_type) in [
+    (copy latin, "text/css"),
+    (copy latin, "text/css; charset=iso-8859-1"),
+    (wide, "text/css"),
+    (copy source.bytes, "text/css; charset=utf-8"),
+    (concat(["\u{feff}", source]), "text/css; charset=iso-8859-1"),
+  ] {
+    // A browser lets a byte order mark overrule the @charset.
+    expect style_sheet_of(body, content_type).body.utf8()
+      == "\u{feff}" + source.replace("é.png", "not-in-this-pack.html?/%25C3%25A9.png")
+  }
+}
