@@ -88,7 +88,7 @@ fn Remote.convert(self, address: Str, take response: web.Response) -> Answer {
       take page.document
     }
     "svg" => rewrite.drawing(text_of(response), address, @home)
-    "css" => rewrite.style_sheet(response.body, address, @home)
+    "css" => rewrite.style_sheet(css_of(response), address, @home)
     else => Document { extension, body: take response.body }
   }
 
@@ -102,6 +102,14 @@ fn echoable(value: Str?) -> Text? {
 
 fn text_of(response: web.Response) -> Text {
   mime.decode_web_page_lossy(response.body, response.header("content-type") else "")
+}
+
+// A style sheet may name its own encoding, though the server's word comes first.
+fn css_of(response: web.Response) -> Text {
+  own = response.body.strip_prefix("@charset \"")?.cut('"').0.utf8() else "utf-8"
+  fallback = if own.lower_ascii().starts_with("utf") { "utf-8" } else { own }
+  stated = (response.header("content-type") else "").cut(';').1 else ""
+  mime.decode_web_page_lossy(response.body, "text/css;{stated};charset={fallback}")
 }
 
 pub fn Remote.read_index(self, first_address: Str) -> Index {

@@ -38,8 +38,9 @@ pub fn drawing(source: Str, address: Str, home: Str) -> Document {
   take writer.document
 }
 
-pub fn style_sheet(source: [u8], address: Str, home: Str) -> Document {
+pub fn style_sheet(source: Str, address: Str, home: Str) -> Document {
   var writer = Writer("css", address, home)
+  if not source.is_ascii() { writer.document.add("\u{feff}") }  // It overrules a @charset.
   writer.add_css(source, escape: false)
   take writer.document
 }
