@@ -253,3 +253,7 @@ test "a shadow tree has its own marks, which the page's don't reach" {
 test "a form's button leads to the absent page, as its form does" {
   expect rewritten(`<button formaction=b>`) == `<button formaction="@">`
 }
+
+test "a refresh may leave out url=" {
+  expect read(`<meta http-equiv=refresh content="0; b?c=d">`).moved_to == "{home}/lib/b?c=d"
+}
