@@ -257,3 +257,16 @@ test "a form's button leads to the absent page, as its form does" {
 test "a refresh may leave out url=" {
   expect read(`<meta http-equiv=refresh content="0; b?c=d">`).moved_to == "{home}/lib/b?c=d"
 }
+
+test "an immediate refresh is followed in each spelling that a browser takes" {
+  delay = each("0", " 00", "0.0", ".5")
+  separator = each(";", " ; ", ",", " ")
+  target = each("", "url=", "URL = ") + each("url?c=d", "'url?c=d'")
+  expect read("<meta http-equiv=refresh content=\"{delay}{separator}{target}\">").moved_to
+    == "{home}/lib/url?c=d"
+}
+
+test "a refresh that waits, or has nowhere to go, isn't a redirect" {
+  content = each("1;url=b", "01.0;b", "0", "0;", "0;url=", "b", "0b", "")
+  expect read("<meta http-equiv=refresh content=\"{content}\">").moved_to is none
+}
