@@ -235,11 +235,16 @@ fn refresh_target(tag: html.Tag) -> Str? {
     return none
   }
 
-  (delay, rest) = (try tag.get("content")).cut(';')
-  if delay.trim() != "0" { return none }
-  (try (try rest).cut('=').1).trim_chars(quotes)
+  content = (try tag.get("content")).trim()
+  delay = content[..try content.find_in(after_delay)]
+  if delay.is_empty() or not delay.cut('.').0.trim_chars("0").is_empty() { return none }
+  rest = content[content.skip(delay.size, after_delay)..]
+  (label, value) = rest.cut('=')
+  reference = if label.trim().equals_no_case_ascii("url") { value else rest } else { rest }
+  reference.trim_chars(quotes)
 }
 
+const after_delay = ascii_set(";, \t\r\n")
 const quotes = ascii_set(" '\"")
 
 // Scripts go, and what stands in for them is shown. Icons and prefetches aren't part of the page.
