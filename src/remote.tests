@@ -121,3 +121,9 @@ test "a style sheet is stored the same, and as UTF-8, however its encoding is gi
       == "\u{feff}" + source.replace("é.png", "not-in-this-pack.html?/%25C3%25A9.png")
   }
 }
+
+test "a body that's still compressed isn't taken for the file" {
+  headers: [(Str, Str)] = [("content-encoding", each("br", "zstd", "deflate", "gzip, br"))]
+  expect answer_to(web.reply(200, "noise", headers)) is :doubtful(_)
+  expect answer_to(web.reply(200, "plain", [("content-encoding", "Identity")])) is :new(_)
+}
