@@ -24,7 +24,7 @@
 - A frame or an embedded drawing that has links counts as one more page that its page mentions, and passes its share on.
 - Each run chooses afresh. A page of yesterday's that today's names don't lead to is dropped, and one that was looked at but not kept is downloaded again.
 - A linked PDF, text file, picture or video counts as a page. An archive doesn't, unless it's pinned.
-- A 404 or a 410 makes a file absent. After another error, a loop of redirects, or a redirect or meta refresh to a server that isn't allowed, yesterday's copy stands in if there is one, and the user is told. That holds at any step of a redirect, yesterday's or today's.
+- A 404 or a 410 makes a file absent. After another error, a body in br, zstd or deflate, a loop of redirects, or a redirect or meta refresh to a server that isn't allowed, yesterday's copy stands in if there is one, and the user is told. That holds at any step of a redirect, yesterday's or today's.
 - A meta refresh counts as a redirect only if it waits less than a second. Otherwise its page is packed without it.
 - The redirects to kept files are remembered in the manifest, and count against the allowance. A pin pays only for those on the way to it and to its needs.
 - A link to an ftp: or file: address, or to a malformed one, is marked as absent. One with another scheme, such as mailto: or javascript:, is left as it is. An absent area of an image map is named in a label beside the map.

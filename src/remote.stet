@@ -72,6 +72,12 @@ fn Remote.allows(self, address: Str) -> Bool {
 }
 
 fn Remote.convert(self, address: Str, take response: web.Response) -> Answer {
+  // Of the codings that a browser knows, the client undoes only gzip.
+  coding = (response.header("content-encoding") else "").lower_ascii()
+  if coding.split(',').any(name => name.trim() is "br" | "zstd" | "deflate") {
+    return :doubtful("is compressed with {coding}, which wasn't asked for")
+  }
+
   validators = Validators {
     etag: echoable(response.header("etag")),
     last_modified: echoable(response.header("last-modified")),
