@@ -240,8 +240,9 @@ fn refresh_target(tag: html.Tag) -> Str? {
   if delay.is_empty() or not delay.cut('.').0.trim_chars("0").is_empty() { return none }
   rest = content[content.skip(delay.size, after_delay)..]
   (label, value) = rest.cut('=')
-  reference = if label.trim().equals_no_case_ascii("url") { value else rest } else { rest }
-  reference.trim_chars(quotes)
+  quoted = if label.trim().equals_no_case_ascii("url") { value else rest } else { rest }
+  reference = quoted.trim_chars(quotes)
+  if reference.is_empty() { none } else { reference }
 }
 
 const after_delay = ascii_set(";, \t\r\n")

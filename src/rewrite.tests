@@ -268,5 +268,5 @@ test "an immediate refresh is followed in each spelling that a browser takes" {
 
 test "a refresh that waits, or has nowhere to go, isn't a redirect" {
   content = each("1;url=b", "01.0;b", "0", "0;", "0;url=", "b", "0b", "")
-  expect read("<meta http-equiv=refresh content=\"{content}\">").moved_to is none
+  expect read("<base href=/><meta http-equiv=refresh content=\"{content}\">").moved_to is none
 }

@@ -55,22 +55,23 @@ fn declaration_size(source: Str) -> Size {
   source.size
 }
 
-// Returns HTML that means what an XHTML page does.
+// Returns HTML that means what an XHTML page does with scripts turned off.
 pub fn to_html(source: Str) -> Text {
-  var page = "", is_raw = false
+  var page = "", parent = ""
   for span in spans(source) {
     written = source[span.lo..span.hi]
     match span.token {
       :start(tag) => {
-        is_raw = tag.name is "script" | "style" and not tag.is_self_closing
+        parent = if tag.is_self_closing { "" } else { copy tag.name }
         is_left_open = tag.is_self_closing and not html.is_void(tag.name)
         page.add(if is_left_open { "{written.trim_suffix("/>")}></{tag.name}>" } else { written })
       }
       :end(name) => {
-        is_raw = false
+        parent = ""
         if not html.is_void(name) { page.add(written) }
       }
-      :text(text) => if is_raw {
+      :text(_) if parent == "script" => {}
+      :text(text) => if parent == "style" {
         page.add(text)
       } else if is_cdata(written) {
         page.add_html_escaped(text)

@@ -19,7 +19,7 @@ PIECES = [
     '<link class="gone" rel="icon" href="/icon.png"></link>',
     '<meta class="gone" charset="latin1"></meta>',
     '<script class="gone" src="/a.js"/>',
-    '<script class="gone"><![CDATA[if (a<b) write("<img src=c>")]]></script>',
+    '<script class="gone"><![CDATA[if (a<b) write("</script><img src=c>")]]></script>',
     '<style>@import "/need.css?a&amp;b"; a{b:url(&quot;#c&quot;)}</style>',
     "<style>\n<![CDATA[a>b{c:url(/need.png?a&b)}]]>\n</style>",
     '<p style="b:url(&apos;/need.png&apos;)">é &amp; &#60;</p>',
