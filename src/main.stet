@@ -53,6 +53,9 @@ fn run(options: Options) {
       and confirm.changes returned _
   }
 
+  // Nor is it touched if the second read of the index found something else.
+  claim before folder.replace_with(_, _) { last Index.agrees_with returned true }
+
   // The index is read between a file's first answer and its second.
   claim before confirm.changes(_, _, _, _) { Remote.read_index.calls.size == 2 }
   claim before crawl.explore(_, _, _, _, _) { Remote.read_index.calls.size == 1 }
