@@ -3,9 +3,13 @@
 ## Open questions
 - **What is the server's index?** The spec gives no format. We read either an HTML page of links, as most documentation generators make, or a JSON object from names to addresses.
 - **Are scripts "needed to display" a page?** We take it that they aren't. Nobody can tell what a script will load, so pages are packed as a browser with scripts turned off shows them. A site that draws its text by script can't be packed usefully.
-- **What if a picture is missing on the server too?** We follow the spec's words, and leave the page out, saying why. So one dead picture in a shared style sheet rules out a whole site, as it does Debian's copy of the Valgrind manual. The owner may prefer to keep such pages.
+- **What if a picture is missing on the server too?** We follow the spec's words, and leave the page out, saying why. So one dead picture in a shared style sheet rules out a whole site, as it does Debian's copy of the Valgrind manual. So does a hidden tracker or an embedded video from a server that isn't allowed. The owner may prefer to keep such pages.
 - **What if a pinned page can't be packed?** We refuse the run and leave the folder alone, so that no other page ever takes a pinned page's room.
-- **What does the allowance count?** The bytes in all of the folder's files, and not the disk's blocks. The new folder is built beside the old one, so during a run the disk needs room for both.
+- **Should every page be asked for twice?** Only named and pinned pages, and changes to yesterday's, are. So a sign-in page that answers briefly for any other page is packed in its place, and yesterday's pages that only that one led to are dropped. Asking twice for all would stop that, but would double the requests, and the download too from a server with no ETags.
+- **Should one page that always fails stop every run?** We can't tell a 503, a silence or a broken download from a lost connection, so it does, however unimportant the page, until --within leaves it out. The alternative is to count it as absent if the index still answers.
+- **What if a page has changed, and its new picture gets a 500?** There's no copy of that picture to stand in, so the page is dropped, and the user is told only if she named it. The alternative is to keep yesterday's version of the page.
+- **Should what can't be kept count as looked at?** It does, which bounds a run's time and memory. So a page that links to dozens of archives, or of incomplete pages, can end the search with the folder nearly empty. The alternative is to search until the folder could be filled.
+- **What does the allowance count?** The bytes in all of the folder's files, and not the disk's blocks. The new folder is built beside the old one, so during a run the disk needs room for both. A run that's killed leaves its part there, as .partial-tree-of-NAME, until the next one.
 
 ## Rules that must always hold
 1. My folder is never bigger than my allowance, not by a byte, and not while it's being refreshed.
@@ -23,7 +27,7 @@
 - Every named or pinned page is fetched. Links are then followed, on the index's server only, until about twice the allowance has been looked at, or 4 MB if that's more.
 - A frame or an embedded drawing that has links counts as one more page that its page mentions, and passes its share on.
 - Each run chooses afresh. A page of yesterday's that today's names don't lead to is dropped, and one that was looked at but not kept is downloaded again.
-- A linked PDF, text file, picture or video counts as a page. An archive doesn't, unless it's pinned.
+- A linked file counts as a page if it's PDF, plain text, CSS, a WOFF font, SVG, PNG, JPEG, GIF, WebP, AVIF, MP4 or WebM. Any other, such as an archive, doesn't unless it's pinned.
 - A 404 or a 410 makes a file absent. After another error, a body in br, zstd or deflate, a loop of redirects, or a redirect or meta refresh to a server that isn't allowed, yesterday's copy stands in if there is one, and the user is told. That holds at any step of a redirect, yesterday's or today's.
 - A meta refresh counts as a redirect only if it waits less than a second. Otherwise its page is packed without it.
 - The redirects to kept files are remembered in the manifest, and count against the allowance. A pin pays only for those on the way to it and to its needs.
@@ -33,4 +37,4 @@
 - A dropped connection, 30 seconds of silence, or a 429, 502, 503 or 504 stops the run at the third try, and a 408 or a 511 at the first.
 - The index is read again after the crawl. If it's gone, has another place for one of the user's names or pins, or shares no more than half of its names with the first read, as when a sign-in page has taken over, the run stops. It also stops if the index has none of the names or pins, and every file of yesterday's that was asked for is gone, or has another type or title. And it stops if yesterday's first three pages are all answered with the index's own page. If the site really changed so, pack into a new folder.
 - A run that would keep no page is refused. So is one whose folder has a file that the manifest doesn't list, apart from .DS_Store and Thumbs.db. If the manifest is missing or damaged, any file that's named like a packed one is taken for one.
-- The contents page lists every kept page, and as many of the user's names as fit in a twentieth of the room that the pins leave.
+- The contents page lists every kept page, apart from a picture that another page needs if there's no room for its row, and as many of the user's names as fit in a twentieth of the room that the pins leave.
