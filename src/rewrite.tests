@@ -132,11 +132,17 @@ const pieces: List<Text> = [
   "<area href=b>",
   "<?xml-stylesheet href=",
   "?>",
+  "<![CDATA[",
+  "]]>",
+  "<!",
+  "<template>",
+  " fill=",
 ]
 
 test "any jumble of markup is stored in a form that can be read back" (choices: List<u8>) {
   source = choices.map(choice => copy pieces[Int(choice) % pieces.size]).join("")
-  for stored in [read(source).document, drawing(source, "{home}/d", home)] {
+  from_xhtml = read(xml_markup.to_html(source)).document
+  for stored in [read(source).document, from_xhtml, drawing(source, "{home}/d", home)] {
     expect document.restore(stored.outline(), stored.body, home) == stored
   }
 }
@@ -269,4 +275,10 @@ test "an immediate refresh is followed in each spelling that a browser takes" {
 test "a refresh that waits, or has nowhere to go, isn't a redirect" {
   content = each("1;url=b", "01.0;b", "0", "0;", "0;url=", "b", "0b", "")
   expect read("<base href=/><meta http-equiv=refresh content=\"{content}\">").moved_to is none
+}
+
+test "a url( that's never closed doesn't run on into the markup after it" {
+  stored = drawing(each("<style><![CDATA[url(a]]>b", "<style>url(a<script/>b"), "{home}/d", home)
+  expect stored.needs() == ["{home}/a"]
+  expect document.restore(stored.outline(), stored.body, home) == stored
 }
