@@ -103,6 +103,7 @@ fn Writer.add_css(edit self, source: [u8], escape: Bool) {
   for reference in css.references(source) {
     @add_text(source[copied..reference.start], escape)
     copied = if @add_reference(:need, reference.text) { reference.end } else { reference.start }
+    if copied == source.size { @document.add(" ") }  // An unclosed url( has nothing else to end it.
   }
 
   @add_text(source[copied..], escape)
@@ -203,8 +204,13 @@ fn Writer.add_contents(edit self, parent: html.Tag, written: Str) {
   element = @local_name(parent.name)
   if element == "script" { return }
   if element == "style" {
-    is_raw = not (parent.foreign or @is_drawing()) or xml_markup.is_cdata(written)
-    if is_raw { return @add_css(written, escape: false) }
+    if not (parent.foreign or @is_drawing()) { return @add_css(written, escape: false) }
+    if xml_markup.is_cdata(written) {
+      inside = written.trim_suffix("]]>")
+      @add_css(inside, escape: false)
+      return @document.add(written[inside.size..])
+    }
+
     style = html.unescape(written)
     if has_needs(style) { return @add_css(style, escape: true) }
   }
