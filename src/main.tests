@@ -660,3 +660,51 @@ test "with room to spare, every link that a reader can click opens its page" {
     expect not has("not-in-this-pack.html?")
   })
 }
+
+// The index gives `a` as a.html and `b` as b.html, and the user's one name is `a`.
+fn with_site(files: [(Str, Str)], scene: fn()) {
+  with_docs(() => {
+    Peers.files = Map.of(files, ((path, body)) => (copy path, copy body))
+    Peers.files["index.json"] = `{"a": "a.html", "b": "b.html"}`
+    write_file("names", "a")
+    scene()
+  })
+}
+
+const missing = "Missing on the server too"
+
+// Returns the path in each line of the output that has this label.
+fn listed(result: CommandResult, label: Str) -> List<Text> {
+  start = "{label}: {peer_address("docs")}/"
+  result.stdout.lines().filter_map(line => copy try line.strip_prefix(start))
+}
+
+// Counts the references to a path that open a packed copy of it.
+fn uses_of(path: Str) -> Int {
+  texts = files_in().values().map(bytes => bytes.utf8_lossy())
+  texts.sum(text => text.count("?/{path}") - text.count("not-in-this-pack.html?/{path}"))
+}
+
+test "a page is kept without its dead pictures, and gets them if they come back" {
+  pictures = "<img src={peer_address("docs")}/old.png alt=Chart><img src=dot.png>"
+  with_site(
+    [
+      ("a.html", "PAGE<link rel=stylesheet href=s.css>{pictures}"),
+      ("s.css", `STYLE{a:url(dot.png);b:url(logo.png)}`),
+      ("logo.png", "LOGO"),
+    ],
+    () => {
+      Peers.faults["old.png"] = FakeResponse { status: 410 }
+      refresh = command(each("", "--pin a"))
+      first = run_command(refresh)
+      expect first.exit_code == 0 and listed(first, missing) == ["dot.png", "old.png"]
+      expect has("PAGE") and has("STYLE") and has("LOGO")
+      expect has(`<img src="not-in-this-pack.html?/old.png" alt="Chart">`)
+
+      Peers.files["dot.png"] = "DOT"
+      second = run_command(refresh)
+      expect second.exit_code == 0 and listed(second, missing) == ["old.png"]
+      expect has("DOT") and uses_of("dot.png") == 2
+    },
+  )
+}
