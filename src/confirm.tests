@@ -39,3 +39,10 @@ test "a date isn't taken as proof, since it may be a sign-in page's" {
   expect Http.sent[0].header("if-none-match") == "1"
   expect Http.sent[0].header("if-modified-since") is none
 }
+
+test "a picture that's dead at every other request isn't taken for dead" {
+  found = site_of([("a", "<img src=p.png>"), ("p.png", "404")])
+  Http.replies = [web.reply(200, "PICTURE"), web.reply(404)]
+  server = Remote { allowed: ["https://docs.example"], home, max_download: 1 << 20 }
+  expect changes(server, found, Tally {}, []) fails Unreachable { .. }
+}

@@ -8,6 +8,7 @@ import server/scenarios {
 }
 import ./browser
 import ./manifest
+import ./model { Day, Edition, Fault, File }
 
 with scenarios
 
@@ -22,10 +23,13 @@ fn manuals() -> Map<Text, Text> {
 
 // A file that starts with > is a redirect, and one that's in `faults` gets that answer instead.
 // TOKEN in a file is different at each request, and the index becomes `later_index` once it's read.
+// One that's in `later_faults` gets that answer after a run's second read of the index.
 // Once `good_answers` have run out, the next `bad_answers` requests get `outage`, if there is one.
 shared type Docs {
   files: Map<Text, Text> = manuals(),
   faults: Map<Text, FakeResponse> = Map(),
+  later_faults: Map<Text, FakeResponse> = Map(),
+  index_reads: Int = 0,
   good_answers: Int = 0,
   bad_answers: Int = Int.max_value(),
   requests: Int = 0,
@@ -46,6 +50,8 @@ Docs is Peers {
     }
 
     path = request.route[1..].join("/")
+    if path == "index.json" { @index_reads += 1 }
+    if @index_reads % 2 == 0 and @later_faults.get(path) is some(fault) { return fault }
     if @faults.get(path) is some(fault) { return fault }
     body = @files.get(path)?.replace("TOKEN", "{@requests}")
       else return FakeResponse { status: 404 }
@@ -707,4 +713,100 @@ test "a page is kept without its dead pictures, and gets them if they come back"
       expect has("DOT") and uses_of("dot.png") == 2
     },
   )
+}
+
+// Returns the path that answers for a file in the end.
+fn end_of(file: File, moved: [Bool]) -> Text {
+  if moved[Int(file)] { "v2/{file.path}" } else { file.path }
+}
+
+fn serve(day: Day, moved: [Bool]) {
+  Peers.faults.clear()
+  for file in File.all {
+    Peers.files[file.path] = ">/{end_of(file, moved)}"
+    Peers.files[end_of(file, moved)] = day.edition.version_of(file).source()
+    if day.faults.get(file) is some(fault) {
+      Peers.faults[end_of(file, moved)] = FakeResponse { status: fault.status }
+    }
+  }
+}
+
+test "day after day, whichever files go bad, the folder has what the model says" (
+  edition: Edition,
+  days: [[(File, Fault)?; 3]; 3],
+  moved: [Bool; 6],
+) {
+  with_site([], () => {
+    write_file("names", "a\nb")
+    var yesterday = Map<File, model.Version>()
+    for faults in days {
+      day = Day { edition, faults: Map.of_pairs(faults.filter_map(fault => fault)), yesterday }
+      serve(day, moved)
+      before = files_in()
+      result = run_command(command())
+      expected = day.folder()
+      if expected.versions.is_empty() {
+        expect result.exit_code == 1 and files_in() == before
+        continue
+      }
+
+      expect result.exit_code == 0
+      expect listed(result, missing) == expected.missing.map(file => end_of(file, moved)).sorted()
+      for file in File.all {
+        expect has(edition.version_of(file).mark()) == expected.versions.has(file)
+      }
+
+      for _, version in expected.versions {
+        stored = files_in().values().filter(bytes => bytes.contains(version.mark()))[0]
+        for need in version.needs {
+          expect stored.contains("not-in-this-pack.html?/{need.path}") == expected.missing.has(need)
+        }
+      }
+
+      yesterday = expected.versions
+    }
+  })
+}
+
+test "a file is taken for dead only if it's still dead after the index's second read" {
+  with_site(
+    [
+      ("a.html", "<a href=c.html></a>"),
+      (
+        "c.html",
+        each("<img src=p.png>", "<img src=moved.png>", "<link rel=stylesheet href=s.css>"),
+      ),
+      ("s.css", `a{b:url(p.png)}`),
+      ("moved.png", ">p.png"),
+      ("p.png", "PICTURE"),
+    ],
+    () => {
+      if each(false, true) { _ = run_command(command()) }
+      before = files_in()
+      second = each(200, 302, 403, 404, 410, 500, 503)
+      Peers.faults["p.png"] = FakeResponse { status: 404 }
+      Peers.later_faults["p.png"] = FakeResponse { status: second }
+      result = run_command(command())
+      if second is 404 | 410 {
+        expect result.exit_code == 0 and listed(result, missing) == ["p.png"]
+      } else {
+        expect result.exit_code == 3 and files_in() == before
+      }
+    },
+  )
+}
+
+test "a picture isn't taken for dead because a bad network once sent it to a dead end" {
+  with_site([("a.html", "<a href=c.html></a>"), ("c.html", "<img src=p.png>")], () => {
+    Peers.files["p.png"] = ">sign-in"
+    Peers.later_faults["p.png"] = FakeResponse { body: "PICTURE" }
+    expect run_command(command()).exit_code == 3 and files_in().is_empty()
+  })
+}
+
+test "a dead picture may be behind a redirect that differs at every request" {
+  with_site([("a.html", "<img src=p.png>"), ("p.png", ">mirror-TOKEN.png")], () => {
+    result = run_command(command())
+    expect result.exit_code == 0 and listed(result, missing).size == 1
+  })
 }

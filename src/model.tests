@@ -1,0 +1,75 @@
+// Works out what the folder has to hold after a day on a small site, when there's room to spare.
+// It's written from the rules in NOTES.md, and shares nothing with the program.
+
+// Both pages are named. A file may use those below it, so one page may be the other's frame.
+pub table File | path: Str | opening: Str                  | closing: Str {
+  a            | "a.html"  | ""                            | ""
+  b            | "b.html"  | "<iframe src="                | "></iframe>"
+  outer        | "o.css"   | "<link rel=stylesheet href="  | ">"
+  inner        | "i.css"   | "<link rel=stylesheet href="  | ">"
+  picture      | "p.png"   | "<img src="                   | ">"
+  font         | "f.woff"  | "<style>@font-face\{src:url(" | ")}</style>"
+}
+
+pub table Fault | status: Int {
+  not_found     | 404
+  gone          | 410
+  forbidden     | 403
+  broken        | 500
+}
+
+// `uses` says which files each page and style sheet needs.
+pub data Edition { uses: [[Bool; 6]; 4] }
+
+pub data Version { file: File, needs: List<File> }
+
+pub fn Edition.version_of(self, file: File) -> Version {
+  row = @uses.get(Int(file)) else return Version { file, needs: [] }
+  Version { file, needs: File.all.filter(other => Int(other) > Int(file) and row[Int(other)]) }
+}
+
+// This is in the file and in no other.
+pub fn Version.mark(self) -> Text { "[{@file.name}]" }
+
+pub fn Version.source(self) -> Text {
+  @mark()
+    + @needs
+      .map(need => if @file is :a | :b {
+        "{need.opening}/{need.path}{need.closing}"
+      } else {
+        "x\{y:url(/{need.path})}"
+      })
+      .join("")
+}
+
+pub data Day { edition: Edition, faults: Map<File, Fault>, yesterday: Map<File, Version> }
+
+// `missing` has the files that are reported as missing on the server too.
+pub data Folder { versions: Map<File, Version> = Map(), missing: Set<File> = Set() }
+
+pub fn Day.folder(self) -> Folder {
+  var folder = Folder {}
+  for page in [File.a, File.b] {
+    if @can_show(page) { @keep(page, edit folder) }
+  }
+
+  folder
+}
+
+fn Day.is_dead(self, file: File) -> Bool { @faults.get(file) is some(:not_found | :gone) }
+
+fn Day.version_of(self, file: File) -> Version? {
+  if @is_dead(file) { return none }
+  if @faults.has(file) { return @yesterday.get(file) }
+  @edition.version_of(file)
+}
+
+fn Day.can_show(self, file: File) -> Bool {
+  @version_of(file) is some(chosen) and chosen.needs.all(need => @is_dead(need) or @can_show(need))
+}
+
+fn Day.keep(self, file: File, edit folder: Folder) {
+  chosen = @version_of(file) else return folder.missing.extend([file])
+  for need in chosen.needs { @keep(need, edit folder) }
+  folder.versions[file] = chosen
+}
