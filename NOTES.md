@@ -3,7 +3,7 @@
 ## Open questions
 - **What is the server's index?** The spec gives no format. We read either an HTML page of links, as most documentation generators make, or a JSON object from names to addresses.
 - **Are scripts "needed to display" a page?** We take it that they aren't. Nobody can tell what a script will load, so pages are packed as a browser with scripts turned off shows them. A site that draws its text by script can't be packed usefully.
-- **What if a picture is missing on the server too?** We follow the spec's words, and leave the page out, saying why. So one dead picture in a shared style sheet rules out a whole site, as it does Debian's copy of the Valgrind manual. So does a hidden tracker or an embedded video from a server that isn't allowed. The owner may prefer to keep such pages.
+- **What if a picture that was dead yesterday gets a 500 today?** There's no copy of it, and the server no longer says that it doesn't have it, so by rule 2 its pages are dropped, even if they haven't changed. The alternative is to go on believing yesterday's 404.
 - **What if a pinned page can't be packed?** We refuse the run and leave the folder alone, so that no other page ever takes a pinned page's room.
 - **Should every page be asked for twice?** Only named and pinned pages, and changes to yesterday's, are. So a sign-in page that answers briefly for any other page is packed in its place, and yesterday's pages that only that one led to are dropped. Asking twice for all would stop that, but would double the requests, and the download too from a server with no ETags.
 - **Should one page that always fails stop every run?** We can't tell a 503, a silence or a broken download from a lost connection, so it does, however unimportant the page, until --within leaves it out. The alternative is to count it as absent if the index still answers.
@@ -13,7 +13,7 @@
 
 ## Rules that must always hold
 1. My folder is never bigger than my allowance, not by a byte, and not while it's being refreshed.
-2. A page in my folder has every picture, style sheet and font that it needs.
+2. A page in my folder has every picture, style sheet and font that it needs, except those that the server says twice it doesn't have.
 3. No other page takes the room of a page that I pinned.
 4. If the connection or the power goes halfway, I can still use yesterday's folder.
 5. A picture that many pages share costs me its size once.
@@ -28,7 +28,10 @@
 - A frame or an embedded drawing that has links counts as one more page that its page mentions, and passes its share on.
 - Each run chooses afresh. A page of yesterday's that today's names don't lead to is dropped, and one that was looked at but not kept is downloaded again.
 - A linked file counts as a page if it's PDF, plain text, CSS, a WOFF font, SVG, PNG, JPEG, GIF, WebP, AVIF, MP4 or WebM. Any other, such as an archive, doesn't unless it's pinned.
-- A 404 or a 410 makes a file absent. After another error, a body in br, zstd or deflate, a loop of redirects, or a redirect or meta refresh to a server that isn't allowed, yesterday's copy stands in if there is one, and the user is told. That holds at any step of a redirect, yesterday's or today's.
+- A 404 or a 410 makes a file absent, and dead. A page is kept without a dead need of any kind, whose reference then leads to the absent page. Every run asks for it again. A need that gets another error, is answered with a web page, or is on a server that isn't allowed rules its page out.
+- Each dead need of a kept page is reported once, in order of address, by the address where its redirects end.
+- Every dead need that was found is asked for again after the index's second read, and so are the redirects to it. Unless that ends in a 404 or a 410 too, the run stops.
+- After an error other than 404 or 410, a body in br, zstd or deflate, a loop of redirects, or a redirect or meta refresh to a server that isn't allowed, yesterday's copy stands in if there is one, and the user is told. That holds at any step of a redirect, yesterday's or today's.
 - A meta refresh counts as a redirect only if it waits less than a second. Otherwise its page is packed without it.
 - The redirects to kept files are remembered in the manifest, and count against the allowance. A pin pays only for those on the way to it and to its needs.
 - A link to an ftp: or file: address, or to a malformed one, is marked as absent. One with another scheme, such as mailto: or javascript:, is left as it is. An absent area of an image map is named in a label beside the map.

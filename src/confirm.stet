@@ -1,6 +1,7 @@
 // A sign-in page may answer a few requests and be gone by the last read of the index. So what
 // would change yesterday's folder, or be packed for a pin or a name, is asked for again after that
-// read. One outage can't spoil both answers and yet leave the index alone.
+// read. So is each dead file that a page would be packed without. One outage can't spoil both
+// answers and yet leave the index alone.
 import tasks
 import ./crawl { Tally }
 import ./remote { Remote, Unreachable, Validators }
@@ -8,11 +9,34 @@ import ./site { Difference, Outcome, Site }
 
 // Fails unless the server stands by what it said during the crawl.
 pub fn changes(server: Remote, found: Site, tally: Tally, seeds: [Text]) {
-  _ = tasks.map(suspects(found, tally, seeds), max_tasks: remote.parallel_requests, address => {
-    if not stands(server, address, found.outcomes[address]) {
+  dead = steps_to_dead_needs(found, tally)
+  asked = Set.of(suspects(found, tally, seeds)).union(dead).keys()
+  _ = tasks.map(asked, max_tasks: remote.parallel_requests, address => {
+    first = found.outcomes[address]
+    holds = if dead.has(address) {
+      is_still_dead(server, address, first)
+    } else {
+      stands(server, address, first)
+    }
+
+    if not holds {
       fail Unreachable { address, reason: "it changed during the run" }
     }
   })
+}
+
+// A bad network may have sent a redirect as well as a 404. But one that stands in from yesterday
+// isn't today's answer.
+fn steps_to_dead_needs(found: Site, tally: Tally) -> Set<Text> {
+  steps = found.dead_needs(found.outcomes.keys()).keys().flat_map(need => found.route(need))
+  Set.of(steps).difference(Set.of(tally.unchecked))
+}
+
+// If a redirect is the same as before, its target is asked for in its own turn.
+fn is_still_dead(server: Remote, address: Str, first: Outcome) -> Bool {
+  second = server.fetch(address, Validators {})
+  :moved(target) = second else return second is :gone(_)
+  first == :moved(target) or follow(server, target) is :gone(_)
 }
 
 // A page is lost with any of its needs or redirects, so those are suspects too, even if they're
@@ -47,6 +71,7 @@ fn ask_again(server: Remote, address: Str, first: Outcome) -> Outcome? {
     :unchanged => none
     :new(version) => Outcome.file(version)
     :moved(target) => Outcome.moved(target)
+    :gone(reason) => Outcome.gone(reason)
     :absent(reason) | :doubtful(reason) => Outcome.absent(reason)
   }
 }

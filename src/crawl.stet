@@ -145,6 +145,7 @@ fn Crawl.settle(edit self, address: Str, take answer: Answer) -> Outcome {
       return :absent(reason)
     }
     :moved(target) => :moved(target)
+    :gone(reason) => :gone(reason)
     :absent(reason) => :absent(reason)
   }
 

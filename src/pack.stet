@@ -59,7 +59,8 @@ pub fn assemble(found: Site, order: Order) -> Pack {
     }
   }
 
-  // Every file is a whole copy of one that was fetched, and refers to a kept file for each need.
+  // Every file is a whole copy of one that was fetched, and refers to a kept file for each need
+  // that the server has.
   claim if succeeds { are_copies(found, result.names, result.files) }
   claim if succeeds { has_own_files(result.files) }
 
@@ -134,16 +135,20 @@ spec fn has_own_files(files: Map<Text, List<u8>>) -> Bool {
   }
 }
 
-// Each reference has its file's name if that's kept. Only a link may have the absent page's
-// instead.
+// Each reference has its file's name if that's kept. Only a link, or a need that the server says
+// it doesn't have, may have the absent page's instead.
 spec fn is_copy(found: Site, names: Map<Text, FileName>, stored: Document, bytes: [u8]) -> Bool {
   stored.is_intact_in(bytes) and every slot in stored.slots {
     if names.get(found.locate(slot.address)) is some(name) {
       appears_at(bytes, name, slot.at)
     } else {
-      slot.role is :link and appears_at(bytes, "not-in-this-pack.html", slot.at)
+      can_do_without(found, slot) and appears_at(bytes, "not-in-this-pack.html", slot.at)
     }
   }
+}
+
+spec fn can_do_without(found: Site, slot: Slot) -> Bool {
+  slot.role is :link or found.outcomes.get(found.locate(slot.address)) is some(:gone(_))
 }
 
 // Returns the file of each address that's kept, and which of them are pages.
@@ -266,7 +271,7 @@ fn file_piece(found: Site, item: Item) -> Piece {
   claim is_file_piece(found, item.file, result)
 
   stored = item.version.document
-  Piece { needs: routes_to(found, stored.needs()), document: stored }
+  Piece { needs: routes_to(found, found.live_needs(stored)), document: stored }
 }
 
 // A pinned page is kept anyway, so other pages' redirects to it only get room that's left over.

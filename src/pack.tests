@@ -15,11 +15,11 @@ fn illustrated() -> Site {
   site_of([
     ("a", "<img src=map.png><a href=old-b#top></a><a href=broken></a>"),
     ("b", "<img src=same-map.png>"),
-    ("broken", "<img src=gone.png>"),
+    ("broken", "<img src=broken.png>"),
     ("old-b", ">b"),
     ("map.png", "MAP"),
     ("same-map.png", "MAP"),
-    ("gone.png", "404"),
+    ("broken.png", "500"),
   ])
 }
 
@@ -168,25 +168,24 @@ test "at any allowance the folder fits, and each page has its picture" (
   }
 }
 
-type Node = page(frame: u8?, link: u8) | redirect(u8) | gone
+type Node = page(frame: u8?, link: u8) | redirect(u8) | gone | broken
 
-// Follows redirects in a way that shares nothing with `Site`. Returns none unless they reach a
-// page.
-fn page_at(nodes: [Node], start: u8) -> Int? {
+// Follows redirects in a way that shares nothing with `Site`.
+fn end_of(nodes: [Node], start: u8) -> Node {
   var at = Int(start) % nodes.size
   for _ in nodes {
     if nodes[at] is :redirect(next) { at = Int(next) % nodes.size }
   }
 
-  if nodes[at] is :page(_, _) { at } else { none }
+  nodes[at]
 }
 
 fn can_show(nodes: [Node], start: u8) -> Bool {
   var next = start
   for _ in 0..=nodes.size {
-    at = page_at(nodes, next) else return false
-    :page(some(frame), _) = nodes[at] else break
-    next = frame
+    :page(frame, _) = end_of(nodes, next) else return false
+    next = frame else break
+    if end_of(nodes, next) is :gone { break }
   }
 
   true
@@ -206,6 +205,7 @@ test "with room to spare, just the pages that can be shown are kept, however tan
           :page(none, link) => "<a title={link} href={link % 6}>"
           :redirect(next) => ">{next % 6}"
           :gone => "404"
+          :broken => "500"
         },
       )
     )

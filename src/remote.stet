@@ -17,9 +17,13 @@ pub data Validators { etag: Text? = none, last_modified: Text? = none }
 
 pub data Version { document: Document, validators: Validators = Validators {} }
 
-// `absent` is final. `doubtful` may be a passing fault, so it's no reason to give up an old
-// version.
-pub type Answer = new(Version) | unchanged | moved(Text) | absent(Text) | doubtful(Text)
+pub type Answer =
+  | new(Version)
+  | unchanged
+  | moved(Text)
+  | gone(Text)      // the server says that it doesn't have the file
+  | absent(Text)    // it can't be had, for another reason that's final
+  | doubtful(Text)  // this may be a passing fault, so it's no reason to give up an old version
 
 // The run can't go on.
 pub data Unreachable { address: Text, reason: Text }
@@ -49,7 +53,7 @@ fn Remote.interpret(self, address: Str, take response: web.Response, known: Vali
   match response.status {
     200 | 203 => @convert(address, response)
     304 if known != Validators {} => :unchanged
-    404 | 410 => :absent(reason)
+    404 | 410 => :gone(reason)
     408 | 429 | 502..=504 | 511 => fail Unreachable { address, reason: "it {reason}" }
     else => :doubtful(reason)
   }

@@ -28,7 +28,7 @@ test "a page is decoded, and its validators are sent back to recheck it" {
 }
 
 test "only a clear answer makes a file absent" {
-  expect answer_to(web.reply(each(404, 410))) is :absent(_)
+  expect answer_to(web.reply(each(404, 410))) is :gone(_)
   expect answer_to(web.reply(200, "x".repeat(101))) == :absent("is larger than the allowance")
   expect answer_to(web.reply(each(206, 304, 403, 500))) is :doubtful(_)
   expect answer_to(web.reply(302, "", [("location", "https://wifi.example/")])) is :doubtful(_)

@@ -14,6 +14,9 @@ pub fn lines(order: Order, found: Site, tally: Tally, packed: Pack) -> List<Text
     all.push("Couldn't recheck, so took as unchanged: {address}")
   }
 
+  dead = Set.of(found.dead_needs(packed.names.keys()).map(need => copy found.locate(need)))
+  for address in dead.keys().sorted() { all.push("Missing on the server too: {address}") }
+
   for address, _ in order.seeds() {
     if packed.pages.has(found.locate(address)) { continue }
     all.push("Absent: {address}: {why_absent(found, address)}")

@@ -17,7 +17,8 @@ pub fn site_of(files: [(Str, Str)]) -> Site {
 }
 
 fn outcome(address: Str, source: Str) -> Outcome {
-  if source == "404" { return :absent("is gone") }
+  if source == "404" { return :gone("is gone") }
+  if source == "500" { return :absent("gives an error") }
   if source.strip_prefix(">") is some(name) { return :moved("{home}/{name}") }
   :file(Version {
     document: match address.last_bytes(4) {

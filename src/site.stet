@@ -3,14 +3,15 @@ import ./document { Document }
 import ./importance
 import ./remote { Validators, Version }
 
-pub type Outcome = file(Version) | moved(Text) | absent(Text)
+// `gone` is for a file that the server says it doesn't have, and `absent` for any other reason.
+pub type Outcome = file(Version) | moved(Text) | gone(Text) | absent(Text)
 
 // Returns the addresses that have to be fetched next, to display what's here.
 pub fn Outcome.leads_to(self) -> List<Text> {
   match self {
     :file(version) => version.document.needs()
     :moved(target) => [target]
-    :absent(_) => []
+    :gone(_) | :absent(_) => []
   }
 }
 
@@ -27,7 +28,7 @@ pub fn Outcome.compare(self, other: Outcome) -> Difference {
     (:file(a), :file(b)) => compare_documents(a.document, b.document)
     (:moved(a), :moved(b)) if a == b => :same
     (:moved(a), :moved(b)) => if a.cut('?').0 == b.cut('?').0 { :slight } else { :large }
-    (:absent(_), :absent(_)) => :same
+    (:gone(_) | :absent(_), :gone(_) | :absent(_)) => :same
     else => :total
   }
 }
@@ -53,6 +54,37 @@ pub fn Site.locate(self, address: Str) -> Str {
   }
 
   current
+}
+
+// Returns each address from this one to where its redirects end.
+pub fn Site.route(self, address: Str) -> List<Text> {
+  var steps: List<Text> = [address]
+  for at in 0..remote.max_redirects {
+    some(:moved(next)) = @outcomes.get(steps[at]) else break
+    steps.push(next)
+  }
+
+  steps
+}
+
+// A dead file is missing online too, so a page is displayed without it.
+pub fn Site.is_dead(self, address: Str) -> Bool {
+  @outcomes.get(@locate(address)) is some(:gone(_))
+}
+
+pub fn Site.live_needs(self, stored: Document) -> List<Text> {
+  stored.needs().filter(need => not @is_dead(need))
+}
+
+// Returns the dead files that any of `files` would have used, by the addresses that they give.
+pub fn Site.dead_needs(self, files: [Text]) -> Set<Text> {
+  var dead = Set<Text>()
+  for address in files {
+    some(:file(version)) = @outcomes.get(address) else continue
+    dead.extend(version.document.needs().filter(need => @is_dead(need)))
+  }
+
+  dead
 }
 
 pub fn Site.version(self, address: Str) -> read Version? {
@@ -91,7 +123,7 @@ pub fn Site.problem(self, page: Str) -> Text? {
       }
     }
 
-    wanted.extend(version.document.needs())
+    wanted.extend(@live_needs(version.document))
     done += 1
   }
 
@@ -99,7 +131,7 @@ pub fn Site.problem(self, page: Str) -> Text? {
 }
 
 fn Site.why_missing(self, address: Str) -> Str {
-  some(:absent(reason)) =
+  some(:gone(reason) | :absent(reason)) =
     @outcomes.get(@locate(address)) else return "is behind too many redirects or imports"
   reason
 }

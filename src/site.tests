@@ -4,12 +4,14 @@ test "a page has a problem if anything that it needs has one, however indirectly
   found = site_of([
     ("a", "<link rel=stylesheet href=a.css>"),
     ("a.css", "@import 'a.css'; @import 'b.css';"),
-    ("b.css", "p\{b:url(gone)\}"),
-    ("b", "<a href=gone></a><iframe src=b></iframe>"),
+    ("b.css", "p\{b:url(gone);c:url(broken)\}"),
+    ("b", "<a href=broken></a><iframe src=b></iframe><img src=gone>"),
     ("gone", "404"),
+    ("broken", "500"),
     ("loop", ">loop"),
   ])
-  expect found.problem("{home}/a") == "it needs {home}/gone, which is gone"
+  expect found.problem("{home}/a") == "it needs {home}/broken, which gives an error"
+  expect found.problem("{home}/gone") == "it is gone"
   expect found.problem("{home}/b") is none
   expect found.problem("{home}/loop") == "it is behind too many redirects or imports"
 }

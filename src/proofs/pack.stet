@@ -18,7 +18,7 @@ spec fn is_source(found: Site, name: Str, stored: Document) -> Bool {
 
 spec fn is_file_piece(found: Site, name: Str, piece: Piece) -> Bool {
   piece.document is some(stored) and is_source(found, name, stored) and every slot in stored.slots {
-    slot.role is :link or piece.needs.has(PieceId.entry(found.locate(slot.address)))
+    can_do_without(found, slot) or piece.needs.has(PieceId.entry(found.locate(slot.address)))
   }
 }
 
@@ -34,11 +34,11 @@ spec fn are_pieces_for(found: Site, items: [Item], offered: Pieces) -> Bool {
   }
 }
 
-// Whether a file's piece can be rendered, since each of its needs has a name.
+// Whether a file's piece can be rendered, since each of its live needs has a name.
 spec fn is_ready(found: Site, names: Map<Text, FileName>, name: Str, piece: Piece) -> Bool {
-  piece.document is some(stored)
-    and is_source(found, name, stored)
-    and every slot in stored.slots { slot.role is :link or names.has(found.locate(slot.address)) }
+  piece.document is some(stored) and is_source(found, name, stored) and every slot in stored.slots {
+    can_do_without(found, slot) or names.has(found.locate(slot.address))
+  }
 }
 
 spec fn are_ready(
