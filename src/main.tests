@@ -810,3 +810,33 @@ test "a dead picture may be behind a redirect that differs at every request" {
     expect result.exit_code == 0 and listed(result, missing).size == 1
   })
 }
+
+const unobtained = "Couldn't get"
+const unchecked = "Couldn't recheck, so took as unchanged"
+
+fn with_a_linked_page(scene: fn()) {
+  links = "PAGE<a href=b.html></a><a href=c.html></a>"
+  with_site([("a.html", links), ("b.html", "OTHER"), ("c.html", "THIRD")], scene)
+}
+
+test "a linked page that always gives 503 is absent, unless it's pinned" {
+  with_a_linked_page(() => {
+    Peers.faults["c.html"] = FakeResponse { status: 503 }
+    result = run_command(command())
+    expect result.exit_code == 0 and listed(result, unobtained) == ["c.html"]
+    expect has("PAGE") and has("OTHER") and has("not-in-this-pack.html?/c.html")
+    expect run_command(command("--pin c.html")).exit_code == 1
+  })
+}
+
+test "yesterday's copy stands in for a page that always gives 503" {
+  with_a_linked_page(() => {
+    refresh = command(each("", "--pin c.html"))
+    _ = run_command(refresh)
+    before = files_in()
+    Peers.faults["c.html"] = FakeResponse { status: 503 }
+    result = run_command(refresh)
+    expect result.exit_code == 0 and files_in() == before and has("THIRD")
+    expect listed(result, unchecked) == ["c.html"] and not result.stdout.contains(unobtained)
+  })
+}
