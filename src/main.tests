@@ -304,7 +304,7 @@ test "yesterday's copy stands in after an error at any step of a redirect, day a
     before = files_in()
     path =
       each("json.html", "json2.html", "json3.html", "os.html", "os2.html", "tree.png", "tree2.png")
-    Peers.faults[path] = FakeResponse { status: 500 }
+    Peers.faults[path] = FakeResponse { status: each(500, 503) }
     for _ in 0..2 {
       result = run_command(refresh)
       expect result.exit_code == 0 and files_in() == before
@@ -322,6 +322,7 @@ test "yesterday's copy stands in if a new redirect leads only to an error" {
     Peers.files[path] = ">detour"
     Peers.faults["detour"] = each(
       FakeResponse { status: 500 },
+      FakeResponse { status: 503 },
       FakeResponse { status: 302, headers: [("location", "http://wifi.example/")] },
       FakeResponse { status: 302, headers: [("location", path)] },
     )
@@ -332,7 +333,7 @@ test "yesterday's copy stands in if a new redirect leads only to an error" {
     detour =
       manifest.redirect_line("{peer_address("docs")}/detour", "{peer_address("docs")}/{path}")
     after[manifest.file_name] = after[manifest.file_name].replace(detour, "")
-    expect result.exit_code == 0 and after == before
+    expect result.exit_code == 0 and after == before and not result.stdout.contains(unobtained)
     expect result.stdout.contains("so took as unchanged: {peer_address("docs")}/{path}\n")
   })
 }
@@ -752,6 +753,8 @@ test "day after day, whichever files go bad, the folder has what the model says"
 
       expect result.exit_code == 0
       expect listed(result, missing) == expected.missing.map(file => end_of(file, moved)).sorted()
+      expect listed(result, unobtained)
+        == day.unobtained().map(file => end_of(file, moved)).sorted()
       for file in File.all {
         expect has(edition.version_of(file).mark()) == expected.versions.has(file)
       }
@@ -838,5 +841,68 @@ test "yesterday's copy stands in for a page that always gives 503" {
     result = run_command(refresh)
     expect result.exit_code == 0 and files_in() == before and has("THIRD")
     expect listed(result, unchecked) == ["c.html"] and not result.stdout.contains(unobtained)
+  })
+}
+
+// Makes a.html link to this many pages, and returns their paths.
+fn link_to_pages(count: Int) -> List<Text> {
+  paths = List.filled_by(count, page => "{page}.html")
+  Peers.files["a.html"] = paths.map(path => "<a href={path}></a>").join("")
+  for path in paths { Peers.files[path] = "PAGE" }
+  paths
+}
+
+test "ten failing files are borne, and eleven are an outage, with or without copies" {
+  with_site([], () => {
+    paths = link_to_pages(each(10, 11))
+    has_copies = each(false, true)
+    if has_copies { _ = run_command(command()) }
+    before = files_in()
+    for at, path in paths { Peers.faults[path] = FakeResponse { status: 502 + at % 3 } }
+    result = run_command(command())
+    if paths.size == 10 {
+      expect result.exit_code == 0
+      expect listed(result, if has_copies { unchecked } else { unobtained }) == paths
+    } else {
+      expect result.exit_code == 3 and files_in() == before
+    }
+  })
+}
+
+test "an outage stops the run without waiting for every file to fail" {
+  with_site([], () => {
+    Peers.files["a.html"] = List.filled_by(200, at => "<img src={at}.png>").join("")
+    Peers.good_answers = 2
+    Peers.outage = FakeResponse { status: 503 }
+    expect run_command(command()).exit_code == 3 and Peers.requests < 60
+  })
+}
+
+test "a file is taken to be failing only if it still fails after the index's second read" {
+  with_a_linked_page(() => {
+    if each(false, true) { _ = run_command(command()) }
+    before = files_in()
+    second = each(0, 200, 304, 404, 429, 502, 503, 504)
+    Peers.faults["c.html"] = FakeResponse { status: 503 }
+    Peers.later_faults["c.html"] = FakeResponse { status: second }
+    expect run_command(command()).exit_code == if second >= 502 { 0 } else { 3 }
+    expect second >= 502 or files_in() == before
+  })
+}
+
+test "a failing index, a dropped connection, silence, 408, 429 and 511 each stop the run" {
+  with_a_linked_page(() => {
+    _ = run_command(command())
+    before = files_in()
+    (path, fault) = each(
+      ("index.json", FakeResponse { status: 503 }),
+      ("c.html", FakeResponse { status: 0 }),
+      ("c.html", FakeResponse { delay_ms: 100_000 }),
+      ("c.html", FakeResponse { status: 408 }),
+      ("c.html", FakeResponse { status: 429 }),
+      ("c.html", FakeResponse { status: 511 }),
+    )
+    Peers.faults[path] = fault
+    expect run_command(command()).exit_code == 3 and files_in() == before
   })
 }

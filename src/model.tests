@@ -16,6 +16,9 @@ pub table Fault | status: Int {
   gone          | 410
   forbidden     | 403
   broken        | 500
+  bad_gateway   | 502
+  unavailable   | 503
+  too_slow      | 504
 }
 
 // `uses` says which files each page and style sheet needs.
@@ -54,6 +57,20 @@ pub fn Day.folder(self) -> Folder {
   }
 
   folder
+}
+
+// Returns the files that are reported as not to be had.
+pub fn Day.unobtained(self) -> List<File> {
+  File.all.filter(
+    file => @faults.get(file) is some(:bad_gateway | :unavailable | :too_slow)
+      and not @yesterday.has(file)
+      and (@leads_to(:a, file) or @leads_to(:b, file))
+  )
+}
+
+fn Day.leads_to(self, start: File, file: File) -> Bool {
+  start == file
+    or (@version_of(start) is some(chosen) and chosen.needs.any(need => @leads_to(need, file)))
 }
 
 fn Day.is_dead(self, file: File) -> Bool { @faults.get(file) is some(:not_found | :gone) }
