@@ -6,7 +6,6 @@
 - **What if a picture that was dead yesterday gets a 500 today?** There's no copy of it, and the server no longer says that it doesn't have it, so by rule 2 its pages are dropped, even if they haven't changed. The alternative is to go on believing yesterday's 404.
 - **What if a pinned page can't be packed?** We refuse the run and leave the folder alone, so that no other page ever takes a pinned page's room.
 - **Should every page be asked for twice?** Only named and pinned pages, and changes to yesterday's, are. So a sign-in page that answers briefly for any other page is packed in its place, and yesterday's pages that only that one led to are dropped. Asking twice for all would stop that, but would double the requests, and the download too from a server with no ETags.
-- **Should one page that always fails stop every run?** We can't tell a 503, a silence or a broken download from a lost connection, so it does, however unimportant the page, until --within leaves it out. The alternative is to count it as absent if the index still answers.
 - **What if a page has changed, and its new picture gets a 500?** There's no copy of that picture to stand in, so the page is dropped, and the user is told only if she named it. The alternative is to keep yesterday's version of the page.
 - **Should what can't be kept count as looked at?** It does, which bounds a run's time and memory. So a page that links to dozens of archives, or of incomplete pages, can end the search with the folder nearly empty. The alternative is to search until the folder could be filled.
 - **What does the allowance count?** The bytes in all of the folder's files, and not the disk's blocks. The new folder is built beside the old one, so during a run the disk needs room for both. A run that's killed leaves its part there, as .partial-tree-of-NAME, until the next one.
@@ -37,7 +36,9 @@
 - A link to an ftp: or file: address, or to a malformed one, is marked as absent. One with another scheme, such as mailto: or javascript:, is left as it is. An absent area of an image map is named in a label beside the map.
 - A page needs only what a browser with scripts turned off would load. Its templates are dropped with its scripts. An XHTML page is stored as HTML.
 - Files that an earlier edition of the rewriting packed are downloaded again, once.
-- A dropped connection, 30 seconds of silence, or a 429, 502, 503 or 504 stops the run at the third try, and a 408 or a 511 at the first.
+- A file is failing if it gives 502, 503 or 504 at all three tries, or at every try before a Retry-After that's too long to wait for. That counts as a 500. Failing files that no copy stands in for are reported, in order of address.
+- The run stops if more than ten files are failing, with or without copies, or if the index is. It also stops if a file is failing in the crawl but not after the index's second read, or if one that answered in the crawl is failing when it's asked for again.
+- A dropped connection, 30 seconds of silence or a 429 stops the run at the third try, even if other tries gave 502, 503 or 504. A 408 or a 511 stops it at the first.
 - The index is read again after the crawl. If it's gone, has another place for one of the user's names or pins, or shares no more than half of its names with the first read, as when a sign-in page has taken over, the run stops. It also stops if the index has none of the names or pins, and every file of yesterday's that was asked for is gone, or has another type or title. And it stops if yesterday's first three pages are all answered with the index's own page. If the site really changed so, pack into a new folder.
 - A run that would keep no page is refused. So is one whose folder has a file that the manifest doesn't list, apart from .DS_Store and Thumbs.db. If the manifest is missing or damaged, any file that's named like a packed one is taken for one.
 - The contents page lists every kept page, apart from a picture that another page needs if there's no room for its row, and as many of the user's names as fit in a twentieth of the room that the pins leave.

@@ -1,7 +1,7 @@
 // A sign-in page may answer a few requests and be gone by the last read of the index. So what
 // would change yesterday's folder, or be packed for a pin or a name, is asked for again after that
-// read. So is each dead file that a page would be packed without. One outage can't spoil both
-// answers and yet leave the index alone.
+// read. So is each failing file, and each dead one that a page would be packed without. One outage
+// can't spoil both answers and yet leave the index alone.
 import tasks
 import ./crawl { Tally }
 import ./remote { Remote, Unreachable, Validators }
@@ -10,10 +10,12 @@ import ./site { Difference, Outcome, Site }
 // Fails unless the server stands by what it said during the crawl.
 pub fn changes(server: Remote, found: Site, tally: Tally, seeds: [Text]) {
   dead = steps_to_dead_needs(found, tally)
-  asked = Set.of(suspects(found, tally, seeds)).union(dead).keys()
+  asked = Set.of(suspects(found, tally, seeds)).union(dead).union(tally.failing).keys()
   _ = tasks.map(asked, max_tasks: remote.parallel_requests, address => {
     first = found.outcomes[address]
-    holds = if dead.has(address) {
+    holds = if tally.failing.has(address) {
+      ask_again(server, address, first) is some(:failing(_))
+    } else if dead.has(address) {
       is_still_dead(server, address, first)
     } else {
       stands(server, address, first)
@@ -59,9 +61,10 @@ fn stands(server: Remote, address: Str, first: Outcome) -> Bool {
   difference = first.compare(second)
   if difference is :same | :slight { return true }
 
-  // Some files, such as a random picture, differ this much at every request.
+  // Some files, such as a random picture, differ this much at every request. An outage isn't that.
+  if second is :failing(_) { return false }
   third = ask_again(server, address, first) else return true
-  Int(second.compare(third)) >= Int(difference)
+  third is not :failing(_) and Int(second.compare(third)) >= Int(difference)
 }
 
 // Returns none if the server says that it's still `first`.
@@ -72,6 +75,7 @@ fn ask_again(server: Remote, address: Str, first: Outcome) -> Outcome? {
     :new(version) => Outcome.file(version)
     :moved(target) => Outcome.moved(target)
     :gone(reason) => Outcome.gone(reason)
+    :failing(reason) => Outcome.failing(reason)
     :absent(reason) | :doubtful(reason) => Outcome.absent(reason)
   }
 }
@@ -94,12 +98,18 @@ pub fn same_site(server: Remote, index_address: Str, landmarks: Map<Text, Outcom
   var answers = List<(Outcome, Difference)>()
   for address, was in landmarks {
     now = follow(server, address)
+    if now is :failing(_) { continue }  // It says nothing either way.
     difference = now.compare(was)
     if difference is :same | :slight { return }
     answers.push((now, difference))
   }
 
+  if answers.is_empty() { return }
   index = follow(server, index_address)
+  if index is :failing(reason) {
+    fail Unreachable { address: index_address, reason: "it {reason}" }
+  }
+
   if answers.all(((now, from_yesterday)) => Int(now.compare(index)) < Int(from_yesterday)) {
     reason = "the same page answers for yesterday's pages, as a sign-in page would"
     fail Unreachable { address: index_address, reason }

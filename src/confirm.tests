@@ -3,6 +3,12 @@ import ./samples { home, site_of }
 
 with Http = web.FakeHttp {}
 
+fn docs() -> Remote {
+  Remote { allowed: ["https://docs.example"], home, max_download: 1 << 20 }
+}
+
+fn page(source: Str) -> web.SendResult { web.reply(200, source, [("content-type", "text/html")]) }
+
 // Confirms a pinned page that was `first` during the crawl, and is then each of `later`.
 fn confirm_page(first: Str, later: [Str]) {
   var found = site_of([("a", first)])
@@ -10,9 +16,8 @@ fn confirm_page(first: Str, later: [Str]) {
     version.validators = Validators { etag: "1", last_modified: "today" }
   }
 
-  Http.replies = later.map(source => web.reply(200, source, [("content-type", "text/html")]))
-  server = Remote { allowed: ["https://docs.example"], home, max_download: 1 << 20 }
-  changes(server, found, Tally {}, ["{home}/a"])
+  Http.replies = later.map(source => page(source))
+  changes(docs(), found, Tally {}, ["{home}/a"])
 }
 
 test "a page that shows the time is taken as it came" {
@@ -43,6 +48,19 @@ test "a date isn't taken as proof, since it may be a sign-in page's" {
 test "a picture that's dead at every other request isn't taken for dead" {
   found = site_of([("a", "<img src=p.png>"), ("p.png", "404")])
   Http.replies = [web.reply(200, "PICTURE"), web.reply(404)]
-  server = Remote { allowed: ["https://docs.example"], home, max_download: 1 << 20 }
-  expect changes(server, found, Tally {}, []) fails Unreachable { .. }
+  expect changes(docs(), found, Tally {}, []) fails Unreachable { .. }
+}
+
+test "an outage doesn't make a sign-in page pass for one that's different at every request" {
+  found = site_of([("a", "<title>Wi-Fi</title>")])
+  Http.replies = List.filled(3, web.reply(503))
+  Http.replies.insert(each(0, 3), page("<title>A</title>"))
+  expect changes(docs(), found, Tally {}, ["{home}/a"]) fails Unreachable { .. }
+}
+
+test "one failing file doesn't hide a sign-in page that answers for all the rest" {
+  for name in ["index", "a", "b"] { Http.by_url["{home}/{name}"] = page("<title>Wi-Fi</title>") }
+  Http.by_url["{home}/{each("index", "a", "b")}"] = web.reply(503)
+  known = site_of([("a", "<title>A</title>"), ("b", "<title>B</title>")]).outcomes
+  expect same_site(docs(), "{home}/index", known, Tally {}) fails Unreachable { .. }
 }

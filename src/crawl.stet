@@ -1,19 +1,22 @@
 // Fetches the pages that are likeliest to be kept, with all that they need.
 import tasks
 import ./importance
-import ./remote { Answer, Remote, Validators, Version }
+import ./remote { Answer, Remote, Unreachable, Validators, Version }
 import ./site { Difference, Outcome, Site }
 
 const pages_per_round = 12
+const max_failing_files = 10
 
 // `unchecked` has the files whose old versions were kept because the server's answer was doubtful.
 // `since_yesterday` has each address of yesterday's that was asked for, and `unasked` counts the
-// rest.
+// rest. `unobtained` has those of the `failing` files that nothing stands in for.
 pub data Tally {
   downloaded: Int = 0,
   unchanged: Int = 0,
   unasked: Int = 0,
   unchecked: List<Text> = [],
+  failing: Set<Text> = Set(),
+  unobtained: Set<Text> = Set(),
   since_yesterday: Map<Text, Difference> = Map(),
 }
 
@@ -92,6 +95,7 @@ fn Crawl.undo_dead_ends(edit self) -> List<Text> {
     if not @doubted.has(end) and @found.outcomes.get(end) is not some(:moved(_)) { continue }
     wanted.append(previous.leads_to())
     @tally.unchecked.push(address)
+    @tally.unobtained.swap_remove(end)
     @tally.since_yesterday[address] = :same
     @found.outcomes[address] = previous
   }
@@ -104,15 +108,7 @@ fn Crawl.fetch_in_waves(edit self, server: Remote, pages: [Text]) -> List<Int> {
   for _ in 0..=remote.max_redirects {
     wave = wanted.keys().filter(address => not @found.outcomes.has(address))
     if wave.is_empty() { break }
-    requests =
-      wave.map(address => (copy address, @yesterday.get(address)?.validators() else Validators {}))
-    answers = tasks.map(
-      requests,
-      max_tasks: remote.parallel_requests,
-      ((address, known)) => server.fetch(address, known),
-    )
-
-    for at, answer in take answers {
+    for at, answer in take @fetch_all(server, wave) {
       outcome = @settle(wave[at], answer)
       wanted.extend(outcome.leads_to())
       sizes.push(if outcome is :file(version) { version.document.body.size } else { 0 })
@@ -121,6 +117,34 @@ fn Crawl.fetch_in_waves(edit self, server: Remote, pages: [Text]) -> List<Int> {
   }
 
   sizes
+}
+
+// Requests count their failures as they go, so that an outage needn't fail every one of them first.
+shared port Failures = Counter { add }
+
+type Counter { count: Int }
+
+fn Counter.add(edit self) -> Int {
+  @count += 1
+  @count
+}
+
+fn Crawl.fetch_all(self, server: Remote, wave: [Text]) -> List<Answer> {
+  requests =
+    wave.map(address => (copy address, @yesterday.get(address)?.validators() else Validators {}))
+  with Failures = Counter { count: @tally.failing.size } {
+    tasks.map(requests, max_tasks: remote.parallel_requests, ((address, known)) => {
+      answer = server.fetch(address, known)
+      if answer is :failing(reason) and Failures.add() > max_failing_files {
+        fail Unreachable {
+          address,
+          reason: "it {reason}, and {max_failing_files} other files failed too",
+        }
+      }
+
+      answer
+    })
+  }
 }
 
 fn Crawl.settle(edit self, address: Str, take answer: Answer) -> Outcome {
@@ -135,14 +159,11 @@ fn Crawl.settle(edit self, address: Str, take answer: Answer) -> Outcome {
       @tally.unchanged += 1
       return previous else panic("only a conditional request finds a file unchanged")
     }
-    :doubtful(reason) => {
-      if take previous is some(stand_in) {
-        @tally.unchecked.push(address)
-        return stand_in
-      }
-
-      @doubted.add(address)
-      return :absent(reason)
+    :doubtful(reason) => return @doubt(address, previous) else :absent(reason)
+    :failing(reason) => {
+      @tally.failing.add(address)
+      if previous is none { @tally.unobtained.add(address) }
+      return @doubt(address, previous) else :failing(reason)
     }
     :moved(target) => :moved(target)
     :gone(reason) => :gone(reason)
@@ -155,6 +176,12 @@ fn Crawl.settle(edit self, address: Str, take answer: Answer) -> Outcome {
   }
 
   outcome
+}
+
+// Notes a doubtful answer, and returns what stands in for it.
+fn Crawl.doubt(edit self, address: Str, take previous: Outcome?) -> Outcome? {
+  if previous is none { @doubted.add(address) } else { @tally.unchecked.push(address) }
+  previous
 }
 
 // The pages that have been mentioned, with the importance that each has gathered so far.

@@ -24,6 +24,7 @@ pub type Answer =
   | gone(Text)      // the server says that it doesn't have the file
   | absent(Text)    // it can't be had, for another reason that's final
   | doubtful(Text)  // this may be a passing fault, so it's no reason to give up an old version
+  | failing(Text)   // it got 502, 503 or 504 at every try, which is doubtful and may be an outage
 
 // The run can't go on.
 pub data Unreachable { address: Text, reason: Text }
@@ -38,7 +39,9 @@ pub fn Remote.fetch(self, address: Str, known: Validators) -> Answer {
     return :absent("isn't on a server that's allowed (see --allow)")
   }
 
-  match @get(address, known, @max_download) {
+  (sent, is_failing) = @get(address, known, @max_download)
+  match take sent {
+    :response(response) if is_failing => :failing("was answered with status {response.status}")
     :response(response) => @interpret(address, response, known)
     :too_large(_, :body | :decompressed) => :absent("is larger than the allowance")
     :invalid(why) => :absent("can't be requested: {why}")
@@ -129,7 +132,7 @@ pub fn Remote.read_index(self, first_address: Str) -> Index {
       fail Unreachable { address: first_address, reason: "it redirects to {address}" }
     }
 
-    sent = @get(address, Validators {}, max_index_size)
+    (sent, _) = @get(address, Validators {}, max_index_size)
     :response(response) = sent else fail Unreachable { address, reason: sent.describe() }
     if response.ok() {
       return index.parse(text_of(response), address)
@@ -143,23 +146,40 @@ pub fn Remote.read_index(self, first_address: Str) -> Index {
   fail Unreachable { address: first_address, reason: "it redirects in a loop" }
 }
 
-fn Remote.get(self, address: Str, known: Validators, max_body: Int) -> web.SendResult {
+// Returns the result, and whether the file is failing.
+fn Remote.get(self, address: Str, known: Validators, max_body: Int) -> (web.SendResult, Bool) {
   var headers: List<(Str, Str)> = [("user-agent", "tunnel")]
   if known.etag is some(etag) { headers.push(("if-none-match", etag)) }
   if known.last_modified is some(date) { headers.push(("if-modified-since", date)) }
   request = web.Request { headers, timeout: 30s, max_body, decompress: true }
-  retry = web.Retry { max_attempts: 3, first_delay: 500ms, retry_truncated: true }
-  first = web.with_retries(request, retry, () => @download(address, request))
-  if first is not :response(web.Response { status: 200 | 203, may_have_dropped: true, .. }) {
+  first = @download_with_retries(address, request)
+  if first.0 is not :response(web.Response { status: 200 | 203, may_have_dropped: true, .. }) {
     return first
   }
 
   // A body with no stated length looks whole even if it was cut off, so get a second opinion.
-  second = web.with_retries(request, retry, () => @download(address, request))
-  match (first, second) {
+  second = @download_with_retries(address, request)
+  match (first.0, second.0) {
     (:response(a), :response(b)) if b.ok() and b.body.size < a.body.size => first
     else => second
   }
+}
+
+// A 503 after a dropped connection doesn't make the file a failing one.
+fn Remote.download_with_retries(
+  self,
+  address: Str,
+  request: web.Request,
+) -> (web.SendResult, Bool) {
+  retry = web.Retry { max_attempts: 3, first_delay: 500ms, retry_truncated: true }
+  var is_failing = true
+  last = web.with_retries(request, retry, () => {
+    sent = @download(address, request)
+    if sent is not :response(web.Response { status: 502..=504, .. }) { is_failing = false }
+    sent
+  })
+
+  (last, is_failing)
 }
 
 // This reads in pieces so that the timeout limits a silence, and not a slow download of a large

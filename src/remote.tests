@@ -43,10 +43,21 @@ test "redirects are reported, and not followed" {
 }
 
 test "a server that can't be reached is tried three times" {
-  expect answer_to(
-    each(web.reply(each(429, 502, 503, 504)), web.SendResult.timed_out)
-  ) fails Unreachable { .. }
+  expect answer_to(each(web.reply(429), web.SendResult.timed_out)) fails Unreachable { .. }
   expect Http.sent.size == 3
+}
+
+test "a file is failing only if it gives 502, 503 or 504 at all three tries" {
+  Http.replies = [web.reply(502), web.reply(503), web.reply(504)]
+  expect docs().fetch(address, Validators {}) is :failing(_) and Http.sent.size == 3
+
+  Http.replies = List.filled(3, web.reply(each(502, 503, 504)))
+  Http.replies[each(0..3)] = each(web.reply(429), web.SendResult.timed_out)
+  expect docs().fetch(address, Validators {}) fails Unreachable { .. }
+}
+
+test "a 503 that asks for an hour's wait is failing without that wait" {
+  expect answer_to(web.reply(503, "", [("retry-after", "3600")])) is :failing(_)
 }
 
 test "a 408 or a 511 stops the run at once" {

@@ -14,6 +14,8 @@ pub fn lines(order: Order, found: Site, tally: Tally, packed: Pack) -> List<Text
     all.push("Couldn't recheck, so took as unchanged: {address}")
   }
 
+  for address in tally.unobtained.keys().sorted() { all.push("Couldn't get: {address}") }
+
   dead = Set.of(found.dead_needs(packed.names.keys()).map(need => copy found.locate(need)))
   for address in dead.keys().sorted() { all.push("Missing on the server too: {address}") }
 

@@ -3,15 +3,20 @@ import ./document { Document }
 import ./importance
 import ./remote { Validators, Version }
 
-// `gone` is for a file that the server says it doesn't have, and `absent` for any other reason.
-pub type Outcome = file(Version) | moved(Text) | gone(Text) | absent(Text)
+// Each case for a file that wasn't had holds the reason.
+pub type Outcome =
+  | file(Version)
+  | moved(Text)
+  | gone(Text)     // 404 or 410
+  | failing(Text)  // 502, 503 or 504
+  | absent(Text)
 
 // Returns the addresses that have to be fetched next, to display what's here.
 pub fn Outcome.leads_to(self) -> List<Text> {
   match self {
     :file(version) => version.document.needs()
     :moved(target) => [target]
-    :gone(_) | :absent(_) => []
+    :gone(_) | :failing(_) | :absent(_) => []
   }
 }
 
@@ -28,7 +33,7 @@ pub fn Outcome.compare(self, other: Outcome) -> Difference {
     (:file(a), :file(b)) => compare_documents(a.document, b.document)
     (:moved(a), :moved(b)) if a == b => :same
     (:moved(a), :moved(b)) => if a.cut('?').0 == b.cut('?').0 { :slight } else { :large }
-    (:gone(_) | :absent(_), :gone(_) | :absent(_)) => :same
+    (:gone(_) | :failing(_) | :absent(_), :gone(_) | :failing(_) | :absent(_)) => :same
     else => :total
   }
 }
@@ -131,7 +136,7 @@ pub fn Site.problem(self, page: Str) -> Text? {
 }
 
 fn Site.why_missing(self, address: Str) -> Str {
-  some(:gone(reason) | :absent(reason)) =
+  some(:gone(reason) | :failing(reason) | :absent(reason)) =
     @outcomes.get(@locate(address)) else return "is behind too many redirects or imports"
   reason
 }
