@@ -906,3 +906,43 @@ test "a failing index, a dropped connection, silence, 408, 429 and 511 each stop
     expect run_command(command()).exit_code == 3 and files_in() == before
   })
 }
+
+test "yesterday's page stands in until its new picture can be had" {
+  with_site([("a.html", "OLD<img src=p.png>"), ("p.png", "PEAR"), ("q.png", "QUINCE")], () => {
+    refresh = command(each("", "--pin a"))
+    _ = run_command(refresh)
+    before = files_in()
+    Peers.files["a.html"] = "NEW<img src=q.png>"
+    Peers.faults["q.png"] = FakeResponse { status: 500 }
+    result = run_command(refresh)
+    expect result.exit_code == 0 and listed(result, unchecked) == ["a.html"]
+    expect files_in() == before and has("OLD") and has("PEAR")
+
+    Peers.faults.clear()
+    expect run_command(refresh).exit_code == 0 and has("NEW") and has("QUINCE")
+    expect not has("OLD") and not has("PEAR")
+  })
+}
+
+test "a changed page whose new picture is dead is packed today" {
+  with_site([("a.html", "OLD<img src=p.png>"), ("p.png", "PEAR")], () => {
+    _ = run_command(command())
+    Peers.files["a.html"] = "NEW<img src=q.png>"
+    result = run_command(command())
+    expect result.exit_code == 0 and listed(result, missing) == ["q.png"] and has("NEW")
+  })
+}
+
+test "yesterday's style sheet stands in for all its pages if its new font is forbidden" {
+  link = "<link rel=stylesheet href=s.css>"
+  with_site([("a.html", "FIRST{link}"), ("b.html", "SECOND{link}"), ("s.css", "OLD")], () => {
+    write_file("names", "a\nb")
+    _ = run_command(command())
+    before = files_in()
+    Peers.files["s.css"] = `@font-face{src:url(f.woff)}`
+    Peers.faults["f.woff"] = FakeResponse { status: 403 }
+    result = run_command(command())
+    expect result.exit_code == 0 and listed(result, unchecked) == ["s.css"]
+    expect files_in() == before and has("FIRST") and has("SECOND") and has("OLD")
+  })
+}
