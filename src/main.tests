@@ -721,6 +721,10 @@ fn end_of(file: File, moved: [Bool]) -> Text {
   if moved[Int(file)] { "v2/{file.path}" } else { file.path }
 }
 
+fn ends_of(files: [File], moved: [Bool]) -> List<Text> {
+  files.map(file => end_of(file, moved)).sorted()
+}
+
 fn serve(day: Day, moved: [Bool]) {
   Peers.faults.clear()
   for file in File.all {
@@ -732,15 +736,16 @@ fn serve(day: Day, moved: [Bool]) {
   }
 }
 
-test "day after day, whichever files go bad, the folder has what the model says" (
-  edition: Edition,
-  days: [[(File, Fault)?; 3]; 3],
+test "day after day, whichever files change or go bad, the folder has what the model says" (
+  first: Edition,
+  days: [(Edition?, [(File, Fault)?; 3]); 4],
   moved: [Bool; 6],
 ) {
   with_site([], () => {
     write_file("names", "a\nb")
-    var yesterday = Map<File, model.Version>()
-    for faults in days {
+    var yesterday = Map<File, model.Version>(), edition = first
+    for (new_edition, faults) in days {
+      edition = new_edition else edition
       day = Day { edition, faults: Map.of_pairs(faults.filter_map(fault => fault)), yesterday }
       serve(day, moved)
       before = files_in()
@@ -752,14 +757,12 @@ test "day after day, whichever files go bad, the folder has what the model says"
       }
 
       expect result.exit_code == 0
-      expect listed(result, missing) == expected.missing.map(file => end_of(file, moved)).sorted()
-      expect listed(result, unobtained)
-        == day.unobtained().map(file => end_of(file, moved)).sorted()
-      for file in File.all {
-        expect has(edition.version_of(file).mark()) == expected.versions.has(file)
-      }
-
+      expect listed(result, missing) == ends_of(expected.missing.keys(), moved)
+      expect listed(result, unobtained) == ends_of(day.unobtained(), moved)
+      expect listed(result, unchecked).sorted() == ends_of(day.unchecked(), moved)
+      expect files_in().size == expected.versions.size + 3
       for _, version in expected.versions {
+        expect has(version.mark())
         stored = files_in().values().filter(bytes => bytes.contains(version.mark()))[0]
         for need in version.needs {
           expect stored.contains("not-in-this-pack.html?/{need.path}") == expected.missing.has(need)
@@ -944,5 +947,73 @@ test "yesterday's style sheet stands in for all its pages if its new font is for
     result = run_command(command())
     expect result.exit_code == 0 and listed(result, unchecked) == ["s.css"]
     expect files_in() == before and has("FIRST") and has("SECOND") and has("OLD")
+  })
+}
+
+test "yesterday's page stands in however its new version comes to need a file that can't be had" {
+  with_site([("a.html", "OLD<img src=p.png>"), ("p.png", "PEAR")], () => {
+    _ = run_command(command())
+    before = files_in()
+    Peers.files["a.html"] = each("<img src=q.png>", "<object data=new.svg>", ">v2.html")
+    Peers.files["new.svg"] = `<svg><image href="q.png"/></svg>`
+    Peers.files["v2.html"] = "<img src=q.png>"
+    Peers.files["next.png"] = ">next.png?TOKEN"
+    Peers.faults["q.png"] = each(
+      FakeResponse { status: 500 },
+      FakeResponse { status: 503 },
+      FakeResponse { headers: [("content-encoding", "br")] },
+      FakeResponse { status: 302, headers: [("location", "http://wifi.example/")] },
+      FakeResponse { status: 302, headers: [("location", "q.png")] },
+      FakeResponse { status: 302, headers: [("location", "next.png")] },
+    )
+    result = run_command(command())
+    expect result.exit_code == 0 and listed(result, unchecked) == ["a.html"]
+    expect files_in() == before
+  })
+}
+
+test "of two changed style sheets that import each other, only the one at fault is yesterday's" {
+  with_site(
+    [
+      ("a.html", "<link rel=stylesheet href=s.css>"),
+      ("s.css", "@import 't.css'; S1"),
+      ("t.css", "@import 's.css'; T1"),
+    ],
+    () => {
+      _ = run_command(command())
+      Peers.files["s.css"] = "@import 't.css'; S2"
+      Peers.files["t.css"] = `@import 's.css'; T2{a:url(q.png)}`
+      Peers.faults["q.png"] = FakeResponse { status: 500 }
+      expect listed(run_command(command()), unchecked) == ["t.css"] and has("S2") and has("T1")
+    },
+  )
+}
+
+test "the links that are followed are those of the page that stands in" {
+  with_a_linked_page(() => {
+    _ = run_command(command())
+    Peers.files["a.html"] = "NEW<img src=q.png>"
+    Peers.files["c.html"] = "REVISED"
+    Peers.faults["q.png"] = FakeResponse { status: 500 }
+    expect run_command(command()).exit_code == 0 and has("PAGE") and has("REVISED")
+  })
+}
+
+test "yesterday's page doesn't stand in if its new picture is ruled out for good" {
+  with_site([("a.html", "OLD"), ("lost.html", "Sorry")], () => {
+    _ = run_command(command())
+    Peers.files["a.html"] = "<img src={each("lost.html", "http://elsewhere.example/q.png")}>"
+    expect run_command(command("--pin a")).exit_code == 1
+  })
+}
+
+test "a sign-in page with a broken logo doesn't cut the folder down to its pins" {
+  with_site([("a.html", "<title>A</title>"), ("b.html", "<title>B</title>")], () => {
+    _ = run_command(command("--pin b.html"))
+    before = files_in()
+    Peers.faults["index.json"] = sign_in_page()
+    Peers.faults["b.html"] = sign_in_page("<title>Blocked</title><img src=logo.png>")
+    Peers.faults["logo.png"] = FakeResponse { status: 500 }
+    expect run_command(command("--pin b.html")).exit_code != 0 and files_in() == before
   })
 }

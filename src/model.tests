@@ -31,8 +31,8 @@ pub fn Edition.version_of(self, file: File) -> Version {
   Version { file, needs: File.all.filter(other => Int(other) > Int(file) and row[Int(other)]) }
 }
 
-// This is in the file and in no other.
-pub fn Version.mark(self) -> Text { "[{@file.name}]" }
+// This is in one version of one file, and in no other.
+pub fn Version.mark(self) -> Text { "[{@file.name} {@needs.map(need => need.name).join(" ")}]" }
 
 pub fn Version.source(self) -> Text {
   @mark()
@@ -61,28 +61,50 @@ pub fn Day.folder(self) -> Folder {
 
 // Returns the files that are reported as not to be had.
 pub fn Day.unobtained(self) -> List<File> {
-  File.all.filter(
+  @asked_for().filter(
     file => @faults.get(file) is some(:bad_gateway | :unavailable | :too_slow)
       and not @yesterday.has(file)
-      and (@leads_to(:a, file) or @leads_to(:b, file))
   )
 }
 
-fn Day.leads_to(self, start: File, file: File) -> Bool {
-  start == file
-    or (@version_of(start) is some(chosen) and chosen.needs.any(need => @leads_to(need, file)))
+// Returns the files that are reported as taken from yesterday.
+pub fn Day.unchecked(self) -> List<File> {
+  @asked_for().filter(file => @version_of(file) != @served(file))
+}
+
+fn Day.asked_for(self) -> List<File> {
+  var asked = Set.of([File.a, File.b])
+  for file in File.all {
+    if not asked.has(file) { continue }
+    if @served(file) is some(version) { asked.extend(version.needs) }
+    if @version_of(file) is some(version) { asked.extend(version.needs) }
+  }
+
+  asked.keys()
 }
 
 fn Day.is_dead(self, file: File) -> Bool { @faults.get(file) is some(:not_found | :gone) }
 
+fn Day.served(self, file: File) -> Version? {
+  if @faults.has(file) { none } else { @edition.version_of(file) }
+}
+
 fn Day.version_of(self, file: File) -> Version? {
   if @is_dead(file) { return none }
-  if @faults.has(file) { return @yesterday.get(file) }
-  @edition.version_of(file)
+  today = @served(file)
+  if today is some(version) and @has_needs(version) {
+    today
+  } else {
+    @yesterday.get(file) else today
+  }
+}
+
+fn Day.has_needs(self, version: Version) -> Bool {
+  version.needs.all(need => @is_dead(need) or @can_show(need))
 }
 
 fn Day.can_show(self, file: File) -> Bool {
-  @version_of(file) is some(chosen) and chosen.needs.all(need => @is_dead(need) or @can_show(need))
+  @version_of(file) is some(chosen) and @has_needs(chosen)
 }
 
 fn Day.keep(self, file: File, edit folder: Folder) {
