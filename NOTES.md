@@ -6,7 +6,6 @@
 - **What if a picture that was dead yesterday gets a 500 today?** There's no copy of it, and the server no longer says that it doesn't have it, so by rule 2 its pages are dropped, even if they haven't changed. The alternative is to go on believing yesterday's 404.
 - **What if a pinned page can't be packed?** We refuse the run and leave the folder alone, so that no other page ever takes a pinned page's room.
 - **Should every page be asked for twice?** Only named and pinned pages, and changes to yesterday's, are. So a sign-in page that answers briefly for any other page is packed in its place, and yesterday's pages that only that one led to are dropped. Asking twice for all would stop that, but would double the requests, and the download too from a server with no ETags.
-- **What if a page has changed, and its new picture gets a 500?** There's no copy of that picture to stand in, so the page is dropped, and the user is told only if she named it. The alternative is to keep yesterday's version of the page.
 - **Should what can't be kept count as looked at?** It does, which bounds a run's time and memory. So a page that links to dozens of archives, or of incomplete pages, can end the search with the folder nearly empty. The alternative is to search until the folder could be filled.
 - **What does the allowance count?** The bytes in all of the folder's files, and not the disk's blocks. The new folder is built beside the old one, so during a run the disk needs room for both. A run that's killed leaves its part there, as .partial-tree-of-NAME, until the next one.
 
@@ -31,6 +30,7 @@
 - Each dead need of a kept page is reported once, in order of address, by the address where its redirects end.
 - Every dead need that was found is asked for again after the index's second read, and so are the redirects to it. Unless that ends in a 404 or a 410 too, the run stops.
 - After an error other than 404 or 410, a body in br, zstd or deflate, a loop of redirects, or a redirect or meta refresh to a server that isn't allowed, yesterday's copy stands in if there is one, and the user is told. That holds at any step of a redirect, yesterday's or today's.
+- If a changed page, style sheet or drawing needs a file that gets one of those errors and has no copy, yesterday's version stands in, and the user is told. Its own needs are rechecked, and the next run tries the new version again. Of the changed files on the way to the error, the nearest goes back, and the next only if that isn't enough. A new redirect counts as a change.
 - A meta refresh counts as a redirect only if it waits less than a second. Otherwise its page is packed without it.
 - The redirects to kept files are remembered in the manifest, and count against the allowance. A pin pays only for those on the way to it and to its needs.
 - A link to an ftp: or file: address, or to a malformed one, is marked as absent. One with another scheme, such as mailto: or javascript:, is left as it is. An absent area of an image map is named in a label beside the map.

@@ -9,8 +9,13 @@ import ./site { Difference, Outcome, Site }
 
 // Fails unless the server stands by what it said during the crawl.
 pub fn changes(server: Remote, found: Site, tally: Tally, seeds: [Text]) {
-  dead = steps_to_dead_needs(found, tally)
-  asked = Set.of(suspects(found, tally, seeds)).union(dead).union(tally.failing).keys()
+  dead = steps_to_dead_needs(found)
+  stand_ins = Set.of(tally.unchecked)  // These aren't today's answers.
+  asked = Set.of(suspects(found, tally, seeds))
+    .union(dead)
+    .difference(stand_ins)
+    .union(tally.failing)
+    .keys()
   _ = tasks.map(asked, max_tasks: remote.parallel_requests, address => {
     first = found.outcomes[address]
     holds = if tally.failing.has(address) {
@@ -27,11 +32,9 @@ pub fn changes(server: Remote, found: Site, tally: Tally, seeds: [Text]) {
   })
 }
 
-// A bad network may have sent a redirect as well as a 404. But one that stands in from yesterday
-// isn't today's answer.
-fn steps_to_dead_needs(found: Site, tally: Tally) -> Set<Text> {
-  steps = found.dead_needs(found.outcomes.keys()).keys().flat_map(need => found.route(need))
-  Set.of(steps).difference(Set.of(tally.unchecked))
+// A bad network may have sent a redirect as well as a 404.
+fn steps_to_dead_needs(found: Site) -> Set<Text> {
+  Set.of(found.dead_needs(found.outcomes.keys()).keys().flat_map(need => found.route(need)))
 }
 
 // If a redirect is the same as before, its target is asked for in its own turn.

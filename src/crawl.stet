@@ -7,9 +7,10 @@ import ./site { Difference, Outcome, Site }
 const pages_per_round = 12
 const max_failing_files = 10
 
-// `unchecked` has the files whose old versions were kept because the server's answer was doubtful.
-// `since_yesterday` has each address of yesterday's that was asked for, and `unasked` counts the
-// rest. `unobtained` has those of the `failing` files that nothing stands in for.
+// `unchecked` has the files whose old versions were kept because the server's answer was doubtful,
+// for them or for a new need. `since_yesterday` has each address of yesterday's that was asked for,
+// and `unasked` counts the rest. `unobtained` has those of the `failing` files that nothing stands
+// in for.
 pub data Tally {
   downloaded: Int = 0,
   unchanged: Int = 0,
@@ -57,7 +58,7 @@ type Crawl {
   found: Site,
   yesterday: Map<Text, Outcome>,
   tally: Tally = Tally {},
-  rerouted: Map<Text, Outcome> = Map(),  // yesterday's, for redirects whose end isn't known yet
+  replaced: Map<Text, Outcome> = Map(),  // yesterday's, until it's known that today's can be used
   doubted: Set<Text> = Set(),            // absent for a doubtful reason
 }
 
@@ -82,25 +83,65 @@ fn Crawl.visit(
 
 fn Crawl.fetch_with_needs(edit self, server: Remote, pages: [Text]) -> List<Int> {
   var sizes = @fetch_in_waves(server, pages)
-  while not @rerouted.is_empty() { sizes.append(@fetch_in_waves(server, @undo_dead_ends())) }
+  loop {
+    var restored = @undo_dead_ends()
+    if restored.is_empty() { restored = @undo_blocked_changes() }
+    if restored.is_empty() { break }
+    wanted = restored.flat_map(address => @found.outcomes[address].leads_to())
+    sizes.append(@fetch_in_waves(server, wanted))
+  }
+
+  @replaced.clear()
   sizes
 }
 
-// Goes back to yesterday's outcome wherever a redirect ended in a doubtful answer or a loop.
-// Returns what those outcomes lead to.
+// Goes back to yesterday's outcome wherever a redirect has a dead end. Returns those addresses.
 fn Crawl.undo_dead_ends(edit self) -> List<Text> {
-  var wanted = List<Text>()
-  for (address, previous) in take replace(edit @rerouted, Map()).into_list() {
-    end = @found.locate(address)
-    if not @doubted.has(end) and @found.outcomes.get(end) is not some(:moved(_)) { continue }
-    wanted.append(previous.leads_to())
-    @tally.unchecked.push(address)
-    @tally.unobtained.swap_remove(end)
+  var restored = List<Text>()
+  for address in @replaced.keys() {
+    if not @is_dead_end(address) { continue }
+    @tally.unobtained.swap_remove(@found.locate(address))
     @tally.since_yesterday[address] = :same
-    @found.outcomes[address] = previous
+    @restore(address)
+    restored.push(address)
   }
 
-  wanted
+  restored
+}
+
+// Whether an address ends in a doubtful answer that nothing stands in for, or in a loop.
+fn Crawl.is_dead_end(self, address: Str) -> Bool {
+  end = @found.locate(address)
+  @doubted.has(end) or @found.outcomes.get(end) is some(:moved(_))
+}
+
+// Goes back to yesterday's outcome wherever today's is blocked. Returns those addresses. They still
+// count as changed, since that's how a sign-in page is noticed.
+fn Crawl.undo_blocked_changes(edit self) -> List<Text> {
+  blocked = @replaced.keys().filter(address => @is_blocked(address))
+  for address in blocked { @restore(address) }
+  blocked
+}
+
+// Whether a changed file needs one at a dead end. It doesn't look past another changed file, since
+// it may be enough for that one to go back.
+fn Crawl.is_blocked(self, changed: Str) -> Bool {
+  var reached = Set<Text>(), done = 0
+  reached.add(changed)
+  while done < reached.size {
+    address = copy reached.key_at(done)
+    outcome = @found.outcomes.get(address) else return true  // It's behind endless redirects.
+    if @is_dead_end(address) { return true }
+    reached.extend(outcome.leads_to().filter(next => not @replaced.has(next)))
+    done += 1
+  }
+
+  false
+}
+
+fn Crawl.restore(edit self, address: Str) {
+  @found.outcomes[address] = @replaced.swap_remove(address) else panic("it has changed")
+  @tally.unchecked.push(address)
 }
 
 fn Crawl.fetch_in_waves(edit self, server: Remote, pages: [Text]) -> List<Int> {
@@ -172,7 +213,7 @@ fn Crawl.settle(edit self, address: Str, take answer: Answer) -> Outcome {
 
   if take previous is some(was) and was != outcome {
     @tally.since_yesterday[address] = was.compare(outcome)
-    if outcome is :moved(_) { @rerouted[address] = was }
+    @replaced[address] = was
   }
 
   outcome
