@@ -1017,3 +1017,20 @@ test "a sign-in page with a broken logo doesn't cut the folder down to its pins"
     expect run_command(command("--pin b.html")).exit_code != 0 and files_in() == before
   })
 }
+
+test "thirty archives, or thirty large pages that can't be kept, don't end the search" {
+  set_time_limit(120s)
+  with_site([], () => {
+    _ = link_to_pages(20)
+    for page in 0..20 { Peers.files["{page}.html"] = " ".repeat(10_000) }
+    Peers.files["b.html"] = copy Peers.files["a.html"]
+    (ending, start) = each(("zip", ""), ("html", "<img src=http://elsewhere.example/p.png>"))
+    large = List.filled_by(30, at => "large{at}.{ending}")
+    for path in large {
+      Peers.faults[path] = FakeResponse { body: start + " ".repeat(500_000) }
+    }
+
+    Peers.files["a.html"] = (large + ["b.html"]).map(path => "<a href={path}></a>").join("")
+    expect run_command(command()).stdout.starts_with("Packed 22 pages")
+  })
+}
