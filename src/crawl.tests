@@ -60,3 +60,30 @@ test "the links in a frameset's menu are followed" {
   serve("v1/next", "")
   expect from_start().0.outcomes.has("{home}/v1/next")
 }
+
+test "pages that can't be kept have a limit of their own, five times as large" {
+  serve("v1/start", "<a href=0>")
+  for page in 0..60 { serve("v1/{page}", "<img src=start><a href={page + 1}>") }
+  expect from_start(budget: 5000).1.downloaded == 1 + 25
+}
+
+test "an archive isn't downloaded, and counts as an empty file" {
+  serve("v1/start", List.filled_by(60, at => "<a href={at}.zip>").join(""))
+  for at in 0..60 {
+    Http.by_url["{home}/v1/{at}.zip"] = web.reply(200, "x".repeat(5000))
+  }
+
+  expect from_start(budget: 24_000).1.downloaded == 1 and Http.sent.size == 1 + 24
+}
+
+test "a picture counts once a page that can be kept needs it, whichever page it was fetched for" {
+  serve("v1/start", "<a href=broken>")
+  serve("v1/broken", "<img src=start><img src=p.png><a href=0>")
+  Http.by_url["{home}/v1/p.png"] = web.reply(200, "PICTURE")
+  is_used = each(false, true)
+  for page in 0..9 {
+    serve("v1/{page}", "{if is_used { "<img src=p.png>" } else { "" }}<a href={page + 1}>")
+  }
+
+  expect from_start(budget: 5000).0.outcomes.has("{home}/v1/4") == not is_used
+}

@@ -1034,3 +1034,80 @@ test "thirty archives, or thirty large pages that can't be kept, don't end the s
     expect run_command(command()).stdout.starts_with("Packed 22 pages")
   })
 }
+
+type Obstacle =
+  | archive
+  | moved_archive
+  | incomplete_page
+  | incomplete_page_with_a_large_picture
+  | incomplete_page_with_a_linked_film
+  | page_over_the_allowance
+  | page_with_a_picture_over_the_allowance
+  | page_with_no_room_beside_the_pin
+
+// Serves something that can't be kept in 300 kB beside a pin of 100 kB, and returns its path.
+fn serve_obstacle(obstacle: Obstacle, name: Str) -> Text {
+  (large, broken) = (" ".repeat(250_000), "<img src=http://elsewhere.example/p.png>")
+  for ending in ["zip", "png", "mov"] {
+    Peers.faults["{name}.{ending}"] = FakeResponse { body: name + large }
+  }
+
+  Peers.files["{name}.html"] = match obstacle {
+    :archive => return "{name}.zip"
+    :moved_archive => ">{name}.zip"
+    :incomplete_page => broken + large
+    :incomplete_page_with_a_large_picture => "{broken}<img src={name}.png>"
+    :incomplete_page_with_a_linked_film => "{broken}<video src={name}.mov><a href={name}.mov>"
+    :page_over_the_allowance => large + large
+    :page_with_a_picture_over_the_allowance => "<img src={name}.png>" + " ".repeat(60_000)
+    :page_with_no_room_beside_the_pin => large
+  }
+
+  "{name}.html"
+}
+
+test "links to what can't be kept, of any kind, cost none of the pages that can" {
+  set_time_limit(120s)
+  with_site(
+    [("b.html", "<a href=c.html>"), ("c.html", "<a href=d.html>"), ("d.html", "LAST")],
+    () => {
+      Peers.files["pin.txt"] = "x".repeat(100_000)
+      obstacle = each(Obstacle.all)
+      paths = List.filled_by(30, at => serve_obstacle(obstacle, "{at}"))
+      Peers.files["a.html"] = (paths + ["b.html"]).map(path => "<a href={path}></a>").join("")
+      result = run_command(command("--pin pin.txt", "300kB"))
+      expect result.stdout.starts_with("Packed 5 pages") and has("LAST")
+    },
+  )
+}
+
+test "a file of a type that's never packed is kept whole if it's needed, even after a link to it" {
+  with_site([("f.ttf", "FONT"), ("old.ttf", ">f.ttf"), ("b.html", "<a href=c.html></a>")], () => {
+    (linked, needed) = (each("f.ttf", "old.ttf"), each("f.ttf", "old.ttf"))
+    Peers.files["a.html"] = "<a href={linked}></a><a href={each("b", "c")}.html></a>"
+    Peers.files["c.html"] = "<style>@font-face\{src:url({needed})}</style>"
+    expect run_command(command()).exit_code == 0 and has("FONT")
+    expect run_command(command()).stdout.contains("Downloaded 0 files") and has("FONT")
+    Peers.files["f.ttf"] = "BOLD"
+    expect run_command(command()).exit_code == 0 and has("BOLD")
+  })
+}
+
+test "an archive is kept if it's pinned behind a redirect, and reported if it's only named" {
+  with_site([("a.html", ""), ("b.html", ">all.zip"), ("all.zip", "ARCHIVE")], () => {
+    write_file("names", "a\nb")
+    expect listed(run_command(command()), "Absent")
+      == ["b.html: it isn't something that a browser shows"]
+    expect run_command(command("--pin b")).exit_code == 0 and has("ARCHIVE")
+  })
+}
+
+test "yesterday's page isn't lost because it was once answered with another type" {
+  with_site([("a.html", "<a href=c></a>")], () => {
+    Peers.faults["c"] = sign_in_page("REAL")
+    _ = run_command(command())
+    Peers.later_faults["c"] = sign_in_page("REAL")
+    Peers.faults["c"] = FakeResponse { headers: [("content-type", "application/json")] }
+    expect run_command(command()).exit_code == 3 and has("REAL")
+  })
+}
