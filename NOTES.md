@@ -25,7 +25,7 @@
 - Every named or pinned page is fetched. Links are then followed, on the index's server only, until about twice the allowance has been looked at, or 4 MB if that's more.
 - A frame or an embedded drawing that has links counts as one more page that its page mentions, and passes its share on.
 - Each run chooses afresh. A page of yesterday's that today's names don't lead to is dropped, and one that was looked at but not kept is downloaded again.
-- A linked file counts as a page if it's PDF, plain text, CSS, a WOFF font, SVG, PNG, JPEG, GIF, WebP, AVIF, MP4 or WebM. Any other, such as an archive, doesn't unless it's pinned.
+- A linked file counts as a page if it's PDF, plain text, CSS, a WOFF font, SVG, PNG, JPEG, GIF, WebP, AVIF, MP4 or WebM. Any other, such as an archive, doesn't unless it's pinned. Unless it's pinned or a page needs it, it's given up as soon as its type is known, even if it's named, and counts toward the search's limit as an empty file does.
 - A 404 or a 410 makes a file absent, and dead. A page is kept without a dead need of any kind, whose reference then leads to the absent page. Every run asks for it again. A need that gets another error, is answered with a web page, or is on a server that isn't allowed rules its page out.
 - Each dead need of a kept page is reported once, in order of address, by the address where its redirects end.
 - Every dead need that was found is asked for again after the index's second read, and so are the redirects to it. Unless that ends in a 404 or a 410 too, the run stops.

@@ -4,7 +4,7 @@
 // can't spoil both answers and yet leave the index alone.
 import tasks
 import ./crawl { Tally }
-import ./remote { Remote, Unreachable, Validators }
+import ./remote { Remote, Types, Unreachable, Validators }
 import ./site { Difference, Outcome, Site }
 
 // Fails unless the server stands by what it said during the crawl.
@@ -72,13 +72,16 @@ fn stands(server: Remote, address: Str, first: Outcome) -> Bool {
 
 // Returns none if the server says that it's still `first`.
 fn ask_again(server: Remote, address: Str, first: Outcome) -> Outcome? {
+  types: Types = if first is :unwanted(_) { :shown } else { :any_type }
+
   // No date is sent, since the real page may well be "not modified since" a sign-in page's.
-  match take server.fetch(address, Validators { etag: first.validators().etag }) {
+  match take server.fetch(address, Validators { etag: first.validators().etag }, types) {
     :unchanged => none
     :new(version) => Outcome.file(version)
     :moved(target) => Outcome.moved(target)
     :gone(reason) => Outcome.gone(reason)
     :failing(reason) => Outcome.failing(reason)
+    :unwanted(reason) => Outcome.unwanted(reason)
     :absent(reason) | :doubtful(reason) => Outcome.absent(reason)
   }
 }

@@ -1,7 +1,8 @@
 // Fetches the pages that are likeliest to be kept, with all that they need.
 import tasks
 import ./importance
-import ./remote { Answer, Remote, Unreachable, Validators, Version }
+import ./pack { Order }
+import ./remote { Answer, Remote, Types, Unreachable, Validators, Version }
 import ./site { Difference, Outcome, Site }
 
 const pages_per_round = 12
@@ -32,12 +33,14 @@ pub fn budget_for(allowance: Size) -> Int { max(2 * allowance, 4_000_000) }
 // `yesterday` are only rechecked, but are charged the same, so they don't change what's found.
 pub fn explore(
   server: Remote,
-  seeds: Map<Text, F64>,
+  order: Order,
   scope: Str,
   budget: Int,
   take yesterday: Map<Text, Outcome>,
 ) -> (Site, Tally) {
-  var crawl = Crawl { found: Site { scope }, yesterday }, frontier = Frontier {}, spent = 0
+  var crawl = Crawl { found: Site { scope }, yesterday, required: Set.of(order.pins) }
+  var frontier = Frontier {}, spent = 0
+  seeds = order.seeds()
   for address, amount in seeds { frontier.give(address, amount) }
   crawl.visit(server, edit frontier, seeds.size)
 
@@ -47,7 +50,8 @@ pub fn explore(
     }
   }
 
-  crawl.tally.unasked = crawl.yesterday.size
+  crawl.tally.unasked =
+    crawl.yesterday.count((address, _) => not crawl.tally.since_yesterday.has(address))
   (take crawl.found, take crawl.tally)
 }
 
@@ -57,6 +61,7 @@ fn charge(size: Int, budget: Int) -> Int { max(1000, min(size, budget / 16)) }
 type Crawl {
   found: Site,
   yesterday: Map<Text, Outcome>,
+  required: Set<Text>,  // pinned or needed, and so fetched whatever their type
   tally: Tally = Tally {},
   replaced: Map<Text, Outcome> = Map(),  // yesterday's, until it's known that today's can be used
   doubted: Set<Text> = Set(),            // absent for a doubtful reason
@@ -87,7 +92,7 @@ fn Crawl.fetch_with_needs(edit self, server: Remote, pages: [Text]) -> List<Int>
     var restored = @undo_dead_ends()
     if restored.is_empty() { restored = @undo_blocked_changes() }
     if restored.is_empty() { break }
-    wanted = restored.flat_map(address => @found.outcomes[address].leads_to())
+    wanted = restored.flat_map(address => @follow_up(address))
     sizes.append(@fetch_in_waves(server, wanted))
   }
 
@@ -147,17 +152,32 @@ fn Crawl.restore(edit self, address: Str) {
 fn Crawl.fetch_in_waves(edit self, server: Remote, pages: [Text]) -> List<Int> {
   var wanted = Set.of(pages), sizes = List<Int>()
   for _ in 0..=remote.max_redirects {
-    wave = wanted.keys().filter(address => not @found.outcomes.has(address))
+    wave = wanted.keys().filter(address => @is_due(address))
     if wave.is_empty() { break }
     for at, answer in take @fetch_all(server, wave) {
       outcome = @settle(wave[at], answer)
-      wanted.extend(outcome.leads_to())
       sizes.push(if outcome is :file(version) { version.document.body.size } else { 0 })
       @found.outcomes[wave[at]] = outcome
+      wanted.extend(@follow_up(wave[at]))
     }
   }
 
   sizes
+}
+
+// A file that was given up as a link may turn out to be needed.
+fn Crawl.is_due(self, address: Str) -> Bool {
+  outcome = @found.outcomes.get(address) else return true
+  outcome is :unwanted(_) and @required.has(address)
+}
+
+// Returns what an address's outcome leads to, and notes which of that is required.
+fn Crawl.follow_up(edit self, address: Str) -> List<Text> {
+  next = @found.outcomes[address].leads_to()
+  if @found.outcomes[address] is :moved(_) and not @required.has(address) { return next }
+  steps = next.flat_map(start => @found.route(start))
+  @required.extend(steps)
+  steps
 }
 
 // Requests count their failures as they go, so that an outage needn't fail every one of them first.
@@ -171,11 +191,11 @@ fn Counter.add(edit self) -> Int {
 }
 
 fn Crawl.fetch_all(self, server: Remote, wave: [Text]) -> List<Answer> {
-  requests =
-    wave.map(address => (copy address, @yesterday.get(address)?.validators() else Validators {}))
   with Failures = Counter { count: @tally.failing.size } {
-    tasks.map(requests, max_tasks: remote.parallel_requests, ((address, known)) => {
-      answer = server.fetch(address, known)
+    tasks.map(wave, max_tasks: remote.parallel_requests, address => {
+      known = @yesterday.get(address)?.validators() else Validators {}
+      types: Types = if @required.has(address) { :any_type } else { :shown }
+      answer = server.fetch(address, known, types)
       if answer is :failing(reason) and Failures.add() > max_failing_files {
         fail Unreachable {
           address,
@@ -208,12 +228,15 @@ fn Crawl.settle(edit self, address: Str, take answer: Answer) -> Outcome {
     }
     :moved(target) => :moved(target)
     :gone(reason) => :gone(reason)
+    :unwanted(reason) => :unwanted(reason)
     :absent(reason) => :absent(reason)
   }
 
   if take previous is some(was) and was != outcome {
     @tally.since_yesterday[address] = was.compare(outcome)
-    @replaced[address] = was
+
+    // An unwanted file may yet be asked for again, as a need.
+    if outcome is :unwanted(_) { @yesterday[address] = was } else { @replaced[address] = was }
   }
 
   outcome

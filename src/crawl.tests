@@ -10,7 +10,8 @@ fn serve(name: Str, source: Str) {
 
 fn from_start(budget: Int = 100_000, take yesterday: Map<Text, Outcome> = Map()) -> (Site, Tally) {
   server = Remote { allowed: ["https://docs.example"], home, max_download: 1 << 20 }
-  explore(server, Map.of_pairs([("{home}/v1/start", 1.0)]), "{home}/v1/", budget, yesterday)
+  order = Order { wishes: [], pins: ["{home}/v1/start"], allowance: 1 << 20, home }
+  explore(server, order, "{home}/v1/", budget, yesterday)
 }
 
 test "needs are fetched once, even out of scope, and links only in scope" {

@@ -2,6 +2,7 @@
 
 // For a file of any other format. It's kept only if a page needs it.
 pub const unknown = "bin"
+pub const not_shown = "isn't something that a browser shows"
 
 table Format | media_type: Str {
   html       | "text/html"

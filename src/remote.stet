@@ -25,6 +25,7 @@ pub type Answer =
   | absent(Text)    // it can't be had, for another reason that's final
   | doubtful(Text)  // this may be a passing fault, so it's no reason to give up an old version
   | failing(Text)   // it got 502, 503 or 504 at every try, which is doubtful and may be an outage
+  | unwanted(Text)  // it was given up once its type was known
 
 // The run can't go on.
 pub data Unreachable { address: Text, reason: Text }
@@ -33,17 +34,21 @@ pub const max_redirects = 20  // as in browsers
 pub const parallel_requests = 6
 const max_index_size = 256 << 20  // only so that an endless answer can't fill the memory
 
+// Which types of file to download. A linked file is of no use unless a browser shows it.
+pub type Types = any_type | shown
+
 // Fetches one file, unless it's still the version that `known` describes.
-pub fn Remote.fetch(self, address: Str, known: Validators) -> Answer {
+pub fn Remote.fetch(self, address: Str, known: Validators, types: Types = :any_type) -> Answer {
   if not @allows(address) {
     return :absent("isn't on a server that's allowed (see --allow)")
   }
 
-  (sent, is_failing) = @get(address, known, @max_download)
+  (sent, is_failing) = @get(address, known, @max_download, types)
   match take sent {
     :response(response) if is_failing => :failing("was answered with status {response.status}")
     :response(response) => @interpret(address, response, known)
     :too_large(_, :body | :decompressed) => :absent("is larger than the allowance")
+    :too_large(_, :unwanted) => :unwanted(formats.not_shown)
     :invalid(why) => :absent("can't be requested: {why}")
     other => fail Unreachable { address, reason: other.describe() }
   }
@@ -132,7 +137,7 @@ pub fn Remote.read_index(self, first_address: Str) -> Index {
       fail Unreachable { address: first_address, reason: "it redirects to {address}" }
     }
 
-    (sent, _) = @get(address, Validators {}, max_index_size)
+    (sent, _) = @get(address, Validators {}, max_index_size, :any_type)
     :response(response) = sent else fail Unreachable { address, reason: sent.describe() }
     if response.ok() {
       return index.parse(text_of(response), address)
@@ -147,18 +152,24 @@ pub fn Remote.read_index(self, first_address: Str) -> Index {
 }
 
 // Returns the result, and whether the file is failing.
-fn Remote.get(self, address: Str, known: Validators, max_body: Int) -> (web.SendResult, Bool) {
+fn Remote.get(
+  self,
+  address: Str,
+  known: Validators,
+  max_body: Int,
+  types: Types,
+) -> (web.SendResult, Bool) {
   var headers: List<(Str, Str)> = [("user-agent", "tunnel")]
   if known.etag is some(etag) { headers.push(("if-none-match", etag)) }
   if known.last_modified is some(date) { headers.push(("if-modified-since", date)) }
   request = web.Request { headers, timeout: 30s, max_body, decompress: true }
-  first = @download_with_retries(address, request)
+  first = @download_with_retries(address, request, types)
   if first.0 is not :response(web.Response { status: 200 | 203, may_have_dropped: true, .. }) {
     return first
   }
 
   // A body with no stated length looks whole even if it was cut off, so get a second opinion.
-  second = @download_with_retries(address, request)
+  second = @download_with_retries(address, request, types)
   match (first.0, second.0) {
     (:response(a), :response(b)) if b.ok() and b.body.size < a.body.size => first
     else => second
@@ -170,11 +181,12 @@ fn Remote.download_with_retries(
   self,
   address: Str,
   request: web.Request,
+  types: Types,
 ) -> (web.SendResult, Bool) {
   retry = web.Retry { max_attempts: 3, first_delay: 500ms, retry_truncated: true }
   var is_failing = true
   last = web.with_retries(request, retry, () => {
-    sent = @download(address, request)
+    sent = @download(address, request, types)
     if sent is not :response(web.Response { status: 502..=504, .. }) { is_failing = false }
     sent
   })
@@ -184,9 +196,13 @@ fn Remote.download_with_retries(
 
 // This reads in pieces so that the timeout limits a silence, and not a slow download of a large
 // file.
-fn Remote.download(self, address: Str, request: web.Request) -> web.SendResult {
+fn Remote.download(self, address: Str, request: web.Request, types: Types) -> web.SendResult {
   {
     var call = web.open(request, each => web.send_listed(@allowed, web.full_url(address), each))
+    if types is :shown and is_never_shown(address, call.response) {
+      return :too_large(call.response.status, :unwanted)
+    }
+
     var body = List<u8>(), piece = List<u8>()
     while call.next(edit piece) { body.extend(piece) }
     web.SendResult.response(web.Response { ..call.response, body })
@@ -196,4 +212,9 @@ fn Remote.download(self, address: Str, request: web.Request) -> web.SendResult {
       net.NotAllowed(why) => :invalid(why.text())
     }
   }
+}
+
+fn is_never_shown(address: Str, response: web.Response) -> Bool {
+  response.status is 200 | 203
+    and formats.extension(response.header("content-type") else "", address) == formats.unknown
 }

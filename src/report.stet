@@ -31,7 +31,7 @@ pub fn lines(order: Order, found: Site, tally: Tally, packed: Pack) -> List<Text
 
 fn why_absent(found: Site, address: Str) -> Text {
   if found.version(address) is some(version) and version.document.extension == formats.unknown {
-    return "it isn't something that a browser shows"
+    return "it {formats.not_shown}"
   }
 
   found.problem(address) else "there was no room for it"

@@ -7,8 +7,9 @@ import ./remote { Validators, Version }
 pub type Outcome =
   | file(Version)
   | moved(Text)
-  | gone(Text)     // 404 or 410
-  | failing(Text)  // 502, 503 or 504
+  | gone(Text)      // 404 or 410
+  | failing(Text)   // 502, 503 or 504
+  | unwanted(Text)  // only linked to, and of a type that's never packed
   | absent(Text)
 
 // Returns the addresses that have to be fetched next, to display what's here.
@@ -16,7 +17,7 @@ pub fn Outcome.leads_to(self) -> List<Text> {
   match self {
     :file(version) => version.document.needs()
     :moved(target) => [target]
-    :gone(_) | :failing(_) | :absent(_) => []
+    :gone(_) | :failing(_) | :unwanted(_) | :absent(_) => []
   }
 }
 
@@ -34,6 +35,7 @@ pub fn Outcome.compare(self, other: Outcome) -> Difference {
     (:moved(a), :moved(b)) if a == b => :same
     (:moved(a), :moved(b)) => if a.cut('?').0 == b.cut('?').0 { :slight } else { :large }
     (:gone(_) | :failing(_) | :absent(_), :gone(_) | :failing(_) | :absent(_)) => :same
+    (:unwanted(_), :unwanted(_)) => :same
     else => :total
   }
 }
@@ -136,7 +138,7 @@ pub fn Site.problem(self, page: Str) -> Text? {
 }
 
 fn Site.why_missing(self, address: Str) -> Str {
-  some(:gone(reason) | :failing(reason) | :absent(reason)) =
+  some(:gone(reason) | :failing(reason) | :unwanted(reason) | :absent(reason)) =
     @outcomes.get(@locate(address)) else return "is behind too many redirects or imports"
   reason
 }
