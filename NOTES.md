@@ -6,7 +6,6 @@
 - **What if a picture that was dead yesterday gets a 500 today?** There's no copy of it, and the server no longer says that it doesn't have it, so by rule 2 its pages are dropped, even if they haven't changed. The alternative is to go on believing yesterday's 404.
 - **What if a pinned page can't be packed?** We refuse the run and leave the folder alone, so that no other page ever takes a pinned page's room.
 - **Should every page be asked for twice?** Only named and pinned pages, and changes to yesterday's, are. So a sign-in page that answers briefly for any other page is packed in its place, and yesterday's pages that only that one led to are dropped. Asking twice for all would stop that, but would double the requests, and the download too from a server with no ETags.
-- **Should what can't be kept count as looked at?** It does, which bounds a run's time and memory. So a page that links to dozens of archives, or of incomplete pages, can end the search with the folder nearly empty. The alternative is to search until the folder could be filled.
 - **What does the allowance count?** The bytes in all of the folder's files, and not the disk's blocks. The new folder is built beside the old one, so during a run the disk needs room for both. A run that's killed leaves its part there, as .partial-tree-of-NAME, until the next one.
 
 ## Rules that must always hold
@@ -22,7 +21,8 @@
 - If the index redirects, its final address is the one that pins and --within are relative to, and its server is the one whose links are followed.
 - The index may have up to 256 MiB, whatever the allowance.
 - In an HTML index, a link's names are its label, up to any bracket, and its fragment.
-- Every named or pinned page is fetched. Links are then followed, on the index's server only, until about twice the allowance has been looked at, or 4 MB if that's more.
+- Every named or pinned page is fetched. Links are then followed, on the index's server only, until about twice the allowance has been looked at, or 4 MB if that's more. Each address counts as at least 1,000 bytes, and at most a sixteenth of that limit.
+- Pages that can't be kept count toward a limit of their own, five times as large, which also ends the search. So does whatever only they need. Those are the pages that couldn't be had, that a need rules out, or whose files are larger than what the pins' files leave of the allowance.
 - A frame or an embedded drawing that has links counts as one more page that its page mentions, and passes its share on.
 - Each run chooses afresh. A page of yesterday's that today's names don't lead to is dropped, and one that was looked at but not kept is downloaded again.
 - A linked file counts as a page if it's PDF, plain text, CSS, a WOFF font, SVG, PNG, JPEG, GIF, WebP, AVIF, MP4 or WebM. Any other, such as an archive, doesn't unless it's pinned. Unless it's pinned or a page needs it, it's given up as soon as its type is known, even if it's named, and counts toward the search's limit as an empty file does.

@@ -11,11 +11,8 @@ import ./site { Difference, Outcome, Site }
 pub fn changes(server: Remote, found: Site, tally: Tally, seeds: [Text]) {
   dead = steps_to_dead_needs(found)
   stand_ins = Set.of(tally.unchecked)  // These aren't today's answers.
-  asked = Set.of(suspects(found, tally, seeds))
-    .union(dead)
-    .difference(stand_ins)
-    .union(tally.failing)
-    .keys()
+  asked =
+    suspects(found, tally, seeds).union(dead).difference(stand_ins).union(tally.failing).keys()
   _ = tasks.map(asked, max_tasks: remote.parallel_requests, address => {
     first = found.outcomes[address]
     holds = if tally.failing.has(address) {
@@ -46,17 +43,10 @@ fn is_still_dead(server: Remote, address: Str, first: Outcome) -> Bool {
 
 // A page is lost with any of its needs or redirects, so those are suspects too, even if they're
 // new.
-fn suspects(found: Site, tally: Tally, seeds: [Text]) -> List<Text> {
-  var reached = Set.of(tally.since_yesterday.keys() + seeds), all = List<Text>(), done = 0
-  while done < reached.size {
-    address = copy reached.key_at(done)
-    done += 1
-    outcome = found.outcomes.get(address) else continue
-    reached.extend(outcome.leads_to())
-    if tally.since_yesterday.get(address) is not some(:same) { all.push(address) }
-  }
-
-  all
+fn suspects(found: Site, tally: Tally, seeds: [Text]) -> Set<Text> {
+  found.reach(tally.since_yesterday.keys() + seeds).filter(
+    address => found.outcomes.has(address) and tally.since_yesterday.get(address) is not some(:same)
+  )
 }
 
 fn stands(server: Remote, address: Str, first: Outcome) -> Bool {

@@ -1,5 +1,6 @@
 // Fetches the pages that are likeliest to be kept, with all that they need.
 import tasks
+import ./budget { Budget }
 import ./importance
 import ./pack { Order }
 import ./remote { Answer, Remote, Types, Unreachable, Validators, Version }
@@ -26,37 +27,33 @@ pub fn Tally.has_everything_changed(self) -> Bool {
   not @since_yesterday.is_empty() and @since_yesterday.all((_, difference) => difference is :total)
 }
 
-// How many bytes' worth of linked pages to look at, so that the plan has some choice.
-pub fn budget_for(allowance: Size) -> Int { max(2 * allowance, 4_000_000) }
-
-// Fetches every seed, and then follows the most important links until `budget` is spent. Files in
+// Fetches every seed, and then follows the most important links as far as `limit` allows. Files in
 // `yesterday` are only rechecked, but are charged the same, so they don't change what's found.
 pub fn explore(
   server: Remote,
   order: Order,
   scope: Str,
-  budget: Int,
+  limit: Int,
   take yesterday: Map<Text, Outcome>,
 ) -> (Site, Tally) {
   var crawl = Crawl { found: Site { scope }, yesterday, required: Set.of(order.pins) }
-  var frontier = Frontier {}, spent = 0
+  var frontier = Frontier {}
   seeds = order.seeds()
   for address, amount in seeds { frontier.give(address, amount) }
-  crawl.visit(server, edit frontier, seeds.size)
+  starts = frontier.take_best(seeds.size)
+  crawl.visit(server, edit frontier, starts)
 
-  while spent < budget and not frontier.queue.is_empty() {
-    for size in crawl.visit(server, edit frontier, pages_per_round) {
-      spent += charge(size, budget)
-    }
+  var costs = Budget(limit, order, crawl.found)
+  while not costs.is_used_up() and not frontier.queue.is_empty() {
+    pages = frontier.take_best(pages_per_round)
+    fetched = crawl.visit(server, edit frontier, pages)
+    costs.charge(crawl.found, pages.keys(), fetched)
   }
 
   crawl.tally.unasked =
     crawl.yesterday.count((address, _) => not crawl.tally.since_yesterday.has(address))
   (take crawl.found, take crawl.tally)
 }
-
-// Every request costs something, so an endless site ends. And a huge file doesn't end it early.
-fn charge(size: Int, budget: Int) -> Int { max(1000, min(size, budget / 16)) }
 
 type Crawl {
   found: Site,
@@ -67,15 +64,14 @@ type Crawl {
   doubted: Set<Text> = Set(),            // absent for a doubtful reason
 }
 
-// Fetches the frontier's best pages, and passes on their importance. Returns each new file's size.
+// Fetches pages, and passes on their importance. Returns the addresses that were asked for.
 fn Crawl.visit(
   edit self,
   server: Remote,
   edit frontier: Frontier,
-  count: Int,
-) -> ignorable List<Int> {
-  pages = frontier.take_best(count)
-  sizes = @fetch_with_needs(server, pages.keys())
+  pages: Map<Text, F64>,
+) -> ignorable Set<Text> {
+  fetched = @fetch_with_needs(server, pages.keys())
   for page, amount in pages {
     mentioned = @found.mentions(@found.locate(page))
     for link in mentioned {
@@ -83,21 +79,21 @@ fn Crawl.visit(
     }
   }
 
-  sizes
+  fetched
 }
 
-fn Crawl.fetch_with_needs(edit self, server: Remote, pages: [Text]) -> List<Int> {
-  var sizes = @fetch_in_waves(server, pages)
+fn Crawl.fetch_with_needs(edit self, server: Remote, pages: [Text]) -> Set<Text> {
+  var fetched = @fetch_in_waves(server, pages)
   loop {
     var restored = @undo_dead_ends()
     if restored.is_empty() { restored = @undo_blocked_changes() }
     if restored.is_empty() { break }
     wanted = restored.flat_map(address => @follow_up(address))
-    sizes.append(@fetch_in_waves(server, wanted))
+    fetched.add_all(@fetch_in_waves(server, wanted))
   }
 
   @replaced.clear()
-  sizes
+  fetched
 }
 
 // Goes back to yesterday's outcome wherever a redirect has a dead end. Returns those addresses.
@@ -149,20 +145,20 @@ fn Crawl.restore(edit self, address: Str) {
   @tally.unchecked.push(address)
 }
 
-fn Crawl.fetch_in_waves(edit self, server: Remote, pages: [Text]) -> List<Int> {
-  var wanted = Set.of(pages), sizes = List<Int>()
+fn Crawl.fetch_in_waves(edit self, server: Remote, pages: [Text]) -> Set<Text> {
+  var wanted = Set.of(pages), fetched = Set<Text>()
   for _ in 0..=remote.max_redirects {
     wave = wanted.keys().filter(address => @is_due(address))
     if wave.is_empty() { break }
+    fetched.extend(wave)
     for at, answer in take @fetch_all(server, wave) {
       outcome = @settle(wave[at], answer)
-      sizes.push(if outcome is :file(version) { version.document.body.size } else { 0 })
       @found.outcomes[wave[at]] = outcome
       wanted.extend(@follow_up(wave[at]))
     }
   }
 
-  sizes
+  fetched
 }
 
 // A file that was given up as a link may turn out to be needed.

@@ -8,10 +8,10 @@ fn serve(name: Str, source: Str) {
   Http.by_url["{home}/{name}"] = web.reply(200, source, [("content-type", kind), ("etag", "1")])
 }
 
-fn from_start(budget: Int = 100_000, take yesterday: Map<Text, Outcome> = Map()) -> (Site, Tally) {
+fn from_start(limit: Int = 100_000, take yesterday: Map<Text, Outcome> = Map()) -> (Site, Tally) {
   server = Remote { allowed: ["https://docs.example"], home, max_download: 1 << 20 }
   order = Order { wishes: [], pins: ["{home}/v1/start"], allowance: 1 << 20, home }
-  explore(server, order, "{home}/v1/", budget, yesterday)
+  explore(server, order, "{home}/v1/", limit, yesterday)
 }
 
 test "needs are fetched once, even out of scope, and links only in scope" {
@@ -27,14 +27,14 @@ test "needs are fetched once, even out of scope, and links only in scope" {
 test "a long chain of pages is followed as far as the budget goes" {
   serve("v1/start", "<a href=0>")
   for page in 0..60 { serve("v1/{page}", "<a href={page + 1}>") }
-  expect from_start(budget: 5000).1.downloaded == 6
+  expect from_start(limit: 5000).1.downloaded == 6
   expect from_start().1.downloaded == 61
 }
 
 test "a page that many others mention goes ahead of those that were found earlier" {
   serve("v1/start", List.filled_by(50, page => "<a href={page}>").join(""))
   for page in 0..50 { serve("v1/{page}", "<a href=popular>") }
-  (found, _) = from_start(budget: 20_000)
+  (found, _) = from_start(limit: 20_000)
   expect found.outcomes.has("{home}/v1/popular") and not found.outcomes.has("{home}/v1/49")
 }
 
@@ -52,7 +52,7 @@ test "yesterday's version is given up only if the server says that it's gone" {
 }
 
 test "it looks at twice the allowance, or at 4 MB if that's more" {
-  expect budget_for(1000) == 4_000_000 and budget_for(50_000_000) == 100_000_000
+  expect budget.limit_for(1000) == 4_000_000 and budget.limit_for(50_000_000) == 100_000_000
 }
 
 test "the links in a frameset's menu are followed" {
@@ -65,7 +65,7 @@ test "the links in a frameset's menu are followed" {
 test "pages that can't be kept have a limit of their own, five times as large" {
   serve("v1/start", "<a href=0>")
   for page in 0..60 { serve("v1/{page}", "<img src=start><a href={page + 1}>") }
-  expect from_start(budget: 5000).1.downloaded == 1 + 25
+  expect from_start(limit: 5000).1.downloaded == 1 + 25
 }
 
 test "an archive isn't downloaded, and counts as an empty file" {
@@ -74,7 +74,7 @@ test "an archive isn't downloaded, and counts as an empty file" {
     Http.by_url["{home}/v1/{at}.zip"] = web.reply(200, "x".repeat(5000))
   }
 
-  expect from_start(budget: 24_000).1.downloaded == 1 and Http.sent.size == 1 + 24
+  expect from_start(limit: 24_000).1.downloaded == 1 and Http.sent.size == 1 + 24
 }
 
 test "a picture counts once a page that can be kept needs it, whichever page it was fetched for" {
@@ -86,5 +86,5 @@ test "a picture counts once a page that can be kept needs it, whichever page it 
     serve("v1/{page}", "{if is_used { "<img src=p.png>" } else { "" }}<a href={page + 1}>")
   }
 
-  expect from_start(budget: 5000).0.outcomes.has("{home}/v1/4") == not is_used
+  expect from_start(limit: 5000).0.outcomes.has("{home}/v1/4") == not is_used
 }

@@ -7,6 +7,7 @@ import printf
 import settings
 import system
 import ./addresses
+import ./budget
 import ./confirm
 import ./crawl
 import ./folder
@@ -94,7 +95,7 @@ fn run(options: Options) {
 
   yesterday = folder.read_outcomes(options.out.path(), home)
   landmarks = confirm.landmarks(yesterday, entries.address)
-  (found, tally) = crawl.explore(server, order, scope, crawl.budget_for(allowance), yesterday)
+  (found, tally) = crawl.explore(server, order, scope, budget.limit_for(allowance), yesterday)
   confirm.same_site(server, entries.address, landmarks, tally)
 
   // If a sign-in page or an outage took over halfway, what was fetched isn't the documentation.

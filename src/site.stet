@@ -21,6 +21,10 @@ pub fn Outcome.leads_to(self) -> List<Text> {
   }
 }
 
+pub fn Outcome.size(self) -> Int {
+  if self is :file(version) { version.document.body.size } else { 0 }
+}
+
 pub fn Outcome.validators(self) -> Validators {
   if self is :file(version) { version.validators } else { Validators {} }
 }
@@ -72,6 +76,17 @@ pub fn Site.route(self, address: Str) -> List<Text> {
   }
 
   steps
+}
+
+// Returns `starts` and all that their redirects and needs lead to, however indirectly.
+pub fn Site.reach(self, starts: [Text]) -> Set<Text> {
+  var reached = Set.of(starts), done = 0
+  while done < reached.size {
+    if @outcomes.get(reached.key_at(done)) is some(outcome) { reached.extend(outcome.leads_to()) }
+    done += 1
+  }
+
+  reached
 }
 
 // A dead file is missing online too, so a page is displayed without it.
