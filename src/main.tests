@@ -1111,3 +1111,24 @@ test "yesterday's page isn't lost because it was once answered with another type
     expect run_command(command()).exit_code == 3 and has("REAL")
   })
 }
+
+test "a network that fails all but its sign-in page doesn't cut the folder down to its pins" {
+  with_site([("a.html", "NAMED"), ("b.html", "PINNED")], () => {
+    _ = run_command(command("--pin b.html"))
+    before = files_in()
+    Peers.faults["index.json"] = sign_in_page()
+    fault = FakeResponse { status: each(500, 503) }
+    for path in ["a.html", each("b.html", "detour")] { Peers.faults[path] = fault }
+    Peers.files["b.html"] = ">detour"
+    expect run_command(command("--pin b.html")).exit_code == 3 and files_in() == before
+  })
+}
+
+test "a folder of nothing but a pinned address is refreshed while that's failing" {
+  with_site([("c.html", "PINNED")], () => {
+    write_file("names", "")
+    _ = run_command(command("--pin c.html"))
+    Peers.faults["c.html"] = FakeResponse { status: 503 }
+    expect run_command(command("--pin c.html")).exit_code == 0 and has("PINNED")
+  })
+}
