@@ -23,8 +23,13 @@ pub data Tally {
   since_yesterday: Map<Text, Difference> = Map(),
 }
 
+// A stand-in doesn't show that the site is the same, so it can't excuse dropping unasked files.
 pub fn Tally.has_everything_changed(self) -> Bool {
-  not @since_yesterday.is_empty() and @since_yesterday.all((_, difference) => difference is :total)
+  stand_ins = Set.of(@unchecked)
+  not @since_yesterday.is_empty()
+    and @since_yesterday.all(
+      (address, difference) => difference is :total or (@unasked > 0 and stand_ins.has(address))
+    )
 }
 
 // Fetches every seed, and then follows the most important links as far as `limit` allows. Files in
