@@ -1,12 +1,7 @@
 # Notes
 
 ## Open questions
-- **What is the server's index?** The spec gives no format. We read either an HTML page of links, as most documentation generators make, or a JSON object from names to addresses.
-- **Are scripts "needed to display" a page?** We take it that they aren't. Nobody can tell what a script will load, so pages are packed as a browser with scripts turned off shows them. A site that draws its text by script can't be packed usefully.
 - **What if a picture that was dead yesterday gets a 500 today?** There's no copy of it, and the server no longer says that it doesn't have it, so by rule 2 its pages are dropped, even if they haven't changed. The alternative is to go on believing yesterday's 404.
-- **What if a pinned page can't be packed?** We refuse the run and leave the folder alone, so that no other page ever takes a pinned page's room.
-- **Should every page be asked for twice?** Only named and pinned pages, and changes to yesterday's, are. So a sign-in page that answers briefly for any other page is packed in its place, and yesterday's pages that only that one led to are dropped. Asking twice for all would stop that, but would double the requests, and the download too from a server with no ETags.
-- **What does the allowance count?** The bytes in all of the folder's files, and not the disk's blocks. The new folder is built beside the old one, so during a run the disk needs room for both. A run that's killed leaves its part there, as .partial-tree-of-NAME, until the next one.
 
 ## Rules that must always hold
 1. My folder is never bigger than my allowance, not by a byte, and not while it's being refreshed.
@@ -17,6 +12,12 @@
 6. Every link either opens its page or is marked as absent.
 
 ## Other rules
+- The index is either an HTML page of links or a JSON object from names to addresses.
+- Scripts aren't needed to display a page, so a site that draws its text by script can't be packed usefully.
+- A pin that can't be kept refuses the run.
+- The allowance counts the bytes in the folder's files, and not the disk's blocks. The new folder is built beside the old one, so during a run the disk needs room for both. A run that's killed leaves its part there, as .partial-tree-of-NAME, until the next one.
+- Other servers are called only with --allow, even for a hidden tracker or an embedded video.
+- A new page that isn't named or pinned is asked for once, unless it's failing.
 - A name matches the longest tail of it that the index has, so `std::vec::Vec` and `Vec` both find `vec::Vec`. If it matches several places, they split its weight. A pin has to be in the index whole, and pins every place that it matches.
 - If the index redirects, its final address is the one that pins and --within are relative to, and its server is the one whose links are followed.
 - The index may have up to 256 MiB, whatever the allowance.
