@@ -1132,3 +1132,14 @@ test "a folder of nothing but a pinned address is refreshed while that's failing
     expect run_command(command("--pin c.html")).exit_code == 0 and has("PINNED")
   })
 }
+
+test "a picture that gives an error isn't taken for dead because its old address is" {
+  with_site([("a.html", "PAGE<img src=p.png>"), ("p.png", ">v1.png"), ("v1.png", "PEAR")], () => {
+    _ = run_command(command())
+    before = files_in()
+    Peers.files["p.png"] = ">v2.png"
+    Peers.faults["v1.png"] = FakeResponse { status: 404 }
+    Peers.faults[each("p.png", "v2.png")] = FakeResponse { status: each(500, 503) }
+    expect run_command(command()).exit_code == 1 and files_in() == before
+  })
+}
