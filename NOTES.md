@@ -29,7 +29,7 @@
 - A linked file counts as a page if it's PDF, plain text, CSS, a WOFF font, SVG, PNG, JPEG, GIF, WebP, AVIF, MP4 or WebM. Any other, such as an archive, doesn't unless it's pinned. Unless it's pinned or a page needs it, it's given up as soon as its type is known, even if it's named, and counts toward the search's limit as an empty file does.
 - A 404 or a 410 makes a file absent, and dead. A page is kept without a dead need of any kind, whose reference then leads to the absent page. Every run asks for it again. A need that gets another error, is answered with a web page, or is on a server that isn't allowed rules its page out.
 - Each dead need of a kept page is reported once, in order of address, by the address where its redirects end.
-- Every dead need that was found is asked for again after the index's second read, and so are the redirects to it. Unless that ends in a 404 or a 410 too, the run stops.
+- Every dead need that was found is asked for again after the index's second read, and so are the redirects to it. Unless that ends in a 404 or a 410 too, the run stops. A need isn't dead if only a redirect that stands in from yesterday leads to the 404.
 - After an error other than 404 or 410, a body in br, zstd or deflate, a loop of redirects, or a redirect or meta refresh to a server that isn't allowed, yesterday's copy stands in if there is one, and the user is told. That holds at any step of a redirect, yesterday's or today's.
 - If a changed page, style sheet or drawing needs a file that gets one of those errors and has no copy, yesterday's version stands in, and the user is told. Its own needs are rechecked, and the next run tries the new version again. Of the changed files on the way to the error, the nearest goes back, and the next only if that isn't enough. A new redirect counts as a change.
 - A meta refresh counts as a redirect only if it waits less than a second. Otherwise its page is packed without it.
@@ -38,7 +38,7 @@
 - A page needs only what a browser with scripts turned off would load. Its templates are dropped with its scripts. An XHTML page is stored as HTML.
 - Files that an earlier edition of the rewriting packed are downloaded again, once.
 - A file is failing if it gives 502, 503 or 504 at all three tries, or at every try before a Retry-After that's too long to wait for. That counts as a 500. Failing files that no copy stands in for are reported, in order of address.
-- The run stops if more than ten files are failing, with or without copies, or if the index is. It also stops if a file is failing in the crawl but not after the index's second read, or if one that answered in the crawl is failing when it's asked for again.
+- The run stops if more than ten files are failing, with or without copies, or if the index is. It also stops if a file is failing in the crawl but not after the index's second read, or if one that was had in the crawl is failing when it's asked for again.
 - A dropped connection, 30 seconds of silence or a 429 stops the run at the third try, even if other tries gave 502, 503 or 504. A 408 or a 511 stops it at the first.
 - The index is read again after the crawl. If it's gone, has another place for one of the user's names or pins, or shares no more than half of its names with the first read, as when a sign-in page has taken over, the run stops. It also stops if the index has none of the names or pins, and every file of yesterday's that was asked for is gone, or has another type or title. A file that gets an error counts with those, if any of yesterday's wasn't asked for. And it stops if yesterday's first three pages, apart from failing ones, are all answered with the index's own page. If the site really changed so, pack into a new folder.
 - A run that would keep no page is refused. So is one whose folder has a file that the manifest doesn't list, apart from .DS_Store and Thumbs.db. If the manifest is missing or damaged, any file that's named like a packed one is taken for one.

@@ -98,7 +98,17 @@ fn Crawl.fetch_with_needs(edit self, server: Remote, pages: [Text]) -> Set<Text>
   }
 
   @replaced.clear()
+  @cut_dead_stand_ins()
   fetched
+}
+
+// Yesterday's redirect can't show that a file is dead, since the file may have moved since.
+fn Crawl.cut_dead_stand_ins(edit self) {
+  for address in @tally.unchecked {
+    if @found.outcomes.get(@found.locate(address)) is some(:gone(reason)) {
+      @found.outcomes[address] = :absent(reason)
+    }
+  }
 }
 
 // Goes back to yesterday's outcome wherever a redirect has a dead end. Returns those addresses.
