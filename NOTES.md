@@ -1,45 +1,54 @@
 # Notes
 
 ## Open questions
-- **What if a picture that was dead yesterday gets a 500 today?** There's no copy of it, and the server no longer says that it doesn't have it, so by rule 2 its pages are dropped, even if they haven't changed. The alternative is to go on believing yesterday's 404.
+- **What if a manual has none of my names, and its pages of yesterday's really are gone?** That looks like a sign-in page, and the checks hold for each manual by itself, so the run may stop with 3, though such a manual is otherwise no error. Leave that manual out for one run.
+- **What if a style sheet that was dead yesterday is back, but needs a font that gives 500?** The style sheet itself got no error, so it isn't dead any more, and by rule 2 its unchanged pages are dropped. The alternative is to go on without it.
 
 ## Rules that must always hold
 1. My folder is never bigger than my allowance, not by a byte, and not while it's being refreshed.
-2. A page in my folder has every picture, style sheet and font that it needs, except those that the server says twice it doesn't have.
+2. A page in my folder has every picture, style sheet and font that it needs, except those that the server has said twice it doesn't have, and has given only errors for since.
 3. No other page takes the room of a page that I pinned.
-4. If the connection or the power goes halfway, I can still use yesterday's folder.
-5. A picture that many pages share costs me its size once.
+4. If the connection to any server, or the power, goes halfway, I can still use yesterday's folder.
+5. A picture or a font that many pages or manuals share costs me its size once.
 6. Every link either opens its page or is marked as absent.
+7. Nothing but my pins and the earlier manuals' first pages takes the room of a manual's first page.
 
 ## Other rules
 - The index is either an HTML page of links or a JSON object from names to addresses.
 - Scripts aren't needed to display a page, so a site that draws its text by script can't be packed usefully.
 - A pin that can't be kept refuses the run.
 - The allowance counts the bytes in the folder's files, and not the disk's blocks. The new folder is built beside the old one, so during a run the disk needs room for both. A run that's killed leaves its part there, as .partial-tree-of-NAME, until the next one.
-- Other servers are called only with --allow, even for a hidden tracker or an embedded video.
+- Servers other than those given with --index are called only with --allow, even for a hidden tracker or an embedded video.
 - A new page that isn't named or pinned is asked for once, unless it's failing.
-- A name matches the longest tail of it that the index has, so `std::vec::Vec` and `Vec` both find `vec::Vec`. If it matches several places, they split its weight. A pin has to be in the index whole, and pins every place that it matches.
-- If the index redirects, its final address is the one that pins and --within are relative to, and its server is the one whose links are followed.
-- The index may have up to 256 MiB, whatever the allowance.
+- A name matches the longest tail of it that any index has, so `std::vec::Vec` and `Vec` both find `vec::Vec`. It goes to every manual that has that tail. If no manual has its last two parts together, it's also looked up, once, without its last part, and those places are listed second. All its places split its weight, and one that's found twice counts once.
+- A pin that's a name has to be in an index whole, and pins every place that it matches in any manual. A pinned address is relative to the first index.
+- If an index redirects, its final address is the one that pins and --within are relative to, and its server is the one whose links are followed. Indexes that end at the same address count once, as the first, with the first's --within.
+- With two or more manuals, each gets a first page, in order. Of the pages that the names find in its index, it's the one that they give the most weight, among those that can be kept and fit beside the pins and the earlier first pages. Ties go by address. That weight comes from names alone, through any index, and adds up where redirects end. A page that's kept already may be the first page. It pays for its own redirects and its heading, and for no other page's.
+- A page belongs to the manual whose final address has the longest start in common with its own, or the earlier on a tie. With two or more, each has a "From" line, and each that has pages has a heading on the contents page.
+- A style sheet or a drawing is shared only where the addresses in it are the same too.
+- Addresses on the first manual's server are stored short, so a page's size depends a little on which manual comes first.
+- An index may have up to 256 MiB, whatever the allowance.
 - In an HTML index, a link's names are its label, up to any bracket, and its fragment.
-- Every named or pinned page is fetched. Links are then followed, on the index's server only, until about twice the allowance has been looked at, or 4 MB if that's more. Each address counts as at least 1,000 bytes, and at most a sixteenth of that limit.
+- Every named or pinned page is fetched. Links are then followed, if they're within any manual's --within, until about twice the allowance has been looked at, or 4 MB if that's more. Each address counts as at least 1,000 bytes, and at most a sixteenth of that limit.
 - Pages that can't be kept count toward a limit of their own, five times as large, which also ends the search. So does whatever only they need. Those are the pages that couldn't be had, that a need rules out, or whose files are larger than what the pins' files leave of the allowance.
 - A frame or an embedded drawing that has links counts as one more page that its page mentions, and passes its share on.
 - Each run chooses afresh. A page of yesterday's that today's names don't lead to is dropped, and one that was looked at but not kept is downloaded again.
 - A linked file counts as a page if it's PDF, plain text, CSS, a WOFF font, SVG, PNG, JPEG, GIF, WebP, AVIF, MP4 or WebM. Any other, such as an archive, doesn't unless it's pinned. Unless it's pinned or a page needs it, it's given up as soon as its type is known, even if it's named, and counts toward the search's limit as an empty file does.
 - A 404 or a 410 makes a file absent, and dead. A page is kept without a dead need of any kind, whose reference then leads to the absent page. Every run asks for it again. A need that gets another error, is answered with a web page, or is on a server that isn't allowed rules its page out.
+- A need that was dead in yesterday's folder stays dead if it gets an error for which a copy would stand in. It has a "Couldn't recheck" line and a "Missing" line, which give its own address unless its redirects end where they did. A file of yesterday's that now redirects to it keeps its copy.
 - Each dead need of a kept page is reported once, in order of address, by the address where its redirects end.
-- Every dead need that was found is asked for again after the index's second read, and so are the redirects to it. Unless that ends in a 404 or a 410 too, the run stops. A need isn't dead if only a redirect that stands in from yesterday leads to the 404.
+- Every need that gave 404 or 410 is asked for again after the index's second read, and so are the redirects to it. Unless that ends in a 404 or a 410 too, the run stops. A need isn't newly dead if only a redirect that stands in from yesterday leads to the 404.
 - After an error other than 404 or 410, a body in br, zstd or deflate, a loop of redirects, or a redirect or meta refresh to a server that isn't allowed, yesterday's copy stands in if there is one, and the user is told. That holds at any step of a redirect, yesterday's or today's.
 - If a changed page, style sheet or drawing needs a file that gets one of those errors and has no copy, yesterday's version stands in, and the user is told. Its own needs are rechecked, and the next run tries the new version again. Of the changed files on the way to the error, the nearest goes back, and the next only if that isn't enough. A new redirect counts as a change.
 - A meta refresh counts as a redirect only if it waits less than a second. Otherwise its page is packed without it.
-- The redirects to kept files are remembered in the manifest, and count against the allowance. A pin pays only for those on the way to it and to its needs.
+- The redirects to kept files, and to their dead needs, are remembered in the manifest, and count against the allowance. A pin pays only for those on the way to it and to its needs.
 - A link to an ftp: or file: address, or to a malformed one, is marked as absent. One with another scheme, such as mailto: or javascript:, is left as it is. An absent area of an image map is named in a label beside the map.
 - A page needs only what a browser with scripts turned off would load. Its templates are dropped with its scripts. An XHTML page is stored as HTML.
 - Files that an earlier edition of the rewriting packed are downloaded again, once.
 - A file is failing if it gives 502, 503 or 504 at all three tries, or at every try before a Retry-After that's too long to wait for. That counts as a 500. Failing files that no copy stands in for are reported, in order of address.
-- The run stops if more than ten files are failing, with or without copies, or if the index is. It also stops if a file is failing in the crawl but not after the index's second read, or if one that was had in the crawl is failing when it's asked for again.
+- The run stops if more than ten files are failing in all manuals together, with or without copies, or if an index is. It also stops if a file is failing in the crawl but not after the index's second read, or if one that was had in the crawl is failing when it's asked for again.
 - A dropped connection, 30 seconds of silence or a 429 stops the run at the third try, even if other tries gave 502, 503 or 504. A 408 or a 511 stops it at the first.
-- The index is read again after the crawl. If it's gone, has another place for one of the user's names or pins, or shares no more than half of its names with the first read, as when a sign-in page has taken over, the run stops. It also stops if the index has none of the names or pins, and every file of yesterday's that was asked for is gone, or has another type or title. A file that gets an error counts with those, if any of yesterday's wasn't asked for. And it stops if yesterday's first three pages, apart from failing ones, are all answered with the index's own page. If the site really changed so, pack into a new folder.
+- Each index is read again after the crawl. If it's gone, has another place for one of the user's names or pins, or shares no more than half of its names with the first read, as when a sign-in page has taken over, the run stops. It also stops if the index has none of the names or pins, and every file of yesterday's that was asked for is gone, or has another type or title. A file that gets an error counts with those, if any of yesterday's wasn't asked for. And it stops if yesterday's first three pages, apart from failing ones, are all answered with the index's own page. If the site really changed so, pack into a new folder.
+- Those checks hold for each manual by itself. Its first three pages are taken from the deepest folder that its index shares with any of its pages, by its address before or after redirects, and from servers that are still allowed. With two or more manuals, only its files in that folder count as yesterday's. The run then also stops if an HTML index has none of the names or pins, none of those files was asked for, and its first three pages are all gone, give errors, or have another type or title.
 - A run that would keep no page is refused. So is one whose folder has a file that the manifest doesn't list, apart from .DS_Store and Thumbs.db. If the manifest is missing or damaged, any file that's named like a packed one is taken for one.
-- The contents page lists every kept page, apart from a picture that another page needs if there's no room for its row, and as many of the user's names as fit in a twentieth of the room that the pins leave.
+- The contents page lists every kept page, apart from a picture that another page needs if there's no room for its row, and as many of the user's names as fit in a twentieth of the room that the pins leave, without taking a first page's.
