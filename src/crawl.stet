@@ -4,15 +4,15 @@ import ./budget { Budget }
 import ./importance
 import ./pack { Order }
 import ./remote { Answer, Remote, Types, Unreachable, Validators, Version }
-import ./site { Difference, Outcome, Site }
+import ./site { Difference, Outcome, Site, Yesterday }
 
 const pages_per_round = 12
 const max_failing_files = 10
 
-// `unchecked` has the files whose old versions were kept because the server's answer was doubtful,
-// for them or for a new need. `since_yesterday` has each address of yesterday's that was asked for,
-// and `unasked` counts the rest. `unobtained` has those of the `failing` files that nothing stands
-// in for.
+// `unchecked` has the files that were taken to be as they were yesterday because the server's
+// answer was doubtful, for them or for a new need. `since_yesterday` has each address of
+// yesterday's that was asked for, and `unasked` counts the rest. `unobtained` has those of the
+// `failing` files that nothing stands in for.
 pub data Tally {
   downloaded: Int = 0,
   unchanged: Int = 0,
@@ -39,9 +39,15 @@ pub fn explore(
   order: Order,
   scope: Str,
   limit: Int,
-  take yesterday: Map<Text, Outcome>,
+  take yesterday: Yesterday,
 ) -> (Site, Tally) {
-  var crawl = Crawl { found: Site { scope }, yesterday, required: Set.of(order.pins) }
+  var crawl = Crawl {
+    found: Site { scope },
+    yesterday: take yesterday.outcomes,
+    dead_yesterday: take yesterday.dead,
+    required: Set.of(order.pins),
+  }
+
   var frontier = Frontier {}
   seeds = order.seeds()
   for address, amount in seeds { frontier.give(address, amount) }
@@ -63,6 +69,7 @@ pub fn explore(
 type Crawl {
   found: Site,
   yesterday: Map<Text, Outcome>,
+  dead_yesterday: Map<Text, Text>,
   required: Set<Text>,  // pinned or needed, and so fetched whatever their type
   tally: Tally = Tally {},
   replaced: Map<Text, Outcome> = Map(),  // yesterday's, until it's known that today's can be used
@@ -91,7 +98,11 @@ fn Crawl.fetch_with_needs(edit self, server: Remote, pages: [Text]) -> Set<Text>
   var fetched = @fetch_in_waves(server, pages)
   loop {
     var restored = @undo_dead_ends()
-    if restored.is_empty() { restored = @undo_blocked_changes() }
+    if restored.is_empty() {
+      @keep_dead()
+      restored = @undo_blocked_changes()
+    }
+
     if restored.is_empty() { break }
     wanted = restored.flat_map(address => @follow_up(address))
     fetched.add_all(@fetch_in_waves(server, wanted))
@@ -105,6 +116,7 @@ fn Crawl.fetch_with_needs(edit self, server: Remote, pages: [Text]) -> Set<Text>
 // Yesterday's redirect can't show that a file is dead, since the file may have moved since.
 fn Crawl.cut_dead_stand_ins(edit self) {
   for address in @tally.unchecked {
+    if @found.outcomes[address] is not :moved(_) { continue }
     if @found.outcomes.get(@found.locate(address)) is some(:gone(reason)) {
       @found.outcomes[address] = :absent(reason)
     }
@@ -125,7 +137,24 @@ fn Crawl.undo_dead_ends(edit self) -> List<Text> {
   restored
 }
 
-// Whether an address ends in a doubtful answer that nothing stands in for, or in a loop.
+// A need that was dead yesterday stays dead wherever a copy would stand in.
+fn Crawl.keep_dead(edit self) {
+  for need, old_end in @dead_yesterday {
+    if not @required.has(need) or not @found.outcomes.has(need) or @found.is_dead(need) { continue }
+    end = copy @found.locate(need)
+    is_endless = not @found.outcomes.has(end)
+    if not (is_endless or @is_dead_end(need)) { continue }
+
+    // Other files may end at a new place too, such as an error page, and they aren't dead.
+    dead = if end == old_end { copy end } else { copy need }
+    @found.outcomes[dead] = :gone("was missing yesterday, and couldn't be rechecked")
+    @tally.unobtained.swap_remove(end)
+    @tally.unchecked.push(dead)
+    @doubted.add(dead)  // So a copy still stands in for a file that now redirects here.
+  }
+}
+
+// Whether an address ends in a doubtful answer that no copy stands in for, or in a loop.
 fn Crawl.is_dead_end(self, address: Str) -> Bool {
   end = @found.locate(address)
   @doubted.has(end) or @found.outcomes.get(end) is some(:moved(_))
@@ -147,7 +176,7 @@ fn Crawl.is_blocked(self, changed: Str) -> Bool {
   while done < reached.size {
     address = copy reached.key_at(done)
     outcome = @found.outcomes.get(address) else return true  // It's behind endless redirects.
-    if @is_dead_end(address) { return true }
+    if @is_dead_end(address) and not @found.is_dead(address) { return true }
     reached.extend(outcome.leads_to().filter(next => not @replaced.has(next)))
     done += 1
   }

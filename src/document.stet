@@ -181,6 +181,13 @@ pub fn restore(outline: Outline, take rendered: List<u8>, home: Str) -> Document
   if restored.digest() == outline.digest { restored } else { none }
 }
 
+// Returns the needs that it was `rendered` without.
+pub fn Document.absent_needs(self, rendered: [u8]) -> List<Text> {
+  @slots
+    .filter(slot => slot.role is not :link and rendered[slot.at..].starts_with(absent_name))
+    .map(slot => copy slot.address)
+}
+
 fn read_slot(rendered: [u8], at: Size, role: Role, home: Str) -> Slot? {
   rest = try rendered.slice(at + name_size + "?".size, rendered.size)
   decoded = try rest[..rest.skip(0, plain_or_escaped)].percent_decode()

@@ -7,7 +7,7 @@ import ./document
 import ./manifest
 import ./pack { Pack }
 import ./remote { Version }
-import ./site { Outcome }
+import ./site { Outcome, Yesterday }
 
 // The folder has a file that replacing it would destroy.
 pub data Stranger { name: Text }
@@ -30,12 +30,12 @@ fn is_ours(name: Str, listed: Set<Text>?) -> Bool {
     or if listed is some(files) { files.has(name) } else { document.is_file_name(name) }
 }
 
-// Returns the folder's intact files and its redirects, by address. Another run may replace the
+// Returns the folder's intact files, its redirects and its dead needs. Another run may replace the
 // folder meanwhile, which does no harm, since each file is checked against the digest that was
 // saved with its validators.
-pub fn read_outcomes(path: Path, home: Str) -> Map<Text, Outcome> {
-  var outcomes = Map<Text, Outcome>()
-  listing = read_if_present(path, manifest.file_name) else return outcomes
+pub fn read(path: Path, home: Str) -> Yesterday {
+  var outcomes = Map<Text, Outcome>(), absent = Set<Text>()
+  listing = read_if_present(path, manifest.file_name) else return Yesterday {}
   for redirect in manifest.parse_redirects(listing) {
     outcomes[redirect.address] = :moved(redirect.moved_to)
   }
@@ -44,11 +44,17 @@ pub fn read_outcomes(path: Path, home: Str) -> Map<Text, Outcome> {
     if not document.is_file_name(entry.file) { continue }
     bytes = read_if_present(path, entry.file) else continue
     restored = document.restore(entry.outline, bytes, home) else continue
+    absent.extend(restored.absent_needs(bytes))
     outcomes[entry.address] =
       :file(Version { document: restored, validators: entry.usable_validators() })
   }
 
-  outcomes
+  var dead = Map<Text, Text>()
+  for need in absent {
+    dead[need] = if outcomes.swap_remove(need) is some(:moved(end)) { end } else { need }
+  }
+
+  Yesterday { outcomes, dead }
 }
 
 fn read_if_present(path: Path, name: Str) -> List<u8>? {

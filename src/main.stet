@@ -93,8 +93,8 @@ fn run(options: Options) {
   seeds = order.seeds()
   if seeds.is_empty() { fail Failure.refused("none of the names is in the index") }
 
-  yesterday = folder.read_outcomes(options.out.path(), home)
-  landmarks = confirm.landmarks(yesterday, entries.address)
+  yesterday = folder.read(options.out.path(), home)
+  landmarks = confirm.landmarks(yesterday.outcomes, entries.address)
   (found, tally) = crawl.explore(server, order, scope, budget.limit_for(allowance), yesterday)
   confirm.same_site(server, entries.address, landmarks, tally)
 

@@ -743,7 +743,7 @@ test "day after day, whichever files change or go bad, the folder has what the m
 ) {
   with_site([], () => {
     write_file("names", "a\nb")
-    var yesterday = Map<File, model.Version>(), edition = first
+    var yesterday = model.Folder {}, edition = first
     for (new_edition, faults) in days {
       edition = new_edition else edition
       day = Day { edition, faults: Map.of_pairs(faults.filter_map(fault => fault)), yesterday }
@@ -769,7 +769,7 @@ test "day after day, whichever files change or go bad, the folder has what the m
         }
       }
 
-      yesterday = expected.versions
+      yesterday = expected
     }
   })
 }
@@ -1141,5 +1141,71 @@ test "a picture that gives an error isn't taken for dead because its old address
     Peers.faults["v1.png"] = FakeResponse { status: 404 }
     Peers.faults[each("p.png", "v2.png")] = FakeResponse { status: each(500, 503) }
     expect run_command(command()).exit_code == 1 and files_in() == before
+  })
+}
+
+test "a picture that was dead stays dead while it gives errors, and is packed once it's back" {
+  with_site([("a.html", "PAGE<img src=p.png>")], () => {
+    path = each("p.png", "v2.png")
+    if path != "p.png" { Peers.files["p.png"] = ">{path}" }
+    refresh = command(each("", "--pin a"))
+    _ = run_command(refresh)
+    before = files_in()
+    for status in [500, 503] {
+      Peers.faults[path] = FakeResponse { status }
+      result = run_command(refresh)
+      expect result.exit_code == 0 and files_in() == before
+      expect listed(result, unchecked) == [path] and listed(result, missing) == [path]
+      expect not result.stdout.contains(unobtained)
+    }
+
+    Peers.faults[path] = FakeResponse { body: "PICTURE" }
+    expect not run_command(refresh).stdout.contains(missing) and has("PICTURE")
+  })
+}
+
+test "a need stays dead after any error for which a copy would stand in" {
+  with_site([("a.html", "OLD<img src=p.png>"), ("next.png", ">next.png?TOKEN")], () => {
+    if each(false, true) { Peers.files["p.png"] = ">v2.png" }
+    _ = run_command(command())
+    Peers.files["a.html"] = "NEW<img src=p.png>"
+    Peers.faults["detour"] = FakeResponse { status: 503 }
+    Peers.faults["p.png"] = each(
+      FakeResponse { status: 403 },
+      FakeResponse { headers: [("content-encoding", "br")] },
+      FakeResponse { status: 302, headers: [("location", "http://wifi.example/")] },
+      FakeResponse { status: 302, headers: [("location", "p.png")] },
+      FakeResponse { status: 302, headers: [("location", "next.png")] },
+      FakeResponse { status: 302, headers: [("location", "detour")] },
+    )
+    result = run_command(command())
+    expect result.exit_code == 0 and has("NEW") and not result.stdout.contains(unobtained)
+    expect listed(result, unchecked) == ["p.png"] and listed(result, missing) == ["p.png"]
+  })
+}
+
+test "other pictures aren't taken for dead because they end at the same error page as a dead one" {
+  with_site(
+    [("a.html", "<img src=dead.png><a href=b.html>"), ("b.html", "<img src=p.png>")],
+    () => {
+      Peers.files["p.png"] = "PEAR"
+      is_end_known = each(false, true)
+      if is_end_known { Peers.files["dead.png"] = ">oops" }
+      _ = run_command(command())
+      for path in ["dead.png", "p.png", "new.png"] { Peers.files[path] = ">oops" }
+      Peers.faults["oops"] = FakeResponse { status: 500 }
+      expect run_command(command()).exit_code == 0 and has("PEAR")
+
+      Peers.files["c.html"] = "<img src=new.png>"
+      expect run_command(command("--pin c.html")).exit_code == if is_end_known { 0 } else { 1 }
+    },
+  )
+}
+
+test "a link that was dead doesn't let a page do without that file" {
+  with_site([("a.html", "<a href=p.png></a>"), ("b.html", "<img src=p.png>")], () => {
+    _ = run_command(command())
+    Peers.faults["p.png"] = FakeResponse { status: 500 }
+    expect run_command(command("--pin b")).exit_code == 1
   })
 }

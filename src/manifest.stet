@@ -16,7 +16,7 @@ pub data Entry {
 
 Entry is Json { is_saved = true }
 
-// One step on the way to a file in the folder.
+// One step on the way to a file in the folder, or the whole way from a dead need to its end.
 pub data Redirect { address: Text, moved_to: Text }
 
 Redirect is Json { is_saved = true }

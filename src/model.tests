@@ -45,7 +45,7 @@ pub fn Version.source(self) -> Text {
       .join("")
 }
 
-pub data Day { edition: Edition, faults: Map<File, Fault>, yesterday: Map<File, Version> }
+pub data Day { edition: Edition, faults: Map<File, Fault>, yesterday: Folder }
 
 // `missing` has the files that are reported as missing on the server too.
 pub data Folder { versions: Map<File, Version> = Map(), missing: Set<File> = Set() }
@@ -63,13 +63,14 @@ pub fn Day.folder(self) -> Folder {
 pub fn Day.unobtained(self) -> List<File> {
   @asked_for().filter(
     file => @faults.get(file) is some(:bad_gateway | :unavailable | :too_slow)
-      and not @yesterday.has(file)
+      and not @yesterday.versions.has(file)
+      and not @stays_dead(file)
   )
 }
 
 // Returns the files that are reported as taken from yesterday.
 pub fn Day.unchecked(self) -> List<File> {
-  @asked_for().filter(file => @version_of(file) != @served(file))
+  @asked_for().filter(file => @version_of(file) != @served(file) or @stays_dead(file))
 }
 
 fn Day.asked_for(self) -> List<File> {
@@ -83,7 +84,23 @@ fn Day.asked_for(self) -> List<File> {
   asked.keys()
 }
 
-fn Day.is_dead(self, file: File) -> Bool { @faults.get(file) is some(:not_found | :gone) }
+fn Day.is_dead(self, file: File) -> Bool {
+  @faults.get(file) is some(:not_found | :gone) or @stays_dead(file)
+}
+
+fn Day.stays_dead(self, file: File) -> Bool {
+  @yesterday.missing.has(file)
+    and @faults.get(file) is some(fault)
+    and fault is not :not_found | :gone
+    and @is_needed(file)
+}
+
+// The page b may be asked for just because it's named.
+fn Day.is_needed(self, file: File) -> Bool {
+  file is not :b
+    or (@served(:a)?.needs.has(:b) else false)
+    or (@version_of(:a)?.needs.has(:b) else false)
+}
 
 fn Day.served(self, file: File) -> Version? {
   if @faults.has(file) { none } else { @edition.version_of(file) }
@@ -95,7 +112,7 @@ fn Day.version_of(self, file: File) -> Version? {
   if today is some(version) and @has_needs(version) {
     today
   } else {
-    @yesterday.get(file) else today
+    @yesterday.versions.get(file) else today
   }
 }
 

@@ -242,6 +242,12 @@ fn pieces_for(found: Site, items: [Item]) -> Pieces {
 
   for address, outcome in found.outcomes {
     :moved(next) = outcome else continue
+    if found.is_dead(address) {
+      line = manifest.redirect_line(address, found.locate(address))
+      offered[PieceId.redirect(address)] = Piece { needs: [], line }
+      continue
+    }
+
     edit page = offered.get(PieceId.page(found.locate(address))) else continue
     page.needs.push(:redirect(address))
     offered[PieceId.redirect(address)] = Piece {
@@ -271,7 +277,9 @@ fn file_piece(found: Site, item: Item) -> Piece {
   claim is_file_piece(found, item.file, result)
 
   stored = item.version.document
-  Piece { needs: routes_to(found, found.live_needs(stored)), document: stored }
+  dead = stored.needs().filter(need => found.is_dead(need))
+  needs = routes_to(found, found.live_needs(stored)) + redirects_among(found, dead)
+  Piece { needs, document: stored }
 }
 
 // A pinned page is kept anyway, so other pages' redirects to it only get room that's left over.

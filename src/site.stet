@@ -50,6 +50,10 @@ fn compare_documents(a: Document, b: Document) -> Difference {
   if (a.body.size - b.body.size).abs() <= a.body.size / 10 { :slight } else { :large }
 }
 
+// What yesterday's folder says. `dead` has each need that it did without, and where that need's
+// redirects ended.
+pub data Yesterday { outcomes: Map<Text, Outcome> = Map(), dead: Map<Text, Text> = Map() }
+
 // Links are followed only to addresses that start with `scope`.
 pub data Site { scope: Text, outcomes: Map<Text, Outcome> = Map() }
 
