@@ -95,6 +95,20 @@ pub fn Index.agrees_with(self, other: Index, names: [Text]) -> Bool {
     and names.all(name => @look_up(name) == other.look_up(name))
 }
 
+// An index may have `Vec` and no `Vec::push`. Returns the name without its last part, unless the
+// index has its last two together.
+pub fn Index.owner_of(self, name: Str) -> Str? {
+  [.., last_two, last] = tails(name) else return none
+  if not @look_up_whole(last_two).is_empty() { return none }
+  name[..name.size - last.size].trim_end_chars(separators)
+}
+
+fn Index.wish(self, name: Str, uses: Int) -> Wish {
+  var targets = Set.of(@look_up(name))
+  if @owner_of(name) is some(owner) { targets.extend(@look_up(owner)) }
+  Wish { name, uses, targets: targets.keys() }
+}
+
 // A name that the project uses. It has no targets if the index doesn't have it.
 pub data Wish { name: Text, uses: Int, targets: List<Target> }
 
@@ -105,7 +119,5 @@ pub fn Index.wishes(self, names: Str) -> List<Wish> {
     if not line.is_blank() { counts.increment(line.trim()) }
   }
 
-  counts
-    .map((name, uses) => Wish { name, uses, targets: @look_up(name) })
-    .sorted_by(wish => -wish.uses)
+  counts.map((name, uses) => @wish(name, uses)).sorted_by(wish => -wish.uses)
 }

@@ -35,3 +35,15 @@ test "names are counted" {
     Wish { name: "b", uses: 1, targets: [] },
   ]
 }
+
+fn Index.wished(self, name: Str) -> Text {
+  @wishes(name)[0].targets.map(target => target.address.replace(home, "")).join(" ")
+}
+
+test "a name whose last two parts aren't there together is also looked up without its last" {
+  index = read(`{"vec::Vec": "vec", "Option": "option", "mem::take": "take", "mem": "mem"}`)
+  expect index.wished(each("Vec::push", "std::vec::Vec::push", "Vec.push", "Vec::Vec")) == "vec"
+  expect index.wished("Option::take") == "take option"
+  expect index.wished(each("mem::take", "std::mem::take", "take", "::take")) == "take"
+  expect index.wished(each("Vec::a::b", "Vec::", "::")) == ""
+}

@@ -99,7 +99,8 @@ fn run(options: Options) {
   confirm.same_site(server, entries.address, landmarks, tally)
 
   // If a sign-in page or an outage took over halfway, what was fetched isn't the documentation.
-  asked = order.wishes.map(wish => copy wish.name) + options.pin
+  owners = order.wishes.filter_map(wish => copy try entries.owner_of(wish.name))
+  asked = order.wishes.map(wish => copy wish.name) + owners + options.pin
   if not server.read_index(index_address).agrees_with(entries, asked) {
     fail remote.Unreachable { address: index_address, reason: "it changed during the run" }
   }

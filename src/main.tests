@@ -1209,3 +1209,14 @@ test "a link that was dead doesn't let a page do without that file" {
     expect run_command(command("--pin b")).exit_code == 1
   })
 }
+
+test "a method finds its type's page, but not as a pin" {
+  with_site([("a.html", "TYPE")], () => {
+    write_file("names", "a::method")
+    expect run_command(command()).exit_code == 0 and has("TYPE") and has("?/a.html\">a::method<")
+    expect run_command(command("--pin a::method")).exit_code == 1
+
+    Peers.later_index = `{"a": "c.html", "b": "b.html"}`
+    expect run_command(command()).exit_code == 3
+  })
+}
