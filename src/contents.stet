@@ -1,4 +1,5 @@
 // The folder's own two pages: its table of contents, and the one that stands in for absent pages.
+import html
 import markup
 import ./document { Document }
 import ./index { Wish }
@@ -21,6 +22,12 @@ pub const bare_top_size = opening.size + pages_heading.size
 pub fn absent_page(home: Str) -> Html {
   origin = markup.attribute_text(home)
   "<!doctype html><title>Absent</title>{style}<body data-home=\"{origin}\">{absent_body}</body>"
+}
+
+// Returns the `home` that an absent page was written for.
+pub fn home_of(absent_page: [u8]) -> Text? {
+  rest = try absent_page.cut_bytes("data-home=\"").1
+  html.unescape_attribute(try rest.cut('"').0.utf8())
 }
 
 // The contents page is this, followed by a `row` for each page that's kept. It lists as many of the

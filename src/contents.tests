@@ -16,3 +16,8 @@ test "the names stay in their room" (names: List<Text>, room: u8) {
   expect page.body.size <= top([], 0, home).body.size + room
   expect document.restore(page.outline(), page.body, home) == page
 }
+
+test "the absent page says which home it was written for" {
+  origin = each(home, "http://[::1]:8000", "http://a&b'c")
+  expect home_of(absent_page(origin).text()) == origin and home_of("damaged") is none
+}

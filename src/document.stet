@@ -28,11 +28,24 @@ const plain_or_escaped = ascii_set_where(c => plain_in_address.has(c) or c == '%
 
 pub fn Document.add(edit self, bytes: [u8]) { @body.extend(bytes) }
 
-// `home` is the origin of the documentation server.
+// `home` is the origin that the absent page puts back in front of a short address.
 pub fn Document.add_reference(edit self, role: Role, target: Target, home: Str) {
   @slots.push(Slot { at: @body.size, role, address: target.address })
   @add("{absent_name}?{addresses.shorten(target.address, home).percent_encode(plain_in_address)}")
   @add_fragment(role, target.fragment)
+}
+
+// Returns a restored document as it would have been written for `home`.
+pub fn Document.rehomed(self, home: Str) -> Document {
+  var moved = Document { extension: @extension, title: @title }, copied = 0
+  for slot in @slots {
+    moved.add(@body[copied..slot.at])
+    moved.add_reference(slot.role, Target { address: slot.address }, home)
+    copied = @body.skip(slot.at + name_size + "?".size, plain_or_escaped)
+  }
+
+  moved.add(@body[copied..])
+  moved
 }
 
 // Only a need can be in CSS or a srcset. Any other is in an attribute, and keeps its spelling,

@@ -54,3 +54,21 @@ test "pictures are named by their contents, and pages by their addresses" {
   expect sample().file_name("a") != sample().file_name("b")
   expect is_file_name(picture.file_name("a")) and not is_file_name("my-holiday-notes.html")
 }
+
+test "a document that's moved to another home is as if it had been written there" (
+  references: List<(Role, Bool, Text, Text)>,
+) {
+  homes: List<Text> = [home, "http://[::1]:8000", "https://third.example"]
+  var pages = List.filled(homes.size, Document { extension: "html", title: "Title" })
+  for at, edit page in pages {
+    for (role, is_at_home, path, fragment) in references {
+      address = "{homes[if is_at_home { 0 } else { 1 }]}/{path}"
+      page.add_reference(role, Target { address, fragment }, homes[at])
+      page.add(" ")
+    }
+  }
+
+  for page in pages {
+    for at, new_home in homes { expect page.rehomed(new_home) == pages[at] }
+  }
+}

@@ -32,7 +32,7 @@ fn is_ours(name: Str, listed: Set<Text>?) -> Bool {
 
 // Returns the folder's intact files, its redirects and its dead needs. Another run may replace the
 // folder meanwhile, which does no harm, since each file is checked against the digest that was
-// saved with its validators.
+// saved with its validators. The files come back as they'd be written for `home` today.
 pub fn read(path: Path, home: Str) -> Yesterday {
   var outcomes = Map<Text, Outcome>(), absent = Set<Text>()
   listing = read_if_present(path, manifest.file_name) else return Yesterday {}
@@ -40,11 +40,13 @@ pub fn read(path: Path, home: Str) -> Yesterday {
     outcomes[redirect.address] = :moved(redirect.moved_to)
   }
 
+  old_home = contents.home_of(read_if_present(path, document.absent_name) else []) else home
   for entry in manifest.parse(listing) {
     if not document.is_file_name(entry.file) { continue }
     bytes = read_if_present(path, entry.file) else continue
-    restored = document.restore(entry.outline, bytes, home) else continue
+    var restored = document.restore(entry.outline, bytes, old_home) else continue
     absent.extend(restored.absent_needs(bytes))
+    if old_home != home { restored = restored.rehomed(home) }
     outcomes[entry.address] =
       :file(Version { document: restored, validators: entry.usable_validators() })
   }

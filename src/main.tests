@@ -238,6 +238,7 @@ type Event =
   | manifest_damaged
   | manifest_cut_off
   | manifest_lost
+  | absent_page_lost
 
 fn happen(event: Event) {
   picture =
@@ -259,6 +260,7 @@ fn happen(event: Event) {
       write_file("out/tunnel-manifest.jsonl", listing[..listing.size - 10])
     }
     :manifest_lost => remove_file("out/tunnel-manifest.jsonl")
+    :absent_page_lost => remove_file("out/not-in-this-pack.html")
   }
 }
 
@@ -1218,5 +1220,16 @@ test "a method finds its type's page, but not as a pin" {
 
     Peers.later_index = `{"a": "c.html", "b": "b.html"}`
     expect run_command(command()).exit_code == 3
+  })
+}
+
+test "pages aren't downloaded again because the index is now on another server" {
+  with_docs(() => {
+    (docs, cdn) = (peer_address("docs"), peer_address("cdn"))
+    Peers.files["index.json"] = `{"json.load": "DOCS/json.html"}`.replace("DOCS", docs)
+    _ = run_command(command())
+    moved = "names --index {cdn}/index.json --allow {docs} --within {docs} --allowance 1MB --out"
+    expect run_command("{moved} out").stdout.contains("Downloaded 0 files, and found 3 unchanged")
+    expect run_command("{moved} new").exit_code == 0 and files_in() == files_in("new")
   })
 }
