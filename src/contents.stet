@@ -2,7 +2,7 @@
 import html
 import markup
 import ./document { Document }
-import ./index { Wish }
+import ./manuals { Wish }
 import ./rewrite
 
 pub const file_name = "index.html"

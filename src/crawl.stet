@@ -37,12 +37,12 @@ pub fn Tally.has_everything_changed(self) -> Bool {
 pub fn explore(
   server: Remote,
   order: Order,
-  scope: Str,
+  take scopes: List<Text>,
   limit: Int,
   take yesterday: Yesterday,
 ) -> (Site, Tally) {
   var crawl = Crawl {
-    found: Site { scope },
+    found: Site { scopes },
     yesterday: take yesterday.outcomes,
     dead_yesterday: take yesterday.dead,
     required: Set.of(order.pins),

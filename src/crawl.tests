@@ -11,7 +11,7 @@ fn serve(name: Str, source: Str) {
 fn from_start(limit: Int = 100_000, take yesterday: Map<Text, Outcome> = Map()) -> (Site, Tally) {
   server = Remote { allowed: ["https://docs.example"], home, max_download: 1 << 20 }
   order = Order { wishes: [], pins: ["{home}/v1/start"], allowance: 1 << 20, home }
-  explore(server, order, "{home}/v1/", limit, Yesterday { outcomes: yesterday })
+  explore(server, order, ["{home}/v1/"], limit, Yesterday { outcomes: yesterday })
 }
 
 test "needs are fetched once, even out of scope, and links only in scope" {

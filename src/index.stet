@@ -57,10 +57,10 @@ fn Index.add(edit self, name: Str, target: Target) {
   for tail in tails(name)[1..] { @by_tail.get_or_insert(tail, Set()).add(target) }
 }
 
-const separators = ascii_set(".:")
+pub const separators = ascii_set(".:")
 
 // Returns the name, and then what's left as each qualifier is taken off its front.
-fn tails(name: Str) -> List<Str> {
+pub fn tails(name: Str) -> List<Str> {
   var all: List<Str> = [name], rest = name
   while rest.find_in(separators) is some(at) {
     rest = rest[rest.skip(at, separators)..]
@@ -93,31 +93,4 @@ pub fn Index.agrees_with(self, other: Index, names: [Text]) -> Bool {
   common = @by_name.count((name, _) => other.by_name.has(name))
   2 * common > max(@by_name.size, other.by_name.size)
     and names.all(name => @look_up(name) == other.look_up(name))
-}
-
-// An index may have `Vec` and no `Vec::push`. Returns the name without its last part, unless the
-// index has its last two together.
-pub fn Index.owner_of(self, name: Str) -> Str? {
-  [.., last_two, last] = tails(name) else return none
-  if not @look_up_whole(last_two).is_empty() { return none }
-  name[..name.size - last.size].trim_end_chars(separators)
-}
-
-fn Index.wish(self, name: Str, uses: Int) -> Wish {
-  var targets = Set.of(@look_up(name))
-  if @owner_of(name) is some(owner) { targets.extend(@look_up(owner)) }
-  Wish { name, uses, targets: targets.keys() }
-}
-
-// A name that the project uses. It has no targets if the index doesn't have it.
-pub data Wish { name: Text, uses: Int, targets: List<Target> }
-
-// Looks up a list that has a name on each line. The most used names come first.
-pub fn Index.wishes(self, names: Str) -> List<Wish> {
-  var counts = Map<Text, Int>()
-  for line in names.trim_prefix("\u{feff}").lines() {
-    if not line.is_blank() { counts.increment(line.trim()) }
-  }
-
-  counts.map((name, uses) => @wish(name, uses)).sorted_by(wish => -wish.uses)
 }

@@ -28,22 +28,3 @@ test "a page of links has a name for each label and each fragment" {
 test "something else isn't taken for an index" {
   expect parse(each("", `{}`, `{"a": 1}`, `{"a": "b`, "<h1>Welcome aboard</h1>"), home) is none
 }
-
-test "names are counted" {
-  expect read(`{"a": "a"}`).wishes("b\r\n a \n\na") == [
-    Wish { name: "a", uses: 2, targets: [Target { address: "{home}a" }] },
-    Wish { name: "b", uses: 1, targets: [] },
-  ]
-}
-
-fn Index.wished(self, name: Str) -> Text {
-  @wishes(name)[0].targets.map(target => target.address.replace(home, "")).join(" ")
-}
-
-test "a name whose last two parts aren't there together is also looked up without its last" {
-  index = read(`{"vec::Vec": "vec", "Option": "option", "mem::take": "take", "mem": "mem"}`)
-  expect index.wished(each("Vec::push", "std::vec::Vec::push", "Vec.push", "Vec::Vec")) == "vec"
-  expect index.wished("Option::take") == "take option"
-  expect index.wished(each("mem::take", "std::mem::take", "take", "::take")) == "take"
-  expect index.wished(each("Vec::a::b", "Vec::", "::")) == ""
-}

@@ -1,4 +1,4 @@
-// tunnel --index URL --allowance SIZE --out FOLDER [--pin PAGE]... NAMES
+// tunnel (--index URL)... --allowance SIZE --out FOLDER [--pin PAGE]... NAMES
 import cli
 import client
 import error
@@ -12,6 +12,7 @@ import ./confirm
 import ./crawl
 import ./folder
 import ./index { Index }
+import ./manuals { Manual }
 import ./pack { Order }
 import ./remote { Remote }
 import ./report
@@ -20,13 +21,16 @@ import ./report
 data Options {
   // the names that the project uses, one on each line, or - for standard input
   names: cli.FileOrDash,
-  index: cli.Setting,   // the address of the documentation's index
-  allowance: Text,      // the most that the folder may hold, such as 50MB or 1GiB
-  out: cli.File,        // the folder to create or refresh
-  pin: List<Text>,      // a name or an address whose page has to be kept
-  within: Text = "/",   // follow links only to addresses that start with this
+  index: Indexes,   // the address of a manual's index, once for each manual
+  allowance: Text,  // the most that the folder may hold, such as 50MB or 1GiB
+  out: cli.File,    // the folder to create or refresh
+  pin: List<Text>,  // a name or an address whose page has to be kept
+  // follow links only to addresses that start with this, given once or for each --index
+  within: List<Text>,
   allow: cli.Setting?,  // other servers that pictures and styles may come from, with commas between
 }
+
+type Indexes = List<cli.Setting> where it.size > 0
 
 Options is cli.Cli {
   names as "NAMES",
@@ -45,6 +49,8 @@ type Failure = usage(Text) | refused(Text)
 // A page can be larger than the allowance, and yet fit once its scripts are gone.
 const min_download_limit = 16 << 20
 
+const wrong_index = "--index must be an http or https address"
+
 fn run(options: Options) {
   // A lost connection stops the run before the folder is touched.
   claim before folder.replace_with(_, _) {
@@ -54,23 +60,35 @@ fn run(options: Options) {
       and confirm.changes returned _
   }
 
-  // Nor is it touched if the second read of the index found something else.
-  claim before folder.replace_with(_, _) { last Index.agrees_with returned true }
+  // Nor is it touched if the second read of an index found something else.
+  claim before folder.replace_with(_, _) {
+    Index.agrees_with.calls.size == options.index.size
+      and every Index.agrees_with returned agrees { agrees }
+  }
 
-  // The index is read between a file's first answer and its second.
-  claim before confirm.changes(_, _, _, _) { Remote.read_index.calls.size == 2 }
-  claim before crawl.explore(_, _, _, _, _) { Remote.read_index.calls.size == 1 }
+  // Every index is read between a file's first answer and its second.
+  claim before confirm.changes(_, _, _, _) {
+    Remote.read_index.calls.size == 2 * options.index.size
+  }
+
+  claim before crawl.explore(_, _, _, _, _) { Remote.read_index.calls.size == options.index.size }
 
   allowance = parse_allowance(options.allowance)
     else fail Failure.usage("--allowance must be a size, such as 50MB")
-  index_url = settings.parse_url(options.index.setting())
-    else fail Failure.usage("--index must be an http or https address")
-  index_address = addresses.resolve(index_url, "")?.address
-    else fail Failure.usage("--index must be an http or https address")
+  if options.within.size > 1 and options.within.size != options.index.size {
+    fail Failure.usage("--within must be given once, or once for each --index")
+  }
+
+  var allowed = List<Url>(), given = List<Text>()
+  for option in options.index {
+    url = settings.parse_url(option.setting()) else fail Failure.usage(wrong_index)
+    given.push(addresses.resolve(url, "")?.address else fail Failure.usage(wrong_index))
+    allowed.push(url.origin())
+  }
+
   names = io.reader_or_stdin(options.names.path()).read_all().into_text()
     else fail Failure.usage("the names aren't UTF-8 text")
 
-  var allowed: List<Url> = [index_url.origin()]
   if options.allow is some(others) {
     allowed.append(
       settings.parse_origins(others.setting())
@@ -79,40 +97,43 @@ fn run(options: Options) {
   }
 
   max_download = max(allowance, min_download_limit)
-  var server = Remote { allowed, home: addresses.origin(index_address), max_download }
+  var server = Remote { allowed, home: addresses.origin(given[0]), max_download }
   folder.prepare(options.out.path())
-  entries = server.read_index(index_address)
+  shelf = read_manuals(server, given, options.within)
 
-  // The documentation is wherever the index's redirects ended.
-  home = addresses.origin(entries.address)
+  // A manual is wherever its index's redirects ended.
+  home = addresses.origin(shelf[0].index.address)
   server.home = home
-  scope = addresses.resolve(entries.address, options.within)?.address
-    else fail Failure.usage("--within must be a path, such as /3/library/")
-  pins = options.pin.flat_map(pin => find_pin(entries, pin))
-  order = Order { wishes: entries.wishes(names), pins, allowance, home }
+  pins = options.pin.flat_map(pin => find_pin(shelf, pin))
+  order = Order { wishes: manuals.wishes(shelf, names), pins, allowance, home }
   seeds = order.seeds()
   if seeds.is_empty() { fail Failure.refused("none of the names is in the index") }
 
   yesterday = folder.read(options.out.path(), home)
-  landmarks = confirm.landmarks(yesterday.outcomes, entries.address)
-  (found, tally) = crawl.explore(server, order, scope, budget.limit_for(allowance), yesterday)
-  confirm.same_site(server, entries.address, landmarks, tally)
+  landmarks = confirm.landmarks(yesterday.outcomes, shelf[0].index.address)
+  scopes = shelf.map(manual => copy manual.scope)
+  (found, tally) = crawl.explore(server, order, scopes, budget.limit_for(allowance), yesterday)
+  confirm.same_site(server, shelf[0].index.address, landmarks, tally)
 
   // If a sign-in page or an outage took over halfway, what was fetched isn't the documentation.
-  owners = order.wishes.filter_map(wish => copy try entries.owner_of(wish.name))
-  asked = order.wishes.map(wish => copy wish.name) + owners + options.pin
-  if not server.read_index(index_address).agrees_with(entries, asked) {
-    fail remote.Unreachable { address: index_address, reason: "it changed during the run" }
+  queries: List<Text> =
+    order.wishes.flat_map(wish => manuals.queries(shelf, wish.name).map(query => copy query))
+  asked = queries + options.pin
+  for address in given {
+    manual = shelf.first_where(each => each.given.has(address)) else panic("it was read")
+    if not server.read_index(address).agrees_with(manual.index, asked) {
+      fail remote.Unreachable { address, reason: "it changed during the run" }
+    }
   }
 
   confirm.changes(server, found, tally, seeds.keys())
 
   // A sign-in page may also have one title at the index's address, and another at a pinned one.
   is_index_familiar = order.wishes.any(wish => not wish.targets.is_empty())
-    or options.pin.any(pin => not entries.look_up_whole(pin).is_empty())
+    or options.pin.any(pin => not manuals.look_up_whole(shelf, pin).is_empty())
   if not is_index_familiar and tally.has_everything_changed() {
     reason = "it has none of the names, and no file is like yesterday's"
-    fail remote.Unreachable { address: index_address, reason }
+    fail remote.Unreachable { address: given[0], reason }
   }
 
   packed = pack.assemble(found, order) catch refusal {
@@ -127,11 +148,25 @@ fn run(options: Options) {
 
 fn parse_allowance(text: Str) -> Size? { Size.of(try settings.SizeBase.decimal.parse_size(text)) }
 
-// A pin is a name in the index, or else an address relative to the index's.
-fn find_pin(entries: Index, pin: Str) -> List<Text> {
-  named = entries.look_up_whole(pin)
+// `within` has a path for each of the `given` indexes, or one for all, or none.
+fn read_manuals(server: Remote, given: [Text], within: [Text]) -> List<Manual> {
+  var shelf = List<Manual>()
+  for at, address in given {
+    entries = server.read_index(address)
+    path = within.get(at) else within.first() else "/"
+    scope = addresses.resolve(entries.address, path)?.address
+      else fail Failure.usage("--within must be a path, such as /3/library/")
+    manuals.add(edit shelf, Manual { index: entries, given: [address], scope })
+  }
+
+  shelf
+}
+
+// A pin is a name in any index, or else an address relative to the first index's.
+fn find_pin(shelf: [Manual], pin: Str) -> List<Text> {
+  named = manuals.look_up_whole(shelf, pin)
   if not named.is_empty() { return named.map(target => copy target.address) }
-  target = addresses.resolve(entries.address, pin)
+  target = addresses.resolve(shelf[0].index.address, pin)
     else fail Failure.refused("the pin {pin} is neither a name in the index nor an address")
   [target.address]
 }

@@ -1233,3 +1233,161 @@ test "pages aren't downloaded again because the index is now on another server" 
     expect run_command("{moved} new").exit_code == 0 and files_in() == files_in("new")
   })
 }
+
+// Two manuals, X and Y. The fake answers alike at both servers, so each path is in one of them.
+fn with_two(names: Str, scene: fn()) {
+  with_docs(() => {
+    Peers.files = Map.of_pairs([
+      (
+        "x/index.json",
+        `{"Vec": "vec.html", "Option": "option.html", "mem::take": "take.html",`
+          + `"io::Error": "error.html"}`,
+      ),
+      ("y/index.json", `{"Value": "value.html", "Error": "error.html"}`),
+    ])
+    for page in "x/vec x/option x/take x/error y/value y/error other".words() {
+      Peers.files["{page}.html"] = "<title>{page}</title>"
+    }
+
+    write_file("names", names)
+    scene()
+  })
+}
+
+fn x(path: Str = "x/index.json") -> Text { "{peer_address("docs")}/{path}" }
+
+fn y(path: Str = "y/index.json") -> Text { "{peer_address("cdn")}/{path}" }
+
+fn pack_all(
+  indexes: [Text],
+  options: Str = "--within ./",
+  allowance: Str = "1MB",
+) -> CommandResult {
+  run_command(
+    "names --index {indexes.join(" --index ")} --allowance {allowance} --out out {options}"
+  )
+}
+
+// Returns the titles on the contents page, in alphabetical order.
+fn kept() -> Text {
+  page = read_file("out/index.html") else panic("it was written")
+  rows = (page.cut_text("Packed pages").1 else "").split_text("</a>").list()
+  rows[..rows.size - 1].map(row => row.cut_last('>').1 else "").sorted().join(" ")
+}
+
+// Gives both named pages one large picture, and makes Y's link to both servers.
+fn link_the_manuals() {
+  for manual in ["x", "y"] {
+    Peers.files["{manual}/p.png"] = "PICTURE" + " ".repeat(600_000)
+  }
+
+  Peers.files["x/vec.html"].add("<img src=p.png>")
+  Peers.files["y/value.html"].add("<img src=p.png>")
+  for address in [x("x/option.html"), x("other.html"), "/other.html"] {
+    Peers.files["y/value.html"].add("<a href={address}></a>")
+  }
+}
+
+// Returns the title that each link in Y's named page opens, or the address that it's said to have.
+fn links_of_value() -> List<Text> {
+  files = files_in()
+  page = files.values().filter(bytes => bytes.contains("<title>y/value"))[0].utf8_lossy()
+  page.split_text(`<a href="`).list()[1..].map(link => {
+    (name, some(address)) = link.cut('"').0.cut('?') else panic("a link has its address")
+    opened = files[name].utf8_lossy()
+    if opened.cut_text(`data-home="`).1 is some(rest) {
+      "{if address.starts_with("/") { rest.cut('"').0 } else { "" }}{address}"
+    } else {
+      "{(opened.cut_text("<title>").1 else "").cut('<').0}"
+    }
+  })
+}
+
+test "manuals share a picture, and a link from one opens a page of another" {
+  with_two("Vec\nValue", () => {
+    link_the_manuals()
+    expect pack_all([x(), y()]).exit_code == 0 and kept() == "x/option x/vec y/value"
+    expect files_in().count((_, bytes) => bytes.contains("PICTURE")) == 1
+    expect links_of_value() == ["x/option", x("other.html"), y("other.html")]
+
+    expect pack_all([x(), y()], "--within / --within ./").exit_code == 0
+    expect links_of_value() == ["x/option", "other", y("other.html")]
+  })
+}
+
+test "reordering, dropping or adding manuals downloads no kept file again" {
+  with_two("Vec\nValue", () => {
+    link_the_manuals()
+    _ = pack_all([x(), y()])
+    before = files_in()
+    expect pack_all([y(), x()]).stdout.contains("Downloaded 0 files, and found 5 unchanged")
+    expect links_of_value() == ["x/option", x("other.html"), y("other.html")]
+
+    alone = pack_all([y()])
+    expect alone.stdout.contains("Downloaded 0 files, and found 2 unchanged")
+    expect kept() == "y/value" and not alone.stdout.contains("From")
+    expect links_of_value() == [x("x/option.html"), x("other.html"), y("other.html")]
+
+    // The second --within goes with the index that doesn't count.
+    Peers.files["y/latest"] = ">index.json"
+    expect pack_all([y(), y(each("y/index.json", "y/latest"))], "--within ./ --within /") == alone
+
+    expect pack_all([x(), y()]).stdout.contains("Downloaded 3 files, and found 2 unchanged")
+    expect files_in() == before
+  })
+}
+
+test "each name finds its pages in the right manuals" {
+  (name, pages) = each(
+    ("Error", "x/error y/error"),
+    ("serde::Error", "x/error y/error"),
+    ("io::Error", "x/error"),
+    ("Vec::push", "x/vec"),
+    ("std::vec::Vec::push", "x/vec"),
+    ("Option::take", "x/option x/take"),
+    ("mem::take", "x/take"),
+  )
+  with_two("{name}\nVec::a::b", () => {
+    expect pack_all([x(), y()]).stdout.ends_with("Not in the index: Vec::a::b\n")
+    expect kept() == pages and has("\">{name}</a>")
+  })
+}
+
+test "a pinned name is pinned in every manual, and a pinned address is the first one's" {
+  with_two("", () => {
+    expect pack_all([x(), y()], "--pin Error").exit_code == 0 and kept() == "x/error y/error"
+    expect has("x/error</a> (pinned)") and has("y/error</a> (pinned)")
+    expect pack_all([x(), y()], "--pin option.html").exit_code == 0 and kept() == "x/option"
+    expect pack_all([x(), y()], "--pin Vec::push").exit_code == 1
+  })
+}
+
+test "an index that can't be had, or changes during the run, stops it" {
+  with_two("Vec\nValue", () => {
+    _ = pack_all([x(), y()])
+    before = files_in()
+    Peers.files["y/latest"] = ">index.json"
+    match each(0, 1, 2) {
+      0 => Peers.faults["y/index.json"] = FakeResponse { status: each(0, 404, 503) }
+      1 => Peers.faults["y/latest"] = FakeResponse { status: 404 }
+      else => Peers.files["y/index.json"] = `{"Value": "value.html#TOKEN"}`
+    }
+
+    expect pack_all([x(), y(), y("y/latest")]).exit_code == 3 and files_in() == before
+  })
+}
+
+test "failing files are counted over all manuals" {
+  with_two("Vec\nValue", () => {
+    _ = pack_all([x(), y()])
+    before = files_in()
+    for (manual, page) in [("x", "vec"), ("y", "value")] {
+      for at in 0..6 {
+        Peers.files["{manual}/{page}.html"].add("<a href={at}.html></a>")
+        Peers.faults["{manual}/{at}.html"] = FakeResponse { status: 503 }
+      }
+    }
+
+    expect pack_all([x(), y()]).exit_code == 3 and files_in() == before
+  })
+}

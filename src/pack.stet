@@ -5,8 +5,8 @@ import ./addresses
 import ./contents
 import ./document { Document, FileName, Slot }
 import ./formats
-import ./index { Wish }
 import ./manifest
+import ./manuals { Wish }
 import ./pieces { Piece, PieceId, Pieces }
 import ./plan
 import ./remote { Version }

@@ -9,7 +9,7 @@ import ./index { Index }
 import ./rewrite
 import ./xml_markup
 
-// `allowed` has the origins that may be called, among them `home`, the documentation server's.
+// `allowed` has the origins that may be called, among them `home`, the first manual's.
 pub data Remote { allowed: List<Url>, home: Text, max_download: Int }
 
 // What a conditional request says about the version that we have.

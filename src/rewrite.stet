@@ -20,7 +20,7 @@ pub const page_head = `<meta charset="utf-8">`
 // `moved_to` is set if the page does nothing but send the browser to another.
 pub data Page { document: Document, moved_to: Text? }
 
-// In each of these, `address` is the file's own, and `home` is the documentation server's origin.
+// In each of these, `address` is the file's own, and `home` is the first manual's origin.
 pub fn page(source: Str, address: Str, home: Str) -> Page {
   head = editing.place_in_head(source)
   var writer = Writer("html", address, home)

@@ -8,7 +8,7 @@ pub const home = "https://docs.example"
 
 // A source that starts with > is a redirect. Otherwise the name says what kind of file it is.
 pub fn site_of(files: [(Str, Str)]) -> Site {
-  var found = Site { scope: "{home}/" }
+  var found = Site { scopes: ["{home}/"] }
   for (name, source) in files {
     found.outcomes["{home}/{name}"] = outcome("{home}/{name}", source)
   }

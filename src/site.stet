@@ -54,8 +54,8 @@ fn compare_documents(a: Document, b: Document) -> Difference {
 // redirects ended.
 pub data Yesterday { outcomes: Map<Text, Outcome> = Map(), dead: Map<Text, Text> = Map() }
 
-// Links are followed only to addresses that start with `scope`.
-pub data Site { scope: Text, outcomes: Map<Text, Outcome> = Map() }
+// Links are followed only to addresses that start with one of `scopes`.
+pub data Site { scopes: List<Text>, outcomes: Map<Text, Outcome> = Map() }
 
 // Returns where an address's redirects end.
 pub fn Site.locate(self, address: Str) -> Str {
@@ -128,7 +128,7 @@ pub fn Site.mentions(self, page: Str) -> List<Text> {
     if inner.document.slots.any(slot => slot.role is not :need) { mentioned.push_unique(frame) }
   }
 
-  mentioned.filter(link => link.starts_with(@scope) and link != page)
+  mentioned.filter(link => @scopes.any(scope => link.starts_with(scope)) and link != page)
 }
 
 // Says why a page can't be displayed from what was fetched, or returns none if it can.

@@ -18,6 +18,15 @@ stops_with() {
 stops_with 3 'The folder is unchanged'
 stops_with 3 'The folder is unchanged' --pin c.html
 stops_with 2 --allow --allow fonts
+stops_with 2 --within --within /x/ --within /y/
+stops_with 2 --index --index ftp://127.0.0.1/index.json
+
+second="--index $URL/y/index.json" third="--index $URL/z/index.json"
+stops_with 3 'The folder is unchanged' $second
+stops_with 3 'The folder is unchanged' $second --within /x/ --within /y/
+stops_with 3 'The folder is unchanged' $second $third --within ./
+stops_with 2 --within $second $third --within /x/ --within /y/
 
 echo mine > docs/notes.txt
 stops_with 4 notes.txt
+stops_with 4 notes.txt $second

@@ -1,0 +1,56 @@
+// The manuals that share the folder, and what the project's names find in their indexes.
+import ./addresses { Target }
+import ./index { Index }
+
+// `given` has each --index that led to this one. Links are followed to addresses that start with
+// `scope`.
+pub data Manual { index: Index, given: List<Text>, scope: Text }
+
+// Indexes that end at the same address count once, as the first.
+pub fn add(edit manuals: List<Manual>, take manual: Manual) {
+  if edit manuals.first_where(each => each.index.address == manual.index.address) is some(first) {
+    first.given.extend(manual.given)
+  } else {
+    manuals.push(manual)
+  }
+}
+
+// Returns the places in every manual that has all of the name.
+pub fn look_up_whole(manuals: [Manual], name: Str) -> List<Target> {
+  manuals.flat_map(manual => manual.index.look_up_whole(name))
+}
+
+fn any_has(manuals: [Manual], name: Str) -> Bool { not look_up_whole(manuals, name).is_empty() }
+
+// Returns what a name is looked up as. An index may have `Vec` and no `Vec::push`, so that includes
+// the name without its last part, unless a manual has its last two together.
+pub fn queries(manuals: [Manual], name: Str) -> List<Str> {
+  [.., last_two, last] = index.tails(name) else return [name]
+  if any_has(manuals, last_two) { return [name] }
+  [name, name[..name.size - last.size].trim_end_chars(index.separators)]
+}
+
+// Returns the longest tail that any manual has, for each of a name's queries.
+fn matches(manuals: [Manual], name: Str) -> List<Text> {
+  queries(manuals, name)
+    .filter_map(query => copy try index.tails(query).first_where(tail => any_has(manuals, tail)))
+}
+
+// A name that the project uses. It has no targets if no index has it.
+pub data Wish { name: Text, uses: Int, targets: List<Target> }
+
+// Looks up a list that has a name on each line. The most used names come first.
+pub fn wishes(manuals: [Manual], names: Str) -> List<Wish> {
+  var counts = Map<Text, Int>()
+  for line in names.trim_prefix("\u{feff}").lines() {
+    if not line.is_blank() { counts.increment(line.trim()) }
+  }
+
+  counts
+    .map((name, uses) => Wish { name, uses, targets: places(manuals, name) })
+    .sorted_by(wish => -wish.uses)
+}
+
+fn places(manuals: [Manual], name: Str) -> List<Target> {
+  Set.of(matches(manuals, name).flat_map(tail => look_up_whole(manuals, tail))).keys()
+}
