@@ -4,6 +4,7 @@
 // can't spoil both answers and yet leave the index alone.
 import tasks
 import ./crawl { Tally }
+import ./manuals { Asked, Manual }
 import ./remote { Remote, Types, Unreachable, Validators }
 import ./site { Difference, Outcome, Site }
 
@@ -76,27 +77,94 @@ fn ask_again(server: Remote, address: Str, first: Outcome) -> Outcome? {
   }
 }
 
-// Returns a few of yesterday's files to know the site by, with pages first.
-pub fn landmarks(yesterday: Map<Text, Outcome>, index_address: Str) -> Map<Text, Outcome> {
-  files =
-    yesterday.keys().filter(address => address != index_address and yesterday[address] is :file(_))
-  pages = files.filter(
+// What one manual had in yesterday's folder. `landmarks` are a few of its pages, to know it by.
+pub type Past { manual: read Manual, addresses: Set<Text>, landmarks: Map<Text, Outcome> }
+
+pub fn pasts(server: Remote, yesterday: Map<Text, Outcome>, shelf: [Manual]) -> List<Past> {
+  List.filled_by(shelf.size, at => past_of(server, yesterday, shelf, at))
+}
+
+// The folder may also have files that several manuals shared, or those of one that's been dropped.
+// So a manual is known by the pages that are nearest to its index.
+fn past_of(server: Remote, yesterday: Map<Text, Outcome>, shelf: [Manual], at: Size) -> Past {
+  manual = shelf[at]
+  own = yesterday.keys().filter(
+    address => server.allows(address)
+      and shelf.find_max_by(each => each.common_start(address).size) == at
+  )
+  pages = pages_among(yesterday, own.filter(address => address != manual.index.address))
+  nearest = pages.map(page => depth(manual, page)).max() else Int.max_value()
+  chosen = pages.filter(page => depth(manual, page) == nearest).first_items(3)
+  Past {
+    manual,
+    addresses: Set.of(own.filter(address => shelf.size == 1 or depth(manual, address) >= nearest)),
+    landmarks: Map.of(chosen, address => (copy address, copy yesterday[address])),
+  }
+}
+
+// Returns the web pages, or if there are none, the files that were kept for their own sake.
+fn pages_among(yesterday: Map<Text, Outcome>, addresses: [Text]) -> List<Text> {
+  pages = addresses.filter(
     address => yesterday[address] is :file(version) and version.document.extension == "html"
   )
-  chosen = if pages.is_empty() { files } else { pages }
-  Map.of(chosen.first_items(3), address => (copy address, copy yesterday[address]))
+  if not pages.is_empty() { return pages }
+  needed = Set.of(
+    yesterday
+      .map((_, outcome) => if outcome is :file(_) { outcome.leads_to() } else { [] })
+      .join([])
+  )
+  addresses.filter(address => yesterday[address] is :file(_) and not needed.has(address))
+}
+
+// Counts the folders that an address shares with the manual's index.
+fn depth(manual: Manual, address: Str) -> Int { manual.common_start(address).count("/") }
+
+// Fails if a sign-in page has taken the place of any manual.
+pub fn same_sites(server: Remote, all: [Past], tally: Tally, asked: Asked) {
+  for past in all {
+    own = tally.about(past.addresses)
+
+    // By itself, a manual that nothing leads to would be refused. Beside others, its pages would
+    // just be dropped.
+    is_suspect = all.size > 1
+      and own.since_yesterday.is_empty()
+      and not (past.manual.index.is_json or past.manual.knows_any(asked))
+    same_site(server, past.manual.index.address, past.landmarks, own, is_suspect)
+  }
+}
+
+const unfamiliar = "it has none of the names, and no file is like yesterday's"
+
+// A sign-in page may also have one title at the index's address, and another at a pinned one.
+pub fn all_familiar(all: [Past], tally: Tally, asked: Asked) {
+  for past in all {
+    if not past.manual.knows_any(asked) and tally.about(past.addresses).has_everything_changed() {
+      fail Unreachable { address: past.manual.given[0], reason: unfamiliar }
+    }
+  }
 }
 
 // A sign-in page that's there from the start passes for an index. But it also answers for each of
-// the `landmarks`, and then this fails.
-pub fn same_site(server: Remote, index_address: Str, landmarks: Map<Text, Outcome>, tally: Tally) {
-  if landmarks.is_empty() or (tally.unchanged > 0 and tally.unasked == 0) { return }
+// the `landmarks`, and then this fails. If the index `is_suspect`, so does an error or another
+// page.
+fn same_site(
+  server: Remote,
+  index_address: Str,
+  landmarks: Map<Text, Outcome>,
+  tally: Tally,
+  is_suspect: Bool = false,
+) {
+  if landmarks.is_empty() or (tally.unchanged.size > 0 and tally.unasked.is_empty()) { return }
+
+  // One that isn't kept today goes first, since a server that has no tags has to send it whole.
   var answers = List<(Outcome, Difference)>()
-  for address, was in landmarks {
-    now = follow(server, address)
-    if now is :failing(_) { continue }  // It says nothing either way.
+  for address in landmarks.keys().sorted_by(each => not tally.unasked.has(each)) {
+    was = landmarks[address]
+    first = ask_again(server, address, was) else return
+    now = if first is :moved(target) { follow(server, target) } else { first }
+    if now is :failing(_) and not is_suspect { continue }  // It says nothing either way.
     difference = now.compare(was)
-    if difference is :same | :slight { return }
+    if difference is :same or (difference is :slight and not is_suspect) { return }
     answers.push((now, difference))
   }
 
@@ -106,9 +174,14 @@ pub fn same_site(server: Remote, index_address: Str, landmarks: Map<Text, Outcom
     fail Unreachable { address: index_address, reason: "it {reason}" }
   }
 
-  if answers.all(((now, from_yesterday)) => Int(now.compare(index)) < Int(from_yesterday)) {
+  others = answers.filter(((now, from_yesterday)) => Int(now.compare(index)) >= Int(from_yesterday))
+  if others.is_empty() {
     reason = "the same page answers for yesterday's pages, as a sign-in page would"
     fail Unreachable { address: index_address, reason }
+  }
+
+  if is_suspect and others.all(((_, from_yesterday)) => from_yesterday is :total) {
+    fail Unreachable { address: index_address, reason: unfamiliar }
   }
 }
 

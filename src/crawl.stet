@@ -11,16 +11,26 @@ const max_failing_files = 10
 
 // `unchecked` has the files that were taken to be as they were yesterday because the server's
 // answer was doubtful, for them or for a new need. `since_yesterday` has each address of
-// yesterday's that was asked for, and `unasked` counts the rest. `unobtained` has those of the
+// yesterday's that was asked for, and `unasked` has the rest. `unobtained` has those of the
 // `failing` files that nothing stands in for.
 pub data Tally {
   downloaded: Int = 0,
-  unchanged: Int = 0,
-  unasked: Int = 0,
+  unchanged: Set<Text> = Set(),
+  unasked: Set<Text> = Set(),
   unchecked: List<Text> = [],
   failing: Set<Text> = Set(),
   unobtained: Set<Text> = Set(),
   since_yesterday: Map<Text, Difference> = Map(),
+}
+
+// Returns what it says about some of yesterday's addresses.
+pub fn Tally.about(self, addresses: Set<Text>) -> Tally {
+  Tally {
+    unchanged: @unchanged.intersection(addresses),
+    unasked: @unasked.intersection(addresses),
+    unchecked: @unchecked.filter(address => addresses.has(address)),
+    since_yesterday: @since_yesterday.filter((address, _) => addresses.has(address)),
+  }
 }
 
 // A stand-in doesn't show that the site is the same, so it can't excuse dropping unasked files.
@@ -28,7 +38,8 @@ pub fn Tally.has_everything_changed(self) -> Bool {
   stand_ins = Set.of(@unchecked)
   not @since_yesterday.is_empty()
     and @since_yesterday.all(
-      (address, difference) => difference is :total or (@unasked > 0 and stand_ins.has(address))
+      (address, difference) => difference is :total
+        or (@unasked.size > 0 and stand_ins.has(address))
     )
 }
 
@@ -62,7 +73,7 @@ pub fn explore(
   }
 
   crawl.tally.unasked =
-    crawl.yesterday.count((address, _) => not crawl.tally.since_yesterday.has(address))
+    Set.of(crawl.yesterday.keys().filter(address => not crawl.tally.since_yesterday.has(address)))
   (take crawl.found, take crawl.tally)
 }
 
@@ -257,7 +268,7 @@ fn Crawl.settle(edit self, address: Str, take answer: Answer) -> Outcome {
       :file(version)
     }
     :unchanged => {
-      @tally.unchanged += 1
+      @tally.unchanged.add(address)
       return previous else panic("only a conditional request finds a file unchanged")
     }
     :doubtful(reason) => return @doubt(address, previous) else :absent(reason)

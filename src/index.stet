@@ -5,6 +5,7 @@ import ./addresses { Target }
 
 pub type Index {
   pub readonly address: Text,  // its own, after any redirects
+  pub readonly is_json: Bool,
   by_name: Map<Text, Set<Target>> = Map(),
   by_tail: Map<Text, Set<Target>> = Map(),  // `a.b.c` is here as `b.c` and as `c`
 }
@@ -12,8 +13,8 @@ pub type Index {
 // Reads a JSON object from names to addresses, or else an HTML page of links. `address` is the
 // index's own. Returns none if it has no names.
 pub fn parse(source: Str, address: Str) -> Index? {
-  var index = Index { address }
-  if source.trim().starts_with("\{") {
+  var index = Index { address, is_json: source.trim().starts_with("\{") }
+  if index.is_json {
     for name, reference in try json.try_decode<Map<Text, Text>>(source) {
       index.add(name, try addresses.resolve(address, reference))
     }

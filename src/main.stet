@@ -56,8 +56,10 @@ fn run(options: Options) {
   claim before folder.replace_with(_, _) {
     crawl.explore returned _
       and Remote.read_index never failed
-      and confirm.same_site returned _
+      and confirm.same_sites returned _
+      and confirm.same_site never failed
       and confirm.changes returned _
+      and confirm.all_familiar returned _
   }
 
   // Nor is it touched if the second read of an index found something else.
@@ -110,31 +112,23 @@ fn run(options: Options) {
   if seeds.is_empty() { fail Failure.refused("none of the names is in the index") }
 
   yesterday = folder.read(options.out.path(), home)
-  landmarks = confirm.landmarks(yesterday.outcomes, shelf[0].index.address)
+  pasts = confirm.pasts(server, yesterday.outcomes, shelf)
   scopes = shelf.map(manual => copy manual.scope)
   (found, tally) = crawl.explore(server, order, scopes, budget.limit_for(allowance), yesterday)
-  confirm.same_site(server, shelf[0].index.address, landmarks, tally)
+  asked = manuals.asked(shelf, order.wishes, options.pin)
+  confirm.same_sites(server, pasts, tally, asked)
 
   // If a sign-in page or an outage took over halfway, what was fetched isn't the documentation.
-  queries: List<Text> =
-    order.wishes.flat_map(wish => manuals.queries(shelf, wish.name).map(query => copy query))
-  asked = queries + options.pin
+  looked_up = asked.queries + asked.pins
   for address in given {
     manual = shelf.first_where(each => each.given.has(address)) else panic("it was read")
-    if not server.read_index(address).agrees_with(manual.index, asked) {
+    if not server.read_index(address).agrees_with(manual.index, looked_up) {
       fail remote.Unreachable { address, reason: "it changed during the run" }
     }
   }
 
   confirm.changes(server, found, tally, seeds.keys())
-
-  // A sign-in page may also have one title at the index's address, and another at a pinned one.
-  is_index_familiar = order.wishes.any(wish => not wish.targets.is_empty())
-    or options.pin.any(pin => not manuals.look_up_whole(shelf, pin).is_empty())
-  if not is_index_familiar and tally.has_everything_changed() {
-    reason = "it has none of the names, and no file is like yesterday's"
-    fail remote.Unreachable { address: given[0], reason }
-  }
+  confirm.all_familiar(pasts, tally, asked)
 
   packed = pack.assemble(found, order) catch refusal {
     fail Failure.refused(report.refusal(refusal, order, found))

@@ -33,6 +33,7 @@ shared type Docs {
   good_answers: Int = 0,
   bad_answers: Int = Int.max_value(),
   requests: Int = 0,
+  sent_whole: List<Text> = [],
   outage: FakeResponse? = none,
   later_index: Text? = none,
 }
@@ -62,6 +63,7 @@ Docs is Peers {
 
     etag = "\"{codec.hex(sha256.sha256(body)[..4])}\""
     status = if request.header("if-none-match") == etag { 304 } else { 200 }
+    if status == 200 { @sent_whole.push(path) }
     FakeResponse { status, headers: [("etag", etag)], body }
   }
 }
@@ -1389,5 +1391,105 @@ test "failing files are counted over all manuals" {
     }
 
     expect pack_all([x(), y()]).exit_code == 3 and files_in() == before
+  })
+}
+
+// Y's index, on its own server or on X's.
+fn each_y() -> Text { each(y(), x("y/index.json")) }
+
+test "a sign-in page for one manual stops the run, however well the other is" {
+  set_time_limit(120s)
+  with_two("Vec\nValue\nuser.login", () => {
+    index = each_y()
+    if each(false, true) {
+      Peers.files["x/vec.html"].add("<a href={index}/../error.html></a>")
+    }
+
+    _ = pack_all([x(), index])
+    before = files_in()
+    page = sign_in_page("<title>Wi-Fi</title><a href=/login>{each("login", "Go")}</a>")
+    is_redirected = each(false, true)
+    for path in ["y/index.json", "y/value.html", "y/error.html"] {
+      if is_redirected { Peers.files[path] = ">/login" } else { Peers.faults[path] = page }
+    }
+
+    Peers.faults["login"] = page
+    expect pack_all(each([x(), index], [index, x()])).exit_code == 3 and files_in() == before
+    expect pack_all([index]).exit_code != 0 and files_in() == before
+  })
+}
+
+test "a sign-in page at one index doesn't cost that manual its pages, whatever answers for them" {
+  set_time_limit(120s)
+  with_two("Vec\nValue", () => {
+    index = each_y()
+    if each(false, true) {
+      Peers.files["x/vec.html"].add("<a href={index}/../value.html></a>")
+    }
+
+    _ = pack_all([x(), index])
+    before = files_in()
+    Peers.faults["y/index.json"] = sign_in_page()
+    Peers.faults["y/value.html"] = each(
+      FakeResponse { status: 404 },
+      FakeResponse { status: 500 },
+      FakeResponse { status: 503 },
+      sign_in_page(),
+      sign_in_page("<title>Blocked</title>"),
+    )
+    result = pack_all([x(), index])
+
+    // If X links to the page, its copy may stand in.
+    expect result.exit_code == if result.stdout.contains(unchecked) { 0 } else { 3 }
+    expect before.all((name, _) => files_in().has(name)) and not has("Welcome aboard")
+    expect not has("Blocked")
+  })
+}
+
+test "a sign-in page isn't taken for a manual's page because it has no title either" {
+  with_two("Vec\nValue", () => {
+    Peers.files["y/value.html"] = "x".repeat(60)
+    _ = pack_all([x(), y()])
+    for path in ["y/index.json", "y/value.html"] {
+      Peers.faults[path] = sign_in_page("<a href=/terms>Sign in</a>")
+    }
+
+    expect pack_all([x(), y()]).exit_code == 3
+  })
+}
+
+test "a manual may lose all of my names, and its pages with them" {
+  with_two("Vec\nValue", () => {
+    _ = pack_all([x(), y()])
+    if each(false, true) {
+      Peers.files["y/index.json"] = "<a href=error.html>Error</a>"
+    } else {
+      Peers.files["y/index.json"] = `{"Error": "error.html"}`
+      Peers.faults["y/value.html"] = FakeResponse { status: 404 }
+    }
+
+    expect pack_all([x(), y()]).exit_code == 0 and kept() == "x/vec"
+  })
+}
+
+test "a manual with none of my names doesn't answer for a dropped manual, or for a shared picture" {
+  with_two("Vec\nValue", () => {
+    Peers.files["z/index.html"] = "<a href=z.html>Z</a>"
+    Peers.files["x/vec.html"].add("<img src=/logo.png>")
+    Peers.files["logo.png"] = "LOGO"
+    _ = pack_all([x(), y()])
+    for path in ["logo.png", "y/value.html"] { Peers.faults[path] = FakeResponse { status: 404 } }
+    expect pack_all([x("z/index.html"), x()]).exit_code == 0 and kept() == "x/vec"
+  })
+}
+
+test "checking for a sign-in page downloads no kept page when a manual is dropped" {
+  with_two("Vec\nValue", () => {
+    link_the_manuals()
+    index = each_y()
+    _ = pack_all([x(), index])
+    Peers.sent_whole.clear()
+    expect pack_all([each(x(), index)]).exit_code == 0
+    expect Peers.sent_whole.all(path => path.ends_with("index.json"))
   })
 }

@@ -15,6 +15,31 @@ pub fn add(edit manuals: List<Manual>, take manual: Manual) {
   }
 }
 
+// Returns the longest start that an address shares with the index's, before or after redirects.
+// Either may mislead, since a sign-in page can be at the end of a redirect too.
+pub fn Manual.common_start(self, address: Str) -> Str {
+  var longest = address.common_prefix(@index.address)
+  for start in @given {
+    common = address.common_prefix(start)
+    if common.size > longest.size { longest = common }
+  }
+
+  longest
+}
+
+// Whether the index has any of the names or pins, whatever the other manuals have.
+pub fn Manual.knows_any(self, asked: Asked) -> Bool {
+  asked.queries.any(query => not @index.look_up(query).is_empty())
+    or asked.pins.any(pin => not @index.look_up_whole(pin).is_empty())
+}
+
+// All that's looked up in the indexes.
+pub data Asked { queries: List<Text>, pins: List<Text> }
+
+pub fn asked(manuals: [Manual], wanted: [Wish], pins: [Text]) -> Asked {
+  Asked { queries: wanted.flat_map(wish => queries(manuals, wish.name)), pins }
+}
+
 // Returns the places in every manual that has all of the name.
 pub fn look_up_whole(manuals: [Manual], name: Str) -> List<Target> {
   manuals.flat_map(manual => manual.index.look_up_whole(name))
@@ -24,7 +49,7 @@ fn any_has(manuals: [Manual], name: Str) -> Bool { not look_up_whole(manuals, na
 
 // Returns what a name is looked up as. An index may have `Vec` and no `Vec::push`, so that includes
 // the name without its last part, unless a manual has its last two together.
-pub fn queries(manuals: [Manual], name: Str) -> List<Str> {
+fn queries(manuals: [Manual], name: Str) -> List<Text> {
   [.., last_two, last] = index.tails(name) else return [name]
   if any_has(manuals, last_two) { return [name] }
   [name, name[..name.size - last.size].trim_end_chars(index.separators)]

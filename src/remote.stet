@@ -77,7 +77,7 @@ fn redirect_target(address: Str, response: web.Response) -> Text? {
   addresses.resolve(address, try response.header("location"))?.address
 }
 
-fn Remote.allows(self, address: Str) -> Bool {
+pub fn Remote.allows(self, address: Str) -> Bool {
   @allowed.any(
     origin => addresses.resolve(origin, "/") is some(top) and address.starts_with(top.address)
   )

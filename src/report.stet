@@ -8,7 +8,7 @@ pub fn lines(order: Order, found: Site, tally: Tally, packed: Pack) -> List<Text
   pages = packed.pages.size.with_noun("page", "pages")
   var all: List<Text> = [
     "Packed {pages} in {packed.size().with_commas()} of {order.allowance.with_commas()} bytes.",
-    "Downloaded {tally.downloaded.with_noun("file", "files")}, and found {tally.unchanged} unchanged.",
+    "Downloaded {tally.downloaded.with_noun("file", "files")}, and found {tally.unchanged.size} unchanged.",
   ]
   for address in tally.unchecked {
     all.push("Couldn't recheck, so took as unchanged: {address}")
