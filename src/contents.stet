@@ -67,6 +67,8 @@ fn add_wish(edit page: Document, wish: Wish, home: Str) {
   page.add("</div>\n")
 }
 
+pub fn heading(index_address: Str) -> Html { "<h3>{index_address}</h3>\n" }
+
 pub fn row(file: Str, title: Str, is_pinned: Bool) -> Html {
   mark = if is_pinned { " (pinned)" } else { "" }
   "<div><a href=\"{file}\">{title}</a>{mark}</div>\n"

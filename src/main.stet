@@ -107,7 +107,8 @@ fn run(options: Options) {
   home = addresses.origin(shelf[0].index.address)
   server.home = home
   pins = options.pin.flat_map(pin => find_pin(shelf, pin))
-  order = Order { wishes: manuals.wishes(shelf, names), pins, allowance, home }
+  wishes = manuals.wishes(shelf, names)
+  order = Order { wishes, pins, allowance, home, sections: manuals.sections(shelf) }
   seeds = order.seeds()
   if seeds.is_empty() { fail Failure.refused("none of the names is in the index") }
 

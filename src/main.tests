@@ -1493,3 +1493,18 @@ test "checking for a sign-in page downloads no kept page when a manual is droppe
     expect Peers.sent_whole.all(path => path.ends_with("index.json"))
   })
 }
+
+test "each manual has a line that counts its pages, after the first line" {
+  with_two("Vec\nValue", () => {
+    link_the_manuals()
+    Peers.files["y/latest"] = ">index.json"
+    (from_x, from_y) = ("From {x()}: 2 pages", "From {y()}: 1 page")
+    expect pack_all([x(), y("y/latest"), y()]).stdout.lines()[1..3] == [from_x, from_y]
+    expect pack_all([y(), x()]).stdout.lines()[1..3] == [from_y, from_x]
+    expect pack_all([x(), y()], "--within / --within ./").stdout.lines()[1..3]
+      == ["From {x()}: 3 pages", from_y]
+
+    write_file("names", "io::Error")
+    expect pack_all([x(), y()]).stdout.contains("From {y()}: 0 pages\nDownloaded")
+  })
+}

@@ -79,3 +79,11 @@ pub fn wishes(manuals: [Manual], names: Str) -> List<Wish> {
 fn places(manuals: [Manual], name: Str) -> List<Target> {
   Set.of(matches(manuals, name).flat_map(tail => look_up_whole(manuals, tail))).keys()
 }
+
+// One of several manuals, as the folder knows it. `address` is its index's, after any redirects.
+pub data Section { address: Text }
+
+pub fn sections(manuals: [Manual]) -> List<Section> {
+  if manuals.size < 2 { return [] }
+  manuals.map(manual => Section { address: manual.index.address })
+}

@@ -6,14 +6,26 @@ import ./contents
 import ./document { Document, FileName, Slot }
 import ./formats
 import ./manifest
-import ./manuals { Wish }
+import ./manuals { Section, Wish }
 import ./pieces { Piece, PieceId, Pieces }
 import ./plan
 import ./remote { Version }
 import ./site { Site }
 
-// What the user asked for. `pins` are addresses.
-pub data Order { wishes: List<Wish>, pins: List<Text>, allowance: Size, home: Text }
+// What the user asked for. `pins` are addresses. There's a section for each manual, unless there's
+// only one.
+pub data Order {
+  wishes: List<Wish>,
+  pins: List<Text>,
+  allowance: Size,
+  home: Text,
+  sections: List<Section> = [],
+}
+
+// Returns the position of the section that a page belongs to.
+pub fn Order.section_of(self, page: Str) -> Int? {
+  @sections.find_max_by(section => section.address.common_prefix(page).size)
+}
 
 // Returns the importance that pages start with. Each use of a name is worth 1, and so is a pin.
 pub fn Order.seeds(self) -> Map<Text, F64> {
@@ -72,7 +84,7 @@ pub fn assemble(found: Site, order: Order) -> Pack {
   }
 
   items = list_items(found, order)
-  offered = pieces_for(found, items)
+  offered = pieces_for(found, items, order.sections)
   pins = routes_to(found, order.pins)
   absent_page = contents.absent_page(order.home).into_text()
   needed = absent_page.size + contents.bare_top_size + pieces.room_for(offered, pins)
@@ -182,6 +194,7 @@ type Item {
   importance: F64,
   is_page: Bool,
   is_pinned: Bool,
+  section: Int?,
 }
 
 // Returns the items in the order that the contents page lists them.
@@ -200,10 +213,11 @@ fn list_items(found: Site, order: Order) -> List<Item> {
     is_page =
       is_pinned or extension == "html" or (importance > 0.0 and extension != formats.unknown)
     file = version.document.file_name(address)
-    items.push(Item { address, version, file, importance, is_page, is_pinned })
+    section = if is_page { order.section_of(address) } else { none }
+    items.push(Item { address, version, file, importance, is_page, is_pinned, section })
   }
 
-  items.sort_by(item => (not item.is_pinned, -item.importance))
+  items.sort_by(item => (item.section else 0, not item.is_pinned, -item.importance))
   items
 }
 
@@ -224,12 +238,22 @@ fn Item.contents_row(self) -> Text {
   contents.row(@file, if title.is_empty() { path } else { title }, @is_pinned).into_text()
 }
 
-fn pieces_for(found: Site, items: [Item]) -> Pieces {
+fn pieces_for(found: Site, items: [Item], sections: [Section]) -> Pieces {
   proved require every item in items { is_fetched(found, item) }
   claim are_pieces_for(found, items, result)
 
   var offered = Map<PieceId, Piece>()
   for item in items {
+    // Rows are written in the order of their pieces, so a heading goes in before its first row.
+    var heading = List<PieceId>()
+    if item.section is some(at) {
+      heading.push(:heading(sections[at].address))
+      offered[heading[0]] = Piece {
+        needs: [],
+        row: contents.heading(sections[at].address).into_text(),
+      }
+    }
+
     offered[PieceId.entry(item.address)] = Piece {
       needs: [:file(item.file)],
       line: manifest.line(item.address, item.file, item.version),
@@ -237,7 +261,9 @@ fn pieces_for(found: Site, items: [Item]) -> Pieces {
 
     offered[PieceId.file(item.file)] = file_piece(found, item)
     offered[PieceId.page(item.address)] = Piece { needs: [:entry(item.address)] }
-    offered[item.listed_by()].row = item.contents_row()
+    edit listing = offered[item.listed_by()]
+    listing.row = item.contents_row()
+    listing.needs.append(heading)
   }
 
   for address, outcome in found.outcomes {

@@ -274,3 +274,31 @@ test "the room that a pin takes doesn't depend on any other page, or on the name
   room = room_for_pin(site_of(own), [])
   expect assemble(site_of(own + rest), order(names, room, ["pin"])).size() == room
 }
+
+// The manuals' indexes are at x/index, y/index and so on.
+fn sections_at(folders: Str) -> List<Section> {
+  folders.words().map(folder => Section { address: "{home}/{folder}/index" })
+}
+
+// Returns the headings and the titles on the contents page.
+fn Pack.outline(self) -> Text {
+  listing = @files["index.html"].utf8_lossy()
+  rows = (listing.cut_text("Packed pages</h2>\n").1 else "").trim().lines()
+  rows.map(row => row.cut_text("</").0.cut_last('>').1 else "").join(" ").replace(home, "")
+}
+
+test "pages are listed under the index that has most in common with them, or the earlier one" {
+  found = site_of([("y/a", ""), ("x/b.png", "MAP"), ("other", ""), ("yy", ""), ("x/pin", "")])
+  wanted = order(["y/a", "y/a", "x/b.png"], 100_000, ["x/pin"])
+  expect assemble(found, Order { ..wanted, sections: sections_at("x z y") }).outline()
+    == "/x/index /x/pin /x/b.png /other /y/index /y/a /yy"
+  expect assemble(found, wanted).outline() == "/x/pin /y/a /x/b.png /other /yy"
+}
+
+test "a pin pays for no other manual's heading" {
+  found = site_of([("x/pin", ""), ("y/a", "")])
+  alone = Order { ..order([], 100_000, ["x/pin"]), sections: sections_at("x") }
+  allowance = Size(assemble(site_of([("x/pin", "")]), alone).size())
+  both = Order { ..order(["y/a"], allowance, ["x/pin"]), sections: sections_at("y x") }
+  expect assemble(found, both).outline() == "/x/index /x/pin"
+}

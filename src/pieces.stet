@@ -4,12 +4,14 @@ import ./document { Document }
 import ./plan { Candidate, Part }
 
 // An `entry` lists an address. It's apart from its `file`, since several may have the same one. A
-// `page` has at most a row of its own, and needs an entry and each `redirect` that leads there.
+// `page` has at most a row of its own, and needs an entry and each `redirect` that leads there. A
+// row needs its manual's `heading`, if there are several.
 pub type PieceId =
   | entry(address: Text)
   | file(name: Text)
   | redirect(address: Text)
   | page(address: Text)
+  | heading(address: Text)
 
 pub data Piece {
   needs: List<PieceId>,

@@ -8,8 +8,14 @@ pub fn lines(order: Order, found: Site, tally: Tally, packed: Pack) -> List<Text
   pages = packed.pages.size.with_noun("page", "pages")
   var all: List<Text> = [
     "Packed {pages} in {packed.size().with_commas()} of {order.allowance.with_commas()} bytes.",
-    "Downloaded {tally.downloaded.with_noun("file", "files")}, and found {tally.unchanged.size} unchanged.",
   ]
+  for at, section in order.sections {
+    own = packed.pages.count(page => order.section_of(page) == at)
+    all.push("From {section.address}: {own.with_noun("page", "pages")}")
+  }
+
+  downloaded = tally.downloaded.with_noun("file", "files")
+  all.push("Downloaded {downloaded}, and found {tally.unchanged.size} unchanged.")
   for address in tally.unchecked {
     all.push("Couldn't recheck, so took as unchanged: {address}")
   }
