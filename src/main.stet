@@ -108,7 +108,7 @@ fn run(options: Options) {
   server.home = home
   pins = options.pin.flat_map(pin => find_pin(shelf, pin))
   wishes = manuals.wishes(shelf, names)
-  order = Order { wishes, pins, allowance, home, sections: manuals.sections(shelf) }
+  order = Order { wishes, pins, allowance, home, sections: manuals.sections(shelf, wishes) }
   seeds = order.seeds()
   if seeds.is_empty() { fail Failure.refused("none of the names is in the index") }
 

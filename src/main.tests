@@ -1508,3 +1508,27 @@ test "each manual has a line that counts its pages, after the first line" {
     expect pack_all([x(), y()]).stdout.contains("From {y()}: 0 pages\nDownloaded")
   })
 }
+
+test "no manual is crowded out, and the earlier one has the better right" {
+  set_time_limit(120s)
+  with_two("", () => {
+    Peers.files["x/vec.html"].add(" ".repeat(400_000))
+    Peers.files["y/value.html"].add(" ".repeat(300_000))
+    for at in 0..100 {
+      Peers.files["x/vec.html"].add("<a href={at}.html></a>")
+      Peers.files["x/{at}.html"] = "<title>linked</title>" + " ".repeat(20_000)
+    }
+
+    (is_x_first, options, allowance, more_names, pages) = each(
+      (true, "", "1MB", "", "x/vec y/value"),
+      (true, "", "600kB", "", "x/vec"),
+      (false, "", "600kB", "", "y/value"),
+      (false, "--pin Vec", "600kB", "", "x/vec"),
+      (true, "", "600kB", "Error", "x/error x/vec y/error"),
+    )
+    write_file("names", "{"Vec\n".repeat(100)}Value\n{more_names}")
+    indexes = if is_x_first { [x(), y()] } else { [y(), x()] }
+    expect pack_all(indexes, "--within ./ {options}", allowance).exit_code == 0
+    expect kept().replace("linked ", "") == pages
+  })
+}

@@ -80,10 +80,15 @@ fn places(manuals: [Manual], name: Str) -> List<Target> {
   Set.of(matches(manuals, name).flat_map(tail => look_up_whole(manuals, tail))).keys()
 }
 
-// One of several manuals, as the folder knows it. `address` is its index's, after any redirects.
-pub data Section { address: Text }
+// One of several manuals, as the folder knows it. `address` is its index's, after any redirects,
+// and `named` has the addresses that the names find in that index.
+pub data Section { address: Text, named: Set<Text> = Set() }
 
-pub fn sections(manuals: [Manual]) -> List<Section> {
+pub fn sections(manuals: [Manual], wanted: [Wish]) -> List<Section> {
   if manuals.size < 2 { return [] }
-  manuals.map(manual => Section { address: manual.index.address })
+  tails = wanted.flat_map(wish => matches(manuals, wish.name))
+  manuals.map(manual => {
+    targets = tails.flat_map(tail => manual.index.look_up_whole(tail))
+    Section { address: manual.index.address, named: Set.of(targets.map(each => copy each.address)) }
+  })
 }

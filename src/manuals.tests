@@ -39,3 +39,10 @@ test "a place that two manuals give counts once" {
   two = manuals_of([`{"a": "a"}`, `{"a": "https://0.example/a"}`])
   expect pages(two, "a") == "0/a"
 }
+
+test "a manual's section has just what the names find in its own index" {
+  two = manuals_of([`{"io::Error": "error", "Vec": "vec"}`, `{"Error": "error", "push": "push"}`])
+  found = sections(two, wishes(two, "io::Error\nVec::push")).map(section => section.named.keys())
+  expect found == [["https://0.example/error", "https://0.example/vec"], ["https://1.example/push"]]
+  expect sections(two[..1], wishes(two, "Vec")).is_empty()
+}

@@ -7,7 +7,7 @@ import ./document { Document, FileName, Slot }
 import ./formats
 import ./manifest
 import ./manuals { Section, Wish }
-import ./pieces { Piece, PieceId, Pieces }
+import ./pieces { Piece, PieceId, Pieces, Shortlist }
 import ./plan
 import ./remote { Version }
 import ./site { Site }
@@ -28,15 +28,17 @@ pub fn Order.section_of(self, page: Str) -> Int? {
 }
 
 // Returns the importance that pages start with. Each use of a name is worth 1, and so is a pin.
-pub fn Order.seeds(self) -> Map<Text, F64> {
-  var seeds = Map.of(@pins, pin => (copy pin, 1.0))
+pub fn Order.seeds(self) -> Map<Text, F64> { @with_weights(Map.of(@pins, pin => (copy pin, 1.0))) }
+
+// Adds the weight that the names give to each address.
+fn Order.with_weights(self, take weights: Map<Text, F64>) -> Map<Text, F64> {
   for wish in @wishes {
     for target in wish.targets {
-      seeds.get_or_insert(target.address, 0.0) += F64(wish.uses) / F64(wish.targets.size)
+      weights.get_or_insert(target.address, 0.0) += F64(wish.uses) / F64(wish.targets.size)
     }
   }
 
-  seeds
+  weights
 }
 
 pub type Pack {
@@ -76,7 +78,8 @@ pub fn assemble(found: Site, order: Order) -> Pack {
   claim if succeeds { are_copies(found, result.names, result.files) }
   claim if succeeds { has_own_files(result.files) }
 
-  // The list of names can't cause the pins to be refused, since `needed` leaves it out.
+  // Neither first pages nor the list of names can cause the pins to be refused, since `needed`
+  // leaves them out.
   claim if fails Refusal.too_small(needed) { needed > order.allowance }
 
   for pin in order.pins {
@@ -87,12 +90,16 @@ pub fn assemble(found: Site, order: Order) -> Pack {
   offered = pieces_for(found, items, order.sections)
   pins = routes_to(found, order.pins)
   absent_page = contents.absent_page(order.home).into_text()
-  needed = absent_page.size + contents.bare_top_size + pieces.room_for(offered, pins)
+  own_size = absent_page.size + contents.bare_top_size
+  needed = own_size + pieces.room_for(offered, pins)
+  reserved =
+    pieces.reserve(offered, pins, shortlists(found, order, items), order.allowance - own_size)
 
-  // The list of names gets up to a twentieth of what the pins leave.
-  top = contents.top(order.wishes, (order.allowance - needed) / 20, order.home)
+  // The list of names gets up to a twentieth of what the pins leave, but no first page's room.
+  spare = order.allowance - own_size - pieces.room_for(offered, reserved)
+  top = contents.top(order.wishes, min((order.allowance - needed) / 20, spare), order.home)
   room = order.allowance - absent_page.size - top.body.size
-  kept = pieces.choose(offered, pins, candidates_of(items), room) catch plan.PinsTooLarge(_) {
+  kept = pieces.choose(offered, reserved, candidates_of(items), room) catch plan.PinsTooLarge(_) {
     fail Refusal.too_small(needed)
   }
 
@@ -227,7 +234,7 @@ fn Item.listed_by(self) -> PieceId {
   if @is_pinned or @version.document.extension == "html" {
     :entry(@address)
   } else {
-    :page(@address)
+    :row(@address)
   }
 }
 
@@ -260,8 +267,8 @@ fn pieces_for(found: Site, items: [Item], sections: [Section]) -> Pieces {
     }
 
     offered[PieceId.file(item.file)] = file_piece(found, item)
-    offered[PieceId.page(item.address)] = Piece { needs: [:entry(item.address)] }
-    edit listing = offered[item.listed_by()]
+    offered[PieceId.page(item.address)] = Piece { needs: [item.listed_by()] }
+    edit listing = offered.get_or_insert(item.listed_by(), Piece { needs: [:entry(item.address)] })
     listing.row = item.contents_row()
     listing.needs.append(heading)
   }
@@ -307,6 +314,25 @@ fn file_piece(found: Site, item: Item) -> Piece {
   needs = routes_to(found, found.live_needs(stored)) + redirects_among(found, dead)
   Piece { needs, document: stored }
 }
+
+// Returns what each manual may have as its first page. Like a pin, that pays only for the redirects
+// on its own way there.
+fn shortlists(found: Site, order: Order, items: [Item]) -> List<Shortlist> {
+  var weights = Map<Text, F64>()
+  for address, weight in order.with_weights(Map()) {
+    weights.get_or_insert(found.locate(address), 0.0) += weight
+  }
+
+  named = items.filter(item => item.is_page and weights.has(item.address))
+  ranked = named.sorted_by(item => (-rounded(weights[item.address]), item.address[..]))
+  order.sections.map(section => {
+    starts = section.named.keys().group_by(address => copy found.locate(address))
+    ranked.filter_map(item => routes_to(found, try starts.get(item.address)) + [item.listed_by()])
+  })
+}
+
+// Six sixths have to tie with one, though as floats they add up to less.
+fn rounded(weight: F64) -> F64 { (weight * F64(1 << 30)).round() }
 
 // A pinned page is kept anyway, so other pages' redirects to it only get room that's left over.
 fn candidates_of(items: [Item]) -> Map<PieceId, F64> {

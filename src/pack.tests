@@ -302,3 +302,112 @@ test "a pin pays for no other manual's heading" {
   both = Order { ..order(["y/a"], allowance, ["x/pin"]), sections: sections_at("y x") }
   expect assemble(found, both).outline() == "/x/index /x/pin"
 }
+
+// Each name is found in the manual whose folder it starts with.
+fn order_across(folders: Str, names: [Str], allowance: Size, pins: [Str] = []) -> Order {
+  sections = folders.words().map(folder => Section {
+    address: "{home}/{folder}/index",
+    named: Set.of(names.filter(name => name.starts_with(folder)).map(name => "{home}/{name}")),
+  })
+
+  Order { ..order(names, allowance, pins), sections }
+}
+
+test "a first page is the one with the most weight from names, and a tie goes by address" {
+  large = " ".repeat(50_000)
+  found =
+    site_of([("x/c", large), ("x/b", "<a href=c></a>" + large), ("x/a", ">x/c"), ("x/d", "500")])
+  (names, first) = each(
+    ("x/c x/b", "x/b"),
+    ("x/c x/c x/b", "x/c"),
+    ("x/a x/b", "x/b"),
+    ("x/a x/c x/b", "x/c"),
+    ("x/d x/d x/b", "x/b"),
+  )
+  expect assemble(found, order_across("x y", names.words().list(), 90_000)).listed() == first
+}
+
+test "six sixths of a use tie with one" {
+  found = site_of([("x/a", " ".repeat(50_000)), ("x/b", " ".repeat(50_000))])
+  var wanted = order_across("x y", ["x/b", "x/a"], 90_000)
+  targets = "a 1 2 3 4 5".words().map(page => Target { address: "{home}/x/{page}" })
+  wanted.wishes.truncate(1)
+  wanted.wishes.extend(List.filled(6, Wish { name: "a", uses: 1, targets }))
+  expect assemble(found, wanted).listed() == "x/a"
+}
+
+test "a pin adds no weight toward being the first page" {
+  large = " ".repeat(50_000)
+  found = site_of([("x/a", large), ("x/pin", ""), ("x/c", " ".repeat(45_000))])
+  wanted = order_across("x y", ["x/pin", "x/a"], 90_000, ["x/pin"])
+  expect assemble(found, wanted).listed() == "x/a x/pin"
+}
+
+test "nothing but the pins and earlier first pages takes a byte of a first page's room" (
+  mentions: List<(Mention, u8)>,
+  named: List<u8>,
+  is_picture: Bool,
+) {
+  first = if is_picture { "y/first.png" } else { "y/first" }
+  own: List<(Str, Str)> = [
+    ("x/pin", "<img src=map.png>"),
+    ("x/first", "<img src=map.png><a href=other></a>"),
+    ("x/map.png", "MAP"),
+    (first, "<img src=map.png>"),
+    ("y/map.png", "MAP"),
+  ]
+  var bare = order_across("x y", ["x/first", first], 100_000, ["x/pin"])
+  for edit wish in bare.wishes { wish.name = "too long to list ".repeat(1000) }
+  room = Size(assemble(site_of(own), bare).size())
+
+  all: List<Str> = own.map(file => file.0) + ["x/other", "x/old", "y/other", "z/first"]
+  other = mentions.map(((kind, to)) => kind.markup.replace("NAME", "/{all[Int(to) % all.size]}"))
+  markup = other.join("")
+  rest: List<(Str, Str)> = [
+    ("x/other", markup),
+    ("x/old", ">y/old"),
+    ("y/old", ">y/first.png"),
+    ("y/other", ""),
+    ("z/first", ""),
+  ]
+  rivals: [Str] = ["x/other", "y/other", "z/first"]
+  names = named.map(at => rivals[Int(at) % 3])
+  favorites =
+    List.filled(names.size + 1, ["x/first", first]).flat_map(pair => [pair[0][..], pair[1][..]])
+  packed = assemble(site_of(own + rest), order_across("x y z", favorites + names, room, ["x/pin"]))
+  expect packed.listed() == "x/first x/pin {first}"
+}
+
+// Sizes are in steps of 20 kB, and the allowance has 19 kB over for all the rest.
+test "each manual in turn gets the first page that a plain model gives it" (
+  pages: [(u8, u8); 9],
+  steps: u8,
+  pin: u8?,
+) {
+  paths = List.filled_by(9, at => "{["x", "y", "z"][at / 3]}/{at}")
+  sizes = pages.map(page => 1 + Int(page.0) % 4)
+  uses = pages.map(page => Int(page.1) % 3)
+  bodies = sizes.map(size => " ".repeat(size * 20_000))
+  var free = 4 + Int(steps) % 6, expected = Set<Int>()
+  allowance = Size(free * 20_000 + 19_000)
+  pinned: List<Int> = if pin is some(at) { [Int(at) % 9] } else { [] }
+  for at in pinned {
+    expected.add(at)
+    free -= sizes[at]
+  }
+
+  for manual in 0..3 {
+    var best: Int? = none
+    for at in 3 * manual..3 * manual + 3 {
+      fits = expected.has(at) or sizes[at] <= free
+      if fits and uses[at] > (best.map(other => uses[other]) else 0) { best = at }
+    }
+
+    if best is some(at) and expected.add(at) { free -= sizes[at] }
+  }
+
+  found = site_of(List.filled_by(9, at => (paths[at][..], bodies[at][..])))
+  names = List.filled_by(9, at => List.filled(uses[at], paths[at][..])).flat_map(each => each)
+  packed = assemble(found, order_across("x y z", names, allowance, pinned.map(at => paths[at][..])))
+  for at in expected { expect packed.pages.has("{home}/{paths[at]}") }
+}

@@ -4,13 +4,14 @@ import ./document { Document }
 import ./plan { Candidate, Part }
 
 // An `entry` lists an address. It's apart from its `file`, since several may have the same one. A
-// `page` has at most a row of its own, and needs an entry and each `redirect` that leads there. A
-// row needs its manual's `heading`, if there are several.
+// `page` has no bytes of its own, and needs the entry or the `row` that lists it, and each
+// `redirect` that leads there. What lists it needs its manual's `heading`, if there are several.
 pub type PieceId =
   | entry(address: Text)
   | file(name: Text)
   | redirect(address: Text)
   | page(address: Text)
+  | row(address: Text)
   | heading(address: Text)
 
 pub data Piece {
@@ -70,9 +71,32 @@ fn positions(pieces: Pieces, ids: [PieceId]) -> List<Size> {
 }
 
 // Returns the room that `pins` take, with all that they need.
-pub fn room_for(pieces: Pieces, pins: [PieceId]) -> Int {
+pub fn room_for(pieces: Pieces, pins: [PieceId]) -> Int { room_in(pieces, parts_of(pieces), pins) }
+
+fn room_in(pieces: Pieces, parts: [Part], ids: [PieceId]) -> Int {
+  plan.size_of(parts, plan.bundle(parts, positions(pieces, ids)))
+}
+
+// The ways for a manual to have a first page, from best to worst.
+pub type Shortlist = List<List<PieceId>>
+
+// Returns the pins, and after them, from each shortlist in turn, the first option that still fits.
+pub fn reserve(
+  pieces: Pieces,
+  pins: [PieceId],
+  shortlists: [Shortlist],
+  room: Int,
+) -> List<PieceId> {
+  var reserved = copy pins
+  if shortlists.is_empty() { return reserved }
+
   parts = parts_of(pieces)
-  plan.size_of(parts, plan.bundle(parts, positions(pieces, pins)))
+  for options in shortlists {
+    first = options.first_where(option => room_in(pieces, parts, copy reserved + option) <= room)
+    if first is some(option) { reserved.extend(option) }
+  }
+
+  reserved
 }
 
 // Returns the pieces to keep, in their order. `pages` has the importance of each candidate.

@@ -29,7 +29,7 @@ spec fn are_pieces_for(found: Site, items: [Item], offered: Pieces) -> Bool {
         item.address == address and piece.needs.has(PieceId.file(item.file))
       }
       :file(name) => is_file_piece(found, name, piece)
-      :redirect(_) | :page(_) | :heading(_) => true
+      :redirect(_) | :page(_) | :row(_) | :heading(_) => true
     }
   }
 }
