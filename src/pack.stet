@@ -63,6 +63,13 @@ pub fn assemble(found: Site, order: Order) -> Pack {
     every pin in order.pins { result.names.has(found.locate(pin)) }
   }
 
+  // So is every first page, whatever else wants its room.
+  claim if succeeds {
+    last pieces.reserve returned reserved and every id in reserved {
+      if id is :entry(address) { result.names.has(address) }
+    }
+  }
+
   claim if succeeds {
     every page in result.pages { result.names.has(page) }
   }

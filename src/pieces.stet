@@ -87,16 +87,67 @@ pub fn reserve(
   shortlists: [Shortlist],
   room: Int,
 ) -> List<PieceId> {
+  claim every pin in pins { result.has(pin) }
+
+  // It never takes more than there is, so it can't get the pins refused.
+  claim result == pins or room_for(pieces, result) <= room
+
+  // Each manual's choice is made once, in order, with just the pins and the earlier choices taken.
+  claim if succeeds { add_first_fit.calls.size == shortlists.size }
+  claim before add_first_fit(_, _, taken, options, limit) {
+    limit == room
+      and options == shortlists[add_first_fit.calls.size]
+      and if add_first_fit called {
+        last add_first_fit returned earlier and taken == earlier
+      } else {
+        taken == pins
+      }
+  }
+
+  // No later manual takes an earlier one's choice away.
+  claim if succeeds {
+    every add_first_fit returned chosen {
+      every id in chosen { result.has(id) }
+    }
+  }
+
   var reserved = copy pins
   if shortlists.is_empty() { return reserved }
 
   parts = parts_of(pieces)
   for options in shortlists {
-    first = options.first_where(option => room_in(pieces, parts, copy reserved + option) <= room)
-    if first is some(option) { reserved.extend(option) }
+    reserved = add_first_fit(pieces, parts, reserved, options, room)
   }
 
   reserved
+}
+
+fn add_first_fit(
+  pieces: Pieces,
+  parts: [Part],
+  taken: [PieceId],
+  options: Shortlist,
+  room: Int,
+) -> List<PieceId> {
+  proved require are_parts_of(parts, pieces)
+
+  // It adds the first option that fits, or nothing if none does.
+  claim (result == taken
+      and every option in options { not fits(pieces, parts, taken, option, room) })
+    or any at in 0..options.size {
+      result == taken + options[at]
+        and fits(pieces, parts, taken, options[at], room)
+        and every better in 0..at { not fits(pieces, parts, taken, options[better], room) }
+    }
+
+  claim result == taken or room_in(pieces, parts, result) <= room
+
+  first = options.first_where(option => fits(pieces, parts, taken, option, room)) else return taken
+  taken + first
+}
+
+fn fits(pieces: Pieces, parts: [Part], taken: [PieceId], option: [PieceId], room: Int) -> Bool {
+  room_in(pieces, parts, taken + option) <= room
 }
 
 // Returns the pieces to keep, in their order. `pages` has the importance of each candidate.
