@@ -1,0 +1,115 @@
+#!/usr/bin/env python3
+"""Runs the built program against two real servers of 1,500 pages each, which give only dates."""
+import json
+import os
+import re
+import subprocess
+import threading
+from http.server import BaseHTTPRequestHandler, ThreadingHTTPServer
+from pathlib import Path
+from urllib.parse import unquote
+
+PAGES = 1500
+ABSENT = "not-in-this-pack.html"
+DATE = "Thu, 07 Jan 2027 09:00:00 GMT"
+FONT = "font" * 50_000
+
+sent = []
+
+
+class Handler(BaseHTTPRequestHandler):
+    protocol_version = "HTTP/1.1"
+    disable_nagle_algorithm = True
+
+    def do_GET(self):
+        is_unchanged = self.headers["If-Modified-Since"] == DATE
+        self.send_response(304 if is_unchanged else 200)
+        self.send_header("Last-Modified", DATE)
+        if is_unchanged:
+            return self.end_headers()
+
+        address = self.server.origin + self.path
+        sent.append(address)
+        body = site[address].encode()
+        self.send_header("Content-Length", str(len(body)))
+        self.end_headers()
+        self.wfile.write(body)
+
+    def log_message(self, *_):
+        pass
+
+
+class Server(ThreadingHTTPServer):
+    request_queue_size = 64
+
+    def __init__(self, port):
+        super().__init__(("127.0.0.1", port), Handler)
+        self.origin = f"http://127.0.0.1:{self.server_port}"
+        threading.Thread(target=self.serve_forever, daemon=True).start()
+
+
+x, y = Server(int(os.environ["PORT"])), Server(0)
+site = {}
+for label, own, other in [("x", x, y), ("y", y, x)]:
+    site[f"{own.origin}/index.json"] = json.dumps({f"{label}{n}": f"{n}.html" for n in range(PAGES)})
+    site[f"{own.origin}/serif.woff2"] = FONT
+    for n in range(PAGES):
+        targets = [f"{server.origin}/{(2 * n + 1) % PAGES}.html" for server in (own, other)]
+        targets.append(f"{own.origin}/{(2 * n + 2) % PAGES}.html")
+        site[f"{own.origin}/{n}.html"] = (
+            f"<title>{own.origin}/{n}.html</title><style>@font-face{{src:url(serif.woff2)}}</style>"
+            + "".join(f'<a href="{target}">{target}</a>' for target in targets)
+            + "words " * (20_000 if own is y and n == 0 else 200)
+        )
+
+
+def folder():
+    return {path.name: path.read_text() for path in Path("docs").iterdir()}
+
+
+def pack(servers, allowance, code=0):
+    sent.clear()
+    command = [os.environ["PROGRAM"], "-", "--allowance", str(allowance), "--out", "docs"]
+    command += [f"--index={server.origin}/index.json" for server in servers]
+    names = "x0\n" * 100 + "y0::method\n"
+    run = subprocess.run(command, input=names, stdout=subprocess.PIPE, text=True, timeout=120)
+    assert run.returncode == code, run
+    assert sum(path.stat().st_size for path in Path("docs").iterdir()) <= allowance
+    return run.stdout.splitlines()
+
+
+def audit():
+    """Checks where each link leads, and returns the addresses of the pages that were kept."""
+    files = folder()
+    assert list(files.values()).count(FONT) == 1
+    home = re.search('data-home="(.*?)"', files[ABSENT])[1]
+    kept = {m[1]: name for name, text in files.items() if (m := re.search("<title>(http.*?)<", text))}
+    for page in kept.values():
+        links = re.findall(r'<a href="(.*?)\?(.*?)">(.*?)<', files[page])
+        assert len(links) == 3
+        for name, short, address in links:
+            assert name == kept.get(address, ABSENT)
+            assert (home if short[0] == "/" else "") + unquote(short) == address
+    return set(kept)
+
+
+lines = pack([x, y], 100_000_000)
+assert lines[1:3] == [f"From {server.origin}/index.json: 1,500 pages" for server in (x, y)], lines
+assert len(audit()) == 2 * PAGES
+
+pack([y, x], 100_000_000)
+assert len(audit()) == 2 * PAGES and all(address.endswith("/index.json") for address in sent)
+
+# Y's first page is large and little used, and still goes ahead of all that X's links to.
+pack([x, y], 350_000)
+yesterday = audit()
+assert {f"{x.origin}/0.html", f"{y.origin}/0.html"} <= yesterday
+
+pack([y], 350_000)
+assert not audit() & yesterday & set(sent)
+
+before = folder()
+x.shutdown()
+x.server_close()
+pack([y, x], 350_000, code=3)
+assert folder() == before
