@@ -49,6 +49,6 @@
 - The run stops if more than ten files are failing in all manuals together, with or without copies, or if an index is. It also stops if a file is failing in the crawl but not after the index's second read, or if one that was had in the crawl is failing when it's asked for again.
 - A dropped connection, 30 seconds of silence or a 429 stops the run at the third try, even if other tries gave 502, 503 or 504. A 408 or a 511 stops it at the first.
 - Each index is read again after the crawl. If it's gone, has another place for one of the user's names or pins, or shares no more than half of its names with the first read, as when a sign-in page has taken over, the run stops. It also stops if the index has none of the names or pins, and every file of yesterday's that was asked for is gone, or has another type or title. A file that gets an error counts with those, if any of yesterday's wasn't asked for. And it stops if yesterday's first three pages, apart from failing ones, are all answered with the index's own page. If the site really changed so, pack into a new folder.
-- Those checks hold for each manual by itself. Its first three pages are taken from the deepest folder that its index shares with any of its pages, by its address before or after redirects, and from servers that are still allowed. A server that gives no ETag may have to send one of them again. With two or more manuals, only its files in that folder count as yesterday's. The run then also stops if an HTML index has none of the names or pins, none of those files was asked for, and its first three pages are all gone, give errors, or have another type or title.
+- Those checks hold for each manual by itself. Its first three pages are taken from the deepest folder that its index shares with any of its pages, by its address before or after redirects, and from servers that are still allowed. If one was found unchanged by its date alone, a page that's being dropped is asked for first, and it's enough if that's gone or has another title than the index. With two or more manuals, only its files in that folder count as yesterday's. The run then also stops if an HTML index has none of the names or pins, none of those files was asked for, and its first three pages are all gone, give errors, or have another type or title.
 - A run that would keep no page is refused. So is one whose folder has a file that the manifest doesn't list, apart from .DS_Store and Thumbs.db. If the manifest is missing or damaged, any file that's named like a packed one is taken for one.
 - The contents page lists every kept page, apart from a picture that another page needs if there's no room for its row, and as many of the user's names as fit in a twentieth of the room that the pins leave, without taking a first page's.

@@ -3,6 +3,7 @@
 // read. So is each failing file, and each dead one that a page would be packed without. One outage
 // can't spoil both answers and yet leave the index alone.
 import tasks
+import ./addresses
 import ./crawl { Tally }
 import ./manuals { Asked, Manual }
 import ./remote { Remote, Types, Unreachable, Validators }
@@ -77,8 +78,13 @@ fn ask_again(server: Remote, address: Str, first: Outcome) -> Outcome? {
   }
 }
 
-// What one manual had in yesterday's folder. `landmarks` are a few of its pages, to know it by.
-pub type Past { manual: read Manual, addresses: Set<Text>, landmarks: Map<Text, Outcome> }
+// What one manual had in yesterday's folder. `landmarks` are a few of its `pages`, to know it by.
+pub type Past {
+  manual: read Manual,
+  addresses: Set<Text>,
+  pages: List<Text>,
+  landmarks: Map<Text, Outcome>,
+}
 
 pub fn pasts(server: Remote, yesterday: Map<Text, Outcome>, shelf: [Manual]) -> List<Past> {
   List.filled_by(shelf.size, at => past_of(server, yesterday, shelf, at))
@@ -98,6 +104,7 @@ fn past_of(server: Remote, yesterday: Map<Text, Outcome>, shelf: [Manual], at: S
   Past {
     manual,
     addresses: Set.of(own.filter(address => shelf.size == 1 or depth(manual, address) >= nearest)),
+    pages,
     landmarks: Map.of(chosen, address => (copy address, copy yesterday[address])),
   }
 }
@@ -123,6 +130,7 @@ fn depth(manual: Manual, address: Str) -> Int { manual.common_start(address).cou
 pub fn same_sites(server: Remote, all: [Past], tally: Tally, asked: Asked) {
   for past in all {
     own = tally.about(past.addresses)
+    if has_other_witness(server, past, own) { continue }
 
     // By itself, a manual that nothing leads to would be refused. Beside others, its pages would
     // just be dropped.
@@ -131,6 +139,22 @@ pub fn same_sites(server: Remote, all: [Past], tally: Tally, asked: Asked) {
       and not (past.manual.index.is_json or past.manual.knows_any(asked))
     same_site(server, past.manual.index.address, past.landmarks, own, is_suspect)
   }
+}
+
+// A server that has no tags would have to send a kept landmark again. But a page that's being
+// dropped shows just as well that the index's own page doesn't answer for everything.
+fn has_other_witness(server: Remote, past: Past, tally: Tally) -> Bool {
+  is_kept_by_date = past.landmarks.any(
+    (address, was) => tally.unchanged.has(address) and was.validators().etag is none
+  )
+  if not is_kept_by_date { return false }
+
+  index_address = past.manual.index.address
+  top = "{addresses.origin(index_address)}/"
+  dropped = past.pages.first_where(page => tally.unasked.has(page) and page.starts_with(top))
+    else return false
+  (now, index) = (follow(server, dropped), follow(server, index_address))
+  index is :file(_) and now is :file(_) | :gone(_) and now.compare(index) is :total
 }
 
 const unfamiliar = "it has none of the names, and no file is like yesterday's"
@@ -156,10 +180,8 @@ fn same_site(
 ) {
   if landmarks.is_empty() or (tally.unchanged.size > 0 and tally.unasked.is_empty()) { return }
 
-  // One that isn't kept today goes first, since a server that has no tags has to send it whole.
   var answers = List<(Outcome, Difference)>()
-  for address in landmarks.keys().sorted_by(each => not tally.unasked.has(each)) {
-    was = landmarks[address]
+  for address, was in landmarks {
     first = ask_again(server, address, was) else return
     now = if first is :moved(target) { follow(server, target) } else { first }
     if now is :failing(_) and not is_suspect { continue }  // It says nothing either way.

@@ -25,6 +25,7 @@ fn manuals() -> Map<Text, Text> {
 // TOKEN in a file is different at each request, and the index becomes `later_index` once it's read.
 // One that's in `later_faults` gets that answer after a run's second read of the index.
 // Once `good_answers` have run out, the next `bad_answers` requests get `outage`, if there is one.
+// With `has_only_dates`, there are no tags, and nothing is newer than a date that's sent.
 shared type Docs {
   files: Map<Text, Text> = manuals(),
   faults: Map<Text, FakeResponse> = Map(),
@@ -36,11 +37,13 @@ shared type Docs {
   sent_whole: List<Text> = [],
   outage: FakeResponse? = none,
   later_index: Text? = none,
+  has_only_dates: Bool = false,
 }
 
 Docs is Peers {
   fn respond(edit self, request: PeerRequest) -> FakeResponse {
     @requests += 1
+    if request.header("if-modified-since") is not none { return FakeResponse { status: 304 } }
     if @outage is some(response) and @bad_answers > 0 {
       if @good_answers == 0 {
         @bad_answers -= 1
@@ -64,7 +67,8 @@ Docs is Peers {
     etag = "\"{codec.hex(sha256.sha256(body)[..4])}\""
     status = if request.header("if-none-match") == etag { 304 } else { 200 }
     if status == 200 { @sent_whole.push(path) }
-    FakeResponse { status, headers: [("etag", etag)], body }
+    headers: List<(Text, Text)> = [(if @has_only_dates { "last-modified" } else { "etag" }, etag)]
+    FakeResponse { status, headers, body }
   }
 }
 
@@ -1486,11 +1490,13 @@ test "a manual with none of my names doesn't answer for a dropped manual, or for
 test "checking for a sign-in page downloads no kept page when a manual is dropped" {
   with_two("Vec\nValue", () => {
     link_the_manuals()
+    Peers.has_only_dates = each(false, true)
     index = each_y()
     _ = pack_all([x(), index])
     Peers.sent_whole.clear()
     expect pack_all([each(x(), index)]).exit_code == 0
-    expect Peers.sent_whole.all(path => path.ends_with("index.json"))
+    expect not kept().words().any(page => Peers.sent_whole.has("{page}.html"))
+    expect Peers.has_only_dates or Peers.sent_whole.all(path => path.ends_with("index.json"))
   })
 }
 
@@ -1530,5 +1536,15 @@ test "no manual is crowded out, and the earlier one has the better right" {
     indexes = if is_x_first { [x(), y()] } else { [y(), x()] }
     expect pack_all(indexes, "--within ./ {options}", allowance).exit_code == 0
     expect kept().replace("linked ", "") == pages
+  })
+}
+
+test "a sign-in page that says it's older than a pinned page doesn't cut the folder down to that" {
+  with_site([("a.html", "<title>A</title>"), ("b.html", "<title>B</title>")], () => {
+    Peers.has_only_dates = true
+    _ = run_command(command("--pin b.html"))
+    before = files_in()
+    Peers.outage = sign_in_page()
+    expect run_command(command("--pin b.html")).exit_code == 3 and files_in() == before
   })
 }
