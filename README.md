@@ -12,38 +12,49 @@ Then open docs/index.html. A link to a page that wasn't packed is marked **[abse
 | Argument | Meaning |
 |-|-|
 | `NAMES` | A file with a name on each line, or `-` for standard input. Repeat a name to give it more weight |
-| `--index URL` | An HTML page whose links are labeled with names, or JSON such as `{"json.load": "library/json.html#load"}` |
+| `--index URL` | An HTML page whose links are labeled with names, or JSON such as `{"json.load": "library/json.html#load"}`. Repeat it for each manual |
 | `--allowance SIZE` | The most bytes that the folder's files may add up to. `1MB` is 1,000,000, and `1MiB` is 1,048,576 |
 | `--out FOLDER` | A new, empty or previously packed folder. It's replaced whole, so it can't be `.` or a symbolic link |
-| `--pin PAGE` | A name in the index, or an address relative to it, that has to be kept. Can be repeated |
-| `--within PATH` | Follow links only to addresses that start with this, such as `/std/` |
+| `--pin PAGE` | A name in any index, or an address relative to the first, that has to be kept. Can be repeated |
+| `--within PATH` | Follow links only to addresses that start with this, such as `/std/` or `./`. It's relative to each index. Give it once, or once for each `--index` |
 | `--allow ORIGINS` | Other servers that may be called, for pictures and styles, such as `https://cdn.example` |
 
-It exits with 0 if it packed the folder, 1 if the pins or all pages can't be kept, 2 for a wrong argument, 3 if the server couldn't be reached or its answers changed during the run, and 4 for a problem with a file. After 1, 2 or 3, the folder's files are as they were.
+It exits with 0 if it packed the folder, 1 if the pins or all pages can't be kept, 2 for a wrong argument, 3 if a server couldn't be reached or its answers changed during the run, and 4 for a problem with a file. After 1, 2 or 3, the folder's files are as they were.
 
 ## How it chooses
-Each use of a name gives its page an importance of 1. A page passes half of its importance on, split evenly among the pages that it links to. The pins are kept first, and then the pages with the most importance per byte, where a picture or a style sheet that's already kept costs nothing more. That's a good choice, though not always the best possible one. Scripts aren't packed, and linked archives aren't downloaded.
+Each use of a name gives its page an importance of 1, split evenly if it finds several. A name such as `Vec::push` also finds `Vec`, unless an index has `Vec::push` itself. A page passes half of its importance on, split evenly among the pages that it links to. The pins are kept first, then each manual's first page if there are several, and then the pages with the most importance per byte, where a picture or a style sheet that's already kept costs nothing more. That's a good choice, though not always the best possible one. Scripts aren't packed, and linked archives aren't downloaded.
 
 A run works in memory. Packing 200 MB of Rust's documentation from a local server took 15 seconds and 1 GB. Pages that can't be kept are held too, and the search may look at five times as much of those.
+
+## Several manuals
+    tmp/main names.txt --within ./ --allowance 15MB --out docs \
+      --index https://doc.rust-lang.org/std/all.html \
+      --index https://docs.rs/serde_json/latest/serde_json/all.html
+
+They share the folder and the allowance, and links between them work. A name goes to the manuals that have its longest tail, so `io::Error` passes over one that has only `Error`. So that none is crowded out, each manual in turn gets a first page: the one that your names give the most weight, among those that still fit. Put the manual that matters most first.
+
+The contents page groups the pages by manual, and the run has a line for each, such as `From ADDRESS: 12 pages`. You can add, drop and reorder manuals without downloading the kept files again.
 
 ## Bad files on the server
 One bad file needn't cost you a page. The run exits with 0, and has a line for each:
 
 | Line | Meaning |
 |-|-|
-| `Missing on the server too: ADDRESS` | A picture, style sheet, font or frame gave 404 or 410 twice. Its pages are kept without it, and every run asks for it again |
+| `Missing on the server too: ADDRESS` | A picture, style sheet, font or frame gave 404 or 410 twice. Its pages are kept without it, and every run asks for it again. If it then gives another error, it stays missing, and has the next line too |
 | `Couldn't recheck, so took as unchanged: ADDRESS` | Yesterday's version stands in, because the file gave another error, or because it has changed and now needs a file that did |
 | `Couldn't get: ADDRESS` | The file keeps giving 502, 503 or 504, and there's no copy to stand in |
 
-A page is still left out if it needs a file that gave such an error and nothing can stand in, that was answered with a web page, or that's on a server that isn't allowed. More than ten files that keep giving 502, 503 or 504 are an outage, and the run stops with 3. It also does if a missing or failing file answers otherwise when it's asked for again at the end.
+A page is still left out if it needs a file that gave such an error and nothing can stand in, that was answered with a web page, or that's on a server that isn't allowed. More than ten files that keep giving 502, 503 or 504, in all manuals together, are an outage, and the run stops with 3. It also does if a missing or failing file answers otherwise when it's asked for again at the end.
 
 ## Sign-in pages
-A train's network may answer with its own sign-in page, as if that were the page that was asked for. So after the crawl, the index is read again. Then each answer that would change one of yesterday's pages, or be packed for a pin or a name, is asked for a second time. If either disagrees with the first, the run stops with 3. It also does if the index's own page answers for yesterday's pages.
+A train's network may answer with its own sign-in page, as if that were the page that was asked for. So after the crawl, each index is read again. Then each answer that would change one of yesterday's pages, or be packed for a pin or a name, is asked for a second time. If either disagrees with the first, the run stops with 3. It also does if an index's own page answers for yesterday's pages of that manual, however well the others are.
 
 These can't be told from a real change, so the sign-in page is packed and the run exits with 0:
 - It answers for the same page again when that's asked for later, while the index still gets through.
 - It has the real page's type and title, and nearly its size. Or the real page differs as much by itself at every request.
 - It answers everything from the start, one of its links has one of your names or you pinned an address, and there's no folder of yesterday's to tell it from.
+
+With several manuals, one whose index is a sign-in page from the start may get 0 pages, if yesterday's folder has no page at an address like that index's.
 
 A page that isn't named, pinned or in yesterday's folder is asked for only once. So a sign-in page may be packed in its place too, and the pages that only it led to are dropped.
 
@@ -53,13 +64,14 @@ The next run on a good network mends all this, unless the server goes by dates a
 **Proved** of the finished files, as they're handed over to be saved, whatever was fetched:
 - They fit in the allowance, with the contents page, the absent page and the manifest among them.
 - Every pin has its file. The planner turns the pins down only if they and what's listed as their needs don't fit in the room that it's given, and the size that's then asked for is more than the allowance. That this size is just enough, and that no other page or name adds to it, is only tested.
-- Each file but those three is a whole copy of one that was fetched and rewritten. Every need that was found in it has the name of the right file, which is in the folder, or the absent page's if the crawl recorded that need as dead. That only a 404 or a 410 is recorded so, and that the server has to say it twice, is only tested. Every link that was found has its page's name if that's kept, and otherwise the absent page's.
-- The same picture, of the same type, is in the folder at most once, however many pages and addresses it has.
+- The planner takes the manuals in order, and gives each the first page on its list that fits in the room that it's given, beside just the pins and the earlier first pages. That page has its file, and never gets the pins refused. That the lists have the right pages in the right order, and that this room is all that there is, is only tested.
+- Each file but those three is a whole copy of one that was fetched and rewritten. Every need that was found in it has the name of the right file, which is in the folder, or the absent page's if the crawl recorded that need as dead. That only a 404 or a 410 that the server says twice is recorded so, or an error for a need that was dead yesterday, is only tested. Every link that was found has its page's name if that's kept, and otherwise the absent page's.
+- The same picture or font, of the same type, is in the folder at most once, however many pages, manuals and addresses it has. Two drawings are the same only if the addresses in them are.
 
 These know a file by its name, which has at least 60 bits of a SHA-256 hash, and we assume that different files get different names. Where an address's redirects end is only tested. So is that unpinned pages are kept when there's room, and that a run isn't refused for another reason when it needn't be.
 
-Also proved: the folder is replaced only after the crawl, the second read of the index and the second round of requests, in that order, never after one of them or the check of yesterday's pages has reported a failure, and only if the two reads were found to agree. What counts as agreeing is only tested.
+Also proved: the folder is replaced only after the crawl, a second round of reading an index for each `--index`, and the second round of requests, in that order, never after one of them or the check of yesterday's pages has reported a failure, and only if each second read was found to agree. That the right indexes are read and compared, and what counts as agreeing, is only tested.
 
 **Checked on every run,** before anything is saved: a page that's offered to the planner needs nothing that's missing, apart from dead files, and the places for names in a file don't overlap or run past its end.
 
-**Only tested:** finding a page's needs and links, that rewriting keeps what a file means, telling your own files from packed ones, looking up names, spreading importance, what the contents page and the manifest say, the marks on absent links, conditional requests, yesterday's copy standing in, the lines about bad files, how far the search goes, and noticing a lost connection, an outage or a sign-in page. So is saving the files, and that a kill, a power cut, a failing disk or a second run leaves a whole folder, old or new. The folders have been audited by scripts and a small model of a browser, but not viewed in a real one.
+**Only tested:** finding a page's needs and links, that rewriting keeps what a file means, telling your own files from packed ones, looking up names, which manual a page belongs to, reusing files when the manuals change, spreading importance, what the contents page and the manifest say, the marks on absent links, conditional requests, yesterday's copy standing in, the lines about bad files, how far the search goes, and noticing a lost connection, an outage or a sign-in page. So is saving the files, and that a kill, a power cut, a failing disk or a second run leaves a whole folder, old or new. The folders have been audited by scripts and a small model of a browser, but not viewed in a real one.
