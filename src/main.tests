@@ -25,6 +25,7 @@ fn manuals() -> Map<Text, Text> {
 // TOKEN in a file is different at each request, and the index becomes `later_index` once it's read.
 // One that's in `later_faults` gets that answer after a run's second read of the index.
 // Once `good_answers` have run out, the next `bad_answers` requests get `outage`, if there is one.
+// The `spared` server has no outage.
 // With `has_only_dates`, there are no tags, and nothing is newer than a date that's sent.
 shared type Docs {
   files: Map<Text, Text> = manuals(),
@@ -36,6 +37,7 @@ shared type Docs {
   requests: Int = 0,
   sent_whole: List<Text> = [],
   outage: FakeResponse? = none,
+  spared: Text = "",
   later_index: Text? = none,
   has_only_dates: Bool = false,
 }
@@ -44,7 +46,7 @@ Docs is Peers {
   fn respond(edit self, request: PeerRequest) -> FakeResponse {
     @requests += 1
     if request.header("if-modified-since") is not none { return FakeResponse { status: 304 } }
-    if @outage is some(response) and @bad_answers > 0 {
+    if @outage is some(response) and @bad_answers > 0 and request.peer != @spared {
       if @good_answers == 0 {
         @bad_answers -= 1
         return response
@@ -1546,5 +1548,25 @@ test "a sign-in page that says it's older than a pinned page doesn't cut the fol
     before = files_in()
     Peers.outage = sign_in_page()
     expect run_command(command("--pin b.html")).exit_code == 3 and files_in() == before
+  })
+}
+
+test "an outage at one server, however it starts and ends, costs none of yesterday's pages" {
+  set_time_limit(120s)
+  with_two("Vec\nValue", () => {
+    _ = pack_all([x(), y()])
+    before = files_in()
+    Peers.files["y/value.html"].add("<img src=new.png>")
+    Peers.files["y/new.png"] = "NEW"
+
+    // Y's index, page and picture are each asked for twice.
+    Peers.spared = "docs"
+    Peers.good_answers = each(0..6)
+    is_lasting = each(false, true)
+    if not is_lasting { Peers.bad_answers = each(1, 2, 3) }
+    Peers.outage = each_outage()
+    code = pack_all(each([x(), y()], [y(), x()])).exit_code
+    expect code == 3 or (code == 0 and not is_lasting)
+    expect if code == 0 { kept() == "x/vec y/value" } else { files_in() == before }
   })
 }
