@@ -1,8 +1,7 @@
 # Notes
 
 ## Open questions
-- **What if a manual has none of my names, and its pages of yesterday's really are gone?** That looks like a sign-in page, and the checks hold for each manual by itself, so the run may stop with 3, though such a manual is otherwise no error. Leave that manual out for one run.
-- **What if a style sheet that was dead yesterday is back, but needs a font that gives 500?** The style sheet itself got no error, so it isn't dead any more, and by rule 2 its unchanged pages are dropped. The alternative is to go on without it.
+- **What if a page needs a picture, style sheet, font or frame that's skipped?** It can't be asked for, so by rule 2 the page is left out, and if it's pinned the run is refused. Skipping a manual's style sheet thus drops all its pages. The alternative is to keep such pages without the file, which would change rule 2.
 
 ## Rules that must always hold
 1. My folder is never bigger than my allowance, not by a byte, and not while it's being refreshed.
@@ -12,6 +11,7 @@
 5. A picture or a font that many pages or manuals share costs me its size once.
 6. Every link either opens its page or is marked as absent.
 7. Nothing but my pins and the earlier manuals' first pages takes the room of a manual's first page.
+8. Apart from reading the indexes, a run never asks for a skipped address, and the folder that it packs has no file from one.
 
 ## Other rules
 - The index is either an HTML page of links or a JSON object from names to addresses.
@@ -22,7 +22,10 @@
 - A new page that isn't named or pinned is asked for once, unless it's failing.
 - A name matches the longest tail of it that any index has, so `std::vec::Vec` and `Vec` both find `vec::Vec`. It goes to every manual that has that tail. If no manual has its last two parts together, it's also looked up, once, without its last part, and those places are listed second. All its places split its weight, and one that's found twice counts once.
 - A pin that's a name has to be in an index whole, and pins every place that it matches in any manual. A pinned address is relative to the first index.
-- If an index redirects, its final address is the one that pins and --within are relative to, and its server is the one whose links are followed. Indexes that end at the same address count once, as the first, with the first's --within.
+- If an index redirects, its final address is the one that pins, --within and --skip are relative to, and its server is the one whose links are followed. Indexes that end at the same address count once, as the first, with the first's --within.
+- Each --skip is resolved against every manual's index, and an address is skipped if it starts with any of the results, whatever --within and --allow say. One that's blank or malformed, or has a scheme other than http or https, exits with 2 before any request.
+- A link to a skipped address takes no share of its page's importance. A link that redirects to one does, as any link to a page that can't be had. A skipped page still takes its part of a name's weight, and can't be a first page.
+- An address that redirects to a skipped one is absent, and is reported as skipped if it's named or pinned. No copy stands in for it.
 - With two or more manuals, each gets a first page, in order. Of the pages that the names find in its index, it's the one that they give the most weight, among those that can be kept and fit beside the pins and the earlier first pages. Ties go by address. That weight comes from names alone, through any index, and adds up where redirects end. A page that's kept already may be the first page. It pays for its own redirects and its heading, and for no other page's.
 - A page belongs to the manual whose final address has the longest start in common with its own, or the earlier on a tie. With two or more, each has a "From" line, and each that has pages has a heading on the contents page.
 - A style sheet or a drawing is shared only where the addresses in it are the same too.
@@ -34,8 +37,8 @@
 - A frame or an embedded drawing that has links counts as one more page that its page mentions, and passes its share on.
 - Each run chooses afresh. A page of yesterday's that today's names don't lead to is dropped, and one that was looked at but not kept is downloaded again.
 - A linked file counts as a page if it's PDF, plain text, CSS, a WOFF font, SVG, PNG, JPEG, GIF, WebP, AVIF, MP4 or WebM. Any other, such as an archive, doesn't unless it's pinned. Unless it's pinned or a page needs it, it's given up as soon as its type is known, even if it's named, and counts toward the search's limit as an empty file does.
-- A 404 or a 410 makes a file absent, and dead. A page is kept without a dead need of any kind, whose reference then leads to the absent page. Every run asks for it again. A need that gets another error, is answered with a web page, or is on a server that isn't allowed rules its page out.
-- A need that was dead in yesterday's folder stays dead if it gets an error for which a copy would stand in. It has a "Couldn't recheck" line and a "Missing" line, which give its own address unless its redirects end where they did. A file of yesterday's that now redirects to it keeps its copy.
+- A 404 or a 410 makes a file absent, and dead. A page is kept without a dead need of any kind, whose reference then leads to the absent page. Every run asks for it again. A need that gets another error, is answered with a web page, is on a server that isn't allowed, or is skipped, even if it was dead yesterday, rules its page out.
+- A need that was dead in yesterday's folder stays dead if it gets an error for which a copy would stand in. It has a "Couldn't recheck" line and a "Missing" line, which give its own address unless its redirects end where they did. A file of yesterday's that now redirects to it keeps its copy. A dead style sheet that's back isn't dead any more, so its pages are dropped if it needs a font that gives an error.
 - Each dead need of a kept page is reported once, in order of address, by the address where its redirects end.
 - Every need that gave 404 or 410 is asked for again after the index's second read, and so are the redirects to it. Unless that ends in a 404 or a 410 too, the run stops. A need isn't newly dead if only a redirect that stands in from yesterday leads to the 404.
 - After an error other than 404 or 410, a body in br, zstd or deflate, a loop of redirects, or a redirect or meta refresh to a server that isn't allowed, yesterday's copy stands in if there is one, and the user is told. That holds at any step of a redirect, yesterday's or today's.
@@ -49,6 +52,7 @@
 - The run stops if more than ten files are failing in all manuals together, with or without copies, or if an index is. It also stops if a file is failing in the crawl but not after the index's second read, or if one that was had in the crawl is failing when it's asked for again.
 - A dropped connection, 30 seconds of silence or a 429 stops the run at the third try, even if other tries gave 502, 503 or 504. A 408 or a 511 stops it at the first.
 - Each index is read again after the crawl. If it's gone, has another place for one of the user's names or pins, or shares no more than half of its names with the first read, as when a sign-in page has taken over, the run stops. It also stops if the index has none of the names or pins, and every file of yesterday's that was asked for is gone, or has another type or title. A file that gets an error counts with those, if any of yesterday's wasn't asked for. And it stops if yesterday's first three pages, apart from failing ones, are all answered with the index's own page. If the site really changed so, pack into a new folder.
-- Those checks hold for each manual by itself. Its first three pages are taken from the deepest folder that its index shares with any of its pages, by its address before or after redirects, and from servers that are still allowed. If one was found unchanged by its date alone, a page that's being dropped is asked for first, and it's enough if that's gone or has another title than the index. With two or more manuals, only its files in that folder count as yesterday's. The run then also stops if an HTML index has none of the names or pins, none of those files was asked for, and its first three pages are all gone, give errors, or have another type or title.
+- Those checks hold for each manual by itself. Its first three pages are taken from the deepest folder that its index shares with any of its pages, by its address before or after redirects, and from servers that are still allowed. If one was found unchanged by its date alone, a page that's being dropped is asked for first, and it's enough if that's gone or has another title than the index. With two or more manuals, only its files in that folder count as yesterday's. The run then also stops if an HTML index has none of the names or pins, none of those files was asked for, and its first three pages are all gone, give errors, or have another type or title. It does even if they really were removed, so then leave that manual out for one run.
+- Those checks leave out yesterday's skipped files. If a JSON index's deepest folder has only skipped pages, none is asked for in their place. A page that redirects to the index's own address, whatever the query, is answered with the index's page even if that's skipped. What skipped files needed or linked to, apart from linked web pages, doesn't count as a file that wasn't asked for.
 - A run that would keep no page is refused. So is one whose folder has a file that the manifest doesn't list, apart from .DS_Store and Thumbs.db. If the manifest is missing or damaged, any file that's named like a packed one is taken for one.
 - The contents page lists every kept page, apart from a picture that another page needs if there's no room for its row, and as many of the user's names as fit in a twentieth of the room that the pins leave, without taking a first page's.
