@@ -53,7 +53,7 @@ pub fn explore(
   take yesterday: Yesterday,
 ) -> (Site, Tally) {
   var crawl = Crawl {
-    found: Site { scopes },
+    found: Site { scopes, skips: server.skips },
     yesterday: take yesterday.outcomes,
     dead_yesterday: take yesterday.dead,
     required: Set.of(order.pins),

@@ -1,4 +1,4 @@
-// tunnel (--index URL)... --allowance SIZE --out FOLDER [--pin PAGE]... NAMES
+// tunnel (--index URL)... --allowance SIZE --out FOLDER [--pin PAGE]... [--skip PATH]... NAMES
 import cli
 import client
 import error
@@ -16,6 +16,7 @@ import ./manuals { Manual }
 import ./pack { Order }
 import ./remote { Remote }
 import ./report
+import ./skips
 
 // Packs the documentation that a project is likeliest to need into a folder, for reading offline.
 data Options {
@@ -27,6 +28,7 @@ data Options {
   pin: List<Text>,  // a name or an address whose page has to be kept
   // follow links only to addresses that start with this, given once or for each --index
   within: List<Text>,
+  skip: List<Text>,     // never ask for or pack an address that starts with this
   allow: cli.Setting?,  // other servers that pictures and styles may come from, with commas between
 }
 
@@ -39,6 +41,7 @@ Options is cli.Cli {
   out as "--out FOLDER",
   pin as "--pin PAGE",
   within as "--within PATH",
+  skip as "--skip PATH",
   allow as "--allow ORIGINS"
 }
 
@@ -50,6 +53,7 @@ type Failure = usage(Text) | refused(Text)
 const min_download_limit = 16 << 20
 
 const wrong_index = "--index must be an http or https address"
+const wrong_skip = "--skip must be a path, such as /src/, or an http or https address"
 
 fn run(options: Options) {
   // A lost connection stops the run before the folder is touched.
@@ -88,6 +92,8 @@ fn run(options: Options) {
     allowed.push(url.origin())
   }
 
+  if skips.resolve(options.skip, given) is none { fail Failure.usage(wrong_skip) }
+
   names = io.reader_or_stdin(options.names.path()).read_all().into_text()
     else fail Failure.usage("the names aren't UTF-8 text")
 
@@ -106,6 +112,8 @@ fn run(options: Options) {
   // A manual is wherever its index's redirects ended.
   home = addresses.origin(shelf[0].index.address)
   server.home = home
+  server.skips = skips.resolve(options.skip, shelf.map(manual => copy manual.index.address))
+    else fail Failure.usage(wrong_skip)
   pins = options.pin.flat_map(pin => find_pin(shelf, pin))
   wishes = manuals.wishes(shelf, names)
   order = Order { wishes, pins, allowance, home, sections: manuals.sections(shelf, wishes) }

@@ -35,6 +35,7 @@ shared type Docs {
   good_answers: Int = 0,
   bad_answers: Int = Int.max_value(),
   requests: Int = 0,
+  asked: List<Text> = [],  // each as SERVER/PATH
   sent_whole: List<Text> = [],
   outage: FakeResponse? = none,
   spared: Text = "",
@@ -44,7 +45,9 @@ shared type Docs {
 
 Docs is Peers {
   fn respond(edit self, request: PeerRequest) -> FakeResponse {
+    path = request.route[1..].join("/")
     @requests += 1
+    @asked.push("{request.peer}/{path}")
     if request.header("if-modified-since") is not none { return FakeResponse { status: 304 } }
     if @outage is some(response) and @bad_answers > 0 and request.peer != @spared {
       if @good_answers == 0 {
@@ -55,7 +58,6 @@ Docs is Peers {
       @good_answers -= 1
     }
 
-    path = request.route[1..].join("/")
     if path == "index.json" { @index_reads += 1 }
     if @index_reads % 2 == 0 and @later_faults.get(path) is some(fault) { return fault }
     if @faults.get(path) is some(fault) { return fault }
@@ -1296,10 +1298,12 @@ fn link_the_manuals() {
   }
 }
 
-// Returns the title that each link in Y's named page opens, or the address that it's said to have.
-fn links_of_value() -> List<Text> {
+fn links_of_value() -> List<Text> { links_of("y/value") }
+
+// Returns the title that each link in a page opens, or the address that it's said to have.
+fn links_of(title: Str) -> List<Text> {
   files = files_in()
-  page = files.values().filter(bytes => bytes.contains("<title>y/value"))[0].utf8_lossy()
+  page = files.values().filter(bytes => bytes.contains("<title>{title}"))[0].utf8_lossy()
   page.split_text(`<a href="`).list()[1..].map(link => {
     (name, some(address)) = link.cut('"').0.cut('?') else panic("a link has its address")
     opened = files[name].utf8_lossy()
@@ -1568,5 +1572,137 @@ test "an outage at one server, however it starts and ends, costs none of yesterd
     code = pack_all(each([x(), y()], [y(), x()])).exit_code
     expect code == 3 or (code == 0 and not is_lasting)
     expect if code == 0 { kept() == "x/vec y/value" } else { files_in() == before }
+  })
+}
+
+fn put_page(name: Str, links: Str = "", padding: Size = 0) {
+  Peers.files["{name}.html"] = "<title>{name}</title>"
+    + links.words().map(link => "<a href={link}.html></a>").join("")
+    + " ".repeat(padding)
+}
+
+// Two manuals that have source listings under /src/.
+fn with_sources(names: Str, scene: fn()) {
+  with_docs(() => {
+    Peers.files = Map.of_pairs([
+      ("x/index.json", `{"Vec": "vec.html", "Str": "str.html", "Old": "old/a.html"}`),
+      ("y/index.json", `{"Value": "value.html"}`),
+      ("x/moved.html", ">/src/moved.html"),
+    ])
+    put_page("x/vec", "option /src/vec moved")
+    put_page("src/vec", "/x/deep")
+    put_page("y/value", "/src/value")
+    for name in "x/option x/str x/old/a x/deep src/moved src/value".words() { put_page(name) }
+    write_file("names", names)
+    scene()
+  })
+}
+
+const all_five = "src/moved src/vec x/deep x/option x/vec"
+
+fn was_asked(part: Str) -> Bool { Peers.asked.any(address => address.contains(part)) }
+
+test "a skipped address isn't asked for, even by way of a redirect, and links to it are absent" {
+  with_sources("Vec", () => {
+    if each(false, true) {
+      Peers.files["x/moved.html"] = `<meta http-equiv=refresh content="0;url=/src/moved.html">`
+    }
+
+    options = "--skip {each("/src/", "../src/", x("src/"))} {each("", "--within /")}"
+    expect pack_all([x()], options).exit_code == 0 and kept() == "x/option x/vec"
+    expect links_of("x/vec") == ["x/option", x("src/vec.html"), x("x/moved.html")]
+    expect not was_asked("/src/")
+  })
+}
+
+test "every skip holds, and one may match nothing or only the index" {
+  (options, pages) = each(
+    ("", all_five),
+    ("--skip /src/ --skip op", "x/vec"),
+    ("--skip index.json", all_five),
+    ("--skip /nowhere/", all_five),
+  )
+  with_sources("Vec", () => {
+    expect pack_all([x()], options).exit_code == 0 and kept() == pages
+  })
+}
+
+test "a wrong skip is refused before any request" {
+  with_sources("Vec", () => {
+    result = pack_all([x()], "--skip /src/ {each("--skip=", "--skip ftp://127.0.0.1/src/")}")
+    expect result.exit_code == 2 and result.stderr.contains("--skip must") and Peers.requests == 0
+  })
+}
+
+test "a skip is relative to where the index's redirects end, which are followed in spite of it" {
+  with_sources("Vec", () => {
+    Peers.files["latest"] = ">/x/index.json"
+    expect pack_all([x("latest")], "--skip op --skip /latest --skip index").exit_code == 0
+    expect kept() == "src/moved src/vec x/deep x/vec"
+  })
+}
+
+test "a skipped page is reported if it's named, and refuses the run if it's pinned or the only one" {
+  with_sources("Vec\nOld", () => {
+    result = pack_all([x()], "--skip old/")
+    expect result.exit_code == 0 and kept() == all_five
+    expect listed(result, "Absent") == ["x/old/a.html: it is skipped"]
+
+    before = files_in()
+    Peers.files["x/older.html"] = ">old/a.html"
+    pin = each("", "--pin Old", "--pin old/a.html", "--pin older.html")
+    if pin == "" { write_file("names", "Old") }
+    refused = pack_all([x()], "--skip old/ {pin}")
+    expect refused.exit_code == 1 and refused.stderr.contains("is skipped") and files_in() == before
+    expect not was_asked("/old/")
+  })
+}
+
+test "a link to a skipped address takes no share of its page's importance" {
+  with_sources("Vec\nStr", () => {
+    put_page("x/vec", "option /src/vec /src/moved /src/value")
+    put_page("src/vec")
+    put_page("x/str", "a b")
+    for name in ["x/option", "x/a", "x/b"] { put_page(name, padding: 300_000) }
+    expect pack_all([x()], "", "400kB").exit_code == 0 and not kept().contains("x/option")
+    expect pack_all([x()], "--skip /src/", "400kB").exit_code == 0
+    expect kept() == "x/option x/str x/vec"
+  })
+}
+
+test "a path is skipped in every manual, and a whole address only on its own server" {
+  with_sources("Vec\nValue", () => {
+    (skip, from_x, from_y) = each(
+      ("/src/", "2 pages", "1 page"),
+      (x("src/"), "2 pages", "2 pages"),
+      (y("y/"), "5 pages", "0 pages"),
+    )
+    result = pack_all([x(), y()], "--skip {skip}")
+    expect result.exit_code == 0
+    expect result.stdout.lines()[1..3] == ["From {x()}: {from_x}", "From {y()}: {from_y}"]
+    expect was_asked("cdn/y/value") == (from_y != "0 pages")
+  })
+}
+
+test "a manual's first page is the best one that isn't skipped" {
+  with_sources("{"Value\n".repeat(100)}Old\nOld\nStr", () => {
+    put_page("x/str", padding: 300_000)
+    put_page("y/value", padding: 300_000)
+    expect pack_all([x(), y()], "--skip old/", "400kB").exit_code == 0 and kept() == "x/str"
+  })
+}
+
+test "a page that needs a skipped file is left out" {
+  with_sources("Vec\nStr", () => {
+    need = each("/src/p.png", "/x/p.png")
+    Peers.files["x/str.html"].add("<img src={need}>")
+    Peers.files["x/p.png"] = ">/src/p.png"
+    Peers.files["src/p.png"] = "PICTURE"
+    reason = "it needs {x(need[1..])}, which is skipped"
+    expect listed(pack_all([x()], "--skip /src/"), "Absent") == ["x/str.html: {reason}"]
+    expect kept() == "x/option x/vec"
+
+    refused = pack_all([x()], "--skip /src/ --pin Str")
+    expect refused.exit_code == 1 and refused.stderr.contains(reason) and not was_asked("/src/")
   })
 }

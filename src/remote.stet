@@ -7,10 +7,12 @@ import ./document { Document }
 import ./formats
 import ./index { Index }
 import ./rewrite
+import ./skips { Skips }
 import ./xml_markup
 
-// `allowed` has the origins that may be called, among them `home`, the first manual's.
-pub data Remote { allowed: List<Url>, home: Text, max_download: Int }
+// `allowed` has the origins that may be called, among them `home`, the first manual's. Only an
+// index is read in spite of `skips`.
+pub data Remote { allowed: List<Url>, home: Text, max_download: Int, skips: Skips = Skips {} }
 
 // What a conditional request says about the version that we have.
 pub data Validators { etag: Text? = none, last_modified: Text? = none }
@@ -39,6 +41,7 @@ pub type Types = any_type | shown
 
 // Fetches one file, unless it's still the version that `known` describes.
 pub fn Remote.fetch(self, address: Str, known: Validators, types: Types = :any_type) -> Answer {
+  if @skips.covers(address) { return :absent("is skipped") }
   if not @allows(address) {
     return :absent("isn't on a server that's allowed (see --allow)")
   }
@@ -67,9 +70,14 @@ fn Remote.interpret(self, address: Str, take response: web.Response, known: Vali
   }
 }
 
-// A train's own network may send every request to its sign-in page.
+// A train's own network may send every request to its sign-in page. A skipped target is final,
+// whichever server it's on.
 fn Remote.redirect_to(self, target: Str) -> Answer {
-  if @allows(target) { :moved(target) } else { :doubtful("redirects to {target}") }
+  if @allows(target) or @skips.covers(target) {
+    :moved(target)
+  } else {
+    :doubtful("redirects to {target}")
+  }
 }
 
 fn redirect_target(address: Str, response: web.Response) -> Text? {

@@ -2,6 +2,7 @@
 import ./document { Document }
 import ./importance
 import ./remote { Validators, Version }
+import ./skips { Skips }
 
 // Each case for a file that wasn't had holds the reason.
 pub type Outcome =
@@ -54,8 +55,8 @@ fn compare_documents(a: Document, b: Document) -> Difference {
 // redirects ended.
 pub data Yesterday { outcomes: Map<Text, Outcome> = Map(), dead: Map<Text, Text> = Map() }
 
-// Links are followed only to addresses that start with one of `scopes`.
-pub data Site { scopes: List<Text>, outcomes: Map<Text, Outcome> = Map() }
+// Links are followed only to addresses that start with one of `scopes`, and aren't skipped.
+pub data Site { scopes: List<Text>, skips: Skips = Skips {}, outcomes: Map<Text, Outcome> = Map() }
 
 // Returns where an address's redirects end.
 pub fn Site.locate(self, address: Str) -> Str {
@@ -128,7 +129,11 @@ pub fn Site.mentions(self, page: Str) -> List<Text> {
     if inner.document.slots.any(slot => slot.role is not :need) { mentioned.push_unique(frame) }
   }
 
-  mentioned.filter(link => @scopes.any(scope => link.starts_with(scope)) and link != page)
+  mentioned.filter(link => @is_in_scope(link) and link != page)
+}
+
+fn Site.is_in_scope(self, address: Str) -> Bool {
+  @scopes.any(scope => address.starts_with(scope)) and not @skips.covers(address)
 }
 
 // Says why a page can't be displayed from what was fetched, or returns none if it can.

@@ -27,6 +27,13 @@ stops_with 3 'The folder is unchanged' $second --within /x/ --within /y/
 stops_with 3 'The folder is unchanged' $second $third --within ./
 stops_with 2 --within $second $third --within /x/ --within /y/
 
+stops_with 3 'The folder is unchanged' --skip /src/
+stops_with 3 'The folder is unchanged' $second --within ./ --skip /src/ --skip old/ \
+  --skip https://docs.example/blog/
+stops_with 3 index.json --skip "$URL/"
+stops_with 2 --skip --skip ''
+stops_with 2 --skip --skip /src/ --skip ftp://127.0.0.1/src/
+
 echo mine > docs/notes.txt
 stops_with 4 notes.txt
 stops_with 4 notes.txt $second
