@@ -8,6 +8,7 @@ import ./crawl { Tally }
 import ./manuals { Asked, Manual }
 import ./remote { Remote, Types, Unreachable, Validators }
 import ./site { Difference, Outcome, Site }
+import ./skips { Skips }
 
 // Fails unless the server stands by what it said during the crawl.
 pub fn changes(server: Remote, found: Site, tally: Tally, seeds: [Text]) {
@@ -98,8 +99,12 @@ fn past_of(server: Remote, yesterday: Map<Text, Outcome>, shelf: [Manual], at: S
     address => server.allows(address)
       and shelf.find_max_by(each => each.common_start(address).size) == at
   )
-  pages = pages_among(yesterday, own.filter(address => address != manual.index.address))
-  nearest = pages.map(page => depth(manual, page)).max() else Int.max_value()
+  files = own.filter(address => address != manual.index.address)
+  pages = pages_among(yesterday, files.filter(address => not server.skips.covers(address)))
+
+  // If the nearest pages are skipped, only an index that may be a sign-in page calls for others.
+  known = if manual.index.is_json { pages_among(yesterday, files) } else { copy pages }
+  nearest = known.map(page => depth(manual, page)).max() else Int.max_value()
   chosen = pages.filter(page => depth(manual, page) == nearest).first_items(3)
   Past {
     manual,
@@ -153,7 +158,7 @@ fn has_other_witness(server: Remote, past: Past, tally: Tally) -> Bool {
   top = "{addresses.origin(index_address)}/"
   dropped = past.pages.first_where(page => tally.unasked.has(page) and page.starts_with(top))
     else return false
-  (now, index) = (follow(server, dropped), follow(server, index_address))
+  (now, index) = (follow(server, dropped), index_page(server, index_address))
   index is :file(_) and now is :file(_) | :gone(_) and now.compare(index) is :total
 }
 
@@ -191,12 +196,15 @@ fn same_site(
   }
 
   if answers.is_empty() { return }
-  index = follow(server, index_address)
+  index = index_page(server, index_address)
   if index is :failing(reason) {
     fail Unreachable { address: index_address, reason: "it {reason}" }
   }
 
-  others = answers.filter(((now, from_yesterday)) => Int(now.compare(index)) >= Int(from_yesterday))
+  others = answers.filter(
+    ((now, from_yesterday)) => Int(now.compare(index)) >= Int(from_yesterday)
+      and not leads_to_skipped_index(server, now, index_address)
+  )
   if others.is_empty() {
     reason = "the same page answers for yesterday's pages, as a sign-in page would"
     fail Unreachable { address: index_address, reason }
@@ -207,11 +215,24 @@ fn same_site(
   }
 }
 
-// Returns what's at the end of an address's redirects now.
+// A sign-in page can't be asked for at a skipped address, so it's known by that address alone.
+fn leads_to_skipped_index(server: Remote, outcome: Outcome, index_address: Str) -> Bool {
+  outcome is :moved(target)
+    and server.skips.covers(target)
+    and outcome.compare(:moved(index_address)) is :same | :slight
+}
+
+// An index is read even if it's skipped.
+fn index_page(server: Remote, index_address: Str) -> Outcome {
+  follow(Remote { ..server, skips: Skips {} }, index_address)
+}
+
+// Returns what's at the end of an address's redirects now, or the redirect to a skipped address.
 fn follow(server: Remote, address: Str) -> Outcome {
   var outcome = Outcome.moved(address)
   for _ in 0..=remote.max_redirects {
     :moved(next) = outcome else break
+    if server.skips.covers(next) { break }
     outcome = ask_again(server, next, outcome)
       else panic("only a conditional request finds a file unchanged")
   }

@@ -52,6 +52,7 @@ pub fn explore(
   limit: Int,
   take yesterday: Yesterday,
 ) -> (Site, Tally) {
+  yesterday.outcomes.retain((address, _) => not server.skips.covers(address))
   var crawl = Crawl {
     found: Site { scopes, skips: server.skips },
     yesterday: take yesterday.outcomes,

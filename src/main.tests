@@ -1706,3 +1706,88 @@ test "a page that needs a skipped file is left out" {
     expect refused.exit_code == 1 and refused.stderr.contains(reason) and not was_asked("/src/")
   })
 }
+
+test "a skip can be added and dropped, and isn't remembered" {
+  with_sources("Vec", () => {
+    _ = pack_all([x()], "")
+    before = files_in()
+    Peers.asked.clear()
+    second = pack_all([x()], "--skip /src/")
+    expect second.stdout.ends_with("Downloaded 0 files, and found 2 unchanged.\n")
+    expect kept() == "x/option x/vec" and not was_asked("/src/")
+    expect pack_all([x()], "").stdout.contains("Downloaded 3 files, and found 2 unchanged")
+    expect files_in() == before
+  })
+}
+
+test "yesterday's copy doesn't stand in for what's skipped, or now leads there" {
+  with_sources("Vec", () => {
+    _ = pack_all([x()], "")
+    Peers.asked.clear()
+    Peers.faults[each("x/moved.html", "src/vec.html")] = FakeResponse { status: 500 }
+    Peers.files["x/option.html"] =
+      each(">/src/vec.html", ">http://blog.example/", "<img src=/src/>")
+    expect pack_all([x()], "--skip /src/ --skip http://blog.example").exit_code == 0
+    expect kept() == "x/vec" and not was_asked("/src/")
+  })
+}
+
+test "a manual that's skipped whole is asked only for its index, whatever it had yesterday" {
+  with_sources("Vec\nValue", () => {
+    _ = pack_all([x(), y()], "")
+    Peers.asked.clear()
+    expect pack_all([x(), y()], "--skip {y("y/")}").exit_code == 0 and kept() == all_five
+    expect Peers.asked.filter(address => address.starts_with("cdn/"))
+      == ["cdn/y/index.json", "cdn/y/index.json"]
+  })
+}
+
+test "skipped pages don't pass for pages that are gone" {
+  with_sources("Vec\nValue", () => {
+    Peers.files["y/index.json"] = "<a href=value.html>Value</a>"
+    _ = pack_all([x(), y()], "")
+    write_file("names", "Vec")
+    expect pack_all([x(), y()], "--skip {each(y("y/"), y(""))}").exit_code == 0
+    expect kept() == all_five
+  })
+}
+
+test "a pinned address that's failing is kept while the pages that it links to become skipped" {
+  with_sources("", () => {
+    _ = pack_all([x()], "--pin /y/value.html")
+    Peers.faults["y/value.html"] = FakeResponse { status: 503 }
+    expect pack_all([x()], "--pin /y/value.html --skip /src/").exit_code == 0
+    expect kept() == "y/value"
+  })
+}
+
+test "a sign-in page for one manual stops the run, whichever of its addresses are skipped" {
+  set_time_limit(120s)
+  with_sources("Vec\nValue\nuser.login", () => {
+    put_page("y/value", "/src/value error")
+    put_page("y/error")
+    _ = pack_all([x(), y()], "")
+    before = files_in()
+    page = sign_in_page("<title>Wi-Fi</title><a href=/login>{each("login", "Go")}</a>")
+    is_redirected = each(false, true)
+    for path in ["y/index.json", "y/value.html", "y/error.html", "src/value.html"] {
+      if is_redirected { Peers.files[path] = ">/login?{path}" } else { Peers.faults[path] = page }
+    }
+
+    Peers.faults["login"] = page
+    Peers.asked.clear()
+    skipped = each("y/index.json", "y/value.html", "y/", "login")
+    expect pack_all([x(), y()], "--skip {y(skipped)}").exit_code == 3 and files_in() == before
+    expect skipped is not "y/value.html" | "y/" or not was_asked("y/value.html")
+  })
+}
+
+test "a manual may move all of yesterday's pages to where they're skipped" {
+  with_sources("Vec\nValue", () => {
+    Peers.files["y/index.json"] = "<a href=value.html>Value</a>"
+    _ = pack_all([x(), y()], "")
+    Peers.files["y/value.html"] = ">old/value.html"
+    expect pack_all([x(), y()], "--skip old/").exit_code == 0 and kept() == all_five
+    expect not was_asked("/old/")
+  })
+}
