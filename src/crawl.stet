@@ -11,8 +11,8 @@ const max_failing_files = 10
 
 // `unchecked` has the files that were taken to be as they were yesterday because the server's
 // answer was doubtful, for them or for a new need. `since_yesterday` has each address of
-// yesterday's that was asked for, and `unasked` has the rest. `unobtained` has those of the
-// `failing` files that nothing stands in for.
+// yesterday's that was asked for, and `unasked` has the rest, apart from what's lost with a skip.
+// `unobtained` has those of the `failing` files that nothing stands in for.
 pub data Tally {
   downloaded: Int = 0,
   unchanged: Set<Text> = Set(),
@@ -52,6 +52,7 @@ pub fn explore(
   limit: Int,
   take yesterday: Yesterday,
 ) -> (Site, Tally) {
+  lost = yesterday.lost_with(server.skips)
   yesterday.outcomes.retain((address, _) => not server.skips.covers(address))
   var crawl = Crawl {
     found: Site { scopes, skips: server.skips },
@@ -73,8 +74,8 @@ pub fn explore(
     costs.charge(crawl.found, pages.keys(), fetched)
   }
 
-  crawl.tally.unasked =
-    Set.of(crawl.yesterday.keys().filter(address => not crawl.tally.since_yesterday.has(address)))
+  unasked = crawl.yesterday.keys().filter(address => not crawl.tally.since_yesterday.has(address))
+  crawl.tally.unasked = Set.of(unasked).difference(lost)
   (take crawl.found, take crawl.tally)
 }
 

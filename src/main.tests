@@ -1791,3 +1791,45 @@ test "a manual may move all of yesterday's pages to where they're skipped" {
     expect not was_asked("/old/")
   })
 }
+
+test "adding or dropping a skip downloads no kept file again, whatever goes with the skipped pages" {
+  set_time_limit(120s)
+  with_sources("Vec", () => {
+    Peers.has_only_dates = each(false, true)
+    if each(false, true) { Peers.files["x/index.json"] = "<a href=vec.html>Vec</a>" }
+    Peers.files["src/vec.html"] = each(
+      "",
+      "<a href=/x/deep.html></a>",
+      "<a href=/book.pdf></a>",
+      "<a href=/x/old-vec.html></a>",
+      "<link rel=stylesheet href=/s.css>",
+      "<iframe src={y("y/value.html")}></iframe>",
+    )
+    Peers.files["x/old-vec.html"] = ">vec.html"
+    Peers.files["s.css"] = `a{b:url(p.png)}`
+    for path in ["book.pdf", "p.png"] { Peers.files[path] = path }
+    allow = "--allow {peer_address("cdn")}"
+    _ = pack_all([x()], allow)
+    before = files_in()
+    Peers.sent_whole.clear()
+    for options in ["--skip /src/", "--skip /src/ --skip index", ""] {
+      expect pack_all([x()], "{allow} {options}").exit_code == 0
+      expect not Peers.sent_whole.has("x/vec.html") and not Peers.sent_whole.has("x/option.html")
+    }
+
+    expect files_in() == before
+  })
+}
+
+test "a sign-in page doesn't cut the folder down to a pin because a skipped page links to the rest" {
+  with_sources("Vec", () => {
+    Peers.has_only_dates = true
+    put_page("x/vec", "/src/vec")
+    put_page("src/vec", each("/x/vec", "/x/old-vec"))
+    Peers.files["x/old-vec.html"] = ">vec.html"
+    _ = pack_all([x()], "--pin deep.html")
+    before = files_in()
+    Peers.outage = sign_in_page()
+    expect pack_all([x()], "--pin deep.html --skip /src/").exit_code == 3 and files_in() == before
+  })
+}
