@@ -753,15 +753,49 @@ test "day after day, whichever files change or go bad, the folder has what the m
   days: [(Edition?, [(File, Fault)?; 3]); 4],
   moved: [Bool; 6],
 ) {
+  compare_with_model(first, days, moved, [none; 4])
+}
+
+test "day after day, whichever files are skipped too, the folder has what the model says" (
+  first: Edition,
+  days: [(Edition?, [(File, Fault)?; 3]); 4],
+  moved: [Bool; 6],
+  skips: [Skip?; 4],
+) {
+  compare_with_model(first, days, moved, skips)
+}
+
+// A file that has moved can be skipped at either of its addresses.
+type Skip { file: File, is_at_end: Bool }
+
+fn Skip.path(self, moved: [Bool]) -> Text {
+  if @is_at_end { end_of(@file, moved) } else { @file.path }
+}
+
+fn compare_with_model(
+  first: Edition,
+  days: [(Edition?, [(File, Fault)?; 3])],
+  moved: [Bool],
+  skips: [Skip?],
+) {
   with_site([], () => {
     write_file("names", "a\nb")
     var yesterday = model.Folder {}, edition = first
-    for (new_edition, faults) in days {
+    for at, (new_edition, faults) in days {
       edition = new_edition else edition
-      day = Day { edition, faults: Map.of_pairs(faults.filter_map(fault => fault)), yesterday }
+      day = Day {
+        edition,
+        faults: Map.of_pairs(faults.filter_map(fault => fault)),
+        skipped: if skips[at] is some(skip) { Set.of([skip.file]) } else { Set() },
+        yesterday,
+      }
+
       serve(day, moved)
       before = files_in()
-      result = run_command(command())
+      skipped_path = skips[at]?.path(moved)
+      Peers.asked.clear()
+      result = run_command(command(skipped_path.map(path => "--skip {path}") else ""))
+      if skipped_path is some(path) { expect not was_asked("docs/{path}") }
       expected = day.folder()
       if expected.versions.is_empty() {
         expect result.exit_code == 1 and files_in() == before

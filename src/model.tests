@@ -45,7 +45,7 @@ pub fn Version.source(self) -> Text {
       .join("")
 }
 
-pub data Day { edition: Edition, faults: Map<File, Fault>, yesterday: Folder }
+pub data Day { edition: Edition, faults: Map<File, Fault>, skipped: Set<File>, yesterday: Folder }
 
 // `missing` has the files that are reported as missing on the server too.
 pub data Folder { versions: Map<File, Version> = Map(), missing: Set<File> = Set() }
@@ -81,11 +81,11 @@ fn Day.asked_for(self) -> List<File> {
     if @version_of(file) is some(version) { asked.extend(version.needs) }
   }
 
-  asked.keys()
+  asked.difference(@skipped).keys()
 }
 
 fn Day.is_dead(self, file: File) -> Bool {
-  @faults.get(file) is some(:not_found | :gone) or @stays_dead(file)
+  not @skipped.has(file) and (@faults.get(file) is some(:not_found | :gone) or @stays_dead(file))
 }
 
 fn Day.stays_dead(self, file: File) -> Bool {
@@ -103,25 +103,30 @@ fn Day.is_needed(self, file: File) -> Bool {
 }
 
 fn Day.served(self, file: File) -> Version? {
-  if @faults.has(file) { none } else { @edition.version_of(file) }
+  if @faults.has(file) or @skipped.has(file) { none } else { @edition.version_of(file) }
 }
 
 fn Day.version_of(self, file: File) -> Version? {
-  if @is_dead(file) { return none }
+  if @is_dead(file) or @skipped.has(file) { return none }
   today = @served(file)
-  if today is some(version) and @has_needs(version) {
+  if today is some(version) and not @needs_a_bad_file(version) {
     today
   } else {
     @yesterday.versions.get(file) else today
   }
 }
 
-fn Day.has_needs(self, version: Version) -> Bool {
-  version.needs.all(need => @is_dead(need) or @can_show(need))
+// A skipped need rules a page out, but it's no reason for yesterday's version to stand in.
+fn Day.needs_a_bad_file(self, version: Version) -> Bool {
+  version.needs.any(need => {
+    if @is_dead(need) or @skipped.has(need) { return false }
+    chosen = @version_of(need) else return true
+    @needs_a_bad_file(chosen)
+  })
 }
 
 fn Day.can_show(self, file: File) -> Bool {
-  @version_of(file) is some(chosen) and @has_needs(chosen)
+  @version_of(file) is some(chosen) and chosen.needs.all(need => @is_dead(need) or @can_show(need))
 }
 
 fn Day.keep(self, file: File, edit folder: Folder) {
