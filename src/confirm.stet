@@ -6,9 +6,8 @@ import tasks
 import ./addresses
 import ./crawl { Tally }
 import ./manuals { Asked, Manual }
-import ./remote { Remote, Types, Unreachable, Validators }
+import ./remote { Answer, Remote, Types, Unreachable, Validators }
 import ./site { Difference, Outcome, Site }
-import ./skips { Skips }
 
 // Fails unless the server stands by what it said during the crawl.
 pub fn changes(server: Remote, found: Site, tally: Tally, seeds: [Text]) {
@@ -68,7 +67,11 @@ fn ask_again(server: Remote, address: Str, first: Outcome) -> Outcome? {
   types: Types = if first is :unwanted(_) { :shown } else { :any_type }
 
   // No date is sent, since the real page may well be "not modified since" a sign-in page's.
-  match take server.fetch(address, Validators { etag: first.validators().etag }, types) {
+  outcome_of(server.fetch(address, Validators { etag: first.validators().etag }, types))
+}
+
+fn outcome_of(take answer: Answer) -> Outcome? {
+  match take answer {
     :unchanged => none
     :new(version) => Outcome.file(version)
     :moved(target) => Outcome.moved(target)
@@ -222,9 +225,10 @@ fn leads_to_skipped_index(server: Remote, outcome: Outcome, index_address: Str) 
     and outcome.compare(:moved(index_address)) is :same | :slight
 }
 
-// An index is read even if it's skipped.
 fn index_page(server: Remote, index_address: Str) -> Outcome {
-  follow(Remote { ..server, skips: Skips {} }, index_address)
+  outcome = outcome_of(server.fetch_index_page(index_address))
+    else panic("only a conditional request finds a file unchanged")
+  if outcome is :moved(target) { follow(server, target) } else { outcome }
 }
 
 // Returns what's at the end of an address's redirects now, or the redirect to a skipped address.

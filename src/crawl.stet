@@ -52,6 +52,8 @@ pub fn explore(
   limit: Int,
   take yesterday: Yesterday,
 ) -> (Site, Tally) {
+  claim if succeeds { result.0.has_no_file_from(server.skips) }
+
   lost = yesterday.lost_with(server.skips)
   yesterday.outcomes.retain((address, _) => not server.skips.covers(address))
   var crawl = Crawl {
@@ -88,6 +90,9 @@ type Crawl {
   replaced: Map<Text, Outcome> = Map(),  // yesterday's, until it's known that today's can be used
   doubted: Set<Text> = Set(),            // absent for a doubtful reason
 }
+  claim @found.has_no_file_from(@found.skips)
+  claim every address, _ in @yesterday { not @found.skips.covers(address) }
+  claim every address, _ in @replaced { not @found.skips.covers(address) }
 
 // Fetches pages, and passes on their importance. Returns the addresses that were asked for.
 fn Crawl.visit(
@@ -209,6 +214,7 @@ fn Crawl.fetch_in_waves(edit self, server: Remote, pages: [Text]) -> Set<Text> {
     if wave.is_empty() { break }
     fetched.extend(wave)
     for at, answer in take @fetch_all(server, wave) {
+      // allow(slow-guard): the request went through the skips too
       outcome = @settle(wave[at], answer)
       @found.outcomes[wave[at]] = outcome
       wanted.extend(@follow_up(wave[at]))
@@ -262,6 +268,9 @@ fn Crawl.fetch_all(self, server: Remote, wave: [Text]) -> List<Answer> {
 }
 
 fn Crawl.settle(edit self, address: Str, take answer: Answer) -> Outcome {
+  require answer is :absent(_) or not @found.skips.covers(address)
+  claim result is not :file(_) or not @found.skips.covers(address)
+
   previous = @yesterday.swap_remove(address)
   if previous is not none { @tally.since_yesterday[address] = :same }
   outcome: Outcome = match take answer {

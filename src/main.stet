@@ -79,6 +79,17 @@ fn run(options: Options) {
 
   claim before crawl.explore(_, _, _, _, _) { Remote.read_index.calls.size == options.index.size }
 
+  // Apart from the indexes, every file is fetched under the skips, and none of theirs is packed.
+  claim never uses Http except [Remote.fetch, Remote.read_index, Remote.fetch_index_page]
+  claim before Remote.fetch(fetcher, _, _, _) {
+    last skips.resolve(options.skip, _) returned some(skipped) and fetcher.skips == skipped
+  }
+
+  claim before folder.replace_with(_, packed) {
+    last skips.resolve(options.skip, _) returned some(skipped)
+      and every address, _ in packed.names { not skipped.covers(address) }
+  }
+
   allowance = parse_allowance(options.allowance)
     else fail Failure.usage("--allowance must be a size, such as 50MB")
   if options.within.size > 1 and options.within.size != options.index.size {

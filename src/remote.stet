@@ -41,7 +41,19 @@ pub type Types = any_type | shown
 
 // Fetches one file, unless it's still the version that `known` describes.
 pub fn Remote.fetch(self, address: Str, known: Validators, types: Types = :any_type) -> Answer {
+  claim before web.full_url(asked) { asked == address and not @skips.covers(asked) }
+  claim if @skips.covers(address) { succeeds and result is :absent(_) }
+
   if @skips.covers(address) { return :absent("is skipped") }
+  @request(address, known, types)
+}
+
+// Fetches an index as if it were a page, even if it's skipped.
+pub fn Remote.fetch_index_page(self, address: Str) -> Answer {
+  @request(address, Validators {}, :any_type)
+}
+
+fn Remote.request(self, address: Str, known: Validators, types: Types) -> Answer {
   if not @allows(address) {
     return :absent("isn't on a server that's allowed (see --allow)")
   }

@@ -82,6 +82,10 @@ fn Yesterday.has_web_page(self, address: Str) -> Bool {
 // Links are followed only to addresses that start with one of `scopes`, and aren't skipped.
 pub data Site { scopes: List<Text>, skips: Skips = Skips {}, outcomes: Map<Text, Outcome> = Map() }
 
+pub spec fn Site.has_no_file_from(self, skips: Skips) -> Bool {
+  every address, outcome in @outcomes { outcome is not :file(_) or not skips.covers(address) }
+}
+
 // Returns where an address's redirects end.
 pub fn Site.locate(self, address: Str) -> Str {
   claim never panics
