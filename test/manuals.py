@@ -14,7 +14,7 @@ ABSENT = "not-in-this-pack.html"
 DATE = "Thu, 07 Jan 2027 09:00:00 GMT"
 FONT = "font" * 50_000
 
-sent = []
+asked, sent = [], []
 
 
 class Handler(BaseHTTPRequestHandler):
@@ -22,6 +22,7 @@ class Handler(BaseHTTPRequestHandler):
     disable_nagle_algorithm = True
 
     def do_GET(self):
+        asked.append(self.path)
         is_unchanged = self.headers["If-Modified-Since"] == DATE
         self.send_response(304 if is_unchanged else 200)
         self.send_header("Last-Modified", DATE)
@@ -67,10 +68,12 @@ def folder():
     return {path.name: path.read_text() for path in Path("docs").iterdir()}
 
 
-def pack(servers, allowance, code=0):
+def pack(servers, allowance, code=0, skips=()):
+    asked.clear()
     sent.clear()
     command = [os.environ["PROGRAM"], "-", "--allowance", str(allowance), "--out", "docs"]
     command += [f"--index={server.origin}/index.json" for server in servers]
+    command += [f"--skip={path}" for path in skips]
     names = "x0\n" * 100 + "y0::method\n"
     run = subprocess.run(command, input=names, stdout=subprocess.PIPE, text=True, timeout=120)
     assert run.returncode == code, run
@@ -99,6 +102,16 @@ assert len(audit()) == 2 * PAGES
 
 pack([y, x], 100_000_000)
 assert len(audit()) == 2 * PAGES and all(address.endswith("/index.json") for address in sent)
+
+# Thousands of skips, of which one matches. Page 7 is the only way to page 15.
+everything = folder()
+pack([y, x], 100_000_000, skips=[f"/nowhere/{n}/" for n in range(5000)] + ["7"])
+rest = audit()
+assert f"{x.origin}/8.html" in rest and f"{x.origin}/15.html" not in rest
+assert not any(path.startswith("/7") for path in asked) and not rest & set(sent)
+
+pack([y, x], 100_000_000)
+assert folder() == everything and not rest & set(sent)
 
 # Y's first page is large and little used, and still goes ahead of all that X's links to.
 pack([x, y], 350_000)
