@@ -17,6 +17,7 @@ Then open docs/index.html. A link to a page that wasn't packed is marked **[abse
 | `--out FOLDER` | A new, empty or previously packed folder. It's replaced whole, so it can't be `.` or a symbolic link |
 | `--pin PAGE` | A name in any index, or an address relative to the first, that has to be kept. Can be repeated |
 | `--within PATH` | Follow links only to addresses that start with this, such as `/std/` or `./`. It's relative to each index. Give it once, or once for each `--index` |
+| `--skip PATH` | Never ask for or pack an address that starts with this, such as `/src/`. It's relative to each index, or a whole address. Can be repeated |
 | `--allow ORIGINS` | Other servers that may be called, for pictures and styles, such as `https://cdn.example` |
 
 It exits with 0 if it packed the folder, 1 if the pins or all pages can't be kept, 2 for a wrong argument, 3 if a server couldn't be reached or its answers changed during the run, and 4 for a problem with a file. After 1, 2 or 3, the folder's files are as they were.
@@ -35,6 +36,16 @@ They share the folder and the allowance, and links between them work. A name goe
 
 The contents page groups the pages by manual, and the run has a line for each, such as `From ADDRESS: 12 pages`. You can add, drop and reorder manuals without downloading the kept files again.
 
+## Skipping parts of a manual
+    tmp/main names.txt --index https://doc.rust-lang.org/std/all.html \
+      --skip /src/ --allowance 50MB --out docs
+
+Every skip holds for all manuals, even within `--within`, though the indexes are always read. A link to a skipped address takes no share of its page's importance. It's marked absent, and so is one that redirects there. A named page that's skipped has the line `Absent: ADDRESS: it is skipped`, and a pin that's skipped refuses the run.
+
+A page that needs a skipped picture, style sheet, font or frame is left out, so don't skip a manual's styles.
+
+Skips aren't remembered, and you can add and drop them without downloading the kept files again. The exception is on a server that gives no ETags: the check for a sign-in page may read a kept page again, if files are dropped and no dropped web page can be told from the index by its title or type.
+
 ## Bad files on the server
 One bad file needn't cost you a page. The run exits with 0, and has a line for each:
 
@@ -44,7 +55,7 @@ One bad file needn't cost you a page. The run exits with 0, and has a line for e
 | `Couldn't recheck, so took as unchanged: ADDRESS` | Yesterday's version stands in, because the file gave another error, or because it has changed and now needs a file that did |
 | `Couldn't get: ADDRESS` | The file keeps giving 502, 503 or 504, and there's no copy to stand in |
 
-A page is still left out if it needs a file that gave such an error and nothing can stand in, that was answered with a web page, or that's on a server that isn't allowed. More than ten files that keep giving 502, 503 or 504, in all manuals together, are an outage, and the run stops with 3. It also does if a missing or failing file answers otherwise when it's asked for again at the end.
+A page is still left out if it needs a file that gave such an error and nothing can stand in, that was answered with a web page, that's skipped, or that's on a server that isn't allowed. More than ten files that keep giving 502, 503 or 504, in all manuals together, are an outage, and the run stops with 3. It also does if a missing or failing file answers otherwise when it's asked for again at the end.
 
 ## Sign-in pages
 A train's network may answer with its own sign-in page, as if that were the page that was asked for. So after the crawl, each index is read again. Then each answer that would change one of yesterday's pages, or be packed for a pin or a name, is asked for a second time. If either disagrees with the first, the run stops with 3. It also does if an index's own page answers for yesterday's pages of that manual, however well the others are.
@@ -52,6 +63,7 @@ A train's network may answer with its own sign-in page, as if that were the page
 These can't be told from a real change, so the sign-in page is packed and the run exits with 0:
 - It answers for the same page again when that's asked for later, while the index still gets through.
 - It has the real page's type and title, and nearly its size. Or the real page differs as much by itself at every request.
+- It answers for the index from the start and has one of your names, while yesterday's pages of that manual are skipped, or redirect to a skipped address other than its own.
 - It answers everything from the start, one of its links has one of your names or you pinned an address, and there's no folder of yesterday's to tell it from.
 
 With several manuals, one whose index is a sign-in page from the start may get 0 pages, if yesterday's folder has no page at an address like that index's.
@@ -72,6 +84,8 @@ These know a file by its name, which has at least 60 bits of a SHA-256 hash, and
 
 Also proved: the folder is replaced only after the crawl, a second round of reading an index for each `--index`, and the second round of requests, in that order, never after one of them or the check of yesterday's pages has reported a failure, and only if each second read was found to agree. That the right indexes are read and compared, and what counts as agreeing, is only tested.
 
-**Checked on every run,** before anything is saved: a page that's offered to the planner needs nothing that's missing, apart from dead files, and the places for names in a file don't overlap or run past its end.
+Proved of skips: each `--skip` is resolved against every index that it's given, and from then on no file is asked for at an address that starts with one of the results, whichever part of the program wants it. Only the functions that read an index are exempt. That they're given just the indexes, that the skips are resolved against the indexes' final addresses, and that the HTTP client follows no redirect by itself, is only tested.
 
-**Only tested:** finding a page's needs and links, that rewriting keeps what a file means, telling your own files from packed ones, looking up names, which manual a page belongs to, reusing files when the manuals change, spreading importance, what the contents page and the manifest say, the marks on absent links, conditional requests, yesterday's copy standing in, the lines about bad files, how far the search goes, and noticing a lost connection, an outage or a sign-in page. So is saving the files, and that a kill, a power cut, a failing disk or a second run leaves a whole folder, old or new. The folders have been audited by scripts and a small model of a browser, but not viewed in a real one.
+**Checked on every run,** before anything is saved: nothing is taken as the answer for a skipped address. Given that, it's proved that the folder has no file from one, whether today's or yesterday's. Also checked: a page that's offered to the planner needs nothing that's missing, apart from dead files, and the places for names in a file don't overlap or run past its end.
+
+**Only tested:** finding a page's needs and links, that rewriting keeps what a file means, telling your own files from packed ones, looking up names, which manual a page belongs to, reusing files when the manuals or the skips change, spreading importance, what the contents page and the manifest say, the marks on absent links, conditional requests, yesterday's copy standing in, the lines about bad files, how far the search goes, and noticing a lost connection, an outage or a sign-in page. So is saving the files, and that a kill, a power cut, a failing disk or a second run leaves a whole folder, old or new. The folders have been audited by scripts and a small model of a browser, but not viewed in a real one.
