@@ -84,8 +84,8 @@ These know a file by its name, which has at least 60 bits of a SHA-256 hash, and
 
 Also proved: the folder is replaced only after the crawl, a second round of reading an index for each `--index`, and the second round of requests, in that order, never after one of them or the check of yesterday's pages has reported a failure, and only if each second read was found to agree. That the right indexes are read and compared, and what counts as agreeing, is only tested.
 
-Proved of skips: each `--skip` is resolved against every index that it's given, and from then on no file is asked for at an address that starts with one of the results, whichever part of the program wants it. Only the functions that read an index are exempt. That they're given just the indexes, that the skips are resolved against the indexes' final addresses, and that the HTTP client follows no redirect by itself, is only tested.
+Proved of skips: no file is asked for at an address that starts with one of them, whether by the crawl or by the checks after it. Only the functions that read an index are exempt. That they're given just the indexes, that the skips are resolved against the indexes' final addresses, and that the HTTP client follows no redirect by itself, is only tested.
 
-**Checked on every run,** before anything is saved: nothing is taken as the answer for a skipped address. Given that, it's proved that the folder has no file from one, whether today's or yesterday's. Also checked: a page that's offered to the planner needs nothing that's missing, apart from dead files, and the places for names in a file don't overlap or run past its end.
+**Checked on every run,** before anything is saved: the crawl takes a skipped address only as absent. Given that, it's proved that the folder has no file from one, whether today's or yesterday's. Also checked: a page that's offered to the planner needs nothing that's missing, apart from dead files, and the places for names in a file don't overlap or run past its end.
 
 **Only tested:** finding a page's needs and links, that rewriting keeps what a file means, telling your own files from packed ones, looking up names, which manual a page belongs to, reusing files when the manuals or the skips change, spreading importance, what the contents page and the manifest say, the marks on absent links, conditional requests, yesterday's copy standing in, the lines about bad files, how far the search goes, and noticing a lost connection, an outage or a sign-in page. So is saving the files, and that a kill, a power cut, a failing disk or a second run leaves a whole folder, old or new. The folders have been audited by scripts and a small model of a browser, but not viewed in a real one.

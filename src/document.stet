@@ -106,7 +106,7 @@ pub fn Document.render(self, name_for: fn(Slot) -> FileName) -> List<u8> {
 
   var bytes = copy @body
   for done, slot in @slots {
-    invariant @is_intact_in(bytes)
+    invariant @is_intact_in(bytes)  // Only slots are written to.
     invariant every at in 0..done { appears_at(bytes, name_for(@slots[at]), @slots[at].at) }
 
     overwrite(edit bytes, slot.at, name_for(slot))
