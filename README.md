@@ -73,19 +73,33 @@ A page that isn't named, pinned or in yesterday's folder is asked for only once.
 The next run on a good network mends all this, unless the server goes by dates alone and the sign-in page had a later one. Then delete tunnel-manifest.jsonl from the folder first.
 
 ## What's checked
-**Proved** of the finished files, as they're handed over to be saved, whatever was fetched:
-- They fit in the allowance, with the contents page, the absent page and the manifest among them.
-- Every pin has its file. The planner turns the pins down only if they and what's listed as their needs don't fit in the room that it's given, and the size that's then asked for is more than the allowance. That this size is just enough, and that no other page or name adds to it, is only tested.
-- The planner takes the manuals in order, and gives each the first page on its list that fits in the room that it's given, beside just the pins and the earlier first pages. That page has its file, and never gets the pins refused. That the lists have the right pages in the right order, and that this room is all that there is, is only tested.
-- Each file but those three is a whole copy of one that was fetched and rewritten. Every need that was found in it has the name of the right file, which is in the folder, or the absent page's if the crawl recorded that need as dead. That only a 404 or a 410 that the server says twice is recorded so, or an error for a need that was dead yesterday, is only tested. Every link that was found has its page's name if that's kept, and otherwise the absent page's.
-- The same picture or font, of the same type, is in the folder at most once, however many pages, manuals and addresses it has. Two drawings are the same only if the addresses in them are.
+**Proved** of the files that are handed over to be saved, whatever the servers sent:
+- They fit in the allowance, counting the contents page, the absent page and the manifest.
+- Every pinned page is among them. If the pins are refused for lack of room, the size that the message asks for is more than your allowance. That it's just enough, and that no other page or name adds to it, is only tested.
+- Each manual in turn gets the first of its candidate pages that fits beside the pins and the earlier first pages. That page is kept, and never gets the pins refused. Listing the candidates in the right order, and working out the room for them, is only tested.
+- Each packed file is a whole copy of what was fetched and rewritten, today or in an earlier run. That a download wasn't cut short, and was decoded rightly, is only tested.
+- Every picture, style sheet, font or frame that a kept file was found to need is in the folder, and the file refers to it, unless it was marked as missing on the server. Marking the right ones is only tested.
+- Every link that was found in a packed file leads to its page if that's kept, and otherwise to the absent page.
+- A picture or a font is stored once, however many pages, manuals and addresses use it. Copies count as different if they're served as different types, or are drawings whose links or needs have different addresses.
 
-These know a file by its name, which has at least 60 bits of a SHA-256 hash, and we assume that different files get different names. Where an address's redirects end is only tested. So is that unpinned pages are kept when there's room, and that a run isn't refused for another reason when it needn't be.
+These assume that different files get different names. A name has at least 60 bits of a SHA-256 hash.
 
-Also proved: the folder is replaced only after the crawl, a second round of reading an index for each `--index`, and the second round of requests, in that order, never after one of them or the check of yesterday's pages has reported a failure, and only if each second read was found to agree. That the right indexes are read and compared, and what counts as agreeing, is only tested.
+**Proved** of a run:
+- The folder is replaced only after the crawl, the indexes' second read and the second round of requests, in that order. It isn't replaced if any of those, or the check of yesterday's pages, reports a failure, or if an index is found to have changed. Whether those checks look at the right things and judge them rightly is only tested.
+- Apart from reading the indexes, it never asks for an address that starts with a skip. The folder has no file from such an address either, today's or yesterday's, given the first check below. Addresses are compared as they're spelled, so `--skip /~bob/` misses a link to `/%7Ebob/`. Turning each `--skip` into a whole address is only tested. So is that nothing else is read as an index, and that the HTTP client follows no redirect by itself.
 
-Proved of skips: no file is asked for at an address that starts with one of them, whether by the crawl or by the checks after it. Only the functions that read an index are exempt. That they're given just the indexes, that the skips are resolved against the indexes' final addresses, and that the HTTP client follows no redirect by itself, is only tested.
+**Checked on every run,** before anything is saved:
+- The crawl treats a skipped address as absent.
+- A page that may be chosen has all that it needs, apart from files that are missing on the server too.
+- Rewritten references don't overlap, or run past the end of their file.
 
-**Checked on every run,** before anything is saved: the crawl takes a skipped address only as absent. Given that, it's proved that the folder has no file from one, whether today's or yesterday's. Also checked: a page that's offered to the planner needs nothing that's missing, apart from dead files, and the places for names in a file don't overlap or run past its end.
+**Only tested,** though the proved rules rely on some of it:
+- Reading the options, looking up names and pins, and telling which manual a page belongs to.
+- Finding a page's needs and links, and where redirects end. That rewriting keeps what a file means, and marks its absent links.
+- Spreading importance, and how far the search goes. That unpinned pages are kept when there's room, and that a run isn't refused when it needn't be.
+- Conditional requests, reusing files when the manuals or the skips change, and yesterday's copy standing in.
+- Noticing a lost connection, an outage or a sign-in page.
+- What the contents page, the manifest and the lines about bad files say.
+- Saving the files, and telling yours from packed ones. That a kill, a power cut, a failing disk or a second run leaves a whole folder, old or new.
 
-**Only tested:** finding a page's needs and links, that rewriting keeps what a file means, telling your own files from packed ones, looking up names, which manual a page belongs to, reusing files when the manuals or the skips change, spreading importance, what the contents page and the manifest say, the marks on absent links, conditional requests, yesterday's copy standing in, the lines about bad files, how far the search goes, and noticing a lost connection, an outage or a sign-in page. So is saving the files, and that a kill, a power cut, a failing disk or a second run leaves a whole folder, old or new. The folders have been audited by scripts and a small model of a browser, but not viewed in a real one.
+The folders have been audited by scripts and a small model of a browser, but not viewed in a real one. REVIEWS.md lists the known bugs.
