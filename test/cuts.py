@@ -1,0 +1,110 @@
+#!/usr/bin/env python3
+"""Runs the built program against a real server that ends a page only by closing the connection."""
+import gzip
+import os
+import shutil
+import subprocess
+import threading
+from http.server import BaseHTTPRequestHandler, ThreadingHTTPServer
+from itertools import count
+from pathlib import Path
+
+SIZE = 45_045
+TWICE = [[18_018, 9_009], [9_009, 18_018]]
+CONDITIONS = {"ETag": "If-None-Match", "Last-Modified": "If-Modified-Since"}
+
+site = {}  # Each path has a text, and the header that says which version it is.
+cuts = {}  # Each path has the lengths of its next downloads.
+compressed = set()
+
+
+class Handler(BaseHTTPRequestHandler):
+    protocol_version = "HTTP/1.1"
+
+    def do_GET(self):
+        text, header, version = site[self.path]
+        is_unchanged = self.headers[CONDITIONS[header]] == version
+        self.send_response(304 if is_unchanged else 200)
+        self.send_header(header, version)
+        self.send_header("Connection", "close")
+        if is_unchanged:
+            return self.end_headers()
+
+        body = text.encode()[: next(cuts.get(self.path, iter([])), None)]
+        if self.path in compressed:
+            self.send_header("Content-Encoding", "gzip")
+            body = gzip.compress(body)
+        self.end_headers()
+        self.wfile.write(body)
+
+    def log_message(self, *_):
+        pass
+
+
+def serve(path, text, header="ETag", version='"1"', lengths=()):
+    site[path] = (text, header, version)
+    cuts[path] = iter(lengths)
+
+
+def page(word):
+    return f'{word} end<a href="a.html"></a>'.rjust(SIZE, ".")
+
+
+def folder():
+    return {path.name: path.read_text() for path in Path("docs").iterdir()}
+
+
+def has(text):
+    return any(text in body for body in folder().values())
+
+
+def start_anew():
+    shutil.rmtree("docs", ignore_errors=True)
+    serve("/x/index.json", '{"Vec": "vec.html"}')
+    serve("/x/vec.html", page("old"))
+    serve("/x/a.html", "linked end")
+
+
+def pack(*options):
+    command = [os.environ["PROGRAM"], "-", "--index", os.environ["URL"] + "/x/index.json"]
+    command += ["--allowance", "1MB", "--out", "docs", *options]
+    return subprocess.run(command, input="Vec\n", capture_output=True, text=True, timeout=120)
+
+
+server = ThreadingHTTPServer(("127.0.0.1", int(os.environ["PORT"])), Handler)
+threading.Thread(target=server.serve_forever, daemon=True).start()
+
+# A pinned page has changed, and has a strong ETag.
+for lengths, code in [(TWICE[0], 0), (TWICE[1], 0), ([18_018], 0), (count(9_009, 100), 3)]:
+    start_anew()
+    assert pack("--pin", "Vec").returncode == 0
+    yesterday = folder()
+    serve("/x/vec.html", page("new"), version='"2"', lengths=lengths)
+    assert pack("--pin", "Vec").returncode == code, lengths
+    assert has("new end") and has("linked end") if code == 0 else folder() == yesterday, lengths
+
+    cuts.clear()
+    assert pack("--pin", "Vec").returncode == 0 and has("new end") and has("linked end")
+
+# A page that's only linked is cut in a first run.
+for header, version in [("ETag", '"1"'), ("ETag", 'W/"1"'), ("Last-Modified", "Thursday")]:
+    for lengths in TWICE:
+        start_anew()
+        serve("/x/a.html", page("linked"), header, version, lengths)
+        assert pack().returncode == 0 and has("linked end") == (version == '"1"'), version
+        assert pack().returncode == 0 and has("linked end"), version
+        assert "Downloaded 0 files, and found 2 unchanged" in pack().stdout
+
+# A pinned page with a weak ETag may have another length each time, and is downloaded at each run.
+start_anew()
+serve("/x/vec.html", page("old"), version='W/"1"', lengths=[9_009, 18_018, 900, 901, 902, 903])
+for _ in range(2):
+    assert "Downloaded 1 file, and found 0 unchanged" in pack("--pin", "Vec").stdout
+
+# Gzip marks its own end, so a compressed page that differs wasn't cut.
+compressed.add("/x/a.html")
+for version in ['"1"', 'W/"1"']:
+    start_anew()
+    serve("/x/a.html", page("linked"), version=version, lengths=count(9_009, 100))
+    assert pack().returncode == 0
+    assert "Downloaded 0 files, and found 2 unchanged" in pack().stdout
