@@ -1,7 +1,7 @@
 # Notes
 
 ## Open questions
-- **What if a page needs a picture, style sheet, font or frame that's skipped?** It can't be asked for, so by rule 2 the page is left out, and if it's pinned the run is refused. Skipping a manual's style sheet thus drops all its pages. The alternative is to keep such pages without the file, which would change rule 2.
+- **Should a page that may be cut replace yesterday's whole one?** If two downloads differ in length with no strong ETag in common, the run goes on, as the owner asked. So with a weak ETag, two cuts can still put a part in place of yesterday's page until the next run, which bends rule 4. The alternative is to let yesterday's copy stand in if one download is the start of the other.
 
 ## Rules that must always hold
 1. My folder is never bigger than my allowance, not by a byte, and not while it's being refreshed.
@@ -50,6 +50,8 @@
 - Files that an earlier edition of the rewriting packed are downloaded again, once.
 - A file is failing if it gives 502, 503 or 504 at all three tries, or at every try before a Retry-After that's too long to wait for. That counts as a 500. Failing files that no copy stands in for are reported, in order of address.
 - The run stops if more than ten files are failing in all manuals together, with or without copies, or if an index is. It also stops if a file is failing in the crawl but not after the index's second read, or if one that was had in the crawl is failing when it's asked for again.
+- A file or an index whose end is marked only by the connection's closing is downloaded twice, unless TLS closed cleanly. If the two have the same strong ETag and differ in length, it's downloaded up to twice more, until two in a row agree and none was longer. Otherwise the run stops, and no copy stands in. Any ETag that isn't empty and doesn't start with W/ counts as strong.
+- If those two differ in length without such an ETag, the longer is taken, and the next run downloads it afresh. The same goes for a file that's sent in gzip with no length or chunks, whatever its ETag.
 - A dropped connection, 30 seconds of silence or a 429 stops the run at the third try, even if other tries gave 502, 503 or 504. A 408 or a 511 stops it at the first.
 - Each index is read again after the crawl. If it's gone, has another place for one of the user's names or pins, or shares no more than half of its names with the first read, as when a sign-in page has taken over, the run stops. It also stops if the index has none of the names or pins, and every file of yesterday's that was asked for is gone, or has another type or title. A file that gets an error counts with those, if any of yesterday's wasn't asked for. And it stops if yesterday's first three pages, apart from failing ones, are all answered with the index's own page. If the site really changed so, pack into a new folder.
 - Those checks hold for each manual by itself. Its first three pages are taken from the deepest folder that its index shares with any of its pages, by its address before or after redirects, and from servers that are still allowed. If one was found unchanged by its date alone, a page that's being dropped is asked for first, and it's enough if that's gone or has another title than the index. With two or more manuals, only its files in that folder count as yesterday's. The run then also stops if an HTML index has none of the names or pins, none of those files was asked for, and its first three pages are all gone, give errors, or have another type or title. It does even if they really were removed, so then leave that manual out for one run.

@@ -7,7 +7,7 @@ Packs the documentation that your project is likeliest to need into a folder of 
     tmp/main names.txt --index https://doc.rust-lang.org/std/all.html \
       --allowance 20MB --out docs --pin BufReader
 
-Then open docs/index.html. A link to a page that wasn't packed is marked **[absent]**, and leads to a page that gives its online address. In a drawing, such a link is faded and outlined instead, and its text is red and struck through. Run the same command tomorrow, and the folder's files are only downloaded again if they've changed.
+Then open docs/index.html. A link to a page that wasn't packed is marked **[absent]**, and leads to a page that gives its online address. In a drawing, such a link is faded and outlined instead, and its text is red and struck through. Run the same command tomorrow, and the folder's files are only downloaded again if they've changed, or may have been cut short.
 
 | Argument | Meaning |
 |-|-|
@@ -20,7 +20,7 @@ Then open docs/index.html. A link to a page that wasn't packed is marked **[abse
 | `--skip PATH` | Never ask for or pack an address that starts with this, such as `/src/`. It's relative to each index, or a whole address. Can be repeated |
 | `--allow ORIGINS` | Other servers that may be called, for pictures and styles, such as `https://cdn.example` |
 
-It exits with 0 if it packed the folder, 1 if the pins or all pages can't be kept, 2 for a wrong argument, 3 if a server couldn't be reached or its answers changed during the run, and 4 for a problem with a file. After 1, 2 or 3, the folder's files are as they were.
+It exits with 0 if it packed the folder, 1 if the pins or all pages can't be kept, 2 for a wrong argument, 3 if a server couldn't be reached, its downloads kept being cut short or its answers changed during the run, and 4 for a problem with a file. After 1, 2 or 3, the folder's files are as they were.
 
 ## How it chooses
 Each use of a name gives its page an importance of 1, split evenly if it finds several. A name such as `Vec::push` also finds `Vec`, unless an index has `Vec::push` itself. A page passes half of its importance on, split evenly among the pages that it links to. The pins are kept first, then each manual's first page if there are several, and then the pages with the most importance per byte, where a picture or a style sheet that's already kept costs nothing more. That's a good choice, though not always the best possible one. Scripts aren't packed, and linked archives aren't downloaded.
@@ -56,6 +56,11 @@ One bad file needn't cost you a page. The run exits with 0, and has a line for e
 | `Couldn't get: ADDRESS` | The file keeps giving 502, 503 or 504, and there's no copy to stand in |
 
 A page is still left out if it needs a file that gave such an error and nothing can stand in, that was answered with a web page, that's skipped, or that's on a server that isn't allowed. More than ten files that keep giving 502, 503 or 504, in all manuals together, are an outage, and the run stops with 3. It also does if a missing or failing file answers otherwise when it's asked for again at the end.
+
+## Downloads that are cut short
+Some servers mark a file's end only by closing the connection, so a part looks like the whole. Such a file is downloaded twice. If the lengths differ under one strong ETag, the run gets the whole file or stops with 3. If they differ without one, the page may just vary, so the longer is used, and the next run downloads it afresh.
+
+Cuts at the very same byte can't be seen, and nor can a cut that's made before the server closes its TLS connection cleanly. The part is then packed, and kept until the file changes. To download everything again, delete tunnel-manifest.jsonl from the folder.
 
 ## Sign-in pages
 A train's network may answer with its own sign-in page, as if that were the page that was asked for. So after the crawl, each index is read again. Then each answer that would change one of yesterday's pages, or be packed for a pin or a name, is asked for a second time. If either disagrees with the first, the run stops with 3. It also does if an index's own page answers for yesterday's pages of that manual, however well the others are.
@@ -98,7 +103,7 @@ These assume that different files get different names. A name has at least 60 bi
 - Finding a page's needs and links, and where redirects end. That rewriting keeps what a file means, and marks its absent links.
 - Spreading importance, and how far the search goes. That unpinned pages are kept when there's room, and that a run isn't refused when it needn't be.
 - Conditional requests, reusing files when the manuals or the skips change, and yesterday's copy standing in.
-- Noticing a lost connection, an outage or a sign-in page.
+- Noticing a lost connection, a cut download, an outage or a sign-in page.
 - What the contents page, the manifest and the lines about bad files say.
 - Saving the files, and telling yours from packed ones. That a kill, a power cut, a failing disk or a second run leaves a whole folder, old or new.
 

@@ -25,12 +25,13 @@ pub fn redirect_line(address: Str, moved_to: Str) -> Text {
   json.encode(Redirect { address, moved_to }) + "\n"
 }
 
+// A file that may be cut gets no validators, so the next run downloads it afresh.
 pub fn line(address: Str, file: Str, version: Version) -> Text {
   outline = version.document.outline()
   json.encode(Entry {
     address,
     file,
-    validators: version.validators,
+    validators: if version.may_be_cut { Validators {} } else { version.validators },
     outline,
     edition: rewrite.edition,
   }) + "\n"

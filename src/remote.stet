@@ -17,7 +17,12 @@ pub data Remote { allowed: List<Url>, home: Text, max_download: Int, skips: Skip
 // What a conditional request says about the version that we have.
 pub data Validators { etag: Text? = none, last_modified: Text? = none }
 
-pub data Version { document: Document, validators: Validators = Validators {} }
+// It `may_be_cut` if its downloads differed in length, and nothing showed which was whole.
+pub data Version {
+  document: Document,
+  validators: Validators = Validators {},
+  may_be_cut: Bool = false,
+}
 
 pub type Answer =
   | new(Version)
@@ -34,6 +39,7 @@ pub data Unreachable { address: Text, reason: Text }
 
 pub const max_redirects = 20  // as in browsers
 pub const parallel_requests = 6
+const max_downloads = 4           // enough for two in a row to be whole, if any one is cut
 const max_index_size = 256 << 20  // only so that an endless answer can't fill the memory
 
 // Which types of file to download. A linked file is of no use unless a browser shows it.
@@ -58,10 +64,10 @@ fn Remote.request(self, address: Str, known: Validators, types: Types) -> Answer
     return :absent("isn't on a server that's allowed (see --allow)")
   }
 
-  (sent, is_failing) = @get(address, known, @max_download, types)
+  Reply { sent, is_failing, may_be_cut } = @get(address, known, @max_download, types)
   match take sent {
     :response(response) if is_failing => :failing("was answered with status {response.status}")
-    :response(response) => @interpret(address, response, known)
+    :response(response) => @interpret(address, response, known, may_be_cut)
     :too_large(_, :body | :decompressed) => :absent("is larger than the allowance")
     :too_large(_, :unwanted) => :unwanted(formats.not_shown)
     :invalid(why) => :absent("can't be requested: {why}")
@@ -69,12 +75,18 @@ fn Remote.request(self, address: Str, known: Validators, types: Types) -> Answer
   }
 }
 
-fn Remote.interpret(self, address: Str, take response: web.Response, known: Validators) -> Answer {
+fn Remote.interpret(
+  self,
+  address: Str,
+  take response: web.Response,
+  known: Validators,
+  may_be_cut: Bool,
+) -> Answer {
   if redirect_target(address, response) is some(target) { return @redirect_to(target) }
 
   reason = "was answered with status {response.status}"
   match response.status {
-    200 | 203 => @convert(address, response)
+    200 | 203 => @convert(address, response, may_be_cut)
     304 if known != Validators {} => :unchanged
     404 | 410 => :gone(reason)
     408 | 429 | 502..=504 | 511 => fail Unreachable { address, reason: "it {reason}" }
@@ -103,7 +115,7 @@ pub fn Remote.allows(self, address: Str) -> Bool {
   )
 }
 
-fn Remote.convert(self, address: Str, take response: web.Response) -> Answer {
+fn Remote.convert(self, address: Str, take response: web.Response, may_be_cut: Bool) -> Answer {
   // Of the codings that a browser knows, the client undoes only gzip.
   coding = (response.header("content-encoding") else "").lower_ascii()
   if coding.split(',').any(name => name.trim() is "br" | "zstd" | "deflate") {
@@ -130,7 +142,7 @@ fn Remote.convert(self, address: Str, take response: web.Response) -> Answer {
     else => Document { extension, body: take response.body }
   }
 
-  :new(Version { document: stored, validators })
+  :new(Version { document: stored, validators, may_be_cut })
 }
 
 // A value that couldn't be sent back would make tomorrow's request invalid.
@@ -157,7 +169,7 @@ pub fn Remote.read_index(self, first_address: Str) -> Index {
       fail Unreachable { address: first_address, reason: "it redirects to {address}" }
     }
 
-    (sent, _) = @get(address, Validators {}, max_index_size, :any_type)
+    sent = @get(address, Validators {}, max_index_size, :any_type).sent
     :response(response) = sent else fail Unreachable { address, reason: sent.describe() }
     if response.ok() {
       return index.parse(text_of(response), address)
@@ -171,38 +183,73 @@ pub fn Remote.read_index(self, first_address: Str) -> Index {
   fail Unreachable { address: first_address, reason: "it redirects in a loop" }
 }
 
-// Returns the result, and whether the file is failing.
-fn Remote.get(
-  self,
-  address: Str,
-  known: Validators,
-  max_body: Int,
-  types: Types,
-) -> (web.SendResult, Bool) {
+type Reply { sent: web.SendResult, is_failing: Bool = false, may_be_cut: Bool = false }
+
+fn Remote.get(self, address: Str, known: Validators, max_body: Int, types: Types) -> Reply {
   var headers: List<(Str, Str)> = [("user-agent", "tunnel")]
   if known.etag is some(etag) { headers.push(("if-none-match", etag)) }
   if known.last_modified is some(date) { headers.push(("if-modified-since", date)) }
   request = web.Request { headers, timeout: 30s, max_body, decompress: true }
   first = @download_with_retries(address, request, types)
-  if first.0 is not :response(web.Response { status: 200 | 203, may_have_dropped: true, .. }) {
-    return first
-  }
+  :response(a) = first.sent else return first
+  if a.status is not 200 | 203 or not a.may_have_dropped { return first }
 
   // A body with no stated length looks whole even if it was cut off, so get a second opinion.
   second = @download_with_retries(address, request, types)
-  match (first.0, second.0) {
-    (:response(a), :response(b)) if b.ok() and b.body.size < a.body.size => first
-    else => second
+  :response(b) = second.sent else return second
+  if not b.ok() or b.body.size == a.body.size { return second }
+
+  longer = if b.body.size > a.body.size { b } else { a }
+  if longer.may_have_dropped and have_same_strong_tag(a, b) {
+    if @download_whole(address, request, a, b) is some(whole) { return whole }
+    if not @is_compressed(address, request, a) {
+      fail Unreachable { address, reason: "its download was cut short" }
+    }
   }
+
+  Reply { sent: :response(longer), may_be_cut: longer.may_have_dropped }
 }
 
-// A 503 after a dropped connection doesn't make the file a failing one.
-fn Remote.download_with_retries(
+// `a` and `b` are one version, so the shorter was cut, and the longer may have been too. This goes
+// on until two downloads in a row agree, and none was longer.
+fn Remote.download_whole(
   self,
   address: Str,
   request: web.Request,
-  types: Types,
-) -> (web.SendResult, Bool) {
+  a: web.Response,
+  b: web.Response,
+) -> Reply? {
+  var longest = max(a.body.size, b.body.size), previous = b.body.size
+  for _ in 2..max_downloads {
+    reply = @download_with_retries(address, request, :any_type)
+    :response(next) = reply.sent else break
+    if next.status != a.status or not have_same_strong_tag(a, next) { break }
+    if next.body.size == previous and previous == longest { return reply }
+    previous = next.body.size
+    longest = max(longest, previous)
+  }
+
+  none
+}
+
+// Gzip marks its own end, and the client checks that. But it doesn't say whether it undid any, so
+// this asks for the version `seen` once more, as it's sent.
+fn Remote.is_compressed(self, address: Str, request: web.Request, seen: web.Response) -> Bool {
+  headers = request.headers + [("accept-encoding", "gzip")]
+  raw = web.Request { ..request, headers, decompress: false }
+  @download(address, raw, :any_type) is :response(response)
+    and have_same_strong_tag(seen, response)
+    and response.header("content-encoding") == "gzip"
+}
+
+// A strong tag stands for the very bytes. A weak one, or a date, lets them vary.
+fn have_same_strong_tag(a: web.Response, b: web.Response) -> Bool {
+  tag = a.header("etag") else return false
+  b.header("etag") == tag and not tag.is_empty() and not tag.upper_ascii().starts_with("W/")
+}
+
+// A 503 after a dropped connection doesn't make the file a failing one.
+fn Remote.download_with_retries(self, address: Str, request: web.Request, types: Types) -> Reply {
   retry = web.Retry { max_attempts: 3, first_delay: 500ms, retry_truncated: true }
   var is_failing = true
   last = web.with_retries(request, retry, () => {
@@ -211,7 +258,7 @@ fn Remote.download_with_retries(
     sent
   })
 
-  (last, is_failing)
+  Reply { sent: last, is_failing }
 }
 
 // This reads in pieces so that the timeout limits a silence, and not a slow download of a large
