@@ -1867,3 +1867,25 @@ test "a sign-in page doesn't cut the folder down to a pin because a skipped page
     expect pack_all([x()], "--pin deep.html --skip /src/").exit_code == 3 and files_in() == before
   })
 }
+
+test "a name or a pin finds each of its places in Sphinx's index" {
+  with_two("", () => {
+    Peers.files["x/all.html"] =
+      `<a href="exc.html#BaseExceptionGroup.split">split() (BaseExceptionGroup method)</a>`
+        + `<a href="re.html#re.split">(in module re)</a><a href="str.html#str.split">(str method)</a>`
+        + `<a href="r.html#str.rsplit">(str method)</a>`
+    Peers.files["x/index.json"] = `{"split": "exc.html", "re.split": "re.html"}`
+    for name in "x/exc x/re x/str x/r".words() { put_page(name) }
+    (index, name, options, pages) = each(
+      ("x/all.html", "split", "", "x/exc x/re x/str"),
+      ("x/all.html", "line.split", "", "x/exc x/re x/str"),
+      ("x/all.html", "", "--pin split", "x/exc x/re x/str"),
+      ("x/all.html", "re.split", "", "x/re"),
+      ("x/all.html", "str.split", "", "x/str"),
+      ("x/index.json", "split", "", "x/exc"),
+    )
+    write_file("names", name)
+    expect pack_all([x(index)], options).exit_code == 0 and kept() == pages
+    expect pages.words().all(page => has("{page}</a> (pinned)") == (options != ""))
+  })
+}
