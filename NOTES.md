@@ -31,7 +31,7 @@
 - A style sheet or a drawing is shared only where the addresses in it are the same too.
 - Addresses on the first manual's server are stored short, so a page's size depends a little on which manual comes first.
 - An index may have up to 256 MiB, whatever the allowance.
-- In an HTML index, a link's names are its label, up to any bracket, and its fragment.
+- In an HTML index, a link's names are its label, up to any bracket, and its fragment. Links that have a name exactly hide those that only have it as a tail, except one whose label starts with "(", as Sphinx's further places do. That's found by every tail of its fragment.
 - Every named or pinned page is fetched. Links are then followed, if they're within any manual's --within, until about twice the allowance has been looked at, or 4 MB if that's more. Each address counts as at least 1,000 bytes, and at most a sixteenth of that limit.
 - Pages that can't be kept count toward a limit of their own, five times as large, which also ends the search. So does whatever only they need. Those are the pages that couldn't be had, that a need rules out, or whose files are larger than what the pins' files leave of the allowance.
 - A frame or an embedded drawing that has links counts as one more page that its page mentions, and passes its share on.

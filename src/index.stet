@@ -8,6 +8,8 @@ pub type Index {
   pub readonly is_json: Bool,
   by_name: Map<Text, Set<Target>> = Map(),
   by_tail: Map<Text, Set<Target>> = Map(),  // `a.b.c` is here as `b.c` and as `c`
+  // The part of `by_tail` whose labels start with a bracket. An exact name doesn't hide these.
+  in_brackets: Map<Text, Set<Target>> = Map(),
 }
 
 // Reads a JSON object from names to addresses, or else an HTML page of links. `address` is the
@@ -45,11 +47,16 @@ fn Index.add_links(edit self, source: Str) {
 }
 
 // Sphinx and others put the full name only in the fragment, as in
-// <a href="json.html#json.loads">loads() (in module json)</a>.
+// <a href="json.html#json.loads">loads() (in module json)</a>. A name's further places have only
+// the part in brackets for a label.
 fn Index.add_link(edit self, label: Str, target: Target) {
   @add(label.cut('(').0.words().list().join(" "), target)
-  name = target.fragment.percent_decode() else target.fragment
-  @add(name.trim_prefix("module-"), target)
+  fragment = target.fragment.percent_decode() else target.fragment
+  name = fragment.trim_prefix("module-")
+  @add(name, target)
+  if label.trim().starts_with("(") {
+    for tail in tails(name)[1..] { @in_brackets.get_or_insert(tail, Set()).add(target) }
+  }
 }
 
 fn Index.add(edit self, name: Str, target: Target) {
@@ -85,7 +92,7 @@ pub fn Index.look_up(self, name: Str) -> List<Target> {
 // Like `look_up`, but the index has to have all of the name, so that a typo finds nothing.
 pub fn Index.look_up_whole(self, name: Str) -> List<Target> {
   found = @by_name.get(name) else @by_tail.get(name) else return []
-  found.keys()
+  if @in_brackets.get(name) is some(further) { found.union(further).keys() } else { found.keys() }
 }
 
 // Whether two reads gave the same index, as far as `names` go. Some of its other links may have a
