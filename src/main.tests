@@ -1889,3 +1889,31 @@ test "a name or a pin finds each of its places in Sphinx's index" {
     expect pages.words().all(page => has("{page}</a> (pinned)") == (options != ""))
   })
 }
+
+// The index and its four pages all have this release's title.
+fn publish(release: Str, head: Str) {
+  title = "<title>Acme {release} Manual</title>"
+  Peers.files["x/all.html"] = title
+  for name in "Vec Str Map Set".words() {
+    Peers.files["x/all.html"].add("<a href={name}.html>{name}</a>")
+    Peers.files["x/{name}.html"] = title + head + "{name} ".repeat(2000)
+  }
+}
+
+test "a new release isn't taken for a sign-in page because its index and pages share a title" {
+  with_two("Vec\nStr\nMap\nSet", () => {
+    (head, names) =
+      each(("", "Vec\nStr\nMap\nSet"), ("<link rel=stylesheet href=s.css>", "Vec\nStr\nMap"))
+    Peers.files["x/s.css"] = "STYLE"
+    publish("1.0", head)
+    _ = pack_all([x("x/all.html")])
+    publish("1.1", head)
+    write_file("names", names)
+    expect pack_all([x("x/all.html")]).exit_code == 0 and not has("Acme 1.0")
+    expect kept() == names.lines().map(_ => "Acme 1.1 Manual").join(" ")
+
+    before = files_in()
+    Peers.outage = sign_in_page("<title>Wi-Fi</title><a href=Vec.html>Vec</a>")
+    expect pack_all([x("x/all.html")]).exit_code == 3 and files_in() == before
+  })
+}
