@@ -1917,3 +1917,14 @@ test "a new release isn't taken for a sign-in page because its index and pages s
     expect pack_all([x("x/all.html")]).exit_code == 3 and files_in() == before
   })
 }
+
+test "a dropped page's size spares a kept page a download, where there are only dates" {
+  with_two("Vec\nStr", () => {
+    Peers.has_only_dates = true
+    publish("1.0", "")
+    _ = pack_all([x("x/all.html")])
+    write_file("names", "Vec")
+    Peers.sent_whole.clear()
+    expect pack_all([x("x/all.html")]).exit_code == 0 and not Peers.sent_whole.has("x/Vec.html")
+  })
+}
