@@ -53,8 +53,8 @@
 - A file or an index whose end is marked only by the connection's closing is downloaded twice, unless TLS closed cleanly. If the two have the same strong ETag and differ in length, it's downloaded up to twice more, until two in a row agree and none was longer. Otherwise the run stops, and no copy stands in. Any ETag that isn't empty and doesn't start with W/ counts as strong.
 - If those two differ in length without such an ETag, the longer is taken, and the next run downloads it afresh. The same goes for a file that's sent in gzip with no length or chunks, whatever its ETag.
 - A dropped connection, 30 seconds of silence or a 429 stops the run at the third try, even if other tries gave 502, 503 or 504. A 408 or a 511 stops it at the first.
-- Each index is read again after the crawl. If it's gone, has another place for one of the user's names or pins, or shares no more than half of its names with the first read, as when a sign-in page has taken over, the run stops. It also stops if the index has none of the names or pins, and every file of yesterday's that was asked for is gone, or has another type or title. A file that gets an error counts with those, if any of yesterday's wasn't asked for. And it stops if yesterday's first three pages, apart from failing ones, are all answered with the index's own page. If the site really changed so, pack into a new folder.
-- Those checks hold for each manual by itself. Its first three pages are taken from the deepest folder that its index shares with any of its pages, by its address before or after redirects, and from servers that are still allowed. If one was found unchanged by its date alone, a page that's being dropped is asked for first, and it's enough if that's gone or has another title than the index. With two or more manuals, only its files in that folder count as yesterday's. The run then also stops if an HTML index has none of the names or pins, none of those files was asked for, and its first three pages are all gone, give errors, or have another type or title. It does even if they really were removed, so then leave that manual out for one run.
+- Each index is read again after the crawl. If it's gone, has another place for one of the user's names or pins, or shares no more than half of its names with the first read, as when a sign-in page has taken over, the run stops. It also stops if the index has none of the names or pins, and every file of yesterday's that was asked for is gone, or has another type or title. A file that gets an error counts with those, if any of yesterday's wasn't asked for. And it stops if yesterday's first three pages, apart from failing ones, are all answered with the index's own page. An answer of more than twice the index's size, or less than half, is never its own page. Those are the sizes as sent, once gzip is undone. If the site really changed so, pack into a new folder.
+- Those checks hold for each manual by itself. Its first three pages are taken from the deepest folder that its index shares with any of its pages, by its address before or after redirects, and from servers that are still allowed. If one was found unchanged by its date alone, a page that's being dropped is asked for first, and it's enough if that's gone, has another title than the index, or is that far from its size. With two or more manuals, only its files in that folder count as yesterday's. The run then also stops if an HTML index has none of the names or pins, none of those files was asked for, and its first three pages are all gone, give errors, or have another type or title. It does even if they really were removed, so then leave that manual out for one run.
 - Those checks leave out yesterday's skipped files. If a JSON index's deepest folder has only skipped pages, none is asked for in their place. A page that redirects to the index's own address, whatever the query, is answered with the index's page even if that's skipped. What skipped files needed or linked to, apart from linked web pages, doesn't count as a file that wasn't asked for.
 - A run that would keep no page is refused. So is one whose folder has a file that the manifest doesn't list, apart from .DS_Store and Thumbs.db. If the manifest is missing or damaged, any file that's named like a packed one is taken for one.
 - The contents page lists every kept page, apart from a picture that another page needs if there's no room for its row, and as many of the user's names as fit in a twentieth of the room that the pins leave, without taking a first page's.

@@ -44,7 +44,7 @@ Every skip holds for all manuals, even within `--within`, though the indexes are
 
 A page that needs a skipped picture, style sheet, font or frame is left out, so don't skip a manual's styles.
 
-Skips aren't remembered, and you can add and drop them without downloading the kept files again. The exception is on a server that gives no ETags: the check for a sign-in page may read a kept page again, if files are dropped and no dropped web page can be told from the index by its title or type.
+Skips aren't remembered, and you can add and drop them without downloading the kept files again. The exception is on a server that gives no ETags: the check for a sign-in page may read a kept page again, if files are dropped and no dropped web page can be told from the index by its title, type or size.
 
 ## Bad files on the server
 One bad file needn't cost you a page. The run exits with 0, and has a line for each:
@@ -63,12 +63,15 @@ Some servers mark a file's end only by closing the connection, so a part looks l
 Cuts at the very same byte can't be seen, and nor can a cut that's made before the server closes its TLS connection cleanly. The part is then packed, and kept until the file changes. To download everything again, delete tunnel-manifest.jsonl from the folder.
 
 ## Sign-in pages
-A train's network may answer with its own sign-in page, as if that were the page that was asked for. So after the crawl, each index is read again. Then each answer that would change one of yesterday's pages, or be packed for a pin or a name, is asked for a second time. If either disagrees with the first, the run stops with 3. It also does if an index's own page answers for yesterday's pages of that manual, however well the others are.
+A train's network may answer with its own sign-in page, as if that were the page that was asked for. So after the crawl, each index is read again. Then each answer that would change one of yesterday's pages, or be packed for a pin or a name, is asked for a second time. If either disagrees with the first, the run stops with 3. It also does if an index's own page answers for yesterday's pages of that manual, however well the others are. An answer that's more than twice the index's size, or less than half, isn't taken for that page, whatever its title.
+
+So if a real index and its first pages all get the same new title, and those pages are between half and twice its size, they can't be told from a sign-in page, and every run stops with 3. Then pack into a new folder.
 
 These can't be told from a real change, so the sign-in page is packed and the run exits with 0:
 - It answers for the same page again when that's asked for later, while the index still gets through.
 - It has the real page's type and title, and nearly its size. Or the real page differs as much by itself at every request.
 - It answers for the index from the start and has one of your names, while yesterday's pages of that manual are skipped, or redirect to a skipped address other than its own.
+- It answers for the index from the start and has one of your names, and for one of yesterday's pages it's more than twice that size, or less than half.
 - It answers everything from the start, one of its links has one of your names or you pinned an address, and there's no folder of yesterday's to tell it from.
 
 With several manuals, one whose index is a sign-in page from the start may get 0 pages, if yesterday's folder has no page at an address like that index's.

@@ -162,7 +162,16 @@ fn has_other_witness(server: Remote, past: Past, tally: Tally) -> Bool {
   dropped = past.pages.first_where(page => tally.unasked.has(page) and page.starts_with(top))
     else return false
   (now, index) = (follow(server, dropped), index_page(server, index_address))
-  index is :file(_) and now is :file(_) | :gone(_) and now.compare(index) is :total
+  index is :file(_)
+    and now is :file(_) | :gone(_)
+    and (now.compare(index) is :total or are_far_apart_in_size(now, index))
+}
+
+// A manual's index and pages may all have one title, as a sign-in page's answers do.
+fn are_far_apart_in_size(answer: Outcome, index: Outcome) -> Bool {
+  (:file(a), :file(b)) = (answer, index) else return false
+  (some(size), some(index_size)) = (a.sent_size, b.sent_size) else panic("both were sent today")
+  size > 2 * index_size or 2 * size < index_size
 }
 
 const unfamiliar = "it has none of the names, and no file is like yesterday's"
@@ -205,7 +214,8 @@ fn same_site(
   }
 
   others = answers.filter(
-    ((now, from_yesterday)) => Int(now.compare(index)) >= Int(from_yesterday)
+    ((now, from_yesterday)) => (Int(now.compare(index)) >= Int(from_yesterday)
+        or are_far_apart_in_size(now, index))
       and not leads_to_skipped_index(server, now, index_address)
   )
   if others.is_empty() {

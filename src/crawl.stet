@@ -294,7 +294,7 @@ fn Crawl.settle(edit self, address: Str, take answer: Answer) -> Outcome {
     :absent(reason) => :absent(reason)
   }
 
-  if take previous is some(was) and was != outcome {
+  if take previous is some(was) and not outcome.repeats(was) {
     @tally.since_yesterday[address] = was.compare(outcome)
 
     // An unwanted file may yet be asked for again, as a need.

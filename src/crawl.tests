@@ -51,6 +51,14 @@ test "yesterday's version is given up only if the server says that it's gone" {
   expect tally.unchecked.has(start) == (status is 403 | 500)
 }
 
+test "a page that's sent again as it was hasn't changed, so nothing stands in for it" {
+  serve("v1/start", "<img src=p.png>")
+  Http.by_url["{home}/v1/p.png"] = web.reply(500)
+  sent = copy from_start().0.version("{home}/v1/start") else panic("it was served")
+  stored = Outcome.file(Version { document: sent.document, validators: sent.validators })
+  expect from_start(yesterday: Map.of_pairs([("{home}/v1/start", stored)])).1.unchecked.is_empty()
+}
+
 test "it looks at twice the allowance, or at 4 MB if that's more" {
   expect budget.limit_for(1000) == 4_000_000 and budget.limit_for(50_000_000) == 100_000_000
 }

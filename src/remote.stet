@@ -17,10 +17,12 @@ pub data Remote { allowed: List<Url>, home: Text, max_download: Int, skips: Skip
 // What a conditional request says about the version that we have.
 pub data Validators { etag: Text? = none, last_modified: Text? = none }
 
-// It `may_be_cut` if its downloads differed in length, and nothing showed which was whole.
+// Only today's download has a `sent_size`, which is from before any rewriting. It `may_be_cut` if
+// its downloads differed in length, and nothing showed which was whole.
 pub data Version {
   document: Document,
   validators: Validators = Validators {},
+  sent_size: Size? = none,
   may_be_cut: Bool = false,
 }
 
@@ -127,6 +129,7 @@ fn Remote.convert(self, address: Str, take response: web.Response, may_be_cut: B
     last_modified: echoable(response.header("last-modified")),
   }
 
+  sent_size = response.body.size
   content_type = response.header("content-type") else ""
   extension = formats.extension(content_type, address)
   stored = match extension {
@@ -142,7 +145,7 @@ fn Remote.convert(self, address: Str, take response: web.Response, may_be_cut: B
     else => Document { extension, body: take response.body }
   }
 
-  :new(Version { document: stored, validators, may_be_cut })
+  :new(Version { document: stored, validators, sent_size, may_be_cut })
 }
 
 // A value that couldn't be sent back would make tomorrow's request invalid.

@@ -30,6 +30,12 @@ pub fn Outcome.validators(self) -> Validators {
   if self is :file(version) { version.validators } else { Validators {} }
 }
 
+// Whether they're equal, apart from what only today's download could say of a file.
+pub fn Outcome.repeats(self, was: Outcome) -> Bool {
+  (:file(a), :file(b)) = (self, was) else return self == was
+  a.document == b.document and a.validators == b.validators
+}
+
 // How far apart two outcomes are, from least to most. A time or a token in a page is `slight`, and
 // another title or type of file is `total`.
 pub type Difference = same | slight | large | total
