@@ -1928,3 +1928,52 @@ test "a dropped page's size spares a kept page a download, where there are only 
     expect pack_all([x("x/all.html")]).exit_code == 0 and not Peers.sent_whole.has("x/Vec.html")
   })
 }
+
+test "a skip holds however it or the address is escaped" {
+  with_two("Vec", () => {
+    links = "/café/a /caf%c3%a9/c /%7Ebob/a /x/c%2B%2B/a /x/m"
+    put_page("x/vec", links)
+    for name in "café/a café/c café/m ~bob/a x/c++/a".words() { put_page(name) }
+    Peers.files["x/m.html"] = ">/caf%c3%a9/m.html"
+    if each(false, true) {
+      expect pack_all([x()], "").stdout.starts_with("Packed 6 pages")
+    }
+
+    Peers.asked.clear()
+    options = each(
+      "--skip /café/ --skip /~bob/ --skip c++/",
+      "--skip /caf%c3%a9/ --skip /%7ebob/ --skip c%2b%2b/",
+    )
+    expect pack_all([x()], options).exit_code == 0 and kept() == "x/vec"
+    expect links_of("x/vec").map(link => link.percent_decode() else "")
+      == links.replace("é", "%C3%A9").words().map(link => x("{link[1..]}.html"))
+    expect Set.of(Peers.asked) == Set.of(["docs/x/index.json", "docs/x/vec.html", "docs/x/m.html"])
+
+    refused = pack_all([x()], "{options} --pin /caf%c3%a9/c.html")
+    expect refused.exit_code == 1 and refused.stderr.contains("/caf%c3%a9/c.html: it is skipped")
+  })
+}
+
+test "a name or a need is skipped however it's escaped" {
+  with_sources("Vec\nStr\nOld", () => {
+    Peers.files["x/index.json"] = `{"Vec": "vec.html", "Str": "str.html", "Old": "%6fld/a.html"}`
+    Peers.files["x/str.html"].add("<img src=/%73rc/p.png>")
+    expect listed(pack_all([x()], "--skip /src/ --skip old/"), "Absent") == [
+      "x/str.html: it needs {x("%73rc/p.png")}, which is skipped",
+      "x/%6fld/a.html: it is skipped",
+    ]
+    expect not was_asked("/src/") and not was_asked("/old/")
+  })
+}
+
+test "a skip doesn't match an escaped slash, another case, or what's escaped twice" {
+  with_two("Vec", () => {
+    put_page("x/vec", "/a%2Fb /Src/a /%257Ebob/a")
+    for name in "a/b Src/a %7Ebob/a".words() { put_page(name) }
+    (options, pages) = each(
+      ("--skip /a/ --skip /src/ --skip /~bob/", "%7Ebob/a Src/a a/b x/vec"),
+      ("--skip /a%2f", "%7Ebob/a Src/a x/vec"),
+    )
+    expect pack_all([x()], options).exit_code == 0 and kept() == pages
+  })
+}

@@ -34,6 +34,11 @@ stops_with 3 index.json --skip "$URL/"
 stops_with 2 --skip --skip ''
 stops_with 2 --skip --skip /src/ --skip ftp://127.0.0.1/src/
 
+stops_with 3 'The folder is unchanged' --skip /café/ --skip /%7ebob/ --skip c%2B%2B/
+stops_with 3 index.json --skip %69ndex.json
+stops_with 3 'The folder is unchanged' --skip /%ff%00/ --skip /caf%C3
+stops_with 2 --skip --skip ftp://127.0.0.1/%7Ebob/
+
 echo mine > docs/notes.txt
 stops_with 4 notes.txt
 stops_with 4 notes.txt $second
