@@ -1,5 +1,6 @@
 import web
 import ./samples { home, site_of }
+import ./skips
 
 with Http = web.FakeHttp {}
 
@@ -97,4 +98,13 @@ test "pages with the index's new title are a sign-in page just if they're half t
   } else {
     expect same_site(docs(), "{home}/index", known, Tally {}) succeeds
   }
+}
+
+test "a sign-in page at a skipped address is known by that address, however it's escaped" {
+  target = each("/~login", "/%7elogin?from=a")
+  Http.by_url["{home}/a"] = web.reply(302, "", [("location", target)])
+  Http.by_url["{home}/%7Elogin"] = page("<title>Wi-Fi</title>")
+  server = Remote { ..docs(), skips: skips.resolve(["/~login"], [home]) else panic("it's a path") }
+  known = site_of([("a", "<title>A</title>")]).outcomes
+  expect same_site(server, "{home}/%7Elogin", known, Tally {}) fails Unreachable { .. }
 }
