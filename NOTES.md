@@ -11,7 +11,7 @@
 5. A picture or a font that many pages or manuals share costs me its size once.
 6. Every link either opens its page or is marked as absent.
 7. Nothing but my pins and the earlier manuals' first pages takes the room of a manual's first page.
-8. Apart from reading the indexes, a run never asks for a skipped address, and the folder that it packs has no file from one.
+8. Apart from reading the indexes, a run never asks for a skipped address, however it's escaped, and the folder that it packs has no file from one.
 
 ## Other rules
 - The index is either an HTML page of links or a JSON object from names to addresses.
@@ -24,6 +24,7 @@
 - A pin that's a name has to be in an index whole, and pins every place that it matches in any manual. A pinned address is relative to the first index.
 - If an index redirects, its final address is the one that pins, --within and --skip are relative to, and its server is the one whose links are followed. Indexes that end at the same address count once, as the first, with the first's --within.
 - Each --skip is resolved against every manual's index, and an address is skipped if it starts with any of the results, whatever --within and --allow say. One that's blank or malformed, or has a scheme other than http or https, exits with 2 before any request.
+- For skips, a % that starts no escape is the same as %25. A skip whose query ends in half an escape, as in `?a=%4`, also matches by its spelling. --within still goes by spelling alone.
 - A link to a skipped address takes no share of its page's importance. A link that redirects to one does, as any link to a page that can't be had. A skipped page still takes its part of a name's weight, and can't be a first page.
 - An address that redirects to a skipped one is absent, and is reported as skipped if it's named or pinned. No copy stands in for it.
 - With two or more manuals, each gets a first page, in order. Of the pages that the names find in its index, it's the one that they give the most weight, among those that can be kept and fit beside the pins and the earlier first pages. Ties go by address. That weight comes from names alone, through any index, and adds up where redirects end. A page that's kept already may be the first page. It pays for its own redirects and its heading, and for no other page's.
@@ -55,6 +56,6 @@
 - A dropped connection, 30 seconds of silence or a 429 stops the run at the third try, even if other tries gave 502, 503 or 504. A 408 or a 511 stops it at the first.
 - Each index is read again after the crawl. If it's gone, has another place for one of the user's names or pins, or shares no more than half of its names with the first read, as when a sign-in page has taken over, the run stops. It also stops if the index has none of the names or pins, and every file of yesterday's that was asked for is gone, or has another type or title. A file that gets an error counts with those, if any of yesterday's wasn't asked for. And it stops if yesterday's first three pages, apart from failing ones, are all answered with the index's own page. An answer of more than twice the index's size, or less than half, is never its own page. Those are the sizes as sent, once gzip is undone. If the site really changed so, pack into a new folder.
 - Those checks hold for each manual by itself. Its first three pages are taken from the deepest folder that its index shares with any of its pages, by its address before or after redirects, and from servers that are still allowed. If one was found unchanged by its date alone, a page that's being dropped is asked for first, and it's enough if that's gone, has another title than the index, or is that far from its size. With two or more manuals, only its files in that folder count as yesterday's. The run then also stops if an HTML index has none of the names or pins, none of those files was asked for, and its first three pages are all gone, give errors, or have another type or title. It does even if they really were removed, so then leave that manual out for one run.
-- Those checks leave out yesterday's skipped files. If a JSON index's deepest folder has only skipped pages, none is asked for in their place. A page that redirects to the index's own address, whatever the query, is answered with the index's page even if that's skipped. What skipped files needed or linked to, apart from linked web pages, doesn't count as a file that wasn't asked for.
+- Those checks leave out yesterday's skipped files. If a JSON index's deepest folder has only skipped pages, none is asked for in their place. A page that redirects to the index's own address, whatever its query or escapes, is answered with the index's page even if that's skipped. What skipped files needed or linked to, apart from linked web pages, doesn't count as a file that wasn't asked for.
 - A run that would keep no page is refused. So is one whose folder has a file that the manifest doesn't list, apart from .DS_Store and Thumbs.db. If the manifest is missing or damaged, any file that's named like a packed one is taken for one.
 - The contents page lists every kept page, apart from a picture that another page needs if there's no room for its row, and as many of the user's names as fit in a twentieth of the room that the pins leave, without taking a first page's.

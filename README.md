@@ -42,6 +42,8 @@ The contents page groups the pages by manual, and the run has a line for each, s
 
 Every skip holds for all manuals, even within `--within`, though the indexes are always read. A link to a skipped address takes no share of its page's importance. It's marked absent, and so is one that redirects there. A named page that's skipped has the line `Absent: ADDRESS: it is skipped`, and a pin that's skipped refuses the run.
 
+A percent escape is the same as the byte that it stands for, in a skip or in an address, so `--skip /café/` covers `/caf%c3%a9/`. But `%2F` isn't `/`, `%3F` isn't `?`, escapes are undone only once, and the case of other letters matters.
+
 A page that needs a skipped picture, style sheet, font or frame is left out, so don't skip a manual's styles.
 
 Skips aren't remembered, and you can add and drop them without downloading the kept files again. The exception is on a server that gives no ETags: the check for a sign-in page may read a kept page again, if files are dropped and no dropped web page can be told from the index by its title, type or size.
@@ -94,7 +96,7 @@ These assume that different files get different names. A name has at least 60 bi
 
 **Proved** of a run:
 - The folder is replaced only after the crawl, the indexes' second read and the second round of requests, in that order. It isn't replaced if any of those, or the check of yesterday's pages, reports a failure, or if an index is found to have changed. Whether those checks look at the right things and judge them rightly is only tested.
-- Apart from reading the indexes, it never asks for an address that starts with a skip. The folder has no file from such an address either, today's or yesterday's, given the first check below. Addresses are compared as they're spelled, so `--skip /~bob/` misses a link to `/%7Ebob/`. Turning each `--skip` into a whole address is only tested. So is that nothing else is read as an index, and that the HTTP client follows no redirect by itself.
+- Apart from reading the indexes, it never asks for an address that starts with a skip, as they're spelled or with their escapes undone. The folder has no file from such an address either, today's or yesterday's, given the first check below. Undoing the escapes, and turning each `--skip` into a whole address, are only tested. So is that nothing else is read as an index, and that the HTTP client follows no redirect by itself.
 
 **Checked on every run,** before anything is saved:
 - The crawl treats a skipped address as absent.

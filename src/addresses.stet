@@ -36,6 +36,30 @@ fn tidy(reference: Str) -> Text {
   line[..path_end].replace("\\", "/") + line[path_end..]
 }
 
+// Returns bytes that are the same however an address is escaped, only for comparing it. An escaped
+// / or ? stays escaped, and so does every %, so that %252F isn't taken for %2F.
+pub fn unescape(address: Str) -> List<u8> {
+  var plain = List<u8>(), at = 0
+  while at < address.size {
+    escaped = escape_at(address, at)
+    byte = escaped else address[at]
+    if byte == '%' or escaped is some('/' | '?') {
+      plain.extend([byte].percent_encode())
+    } else {
+      plain.push(byte)
+    }
+
+    at += if escaped is none { 1 } else { 3 }
+  }
+
+  plain
+}
+
+fn escape_at(address: [u8], at: Size) -> u8? {
+  ['%', high, low, ..] = address[at..] else return none
+  u8(16 * (try high.to_digit(16)) + (try low.to_digit(16)))
+}
+
 // Returns the scheme, host and port of an address that `resolve` gave.
 pub fn origin(address: Str) -> Text {
   (scheme, some(rest)) = address.cut_text("://") else panic("a resolved address has a host")

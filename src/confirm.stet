@@ -232,7 +232,7 @@ fn same_site(
 fn leads_to_skipped_index(server: Remote, outcome: Outcome, index_address: Str) -> Bool {
   outcome is :moved(target)
     and server.skips.covers(target)
-    and outcome.compare(:moved(index_address)) is :same | :slight
+    and addresses.unescape(target.cut('?').0) == addresses.unescape(index_address.cut('?').0)
 }
 
 fn index_page(server: Remote, index_address: Str) -> Outcome {

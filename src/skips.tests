@@ -1,10 +1,12 @@
 const indexes: List<Text> = ["https://x.example/x/index.json", "https://y.example/y/"]
 
 test "a path is relative to every index, and a whole address is itself" {
-  expect resolve(["old/", "HTTPS://z.example:443"], indexes)?.starts == [
-    "https://x.example/x/old/", "https://y.example/y/old/", "https://z.example/",
-    "https://z.example/",
-  ]
+  expect resolve(["old/", "HTTPS://z.example:443"], indexes)?.starts
+      .map(start => copy start.written)
+    == [
+      "https://x.example/x/old/", "https://y.example/y/old/", "https://z.example/",
+      "https://z.example/",
+    ]
 }
 
 test "a path that's blank or isn't on the web is refused" {
