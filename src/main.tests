@@ -1977,3 +1977,22 @@ test "a skip doesn't match an escaped slash, another case, or what's escaped twi
     expect pack_all([x()], options).exit_code == 0 and kept() == pages
   })
 }
+
+test "a manual of one large page is packed with a shorter list of names" {
+  with_two(List.filled_by(400, at => "lua_fn{at}").join("\n"), () => {
+    entries = List.filled_by(400, at => "\"lua_fn{at}\": \"manual.html#lua_fn{at}\"")
+    Peers.files["x/index.json"] = "\{{entries.join(", ")}}"
+    Peers.files["x/manual.html"] = "<title>manual</title>".pad_end(970_000)
+    expect pack_all([x()]).exit_code == 0 and kept() == "manual" and folder_size() <= 1_000_000
+    expect has(">lua_fn0<") and not has(">lua_fn399<")
+  })
+}
+
+test "the allowance that would do for a pinned page does for it unpinned" {
+  with_two("Vec", () => {
+    Peers.files["x/vec.html"] = "<title>vec</title>".pad_end(50_000)
+    message = pack_all([x()], "--pin Vec", "1").stderr
+    needed = (message.cut_text("an allowance of ").1 else "").cut(' ').0
+    expect pack_all([x()], "", needed).exit_code == 0 and kept() == "vec"
+  })
+}
