@@ -119,6 +119,38 @@ test "a long list of names doesn't crowd out the pages" {
   expect assemble(found, order(List.filled(1000, "a"[..]), 20_000)).listed() == "a"
 }
 
+fn pack_or_none(found: Site, wanted: Order) -> Pack? {
+  assemble(found, wanted) catch :no_page_fits { none }
+}
+
+// The allowance is near what the pages need, and the names would fill more than their twentieth.
+test "the list of names has its twentieth, unless that would leave no page" (
+  paddings: [u8; 2],
+  extra: u16,
+  has_small_page: Bool,
+) {
+  bodies = paddings.map(padding => " ".repeat(20_000 + 4 * Int(padding)))
+  found =
+    site_of([("a", bodies[0]), ("b", bodies[1]), ("c", if has_small_page { "" } else { "404" })])
+  allowance: Size = 21_000 + Int(extra) % 3000
+  wanted = order(List.filled_by(60, at => ["a", "b", "c"][at % 3][..]), allowance)
+
+  // The same weights, from names that are too long to list.
+  var unlisted = copy wanted
+  for edit wish in unlisted.wishes { wish.name = "x".repeat(2000) }
+
+  twentieth = (allowance - contents.absent_page(home).text().size - contents.bare_top_size) / 20
+  list_size = contents.top(wanted.wishes, twentieth, home).body.size - contents.bare_top_size
+  beside_list = pack_or_none(found, Order { ..unlisted, allowance: allowance - list_size })
+  expected = beside_list else pack_or_none(found, unlisted)
+  packed = pack_or_none(found, wanted)
+  expect packed?.listed() == expected?.listed()
+
+  (some(with_names), some(without)) = (packed, expected) else return
+  list = contents.top(wanted.wishes, min(twentieth, allowance - without.size()), home)
+  expect with_names.size() == without.size() + list.body.size - contents.bare_top_size
+}
+
 test "a name's uses are split among its places" {
   targets: List<Target> = [Target { address: "a" }, Target { address: "b" }]
   wishes: List<Wish> = [Wish { name: "open", uses: 3, targets }]
