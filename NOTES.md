@@ -58,4 +58,4 @@
 - Those checks hold for each manual by itself. Its first three pages are taken from the deepest folder that its index shares with any of its pages, by its address before or after redirects, and from servers that are still allowed. If one was found unchanged by its date alone, a page that's being dropped is asked for first, and it's enough if that's gone, has another title than the index, or is that far from its size. With two or more manuals, only its files in that folder count as yesterday's. The run then also stops if an HTML index has none of the names or pins, none of those files was asked for, and its first three pages are all gone, give errors, or have another type or title. It does even if they really were removed, so then leave that manual out for one run.
 - Those checks leave out yesterday's skipped files. If a JSON index's deepest folder has only skipped pages, none is asked for in their place. A page that redirects to the index's own address, whatever its query or escapes, is answered with the index's page even if that's skipped. What skipped files needed or linked to, apart from linked web pages, doesn't count as a file that wasn't asked for.
 - A run that would keep no page is refused. So is one whose folder has a file that the manifest doesn't list, apart from .DS_Store and Thumbs.db. If the manifest is missing or damaged, any file that's named like a packed one is taken for one.
-- The contents page lists every kept page, apart from a picture that another page needs if there's no room for its row, and as many of the user's names as fit in a twentieth of the room that the pins leave, without taking a first page's.
+- The contents page lists every kept page, apart from a picture that another page needs if there's no room for its row, and as many of the user's names as fit in a twentieth of the room that the pins leave, without taking a first page's. If no page would be kept beside that list, the pages are chosen as if there were none, and the list gets what they leave, up to that twentieth.

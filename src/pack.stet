@@ -103,11 +103,23 @@ pub fn assemble(found: Site, order: Order) -> Pack {
     pieces.reserve(offered, pins, shortlists(found, order, items), order.allowance - own_size)
 
   // The list of names gets up to a twentieth of what the pins leave, but no first page's room.
+  twentieth = (order.allowance - needed) / 20
   spare = order.allowance - own_size - pieces.room_for(offered, reserved)
-  top = contents.top(order.wishes, min((order.allowance - needed) / 20, spare), order.home)
+  var top = contents.top(order.wishes, min(twentieth, spare), order.home)
   room = order.allowance - absent_page.size - top.body.size
-  kept = pieces.choose(offered, reserved, candidates_of(items), room) catch plan.PinsTooLarge(_) {
+  candidates = candidates_of(items)
+  var kept = pieces.choose(offered, reserved, candidates, room) catch plan.PinsTooLarge(_) {
     fail Refusal.too_small(needed)
+  }
+
+  // If no page fits beside that list, the pages go first, and the list gets what they leave.
+  if kept.is_empty() {
+    kept = pieces.choose(offered, reserved, candidates, order.allowance - own_size) catch _ {
+      panic("what's reserved fitted in less room")
+    }
+
+    left = order.allowance - own_size - pieces.bytes_in(offered, kept.keys())
+    top = contents.top(order.wishes, min(twentieth, left), order.home)
   }
 
   (names, pages) = list_kept(found, items, kept)

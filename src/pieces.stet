@@ -33,6 +33,12 @@ pub spec fn total(pieces: Pieces, ids: [PieceId]) -> Int {
   ids.sum(id => if pieces.get(id) is some(piece) { size_of(piece) } else { 0 })
 }
 
+pub fn bytes_in(pieces: Pieces, ids: [PieceId]) -> Int {
+  claim result == total(pieces, ids)
+
+  ids.sum(id => Int(part_of(pieces[id], pieces).size))
+}
+
 // Returns a part for each piece, at the same position.
 pub fn parts_of(pieces: Pieces) -> List<Part> {
   claim are_parts_of(result, pieces)
