@@ -6,6 +6,8 @@ I ran the built program against local servers. I tried most of the `--skip` tick
 Unless a case says otherwise, /x/index.json gives `Vec` as /x/vec.html, that's the only name, the allowance is 1MB, and the server gives ETags.
 
 ### Bugs, worst first
+Bugs 1, 2 and 4 have since been fixed.
+
 1. **A new release of a manual whose pages share one title is refused as a sign-in page, at every run.**
    - Input: the index /x/all.html has four short links, labeled `Vec`, `Str`, `Map` and `Set`, to four different pages of 8 kB. All five have the title "Acme 1.0 Manual". Pack with those four names. Change every title to "Acme 1.1 Manual", and run again.
    - Right: exit 0, with the new pages. The index has all the names, and NOTES.md stops such a run only if the pages are "answered with the index's own page". Each has its own text, and is some 50 times the index's size.
@@ -37,7 +39,7 @@ Unless a case says otherwise, /x/index.json gives `Vec` as /x/vec.html, that's t
 ### For the owner to decide
 README.md or NOTES.md allows or names each of these, apart from the last two. I saw each one, and it could hurt a user.
 - **Should a user's file ever be deleted?** I put 20270108123045123.jpg in a packed folder and deleted the manifest, as README.md advises after a sign-in page. The next run deleted the photo, and exited with 0. With the manifest there, it's refused with 4.
-- **Should a run say which linked pages a skip cost?** Two linked pages needed /src/l.png. `--skip /src/` dropped both from yesterday's folder, with exit 0 and no line. This is the open question in NOTES.md.
+- **Should a run say which linked pages a skip cost?** Two linked pages needed /src/l.png. `--skip /src/` dropped both from yesterday's folder, with exit 0 and no line. The owner has since settled that such pages are left out.
 - **Should one error drop the pages behind it?** A page that was too large to keep linked to 20 kept ones. When it gave 500, the folder went from 21 pages to 1, with exit 0 and no line.
 - **Should a sign-in page replace a good page?** One that answered only for a pinned page, all through a run, replaced it. One that answered for everything and had one of my names replaced the whole folder, when yesterday's pages were skipped. Both runs exited with 0.
 - **Should a manual that's only linked to stop the run when it changes?** A second manual had a JSON index, none of my names, and one page in the folder. When that page's title went from "Value 1.0" to "Value 1.1", every run exited with 3, until I left that manual out once.
@@ -52,6 +54,8 @@ The code is the same as above, so I looked elsewhere and didn't retry those bugs
 I tried downloads that are cut short twice, pages that change at every request, other styles of index, XHTML, frames, character sets, chains of redirects and imports, odd sizes and folder paths, and huge pages. I also packed the manuals of Valgrind, libxslt, libffi, bzip2 and bc, and every `href` and `src` for a file led to one in the folder. 60,000 files of random markup gave no panic, and a second run left the same bytes. Ten runs that were killed around the time of saving, and one whose write failed, each left a whole folder.
 
 ### Bugs, worst first
+Bugs 1 and 2 have since been fixed.
+
 1. **Part of a page replaces yesterday's whole one, and a good connection doesn't mend it.**
    - Input: /x/vec.html has 45,045 bytes and is pinned. It's sent with an ETag and `Connection: close`, and with no Content-Length, chunks or gzip. Pack it, and change it on the server. In the next run, the connection closes after two fifths of its first download, and after one fifth of its second. From then on the network is good. Run a third time.
    - Right: the whole new page, or exit 3 with yesterday's, by rule 4. The two answers had the same ETag and different lengths, so the run could tell that downloads were being cut.
