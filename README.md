@@ -16,7 +16,7 @@ Then open docs/index.html. A link to a page that wasn't packed is marked **[abse
 | `--allowance SIZE` | The most bytes that the folder's files may add up to. `1MB` is 1,000,000, and `1MiB` is 1,048,576 |
 | `--out FOLDER` | A new, empty or previously packed folder. It's replaced whole, so it can't be `.` or a symbolic link |
 | `--pin PAGE` | A name in any index, or an address relative to the first, that has to be kept. Can be repeated |
-| `--within PATH` | Follow links only to addresses that start with this, such as `/std/` or `./`. It's relative to each index. Give it once, or once for each `--index` |
+| `--within PATH` | Follow links only to addresses that start with this, as it's spelled, such as `/std/` or `./`. It's relative to each index. Give it once, or once for each `--index` |
 | `--skip PATH` | Never ask for or pack an address that starts with this, such as `/src/`. It's relative to each index, or a whole address. Can be repeated |
 | `--allow ORIGINS` | Other servers that may be called, for pictures and styles, such as `https://cdn.example` |
 
@@ -60,7 +60,7 @@ One bad file needn't cost you a page. The run exits with 0, and has a line for e
 A page is still left out if it needs a file that gave such an error and nothing can stand in, that was answered with a web page, that's skipped, or that's on a server that isn't allowed. More than ten files that keep giving 502, 503 or 504, in all manuals together, are an outage, and the run stops with 3. It also does if a missing or failing file answers otherwise when it's asked for again at the end.
 
 ## Downloads that are cut short
-Some servers mark a file's end only by closing the connection, so a part looks like the whole. Such a file is downloaded twice. If the lengths differ under one strong ETag, the run gets the whole file or stops with 3. If they differ without one, the page may just vary, so the longer is used, and the next run downloads it afresh.
+Some servers mark a file's end only by closing the connection, so a part looks like the whole. Such a file is downloaded twice. If the lengths differ under one strong ETag, the run gets the whole file or stops with 3. If they differ without one, the page may just vary, so the longer is used, and the next run downloads it afresh. So with no strong ETag, two cuts can put a part in place of yesterday's page until the next run.
 
 Cuts at the very same byte can't be seen, and nor can a cut that's made before the server closes its TLS connection cleanly. The part is then packed, and kept until the file changes. To download everything again, delete tunnel-manifest.jsonl from the folder.
 

@@ -8,7 +8,7 @@ pub type Index {
   pub readonly is_json: Bool,
   by_name: Map<Text, Set<Target>> = Map(),
   by_tail: Map<Text, Set<Target>> = Map(),  // `a.b.c` is here as `b.c` and as `c`
-  // The part of `by_tail` whose labels start with a bracket. An exact name doesn't hide these.
+  // The part of `by_tail` whose labels start with "(". An exact name doesn't hide these.
   in_brackets: Map<Text, Set<Target>> = Map(),
 }
 
