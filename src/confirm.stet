@@ -4,10 +4,11 @@
 // can't spoil both answers and yet leave the index alone.
 import tasks
 import ./addresses
+import ./answers { Difference, Outcome, Unreachable, Validators }
 import ./crawl { Tally }
 import ./manuals { Asked, Manual }
-import ./remote { Answer, Remote, Types, Unreachable, Validators }
-import ./site { Difference, Outcome, Site }
+import ./remote { Answer, Remote, Types }
+import ./site { Site }
 
 // Fails unless the server stands by what it said during the crawl.
 pub fn changes(server: Remote, found: Site, tally: Tally, seeds: [Text]) {
@@ -197,23 +198,23 @@ fn same_site(
 ) {
   if landmarks.is_empty() or (tally.unchanged.size > 0 and tally.unasked.is_empty()) { return }
 
-  var answers = List<(Outcome, Difference)>()
+  var seen = List<(Outcome, Difference)>()
   for address, was in landmarks {
     first = ask_again(server, address, was) else return
     now = if first is :moved(target) { follow(server, target) } else { first }
     if now is :failing(_) and not is_suspect { continue }  // It says nothing either way.
     difference = now.compare(was)
     if difference is :same or (difference is :slight and not is_suspect) { return }
-    answers.push((now, difference))
+    seen.push((now, difference))
   }
 
-  if answers.is_empty() { return }
+  if seen.is_empty() { return }
   index = index_page(server, index_address)
   if index is :failing(reason) {
     fail Unreachable { address: index_address, reason: "it {reason}" }
   }
 
-  others = answers.filter(
+  others = seen.filter(
     ((now, from_yesterday)) => (Int(now.compare(index)) >= Int(from_yesterday)
         or are_far_apart_in_size(now, index))
       and not leads_to_skipped_index(server, now, index_address)

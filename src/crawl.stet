@@ -1,10 +1,11 @@
 // Fetches the pages that are likeliest to be kept, with all that they need.
 import tasks
+import ./answers { Difference, Outcome, Unreachable, Validators }
 import ./budget { Budget }
 import ./importance
 import ./pack { Order }
-import ./remote { Answer, Remote, Types, Unreachable, Validators, Version }
-import ./site { Difference, Outcome, Site, Yesterday }
+import ./remote { Answer, Remote, Types }
+import ./site { Site, Yesterday }
 
 const pages_per_round = 12
 const max_failing_files = 10

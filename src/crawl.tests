@@ -1,4 +1,5 @@
 import web
+import ./answers { Version }
 import ./samples { home }
 
 with Http = web.FakeHttp {}

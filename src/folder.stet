@@ -2,12 +2,12 @@
 import file_trees
 import io
 import system
+import ./answers { Outcome, Version }
 import ./contents
 import ./document
 import ./manifest
 import ./pack { Pack }
-import ./remote { Version }
-import ./site { Outcome, Yesterday }
+import ./site { Yesterday }
 
 // The folder has a file that replacing it would destroy.
 pub data Stranger { name: Text }

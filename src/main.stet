@@ -7,6 +7,7 @@ import printf
 import settings
 import system
 import ./addresses
+import ./answers { Unreachable }
 import ./budget
 import ./confirm
 import ./crawl
@@ -143,7 +144,7 @@ fn run(options: Options) {
   for address in given {
     manual = shelf.first_where(each => each.given.has(address)) else panic("it was read")
     if not server.read_index(address).agrees_with(manual.index, looked_up) {
-      fail remote.Unreachable { address, reason: "it changed during the run" }
+      fail Unreachable { address, reason: "it changed during the run" }
     }
   }
 
@@ -196,8 +197,7 @@ fn main() -> u8 {
       return match failure {
         Failure(:refused(message)) => stop(1, "{message}. The folder is unchanged.")
         Failure(:usage(message)) => stop(2, message)
-        remote.Unreachable(e) =>
-          stop(3, "can't get {e.address}: {e.reason}. The folder is unchanged.")
+        Unreachable(e) => stop(3, "can't get {e.address}: {e.reason}. The folder is unchanged.")
         folder.Stranger(e) =>
           stop(4, "won't replace the folder, since {e.name} in it isn't a packed file")
         io.Error(e) => stop(4, "{e}")

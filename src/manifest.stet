@@ -1,7 +1,7 @@
 // The file that tells the next run what's in the folder. It has a line of JSON for each address.
 import json { Json }
+import ./answers { Validators, Version }
 import ./document { Outline }
-import ./remote { Validators, Version }
 import ./rewrite
 
 pub const file_name = "tunnel-manifest.jsonl"

@@ -2,6 +2,7 @@
 part proofs/pack
 
 import ./addresses
+import ./answers { Version }
 import ./contents
 import ./document { Document, FileName, Slot }
 import ./formats
@@ -9,7 +10,6 @@ import ./manifest
 import ./manuals { Section, Wish }
 import ./pieces { Piece, PieceId, Pieces, Shortlist }
 import ./plan
-import ./remote { Version }
 import ./site { Site }
 
 // What the user asked for. `pins` are addresses. There's a section for each manual, unless there's

@@ -3,6 +3,7 @@ import net
 import web
 import extra/mime
 import ./addresses
+import ./answers { Unreachable, Validators, Version }
 import ./document { Document }
 import ./formats
 import ./index { Index }
@@ -14,18 +15,6 @@ import ./xml_markup
 // index is read in spite of `skips`.
 pub data Remote { allowed: List<Url>, home: Text, max_download: Int, skips: Skips = Skips {} }
 
-// What a conditional request says about the version that we have.
-pub data Validators { etag: Text? = none, last_modified: Text? = none }
-
-// Only today's download has a `sent_size`, which is from before any rewriting. It `may_be_cut` if
-// its downloads differed in length, and nothing showed which was whole.
-pub data Version {
-  document: Document,
-  validators: Validators = Validators {},
-  sent_size: Size? = none,
-  may_be_cut: Bool = false,
-}
-
 pub type Answer =
   | new(Version)
   | unchanged
@@ -35,9 +24,6 @@ pub type Answer =
   | doubtful(Text)  // this may be a passing fault, so it's no reason to give up an old version
   | failing(Text)   // it got 502, 503 or 504 at every try, which is doubtful and may be an outage
   | unwanted(Text)  // it was given up once its type was known
-
-// The run can't go on.
-pub data Unreachable { address: Text, reason: Text }
 
 pub const max_redirects = 20  // as in browsers
 pub const parallel_requests = 6

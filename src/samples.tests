@@ -1,8 +1,8 @@
 // Builds small sites for tests, with no server.
+import ./answers { Outcome, Version }
 import ./document { Document }
-import ./remote { Version }
 import ./rewrite
-import ./site { Outcome, Site }
+import ./site { Site }
 
 pub const home = "https://docs.example"
 
