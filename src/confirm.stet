@@ -4,10 +4,10 @@
 // can't spoil both answers and yet leave the index alone.
 import tasks
 import ./addresses
-import ./answers { Difference, Outcome, Unreachable, Validators }
+import ./answers { Answer, Difference, Outcome, Unreachable, Validators }
 import ./crawl { Tally }
 import ./manuals { Asked, Manual }
-import ./remote { Answer, Remote, Types }
+import ./remote { Remote, Types }
 import ./site { Site }
 
 // Fails unless the server stands by what it said during the crawl.
@@ -19,7 +19,7 @@ pub fn changes(server: Remote, found: Site, tally: Tally, seeds: [Text]) {
   _ = tasks.map(asked, max_tasks: remote.parallel_requests, address => {
     first = found.outcomes[address]
     holds = if tally.failing.has(address) {
-      ask_again(server, address, first) is some(:failing(_))
+      ask_again(server, address, first)?.outcome is some(:failing(_))
     } else if dead.has(address) {
       is_still_dead(server, address, first)
     } else {
@@ -39,9 +39,9 @@ fn steps_to_dead_needs(found: Site) -> Set<Text> {
 
 // If a redirect is the same as before, its target is asked for in its own turn.
 fn is_still_dead(server: Remote, address: Str, first: Outcome) -> Bool {
-  second = server.fetch(address, Validators {})
+  second = server.fetch_afresh(address).outcome
   :moved(target) = second else return second is :gone(_)
-  first == :moved(target) or follow(server, target) is :gone(_)
+  first == :moved(target) or follow(server, target).outcome is :gone(_)
 }
 
 // A page is lost with any of its needs or redirects, so those are suspects too, even if they're
@@ -53,34 +53,22 @@ fn suspects(found: Site, tally: Tally, seeds: [Text]) -> Set<Text> {
 }
 
 fn stands(server: Remote, address: Str, first: Outcome) -> Bool {
-  second = ask_again(server, address, first) else return true
+  second = ask_again(server, address, first)?.outcome else return true
   difference = first.compare(second)
   if difference is :same | :slight { return true }
 
   // Some files, such as a random picture, differ this much at every request. An outage isn't that.
   if second is :failing(_) { return false }
-  third = ask_again(server, address, first) else return true
+  third = ask_again(server, address, first)?.outcome else return true
   third is not :failing(_) and Int(second.compare(third)) >= Int(difference)
 }
 
 // Returns none if the server says that it's still `first`.
-fn ask_again(server: Remote, address: Str, first: Outcome) -> Outcome? {
+fn ask_again(server: Remote, address: Str, first: Outcome) -> Answer? {
   types: Types = if first is :unwanted(_) { :shown } else { :any_type }
 
   // No date is sent, since the real page may well be "not modified since" a sign-in page's.
-  outcome_of(server.fetch(address, Validators { etag: first.validators().etag }, types))
-}
-
-fn outcome_of(take answer: Answer) -> Outcome? {
-  match take answer {
-    :unchanged => none
-    :new(version) => Outcome.file(version)
-    :moved(target) => Outcome.moved(target)
-    :gone(reason) => Outcome.gone(reason)
-    :failing(reason) => Outcome.failing(reason)
-    :unwanted(reason) => Outcome.unwanted(reason)
-    :absent(reason) | :doubtful(reason) => Outcome.absent(reason)
-  }
+  server.fetch(address, Validators { etag: first.validators().etag }, types)
 }
 
 // What one manual had in yesterday's folder. `landmarks` are a few of its `pages`, to know it by.
@@ -163,16 +151,16 @@ fn has_other_witness(server: Remote, past: Past, tally: Tally) -> Bool {
   dropped = past.pages.first_where(page => tally.unasked.has(page) and page.starts_with(top))
     else return false
   (now, index) = (follow(server, dropped), index_page(server, index_address))
-  index is :file(_)
-    and now is :file(_) | :gone(_)
-    and (now.compare(index) is :total or are_far_apart_in_size(now, index))
+  index.outcome is :file(_)
+    and now.outcome is :file(_) | :gone(_)
+    and (now.outcome.compare(index.outcome) is :total or are_far_apart_in_size(now, index))
 }
 
 // A manual's index and pages may all have one title, as a sign-in page's answers do.
-fn are_far_apart_in_size(answer: Outcome, index: Outcome) -> Bool {
-  (:file(a), :file(b)) = (answer, index) else return false
-  (some(size), some(index_size)) = (a.sent_size, b.sent_size) else panic("both were sent today")
-  size > 2 * index_size or 2 * size < index_size
+fn are_far_apart_in_size(answer: Answer, index: Answer) -> Bool {
+  answer.outcome is :file(_)
+    and index.outcome is :file(_)
+    and (answer.sent_size > 2 * index.sent_size or 2 * answer.sent_size < index.sent_size)
 }
 
 const unfamiliar = "it has none of the names, and no file is like yesterday's"
@@ -198,26 +186,26 @@ fn same_site(
 ) {
   if landmarks.is_empty() or (tally.unchanged.size > 0 and tally.unasked.is_empty()) { return }
 
-  var seen = List<(Outcome, Difference)>()
+  var seen = List<(Answer, Difference)>()
   for address, was in landmarks {
     first = ask_again(server, address, was) else return
-    now = if first is :moved(target) { follow(server, target) } else { first }
-    if now is :failing(_) and not is_suspect { continue }  // It says nothing either way.
-    difference = now.compare(was)
+    now = if first.outcome is :moved(target) { follow(server, target) } else { first }
+    if now.outcome is :failing(_) and not is_suspect { continue }  // It says nothing either way.
+    difference = now.outcome.compare(was)
     if difference is :same or (difference is :slight and not is_suspect) { return }
     seen.push((now, difference))
   }
 
   if seen.is_empty() { return }
   index = index_page(server, index_address)
-  if index is :failing(reason) {
+  if index.outcome is :failing(reason) {
     fail Unreachable { address: index_address, reason: "it {reason}" }
   }
 
   others = seen.filter(
-    ((now, from_yesterday)) => (Int(now.compare(index)) >= Int(from_yesterday)
+    ((now, from_yesterday)) => (Int(now.outcome.compare(index.outcome)) >= Int(from_yesterday)
         or are_far_apart_in_size(now, index))
-      and not leads_to_skipped_index(server, now, index_address)
+      and not leads_to_skipped_index(server, now.outcome, index_address)
   )
   if others.is_empty() {
     reason = "the same page answers for yesterday's pages, as a sign-in page would"
@@ -236,21 +224,19 @@ fn leads_to_skipped_index(server: Remote, outcome: Outcome, index_address: Str) 
     and addresses.unescape(target.cut('?').0) == addresses.unescape(index_address.cut('?').0)
 }
 
-fn index_page(server: Remote, index_address: Str) -> Outcome {
-  outcome = outcome_of(server.fetch_index_page(index_address))
-    else panic("only a conditional request finds a file unchanged")
-  if outcome is :moved(target) { follow(server, target) } else { outcome }
+fn index_page(server: Remote, index_address: Str) -> Answer {
+  first = server.fetch_index_page(index_address)
+  if first.outcome is :moved(target) { follow(server, target) } else { first }
 }
 
 // Returns what's at the end of an address's redirects now, or the redirect to a skipped address.
-fn follow(server: Remote, address: Str) -> Outcome {
-  var outcome = Outcome.moved(address)
+fn follow(server: Remote, address: Str) -> Answer {
+  var answer = Answer { outcome: :moved(address) }
   for _ in 0..=remote.max_redirects {
-    :moved(next) = outcome else break
+    :moved(next) = answer.outcome else break
     if server.skips.covers(next) { break }
-    outcome = ask_again(server, next, outcome)
-      else panic("only a conditional request finds a file unchanged")
+    answer = server.fetch_afresh(next)
   }
 
-  outcome
+  answer
 }

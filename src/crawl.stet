@@ -1,10 +1,10 @@
 // Fetches the pages that are likeliest to be kept, with all that they need.
 import tasks
-import ./answers { Difference, Outcome, Unreachable, Validators }
+import ./answers { Answer, Difference, Outcome, Unreachable, Validators }
 import ./budget { Budget }
 import ./importance
 import ./pack { Order }
-import ./remote { Answer, Remote, Types }
+import ./remote { Remote, Types }
 import ./site { Site, Yesterday }
 
 const pages_per_round = 12
@@ -205,6 +205,7 @@ fn Crawl.is_blocked(self, changed: Str) -> Bool {
 
 fn Crawl.restore(edit self, address: Str) {
   @found.outcomes[address] = @replaced.swap_remove(address) else panic("it has changed")
+  @found.maybe_cut.swap_remove(address)
   @tally.unchecked.push(address)
 }
 
@@ -250,13 +251,14 @@ fn Counter.add(edit self) -> Int {
   @count
 }
 
-fn Crawl.fetch_all(self, server: Remote, wave: [Text]) -> List<Answer> {
+fn Crawl.fetch_all(self, server: Remote, wave: [Text]) -> List<Answer?> {
   with Failures = Counter { count: @tally.failing.size } {
     tasks.map(wave, max_tasks: remote.parallel_requests, address => {
       known = @yesterday.get(address)?.validators() else Validators {}
       types: Types = if @required.has(address) { :any_type } else { :shown }
       answer = server.fetch(address, known, types)
-      if answer is :failing(reason) and Failures.add() > max_failing_files {
+      if answer is some(Answer { outcome: :failing(reason), .. })
+          and Failures.add() > max_failing_files {
         fail Unreachable {
           address,
           reason: "it {reason}, and {max_failing_files} other files failed too",
@@ -268,34 +270,33 @@ fn Crawl.fetch_all(self, server: Remote, wave: [Text]) -> List<Answer> {
   }
 }
 
-fn Crawl.settle(edit self, address: Str, take answer: Answer) -> Outcome {
-  require answer is :absent(_) or not @found.skips.covers(address)
+// Returns the outcome to go on with. There's no `answer` if the file is unchanged.
+fn Crawl.settle(edit self, address: Str, take answer: Answer?) -> Outcome {
+  require answer is some(Answer { outcome: :absent(_), .. }) or not @found.skips.covers(address)
   claim result is not :file(_) or not @found.skips.covers(address)
 
   previous = @yesterday.swap_remove(address)
   if previous is not none { @tally.since_yesterday[address] = :same }
-  outcome: Outcome = match take answer {
-    :new(version) => {
-      @tally.downloaded += 1
-      :file(version)
-    }
-    :unchanged => {
-      @tally.unchanged.add(address)
-      return previous else panic("only a conditional request finds a file unchanged")
-    }
-    :doubtful(reason) => return @doubt(address, previous) else :absent(reason)
-    :failing(reason) => {
-      @tally.failing.add(address)
-      if previous is none { @tally.unobtained.add(address) }
-      return @doubt(address, previous) else :failing(reason)
-    }
-    :moved(target) => :moved(target)
-    :gone(reason) => :gone(reason)
-    :unwanted(reason) => :unwanted(reason)
-    :absent(reason) => :absent(reason)
+  Answer { outcome, may_be_cut, .. } = take answer else {
+    @tally.unchanged.add(address)
+    return previous else panic("only a conditional request finds a file unchanged")
   }
 
-  if take previous is some(was) and not outcome.repeats(was) {
+  match outcome {
+    :file(_) => {
+      @tally.downloaded += 1
+      if may_be_cut { @found.maybe_cut.add(address) }
+    }
+    :doubtful(_) => return @doubt(address, previous) else outcome
+    :failing(_) => {
+      @tally.failing.add(address)
+      if previous is none { @tally.unobtained.add(address) }
+      return @doubt(address, previous) else outcome
+    }
+    :moved(_) | :gone(_) | :absent(_) | :unwanted(_) => {}
+  }
+
+  if take previous is some(was) and outcome != was {
     @tally.since_yesterday[address] = was.compare(outcome)
 
     // An unwanted file may yet be asked for again, as a need.

@@ -60,6 +60,24 @@ test "a page that's sent again as it was hasn't changed, so nothing stands in fo
   expect from_start(yesterday: Map.of_pairs([("{home}/v1/start", stored)])).1.unchecked.is_empty()
 }
 
+test "a download that may be cut is marked, unless yesterday's copy stands in for it" {
+  start = "{home}/v1/start"
+  serve("v1/start", "old")
+  yesterday = from_start().0.outcomes
+
+  is_blocked = each(false, true)
+  Http.by_url.clear()
+  for source in ["<img src=p.png>new", "<img src=p.png>"] {
+    :response(response) =
+      web.reply(200, source, [("content-type", "text/html")]) else panic("it's a response")
+    Http.replies.push(:response(web.Response { ..response, may_have_dropped: true }))
+  }
+
+  Http.replies.push(web.reply(if is_blocked { 500 } else { 200 }))
+  (found, tally) = from_start(yesterday: yesterday)
+  expect tally.unchecked.has(start) == is_blocked and found.maybe_cut.has(start) == not is_blocked
+}
+
 test "it looks at twice the allowance, or at 4 MB if that's more" {
   expect budget.limit_for(1000) == 4_000_000 and budget.limit_for(50_000_000) == 100_000_000
 }

@@ -26,12 +26,12 @@ pub fn redirect_line(address: Str, moved_to: Str) -> Text {
 }
 
 // A file that may be cut gets no validators, so the next run downloads it afresh.
-pub fn line(address: Str, file: Str, version: Version) -> Text {
+pub fn line(address: Str, file: Str, version: Version, may_be_cut: Bool) -> Text {
   outline = version.document.outline()
   json.encode(Entry {
     address,
     file,
-    validators: if version.may_be_cut { Validators {} } else { version.validators },
+    validators: if may_be_cut { Validators {} } else { version.validators },
     outline,
     edition: rewrite.edition,
   }) + "\n"

@@ -282,7 +282,7 @@ fn pieces_for(found: Site, items: [Item], sections: [Section]) -> Pieces {
 
     offered[PieceId.entry(item.address)] = Piece {
       needs: [:file(item.file)],
-      line: manifest.line(item.address, item.file, item.version),
+      line: manifest.line(item.address, item.file, item.version, found.maybe_cut.has(item.address)),
     }
 
     offered[PieceId.file(item.file)] = file_piece(found, item)

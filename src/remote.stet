@@ -3,7 +3,7 @@ import net
 import web
 import extra/mime
 import ./addresses
-import ./answers { Unreachable, Validators, Version }
+import ./answers { Answer, Outcome, Unreachable, Validators, Version }
 import ./document { Document }
 import ./formats
 import ./index { Index }
@@ -15,16 +15,6 @@ import ./xml_markup
 // index is read in spite of `skips`.
 pub data Remote { allowed: List<Url>, home: Text, max_download: Int, skips: Skips = Skips {} }
 
-pub type Answer =
-  | new(Version)
-  | unchanged
-  | moved(Text)
-  | gone(Text)      // the server says that it doesn't have the file
-  | absent(Text)    // it can't be had, for another reason that's final
-  | doubtful(Text)  // this may be a passing fault, so it's no reason to give up an old version
-  | failing(Text)   // it got 502, 503 or 504 at every try, which is doubtful and may be an outage
-  | unwanted(Text)  // it was given up once its type was known
-
 pub const max_redirects = 20  // as in browsers
 pub const parallel_requests = 6
 const max_downloads = 4           // enough for two in a row to be whole, if any one is cut
@@ -33,49 +23,54 @@ const max_index_size = 256 << 20  // only so that an endless answer can't fill t
 // Which types of file to download. A linked file is of no use unless a browser shows it.
 pub type Types = any_type | shown
 
-// Fetches one file, unless it's still the version that `known` describes.
-pub fn Remote.fetch(self, address: Str, known: Validators, types: Types = :any_type) -> Answer {
+// Fetches one file. Returns none if it's still the version that `known` describes.
+pub fn Remote.fetch(self, address: Str, known: Validators, types: Types = :any_type) -> Answer? {
   claim before web.full_url(asked) { asked == address and not @skips.covers(asked) }
-  claim if @skips.covers(address) { succeeds and result is :absent(_) }
+  claim if @skips.covers(address) {
+    succeeds and result is some(answer) and answer.outcome is :absent(_)
+  }
 
-  if @skips.covers(address) { return :absent("is skipped") }
+  if @skips.covers(address) { return Answer { outcome: :absent("is skipped") } }
   @request(address, known, types)
+}
+
+pub fn Remote.fetch_afresh(self, address: Str) -> Answer {
+  @fetch(address, Validators {}) else panic("only a conditional request finds a file unchanged")
 }
 
 // Fetches an index as if it were a page, even if it's skipped.
 pub fn Remote.fetch_index_page(self, address: Str) -> Answer {
   @request(address, Validators {}, :any_type)
+    else panic("only a conditional request finds a file unchanged")
 }
 
-fn Remote.request(self, address: Str, known: Validators, types: Types) -> Answer {
+fn Remote.request(self, address: Str, known: Validators, types: Types) -> Answer? {
   if not @allows(address) {
-    return :absent("isn't on a server that's allowed (see --allow)")
+    return Answer { outcome: :absent("isn't on a server that's allowed (see --allow)") }
   }
 
   Reply { sent, is_failing, may_be_cut } = @get(address, known, @max_download, types)
-  match take sent {
+  if sent is :response(web.Response { status: 304, .. }) and known != Validators {} { return none }
+
+  sent_size = if sent is :response(response) { response.body.size } else { 0 }
+  outcome: Outcome = match take sent {
     :response(response) if is_failing => :failing("was answered with status {response.status}")
-    :response(response) => @interpret(address, response, known, may_be_cut)
+    :response(response) => @interpret(address, response)
     :too_large(_, :body | :decompressed) => :absent("is larger than the allowance")
     :too_large(_, :unwanted) => :unwanted(formats.not_shown)
     :invalid(why) => :absent("can't be requested: {why}")
     other => fail Unreachable { address, reason: other.describe() }
   }
+
+  Answer { outcome, sent_size, may_be_cut }
 }
 
-fn Remote.interpret(
-  self,
-  address: Str,
-  take response: web.Response,
-  known: Validators,
-  may_be_cut: Bool,
-) -> Answer {
+fn Remote.interpret(self, address: Str, take response: web.Response) -> Outcome {
   if redirect_target(address, response) is some(target) { return @redirect_to(target) }
 
   reason = "was answered with status {response.status}"
   match response.status {
-    200 | 203 => @convert(address, response, may_be_cut)
-    304 if known != Validators {} => :unchanged
+    200 | 203 => @convert(address, response)
     404 | 410 => :gone(reason)
     408 | 429 | 502..=504 | 511 => fail Unreachable { address, reason: "it {reason}" }
     else => :doubtful(reason)
@@ -84,7 +79,7 @@ fn Remote.interpret(
 
 // A train's own network may send every request to its sign-in page. A skipped target is final,
 // whichever server it's on.
-fn Remote.redirect_to(self, target: Str) -> Answer {
+fn Remote.redirect_to(self, target: Str) -> Outcome {
   if @allows(target) or @skips.covers(target) {
     :moved(target)
   } else {
@@ -103,7 +98,7 @@ pub fn Remote.allows(self, address: Str) -> Bool {
   )
 }
 
-fn Remote.convert(self, address: Str, take response: web.Response, may_be_cut: Bool) -> Answer {
+fn Remote.convert(self, address: Str, take response: web.Response) -> Outcome {
   // Of the codings that a browser knows, the client undoes only gzip.
   coding = (response.header("content-encoding") else "").lower_ascii()
   if coding.split(',').any(name => name.trim() is "br" | "zstd" | "deflate") {
@@ -115,7 +110,6 @@ fn Remote.convert(self, address: Str, take response: web.Response, may_be_cut: B
     last_modified: echoable(response.header("last-modified")),
   }
 
-  sent_size = response.body.size
   content_type = response.header("content-type") else ""
   extension = formats.extension(content_type, address)
   stored = match extension {
@@ -131,7 +125,7 @@ fn Remote.convert(self, address: Str, take response: web.Response, may_be_cut: B
     else => Document { extension, body: take response.body }
   }
 
-  :new(Version { document: stored, validators, sent_size, may_be_cut })
+  :file(Version { document: stored, validators })
 }
 
 // A value that couldn't be sent back would make tomorrow's request invalid.

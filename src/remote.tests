@@ -9,9 +9,9 @@ fn docs() -> Remote {
   Remote { allowed: ["https://docs.example"], home: "https://docs.example", max_download: 100 }
 }
 
-fn answer_to(reply: web.SendResult, known: Validators = Validators {}) -> Answer {
+fn answer_to(reply: web.SendResult) -> Outcome {
   Http.by_url[address] = reply
-  docs().fetch(address, known)
+  docs().fetch_afresh(address).outcome
 }
 
 test "a page is decoded, and its validators are sent back to recheck it" {
@@ -20,10 +20,11 @@ test "a page is decoded, and its validators are sent back to recheck it" {
     ("etag", `"7"`),
     ("last-modified", "Thursday"),
   ]
-  :new(version) =
+  :file(version) =
     answer_to(web.reply(200, "<title>A</title>", headers)) else panic("expected a file")
   expect version.document.title == "A" and Http.sent[0].header("if-none-match") is none
-  expect answer_to(web.reply(304), version.validators) is :unchanged
+  Http.by_url[address] = web.reply(304)
+  expect docs().fetch(address, version.validators) is none
   expect Http.sent[1].header("if-none-match") == `"7"`
   expect Http.sent[1].header("if-modified-since") == "Thursday"
 }
@@ -50,11 +51,11 @@ test "a server that can't be reached is tried three times" {
 
 test "a file is failing only if it gives 502, 503 or 504 at all three tries" {
   Http.replies = [web.reply(502), web.reply(503), web.reply(504)]
-  expect docs().fetch(address, Validators {}) is :failing(_) and Http.sent.size == 3
+  expect docs().fetch_afresh(address).outcome is :failing(_) and Http.sent.size == 3
 
   Http.replies = List.filled(3, web.reply(each(502, 503, 504)))
   Http.replies[each(0..3)] = each(web.reply(429), web.SendResult.timed_out)
-  expect docs().fetch(address, Validators {}) fails Unreachable { .. }
+  expect docs().fetch_afresh(address) fails Unreachable { .. }
 }
 
 test "a 503 that asks for an hour's wait is failing without that wait" {
@@ -67,7 +68,7 @@ test "a 408 or a 511 stops the run at once" {
 }
 
 test "no other server is called" {
-  expect docs().fetch(each("https://cdn.example/a", "invalid:a"), Validators {}) is :absent(_)
+  expect docs().fetch_afresh(each("https://cdn.example/a", "invalid:a")).outcome is :absent(_)
   expect Http.sent.is_empty()
 }
 
@@ -80,7 +81,7 @@ test "a body of no stated length is fetched twice, in case it was cut off" {
     }))
   }
 
-  :new(version) = docs().fetch(address, Validators {}) else panic("expected a file")
+  :file(version) = docs().fetch_afresh(address).outcome else panic("expected a file")
   expect version.document.body == "whole".bytes
 }
 
@@ -108,8 +109,8 @@ fn send(downloads: [Download], usual: Label) {
 }
 
 // Returns what the next run would recheck it by.
-fn remembered(version: Version) -> Validators {
-  manifest.parse(manifest.line(address, "file", version))[0].usable_validators()
+fn remembered(version: Version, may_be_cut: Bool) -> Validators {
+  manifest.parse(manifest.line(address, "file", version, may_be_cut))[0].usable_validators()
 }
 
 test "wherever downloads are cut, a part is never remembered, or kept if its ETag gives it away" (
@@ -120,24 +121,25 @@ test "wherever downloads are cut, a part is never remembered, or kept if its ETa
   labels = downloads.map(download => download.own_label else usual)
   is_one_version = labels[0] == labels[1] and labels[0] is :strong | :other
   is_any_cut = downloads[..2].any(download => download.cut is not none)
-  answer = docs().fetch(address, Validators {}) catch Unreachable(_) {
+  answer = docs().fetch_afresh(address) catch Unreachable(_) {
     expect is_one_version and is_any_cut
     return
   }
 
-  :new(version) = answer else panic("expected a file")
+  :file(version) = answer.outcome else panic("expected a file")
   if is_one_version or downloads[..2].any(download => download.cut is none) {
     expect version.document.body == whole.bytes
   }
 
-  expect (remembered(version) == Validators {}) == (is_any_cut and not is_one_version)
+  expect (remembered(version, answer.may_be_cut) == Validators {})
+    == (is_any_cut and not is_one_version)
 }
 
 test "one cut download, whichever it is, doesn't stop the run" {
   var downloads = List.filled(8, Download { cut: none, own_label: none })
   downloads[each(0..4)].cut = 1
   send(downloads, each(Label.all))
-  :new(version) = docs().fetch(address, Validators {}) else panic("expected a file")
+  :file(version) = docs().fetch_afresh(address).outcome else panic("expected a file")
   expect version.document.body == whole.bytes
 }
 
@@ -156,7 +158,7 @@ test "the limit on a file's size doesn't apply to the index" (max_download: u8, 
 
 test "an XHTML page's empty title doesn't hide the rest of it" {
   source = `<html><head><title/></head><body><img src="b.png"/></body></html>`
-  :new(version) = answer_to(web.reply(200, source, [("content-type", "application/xhtml+xml")]))
+  :file(version) = answer_to(web.reply(200, source, [("content-type", "application/xhtml+xml")]))
     else panic("expected a file")
   expect version.document.needs() == ["https://docs.example/b.png"]
 }
@@ -164,7 +166,8 @@ test "an XHTML page's empty title doesn't hide the rest of it" {
 fn style_sheet_of(body: [u8], content_type: Str) -> Document {
   :response(empty) =
     web.reply(200, "", [("content-type", content_type)]) else panic("it's a response")
-  :new(version) = answer_to(:response(web.Response { ..empty, body })) else panic("expected a file")
+  :file(version) =
+    answer_to(:response(web.Response { ..empty, body })) else panic("expected a file")
   version.document
 }
 
@@ -194,5 +197,5 @@ test "a style sheet is stored the same, and as UTF-8, however its encoding is gi
 test "a body that's still compressed isn't taken for the file" {
   headers: [(Str, Str)] = [("content-encoding", each("br", "zstd", "deflate", "gzip, br"))]
   expect answer_to(web.reply(200, "noise", headers)) is :doubtful(_)
-  expect answer_to(web.reply(200, "plain", [("content-encoding", "Identity")])) is :new(_)
+  expect answer_to(web.reply(200, "plain", [("content-encoding", "Identity")])) is :file(_)
 }

@@ -34,7 +34,12 @@ fn Yesterday.has_web_page(self, address: Str) -> Bool {
 }
 
 // Links are followed only to addresses that start with one of `scopes`, and aren't skipped.
-pub data Site { scopes: List<Text>, skips: Skips = Skips {}, outcomes: Map<Text, Outcome> = Map() }
+pub data Site {
+  scopes: List<Text>,
+  skips: Skips = Skips {},
+  outcomes: Map<Text, Outcome> = Map(),
+  maybe_cut: Set<Text> = Set(),  // the files whose outcome is from a download that may be cut
+}
 
 pub spec fn Site.has_no_file_from(self, skips: Skips) -> Bool {
   every address, outcome in @outcomes { outcome is not :file(_) or not skips.covers(address) }
@@ -144,9 +149,9 @@ pub fn Site.problem(self, page: Str) -> Text? {
 }
 
 fn Site.why_missing(self, address: Str) -> Str {
-  some(:gone(reason) | :failing(reason) | :unwanted(reason) | :absent(reason)) =
+  some(:gone(why) | :absent(why) | :doubtful(why) | :failing(why) | :unwanted(why)) =
     @outcomes.get(@locate(address)) else return "is behind too many redirects or imports"
-  reason
+  why
 }
 
 // Spreads the seeds' importance, and returns what each file ends up with, by its final address.
