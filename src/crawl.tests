@@ -1,6 +1,6 @@
 import web
 import ./answers { Version }
-import ./samples { home }
+import ./samples { docs, home }
 
 with Http = web.FakeHttp {}
 
@@ -10,9 +10,8 @@ fn serve(name: Str, source: Str) {
 }
 
 fn from_start(limit: Int = 100_000, take yesterday: Map<Text, Outcome> = Map()) -> (Site, Tally) {
-  server = Remote { allowed: ["https://docs.example"], home, max_download: 1 << 20 }
   order = Order { wishes: [], pins: ["{home}/v1/start"], allowance: 1 << 20, home }
-  explore(server, order, ["{home}/v1/"], limit, Yesterday { outcomes: yesterday })
+  explore(docs(), order, ["{home}/v1/"], limit, Yesterday { outcomes: yesterday })
 }
 
 test "needs are fetched once, even out of scope, and links only in scope" {
@@ -68,8 +67,7 @@ test "a download that may be cut is marked, unless yesterday's copy stands in fo
   is_blocked = each(false, true)
   Http.by_url.clear()
   for source in ["<img src=p.png>new", "<img src=p.png>"] {
-    :response(response) =
-      web.reply(200, source, [("content-type", "text/html")]) else panic("it's a response")
+    :response(response) = samples.page(source) else panic("it's a response")
     Http.replies.push(:response(web.Response { ..response, may_have_dropped: true }))
   }
 

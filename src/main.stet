@@ -17,6 +17,7 @@ import ./manuals { Manual }
 import ./pack { Order }
 import ./remote { Remote }
 import ./report
+import ./sign_in
 import ./skips
 
 // Packs the documentation that a project is likeliest to need into a folder, for reading offline.
@@ -61,10 +62,10 @@ fn run(options: Options) {
   claim before folder.replace_with(_, _) {
     crawl.explore returned _
       and Remote.read_index never failed
-      and confirm.same_sites returned _
-      and confirm.same_site never failed
+      and sign_in.same_sites returned _
+      and sign_in.same_site never failed
       and confirm.changes returned _
-      and confirm.all_familiar returned _
+      and sign_in.all_familiar returned _
   }
 
   // Nor is it touched if the second read of an index found something else.
@@ -133,11 +134,11 @@ fn run(options: Options) {
   if seeds.is_empty() { fail Failure.refused("none of the names is in the index") }
 
   yesterday = folder.read(options.out.path(), home)
-  pasts = confirm.pasts(server, yesterday.outcomes, shelf)
+  pasts = sign_in.pasts(server, yesterday.outcomes, shelf)
   scopes = shelf.map(manual => copy manual.scope)
   (found, tally) = crawl.explore(server, order, scopes, budget.limit_for(allowance), yesterday)
   asked = manuals.asked(shelf, order.wishes, options.pin)
-  confirm.same_sites(server, pasts, tally, asked)
+  sign_in.same_sites(server, pasts, tally, asked)
 
   // If a sign-in page or an outage took over halfway, what was fetched isn't the documentation.
   looked_up = asked.queries + asked.pins
@@ -149,7 +150,7 @@ fn run(options: Options) {
   }
 
   confirm.changes(server, found, tally, seeds.keys())
-  confirm.all_familiar(pasts, tally, asked)
+  sign_in.all_familiar(pasts, tally, asked)
 
   packed = pack.assemble(found, order) catch refusal {
     fail Failure.refused(report.refusal(refusal, order, found))

@@ -38,6 +38,26 @@ pub fn Remote.fetch_afresh(self, address: Str) -> Answer {
   @fetch(address, Validators {}) else panic("only a conditional request finds a file unchanged")
 }
 
+// Asks a second time. Returns none if the server says that it's still `first`.
+pub fn Remote.fetch_again(self, address: Str, first: Outcome) -> Answer? {
+  types: Types = if first is :unwanted(_) { :shown } else { :any_type }
+
+  // No date is sent, since the real page may well be "not modified since" a sign-in page's.
+  @fetch(address, Validators { etag: first.validators().etag }, types)
+}
+
+// Returns what's at the end of an address's redirects now, or the redirect to a skipped address.
+pub fn Remote.follow(self, address: Str) -> Answer {
+  var answer = Answer { outcome: :moved(address) }
+  for _ in 0..=max_redirects {
+    :moved(next) = answer.outcome else break
+    if @skips.covers(next) { break }
+    answer = @fetch_afresh(next)
+  }
+
+  answer
+}
+
 // Fetches an index as if it were a page, even if it's skipped.
 pub fn Remote.fetch_index_page(self, address: Str) -> Answer {
   @request(address, Validators {}, :any_type)

@@ -1,17 +1,14 @@
 import web
 import ./manifest
+import ./samples { docs, page }
 
 const address = "https://docs.example/a"
 
 with Http = web.FakeHttp {}
 
-fn docs() -> Remote {
-  Remote { allowed: ["https://docs.example"], home: "https://docs.example", max_download: 100 }
-}
-
 fn answer_to(reply: web.SendResult) -> Outcome {
   Http.by_url[address] = reply
-  docs().fetch_afresh(address).outcome
+  docs(max_download: 100).fetch_afresh(address).outcome
 }
 
 test "a page is decoded, and its validators are sent back to recheck it" {
@@ -35,13 +32,13 @@ test "only a clear answer makes a file absent" {
   expect answer_to(web.reply(each(206, 304, 403, 500))) is :doubtful(_)
   expect answer_to(web.reply(302, "", [("location", "https://wifi.example/")])) is :doubtful(_)
   stub = `<meta http-equiv=refresh content="0;url=https://wifi.example/">`
-  expect answer_to(web.reply(200, stub, [("content-type", "text/html")])) is :doubtful(_)
+  expect answer_to(page(stub)) is :doubtful(_)
 }
 
 test "redirects are reported, and not followed" {
   expect answer_to(web.reply(301, "", [("location", "a/")])) == :moved("{address}/")
   stub = `<meta http-equiv=refresh content="0;url=a/">`
-  expect answer_to(web.reply(200, stub, [("content-type", "text/html")])) == :moved("{address}/")
+  expect answer_to(page(stub)) == :moved("{address}/")
 }
 
 test "a server that can't be reached is tried three times" {
@@ -121,7 +118,7 @@ test "wherever downloads are cut, a part is never remembered, or kept if its ETa
   labels = downloads.map(download => download.own_label else usual)
   is_one_version = labels[0] == labels[1] and labels[0] is :strong | :other
   is_any_cut = downloads[..2].any(download => download.cut is not none)
-  answer = docs().fetch_afresh(address) catch Unreachable(_) {
+  answer = docs(whole.size).fetch_afresh(address) catch Unreachable(_) {
     expect is_one_version and is_any_cut
     return
   }
@@ -139,7 +136,7 @@ test "one cut download, whichever it is, doesn't stop the run" {
   var downloads = List.filled(8, Download { cut: none, own_label: none })
   downloads[each(0..4)].cut = 1
   send(downloads, each(Label.all))
-  :file(version) = docs().fetch_afresh(address).outcome else panic("expected a file")
+  :file(version) = docs(whole.size).fetch_afresh(address).outcome else panic("expected a file")
   expect version.document.body == whole.bytes
 }
 
@@ -153,7 +150,7 @@ test "an index's addresses are relative to where it ends up" {
 
 test "the limit on a file's size doesn't apply to the index" (max_download: u8, padding: u8) {
   Http.by_url[address] = web.reply(200, `{"b": "b"}` + " ".repeat(padding))
-  expect Remote { ..docs(), max_download }.read_index(address) succeeds
+  expect docs(max_download).read_index(address) succeeds
 }
 
 test "an XHTML page's empty title doesn't hide the rest of it" {

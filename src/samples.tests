@@ -1,10 +1,20 @@
-// Builds small sites for tests, with no server.
+// Small sites and answers for the modules' own tests.
+import web
 import ./answers { Outcome, Version }
 import ./document { Document }
+import ./remote { Remote }
 import ./rewrite
 import ./site { Site }
 
 pub const home = "https://docs.example"
+
+pub fn docs(max_download: Int = 1 << 20) -> Remote {
+  Remote { allowed: ["https://docs.example"], home, max_download }
+}
+
+pub fn page(source: Str) -> web.SendResult {
+  web.reply(200, source, [("content-type", "text/html")])
+}
 
 // A source that starts with > is a redirect. Otherwise the name says what kind of file it is.
 pub fn site_of(files: [(Str, Str)]) -> Site {
