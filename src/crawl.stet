@@ -12,36 +12,15 @@ const max_failing_files = 10
 
 // `unchecked` has the files that were taken to be as they were yesterday because the server's
 // answer was doubtful, for them or for a new need. `since_yesterday` has each address of
-// yesterday's that was asked for, and `unasked` has the rest, apart from what's lost with a skip.
-// `unobtained` has those of the `failing` files that nothing stands in for.
+// yesterday's that was asked for. `unobtained` has those of the `failing` files that nothing stands
+// in for.
 pub data Tally {
   downloaded: Int = 0,
   unchanged: Set<Text> = Set(),
-  unasked: Set<Text> = Set(),
   unchecked: List<Text> = [],
   failing: Set<Text> = Set(),
   unobtained: Set<Text> = Set(),
   since_yesterday: Map<Text, Difference> = Map(),
-}
-
-// Returns what it says about some of yesterday's addresses.
-pub fn Tally.about(self, addresses: Set<Text>) -> Tally {
-  Tally {
-    unchanged: @unchanged.intersection(addresses),
-    unasked: @unasked.intersection(addresses),
-    unchecked: @unchecked.filter(address => addresses.has(address)),
-    since_yesterday: @since_yesterday.filter((address, _) => addresses.has(address)),
-  }
-}
-
-// A stand-in doesn't show that the site is the same, so it can't excuse dropping unasked files.
-pub fn Tally.has_everything_changed(self) -> Bool {
-  stand_ins = Set.of(@unchecked)
-  not @since_yesterday.is_empty()
-    and @since_yesterday.all(
-      (address, difference) => difference is :total
-        or (@unasked.size > 0 and stand_ins.has(address))
-    )
 }
 
 // Fetches every seed, and then follows the most important links as far as `limit` allows. Files in
@@ -55,7 +34,6 @@ pub fn explore(
 ) -> (Site, Tally) {
   claim if succeeds { result.0.has_no_file_from(server.skips) }
 
-  lost = yesterday.lost_with(server.skips)
   yesterday.outcomes.retain((address, _) => not server.skips.covers(address))
   var crawl = Crawl {
     found: Site { scopes, skips: server.skips },
@@ -77,8 +55,6 @@ pub fn explore(
     costs.charge(crawl.found, pages.keys(), fetched)
   }
 
-  unasked = crawl.yesterday.keys().filter(address => not crawl.tally.since_yesterday.has(address))
-  crawl.tally.unasked = Set.of(unasked).difference(lost)
   (take crawl.found, take crawl.tally)
 }
 

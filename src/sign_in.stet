@@ -5,22 +5,33 @@ import ./answers { Answer, Difference, Outcome, Unreachable }
 import ./crawl { Tally }
 import ./manuals { Asked, Manual }
 import ./remote { Remote }
+import ./skips { Skips }
 
 // What one manual had in yesterday's folder. `landmarks` are a few of its `pages`, to know it by.
 pub type Past {
   manual: read Manual,
   addresses: Set<Text>,
+  expected: Set<Text>,  // those addresses that today's skips are no reason to drop
   pages: List<Text>,
   landmarks: Map<Text, Outcome>,
 }
 
 pub fn pasts(server: Remote, yesterday: Map<Text, Outcome>, shelf: [Manual]) -> List<Past> {
-  List.filled_by(shelf.size, at => past_of(server, yesterday, shelf, at))
+  lost = lost_with(server.skips, yesterday)
+  List.filled_by(shelf.size, at => past_of(server, yesterday, lost, shelf, at))
 }
 
 // The folder may also have files that several manuals shared, or those of one that's been dropped.
 // So a manual is known by the pages that are nearest to its index.
-fn past_of(server: Remote, yesterday: Map<Text, Outcome>, shelf: [Manual], at: Size) -> Past {
+fn past_of(
+  server: Remote,
+  yesterday: Map<Text, Outcome>,
+  lost: Set<Text>,
+  shelf: [Manual],
+  at: Size,
+) -> Past {
+  from shelf
+
   manual = shelf[at]
   own = yesterday.keys().filter(
     address => server.allows(address)
@@ -33,9 +44,12 @@ fn past_of(server: Remote, yesterday: Map<Text, Outcome>, shelf: [Manual], at: S
   known = if manual.index.is_json { pages_among(yesterday, files) } else { copy pages }
   nearest = known.map(page => depth(manual, page)).max() else Int.max_value()
   chosen = pages.filter(page => depth(manual, page) == nearest).first_items(3)
+  near = Set.of(own.filter(address => shelf.size == 1 or depth(manual, address) >= nearest))
+  expected = near.difference(lost)
   Past {
     manual,
-    addresses: Set.of(own.filter(address => shelf.size == 1 or depth(manual, address) >= nearest)),
+    addresses: near,
+    expected,
     pages,
     landmarks: Map.of(chosen, address => (copy address, copy yesterday[address])),
   }
@@ -43,9 +57,7 @@ fn past_of(server: Remote, yesterday: Map<Text, Outcome>, shelf: [Manual], at: S
 
 // Returns the web pages, or if there are none, the files that were kept for their own sake.
 fn pages_among(yesterday: Map<Text, Outcome>, addresses: [Text]) -> List<Text> {
-  pages = addresses.filter(
-    address => yesterday[address] is :file(version) and version.document.extension == "html"
-  )
+  pages = addresses.filter(address => has_web_page(yesterday, address))
   if not pages.is_empty() { return pages }
   needed = Set.of(
     yesterday
@@ -58,32 +70,85 @@ fn pages_among(yesterday: Map<Text, Outcome>, addresses: [Text]) -> List<Text> {
 // Counts the folders that an address shares with the manual's index.
 fn depth(manual: Manual, address: Str) -> Int { manual.common_start(address).count("/") }
 
+// Returns the skipped files and what may have been kept just for them. That leaves out the web
+// pages that they link or redirect to, since a sign-in page mustn't get those dropped unnoticed.
+fn lost_with(skips: Skips, yesterday: Map<Text, Outcome>) -> Set<Text> {
+  var lost = Set.of(yesterday.keys().filter(address => skips.covers(address))), done = 0
+  while done < lost.size {
+    match yesterday.get(lost.key_at(done)) {
+      some(:file(version)) => {
+        lost.extend(version.document.needs())
+        lost.extend(
+          version.document.references(:link).filter(link => not has_web_page(yesterday, link))
+        )
+      }
+      some(:moved(target)) if not has_web_page(yesterday, target) => lost.add(target)
+      else => {}
+    }
+
+    done += 1
+  }
+
+  lost
+}
+
+fn has_web_page(yesterday: Map<Text, Outcome>, address: Str) -> Bool {
+  yesterday.get(address) is some(:file(version)) and version.document.extension == "html"
+}
+
+// What the crawl found of one manual's past.
+type Recheck {
+  differences: Map<Text, Difference>,  // for each address that was asked for
+  unchanged: Set<Text>,                // by the server's own word
+  stand_ins: Set<Text>,
+  dropped: Set<Text>,  // expected, but not asked for
+}
+
+fn Past.recheck(self, tally: Tally) -> Recheck {
+  Recheck {
+    differences: tally.since_yesterday.filter((address, _) => @addresses.has(address)),
+    unchanged: tally.unchanged.intersection(@addresses),
+    stand_ins: Set.of(tally.unchecked).intersection(@addresses),
+    dropped: @expected.filter(address => not tally.since_yesterday.has(address)),
+  }
+}
+
+// A stand-in doesn't show that the site is the same, so it can't excuse dropping other files.
+fn Recheck.has_everything_changed(self) -> Bool {
+  not @differences.is_empty()
+    and @differences.all(
+      (address, difference) => difference is :total
+        or (@dropped.size > 0 and @stand_ins.has(address))
+    )
+}
+
 // Fails if a sign-in page has taken the place of any manual.
 pub fn same_sites(server: Remote, all: [Past], tally: Tally, asked: Asked) {
   for past in all {
-    own = tally.about(past.addresses)
+    own = past.recheck(tally)
     if has_other_witness(server, past, own) { continue }
 
     // By itself, a manual that nothing leads to would be refused. Beside others, its pages would
     // just be dropped.
     is_suspect = all.size > 1
-      and own.since_yesterday.is_empty()
+      and own.differences.is_empty()
       and not (past.manual.index.is_json or past.manual.knows_any(asked))
-    same_site(server, past.manual.index.address, past.landmarks, own, is_suspect)
+    if own.unchanged.size > 0 and own.dropped.is_empty() { continue }
+    same_site(server, past.manual.index.address, past.landmarks, is_suspect)
   }
 }
 
 // A server that has no tags would have to send a kept landmark again. But a page that's being
 // dropped shows just as well that the index's own page doesn't answer for everything.
-fn has_other_witness(server: Remote, past: Past, tally: Tally) -> Bool {
+fn has_other_witness(server: Remote, past: Past, recheck: Recheck) -> Bool {
   is_kept_by_date = past.landmarks.any(
-    (address, was) => tally.unchanged.has(address) and was.validators().etag is none
+    (address, was) => recheck.unchanged.has(address) and was.validators().etag is none
   )
   if not is_kept_by_date { return false }
 
   index_address = past.manual.index.address
   top = "{addresses.origin(index_address)}/"
-  dropped = past.pages.first_where(page => tally.unasked.has(page) and page.starts_with(top))
+  dropped = past.pages.first_where(page => recheck.dropped.has(page) and page.starts_with(top))
     else return false
   (now, index) = (server.follow(dropped), index_page(server, index_address))
   index.outcome is :file(_)
@@ -103,7 +168,7 @@ const unfamiliar = "it has none of the names, and no file is like yesterday's"
 // A sign-in page may also have one title at the index's address, and another at a pinned one.
 pub fn all_familiar(all: [Past], tally: Tally, asked: Asked) {
   for past in all {
-    if not past.manual.knows_any(asked) and tally.about(past.addresses).has_everything_changed() {
+    if not past.manual.knows_any(asked) and past.recheck(tally).has_everything_changed() {
       fail Unreachable { address: past.manual.given[0], reason: unfamiliar }
     }
   }
@@ -116,11 +181,8 @@ fn same_site(
   server: Remote,
   index_address: Str,
   landmarks: Map<Text, Outcome>,
-  tally: Tally,
   is_suspect: Bool = false,
 ) {
-  if landmarks.is_empty() or (tally.unchanged.size > 0 and tally.unasked.is_empty()) { return }
-
   var seen = List<(Answer, Difference)>()
   for address, was in landmarks {
     first = server.fetch_again(address, was) else return

@@ -9,30 +9,6 @@ import ./skips { Skips }
 // redirects ended.
 pub data Yesterday { outcomes: Map<Text, Outcome> = Map(), dead: Map<Text, Text> = Map() }
 
-// Returns the skipped files and what may have been kept just for them. That leaves out the web
-// pages that they link or redirect to, since a sign-in page mustn't get those dropped unnoticed.
-pub fn Yesterday.lost_with(self, skips: Skips) -> Set<Text> {
-  var lost = Set.of(@outcomes.keys().filter(address => skips.covers(address))), done = 0
-  while done < lost.size {
-    match @outcomes.get(lost.key_at(done)) {
-      some(:file(version)) => {
-        lost.extend(version.document.needs())
-        lost.extend(version.document.references(:link).filter(link => not @has_web_page(link)))
-      }
-      some(:moved(target)) if not @has_web_page(target) => lost.add(target)
-      else => {}
-    }
-
-    done += 1
-  }
-
-  lost
-}
-
-fn Yesterday.has_web_page(self, address: Str) -> Bool {
-  @outcomes.get(address) is some(:file(version)) and version.document.extension == "html"
-}
-
 // Links are followed only to addresses that start with one of `scopes`, and aren't skipped.
 pub data Site {
   scopes: List<Text>,
