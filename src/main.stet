@@ -62,10 +62,11 @@ fn run(options: Options) {
   claim before folder.replace_with(_, _) {
     crawl.explore returned _
       and Remote.read_index never failed
-      and sign_in.same_sites returned _
-      and sign_in.same_site never failed
+      and sign_in.refuse_by_landmarks returned _
+      and sign_in.refuse_index_for_pages never failed
+      and sign_in.refuse_lost_landmarks never failed
       and confirm.changes returned _
-      and sign_in.all_familiar returned _
+      and sign_in.refuse_unfamiliar returned _
   }
 
   // Nor is it touched if the second read of an index found something else.
@@ -138,7 +139,7 @@ fn run(options: Options) {
   scopes = shelf.map(manual => copy manual.scope)
   (found, tally) = crawl.explore(server, order, scopes, budget.limit_for(allowance), yesterday)
   asked = manuals.asked(shelf, order.wishes, options.pin)
-  sign_in.same_sites(server, pasts, tally, asked)
+  sign_in.refuse_by_landmarks(server, pasts, tally, asked)
 
   // If a sign-in page or an outage took over halfway, what was fetched isn't the documentation.
   looked_up = asked.queries + asked.pins
@@ -150,7 +151,7 @@ fn run(options: Options) {
   }
 
   confirm.changes(server, found, tally, seeds.keys())
-  sign_in.all_familiar(pasts, tally, asked)
+  sign_in.refuse_unfamiliar(pasts, tally, asked)
 
   packed = pack.assemble(found, order) catch refusal {
     fail Failure.refused(report.refusal(refusal, order, found))

@@ -1,11 +1,163 @@
 // Notices a sign-in page that's there from the start of a run. It passes for an index, and stands
-// by its answers, so only yesterday's folder can give it away.
+// by its answers, so only yesterday's folder can give it away. confirm.stet notices one that comes
+// or goes during the run.
+//
+// Each manual is judged by itself, and there's a function for each reason to stop:
+// - `refuse_index_for_pages`: the index's own page answers for yesterday's pages.
+// - `refuse_lost_landmarks`: nothing led to the manual, and its pages aren't there any more.
+// - `refuse_unfamiliar`: the index has none of the names, and no file is like yesterday's.
 import ./addresses
 import ./answers { Answer, Difference, Outcome, Unreachable }
 import ./crawl { Tally }
 import ./manuals { Asked, Manual }
 import ./remote { Remote }
 import ./skips { Skips }
+
+const same_page = "the same page answers for yesterday's pages, as a sign-in page would"
+const unfamiliar = "it has none of the names, and no file is like yesterday's"
+
+// Asks for the landmarks of each manual that the crawl left in doubt, and fails if they show that
+// a sign-in page has taken its place.
+pub fn refuse_by_landmarks(server: Remote, all: [Past], tally: Tally, asked: Asked) {
+  for past in all {
+    recheck = past.recheck(tally)
+
+    // By itself, a manual that nothing leads to would be refused. Beside others, its pages would
+    // just be dropped.
+    if all.size > 1 and recheck.differences.is_empty() and is_nameless_page(past.manual, asked) {
+      refuse_lost_landmarks(server, past.manual.index.address, past.landmarks)
+    } else if not recheck.vouches_for_manual() and not has_dropped_witness(server, past, recheck) {
+      refuse_index_for_pages(server, past.manual.index.address, past.landmarks)
+    }
+  }
+}
+
+// Whether an index is a web page with none of the names, as a sign-in page's would be.
+fn is_nameless_page(manual: Manual, asked: Asked) -> Bool {
+  not manual.index.is_json and not manual.knows_any(asked)
+}
+
+// Whether the server knew a file of yesterday's, and the crawl has looked at all the rest.
+fn Recheck.vouches_for_manual(self) -> Bool { not @unchanged.is_empty() and @dropped.is_empty() }
+
+// A server that has no tags would have to send a kept landmark again. But a page that's being
+// dropped shows just as well that the index's own page doesn't answer for everything.
+fn has_dropped_witness(server: Remote, past: Past, recheck: Recheck) -> Bool {
+  is_kept_by_date = past.landmarks.any(
+    (address, was) => recheck.unchanged.has(address) and was.validators().etag is none
+  )
+  if not is_kept_by_date { return false }
+
+  top = "{addresses.origin(past.manual.index.address)}/"
+  dropped = past.pages.first_where(page => recheck.dropped.has(page) and page.starts_with(top))
+    else return false
+  witness = server.follow(dropped)
+  index = IndexPage.fetch(server, past.manual.index.address)
+  index.answer.outcome is :file(_)
+    and witness.outcome is :file(_) | :gone(_)
+    and not index.is_same_page(witness, nearer_than: :total)
+}
+
+// Fails if the index's own page answers for all the landmarks. A failing one says nothing either
+// way.
+fn refuse_index_for_pages(server: Remote, index_address: Str, landmarks: Map<Text, Outcome>) {
+  var changes = changes_in(server, landmarks, tolerance: :slight)
+  changes.retain(change => change.now.outcome is not :failing(_))
+  if changes.is_empty() { return }
+  if apart_from_index(server, index_address, changes).is_empty() {
+    fail Unreachable { address: index_address, reason: same_page }
+  }
+}
+
+// Nothing else speaks for this manual, so it takes less to stop the run. This fails if each
+// landmark is answered with the index's own page, an error, or another type or title.
+fn refuse_lost_landmarks(server: Remote, index_address: Str, landmarks: Map<Text, Outcome>) {
+  changes = changes_in(server, landmarks, tolerance: :same)
+  if changes.is_empty() { return }
+  others = apart_from_index(server, index_address, changes)
+  if others.all(change => change.difference is :total) {
+    reason = if others.is_empty() { same_page } else { unfamiliar }
+    fail Unreachable { address: index_address, reason }
+  }
+}
+
+// A sign-in page may also have one title at the index's address, and another at a pinned one. A
+// stand-in doesn't show that the site is the same, so it can't excuse dropping other files.
+pub fn refuse_unfamiliar(all: [Past], tally: Tally, asked: Asked) {
+  for past in all {
+    if past.manual.knows_any(asked) { continue }
+    Recheck { differences, stand_ins, dropped, .. } = past.recheck(tally)
+    is_all_new = differences.all(
+      (address, difference) => difference is :total or (stand_ins.has(address) and dropped.size > 0)
+    )
+    if is_all_new and not differences.is_empty() {
+      fail Unreachable { address: past.manual.given[0], reason: unfamiliar }
+    }
+  }
+}
+
+// What's at the end of a landmark's redirects now, and how far that is from yesterday's page.
+type Change { now: Answer, difference: Difference }
+
+// Asks for the landmarks in turn. One that's within `tolerance` of yesterday's shows that the
+// manual is real, and then this stops, and returns no changes.
+fn changes_in(
+  server: Remote,
+  landmarks: Map<Text, Outcome>,
+  tolerance: Difference,
+) -> List<Change> {
+  var changes = List<Change>()
+  for address, was in landmarks {
+    now = follow_on(server, server.fetch_again(address, was) else return [])
+    difference = now.outcome.compare(was)
+    if Int(difference) <= Int(tolerance) { return [] }
+    changes.push(Change { now, difference })
+  }
+
+  changes
+}
+
+fn follow_on(server: Remote, take first: Answer) -> Answer {
+  if first.outcome is :moved(target) { server.follow(target) } else { first }
+}
+
+// Returns the changes that aren't to the index's own page.
+fn apart_from_index(server: Remote, index_address: Str, changes: [Change]) -> List<Change> {
+  index = IndexPage.fetch(server, index_address)
+  if index.answer.outcome is :failing(reason) {
+    fail Unreachable { address: index_address, reason: "it {reason}" }
+  }
+
+  changes.filter(change => not index.is_same_page(change.now, nearer_than: change.difference))
+}
+
+// An index, fetched as if it were a page.
+type IndexPage { address: Str, answer: Answer, skips: read Skips }
+
+fn IndexPage.fetch(server: Remote, address: Str) -> IndexPage {
+  answer = follow_on(server, server.fetch_index_page(address))
+  IndexPage { address, answer, skips: server.skips }
+}
+
+// Whether the answer for another address is this page. It has to be `nearer_than` some difference,
+// such as its own from yesterday's page.
+fn IndexPage.is_same_page(self, other: Answer, nearer_than: Difference) -> Bool {
+  // A sign-in page can't be asked for at a skipped address, so it's known by that address alone.
+  if other.outcome is :moved(target)
+      and @skips.covers(target)
+      and addresses.unescape(target.cut('?').0) == addresses.unescape(@address.cut('?').0) {
+    return true
+  }
+
+  // A manual's index and pages may all have one title, as a sign-in page's answers do.
+  if other.outcome is :file(_)
+      and @answer.outcome is :file(_)
+      and (other.sent_size > 2 * @answer.sent_size or 2 * other.sent_size < @answer.sent_size) {
+    return false
+  }
+
+  Int(other.outcome.compare(@answer.outcome)) < Int(nearer_than)
+}
 
 // What one manual had in yesterday's folder. `landmarks` are a few of its `pages`, to know it by.
 pub type Past {
@@ -111,117 +263,4 @@ fn Past.recheck(self, tally: Tally) -> Recheck {
     stand_ins: Set.of(tally.unchecked).intersection(@addresses),
     dropped: @expected.filter(address => not tally.since_yesterday.has(address)),
   }
-}
-
-// A stand-in doesn't show that the site is the same, so it can't excuse dropping other files.
-fn Recheck.has_everything_changed(self) -> Bool {
-  not @differences.is_empty()
-    and @differences.all(
-      (address, difference) => difference is :total
-        or (@dropped.size > 0 and @stand_ins.has(address))
-    )
-}
-
-// Fails if a sign-in page has taken the place of any manual.
-pub fn same_sites(server: Remote, all: [Past], tally: Tally, asked: Asked) {
-  for past in all {
-    own = past.recheck(tally)
-    if has_other_witness(server, past, own) { continue }
-
-    // By itself, a manual that nothing leads to would be refused. Beside others, its pages would
-    // just be dropped.
-    is_suspect = all.size > 1
-      and own.differences.is_empty()
-      and not (past.manual.index.is_json or past.manual.knows_any(asked))
-    if own.unchanged.size > 0 and own.dropped.is_empty() { continue }
-    same_site(server, past.manual.index.address, past.landmarks, is_suspect)
-  }
-}
-
-// A server that has no tags would have to send a kept landmark again. But a page that's being
-// dropped shows just as well that the index's own page doesn't answer for everything.
-fn has_other_witness(server: Remote, past: Past, recheck: Recheck) -> Bool {
-  is_kept_by_date = past.landmarks.any(
-    (address, was) => recheck.unchanged.has(address) and was.validators().etag is none
-  )
-  if not is_kept_by_date { return false }
-
-  index_address = past.manual.index.address
-  top = "{addresses.origin(index_address)}/"
-  dropped = past.pages.first_where(page => recheck.dropped.has(page) and page.starts_with(top))
-    else return false
-  (now, index) = (server.follow(dropped), index_page(server, index_address))
-  index.outcome is :file(_)
-    and now.outcome is :file(_) | :gone(_)
-    and (now.outcome.compare(index.outcome) is :total or are_far_apart_in_size(now, index))
-}
-
-// A manual's index and pages may all have one title, as a sign-in page's answers do.
-fn are_far_apart_in_size(answer: Answer, index: Answer) -> Bool {
-  answer.outcome is :file(_)
-    and index.outcome is :file(_)
-    and (answer.sent_size > 2 * index.sent_size or 2 * answer.sent_size < index.sent_size)
-}
-
-const unfamiliar = "it has none of the names, and no file is like yesterday's"
-
-// A sign-in page may also have one title at the index's address, and another at a pinned one.
-pub fn all_familiar(all: [Past], tally: Tally, asked: Asked) {
-  for past in all {
-    if not past.manual.knows_any(asked) and past.recheck(tally).has_everything_changed() {
-      fail Unreachable { address: past.manual.given[0], reason: unfamiliar }
-    }
-  }
-}
-
-// A sign-in page that's there from the start passes for an index. But it also answers for each of
-// the `landmarks`, and then this fails. If the index `is_suspect`, so does an error or another
-// page.
-fn same_site(
-  server: Remote,
-  index_address: Str,
-  landmarks: Map<Text, Outcome>,
-  is_suspect: Bool = false,
-) {
-  var seen = List<(Answer, Difference)>()
-  for address, was in landmarks {
-    first = server.fetch_again(address, was) else return
-    now = if first.outcome is :moved(target) { server.follow(target) } else { first }
-    if now.outcome is :failing(_) and not is_suspect { continue }  // It says nothing either way.
-    difference = now.outcome.compare(was)
-    if difference is :same or (difference is :slight and not is_suspect) { return }
-    seen.push((now, difference))
-  }
-
-  if seen.is_empty() { return }
-  index = index_page(server, index_address)
-  if index.outcome is :failing(reason) {
-    fail Unreachable { address: index_address, reason: "it {reason}" }
-  }
-
-  others = seen.filter(
-    ((now, from_yesterday)) => (Int(now.outcome.compare(index.outcome)) >= Int(from_yesterday)
-        or are_far_apart_in_size(now, index))
-      and not leads_to_skipped_index(server, now.outcome, index_address)
-  )
-  if others.is_empty() {
-    reason = "the same page answers for yesterday's pages, as a sign-in page would"
-    fail Unreachable { address: index_address, reason }
-  }
-
-  if is_suspect and others.all(((_, from_yesterday)) => from_yesterday is :total) {
-    fail Unreachable { address: index_address, reason: unfamiliar }
-  }
-}
-
-// A sign-in page can't be asked for at a skipped address, so it's known by that address alone.
-fn leads_to_skipped_index(server: Remote, outcome: Outcome, index_address: Str) -> Bool {
-  outcome is :moved(target)
-    and server.skips.covers(target)
-    and addresses.unescape(target.cut('?').0) == addresses.unescape(index_address.cut('?').0)
-}
-
-fn index_page(server: Remote, index_address: Str) -> Answer {
-  first = server.fetch_index_page(index_address)
-  if first.outcome is :moved(target) { server.follow(target) } else { first }
 }

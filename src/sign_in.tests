@@ -8,7 +8,7 @@ test "one failing file doesn't hide a sign-in page that answers for all the rest
   for name in ["index", "a", "b"] { Http.by_url["{home}/{name}"] = page("<title>Wi-Fi</title>") }
   Http.by_url["{home}/{each("index", "a", "b")}"] = web.reply(503)
   known = site_of([("a", "<title>A</title>"), ("b", "<title>B</title>")]).outcomes
-  expect same_site(docs(), "{home}/index", known) fails Unreachable { .. }
+  expect refuse_index_for_pages(docs(), "{home}/index", known) fails Unreachable { .. }
 }
 
 // Rewriting drops a script and lengthens a link, but it's the size as sent that counts.
@@ -39,9 +39,9 @@ test "pages with the index's new title are a sign-in page just if they're half t
   for at, size in sizes { Http.by_url["{home}/{at}"] = page_of(size, pages[at].1) }
   known = site_of([("0", "<title>1.0</title>"), ("1", "<title>1.0</title>")]).outcomes
   if sizes.all(size => 0.5 <= F64(size) / F64(index_size) <= 2.0) {
-    expect same_site(docs(), "{home}/index", known) fails Unreachable { .. }
+    expect refuse_index_for_pages(docs(), "{home}/index", known) fails Unreachable { .. }
   } else {
-    expect same_site(docs(), "{home}/index", known) succeeds
+    expect refuse_index_for_pages(docs(), "{home}/index", known) succeeds
   }
 }
 
@@ -51,5 +51,5 @@ test "a sign-in page at a skipped address is known by that address, however it's
   Http.by_url["{home}/%7Elogin"] = page("<title>Wi-Fi</title>")
   server = Remote { ..docs(), skips: skips.resolve(["/~login"], [home]) else panic("it's a path") }
   known = site_of([("a", "<title>A</title>")]).outcomes
-  expect same_site(server, "{home}/%7Elogin", known) fails Unreachable { .. }
+  expect refuse_index_for_pages(server, "{home}/%7Elogin", known) fails Unreachable { .. }
 }
