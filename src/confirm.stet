@@ -1,19 +1,35 @@
-// A sign-in page may answer a few requests and be gone by the last read of the index. So what
-// would change yesterday's folder, or be packed for a pin or a name, is asked for again after that
-// read. So is each failing file, and each dead one that a page would be packed without. One outage
-// can't spoil both answers and yet leave the index alone.
+// Makes the server stand by what it said during the crawl, since a sign-in page or an outage may
+// have come or gone meanwhile. sign_in.stet notices one that's there from the start.
+//
+// First each index is read again. Then what would change yesterday's folder, or be packed for a pin
+// or a name, is asked for again. So is each failing file, and each dead one that a page would be
+// packed without. One outage can't spoil both of a file's answers and yet leave the index alone.
 import tasks
 import ./answers { Outcome, Unreachable }
 import ./crawl { Tally }
+import ./manuals { Asked, Manual }
 import ./remote { Remote }
 import ./site { Site }
 
-// Fails unless the server stands by what it said during the crawl.
-pub fn changes(server: Remote, found: Site, tally: Tally, seeds: [Text]) {
+const changed = "it changed during the run"
+
+// Reads each of the `given` indexes again, and fails unless it agrees with its first read.
+pub fn refuse_changed_indexes(server: Remote, given: [Text], shelf: [Manual], asked: Asked) {
+  looked_up = asked.queries + asked.pins
+  for address in given {
+    manual = shelf.first_where(each => each.given.has(address)) else panic("it was read")
+    if not server.read_index(address).agrees_with(manual.index, looked_up) {
+      fail Unreachable { address, reason: changed }
+    }
+  }
+}
+
+// Asks again for the files that matter, and fails unless each is as it was in the crawl.
+pub fn refuse_changed_files(server: Remote, found: Site, tally: Tally, seeds: [Text]) {
   dead = steps_to_dead_needs(found)
   stand_ins = Set.of(tally.unchecked)  // These aren't today's answers.
   asked =
-    suspects(found, tally, seeds).union(dead).difference(stand_ins).union(tally.failing).keys()
+    at_stake(found, tally, seeds).union(dead).difference(stand_ins).union(tally.failing).keys()
   _ = tasks.map(asked, max_tasks: remote.parallel_requests, address => {
     first = found.outcomes[address]
     holds = if tally.failing.has(address) {
@@ -21,12 +37,10 @@ pub fn changes(server: Remote, found: Site, tally: Tally, seeds: [Text]) {
     } else if dead.has(address) {
       is_still_dead(server, address, first)
     } else {
-      stands(server, address, first)
+      is_still_alike(server, address, first)
     }
 
-    if not holds {
-      fail Unreachable { address, reason: "it changed during the run" }
-    }
+    if not holds { fail Unreachable { address, reason: changed } }
   })
 }
 
@@ -42,15 +56,15 @@ fn is_still_dead(server: Remote, address: Str, first: Outcome) -> Bool {
   first == :moved(target) or server.follow(target).outcome is :gone(_)
 }
 
-// A page is lost with any of its needs or redirects, so those are suspects too, even if they're
-// new.
-fn suspects(found: Site, tally: Tally, seeds: [Text]) -> Set<Text> {
+// Returns the seeds and what has changed since yesterday. A page is lost with any of its needs or
+// redirects, so those are at stake too, even if they're new.
+fn at_stake(found: Site, tally: Tally, seeds: [Text]) -> Set<Text> {
   found.reach(tally.since_yesterday.keys() + seeds).filter(
     address => found.outcomes.has(address) and tally.since_yesterday.get(address) is not some(:same)
   )
 }
 
-fn stands(server: Remote, address: Str, first: Outcome) -> Bool {
+fn is_still_alike(server: Remote, address: Str, first: Outcome) -> Bool {
   second = server.fetch_again(address, first)?.outcome else return true
   difference = first.compare(second)
   if difference is :same | :slight { return true }

@@ -12,7 +12,7 @@ fn confirm_page(first: Str, later: [Str]) {
   }
 
   Http.replies = later.map(source => page(source))
-  changes(docs(), found, Tally {}, ["{home}/a"])
+  refuse_changed_files(docs(), found, Tally {}, ["{home}/a"])
 }
 
 test "a page that shows the time is taken as it came" {
@@ -43,12 +43,12 @@ test "a date isn't taken as proof, since it may be a sign-in page's" {
 test "a picture that's dead at every other request isn't taken for dead" {
   found = site_of([("a", "<img src=p.png>"), ("p.png", "404")])
   Http.replies = [web.reply(200, "PICTURE"), web.reply(404)]
-  expect changes(docs(), found, Tally {}, []) fails Unreachable { .. }
+  expect refuse_changed_files(docs(), found, Tally {}, []) fails Unreachable { .. }
 }
 
 test "an outage doesn't make a sign-in page pass for one that's different at every request" {
   found = site_of([("a", "<title>Wi-Fi</title>")])
   Http.replies = List.filled(3, web.reply(503))
   Http.replies.insert(each(0, 3), page("<title>A</title>"))
-  expect changes(docs(), found, Tally {}, ["{home}/a"]) fails Unreachable { .. }
+  expect refuse_changed_files(docs(), found, Tally {}, ["{home}/a"]) fails Unreachable { .. }
 }

@@ -65,7 +65,7 @@ fn run(options: Options) {
       and sign_in.refuse_by_landmarks returned _
       and sign_in.refuse_index_for_pages never failed
       and sign_in.refuse_lost_landmarks never failed
-      and confirm.changes returned _
+      and confirm.refuse_changed_files returned _
       and sign_in.refuse_unfamiliar returned _
   }
 
@@ -76,7 +76,7 @@ fn run(options: Options) {
   }
 
   // Every index is read between a file's first answer and its second.
-  claim before confirm.changes(_, _, _, _) {
+  claim before confirm.refuse_changed_files(_, _, _, _) {
     Remote.read_index.calls.size == 2 * options.index.size
   }
 
@@ -140,17 +140,8 @@ fn run(options: Options) {
   (found, tally) = crawl.explore(server, order, scopes, budget.limit_for(allowance), yesterday)
   asked = manuals.asked(shelf, order.wishes, options.pin)
   sign_in.refuse_by_landmarks(server, pasts, tally, asked)
-
-  // If a sign-in page or an outage took over halfway, what was fetched isn't the documentation.
-  looked_up = asked.queries + asked.pins
-  for address in given {
-    manual = shelf.first_where(each => each.given.has(address)) else panic("it was read")
-    if not server.read_index(address).agrees_with(manual.index, looked_up) {
-      fail Unreachable { address, reason: "it changed during the run" }
-    }
-  }
-
-  confirm.changes(server, found, tally, seeds.keys())
+  confirm.refuse_changed_indexes(server, given, shelf, asked)
+  confirm.refuse_changed_files(server, found, tally, seeds.keys())
   sign_in.refuse_unfamiliar(pasts, tally, asked)
 
   packed = pack.assemble(found, order) catch refusal {
