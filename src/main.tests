@@ -12,14 +12,18 @@ import ./model { Day, Edition, Fault, File }
 
 with scenarios
 
-fn manuals() -> Map<Text, Text> {
-  Map.of_pairs([
-    ("index.json", `{"json.load": "json.html#load", "os.walk": "os.html", "art": "art.html"}`),
-    ("json.html", "<title>Json</title>JSON<img src=tree.png><a href=os.html>os</a>"),
-    ("os.html", "<title>Os</title>WALK<img src=tree.png>" + " ".repeat(5000)),
-    ("tree.png", "TREE"),
-  ])
-}
+// A path, and what's served there.
+type Served = (Text, Text)
+
+// A small manual, and a project that uses one of its names and one of its own.
+const library: List<Served> = [
+  ("index.json", `{"json.load": "json.html#load", "os.walk": "os.html", "art": "art.html"}`),
+  ("json.html", "<title>Json</title>JSON<img src=tree.png><a href=os.html>os</a>"),
+  ("os.html", "<title>Os</title>WALK<img src=tree.png>" + " ".repeat(5000)),
+  ("tree.png", "TREE"),
+]
+
+const project = "json.load\nmine\n"
 
 // A file that starts with > is a redirect, and one that's in `faults` gets that answer instead.
 // TOKEN in a file is different at each request, and the index becomes `later_index` once it's read.
@@ -28,7 +32,7 @@ fn manuals() -> Map<Text, Text> {
 // The `spared` server has no outage.
 // With `has_only_dates`, there are no tags, and nothing is newer than a date that's sent.
 shared type Docs {
-  files: Map<Text, Text> = manuals(),
+  files: Map<Text, Text> = Map(),
   faults: Map<Text, FakeResponse> = Map(),
   later_faults: Map<Text, FakeResponse> = Map(),
   index_reads: Int = 0,
@@ -78,9 +82,13 @@ Docs is Peers {
 
 with Peers = Docs {}
 
-fn with_docs(scene: fn()) {
+// Serves `files`, and plays the scene for a user who has these `names`. Unless `files` has another,
+// index.json gives `a` as a.html and `b` as b.html.
+fn with_site(files: [Served], names: Str = "a", scene: fn()) {
   _ = [peer_address("docs"), peer_address("cdn")]
-  scenarios.run(main, autostart: false, files: [("names", "json.load\nmine\n")], scene)
+  Peers.files["index.json"] = `{"a": "a.html", "b": "b.html"}`
+  for (path, source) in files { Peers.files[path] = source }
+  scenarios.run(main, autostart: false, files: [("names", names)], scene)
 }
 
 fn command(options: Str = "", allowance: Str = "1MB", out: Str = "out") -> Text {
@@ -103,7 +111,7 @@ fn has(text: Str) -> Bool { files_in().any((_, bytes) => bytes.contains(text)) }
 fn folder_size() -> Int { files_in().values().sum(bytes => bytes.size) }
 
 test "it packs the named pages, and those that they mention" {
-  with_docs(() => {
+  with_site(library, project, () => {
     result = run_command(command())
     expect result == CommandResult {
       stdout: "Packed 2 pages in {folder_size().with_commas()} of 1,000,000 bytes.\n"
@@ -115,7 +123,7 @@ test "it packs the named pages, and those that they mention" {
 }
 
 test "a pinned page displaces a more important one" {
-  with_docs(() => {
+  with_site(library, project, () => {
     expect run_command(command(allowance: "7300")).exit_code == 0 and folder_size() <= 7300
     expect has("JSON") and not has("WALK") and has("not-in-this-pack.html?/os.html")
 
@@ -126,14 +134,14 @@ test "a pinned page displaces a more important one" {
 }
 
 test "a pin keeps every place that its name matches" {
-  with_docs(() => {
+  with_site(library, project, () => {
     Peers.files["index.json"] = `{"json.load": "json.html", "os.load": "os.html"}`
     expect run_command(command("--pin load", "7300")).stderr.contains("the pinned pages need")
   })
 }
 
 test "a refusal says why, and leaves the folder as it was" {
-  with_docs(() => {
+  with_site(library, project, () => {
     _ = run_command(command())
     before = files_in()
     (options, allowance, message) = each(
@@ -148,7 +156,7 @@ test "a refusal says why, and leaves the folder as it was" {
 }
 
 test "a picture on another server has to be allowed" {
-  with_docs(() => {
+  with_site(library, project, () => {
     Peers.files["art.html"] = "GALLERY<img src={peer_address("cdn")}/tree.png>"
     write_file("names", "art\nwalk")
     expect run_command(command()).stdout.contains("(see --allow)") and not has("GALLERY")
@@ -157,7 +165,7 @@ test "a picture on another server has to be allowed" {
 }
 
 test "a linked PDF counts as a page, and an archive only if it's pinned" {
-  with_docs(() => {
+  with_site(library, project, () => {
     Peers.files["json.html"] = "<a href=book.pdf></a><a href=all.zip></a>"
     Peers.files["book.pdf"] = "BOOK"
     Peers.files["all.zip"] = "ARCHIVE"
@@ -167,7 +175,7 @@ test "a linked PDF counts as a page, and an archive only if it's pinned" {
 }
 
 test "a drawing that's unchanged gains and loses its mark as its link's page goes and comes" {
-  with_docs(() => {
+  with_site(library, project, () => {
     Peers.files["json.html"] = "<object data=graph.svg></object>"
     Peers.files["graph.svg"] = `<svg><a href="os.html"><image href="tree.png"/></a></svg>`
     for allowance in ["1MB", "7300", "1MB"] {
@@ -180,13 +188,13 @@ test "a drawing that's unchanged gains and loses its mark as its link's page goe
 }
 
 test "--within limits the links that are followed" {
-  with_docs(() => {
+  with_site(library, project, () => {
     expect run_command(command("--within /json")).exit_code == 0 and not has("WALK")
   })
 }
 
 test "the user's own files are never replaced" {
-  with_docs(() => {
+  with_site(library, project, () => {
     name = each("out/index.html", "out/notes.txt")
     if name == "out/notes.txt" { _ = run_command(command()) }
     write_file(name, "mine")
@@ -195,7 +203,7 @@ test "the user's own files are never replaced" {
 }
 
 test "a file manager's own files don't stop a refresh" {
-  with_docs(() => {
+  with_site(library, project, () => {
     _ = run_command(command())
     before = files_in()
     write_file("out/{each(".DS_Store", "Thumbs.db")}", "icons")
@@ -204,7 +212,7 @@ test "a file manager's own files don't stop a refresh" {
 }
 
 test "wrong options and useless names are refused" {
-  with_docs(() => {
+  with_site(library, project, () => {
     for wrong in [
       command(allowance: "lots"),
       command("--allow cdn"),
@@ -219,7 +227,7 @@ test "wrong options and useless names are refused" {
 }
 
 test "yesterday's files are rechecked, and only changed ones are downloaded" {
-  with_docs(() => {
+  with_site(library, project, () => {
     _ = run_command(command())
     expect run_command(command()).stdout.contains("Downloaded 0 files, and found 3 unchanged")
     Peers.files["tree.png"] = "OAK"
@@ -229,7 +237,7 @@ test "yesterday's files are rechecked, and only changed ones are downloaded" {
 }
 
 test "files that an earlier edition packed are downloaded again, to get today's marks" {
-  with_docs(() => {
+  with_site(library, project, () => {
     _ = run_command(command())
     listing = read_file("out/tunnel-manifest.jsonl") else panic("it was written")
     write_file("out/tunnel-manifest.jsonl", listing.replace(`"edition"`, `"unknown"`))
@@ -275,7 +283,7 @@ fn happen(event: Event) {
 }
 
 test "whatever happened overnight, a refreshed folder is the same as a new one" {
-  with_docs(() => {
+  with_site(library, project, () => {
     (first, second) = each(("7300", "1MB"), ("1MB", "7300"), ("1MB", "1MB"))
     expect run_command(command(allowance: first)).exit_code == 0
     happen(each(Event.all))
@@ -299,7 +307,7 @@ fn move_everything() {
 }
 
 test "files behind redirects are rechecked too" {
-  with_docs(() => {
+  with_site(library, project, () => {
     move_everything()
     _ = run_command(command())
     before = files_in()
@@ -309,7 +317,7 @@ test "files behind redirects are rechecked too" {
 }
 
 test "yesterday's copy stands in after an error at any step of a redirect, day after day" {
-  with_docs(() => {
+  with_site(library, project, () => {
     move_everything()
     refresh = command(each("", "--pin json.load"))
     _ = run_command(refresh)
@@ -326,7 +334,7 @@ test "yesterday's copy stands in after an error at any step of a redirect, day a
 }
 
 test "yesterday's copy stands in if a new redirect leads only to an error" {
-  with_docs(() => {
+  with_site(library, project, () => {
     if each(false, true) { move_everything() }
     _ = run_command(command())
     before = files_in()
@@ -351,7 +359,7 @@ test "yesterday's copy stands in if a new redirect leads only to an error" {
 }
 
 test "a redirect that has turned round, and then fails, doesn't become a loop" {
-  with_docs(() => {
+  with_site(library, project, () => {
     move("os.html", "os2.html")
     _ = run_command(command())
     before = files_in()
@@ -362,7 +370,7 @@ test "a redirect that has turned round, and then fails, doesn't become a loop" {
 }
 
 test "a redirect that's gone takes its page with it" {
-  with_docs(() => {
+  with_site(library, project, () => {
     move_everything()
     _ = run_command(command())
     Peers.faults[each("os.html", "os2.html")] = FakeResponse { status: 404 }
@@ -400,7 +408,7 @@ fn add_a_picture() {
 const requests_in_refresh = 8
 
 test "only what has changed is asked for twice" {
-  with_docs(() => {
+  with_site(library, project, () => {
     _ = run_command(command())
     add_a_picture()
     for expected in [requests_in_refresh, requests_in_refresh - 2] {
@@ -411,7 +419,7 @@ test "only what has changed is asked for twice" {
 }
 
 test "losing the connection at any request leaves yesterday's folder as it was" {
-  with_docs(() => {
+  with_site(library, project, () => {
     _ = run_command(command())
     before = files_in()
     add_a_picture()
@@ -423,7 +431,7 @@ test "losing the connection at any request leaves yesterday's folder as it was" 
 
 test "an outage that ends, however long it was, costs none of yesterday's pages" {
   set_time_limit(120s)
-  with_docs(() => {
+  with_site(library, project, () => {
     _ = run_command(command())
     before = files_in()
     add_a_picture()
@@ -437,7 +445,7 @@ test "an outage that ends, however long it was, costs none of yesterday's pages"
 }
 
 test "a sign-in page that answers once for a pin stops even a first run" {
-  with_docs(() => {
+  with_site(library, project, () => {
     Peers.good_answers = 1
     Peers.bad_answers = 1
     Peers.outage = sign_in_page()
@@ -448,8 +456,7 @@ test "a sign-in page that answers once for a pin stops even a first run" {
 }
 
 test "a sign-in page that's there from the start doesn't replace a page that's pinned by address" {
-  with_docs(() => {
-    write_file("names", each("json.load", ""))
+  with_site(library, each("json.load", ""), () => {
     refresh = command("--pin /os.html")
     _ = run_command(refresh)
     before = files_in()
@@ -463,7 +470,7 @@ test "a sign-in page that's there from the start doesn't replace a page that's p
 }
 
 test "a site may change completely, so long as its index has one of the names" {
-  with_docs(() => {
+  with_site(library, project, () => {
     (names, options) = each(("os.walk", ""), ("", "--pin os.walk"))
     write_file("names", names)
     _ = run_command(command(options))
@@ -474,7 +481,7 @@ test "a site may change completely, so long as its index has one of the names" {
 
 // README.md gives this limit.
 test "a sign-in page that answers for one page all through a run is packed, until the next run" {
-  with_docs(() => {
+  with_site(library, project, () => {
     _ = run_command(command())
     before = files_in()
     Peers.faults["os.html"] = sign_in_page()
@@ -486,7 +493,7 @@ test "a sign-in page that answers for one page all through a run is packed, unti
 
 test "whatever fails, the folder is yesterday's or today's, and the next run finishes the job" {
   set_time_limit(120s)
-  with_docs(() => {
+  with_site(library, project, () => {
     _ = run_command(command())
     yesterday = files_in()
     Peers.files["tree.png"] = "OAK"
@@ -502,7 +509,7 @@ test "whatever fails, the folder is yesterday's or today's, and the next run fin
 }
 
 test "two runs at once leave the whole folder of one of them" {
-  with_docs(() => {
+  with_site(library, project, () => {
     allowances = ["7300", "1MB"]
     _ = run_command(command())
     Peers.files["tree.png"] = "OAK"
@@ -516,14 +523,14 @@ test "two runs at once leave the whole folder of one of them" {
 }
 
 test "a token in one of the index's links doesn't stop the run" {
-  with_docs(() => {
+  with_site(library, project, () => {
     Peers.files["index.json"] = "<a href=json.html>json.load</a><a href=/mail#TOKEN>write to us</a>"
     expect run_command(command()).exit_code == 0 and has("JSON")
   })
 }
 
 test "an index that changes stops the run just if that concerns the user, or most of its names" {
-  with_docs(() => {
+  with_site(library, project, () => {
     links: List<Text> = ["json.html>json.load", "os.html>os.walk", "a>one", "b>two", "c>three"]
     var later = copy links
     changed = each(0..links.size)
@@ -538,19 +545,19 @@ test "an index that changes stops the run just if that concerns the user, or mos
 }
 
 fn move_into_v2(origin: Str = "") {
-  for path, body in manuals() { Peers.files["v2/{path}"] = body }
+  for (path, body) in library { Peers.files["v2/{path}"] = body }
   Peers.files["index.json"] = ">{origin}/v2/index.json"
 }
 
 test "links are followed on the server that the index has moved to" {
-  with_docs(() => {
+  with_site(library, project, () => {
     move_into_v2("{peer_address("cdn")}")
     expect run_command(command("--allow {peer_address("cdn")}")).exit_code == 0 and has("WALK")
   })
 }
 
 test "an index behind a redirect gives the same folder as its final address" {
-  with_docs(() => {
+  with_site(library, project, () => {
     origin = "{peer_address(each("docs", "cdn"))}"
     move_into_v2(origin)
     options = "--allow {origin} " + each("", "--pin os.html", "--within os", "--within /v2/j")
@@ -562,8 +569,7 @@ test "an index behind a redirect gives the same folder as its final address" {
 }
 
 test "a sign-in page isn't taken for the index because a link on it has one of the names" {
-  with_docs(() => {
-    write_file("names", "json.load\nuser.login")
+  with_site(library, "json.load\nuser.login", () => {
     _ = run_command(command())
     before = files_in()
     Peers.outage = sign_in_page("<title>Wi-Fi</title><a href=/login>login</a>")
@@ -573,14 +579,14 @@ test "a sign-in page isn't taken for the index because a link on it has one of t
 
 test "a network that has only its sign-in page never replaces the folder, whatever is asked for" {
   set_time_limit(120s)
-  with_docs(() => {
+  with_site(library, project, () => {
     _ = run_command(command())
     before = files_in()
     page = sign_in_page(
       "<title>Wi-Fi</title><a href={each("/login", "#top", "json.html")}>{each("load", "Go")}</a>"
     )
     is_redirected = each(false, true)
-    for path in manuals().keys() + ["login", "new.html"] {
+    for path in library.map(file => copy file.0) + ["login", "new.html"] {
       if is_redirected { Peers.files[path] = ">sign-in" } else { Peers.faults[path] = page }
     }
 
@@ -591,7 +597,7 @@ test "a network that has only its sign-in page never replaces the folder, whatev
 }
 
 test "a site may move all of its pages, and a project may change all of its names" {
-  with_docs(() => {
+  with_site(library, project, () => {
     _ = run_command(command())
     Peers.files["art.html"] = "<title>Art</title>GALLERY"
     write_file("names", "art")
@@ -604,7 +610,7 @@ test "a site may move all of its pages, and a project may change all of its name
 }
 
 test "a sign-in page that has another title at a pinned address doesn't replace that page" {
-  with_docs(() => {
+  with_site(library, project, () => {
     _ = run_command(command("--pin os.html"))
     before = files_in()
     Peers.faults["index.json"] = sign_in_page()
@@ -614,7 +620,7 @@ test "a sign-in page that has another title at a pinned address doesn't replace 
 }
 
 test "a sign-in page that answers once for a named page stops even a first run" {
-  with_docs(() => {
+  with_site(library, project, () => {
     Peers.good_answers = 1
     Peers.bad_answers = 1
     Peers.outage = sign_in_page()
@@ -624,7 +630,7 @@ test "a sign-in page that answers once for a named page stops even a first run" 
 
 test "an outage that ends never spoils a named page that's new today" {
   set_time_limit(120s)
-  with_docs(() => {
+  with_site(library, project, () => {
     Peers.files["json.html"] = "<title>Json</title>JSON<img src=tree.png>"
 
     // The index, the page and its picture are each asked for twice.
@@ -641,7 +647,7 @@ test "an outage that ends never spoils a named page that's new today" {
 }
 
 test "a photo that's named after its time isn't taken for a packed file" {
-  with_docs(() => {
+  with_site(library, project, () => {
     _ = run_command(command())
     write_file("out/20270108123000123.jpg", "mine")
     expect run_command(command()).exit_code == 4
@@ -650,7 +656,7 @@ test "a photo that's named after its time isn't taken for a packed file" {
 }
 
 test "nothing that the user adds is deleted, however like a packed file it is" {
-  with_docs(() => {
+  with_site(library, project, () => {
     _ = run_command(command())
     before = files_in()
     (name, bytes) = before.map((key, value) => (copy key, copy value))[each(0..before.size)]
@@ -661,7 +667,7 @@ test "nothing that the user adds is deleted, however like a packed file it is" {
 }
 
 test "with room to spare, every link that a reader can click opens its page" {
-  with_docs(() => {
+  with_site(library, project, () => {
     var markup = "<a href=os.html>os</a>"
     for depth in 0..2 {
       (kind, opening) = each(
@@ -677,16 +683,6 @@ test "with room to spare, every link that a reader can click opens its page" {
     Peers.files["json.html"] = markup
     expect run_command(command()).exit_code == 0 and has("WALK")
     expect not has("not-in-this-pack.html?")
-  })
-}
-
-// The index gives `a` as a.html and `b` as b.html, and the user's one name is `a`.
-fn with_site(files: [(Str, Str)], scene: fn()) {
-  with_docs(() => {
-    Peers.files = Map.of(files, ((path, body)) => (copy path, copy body))
-    Peers.files["index.json"] = `{"a": "a.html", "b": "b.html"}`
-    write_file("names", "a")
-    scene()
   })
 }
 
@@ -778,8 +774,7 @@ fn compare_with_model(
   moved: [Bool],
   skips: [Skip?],
 ) {
-  with_site([], () => {
-    write_file("names", "a\nb")
+  with_site([], "a\nb", () => {
     var yesterday = model.Folder {}, edition = first
     for at, (new_edition, faults) in days {
       edition = new_edition else edition
@@ -866,13 +861,14 @@ test "a dead picture may be behind a redirect that differs at every request" {
 const unobtained = "Couldn't get"
 const unchecked = "Couldn't recheck, so took as unchanged"
 
-fn with_a_linked_page(scene: fn()) {
-  links = "PAGE<a href=b.html></a><a href=c.html></a>"
-  with_site([("a.html", links), ("b.html", "OTHER"), ("c.html", "THIRD")], scene)
-}
+const three_pages: List<Served> = [
+  ("a.html", "PAGE<a href=b.html></a><a href=c.html></a>"),
+  ("b.html", "OTHER"),
+  ("c.html", "THIRD"),
+]
 
 test "a linked page that always gives 503 is absent, unless it's pinned" {
-  with_a_linked_page(() => {
+  with_site(three_pages, () => {
     Peers.faults["c.html"] = FakeResponse { status: 503 }
     result = run_command(command())
     expect result.exit_code == 0 and listed(result, unobtained) == ["c.html"]
@@ -882,7 +878,7 @@ test "a linked page that always gives 503 is absent, unless it's pinned" {
 }
 
 test "yesterday's copy stands in for a page that always gives 503" {
-  with_a_linked_page(() => {
+  with_site(three_pages, () => {
     refresh = command(each("", "--pin c.html"))
     _ = run_command(refresh)
     before = files_in()
@@ -928,7 +924,7 @@ test "an outage stops the run without waiting for every file to fail" {
 }
 
 test "a file is taken to be failing only if it still fails after the index's second read" {
-  with_a_linked_page(() => {
+  with_site(three_pages, () => {
     if each(false, true) { _ = run_command(command()) }
     before = files_in()
     second = each(0, 200, 304, 404, 429, 502, 503, 504)
@@ -940,7 +936,7 @@ test "a file is taken to be failing only if it still fails after the index's sec
 }
 
 test "a failing index, a dropped connection, silence, 408, 429 and 511 each stop the run" {
-  with_a_linked_page(() => {
+  with_site(three_pages, () => {
     _ = run_command(command())
     before = files_in()
     (path, fault) = each(
@@ -984,16 +980,19 @@ test "a changed page whose new picture is dead is packed today" {
 
 test "yesterday's style sheet stands in for all its pages if its new font is forbidden" {
   link = "<link rel=stylesheet href=s.css>"
-  with_site([("a.html", "FIRST{link}"), ("b.html", "SECOND{link}"), ("s.css", "OLD")], () => {
-    write_file("names", "a\nb")
-    _ = run_command(command())
-    before = files_in()
-    Peers.files["s.css"] = `@font-face{src:url(f.woff)}`
-    Peers.faults["f.woff"] = FakeResponse { status: 403 }
-    result = run_command(command())
-    expect result.exit_code == 0 and listed(result, unchecked) == ["s.css"]
-    expect files_in() == before and has("FIRST") and has("SECOND") and has("OLD")
-  })
+  with_site(
+    [("a.html", "FIRST{link}"), ("b.html", "SECOND{link}"), ("s.css", "OLD")],
+    "a\nb",
+    () => {
+      _ = run_command(command())
+      before = files_in()
+      Peers.files["s.css"] = `@font-face{src:url(f.woff)}`
+      Peers.faults["f.woff"] = FakeResponse { status: 403 }
+      result = run_command(command())
+      expect result.exit_code == 0 and listed(result, unchecked) == ["s.css"]
+      expect files_in() == before and has("FIRST") and has("SECOND") and has("OLD")
+    },
+  )
 }
 
 test "yesterday's page stands in however its new version comes to need a file that can't be had" {
@@ -1036,7 +1035,7 @@ test "of two changed style sheets that import each other, only the one at fault 
 }
 
 test "the links that are followed are those of the page that stands in" {
-  with_a_linked_page(() => {
+  with_site(three_pages, () => {
     _ = run_command(command())
     Peers.files["a.html"] = "NEW<img src=q.png>"
     Peers.files["c.html"] = "REVISED"
@@ -1140,8 +1139,7 @@ test "a file of a type that's never packed is kept whole if it's needed, even af
 }
 
 test "an archive is kept if it's pinned behind a redirect, and reported if it's only named" {
-  with_site([("a.html", ""), ("b.html", ">all.zip"), ("all.zip", "ARCHIVE")], () => {
-    write_file("names", "a\nb")
+  with_site([("a.html", ""), ("b.html", ">all.zip"), ("all.zip", "ARCHIVE")], "a\nb", () => {
     expect listed(run_command(command()), "Absent")
       == ["b.html: it isn't something that a browser shows"]
     expect run_command(command("--pin b")).exit_code == 0 and has("ARCHIVE")
@@ -1171,8 +1169,7 @@ test "a network that fails all but its sign-in page doesn't cut the folder down 
 }
 
 test "a folder of nothing but a pinned address is refreshed while that's failing" {
-  with_site([("c.html", "PINNED")], () => {
-    write_file("names", "")
+  with_site([("c.html", "PINNED")], "", () => {
     _ = run_command(command("--pin c.html"))
     Peers.faults["c.html"] = FakeResponse { status: 503 }
     expect run_command(command("--pin c.html")).exit_code == 0 and has("PINNED")
@@ -1257,8 +1254,7 @@ test "a link that was dead doesn't let a page do without that file" {
 }
 
 test "a method finds its type's page, but not as a pin" {
-  with_site([("a.html", "TYPE")], () => {
-    write_file("names", "a::method")
+  with_site([("a.html", "TYPE")], "a::method", () => {
     expect run_command(command()).exit_code == 0 and has("TYPE") and has("?/a.html\">a::method<")
     expect run_command(command("--pin a::method")).exit_code == 1
 
@@ -1268,7 +1264,7 @@ test "a method finds its type's page, but not as a pin" {
 }
 
 test "pages aren't downloaded again because the index is now on another server" {
-  with_docs(() => {
+  with_site(library, project, () => {
     (docs, cdn) = (peer_address("docs"), peer_address("cdn"))
     Peers.files["index.json"] = `{"json.load": "DOCS/json.html"}`.replace("DOCS", docs)
     _ = run_command(command())
@@ -1278,25 +1274,18 @@ test "pages aren't downloaded again because the index is now on another server" 
   })
 }
 
-// Two manuals, X and Y. The fake answers alike at both servers, so each path is in one of them.
-fn with_two(names: Str, scene: fn()) {
-  with_docs(() => {
-    Peers.files = Map.of_pairs([
-      (
-        "x/index.json",
-        `{"Vec": "vec.html", "Option": "option.html", "mem::take": "take.html",`
-          + `"io::Error": "error.html"}`,
-      ),
-      ("y/index.json", `{"Value": "value.html", "Error": "error.html"}`),
-    ])
-    for page in "x/vec x/option x/take x/error y/value y/error other".words() {
-      Peers.files["{page}.html"] = "<title>{page}</title>"
-    }
+// Manuals X and Y. The fake answers alike at both servers, so each path is in one of them.
+const two_manuals: List<Served> = [
+  (
+    "x/index.json",
+    `{"Vec": "vec.html", "Option": "option.html", "mem::take": "take.html",`
+      + `"io::Error": "error.html"}`,
+  ),
+  ("y/index.json", `{"Value": "value.html", "Error": "error.html"}`),
+] + "x/vec x/option x/take x/error y/value y/error other".words().map(name => titled(name))
 
-    write_file("names", names)
-    scene()
-  })
-}
+// X's index, for a test that has pages of its own.
+const index_of_vec: Served = ("x/index.json", `{"Vec": "vec.html"}`)
 
 fn x(path: Str = "x/index.json") -> Text { "{peer_address("docs")}/{path}" }
 
@@ -1350,7 +1339,7 @@ fn links_of(title: Str) -> List<Text> {
 }
 
 test "manuals share a picture, and a link from one opens a page of another" {
-  with_two("Vec\nValue", () => {
+  with_site(two_manuals, "Vec\nValue", () => {
     link_the_manuals()
     expect pack_all([x(), y()]).exit_code == 0 and kept() == "x/option x/vec y/value"
     expect files_in().count((_, bytes) => bytes.contains("PICTURE")) == 1
@@ -1362,7 +1351,7 @@ test "manuals share a picture, and a link from one opens a page of another" {
 }
 
 test "reordering, dropping or adding manuals downloads no kept file again" {
-  with_two("Vec\nValue", () => {
+  with_site(two_manuals, "Vec\nValue", () => {
     link_the_manuals()
     _ = pack_all([x(), y()])
     before = files_in()
@@ -1393,14 +1382,14 @@ test "each name finds its pages in the right manuals" {
     ("Option::take", "x/option x/take"),
     ("mem::take", "x/take"),
   )
-  with_two("{name}\nVec::a::b", () => {
+  with_site(two_manuals, "{name}\nVec::a::b", () => {
     expect pack_all([x(), y()]).stdout.ends_with("Not in the index: Vec::a::b\n")
     expect kept() == pages and has("\">{name}</a>")
   })
 }
 
 test "a pinned name is pinned in every manual, and a pinned address is the first one's" {
-  with_two("", () => {
+  with_site(two_manuals, "", () => {
     expect pack_all([x(), y()], "--pin Error").exit_code == 0 and kept() == "x/error y/error"
     expect has("x/error</a> (pinned)") and has("y/error</a> (pinned)")
     expect pack_all([x(), y()], "--pin option.html").exit_code == 0 and kept() == "x/option"
@@ -1409,7 +1398,7 @@ test "a pinned name is pinned in every manual, and a pinned address is the first
 }
 
 test "an index that can't be had, or changes during the run, stops it" {
-  with_two("Vec\nValue", () => {
+  with_site(two_manuals, "Vec\nValue", () => {
     _ = pack_all([x(), y()])
     before = files_in()
     Peers.files["y/latest"] = ">index.json"
@@ -1424,7 +1413,7 @@ test "an index that can't be had, or changes during the run, stops it" {
 }
 
 test "failing files are counted over all manuals" {
-  with_two("Vec\nValue", () => {
+  with_site(two_manuals, "Vec\nValue", () => {
     _ = pack_all([x(), y()])
     before = files_in()
     for (manual, page) in [("x", "vec"), ("y", "value")] {
@@ -1443,7 +1432,7 @@ fn each_y() -> Text { each(y(), x("y/index.json")) }
 
 test "a sign-in page for one manual stops the run, however well the other is" {
   set_time_limit(120s)
-  with_two("Vec\nValue\nuser.login", () => {
+  with_site(two_manuals, "Vec\nValue\nuser.login", () => {
     index = each_y()
     if each(false, true) {
       Peers.files["x/vec.html"].add("<a href={index}/../error.html></a>")
@@ -1465,7 +1454,7 @@ test "a sign-in page for one manual stops the run, however well the other is" {
 
 test "a sign-in page at one index doesn't cost that manual its pages, whatever answers for them" {
   set_time_limit(120s)
-  with_two("Vec\nValue", () => {
+  with_site(two_manuals, "Vec\nValue", () => {
     index = each_y()
     if each(false, true) {
       Peers.files["x/vec.html"].add("<a href={index}/../value.html></a>")
@@ -1491,7 +1480,7 @@ test "a sign-in page at one index doesn't cost that manual its pages, whatever a
 }
 
 test "a sign-in page isn't taken for a manual's page because it has no title either" {
-  with_two("Vec\nValue", () => {
+  with_site(two_manuals, "Vec\nValue", () => {
     Peers.files["y/value.html"] = "x".repeat(60)
     _ = pack_all([x(), y()])
     for path in ["y/index.json", "y/value.html"] {
@@ -1503,7 +1492,7 @@ test "a sign-in page isn't taken for a manual's page because it has no title eit
 }
 
 test "a manual may lose all of my names, and its pages with them" {
-  with_two("Vec\nValue", () => {
+  with_site(two_manuals, "Vec\nValue", () => {
     _ = pack_all([x(), y()])
     if each(false, true) {
       Peers.files["y/index.json"] = "<a href=error.html>Error</a>"
@@ -1517,7 +1506,7 @@ test "a manual may lose all of my names, and its pages with them" {
 }
 
 test "a manual with none of my names doesn't answer for a dropped manual, or for a shared picture" {
-  with_two("Vec\nValue", () => {
+  with_site(two_manuals, "Vec\nValue", () => {
     Peers.files["z/index.html"] = "<a href=z.html>Z</a>"
     Peers.files["x/vec.html"].add("<img src=/logo.png>")
     Peers.files["logo.png"] = "LOGO"
@@ -1528,7 +1517,7 @@ test "a manual with none of my names doesn't answer for a dropped manual, or for
 }
 
 test "checking for a sign-in page downloads no kept page when a manual is dropped" {
-  with_two("Vec\nValue", () => {
+  with_site(two_manuals, "Vec\nValue", () => {
     link_the_manuals()
     Peers.has_only_dates = each(false, true)
     index = each_y()
@@ -1541,7 +1530,7 @@ test "checking for a sign-in page downloads no kept page when a manual is droppe
 }
 
 test "each manual has a line that counts its pages, after the first line" {
-  with_two("Vec\nValue", () => {
+  with_site(two_manuals, "Vec\nValue", () => {
     link_the_manuals()
     Peers.files["y/latest"] = ">index.json"
     (from_x, from_y) = ("From {x()}: 2 pages", "From {y()}: 1 page")
@@ -1557,7 +1546,7 @@ test "each manual has a line that counts its pages, after the first line" {
 
 test "no manual is crowded out, and the earlier one has the better right" {
   set_time_limit(120s)
-  with_two("", () => {
+  with_site(two_manuals, "", () => {
     Peers.files["x/vec.html"].add(" ".repeat(400_000))
     Peers.files["y/value.html"].add(" ".repeat(300_000))
     for at in 0..100 {
@@ -1591,7 +1580,7 @@ test "a sign-in page that says it's older than a pinned page doesn't cut the fol
 
 test "an outage at one server, however it starts and ends, costs none of yesterday's pages" {
   set_time_limit(120s)
-  with_two("Vec\nValue", () => {
+  with_site(two_manuals, "Vec\nValue", () => {
     _ = pack_all([x(), y()])
     before = files_in()
     Peers.files["y/value.html"].add("<img src=new.png>")
@@ -1609,35 +1598,33 @@ test "an outage at one server, however it starts and ends, costs none of yesterd
   })
 }
 
-fn put_page(name: Str, links: Str = "", padding: Size = 0) {
-  Peers.files["{name}.html"] = "<title>{name}</title>"
-    + links.words().map(link => "<a href={link}.html></a>").join("")
-    + " ".repeat(padding)
+// The page NAME.html, whose title is its name. `links` has the names of other pages.
+fn titled(name: Str, links: Str = "", padding: Size = 0) -> Served {
+  anchors = links.words().map(link => "<a href={link}.html></a>").join("")
+  ("{name}.html", "<title>{name}</title>{anchors}{" ".repeat(padding)}")
 }
 
-// Two manuals that have source listings under /src/.
-fn with_sources(names: Str, scene: fn()) {
-  with_docs(() => {
-    Peers.files = Map.of_pairs([
-      ("x/index.json", `{"Vec": "vec.html", "Str": "str.html", "Old": "old/a.html"}`),
-      ("y/index.json", `{"Value": "value.html"}`),
-      ("x/moved.html", ">/src/moved.html"),
-    ])
-    put_page("x/vec", "option /src/vec moved")
-    put_page("src/vec", "/x/deep")
-    put_page("y/value", "/src/value")
-    for name in "x/option x/str x/old/a x/deep src/moved src/value".words() { put_page(name) }
-    write_file("names", names)
-    scene()
-  })
+fn put_page(name: Str, links: Str = "", padding: Size = 0) {
+  (path, source) = titled(name, links, padding)
+  Peers.files[path] = source
 }
+
+// Pages that link to source listings under /src/. A test may pack manual X, or X and Y.
+const listings: List<Served> = [
+  ("x/index.json", `{"Vec": "vec.html", "Str": "str.html", "Old": "old/a.html"}`),
+  ("y/index.json", `{"Value": "value.html"}`),
+  ("x/moved.html", ">/src/moved.html"),
+  titled("x/vec", "option /src/vec moved"),
+  titled("src/vec", "/x/deep"),
+  titled("y/value", "/src/value"),
+] + "x/option x/str x/old/a x/deep src/moved src/value".words().map(name => titled(name))
 
 const all_five = "src/moved src/vec x/deep x/option x/vec"
 
 fn was_asked(part: Str) -> Bool { Peers.asked.any(address => address.contains(part)) }
 
 test "a skipped address isn't asked for, even by way of a redirect, and links to it are absent" {
-  with_sources("Vec", () => {
+  with_site(listings, "Vec", () => {
     if each(false, true) {
       Peers.files["x/moved.html"] = `<meta http-equiv=refresh content="0;url=/src/moved.html">`
     }
@@ -1656,20 +1643,20 @@ test "every skip holds, and one may match nothing or only the index" {
     ("--skip index.json", all_five),
     ("--skip /nowhere/", all_five),
   )
-  with_sources("Vec", () => {
+  with_site(listings, "Vec", () => {
     expect pack_all([x()], options).exit_code == 0 and kept() == pages
   })
 }
 
 test "a wrong skip is refused before any request" {
-  with_sources("Vec", () => {
+  with_site(listings, "Vec", () => {
     result = pack_all([x()], "--skip /src/ {each("--skip=", "--skip ftp://127.0.0.1/src/")}")
     expect result.exit_code == 2 and result.stderr.contains("--skip must") and Peers.requests == 0
   })
 }
 
 test "a skip is relative to where the index's redirects end, which are followed in spite of it" {
-  with_sources("Vec", () => {
+  with_site(listings, "Vec", () => {
     Peers.files["latest"] = ">/x/index.json"
     expect pack_all([x("latest")], "--skip op --skip /latest --skip index").exit_code == 0
     expect kept() == "src/moved src/vec x/deep x/vec"
@@ -1677,7 +1664,7 @@ test "a skip is relative to where the index's redirects end, which are followed 
 }
 
 test "a skipped page is reported if it's named, and refuses the run if it's pinned or the only one" {
-  with_sources("Vec\nOld", () => {
+  with_site(listings, "Vec\nOld", () => {
     result = pack_all([x()], "--skip old/")
     expect result.exit_code == 0 and kept() == all_five
     expect listed(result, "Absent") == ["x/old/a.html: it is skipped"]
@@ -1693,7 +1680,7 @@ test "a skipped page is reported if it's named, and refuses the run if it's pinn
 }
 
 test "a link to a skipped address takes no share of its page's importance" {
-  with_sources("Vec\nStr", () => {
+  with_site(listings, "Vec\nStr", () => {
     put_page("x/vec", "option /src/vec /src/moved /src/value")
     put_page("src/vec")
     put_page("x/str", "a b")
@@ -1705,7 +1692,7 @@ test "a link to a skipped address takes no share of its page's importance" {
 }
 
 test "a path is skipped in every manual, and a whole address only on its own server" {
-  with_sources("Vec\nValue", () => {
+  with_site(listings, "Vec\nValue", () => {
     (skip, from_x, from_y) = each(
       ("/src/", "2 pages", "1 page"),
       (x("src/"), "2 pages", "2 pages"),
@@ -1719,7 +1706,7 @@ test "a path is skipped in every manual, and a whole address only on its own ser
 }
 
 test "a manual's first page is the best one that isn't skipped" {
-  with_sources("{"Value\n".repeat(100)}Old\nOld\nStr", () => {
+  with_site(listings, "{"Value\n".repeat(100)}Old\nOld\nStr", () => {
     put_page("x/str", padding: 300_000)
     put_page("y/value", padding: 300_000)
     expect pack_all([x(), y()], "--skip old/", "400kB").exit_code == 0 and kept() == "x/str"
@@ -1727,7 +1714,7 @@ test "a manual's first page is the best one that isn't skipped" {
 }
 
 test "a page that needs a skipped file is left out" {
-  with_sources("Vec\nStr", () => {
+  with_site(listings, "Vec\nStr", () => {
     need = each("/src/p.png", "/x/p.png")
     Peers.files["x/str.html"].add("<img src={need}>")
     Peers.files["x/p.png"] = ">/src/p.png"
@@ -1742,7 +1729,7 @@ test "a page that needs a skipped file is left out" {
 }
 
 test "a skip can be added and dropped, and isn't remembered" {
-  with_sources("Vec", () => {
+  with_site(listings, "Vec", () => {
     _ = pack_all([x()], "")
     before = files_in()
     Peers.asked.clear()
@@ -1755,7 +1742,7 @@ test "a skip can be added and dropped, and isn't remembered" {
 }
 
 test "yesterday's copy doesn't stand in for what's skipped, or now leads there" {
-  with_sources("Vec", () => {
+  with_site(listings, "Vec", () => {
     _ = pack_all([x()], "")
     Peers.asked.clear()
     Peers.faults[each("x/moved.html", "src/vec.html")] = FakeResponse { status: 500 }
@@ -1767,7 +1754,7 @@ test "yesterday's copy doesn't stand in for what's skipped, or now leads there" 
 }
 
 test "a manual that's skipped whole is asked only for its index, whatever it had yesterday" {
-  with_sources("Vec\nValue", () => {
+  with_site(listings, "Vec\nValue", () => {
     _ = pack_all([x(), y()], "")
     Peers.asked.clear()
     expect pack_all([x(), y()], "--skip {y("y/")}").exit_code == 0 and kept() == all_five
@@ -1777,7 +1764,7 @@ test "a manual that's skipped whole is asked only for its index, whatever it had
 }
 
 test "skipped pages don't pass for pages that are gone" {
-  with_sources("Vec\nValue", () => {
+  with_site(listings, "Vec\nValue", () => {
     Peers.files["y/index.json"] = "<a href=value.html>Value</a>"
     _ = pack_all([x(), y()], "")
     write_file("names", "Vec")
@@ -1787,7 +1774,7 @@ test "skipped pages don't pass for pages that are gone" {
 }
 
 test "a pinned address that's failing is kept while the pages that it links to become skipped" {
-  with_sources("", () => {
+  with_site(listings, "", () => {
     _ = pack_all([x()], "--pin /y/value.html")
     Peers.faults["y/value.html"] = FakeResponse { status: 503 }
     expect pack_all([x()], "--pin /y/value.html --skip /src/").exit_code == 0
@@ -1797,7 +1784,7 @@ test "a pinned address that's failing is kept while the pages that it links to b
 
 test "a sign-in page for one manual stops the run, whichever of its addresses are skipped" {
   set_time_limit(120s)
-  with_sources("Vec\nValue\nuser.login", () => {
+  with_site(listings, "Vec\nValue\nuser.login", () => {
     put_page("y/value", "/src/value error")
     put_page("y/error")
     _ = pack_all([x(), y()], "")
@@ -1817,7 +1804,7 @@ test "a sign-in page for one manual stops the run, whichever of its addresses ar
 }
 
 test "a manual may move all of yesterday's pages to where they're skipped" {
-  with_sources("Vec\nValue", () => {
+  with_site(listings, "Vec\nValue", () => {
     Peers.files["y/index.json"] = "<a href=value.html>Value</a>"
     _ = pack_all([x(), y()], "")
     Peers.files["y/value.html"] = ">old/value.html"
@@ -1828,7 +1815,7 @@ test "a manual may move all of yesterday's pages to where they're skipped" {
 
 test "adding or dropping a skip downloads no kept file again, whatever goes with the skipped pages" {
   set_time_limit(120s)
-  with_sources("Vec", () => {
+  with_site(listings, "Vec", () => {
     Peers.has_only_dates = each(false, true)
     if each(false, true) { Peers.files["x/index.json"] = "<a href=vec.html>Vec</a>" }
     Peers.files["src/vec.html"] = each(
@@ -1856,7 +1843,7 @@ test "adding or dropping a skip downloads no kept file again, whatever goes with
 }
 
 test "a sign-in page doesn't cut the folder down to a pin because a skipped page links to the rest" {
-  with_sources("Vec", () => {
+  with_site(listings, "Vec", () => {
     Peers.has_only_dates = true
     put_page("x/vec", "/src/vec")
     put_page("src/vec", each("/x/vec", "/x/old-vec"))
@@ -1869,7 +1856,7 @@ test "a sign-in page doesn't cut the folder down to a pin because a skipped page
 }
 
 test "a name or a pin finds each of its places in Sphinx's index" {
-  with_two("", () => {
+  with_site([], "", () => {
     Peers.files["x/all.html"] =
       `<a href="exc.html#BaseExceptionGroup.split">split() (BaseExceptionGroup method)</a>`
         + `<a href="re.html#re.split">(in module re)</a><a href="str.html#str.split">(str method)</a>`
@@ -1901,7 +1888,7 @@ fn publish(release: Str, head: Str) {
 }
 
 test "a new release isn't taken for a sign-in page because its index and pages share a title" {
-  with_two("Vec\nStr\nMap\nSet", () => {
+  with_site([], "Vec\nStr\nMap\nSet", () => {
     (head, names) =
       each(("", "Vec\nStr\nMap\nSet"), ("<link rel=stylesheet href=s.css>", "Vec\nStr\nMap"))
     Peers.files["x/s.css"] = "STYLE"
@@ -1919,7 +1906,7 @@ test "a new release isn't taken for a sign-in page because its index and pages s
 }
 
 test "a dropped page's size spares a kept page a download, where there are only dates" {
-  with_two("Vec\nStr", () => {
+  with_site([], "Vec\nStr", () => {
     Peers.has_only_dates = true
     publish("1.0", "")
     _ = pack_all([x("x/all.html")])
@@ -1930,7 +1917,7 @@ test "a dropped page's size spares a kept page a download, where there are only 
 }
 
 test "a skip holds however it or the address is escaped" {
-  with_two("Vec", () => {
+  with_site([index_of_vec], "Vec", () => {
     links = "/café/a /caf%c3%a9/c /%7Ebob/a /x/c%2B%2B/a /x/m"
     put_page("x/vec", links)
     for name in "café/a café/c café/m ~bob/a x/c++/a".words() { put_page(name) }
@@ -1955,7 +1942,7 @@ test "a skip holds however it or the address is escaped" {
 }
 
 test "a name or a need is skipped however it's escaped" {
-  with_sources("Vec\nStr\nOld", () => {
+  with_site(listings, "Vec\nStr\nOld", () => {
     Peers.files["x/index.json"] = `{"Vec": "vec.html", "Str": "str.html", "Old": "%6fld/a.html"}`
     Peers.files["x/str.html"].add("<img src=/%73rc/p.png>")
     expect listed(pack_all([x()], "--skip /src/ --skip old/"), "Absent") == [
@@ -1967,7 +1954,7 @@ test "a name or a need is skipped however it's escaped" {
 }
 
 test "a skip doesn't match an escaped slash, another case, or what's escaped twice" {
-  with_two("Vec", () => {
+  with_site([index_of_vec], "Vec", () => {
     put_page("x/vec", "/a%2Fb /Src/a /%257Ebob/a")
     for name in "a/b Src/a %7Ebob/a".words() { put_page(name) }
     (options, pages) = each(
@@ -1979,7 +1966,7 @@ test "a skip doesn't match an escaped slash, another case, or what's escaped twi
 }
 
 test "a manual of one large page is packed with a shorter list of names" {
-  with_two(List.filled_by(400, at => "lua_fn{at}").join("\n"), () => {
+  with_site([], List.filled_by(400, at => "lua_fn{at}").join("\n"), () => {
     entries = List.filled_by(400, at => "\"lua_fn{at}\": \"manual.html#lua_fn{at}\"")
     Peers.files["x/index.json"] = "\{{entries.join(", ")}}"
     Peers.files["x/manual.html"] = "<title>manual</title>".pad_end(970_000)
@@ -1989,7 +1976,7 @@ test "a manual of one large page is packed with a shorter list of names" {
 }
 
 test "the allowance that would do for a pinned page does for it unpinned" {
-  with_two("Vec", () => {
+  with_site([index_of_vec], "Vec", () => {
     Peers.files["x/vec.html"] = "<title>vec</title>".pad_end(50_000)
     message = pack_all([x()], "--pin Vec", "1").stderr
     needed = (message.cut_text("an allowance of ").1 else "").cut(' ').0
