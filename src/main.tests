@@ -91,8 +91,26 @@ fn with_site(files: [Served], names: Str = "a", scene: fn()) {
   scenarios.run(main, autostart: false, files: [("names", names)], scene)
 }
 
-fn command(options: Str = "", allowance: Str = "1MB", out: Str = "out") -> Text {
-  "names --index {peer_address("docs")}/index.json --allowance {allowance} --out {out} {options}"
+// The address of a path on each of the two servers.
+fn docs(path: Str) -> Text { "{peer_address("docs")}/{path}" }
+
+fn cdn(path: Str) -> Text { "{peer_address("cdn")}/{path}" }
+
+// Runs the program. With no `indexes`, it's given index.json on the server `docs`. Any `input`
+// takes the place of the file of names.
+fn tunnel(
+  options: Str = "",
+  allowance: Str = "1MB",
+  indexes: [Text] = [],
+  out: Str = "out",
+  input: Str? = none,
+) -> CommandResult {
+  names = if input is none { "names" } else { "-" }
+  index = if indexes.is_empty() { docs("index.json") } else { indexes.join(" --index ") }
+  run_command(
+    "{names} --index {index} --allowance {allowance} --out {out} {options}",
+    input else "",
+  )
 }
 
 fn files_in(name: Str = "out") -> Map<Text, List<u8>> {
@@ -112,7 +130,7 @@ fn folder_size() -> Int { files_in().values().sum(bytes => bytes.size) }
 
 test "it packs the named pages, and those that they mention" {
   with_site(library, project, () => {
-    result = run_command(command())
+    result = tunnel()
     expect result == CommandResult {
       stdout: "Packed 2 pages in {folder_size().with_commas()} of 1,000,000 bytes.\n"
         + "Downloaded 3 files, and found 0 unchanged.\nNot in the index: mine\n",
@@ -124,10 +142,10 @@ test "it packs the named pages, and those that they mention" {
 
 test "a pinned page displaces a more important one" {
   with_site(library, project, () => {
-    expect run_command(command(allowance: "7300")).exit_code == 0 and folder_size() <= 7300
+    expect tunnel(allowance: "7300").exit_code == 0 and folder_size() <= 7300
     expect has("JSON") and not has("WALK") and has("not-in-this-pack.html?/os.html")
 
-    result = run_command(command("--pin {each("os.walk", "/os.html")}", "7300"))
+    result = tunnel("--pin {each("os.walk", "/os.html")}", "7300")
     expect result.stdout.contains("/json.html: there was no room for it")
     expect has("WALK") and has("TREE") and not has("JSON") and folder_size() <= 7300
   })
@@ -136,13 +154,13 @@ test "a pinned page displaces a more important one" {
 test "a pin keeps every place that its name matches" {
   with_site(library, project, () => {
     Peers.files["index.json"] = `{"json.load": "json.html", "os.load": "os.html"}`
-    expect run_command(command("--pin load", "7300")).stderr.contains("the pinned pages need")
+    expect tunnel("--pin load", "7300").stderr.contains("the pinned pages need")
   })
 }
 
 test "a refusal says why, and leaves the folder as it was" {
   with_site(library, project, () => {
-    _ = run_command(command())
+    _ = tunnel()
     before = files_in()
     (options, allowance, message) = each(
       ("--pin os.walk", "5kB", "the pinned pages need an allowance of"),
@@ -150,17 +168,17 @@ test "a refusal says why, and leaves the folder as it was" {
       ("", "0", "the folder's own pages need"),
       ("", "1500", "no page can be kept"),
     )
-    result = run_command(command(options, allowance))
+    result = tunnel(options, allowance)
     expect result.exit_code == 1 and result.stderr.contains(message) and files_in() == before
   })
 }
 
 test "a picture on another server has to be allowed" {
   with_site(library, project, () => {
-    Peers.files["art.html"] = "GALLERY<img src={peer_address("cdn")}/tree.png>"
+    Peers.files["art.html"] = "GALLERY<img src={cdn("tree.png")}>"
     write_file("names", "art\nwalk")
-    expect run_command(command()).stdout.contains("(see --allow)") and not has("GALLERY")
-    expect run_command(command("--allow {peer_address("cdn")}")).exit_code == 0 and has("GALLERY")
+    expect tunnel().stdout.contains("(see --allow)") and not has("GALLERY")
+    expect tunnel("--allow {peer_address("cdn")}").exit_code == 0 and has("GALLERY")
   })
 }
 
@@ -169,8 +187,8 @@ test "a linked PDF counts as a page, and an archive only if it's pinned" {
     Peers.files["json.html"] = "<a href=book.pdf></a><a href=all.zip></a>"
     Peers.files["book.pdf"] = "BOOK"
     Peers.files["all.zip"] = "ARCHIVE"
-    expect run_command(command()).exit_code == 0 and has("BOOK") and not has("ARCHIVE")
-    expect run_command(command("--pin all.zip")).exit_code == 0 and has("ARCHIVE")
+    expect tunnel().exit_code == 0 and has("BOOK") and not has("ARCHIVE")
+    expect tunnel("--pin all.zip").exit_code == 0 and has("ARCHIVE")
   })
 }
 
@@ -179,7 +197,7 @@ test "a drawing that's unchanged gains and loses its mark as its link's page goe
     Peers.files["json.html"] = "<object data=graph.svg></object>"
     Peers.files["graph.svg"] = `<svg><a href="os.html"><image href="tree.png"/></a></svg>`
     for allowance in ["1MB", "7300", "1MB"] {
-      expect run_command(command("--pin json.load", allowance)).exit_code == 0 and has("TREE")
+      expect tunnel("--pin json.load", allowance).exit_code == 0 and has("TREE")
       drawings = files_in().filter((name, _) => name.ends_with(".svg")).values()
       marks = browser.links(drawings[0].utf8_lossy()).map(link => link.is_marked)
       expect marks == [allowance == "7300"] and has("WALK") == (allowance == "1MB")
@@ -189,59 +207,55 @@ test "a drawing that's unchanged gains and loses its mark as its link's page goe
 
 test "--within limits the links that are followed" {
   with_site(library, project, () => {
-    expect run_command(command("--within /json")).exit_code == 0 and not has("WALK")
+    expect tunnel("--within /json").exit_code == 0 and not has("WALK")
   })
 }
 
 test "the user's own files are never replaced" {
   with_site(library, project, () => {
     name = each("out/index.html", "out/notes.txt")
-    if name == "out/notes.txt" { _ = run_command(command()) }
+    if name == "out/notes.txt" { _ = tunnel() }
     write_file(name, "mine")
-    expect run_command(command()).exit_code == 4 and read_file(name) == "mine"
+    expect tunnel().exit_code == 4 and read_file(name) == "mine"
   })
 }
 
 test "a file manager's own files don't stop a refresh" {
   with_site(library, project, () => {
-    _ = run_command(command())
+    _ = tunnel()
     before = files_in()
     write_file("out/{each(".DS_Store", "Thumbs.db")}", "icons")
-    expect run_command(command()).exit_code == 0 and files_in() == before
+    expect tunnel().exit_code == 0 and files_in() == before
   })
 }
 
 test "wrong options and useless names are refused" {
   with_site(library, project, () => {
-    for wrong in [
-      command(allowance: "lots"),
-      command("--allow cdn"),
-      command().replace("http:", "ftp:"),
-    ] {
-      expect run_command(wrong).exit_code == 2
-    }
+    expect tunnel(allowance: "lots").exit_code == 2
+    expect tunnel("--allow cdn").exit_code == 2
+    expect tunnel(indexes: [docs("index.json").replace("http:", "ftp:")]).exit_code == 2
 
-    result = run_command(command().replace("names", "-"), input: "mine")
+    result = tunnel(input: "mine")
     expect result.exit_code == 1 and result.stderr.contains("none of the names")
   })
 }
 
 test "yesterday's files are rechecked, and only changed ones are downloaded" {
   with_site(library, project, () => {
-    _ = run_command(command())
-    expect run_command(command()).stdout.contains("Downloaded 0 files, and found 3 unchanged")
+    _ = tunnel()
+    expect tunnel().stdout.contains("Downloaded 0 files, and found 3 unchanged")
     Peers.files["tree.png"] = "OAK"
-    expect run_command(command()).stdout.contains("Downloaded 1 file, and found 2 unchanged")
+    expect tunnel().stdout.contains("Downloaded 1 file, and found 2 unchanged")
     expect has("OAK") and not has("TREE")
   })
 }
 
 test "files that an earlier edition packed are downloaded again, to get today's marks" {
   with_site(library, project, () => {
-    _ = run_command(command())
+    _ = tunnel()
     listing = read_file("out/tunnel-manifest.jsonl") else panic("it was written")
     write_file("out/tunnel-manifest.jsonl", listing.replace(`"edition"`, `"unknown"`))
-    expect run_command(command()).stdout.contains("Downloaded 3 files, and found 0 unchanged")
+    expect tunnel().stdout.contains("Downloaded 3 files, and found 0 unchanged")
   })
 }
 
@@ -285,10 +299,10 @@ fn happen(event: Event) {
 test "whatever happened overnight, a refreshed folder is the same as a new one" {
   with_site(library, project, () => {
     (first, second) = each(("7300", "1MB"), ("1MB", "7300"), ("1MB", "1MB"))
-    expect run_command(command(allowance: first)).exit_code == 0
+    expect tunnel(allowance: first).exit_code == 0
     happen(each(Event.all))
-    expect run_command(command(allowance: second)).exit_code == 0
-    expect run_command(command(allowance: second, out: "new")).exit_code == 0
+    expect tunnel(allowance: second).exit_code == 0
+    expect tunnel(allowance: second, out: "new").exit_code == 0
     expect files_in() == files_in("new")
   })
 }
@@ -309,9 +323,9 @@ fn move_everything() {
 test "files behind redirects are rechecked too" {
   with_site(library, project, () => {
     move_everything()
-    _ = run_command(command())
+    _ = tunnel()
     before = files_in()
-    expect run_command(command()).stdout.contains("Downloaded 0 files, and found 3 unchanged")
+    expect tunnel().stdout.contains("Downloaded 0 files, and found 3 unchanged")
     expect files_in() == before and has("JSON") and has("WALK") and has("TREE")
   })
 }
@@ -319,16 +333,16 @@ test "files behind redirects are rechecked too" {
 test "yesterday's copy stands in after an error at any step of a redirect, day after day" {
   with_site(library, project, () => {
     move_everything()
-    refresh = command(each("", "--pin json.load"))
-    _ = run_command(refresh)
+    options = each("", "--pin json.load")
+    _ = tunnel(options)
     before = files_in()
     path =
       each("json.html", "json2.html", "json3.html", "os.html", "os2.html", "tree.png", "tree2.png")
     Peers.faults[path] = FakeResponse { status: each(500, 503) }
     for _ in 0..2 {
-      result = run_command(refresh)
+      result = tunnel(options)
       expect result.exit_code == 0 and files_in() == before
-      expect result.stdout.contains("so took as unchanged: {peer_address("docs")}/{path}\n")
+      expect result.stdout.contains("so took as unchanged: {docs(path)}\n")
     }
   })
 }
@@ -336,7 +350,7 @@ test "yesterday's copy stands in after an error at any step of a redirect, day a
 test "yesterday's copy stands in if a new redirect leads only to an error" {
   with_site(library, project, () => {
     if each(false, true) { move_everything() }
-    _ = run_command(command())
+    _ = tunnel()
     before = files_in()
     path = each("json.html", "os.html", "tree.png")
     Peers.files[path] = ">detour"
@@ -346,35 +360,34 @@ test "yesterday's copy stands in if a new redirect leads only to an error" {
       FakeResponse { status: 302, headers: [("location", "http://wifi.example/")] },
       FakeResponse { status: 302, headers: [("location", path)] },
     )
-    result = run_command(command())
+    result = tunnel()
 
     // In the loop, the detour does lead to a kept file, so it's remembered like any redirect.
     var after = files_in()
-    detour =
-      manifest.redirect_line("{peer_address("docs")}/detour", "{peer_address("docs")}/{path}")
+    detour = manifest.redirect_line(docs("detour"), docs(path))
     after[manifest.file_name] = after[manifest.file_name].replace(detour, "")
     expect result.exit_code == 0 and after == before and not result.stdout.contains(unobtained)
-    expect result.stdout.contains("so took as unchanged: {peer_address("docs")}/{path}\n")
+    expect result.stdout.contains("so took as unchanged: {docs(path)}\n")
   })
 }
 
 test "a redirect that has turned round, and then fails, doesn't become a loop" {
   with_site(library, project, () => {
     move("os.html", "os2.html")
-    _ = run_command(command())
+    _ = tunnel()
     before = files_in()
     Peers.files["os2.html"] = ">os.html"
     Peers.faults["os.html"] = FakeResponse { status: 500 }
-    expect run_command(command()).exit_code == 0 and files_in() == before
+    expect tunnel().exit_code == 0 and files_in() == before
   })
 }
 
 test "a redirect that's gone takes its page with it" {
   with_site(library, project, () => {
     move_everything()
-    _ = run_command(command())
+    _ = tunnel()
     Peers.faults[each("os.html", "os2.html")] = FakeResponse { status: 404 }
-    expect run_command(command()).exit_code == 0 and not has("WALK") and not has("os2.html")
+    expect tunnel().exit_code == 0 and not has("WALK") and not has("os2.html")
   })
 }
 
@@ -409,37 +422,37 @@ const requests_in_refresh = 8
 
 test "only what has changed is asked for twice" {
   with_site(library, project, () => {
-    _ = run_command(command())
+    _ = tunnel()
     add_a_picture()
     for expected in [requests_in_refresh, requests_in_refresh - 2] {
       Peers.requests = 0
-      expect run_command(command()).exit_code == 0 and has("NEW") and Peers.requests == expected
+      expect tunnel().exit_code == 0 and has("NEW") and Peers.requests == expected
     }
   })
 }
 
 test "losing the connection at any request leaves yesterday's folder as it was" {
   with_site(library, project, () => {
-    _ = run_command(command())
+    _ = tunnel()
     before = files_in()
     add_a_picture()
     Peers.good_answers = each(0..requests_in_refresh)
     Peers.outage = each_outage()
-    expect run_command(command()).exit_code != 0 and files_in() == before
+    expect tunnel().exit_code != 0 and files_in() == before
   })
 }
 
 test "an outage that ends, however long it was, costs none of yesterday's pages" {
   set_time_limit(120s)
   with_site(library, project, () => {
-    _ = run_command(command())
+    _ = tunnel()
     before = files_in()
     add_a_picture()
     start = each(0..requests_in_refresh)
     Peers.good_answers = start
     Peers.bad_answers = each(1..=requests_in_refresh - start)
     Peers.outage = each_outage()
-    if run_command(command()).exit_code != 0 { expect files_in() == before }
+    if tunnel().exit_code != 0 { expect files_in() == before }
     expect has("JSON") and has("WALK") and has("TREE") and not has("Welcome")
   })
 }
@@ -449,7 +462,7 @@ test "a sign-in page that answers once for a pin stops even a first run" {
     Peers.good_answers = 1
     Peers.bad_answers = 1
     Peers.outage = sign_in_page()
-    result = run_command(command("--pin json.load"))
+    result = tunnel("--pin json.load")
     expect result.exit_code == 3 and result.stderr.contains("json.html: it changed during the run")
     expect files_in().is_empty()
   })
@@ -457,15 +470,15 @@ test "a sign-in page that answers once for a pin stops even a first run" {
 
 test "a sign-in page that's there from the start doesn't replace a page that's pinned by address" {
   with_site(library, each("json.load", ""), () => {
-    refresh = command("--pin /os.html")
-    _ = run_command(refresh)
+    options = "--pin /os.html"
+    _ = tunnel(options)
     before = files_in()
     Peers.outage = sign_in_page()
-    expect run_command(refresh).exit_code == 3 and files_in() == before
+    expect tunnel(options).exit_code == 3 and files_in() == before
 
     Peers.outage = none
     Peers.files["os.html"] = "<title>Os</title>REWRITTEN"
-    expect run_command(refresh).exit_code == 0 and has("REWRITTEN")
+    expect tunnel(options).exit_code == 0 and has("REWRITTEN")
   })
 }
 
@@ -473,34 +486,34 @@ test "a site may change completely, so long as its index has one of the names" {
   with_site(library, project, () => {
     (names, options) = each(("os.walk", ""), ("", "--pin os.walk"))
     write_file("names", names)
-    _ = run_command(command(options))
+    _ = tunnel(options)
     Peers.files["os.html"] = "<title>Other</title>REWRITTEN"
-    expect run_command(command(options)).exit_code == 0 and has("REWRITTEN")
+    expect tunnel(options).exit_code == 0 and has("REWRITTEN")
   })
 }
 
 // README.md gives this limit.
 test "a sign-in page that answers for one page all through a run is packed, until the next run" {
   with_site(library, project, () => {
-    _ = run_command(command())
+    _ = tunnel()
     before = files_in()
     Peers.faults["os.html"] = sign_in_page()
-    expect run_command(command()).exit_code == 0 and has("Welcome")
+    expect tunnel().exit_code == 0 and has("Welcome")
     Peers.faults.clear()
-    expect run_command(command()).exit_code == 0 and files_in() == before
+    expect tunnel().exit_code == 0 and files_in() == before
   })
 }
 
 test "whatever fails, the folder is yesterday's or today's, and the next run finishes the job" {
   set_time_limit(120s)
   with_site(library, project, () => {
-    _ = run_command(command())
+    _ = tunnel()
     yesterday = files_in()
     Peers.files["tree.png"] = "OAK"
-    result = simulate(() => run_command(command()))
+    result = simulate(() => tunnel())
     after_fault = files_in()
 
-    expect run_command(command()).exit_code == 0 and has("OAK")
+    expect tunnel().exit_code == 0 and has("OAK")
     expect after_fault == files_in() or after_fault == yesterday
     if result.exit_code == 0 and not result.stdout.contains("Couldn't recheck") {
       expect after_fault == files_in()
@@ -511,13 +524,10 @@ test "whatever fails, the folder is yesterday's or today's, and the next run fin
 test "two runs at once leave the whole folder of one of them" {
   with_site(library, project, () => {
     allowances = ["7300", "1MB"]
-    _ = run_command(command())
+    _ = tunnel()
     Peers.files["tree.png"] = "OAK"
-    for allowance in allowances { _ = run_command(command("", allowance, allowance)) }
-    codes = simulate(
-      only: [],
-      () => tasks.map(allowances, size => run_command(command("", size)).exit_code),
-    )
+    for allowance in allowances { _ = tunnel("", allowance, out: allowance) }
+    codes = simulate(only: [], () => tasks.map(allowances, size => tunnel("", size).exit_code))
     expect any at in 0..2 { codes[at] == 0 and files_in() == files_in(allowances[at]) }
   })
 }
@@ -525,7 +535,7 @@ test "two runs at once leave the whole folder of one of them" {
 test "a token in one of the index's links doesn't stop the run" {
   with_site(library, project, () => {
     Peers.files["index.json"] = "<a href=json.html>json.load</a><a href=/mail#TOKEN>write to us</a>"
-    expect run_command(command()).exit_code == 0 and has("JSON")
+    expect tunnel().exit_code == 0 and has("JSON")
   })
 }
 
@@ -539,8 +549,7 @@ test "an index that changes stops the run just if that concerns the user, or mos
     if is_rest_gone { later.truncate(2) }
     Peers.files["index.json"] = links.map(link => "<a href={link}</a>").join("")
     Peers.later_index = later.map(link => "<a href={link}</a>").join("")
-    expect run_command(command("--pin os.walk")).exit_code
-      == if changed < 2 or is_rest_gone { 3 } else { 0 }
+    expect tunnel("--pin os.walk").exit_code == if changed < 2 or is_rest_gone { 3 } else { 0 }
   })
 }
 
@@ -552,7 +561,7 @@ fn move_into_v2(origin: Str = "") {
 test "links are followed on the server that the index has moved to" {
   with_site(library, project, () => {
     move_into_v2("{peer_address("cdn")}")
-    expect run_command(command("--allow {peer_address("cdn")}")).exit_code == 0 and has("WALK")
+    expect tunnel("--allow {peer_address("cdn")}").exit_code == 0 and has("WALK")
   })
 }
 
@@ -561,26 +570,25 @@ test "an index behind a redirect gives the same folder as its final address" {
     origin = "{peer_address(each("docs", "cdn"))}"
     move_into_v2(origin)
     options = "--allow {origin} " + each("", "--pin os.html", "--within os", "--within /v2/j")
-    direct = command(options, out: "direct")
-      .replace("{peer_address("docs")}/index.json", "{origin}/v2/index.json")
-    expect run_command(direct).exit_code == 0 and run_command(command(options)).exit_code == 0
+    expect tunnel(options, indexes: ["{origin}/v2/index.json"], out: "direct").exit_code == 0
+    expect tunnel(options).exit_code == 0
     expect files_in() == files_in("direct")
   })
 }
 
 test "a sign-in page isn't taken for the index because a link on it has one of the names" {
   with_site(library, "json.load\nuser.login", () => {
-    _ = run_command(command())
+    _ = tunnel()
     before = files_in()
     Peers.outage = sign_in_page("<title>Wi-Fi</title><a href=/login>login</a>")
-    expect run_command(command()).exit_code == 3 and files_in() == before
+    expect tunnel().exit_code == 3 and files_in() == before
   })
 }
 
 test "a network that has only its sign-in page never replaces the folder, whatever is asked for" {
   set_time_limit(120s)
   with_site(library, project, () => {
-    _ = run_command(command())
+    _ = tunnel()
     before = files_in()
     page = sign_in_page(
       "<title>Wi-Fi</title><a href={each("/login", "#top", "json.html")}>{each("load", "Go")}</a>"
@@ -591,31 +599,31 @@ test "a network that has only its sign-in page never replaces the folder, whatev
     }
 
     Peers.faults["sign-in"] = page
-    refresh = command(each("", "--pin load", "--pin os.html", "--pin new.html"))
-    expect run_command(refresh).exit_code != 0 and files_in() == before
+    options = each("", "--pin load", "--pin os.html", "--pin new.html")
+    expect tunnel(options).exit_code != 0 and files_in() == before
   })
 }
 
 test "a site may move all of its pages, and a project may change all of its names" {
   with_site(library, project, () => {
-    _ = run_command(command())
+    _ = tunnel()
     Peers.files["art.html"] = "<title>Art</title>GALLERY"
     write_file("names", "art")
     if each(false, true) {
       for path in ["json.html", "os.html"] { Peers.files[path] = each(">gone", ">art.html") }
     }
 
-    expect run_command(command()).exit_code == 0 and has("GALLERY") and not has("JSON")
+    expect tunnel().exit_code == 0 and has("GALLERY") and not has("JSON")
   })
 }
 
 test "a sign-in page that has another title at a pinned address doesn't replace that page" {
   with_site(library, project, () => {
-    _ = run_command(command("--pin os.html"))
+    _ = tunnel("--pin os.html")
     before = files_in()
     Peers.faults["index.json"] = sign_in_page()
     Peers.faults["os.html"] = sign_in_page("<title>Blocked</title>")
-    expect run_command(command("--pin os.html")).exit_code == 3 and files_in() == before
+    expect tunnel("--pin os.html").exit_code == 3 and files_in() == before
   })
 }
 
@@ -624,7 +632,7 @@ test "a sign-in page that answers once for a named page stops even a first run" 
     Peers.good_answers = 1
     Peers.bad_answers = 1
     Peers.outage = sign_in_page()
-    expect run_command(command()).exit_code == 3 and files_in().is_empty()
+    expect tunnel().exit_code == 3 and files_in().is_empty()
   })
 }
 
@@ -638,7 +646,7 @@ test "an outage that ends never spoils a named page that's new today" {
     Peers.good_answers = start
     Peers.bad_answers = each(1..=6 - start)
     Peers.outage = each_outage()
-    if run_command(command()).exit_code == 0 {
+    if tunnel().exit_code == 0 {
       expect has("JSON") and has("TREE") and not has("Welcome")
     } else {
       expect files_in().is_empty()
@@ -648,21 +656,20 @@ test "an outage that ends never spoils a named page that's new today" {
 
 test "a photo that's named after its time isn't taken for a packed file" {
   with_site(library, project, () => {
-    _ = run_command(command())
+    _ = tunnel()
     write_file("out/20270108123000123.jpg", "mine")
-    expect run_command(command()).exit_code == 4
-      and read_file("out/20270108123000123.jpg") == "mine"
+    expect tunnel().exit_code == 4 and read_file("out/20270108123000123.jpg") == "mine"
   })
 }
 
 test "nothing that the user adds is deleted, however like a packed file it is" {
   with_site(library, project, () => {
-    _ = run_command(command())
+    _ = tunnel()
     before = files_in()
     (name, bytes) = before.map((key, value) => (copy key, copy value))[each(0..before.size)]
     mine = each("{if name[0] == '0' { 1 } else { 0 }}{name[1..]}", "Thumbs.db/{name}")
     write_file("out/{mine}", bytes)
-    expect run_command(command()).exit_code == 4 and files_in().get(mine) == bytes
+    expect tunnel().exit_code == 4 and files_in().get(mine) == bytes
   })
 }
 
@@ -681,7 +688,7 @@ test "with room to spare, every link that a reader can click opens its page" {
     }
 
     Peers.files["json.html"] = markup
-    expect run_command(command()).exit_code == 0 and has("WALK")
+    expect tunnel().exit_code == 0 and has("WALK")
     expect not has("not-in-this-pack.html?")
   })
 }
@@ -690,7 +697,7 @@ const missing = "Missing on the server too"
 
 // Returns the path in each line of the output that has this label.
 fn listed(result: CommandResult, label: Str) -> List<Text> {
-  start = "{label}: {peer_address("docs")}/"
+  start = "{label}: {docs("")}"
   result.stdout.lines().filter_map(line => copy try line.strip_prefix(start))
 }
 
@@ -701,7 +708,7 @@ fn uses_of(path: Str) -> Int {
 }
 
 test "a page is kept without its dead pictures, and gets them if they come back" {
-  pictures = "<img src={peer_address("docs")}/old.png alt=Chart><img src=dot.png>"
+  pictures = "<img src={docs("old.png")} alt=Chart><img src=dot.png>"
   with_site(
     [
       ("a.html", "PAGE<link rel=stylesheet href=s.css>{pictures}"),
@@ -710,14 +717,14 @@ test "a page is kept without its dead pictures, and gets them if they come back"
     ],
     () => {
       Peers.faults["old.png"] = FakeResponse { status: 410 }
-      refresh = command(each("", "--pin a"))
-      first = run_command(refresh)
+      options = each("", "--pin a")
+      first = tunnel(options)
       expect first.exit_code == 0 and listed(first, missing) == ["dot.png", "old.png"]
       expect has("PAGE") and has("STYLE") and has("LOGO")
       expect has(`<img src="not-in-this-pack.html?/old.png" alt="Chart">`)
 
       Peers.files["dot.png"] = "DOT"
-      second = run_command(refresh)
+      second = tunnel(options)
       expect second.exit_code == 0 and listed(second, missing) == ["old.png"]
       expect has("DOT") and uses_of("dot.png") == 2
     },
@@ -789,7 +796,7 @@ fn compare_with_model(
       before = files_in()
       skipped_path = skips[at]?.path(moved)
       Peers.asked.clear()
-      result = run_command(command(skipped_path.map(path => "--skip {path}") else ""))
+      result = tunnel(skipped_path.map(path => "--skip {path}") else "")
       if skipped_path is some(path) { expect not was_asked("docs/{path}") }
       expected = day.folder()
       if expected.versions.is_empty() {
@@ -828,12 +835,12 @@ test "a file is taken for dead only if it's still dead after the index's second 
       ("p.png", "PICTURE"),
     ],
     () => {
-      if each(false, true) { _ = run_command(command()) }
+      if each(false, true) { _ = tunnel() }
       before = files_in()
       second = each(200, 302, 403, 404, 410, 500, 503)
       Peers.faults["p.png"] = FakeResponse { status: 404 }
       Peers.later_faults["p.png"] = FakeResponse { status: second }
-      result = run_command(command())
+      result = tunnel()
       if second is 404 | 410 {
         expect result.exit_code == 0 and listed(result, missing) == ["p.png"]
       } else {
@@ -847,13 +854,13 @@ test "a picture isn't taken for dead because a bad network once sent it to a dea
   with_site([("a.html", "<a href=c.html></a>"), ("c.html", "<img src=p.png>")], () => {
     Peers.files["p.png"] = ">sign-in"
     Peers.later_faults["p.png"] = FakeResponse { body: "PICTURE" }
-    expect run_command(command()).exit_code == 3 and files_in().is_empty()
+    expect tunnel().exit_code == 3 and files_in().is_empty()
   })
 }
 
 test "a dead picture may be behind a redirect that differs at every request" {
   with_site([("a.html", "<img src=p.png>"), ("p.png", ">mirror-TOKEN.png")], () => {
-    result = run_command(command())
+    result = tunnel()
     expect result.exit_code == 0 and listed(result, missing).size == 1
   })
 }
@@ -870,20 +877,20 @@ const three_pages: List<Served> = [
 test "a linked page that always gives 503 is absent, unless it's pinned" {
   with_site(three_pages, () => {
     Peers.faults["c.html"] = FakeResponse { status: 503 }
-    result = run_command(command())
+    result = tunnel()
     expect result.exit_code == 0 and listed(result, unobtained) == ["c.html"]
     expect has("PAGE") and has("OTHER") and has("not-in-this-pack.html?/c.html")
-    expect run_command(command("--pin c.html")).exit_code == 1
+    expect tunnel("--pin c.html").exit_code == 1
   })
 }
 
 test "yesterday's copy stands in for a page that always gives 503" {
   with_site(three_pages, () => {
-    refresh = command(each("", "--pin c.html"))
-    _ = run_command(refresh)
+    options = each("", "--pin c.html")
+    _ = tunnel(options)
     before = files_in()
     Peers.faults["c.html"] = FakeResponse { status: 503 }
-    result = run_command(refresh)
+    result = tunnel(options)
     expect result.exit_code == 0 and files_in() == before and has("THIRD")
     expect listed(result, unchecked) == ["c.html"] and not result.stdout.contains(unobtained)
   })
@@ -901,10 +908,10 @@ test "ten failing files are borne, and eleven are an outage, with or without cop
   with_site([], () => {
     paths = link_to_pages(each(10, 11))
     has_copies = each(false, true)
-    if has_copies { _ = run_command(command()) }
+    if has_copies { _ = tunnel() }
     before = files_in()
     for at, path in paths { Peers.faults[path] = FakeResponse { status: 502 + at % 3 } }
-    result = run_command(command())
+    result = tunnel()
     if paths.size == 10 {
       expect result.exit_code == 0
       expect listed(result, if has_copies { unchecked } else { unobtained }) == paths
@@ -919,25 +926,25 @@ test "an outage stops the run without waiting for every file to fail" {
     Peers.files["a.html"] = List.filled_by(200, at => "<img src={at}.png>").join("")
     Peers.good_answers = 2
     Peers.outage = FakeResponse { status: 503 }
-    expect run_command(command()).exit_code == 3 and Peers.requests < 60
+    expect tunnel().exit_code == 3 and Peers.requests < 60
   })
 }
 
 test "a file is taken to be failing only if it still fails after the index's second read" {
   with_site(three_pages, () => {
-    if each(false, true) { _ = run_command(command()) }
+    if each(false, true) { _ = tunnel() }
     before = files_in()
     second = each(0, 200, 304, 404, 429, 502, 503, 504)
     Peers.faults["c.html"] = FakeResponse { status: 503 }
     Peers.later_faults["c.html"] = FakeResponse { status: second }
-    expect run_command(command()).exit_code == if second >= 502 { 0 } else { 3 }
+    expect tunnel().exit_code == if second >= 502 { 0 } else { 3 }
     expect second >= 502 or files_in() == before
   })
 }
 
 test "a failing index, a dropped connection, silence, 408, 429 and 511 each stop the run" {
   with_site(three_pages, () => {
-    _ = run_command(command())
+    _ = tunnel()
     before = files_in()
     (path, fault) = each(
       ("index.json", FakeResponse { status: 503 }),
@@ -948,32 +955,32 @@ test "a failing index, a dropped connection, silence, 408, 429 and 511 each stop
       ("c.html", FakeResponse { status: 511 }),
     )
     Peers.faults[path] = fault
-    expect run_command(command()).exit_code == 3 and files_in() == before
+    expect tunnel().exit_code == 3 and files_in() == before
   })
 }
 
 test "yesterday's page stands in until its new picture can be had" {
   with_site([("a.html", "OLD<img src=p.png>"), ("p.png", "PEAR"), ("q.png", "QUINCE")], () => {
-    refresh = command(each("", "--pin a"))
-    _ = run_command(refresh)
+    options = each("", "--pin a")
+    _ = tunnel(options)
     before = files_in()
     Peers.files["a.html"] = "NEW<img src=q.png>"
     Peers.faults["q.png"] = FakeResponse { status: 500 }
-    result = run_command(refresh)
+    result = tunnel(options)
     expect result.exit_code == 0 and listed(result, unchecked) == ["a.html"]
     expect files_in() == before and has("OLD") and has("PEAR")
 
     Peers.faults.clear()
-    expect run_command(refresh).exit_code == 0 and has("NEW") and has("QUINCE")
+    expect tunnel(options).exit_code == 0 and has("NEW") and has("QUINCE")
     expect not has("OLD") and not has("PEAR")
   })
 }
 
 test "a changed page whose new picture is dead is packed today" {
   with_site([("a.html", "OLD<img src=p.png>"), ("p.png", "PEAR")], () => {
-    _ = run_command(command())
+    _ = tunnel()
     Peers.files["a.html"] = "NEW<img src=q.png>"
-    result = run_command(command())
+    result = tunnel()
     expect result.exit_code == 0 and listed(result, missing) == ["q.png"] and has("NEW")
   })
 }
@@ -984,11 +991,11 @@ test "yesterday's style sheet stands in for all its pages if its new font is for
     [("a.html", "FIRST{link}"), ("b.html", "SECOND{link}"), ("s.css", "OLD")],
     "a\nb",
     () => {
-      _ = run_command(command())
+      _ = tunnel()
       before = files_in()
       Peers.files["s.css"] = `@font-face{src:url(f.woff)}`
       Peers.faults["f.woff"] = FakeResponse { status: 403 }
-      result = run_command(command())
+      result = tunnel()
       expect result.exit_code == 0 and listed(result, unchecked) == ["s.css"]
       expect files_in() == before and has("FIRST") and has("SECOND") and has("OLD")
     },
@@ -997,7 +1004,7 @@ test "yesterday's style sheet stands in for all its pages if its new font is for
 
 test "yesterday's page stands in however its new version comes to need a file that can't be had" {
   with_site([("a.html", "OLD<img src=p.png>"), ("p.png", "PEAR")], () => {
-    _ = run_command(command())
+    _ = tunnel()
     before = files_in()
     Peers.files["a.html"] = each("<img src=q.png>", "<object data=new.svg>", ">v2.html")
     Peers.files["new.svg"] = `<svg><image href="q.png"/></svg>`
@@ -1011,7 +1018,7 @@ test "yesterday's page stands in however its new version comes to need a file th
       FakeResponse { status: 302, headers: [("location", "q.png")] },
       FakeResponse { status: 302, headers: [("location", "next.png")] },
     )
-    result = run_command(command())
+    result = tunnel()
     expect result.exit_code == 0 and listed(result, unchecked) == ["a.html"]
     expect files_in() == before
   })
@@ -1025,41 +1032,41 @@ test "of two changed style sheets that import each other, only the one at fault 
       ("t.css", "@import 's.css'; T1"),
     ],
     () => {
-      _ = run_command(command())
+      _ = tunnel()
       Peers.files["s.css"] = "@import 't.css'; S2"
       Peers.files["t.css"] = `@import 's.css'; T2{a:url(q.png)}`
       Peers.faults["q.png"] = FakeResponse { status: 500 }
-      expect listed(run_command(command()), unchecked) == ["t.css"] and has("S2") and has("T1")
+      expect listed(tunnel(), unchecked) == ["t.css"] and has("S2") and has("T1")
     },
   )
 }
 
 test "the links that are followed are those of the page that stands in" {
   with_site(three_pages, () => {
-    _ = run_command(command())
+    _ = tunnel()
     Peers.files["a.html"] = "NEW<img src=q.png>"
     Peers.files["c.html"] = "REVISED"
     Peers.faults["q.png"] = FakeResponse { status: 500 }
-    expect run_command(command()).exit_code == 0 and has("PAGE") and has("REVISED")
+    expect tunnel().exit_code == 0 and has("PAGE") and has("REVISED")
   })
 }
 
 test "yesterday's page doesn't stand in if its new picture is ruled out for good" {
   with_site([("a.html", "OLD"), ("lost.html", "Sorry")], () => {
-    _ = run_command(command())
+    _ = tunnel()
     Peers.files["a.html"] = "<img src={each("lost.html", "http://elsewhere.example/q.png")}>"
-    expect run_command(command("--pin a")).exit_code == 1
+    expect tunnel("--pin a").exit_code == 1
   })
 }
 
 test "a sign-in page with a broken logo doesn't cut the folder down to its pins" {
   with_site([("a.html", "<title>A</title>"), ("b.html", "<title>B</title>")], () => {
-    _ = run_command(command("--pin b.html"))
+    _ = tunnel("--pin b.html")
     before = files_in()
     Peers.faults["index.json"] = sign_in_page()
     Peers.faults["b.html"] = sign_in_page("<title>Blocked</title><img src=logo.png>")
     Peers.faults["logo.png"] = FakeResponse { status: 500 }
-    expect run_command(command("--pin b.html")).exit_code != 0 and files_in() == before
+    expect tunnel("--pin b.html").exit_code != 0 and files_in() == before
   })
 }
 
@@ -1076,7 +1083,7 @@ test "thirty archives, or thirty large pages that can't be kept, don't end the s
     }
 
     Peers.files["a.html"] = (large + ["b.html"]).map(path => "<a href={path}></a>").join("")
-    expect run_command(command()).stdout.starts_with("Packed 22 pages")
+    expect tunnel().stdout.starts_with("Packed 22 pages")
   })
 }
 
@@ -1120,7 +1127,7 @@ test "links to what can't be kept, of any kind, cost none of the pages that can"
       obstacle = each(Obstacle.all)
       paths = List.filled_by(30, at => serve_obstacle(obstacle, "{at}"))
       Peers.files["a.html"] = (paths + ["b.html"]).map(path => "<a href={path}></a>").join("")
-      result = run_command(command("--pin pin.txt", "300kB"))
+      result = tunnel("--pin pin.txt", "300kB")
       expect result.stdout.starts_with("Packed 5 pages") and has("LAST")
     },
   )
@@ -1131,59 +1138,58 @@ test "a file of a type that's never packed is kept whole if it's needed, even af
     (linked, needed) = (each("f.ttf", "old.ttf"), each("f.ttf", "old.ttf"))
     Peers.files["a.html"] = "<a href={linked}></a><a href={each("b", "c")}.html></a>"
     Peers.files["c.html"] = "<style>@font-face\{src:url({needed})}</style>"
-    expect run_command(command()).exit_code == 0 and has("FONT")
-    expect run_command(command()).stdout.contains("Downloaded 0 files") and has("FONT")
+    expect tunnel().exit_code == 0 and has("FONT")
+    expect tunnel().stdout.contains("Downloaded 0 files") and has("FONT")
     Peers.files["f.ttf"] = "BOLD"
-    expect run_command(command()).exit_code == 0 and has("BOLD")
+    expect tunnel().exit_code == 0 and has("BOLD")
   })
 }
 
 test "an archive is kept if it's pinned behind a redirect, and reported if it's only named" {
   with_site([("a.html", ""), ("b.html", ">all.zip"), ("all.zip", "ARCHIVE")], "a\nb", () => {
-    expect listed(run_command(command()), "Absent")
-      == ["b.html: it isn't something that a browser shows"]
-    expect run_command(command("--pin b")).exit_code == 0 and has("ARCHIVE")
+    expect listed(tunnel(), "Absent") == ["b.html: it isn't something that a browser shows"]
+    expect tunnel("--pin b").exit_code == 0 and has("ARCHIVE")
   })
 }
 
 test "yesterday's page isn't lost because it was once answered with another type" {
   with_site([("a.html", "<a href=c></a>")], () => {
     Peers.faults["c"] = sign_in_page("REAL")
-    _ = run_command(command())
+    _ = tunnel()
     Peers.later_faults["c"] = sign_in_page("REAL")
     Peers.faults["c"] = FakeResponse { headers: [("content-type", "application/json")] }
-    expect run_command(command()).exit_code == 3 and has("REAL")
+    expect tunnel().exit_code == 3 and has("REAL")
   })
 }
 
 test "a network that fails all but its sign-in page doesn't cut the folder down to its pins" {
   with_site([("a.html", "NAMED"), ("b.html", "PINNED")], () => {
-    _ = run_command(command("--pin b.html"))
+    _ = tunnel("--pin b.html")
     before = files_in()
     Peers.faults["index.json"] = sign_in_page()
     fault = FakeResponse { status: each(500, 503) }
     for path in ["a.html", each("b.html", "detour")] { Peers.faults[path] = fault }
     Peers.files["b.html"] = ">detour"
-    expect run_command(command("--pin b.html")).exit_code == 3 and files_in() == before
+    expect tunnel("--pin b.html").exit_code == 3 and files_in() == before
   })
 }
 
 test "a folder of nothing but a pinned address is refreshed while that's failing" {
   with_site([("c.html", "PINNED")], "", () => {
-    _ = run_command(command("--pin c.html"))
+    _ = tunnel("--pin c.html")
     Peers.faults["c.html"] = FakeResponse { status: 503 }
-    expect run_command(command("--pin c.html")).exit_code == 0 and has("PINNED")
+    expect tunnel("--pin c.html").exit_code == 0 and has("PINNED")
   })
 }
 
 test "a picture that gives an error isn't taken for dead because its old address is" {
   with_site([("a.html", "PAGE<img src=p.png>"), ("p.png", ">v1.png"), ("v1.png", "PEAR")], () => {
-    _ = run_command(command())
+    _ = tunnel()
     before = files_in()
     Peers.files["p.png"] = ">v2.png"
     Peers.faults["v1.png"] = FakeResponse { status: 404 }
     Peers.faults[each("p.png", "v2.png")] = FakeResponse { status: each(500, 503) }
-    expect run_command(command()).exit_code == 1 and files_in() == before
+    expect tunnel().exit_code == 1 and files_in() == before
   })
 }
 
@@ -1191,26 +1197,26 @@ test "a picture that was dead stays dead while it gives errors, and is packed on
   with_site([("a.html", "PAGE<img src=p.png>")], () => {
     path = each("p.png", "v2.png")
     if path != "p.png" { Peers.files["p.png"] = ">{path}" }
-    refresh = command(each("", "--pin a"))
-    _ = run_command(refresh)
+    options = each("", "--pin a")
+    _ = tunnel(options)
     before = files_in()
     for status in [500, 503] {
       Peers.faults[path] = FakeResponse { status }
-      result = run_command(refresh)
+      result = tunnel(options)
       expect result.exit_code == 0 and files_in() == before
       expect listed(result, unchecked) == [path] and listed(result, missing) == [path]
       expect not result.stdout.contains(unobtained)
     }
 
     Peers.faults[path] = FakeResponse { body: "PICTURE" }
-    expect not run_command(refresh).stdout.contains(missing) and has("PICTURE")
+    expect not tunnel(options).stdout.contains(missing) and has("PICTURE")
   })
 }
 
 test "a need stays dead after any error for which a copy would stand in" {
   with_site([("a.html", "OLD<img src=p.png>"), ("next.png", ">next.png?TOKEN")], () => {
     if each(false, true) { Peers.files["p.png"] = ">v2.png" }
-    _ = run_command(command())
+    _ = tunnel()
     Peers.files["a.html"] = "NEW<img src=p.png>"
     Peers.faults["detour"] = FakeResponse { status: 503 }
     Peers.faults["p.png"] = each(
@@ -1221,7 +1227,7 @@ test "a need stays dead after any error for which a copy would stand in" {
       FakeResponse { status: 302, headers: [("location", "next.png")] },
       FakeResponse { status: 302, headers: [("location", "detour")] },
     )
-    result = run_command(command())
+    result = tunnel()
     expect result.exit_code == 0 and has("NEW") and not result.stdout.contains(unobtained)
     expect listed(result, unchecked) == ["p.png"] and listed(result, missing) == ["p.png"]
   })
@@ -1234,43 +1240,45 @@ test "other pictures aren't taken for dead because they end at the same error pa
       Peers.files["p.png"] = "PEAR"
       is_end_known = each(false, true)
       if is_end_known { Peers.files["dead.png"] = ">oops" }
-      _ = run_command(command())
+      _ = tunnel()
       for path in ["dead.png", "p.png", "new.png"] { Peers.files[path] = ">oops" }
       Peers.faults["oops"] = FakeResponse { status: 500 }
-      expect run_command(command()).exit_code == 0 and has("PEAR")
+      expect tunnel().exit_code == 0 and has("PEAR")
 
       Peers.files["c.html"] = "<img src=new.png>"
-      expect run_command(command("--pin c.html")).exit_code == if is_end_known { 0 } else { 1 }
+      expect tunnel("--pin c.html").exit_code == if is_end_known { 0 } else { 1 }
     },
   )
 }
 
 test "a link that was dead doesn't let a page do without that file" {
   with_site([("a.html", "<a href=p.png></a>"), ("b.html", "<img src=p.png>")], () => {
-    _ = run_command(command())
+    _ = tunnel()
     Peers.faults["p.png"] = FakeResponse { status: 500 }
-    expect run_command(command("--pin b")).exit_code == 1
+    expect tunnel("--pin b").exit_code == 1
   })
 }
 
 test "a method finds its type's page, but not as a pin" {
   with_site([("a.html", "TYPE")], "a::method", () => {
-    expect run_command(command()).exit_code == 0 and has("TYPE") and has("?/a.html\">a::method<")
-    expect run_command(command("--pin a::method")).exit_code == 1
+    expect tunnel().exit_code == 0 and has("TYPE") and has("?/a.html\">a::method<")
+    expect tunnel("--pin a::method").exit_code == 1
 
     Peers.later_index = `{"a": "c.html", "b": "b.html"}`
-    expect run_command(command()).exit_code == 3
+    expect tunnel().exit_code == 3
   })
 }
 
 test "pages aren't downloaded again because the index is now on another server" {
   with_site(library, project, () => {
-    (docs, cdn) = (peer_address("docs"), peer_address("cdn"))
-    Peers.files["index.json"] = `{"json.load": "DOCS/json.html"}`.replace("DOCS", docs)
-    _ = run_command(command())
-    moved = "names --index {cdn}/index.json --allow {docs} --within {docs} --allowance 1MB --out"
-    expect run_command("{moved} out").stdout.contains("Downloaded 0 files, and found 3 unchanged")
-    expect run_command("{moved} new").exit_code == 0 and files_in() == files_in("new")
+    Peers.files["index.json"] = `{"json.load": "PAGE"}`.replace("PAGE", docs("json.html"))
+    _ = tunnel()
+    options = "--allow {peer_address("docs")} --within {peer_address("docs")}"
+    moved = [cdn("index.json")]
+    expect tunnel(options, indexes: moved).stdout
+      .contains("Downloaded 0 files, and found 3 unchanged")
+    expect tunnel(options, indexes: moved, out: "new").exit_code == 0
+      and files_in() == files_in("new")
   })
 }
 
@@ -1287,19 +1295,10 @@ const two_manuals: List<Served> = [
 // X's index, for a test that has pages of its own.
 const index_of_vec: Served = ("x/index.json", `{"Vec": "vec.html"}`)
 
-fn x(path: Str = "x/index.json") -> Text { "{peer_address("docs")}/{path}" }
+// The indexes of manuals X and Y.
+fn x() -> Text { docs("x/index.json") }
 
-fn y(path: Str = "y/index.json") -> Text { "{peer_address("cdn")}/{path}" }
-
-fn pack_all(
-  indexes: [Text],
-  options: Str = "--within ./",
-  allowance: Str = "1MB",
-) -> CommandResult {
-  run_command(
-    "names --index {indexes.join(" --index ")} --allowance {allowance} --out out {options}"
-  )
-}
+fn y() -> Text { cdn("y/index.json") }
 
 // Returns the titles on the contents page, in alphabetical order.
 fn kept() -> Text {
@@ -1316,12 +1315,10 @@ fn link_the_manuals() {
 
   Peers.files["x/vec.html"].add("<img src=p.png>")
   Peers.files["y/value.html"].add("<img src=p.png>")
-  for address in [x("x/option.html"), x("other.html"), "/other.html"] {
+  for address in [docs("x/option.html"), docs("other.html"), "/other.html"] {
     Peers.files["y/value.html"].add("<a href={address}></a>")
   }
 }
-
-fn links_of_value() -> List<Text> { links_of("y/value") }
 
 // Returns the title that each link in a page opens, or the address that it's said to have.
 fn links_of(title: Str) -> List<Text> {
@@ -1341,33 +1338,37 @@ fn links_of(title: Str) -> List<Text> {
 test "manuals share a picture, and a link from one opens a page of another" {
   with_site(two_manuals, "Vec\nValue", () => {
     link_the_manuals()
-    expect pack_all([x(), y()]).exit_code == 0 and kept() == "x/option x/vec y/value"
+    expect tunnel("--within ./", indexes: [x(), y()]).exit_code == 0
+      and kept() == "x/option x/vec y/value"
     expect files_in().count((_, bytes) => bytes.contains("PICTURE")) == 1
-    expect links_of_value() == ["x/option", x("other.html"), y("other.html")]
+    expect links_of("y/value") == ["x/option", docs("other.html"), cdn("other.html")]
 
-    expect pack_all([x(), y()], "--within / --within ./").exit_code == 0
-    expect links_of_value() == ["x/option", "other", y("other.html")]
+    expect tunnel("--within / --within ./", indexes: [x(), y()]).exit_code == 0
+    expect links_of("y/value") == ["x/option", "other", cdn("other.html")]
   })
 }
 
 test "reordering, dropping or adding manuals downloads no kept file again" {
   with_site(two_manuals, "Vec\nValue", () => {
     link_the_manuals()
-    _ = pack_all([x(), y()])
+    _ = tunnel("--within ./", indexes: [x(), y()])
     before = files_in()
-    expect pack_all([y(), x()]).stdout.contains("Downloaded 0 files, and found 5 unchanged")
-    expect links_of_value() == ["x/option", x("other.html"), y("other.html")]
+    expect tunnel("--within ./", indexes: [y(), x()]).stdout
+      .contains("Downloaded 0 files, and found 5 unchanged")
+    expect links_of("y/value") == ["x/option", docs("other.html"), cdn("other.html")]
 
-    alone = pack_all([y()])
+    alone = tunnel("--within ./", indexes: [y()])
     expect alone.stdout.contains("Downloaded 0 files, and found 2 unchanged")
     expect kept() == "y/value" and not alone.stdout.contains("From")
-    expect links_of_value() == [x("x/option.html"), x("other.html"), y("other.html")]
+    expect links_of("y/value") == [docs("x/option.html"), docs("other.html"), cdn("other.html")]
 
     // The second --within goes with the index that doesn't count.
     Peers.files["y/latest"] = ">index.json"
-    expect pack_all([y(), y(each("y/index.json", "y/latest"))], "--within ./ --within /") == alone
+    expect tunnel("--within ./ --within /", indexes: [y(), cdn(each("y/index.json", "y/latest"))])
+      == alone
 
-    expect pack_all([x(), y()]).stdout.contains("Downloaded 3 files, and found 2 unchanged")
+    expect tunnel("--within ./", indexes: [x(), y()]).stdout
+      .contains("Downloaded 3 files, and found 2 unchanged")
     expect files_in() == before
   })
 }
@@ -1383,23 +1384,24 @@ test "each name finds its pages in the right manuals" {
     ("mem::take", "x/take"),
   )
   with_site(two_manuals, "{name}\nVec::a::b", () => {
-    expect pack_all([x(), y()]).stdout.ends_with("Not in the index: Vec::a::b\n")
+    expect tunnel("--within ./", indexes: [x(), y()]).stdout
+      .ends_with("Not in the index: Vec::a::b\n")
     expect kept() == pages and has("\">{name}</a>")
   })
 }
 
 test "a pinned name is pinned in every manual, and a pinned address is the first one's" {
   with_site(two_manuals, "", () => {
-    expect pack_all([x(), y()], "--pin Error").exit_code == 0 and kept() == "x/error y/error"
+    expect tunnel("--pin Error", indexes: [x(), y()]).exit_code == 0 and kept() == "x/error y/error"
     expect has("x/error</a> (pinned)") and has("y/error</a> (pinned)")
-    expect pack_all([x(), y()], "--pin option.html").exit_code == 0 and kept() == "x/option"
-    expect pack_all([x(), y()], "--pin Vec::push").exit_code == 1
+    expect tunnel("--pin option.html", indexes: [x(), y()]).exit_code == 0 and kept() == "x/option"
+    expect tunnel("--pin Vec::push", indexes: [x(), y()]).exit_code == 1
   })
 }
 
 test "an index that can't be had, or changes during the run, stops it" {
   with_site(two_manuals, "Vec\nValue", () => {
-    _ = pack_all([x(), y()])
+    _ = tunnel("--within ./", indexes: [x(), y()])
     before = files_in()
     Peers.files["y/latest"] = ">index.json"
     match each(0, 1, 2) {
@@ -1408,13 +1410,14 @@ test "an index that can't be had, or changes during the run, stops it" {
       else => Peers.files["y/index.json"] = `{"Value": "value.html#TOKEN"}`
     }
 
-    expect pack_all([x(), y(), y("y/latest")]).exit_code == 3 and files_in() == before
+    expect tunnel("--within ./", indexes: [x(), y(), cdn("y/latest")]).exit_code == 3
+      and files_in() == before
   })
 }
 
 test "failing files are counted over all manuals" {
   with_site(two_manuals, "Vec\nValue", () => {
-    _ = pack_all([x(), y()])
+    _ = tunnel("--within ./", indexes: [x(), y()])
     before = files_in()
     for (manual, page) in [("x", "vec"), ("y", "value")] {
       for at in 0..6 {
@@ -1423,12 +1426,12 @@ test "failing files are counted over all manuals" {
       }
     }
 
-    expect pack_all([x(), y()]).exit_code == 3 and files_in() == before
+    expect tunnel("--within ./", indexes: [x(), y()]).exit_code == 3 and files_in() == before
   })
 }
 
 // Y's index, on its own server or on X's.
-fn each_y() -> Text { each(y(), x("y/index.json")) }
+fn each_y() -> Text { each(y(), docs("y/index.json")) }
 
 test "a sign-in page for one manual stops the run, however well the other is" {
   set_time_limit(120s)
@@ -1438,7 +1441,7 @@ test "a sign-in page for one manual stops the run, however well the other is" {
       Peers.files["x/vec.html"].add("<a href={index}/../error.html></a>")
     }
 
-    _ = pack_all([x(), index])
+    _ = tunnel("--within ./", indexes: [x(), index])
     before = files_in()
     page = sign_in_page("<title>Wi-Fi</title><a href=/login>{each("login", "Go")}</a>")
     is_redirected = each(false, true)
@@ -1447,8 +1450,9 @@ test "a sign-in page for one manual stops the run, however well the other is" {
     }
 
     Peers.faults["login"] = page
-    expect pack_all(each([x(), index], [index, x()])).exit_code == 3 and files_in() == before
-    expect pack_all([index]).exit_code != 0 and files_in() == before
+    expect tunnel("--within ./", indexes: each([x(), index], [index, x()])).exit_code == 3
+      and files_in() == before
+    expect tunnel("--within ./", indexes: [index]).exit_code != 0 and files_in() == before
   })
 }
 
@@ -1460,7 +1464,7 @@ test "a sign-in page at one index doesn't cost that manual its pages, whatever a
       Peers.files["x/vec.html"].add("<a href={index}/../value.html></a>")
     }
 
-    _ = pack_all([x(), index])
+    _ = tunnel("--within ./", indexes: [x(), index])
     before = files_in()
     Peers.faults["y/index.json"] = sign_in_page()
     Peers.faults["y/value.html"] = each(
@@ -1470,7 +1474,7 @@ test "a sign-in page at one index doesn't cost that manual its pages, whatever a
       sign_in_page(),
       sign_in_page("<title>Blocked</title>"),
     )
-    result = pack_all([x(), index])
+    result = tunnel("--within ./", indexes: [x(), index])
 
     // If X links to the page, its copy may stand in.
     expect result.exit_code == if result.stdout.contains(unchecked) { 0 } else { 3 }
@@ -1482,18 +1486,18 @@ test "a sign-in page at one index doesn't cost that manual its pages, whatever a
 test "a sign-in page isn't taken for a manual's page because it has no title either" {
   with_site(two_manuals, "Vec\nValue", () => {
     Peers.files["y/value.html"] = "x".repeat(60)
-    _ = pack_all([x(), y()])
+    _ = tunnel("--within ./", indexes: [x(), y()])
     for path in ["y/index.json", "y/value.html"] {
       Peers.faults[path] = sign_in_page("<a href=/terms>Sign in</a>")
     }
 
-    expect pack_all([x(), y()]).exit_code == 3
+    expect tunnel("--within ./", indexes: [x(), y()]).exit_code == 3
   })
 }
 
 test "a manual may lose all of my names, and its pages with them" {
   with_site(two_manuals, "Vec\nValue", () => {
-    _ = pack_all([x(), y()])
+    _ = tunnel("--within ./", indexes: [x(), y()])
     if each(false, true) {
       Peers.files["y/index.json"] = "<a href=error.html>Error</a>"
     } else {
@@ -1501,7 +1505,7 @@ test "a manual may lose all of my names, and its pages with them" {
       Peers.faults["y/value.html"] = FakeResponse { status: 404 }
     }
 
-    expect pack_all([x(), y()]).exit_code == 0 and kept() == "x/vec"
+    expect tunnel("--within ./", indexes: [x(), y()]).exit_code == 0 and kept() == "x/vec"
   })
 }
 
@@ -1510,9 +1514,10 @@ test "a manual with none of my names doesn't answer for a dropped manual, or for
     Peers.files["z/index.html"] = "<a href=z.html>Z</a>"
     Peers.files["x/vec.html"].add("<img src=/logo.png>")
     Peers.files["logo.png"] = "LOGO"
-    _ = pack_all([x(), y()])
+    _ = tunnel("--within ./", indexes: [x(), y()])
     for path in ["logo.png", "y/value.html"] { Peers.faults[path] = FakeResponse { status: 404 } }
-    expect pack_all([x("z/index.html"), x()]).exit_code == 0 and kept() == "x/vec"
+    expect tunnel("--within ./", indexes: [docs("z/index.html"), x()]).exit_code == 0
+      and kept() == "x/vec"
   })
 }
 
@@ -1521,9 +1526,9 @@ test "checking for a sign-in page downloads no kept page when a manual is droppe
     link_the_manuals()
     Peers.has_only_dates = each(false, true)
     index = each_y()
-    _ = pack_all([x(), index])
+    _ = tunnel("--within ./", indexes: [x(), index])
     Peers.sent_whole.clear()
-    expect pack_all([each(x(), index)]).exit_code == 0
+    expect tunnel("--within ./", indexes: [each(x(), index)]).exit_code == 0
     expect not kept().words().any(page => Peers.sent_whole.has("{page}.html"))
     expect Peers.has_only_dates or Peers.sent_whole.all(path => path.ends_with("index.json"))
   })
@@ -1534,13 +1539,15 @@ test "each manual has a line that counts its pages, after the first line" {
     link_the_manuals()
     Peers.files["y/latest"] = ">index.json"
     (from_x, from_y) = ("From {x()}: 2 pages", "From {y()}: 1 page")
-    expect pack_all([x(), y("y/latest"), y()]).stdout.lines()[1..3] == [from_x, from_y]
-    expect pack_all([y(), x()]).stdout.lines()[1..3] == [from_y, from_x]
-    expect pack_all([x(), y()], "--within / --within ./").stdout.lines()[1..3]
+    expect tunnel("--within ./", indexes: [x(), cdn("y/latest"), y()]).stdout.lines()[1..3]
+      == [from_x, from_y]
+    expect tunnel("--within ./", indexes: [y(), x()]).stdout.lines()[1..3] == [from_y, from_x]
+    expect tunnel("--within / --within ./", indexes: [x(), y()]).stdout.lines()[1..3]
       == ["From {x()}: 3 pages", from_y]
 
     write_file("names", "io::Error")
-    expect pack_all([x(), y()]).stdout.contains("From {y()}: 0 pages\nDownloaded")
+    expect tunnel("--within ./", indexes: [x(), y()]).stdout
+      .contains("From {y()}: 0 pages\nDownloaded")
   })
 }
 
@@ -1563,7 +1570,7 @@ test "no manual is crowded out, and the earlier one has the better right" {
     )
     write_file("names", "{"Vec\n".repeat(100)}Value\n{more_names}")
     indexes = if is_x_first { [x(), y()] } else { [y(), x()] }
-    expect pack_all(indexes, "--within ./ {options}", allowance).exit_code == 0
+    expect tunnel("--within ./ {options}", allowance, indexes).exit_code == 0
     expect kept().replace("linked ", "") == pages
   })
 }
@@ -1571,17 +1578,17 @@ test "no manual is crowded out, and the earlier one has the better right" {
 test "a sign-in page that says it's older than a pinned page doesn't cut the folder down to that" {
   with_site([("a.html", "<title>A</title>"), ("b.html", "<title>B</title>")], () => {
     Peers.has_only_dates = true
-    _ = run_command(command("--pin b.html"))
+    _ = tunnel("--pin b.html")
     before = files_in()
     Peers.outage = sign_in_page()
-    expect run_command(command("--pin b.html")).exit_code == 3 and files_in() == before
+    expect tunnel("--pin b.html").exit_code == 3 and files_in() == before
   })
 }
 
 test "an outage at one server, however it starts and ends, costs none of yesterday's pages" {
   set_time_limit(120s)
   with_site(two_manuals, "Vec\nValue", () => {
-    _ = pack_all([x(), y()])
+    _ = tunnel("--within ./", indexes: [x(), y()])
     before = files_in()
     Peers.files["y/value.html"].add("<img src=new.png>")
     Peers.files["y/new.png"] = "NEW"
@@ -1592,7 +1599,7 @@ test "an outage at one server, however it starts and ends, costs none of yesterd
     is_lasting = each(false, true)
     if not is_lasting { Peers.bad_answers = each(1, 2, 3) }
     Peers.outage = each_outage()
-    code = pack_all(each([x(), y()], [y(), x()])).exit_code
+    code = tunnel("--within ./", indexes: each([x(), y()], [y(), x()])).exit_code
     expect code == 3 or (code == 0 and not is_lasting)
     expect if code == 0 { kept() == "x/vec y/value" } else { files_in() == before }
   })
@@ -1629,9 +1636,9 @@ test "a skipped address isn't asked for, even by way of a redirect, and links to
       Peers.files["x/moved.html"] = `<meta http-equiv=refresh content="0;url=/src/moved.html">`
     }
 
-    options = "--skip {each("/src/", "../src/", x("src/"))} {each("", "--within /")}"
-    expect pack_all([x()], options).exit_code == 0 and kept() == "x/option x/vec"
-    expect links_of("x/vec") == ["x/option", x("src/vec.html"), x("x/moved.html")]
+    options = "--skip {each("/src/", "../src/", docs("src/"))} {each("", "--within /")}"
+    expect tunnel(options, indexes: [x()]).exit_code == 0 and kept() == "x/option x/vec"
+    expect links_of("x/vec") == ["x/option", docs("src/vec.html"), docs("x/moved.html")]
     expect not was_asked("/src/")
   })
 }
@@ -1644,13 +1651,13 @@ test "every skip holds, and one may match nothing or only the index" {
     ("--skip /nowhere/", all_five),
   )
   with_site(listings, "Vec", () => {
-    expect pack_all([x()], options).exit_code == 0 and kept() == pages
+    expect tunnel(options, indexes: [x()]).exit_code == 0 and kept() == pages
   })
 }
 
 test "a wrong skip is refused before any request" {
   with_site(listings, "Vec", () => {
-    result = pack_all([x()], "--skip /src/ {each("--skip=", "--skip ftp://127.0.0.1/src/")}")
+    result = tunnel("--skip /src/ {each("--skip=", "--skip ftp://127.0.0.1/src/")}", indexes: [x()])
     expect result.exit_code == 2 and result.stderr.contains("--skip must") and Peers.requests == 0
   })
 }
@@ -1658,14 +1665,14 @@ test "a wrong skip is refused before any request" {
 test "a skip is relative to where the index's redirects end, which are followed in spite of it" {
   with_site(listings, "Vec", () => {
     Peers.files["latest"] = ">/x/index.json"
-    expect pack_all([x("latest")], "--skip op --skip /latest --skip index").exit_code == 0
+    expect tunnel("--skip op --skip /latest --skip index", indexes: [docs("latest")]).exit_code == 0
     expect kept() == "src/moved src/vec x/deep x/vec"
   })
 }
 
 test "a skipped page is reported if it's named, and refuses the run if it's pinned or the only one" {
   with_site(listings, "Vec\nOld", () => {
-    result = pack_all([x()], "--skip old/")
+    result = tunnel("--skip old/", indexes: [x()])
     expect result.exit_code == 0 and kept() == all_five
     expect listed(result, "Absent") == ["x/old/a.html: it is skipped"]
 
@@ -1673,7 +1680,7 @@ test "a skipped page is reported if it's named, and refuses the run if it's pinn
     Peers.files["x/older.html"] = ">old/a.html"
     pin = each("", "--pin Old", "--pin old/a.html", "--pin older.html")
     if pin == "" { write_file("names", "Old") }
-    refused = pack_all([x()], "--skip old/ {pin}")
+    refused = tunnel("--skip old/ {pin}", indexes: [x()])
     expect refused.exit_code == 1 and refused.stderr.contains("is skipped") and files_in() == before
     expect not was_asked("/old/")
   })
@@ -1685,8 +1692,8 @@ test "a link to a skipped address takes no share of its page's importance" {
     put_page("src/vec")
     put_page("x/str", "a b")
     for name in ["x/option", "x/a", "x/b"] { put_page(name, padding: 300_000) }
-    expect pack_all([x()], "", "400kB").exit_code == 0 and not kept().contains("x/option")
-    expect pack_all([x()], "--skip /src/", "400kB").exit_code == 0
+    expect tunnel("", "400kB", indexes: [x()]).exit_code == 0 and not kept().contains("x/option")
+    expect tunnel("--skip /src/", "400kB", indexes: [x()]).exit_code == 0
     expect kept() == "x/option x/str x/vec"
   })
 }
@@ -1695,10 +1702,10 @@ test "a path is skipped in every manual, and a whole address only on its own ser
   with_site(listings, "Vec\nValue", () => {
     (skip, from_x, from_y) = each(
       ("/src/", "2 pages", "1 page"),
-      (x("src/"), "2 pages", "2 pages"),
-      (y("y/"), "5 pages", "0 pages"),
+      (docs("src/"), "2 pages", "2 pages"),
+      (cdn("y/"), "5 pages", "0 pages"),
     )
-    result = pack_all([x(), y()], "--skip {skip}")
+    result = tunnel("--skip {skip}", indexes: [x(), y()])
     expect result.exit_code == 0
     expect result.stdout.lines()[1..3] == ["From {x()}: {from_x}", "From {y()}: {from_y}"]
     expect was_asked("cdn/y/value") == (from_y != "0 pages")
@@ -1709,7 +1716,7 @@ test "a manual's first page is the best one that isn't skipped" {
   with_site(listings, "{"Value\n".repeat(100)}Old\nOld\nStr", () => {
     put_page("x/str", padding: 300_000)
     put_page("y/value", padding: 300_000)
-    expect pack_all([x(), y()], "--skip old/", "400kB").exit_code == 0 and kept() == "x/str"
+    expect tunnel("--skip old/", "400kB", indexes: [x(), y()]).exit_code == 0 and kept() == "x/str"
   })
 }
 
@@ -1719,45 +1726,45 @@ test "a page that needs a skipped file is left out" {
     Peers.files["x/str.html"].add("<img src={need}>")
     Peers.files["x/p.png"] = ">/src/p.png"
     Peers.files["src/p.png"] = "PICTURE"
-    reason = "it needs {x(need[1..])}, which is skipped"
-    expect listed(pack_all([x()], "--skip /src/"), "Absent") == ["x/str.html: {reason}"]
+    reason = "it needs {docs(need[1..])}, which is skipped"
+    expect listed(tunnel("--skip /src/", indexes: [x()]), "Absent") == ["x/str.html: {reason}"]
     expect kept() == "x/option x/vec"
 
-    refused = pack_all([x()], "--skip /src/ --pin Str")
+    refused = tunnel("--skip /src/ --pin Str", indexes: [x()])
     expect refused.exit_code == 1 and refused.stderr.contains(reason) and not was_asked("/src/")
   })
 }
 
 test "a skip can be added and dropped, and isn't remembered" {
   with_site(listings, "Vec", () => {
-    _ = pack_all([x()], "")
+    _ = tunnel(indexes: [x()])
     before = files_in()
     Peers.asked.clear()
-    second = pack_all([x()], "--skip /src/")
+    second = tunnel("--skip /src/", indexes: [x()])
     expect second.stdout.ends_with("Downloaded 0 files, and found 2 unchanged.\n")
     expect kept() == "x/option x/vec" and not was_asked("/src/")
-    expect pack_all([x()], "").stdout.contains("Downloaded 3 files, and found 2 unchanged")
+    expect tunnel(indexes: [x()]).stdout.contains("Downloaded 3 files, and found 2 unchanged")
     expect files_in() == before
   })
 }
 
 test "yesterday's copy doesn't stand in for what's skipped, or now leads there" {
   with_site(listings, "Vec", () => {
-    _ = pack_all([x()], "")
+    _ = tunnel(indexes: [x()])
     Peers.asked.clear()
     Peers.faults[each("x/moved.html", "src/vec.html")] = FakeResponse { status: 500 }
     Peers.files["x/option.html"] =
       each(">/src/vec.html", ">http://blog.example/", "<img src=/src/>")
-    expect pack_all([x()], "--skip /src/ --skip http://blog.example").exit_code == 0
+    expect tunnel("--skip /src/ --skip http://blog.example", indexes: [x()]).exit_code == 0
     expect kept() == "x/vec" and not was_asked("/src/")
   })
 }
 
 test "a manual that's skipped whole is asked only for its index, whatever it had yesterday" {
   with_site(listings, "Vec\nValue", () => {
-    _ = pack_all([x(), y()], "")
+    _ = tunnel(indexes: [x(), y()])
     Peers.asked.clear()
-    expect pack_all([x(), y()], "--skip {y("y/")}").exit_code == 0 and kept() == all_five
+    expect tunnel("--skip {cdn("y/")}", indexes: [x(), y()]).exit_code == 0 and kept() == all_five
     expect Peers.asked.filter(address => address.starts_with("cdn/"))
       == ["cdn/y/index.json", "cdn/y/index.json"]
   })
@@ -1766,18 +1773,18 @@ test "a manual that's skipped whole is asked only for its index, whatever it had
 test "skipped pages don't pass for pages that are gone" {
   with_site(listings, "Vec\nValue", () => {
     Peers.files["y/index.json"] = "<a href=value.html>Value</a>"
-    _ = pack_all([x(), y()], "")
+    _ = tunnel(indexes: [x(), y()])
     write_file("names", "Vec")
-    expect pack_all([x(), y()], "--skip {each(y("y/"), y(""))}").exit_code == 0
+    expect tunnel("--skip {each(cdn("y/"), cdn(""))}", indexes: [x(), y()]).exit_code == 0
     expect kept() == all_five
   })
 }
 
 test "a pinned address that's failing is kept while the pages that it links to become skipped" {
   with_site(listings, "", () => {
-    _ = pack_all([x()], "--pin /y/value.html")
+    _ = tunnel("--pin /y/value.html", indexes: [x()])
     Peers.faults["y/value.html"] = FakeResponse { status: 503 }
-    expect pack_all([x()], "--pin /y/value.html --skip /src/").exit_code == 0
+    expect tunnel("--pin /y/value.html --skip /src/", indexes: [x()]).exit_code == 0
     expect kept() == "y/value"
   })
 }
@@ -1787,7 +1794,7 @@ test "a sign-in page for one manual stops the run, whichever of its addresses ar
   with_site(listings, "Vec\nValue\nuser.login", () => {
     put_page("y/value", "/src/value error")
     put_page("y/error")
-    _ = pack_all([x(), y()], "")
+    _ = tunnel(indexes: [x(), y()])
     before = files_in()
     page = sign_in_page("<title>Wi-Fi</title><a href=/login>{each("login", "Go")}</a>")
     is_redirected = each(false, true)
@@ -1798,7 +1805,8 @@ test "a sign-in page for one manual stops the run, whichever of its addresses ar
     Peers.faults["login"] = page
     Peers.asked.clear()
     skipped = each("y/index.json", "y/value.html", "y/", "login")
-    expect pack_all([x(), y()], "--skip {y(skipped)}").exit_code == 3 and files_in() == before
+    expect tunnel("--skip {cdn(skipped)}", indexes: [x(), y()]).exit_code == 3
+      and files_in() == before
     expect skipped is not "y/value.html" | "y/" or not was_asked("y/value.html")
   })
 }
@@ -1806,9 +1814,9 @@ test "a sign-in page for one manual stops the run, whichever of its addresses ar
 test "a manual may move all of yesterday's pages to where they're skipped" {
   with_site(listings, "Vec\nValue", () => {
     Peers.files["y/index.json"] = "<a href=value.html>Value</a>"
-    _ = pack_all([x(), y()], "")
+    _ = tunnel(indexes: [x(), y()])
     Peers.files["y/value.html"] = ">old/value.html"
-    expect pack_all([x(), y()], "--skip old/").exit_code == 0 and kept() == all_five
+    expect tunnel("--skip old/", indexes: [x(), y()]).exit_code == 0 and kept() == all_five
     expect not was_asked("/old/")
   })
 }
@@ -1824,17 +1832,17 @@ test "adding or dropping a skip downloads no kept file again, whatever goes with
       "<a href=/book.pdf></a>",
       "<a href=/x/old-vec.html></a>",
       "<link rel=stylesheet href=/s.css>",
-      "<iframe src={y("y/value.html")}></iframe>",
+      "<iframe src={cdn("y/value.html")}></iframe>",
     )
     Peers.files["x/old-vec.html"] = ">vec.html"
     Peers.files["s.css"] = `a{b:url(p.png)}`
     for path in ["book.pdf", "p.png"] { Peers.files[path] = path }
     allow = "--allow {peer_address("cdn")}"
-    _ = pack_all([x()], allow)
+    _ = tunnel(allow, indexes: [x()])
     before = files_in()
     Peers.sent_whole.clear()
     for options in ["--skip /src/", "--skip /src/ --skip index", ""] {
-      expect pack_all([x()], "{allow} {options}").exit_code == 0
+      expect tunnel("{allow} {options}", indexes: [x()]).exit_code == 0
       expect not Peers.sent_whole.has("x/vec.html") and not Peers.sent_whole.has("x/option.html")
     }
 
@@ -1848,10 +1856,11 @@ test "a sign-in page doesn't cut the folder down to a pin because a skipped page
     put_page("x/vec", "/src/vec")
     put_page("src/vec", each("/x/vec", "/x/old-vec"))
     Peers.files["x/old-vec.html"] = ">vec.html"
-    _ = pack_all([x()], "--pin deep.html")
+    _ = tunnel("--pin deep.html", indexes: [x()])
     before = files_in()
     Peers.outage = sign_in_page()
-    expect pack_all([x()], "--pin deep.html --skip /src/").exit_code == 3 and files_in() == before
+    expect tunnel("--pin deep.html --skip /src/", indexes: [x()]).exit_code == 3
+      and files_in() == before
   })
 }
 
@@ -1872,7 +1881,7 @@ test "a name or a pin finds each of its places in Sphinx's index" {
       ("x/index.json", "split", "", "x/exc"),
     )
     write_file("names", name)
-    expect pack_all([x(index)], options).exit_code == 0 and kept() == pages
+    expect tunnel(options, indexes: [docs(index)]).exit_code == 0 and kept() == pages
     expect pages.words().all(page => has("{page}</a> (pinned)") == (options != ""))
   })
 }
@@ -1893,15 +1902,17 @@ test "a new release isn't taken for a sign-in page because its index and pages s
       each(("", "Vec\nStr\nMap\nSet"), ("<link rel=stylesheet href=s.css>", "Vec\nStr\nMap"))
     Peers.files["x/s.css"] = "STYLE"
     publish("1.0", head)
-    _ = pack_all([x("x/all.html")])
+    _ = tunnel("--within ./", indexes: [docs("x/all.html")])
     publish("1.1", head)
     write_file("names", names)
-    expect pack_all([x("x/all.html")]).exit_code == 0 and not has("Acme 1.0")
+    expect tunnel("--within ./", indexes: [docs("x/all.html")]).exit_code == 0
+      and not has("Acme 1.0")
     expect kept() == names.lines().map(_ => "Acme 1.1 Manual").join(" ")
 
     before = files_in()
     Peers.outage = sign_in_page("<title>Wi-Fi</title><a href=Vec.html>Vec</a>")
-    expect pack_all([x("x/all.html")]).exit_code == 3 and files_in() == before
+    expect tunnel("--within ./", indexes: [docs("x/all.html")]).exit_code == 3
+      and files_in() == before
   })
 }
 
@@ -1909,10 +1920,11 @@ test "a dropped page's size spares a kept page a download, where there are only 
   with_site([], "Vec\nStr", () => {
     Peers.has_only_dates = true
     publish("1.0", "")
-    _ = pack_all([x("x/all.html")])
+    _ = tunnel("--within ./", indexes: [docs("x/all.html")])
     write_file("names", "Vec")
     Peers.sent_whole.clear()
-    expect pack_all([x("x/all.html")]).exit_code == 0 and not Peers.sent_whole.has("x/Vec.html")
+    expect tunnel("--within ./", indexes: [docs("x/all.html")]).exit_code == 0
+      and not Peers.sent_whole.has("x/Vec.html")
   })
 }
 
@@ -1923,7 +1935,7 @@ test "a skip holds however it or the address is escaped" {
     for name in "café/a café/c café/m ~bob/a x/c++/a".words() { put_page(name) }
     Peers.files["x/m.html"] = ">/caf%c3%a9/m.html"
     if each(false, true) {
-      expect pack_all([x()], "").stdout.starts_with("Packed 6 pages")
+      expect tunnel(indexes: [x()]).stdout.starts_with("Packed 6 pages")
     }
 
     Peers.asked.clear()
@@ -1931,12 +1943,12 @@ test "a skip holds however it or the address is escaped" {
       "--skip /café/ --skip /~bob/ --skip c++/",
       "--skip /caf%c3%a9/ --skip /%7ebob/ --skip c%2b%2b/",
     )
-    expect pack_all([x()], options).exit_code == 0 and kept() == "x/vec"
+    expect tunnel(options, indexes: [x()]).exit_code == 0 and kept() == "x/vec"
     expect links_of("x/vec").map(link => link.percent_decode() else "")
-      == links.replace("é", "%C3%A9").words().map(link => x("{link[1..]}.html"))
+      == links.replace("é", "%C3%A9").words().map(link => docs("{link[1..]}.html"))
     expect Set.of(Peers.asked) == Set.of(["docs/x/index.json", "docs/x/vec.html", "docs/x/m.html"])
 
-    refused = pack_all([x()], "{options} --pin /caf%c3%a9/c.html")
+    refused = tunnel("{options} --pin /caf%c3%a9/c.html", indexes: [x()])
     expect refused.exit_code == 1 and refused.stderr.contains("/caf%c3%a9/c.html: it is skipped")
   })
 }
@@ -1945,8 +1957,8 @@ test "a name or a need is skipped however it's escaped" {
   with_site(listings, "Vec\nStr\nOld", () => {
     Peers.files["x/index.json"] = `{"Vec": "vec.html", "Str": "str.html", "Old": "%6fld/a.html"}`
     Peers.files["x/str.html"].add("<img src=/%73rc/p.png>")
-    expect listed(pack_all([x()], "--skip /src/ --skip old/"), "Absent") == [
-      "x/str.html: it needs {x("%73rc/p.png")}, which is skipped",
+    expect listed(tunnel("--skip /src/ --skip old/", indexes: [x()]), "Absent") == [
+      "x/str.html: it needs {docs("%73rc/p.png")}, which is skipped",
       "x/%6fld/a.html: it is skipped",
     ]
     expect not was_asked("/src/") and not was_asked("/old/")
@@ -1961,7 +1973,7 @@ test "a skip doesn't match an escaped slash, another case, or what's escaped twi
       ("--skip /a/ --skip /src/ --skip /~bob/", "%7Ebob/a Src/a a/b x/vec"),
       ("--skip /a%2f", "%7Ebob/a Src/a x/vec"),
     )
-    expect pack_all([x()], options).exit_code == 0 and kept() == pages
+    expect tunnel(options, indexes: [x()]).exit_code == 0 and kept() == pages
   })
 }
 
@@ -1970,7 +1982,9 @@ test "a manual of one large page is packed with a shorter list of names" {
     entries = List.filled_by(400, at => "\"lua_fn{at}\": \"manual.html#lua_fn{at}\"")
     Peers.files["x/index.json"] = "\{{entries.join(", ")}}"
     Peers.files["x/manual.html"] = "<title>manual</title>".pad_end(970_000)
-    expect pack_all([x()]).exit_code == 0 and kept() == "manual" and folder_size() <= 1_000_000
+    expect tunnel("--within ./", indexes: [x()]).exit_code == 0
+      and kept() == "manual"
+      and folder_size() <= 1_000_000
     expect has(">lua_fn0<") and not has(">lua_fn399<")
   })
 }
@@ -1978,8 +1992,8 @@ test "a manual of one large page is packed with a shorter list of names" {
 test "the allowance that would do for a pinned page does for it unpinned" {
   with_site([index_of_vec], "Vec", () => {
     Peers.files["x/vec.html"] = "<title>vec</title>".pad_end(50_000)
-    message = pack_all([x()], "--pin Vec", "1").stderr
+    message = tunnel("--pin Vec", "1", indexes: [x()]).stderr
     needed = (message.cut_text("an allowance of ").1 else "").cut(' ').0
-    expect pack_all([x()], "", needed).exit_code == 0 and kept() == "vec"
+    expect tunnel("", needed, indexes: [x()]).exit_code == 0 and kept() == "vec"
   })
 }
