@@ -1,132 +1,23 @@
 // These tests run the real main on a simulated machine, against a fake documentation server.
-import codec
-import sha256
 import tasks
 import server/scenarios {
-  CommandResult, FakeResponse, PeerRequest, Peers, main_host, peer_address, read_file, remove_file,
-  run_command, write_file,
+  CommandResult, FakeResponse, Peers, peer_address, read_file, remove_file, write_file,
 }
 import ./browser
 import ./manifest
 import ./model { Day, Edition, Fault, File }
+import ./end_to_end/fake_server { Docs, cdn, docs, sign_in_page, was_asked }
+import ./end_to_end/harness {
+  files_in, folder_size, has, kept, links_of, listed, missing, tunnel, unchecked, unobtained,
+  with_site,
+}
+import ./end_to_end/sites {
+  all_five, index_of_vec, library, link_the_manuals, link_to_pages, listings, move, move_everything,
+  project, put_page, three_pages, two_manuals, x, y,
+}
 
 with scenarios
-
-// A path, and what's served there.
-type Served = (Text, Text)
-
-// A small manual, and a project that uses one of its names and one of its own.
-const library: List<Served> = [
-  ("index.json", `{"json.load": "json.html#load", "os.walk": "os.html", "art": "art.html"}`),
-  ("json.html", "<title>Json</title>JSON<img src=tree.png><a href=os.html>os</a>"),
-  ("os.html", "<title>Os</title>WALK<img src=tree.png>" + " ".repeat(5000)),
-  ("tree.png", "TREE"),
-]
-
-const project = "json.load\nmine\n"
-
-// A file that starts with > is a redirect, and one that's in `faults` gets that answer instead.
-// TOKEN in a file is different at each request, and the index becomes `later_index` once it's read.
-// One that's in `later_faults` gets that answer after a run's second read of the index.
-// Once `good_answers` have run out, the next `bad_answers` requests get `outage`, if there is one.
-// The `spared` server has no outage.
-// With `has_only_dates`, there are no tags, and nothing is newer than a date that's sent.
-shared type Docs {
-  files: Map<Text, Text> = Map(),
-  faults: Map<Text, FakeResponse> = Map(),
-  later_faults: Map<Text, FakeResponse> = Map(),
-  index_reads: Int = 0,
-  good_answers: Int = 0,
-  bad_answers: Int = Int.max_value(),
-  requests: Int = 0,
-  asked: List<Text> = [],  // each as SERVER/PATH
-  sent_whole: List<Text> = [],
-  outage: FakeResponse? = none,
-  spared: Text = "",
-  later_index: Text? = none,
-  has_only_dates: Bool = false,
-}
-
-Docs is Peers {
-  fn respond(edit self, request: PeerRequest) -> FakeResponse {
-    path = request.route[1..].join("/")
-    @requests += 1
-    @asked.push("{request.peer}/{path}")
-    if request.header("if-modified-since") is not none { return FakeResponse { status: 304 } }
-    if @outage is some(response) and @bad_answers > 0 and request.peer != @spared {
-      if @good_answers == 0 {
-        @bad_answers -= 1
-        return response
-      }
-
-      @good_answers -= 1
-    }
-
-    if path == "index.json" { @index_reads += 1 }
-    if @index_reads % 2 == 0 and @later_faults.get(path) is some(fault) { return fault }
-    if @faults.get(path) is some(fault) { return fault }
-    body = @files.get(path)?.replace("TOKEN", "{@requests}")
-      else return FakeResponse { status: 404 }
-    if path == "index.json" and @later_index.take() is some(later) { @files[path] = later }
-    if body.strip_prefix(">") is some(target) {
-      return FakeResponse { status: 301, headers: [("location", target)] }
-    }
-
-    etag = "\"{codec.hex(sha256.sha256(body)[..4])}\""
-    status = if request.header("if-none-match") == etag { 304 } else { 200 }
-    if status == 200 { @sent_whole.push(path) }
-    headers: List<(Text, Text)> = [(if @has_only_dates { "last-modified" } else { "etag" }, etag)]
-    FakeResponse { status, headers, body }
-  }
-}
-
 with Peers = Docs {}
-
-// Serves `files`, and plays the scene for a user who has these `names`. Unless `files` has another,
-// index.json gives `a` as a.html and `b` as b.html.
-fn with_site(files: [Served], names: Str = "a", scene: fn()) {
-  _ = [peer_address("docs"), peer_address("cdn")]
-  Peers.files["index.json"] = `{"a": "a.html", "b": "b.html"}`
-  for (path, source) in files { Peers.files[path] = source }
-  scenarios.run(main, autostart: false, files: [("names", names)], scene)
-}
-
-// The address of a path on each of the two servers.
-fn docs(path: Str) -> Text { "{peer_address("docs")}/{path}" }
-
-fn cdn(path: Str) -> Text { "{peer_address("cdn")}/{path}" }
-
-// Runs the program. With no `indexes`, it's given index.json on the server `docs`. Any `input`
-// takes the place of the file of names.
-fn tunnel(
-  options: Str = "",
-  allowance: Str = "1MB",
-  indexes: [Text] = [],
-  out: Str = "out",
-  input: Str? = none,
-) -> CommandResult {
-  names = if input is none { "names" } else { "-" }
-  index = if indexes.is_empty() { docs("index.json") } else { indexes.join(" --index ") }
-  run_command(
-    "{names} --index {index} --allowance {allowance} --out {out} {options}",
-    input else "",
-  )
-}
-
-fn files_in(name: Str = "out") -> Map<Text, List<u8>> {
-  main_host().edit_disk(disk => {
-    var files = Map<Text, List<u8>>()
-    for path, bytes in disk.files {
-      if path.strip_prefix("{name}/") is some(rest) { files[rest] = bytes }
-    }
-
-    files
-  })
-}
-
-fn has(text: Str) -> Bool { files_in().any((_, bytes) => bytes.contains(text)) }
-
-fn folder_size() -> Int { files_in().values().sum(bytes => bytes.size) }
 
 test "it packs the named pages, and those that they mention" {
   with_site(library, project, () => {
@@ -307,19 +198,6 @@ test "whatever happened overnight, a refreshed folder is the same as a new one" 
   })
 }
 
-fn move(from: Str, to: Str) {
-  Peers.files[to] = copy Peers.files[from]
-  Peers.files[from] = ">{to}"
-}
-
-// Puts a named page behind two redirects, and a linked page and a picture behind one each.
-fn move_everything() {
-  move("json.html", "json2.html")
-  move("json2.html", "json3.html")
-  move("os.html", "os2.html")
-  move("tree.png", "tree2.png")
-}
-
 test "files behind redirects are rechecked too" {
   with_site(library, project, () => {
     move_everything()
@@ -389,12 +267,6 @@ test "a redirect that's gone takes its page with it" {
     Peers.faults[each("os.html", "os2.html")] = FakeResponse { status: 404 }
     expect tunnel().exit_code == 0 and not has("WALK") and not has("os2.html")
   })
-}
-
-fn sign_in_page(
-  source: Str = "<title>Wi-Fi</title>Welcome aboard! <a href=/terms>Sign in</a>",
-) -> FakeResponse {
-  FakeResponse { headers: [("content-type", "text/html"), ("etag", `"wifi"`)], body: source }
 }
 
 fn each_outage() -> FakeResponse {
@@ -693,14 +565,6 @@ test "with room to spare, every link that a reader can click opens its page" {
   })
 }
 
-const missing = "Missing on the server too"
-
-// Returns the path in each line of the output that has this label.
-fn listed(result: CommandResult, label: Str) -> List<Text> {
-  start = "{label}: {docs("")}"
-  result.stdout.lines().filter_map(line => copy try line.strip_prefix(start))
-}
-
 // Counts the references to a path that open a packed copy of it.
 fn uses_of(path: Str) -> Int {
   texts = files_in().values().map(bytes => bytes.utf8_lossy())
@@ -865,15 +729,6 @@ test "a dead picture may be behind a redirect that differs at every request" {
   })
 }
 
-const unobtained = "Couldn't get"
-const unchecked = "Couldn't recheck, so took as unchanged"
-
-const three_pages: List<Served> = [
-  ("a.html", "PAGE<a href=b.html></a><a href=c.html></a>"),
-  ("b.html", "OTHER"),
-  ("c.html", "THIRD"),
-]
-
 test "a linked page that always gives 503 is absent, unless it's pinned" {
   with_site(three_pages, () => {
     Peers.faults["c.html"] = FakeResponse { status: 503 }
@@ -894,14 +749,6 @@ test "yesterday's copy stands in for a page that always gives 503" {
     expect result.exit_code == 0 and files_in() == before and has("THIRD")
     expect listed(result, unchecked) == ["c.html"] and not result.stdout.contains(unobtained)
   })
-}
-
-// Makes a.html link to this many pages, and returns their paths.
-fn link_to_pages(count: Int) -> List<Text> {
-  paths = List.filled_by(count, page => "{page}.html")
-  Peers.files["a.html"] = paths.map(path => "<a href={path}></a>").join("")
-  for path in paths { Peers.files[path] = "PAGE" }
-  paths
 }
 
 test "ten failing files are borne, and eleven are an outage, with or without copies" {
@@ -1282,59 +1129,6 @@ test "pages aren't downloaded again because the index is now on another server" 
   })
 }
 
-// Manuals X and Y. The fake answers alike at both servers, so each path is in one of them.
-const two_manuals: List<Served> = [
-  (
-    "x/index.json",
-    `{"Vec": "vec.html", "Option": "option.html", "mem::take": "take.html",`
-      + `"io::Error": "error.html"}`,
-  ),
-  ("y/index.json", `{"Value": "value.html", "Error": "error.html"}`),
-] + "x/vec x/option x/take x/error y/value y/error other".words().map(name => titled(name))
-
-// X's index, for a test that has pages of its own.
-const index_of_vec: Served = ("x/index.json", `{"Vec": "vec.html"}`)
-
-// The indexes of manuals X and Y.
-fn x() -> Text { docs("x/index.json") }
-
-fn y() -> Text { cdn("y/index.json") }
-
-// Returns the titles on the contents page, in alphabetical order.
-fn kept() -> Text {
-  page = read_file("out/index.html") else panic("it was written")
-  rows = (page.cut_text("Packed pages").1 else "").split_text("</a>").list()
-  rows[..rows.size - 1].map(row => row.cut_last('>').1 else "").sorted().join(" ")
-}
-
-// Gives both named pages one large picture, and makes Y's link to both servers.
-fn link_the_manuals() {
-  for manual in ["x", "y"] {
-    Peers.files["{manual}/p.png"] = "PICTURE" + " ".repeat(600_000)
-  }
-
-  Peers.files["x/vec.html"].add("<img src=p.png>")
-  Peers.files["y/value.html"].add("<img src=p.png>")
-  for address in [docs("x/option.html"), docs("other.html"), "/other.html"] {
-    Peers.files["y/value.html"].add("<a href={address}></a>")
-  }
-}
-
-// Returns the title that each link in a page opens, or the address that it's said to have.
-fn links_of(title: Str) -> List<Text> {
-  files = files_in()
-  page = files.values().filter(bytes => bytes.contains("<title>{title}"))[0].utf8_lossy()
-  page.split_text(`<a href="`).list()[1..].map(link => {
-    (name, some(address)) = link.cut('"').0.cut('?') else panic("a link has its address")
-    opened = files[name].utf8_lossy()
-    if opened.cut_text(`data-home="`).1 is some(rest) {
-      "{if address.starts_with("/") { rest.cut('"').0 } else { "" }}{address}"
-    } else {
-      "{(opened.cut_text("<title>").1 else "").cut('<').0}"
-    }
-  })
-}
-
 test "manuals share a picture, and a link from one opens a page of another" {
   with_site(two_manuals, "Vec\nValue", () => {
     link_the_manuals()
@@ -1604,31 +1398,6 @@ test "an outage at one server, however it starts and ends, costs none of yesterd
     expect if code == 0 { kept() == "x/vec y/value" } else { files_in() == before }
   })
 }
-
-// The page NAME.html, whose title is its name. `links` has the names of other pages.
-fn titled(name: Str, links: Str = "", padding: Size = 0) -> Served {
-  anchors = links.words().map(link => "<a href={link}.html></a>").join("")
-  ("{name}.html", "<title>{name}</title>{anchors}{" ".repeat(padding)}")
-}
-
-fn put_page(name: Str, links: Str = "", padding: Size = 0) {
-  (path, source) = titled(name, links, padding)
-  Peers.files[path] = source
-}
-
-// Pages that link to source listings under /src/. A test may pack manual X, or X and Y.
-const listings: List<Served> = [
-  ("x/index.json", `{"Vec": "vec.html", "Str": "str.html", "Old": "old/a.html"}`),
-  ("y/index.json", `{"Value": "value.html"}`),
-  ("x/moved.html", ">/src/moved.html"),
-  titled("x/vec", "option /src/vec moved"),
-  titled("src/vec", "/x/deep"),
-  titled("y/value", "/src/value"),
-] + "x/option x/str x/old/a x/deep src/moved src/value".words().map(name => titled(name))
-
-const all_five = "src/moved src/vec x/deep x/option x/vec"
-
-fn was_asked(part: Str) -> Bool { Peers.asked.any(address => address.contains(part)) }
 
 test "a skipped address isn't asked for, even by way of a redirect, and links to it are absent" {
   with_site(listings, "Vec", () => {
