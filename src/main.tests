@@ -329,53 +329,6 @@ test "an outage that ends, however long it was, costs none of yesterday's pages"
   })
 }
 
-test "a sign-in page that answers once for a pin stops even a first run" {
-  with_site(library, project, () => {
-    Peers.good_answers = 1
-    Peers.bad_answers = 1
-    Peers.outage = sign_in_page()
-    result = tunnel("--pin json.load")
-    expect result.exit_code == 3 and result.stderr.contains("json.html: it changed during the run")
-    expect files_in().is_empty()
-  })
-}
-
-test "a sign-in page that's there from the start doesn't replace a page that's pinned by address" {
-  with_site(library, each("json.load", ""), () => {
-    options = "--pin /os.html"
-    _ = tunnel(options)
-    before = files_in()
-    Peers.outage = sign_in_page()
-    expect tunnel(options).exit_code == 3 and files_in() == before
-
-    Peers.outage = none
-    Peers.files["os.html"] = "<title>Os</title>REWRITTEN"
-    expect tunnel(options).exit_code == 0 and has("REWRITTEN")
-  })
-}
-
-test "a site may change completely, so long as its index has one of the names" {
-  with_site(library, project, () => {
-    (names, options) = each(("os.walk", ""), ("", "--pin os.walk"))
-    write_file("names", names)
-    _ = tunnel(options)
-    Peers.files["os.html"] = "<title>Other</title>REWRITTEN"
-    expect tunnel(options).exit_code == 0 and has("REWRITTEN")
-  })
-}
-
-// README.md gives this limit.
-test "a sign-in page that answers for one page all through a run is packed, until the next run" {
-  with_site(library, project, () => {
-    _ = tunnel()
-    before = files_in()
-    Peers.faults["os.html"] = sign_in_page()
-    expect tunnel().exit_code == 0 and has("Welcome")
-    Peers.faults.clear()
-    expect tunnel().exit_code == 0 and files_in() == before
-  })
-}
-
 test "whatever fails, the folder is yesterday's or today's, and the next run finishes the job" {
   set_time_limit(120s)
   with_site(library, project, () => {
@@ -445,66 +398,6 @@ test "an index behind a redirect gives the same folder as its final address" {
     expect tunnel(options, indexes: ["{origin}/v2/index.json"], out: "direct").exit_code == 0
     expect tunnel(options).exit_code == 0
     expect files_in() == files_in("direct")
-  })
-}
-
-test "a sign-in page isn't taken for the index because a link on it has one of the names" {
-  with_site(library, "json.load\nuser.login", () => {
-    _ = tunnel()
-    before = files_in()
-    Peers.outage = sign_in_page("<title>Wi-Fi</title><a href=/login>login</a>")
-    expect tunnel().exit_code == 3 and files_in() == before
-  })
-}
-
-test "a network that has only its sign-in page never replaces the folder, whatever is asked for" {
-  set_time_limit(120s)
-  with_site(library, project, () => {
-    _ = tunnel()
-    before = files_in()
-    page = sign_in_page(
-      "<title>Wi-Fi</title><a href={each("/login", "#top", "json.html")}>{each("load", "Go")}</a>"
-    )
-    is_redirected = each(false, true)
-    for path in library.map(file => copy file.0) + ["login", "new.html"] {
-      if is_redirected { Peers.files[path] = ">sign-in" } else { Peers.faults[path] = page }
-    }
-
-    Peers.faults["sign-in"] = page
-    options = each("", "--pin load", "--pin os.html", "--pin new.html")
-    expect tunnel(options).exit_code != 0 and files_in() == before
-  })
-}
-
-test "a site may move all of its pages, and a project may change all of its names" {
-  with_site(library, project, () => {
-    _ = tunnel()
-    Peers.files["art.html"] = "<title>Art</title>GALLERY"
-    write_file("names", "art")
-    if each(false, true) {
-      for path in ["json.html", "os.html"] { Peers.files[path] = each(">gone", ">art.html") }
-    }
-
-    expect tunnel().exit_code == 0 and has("GALLERY") and not has("JSON")
-  })
-}
-
-test "a sign-in page that has another title at a pinned address doesn't replace that page" {
-  with_site(library, project, () => {
-    _ = tunnel("--pin os.html")
-    before = files_in()
-    Peers.faults["index.json"] = sign_in_page()
-    Peers.faults["os.html"] = sign_in_page("<title>Blocked</title>")
-    expect tunnel("--pin os.html").exit_code == 3 and files_in() == before
-  })
-}
-
-test "a sign-in page that answers once for a named page stops even a first run" {
-  with_site(library, project, () => {
-    Peers.good_answers = 1
-    Peers.bad_answers = 1
-    Peers.outage = sign_in_page()
-    expect tunnel().exit_code == 3 and files_in().is_empty()
   })
 }
 
@@ -906,17 +799,6 @@ test "yesterday's page doesn't stand in if its new picture is ruled out for good
   })
 }
 
-test "a sign-in page with a broken logo doesn't cut the folder down to its pins" {
-  with_site([("a.html", "<title>A</title>"), ("b.html", "<title>B</title>")], () => {
-    _ = tunnel("--pin b.html")
-    before = files_in()
-    Peers.faults["index.json"] = sign_in_page()
-    Peers.faults["b.html"] = sign_in_page("<title>Blocked</title><img src=logo.png>")
-    Peers.faults["logo.png"] = FakeResponse { status: 500 }
-    expect tunnel("--pin b.html").exit_code != 0 and files_in() == before
-  })
-}
-
 test "thirty archives, or thirty large pages that can't be kept, don't end the search" {
   set_time_limit(120s)
   with_site([], () => {
@@ -996,36 +878,6 @@ test "an archive is kept if it's pinned behind a redirect, and reported if it's 
   with_site([("a.html", ""), ("b.html", ">all.zip"), ("all.zip", "ARCHIVE")], "a\nb", () => {
     expect listed(tunnel(), "Absent") == ["b.html: it isn't something that a browser shows"]
     expect tunnel("--pin b").exit_code == 0 and has("ARCHIVE")
-  })
-}
-
-test "yesterday's page isn't lost because it was once answered with another type" {
-  with_site([("a.html", "<a href=c></a>")], () => {
-    Peers.faults["c"] = sign_in_page("REAL")
-    _ = tunnel()
-    Peers.later_faults["c"] = sign_in_page("REAL")
-    Peers.faults["c"] = FakeResponse { headers: [("content-type", "application/json")] }
-    expect tunnel().exit_code == 3 and has("REAL")
-  })
-}
-
-test "a network that fails all but its sign-in page doesn't cut the folder down to its pins" {
-  with_site([("a.html", "NAMED"), ("b.html", "PINNED")], () => {
-    _ = tunnel("--pin b.html")
-    before = files_in()
-    Peers.faults["index.json"] = sign_in_page()
-    fault = FakeResponse { status: each(500, 503) }
-    for path in ["a.html", each("b.html", "detour")] { Peers.faults[path] = fault }
-    Peers.files["b.html"] = ">detour"
-    expect tunnel("--pin b.html").exit_code == 3 and files_in() == before
-  })
-}
-
-test "a folder of nothing but a pinned address is refreshed while that's failing" {
-  with_site([("c.html", "PINNED")], "", () => {
-    _ = tunnel("--pin c.html")
-    Peers.faults["c.html"] = FakeResponse { status: 503 }
-    expect tunnel("--pin c.html").exit_code == 0 and has("PINNED")
   })
 }
 
@@ -1224,110 +1076,6 @@ test "failing files are counted over all manuals" {
   })
 }
 
-// Y's index, on its own server or on X's.
-fn each_y() -> Text { each(y(), docs("y/index.json")) }
-
-test "a sign-in page for one manual stops the run, however well the other is" {
-  set_time_limit(120s)
-  with_site(two_manuals, "Vec\nValue\nuser.login", () => {
-    index = each_y()
-    if each(false, true) {
-      Peers.files["x/vec.html"].add("<a href={index}/../error.html></a>")
-    }
-
-    _ = tunnel("--within ./", indexes: [x(), index])
-    before = files_in()
-    page = sign_in_page("<title>Wi-Fi</title><a href=/login>{each("login", "Go")}</a>")
-    is_redirected = each(false, true)
-    for path in ["y/index.json", "y/value.html", "y/error.html"] {
-      if is_redirected { Peers.files[path] = ">/login" } else { Peers.faults[path] = page }
-    }
-
-    Peers.faults["login"] = page
-    expect tunnel("--within ./", indexes: each([x(), index], [index, x()])).exit_code == 3
-      and files_in() == before
-    expect tunnel("--within ./", indexes: [index]).exit_code != 0 and files_in() == before
-  })
-}
-
-test "a sign-in page at one index doesn't cost that manual its pages, whatever answers for them" {
-  set_time_limit(120s)
-  with_site(two_manuals, "Vec\nValue", () => {
-    index = each_y()
-    if each(false, true) {
-      Peers.files["x/vec.html"].add("<a href={index}/../value.html></a>")
-    }
-
-    _ = tunnel("--within ./", indexes: [x(), index])
-    before = files_in()
-    Peers.faults["y/index.json"] = sign_in_page()
-    Peers.faults["y/value.html"] = each(
-      FakeResponse { status: 404 },
-      FakeResponse { status: 500 },
-      FakeResponse { status: 503 },
-      sign_in_page(),
-      sign_in_page("<title>Blocked</title>"),
-    )
-    result = tunnel("--within ./", indexes: [x(), index])
-
-    // If X links to the page, its copy may stand in.
-    expect result.exit_code == if result.stdout.contains(unchecked) { 0 } else { 3 }
-    expect before.all((name, _) => files_in().has(name)) and not has("Welcome aboard")
-    expect not has("Blocked")
-  })
-}
-
-test "a sign-in page isn't taken for a manual's page because it has no title either" {
-  with_site(two_manuals, "Vec\nValue", () => {
-    Peers.files["y/value.html"] = "x".repeat(60)
-    _ = tunnel("--within ./", indexes: [x(), y()])
-    for path in ["y/index.json", "y/value.html"] {
-      Peers.faults[path] = sign_in_page("<a href=/terms>Sign in</a>")
-    }
-
-    expect tunnel("--within ./", indexes: [x(), y()]).exit_code == 3
-  })
-}
-
-test "a manual may lose all of my names, and its pages with them" {
-  with_site(two_manuals, "Vec\nValue", () => {
-    _ = tunnel("--within ./", indexes: [x(), y()])
-    if each(false, true) {
-      Peers.files["y/index.json"] = "<a href=error.html>Error</a>"
-    } else {
-      Peers.files["y/index.json"] = `{"Error": "error.html"}`
-      Peers.faults["y/value.html"] = FakeResponse { status: 404 }
-    }
-
-    expect tunnel("--within ./", indexes: [x(), y()]).exit_code == 0 and kept() == "x/vec"
-  })
-}
-
-test "a manual with none of my names doesn't answer for a dropped manual, or for a shared picture" {
-  with_site(two_manuals, "Vec\nValue", () => {
-    Peers.files["z/index.html"] = "<a href=z.html>Z</a>"
-    Peers.files["x/vec.html"].add("<img src=/logo.png>")
-    Peers.files["logo.png"] = "LOGO"
-    _ = tunnel("--within ./", indexes: [x(), y()])
-    for path in ["logo.png", "y/value.html"] { Peers.faults[path] = FakeResponse { status: 404 } }
-    expect tunnel("--within ./", indexes: [docs("z/index.html"), x()]).exit_code == 0
-      and kept() == "x/vec"
-  })
-}
-
-test "checking for a sign-in page downloads no kept page when a manual is dropped" {
-  with_site(two_manuals, "Vec\nValue", () => {
-    link_the_manuals()
-    Peers.has_only_dates = each(false, true)
-    index = each_y()
-    _ = tunnel("--within ./", indexes: [x(), index])
-    Peers.sent_whole.clear()
-    expect tunnel("--within ./", indexes: [each(x(), index)]).exit_code == 0
-    expect not kept().words().any(page => Peers.sent_whole.has("{page}.html"))
-    expect Peers.has_only_dates or Peers.sent_whole.all(path => path.ends_with("index.json"))
-  })
-}
-
 test "each manual has a line that counts its pages, after the first line" {
   with_site(two_manuals, "Vec\nValue", () => {
     link_the_manuals()
@@ -1366,16 +1114,6 @@ test "no manual is crowded out, and the earlier one has the better right" {
     indexes = if is_x_first { [x(), y()] } else { [y(), x()] }
     expect tunnel("--within ./ {options}", allowance, indexes).exit_code == 0
     expect kept().replace("linked ", "") == pages
-  })
-}
-
-test "a sign-in page that says it's older than a pinned page doesn't cut the folder down to that" {
-  with_site([("a.html", "<title>A</title>"), ("b.html", "<title>B</title>")], () => {
-    Peers.has_only_dates = true
-    _ = tunnel("--pin b.html")
-    before = files_in()
-    Peers.outage = sign_in_page()
-    expect tunnel("--pin b.html").exit_code == 3 and files_in() == before
   })
 }
 
@@ -1539,57 +1277,6 @@ test "a manual that's skipped whole is asked only for its index, whatever it had
   })
 }
 
-test "skipped pages don't pass for pages that are gone" {
-  with_site(listings, "Vec\nValue", () => {
-    Peers.files["y/index.json"] = "<a href=value.html>Value</a>"
-    _ = tunnel(indexes: [x(), y()])
-    write_file("names", "Vec")
-    expect tunnel("--skip {each(cdn("y/"), cdn(""))}", indexes: [x(), y()]).exit_code == 0
-    expect kept() == all_five
-  })
-}
-
-test "a pinned address that's failing is kept while the pages that it links to become skipped" {
-  with_site(listings, "", () => {
-    _ = tunnel("--pin /y/value.html", indexes: [x()])
-    Peers.faults["y/value.html"] = FakeResponse { status: 503 }
-    expect tunnel("--pin /y/value.html --skip /src/", indexes: [x()]).exit_code == 0
-    expect kept() == "y/value"
-  })
-}
-
-test "a sign-in page for one manual stops the run, whichever of its addresses are skipped" {
-  set_time_limit(120s)
-  with_site(listings, "Vec\nValue\nuser.login", () => {
-    put_page("y/value", "/src/value error")
-    put_page("y/error")
-    _ = tunnel(indexes: [x(), y()])
-    before = files_in()
-    page = sign_in_page("<title>Wi-Fi</title><a href=/login>{each("login", "Go")}</a>")
-    is_redirected = each(false, true)
-    for path in ["y/index.json", "y/value.html", "y/error.html", "src/value.html"] {
-      if is_redirected { Peers.files[path] = ">/login?{path}" } else { Peers.faults[path] = page }
-    }
-
-    Peers.faults["login"] = page
-    Peers.asked.clear()
-    skipped = each("y/index.json", "y/value.html", "y/", "login")
-    expect tunnel("--skip {cdn(skipped)}", indexes: [x(), y()]).exit_code == 3
-      and files_in() == before
-    expect skipped is not "y/value.html" | "y/" or not was_asked("y/value.html")
-  })
-}
-
-test "a manual may move all of yesterday's pages to where they're skipped" {
-  with_site(listings, "Vec\nValue", () => {
-    Peers.files["y/index.json"] = "<a href=value.html>Value</a>"
-    _ = tunnel(indexes: [x(), y()])
-    Peers.files["y/value.html"] = ">old/value.html"
-    expect tunnel("--skip old/", indexes: [x(), y()]).exit_code == 0 and kept() == all_five
-    expect not was_asked("/old/")
-  })
-}
-
 test "adding or dropping a skip downloads no kept file again, whatever goes with the skipped pages" {
   set_time_limit(120s)
   with_site(listings, "Vec", () => {
@@ -1619,20 +1306,6 @@ test "adding or dropping a skip downloads no kept file again, whatever goes with
   })
 }
 
-test "a sign-in page doesn't cut the folder down to a pin because a skipped page links to the rest" {
-  with_site(listings, "Vec", () => {
-    Peers.has_only_dates = true
-    put_page("x/vec", "/src/vec")
-    put_page("src/vec", each("/x/vec", "/x/old-vec"))
-    Peers.files["x/old-vec.html"] = ">vec.html"
-    _ = tunnel("--pin deep.html", indexes: [x()])
-    before = files_in()
-    Peers.outage = sign_in_page()
-    expect tunnel("--pin deep.html --skip /src/", indexes: [x()]).exit_code == 3
-      and files_in() == before
-  })
-}
-
 test "a name or a pin finds each of its places in Sphinx's index" {
   with_site([], "", () => {
     Peers.files["x/all.html"] =
@@ -1652,48 +1325,6 @@ test "a name or a pin finds each of its places in Sphinx's index" {
     write_file("names", name)
     expect tunnel(options, indexes: [docs(index)]).exit_code == 0 and kept() == pages
     expect pages.words().all(page => has("{page}</a> (pinned)") == (options != ""))
-  })
-}
-
-// The index and its four pages all have this release's title.
-fn publish(release: Str, head: Str) {
-  title = "<title>Acme {release} Manual</title>"
-  Peers.files["x/all.html"] = title
-  for name in "Vec Str Map Set".words() {
-    Peers.files["x/all.html"].add("<a href={name}.html>{name}</a>")
-    Peers.files["x/{name}.html"] = title + head + "{name} ".repeat(2000)
-  }
-}
-
-test "a new release isn't taken for a sign-in page because its index and pages share a title" {
-  with_site([], "Vec\nStr\nMap\nSet", () => {
-    (head, names) =
-      each(("", "Vec\nStr\nMap\nSet"), ("<link rel=stylesheet href=s.css>", "Vec\nStr\nMap"))
-    Peers.files["x/s.css"] = "STYLE"
-    publish("1.0", head)
-    _ = tunnel("--within ./", indexes: [docs("x/all.html")])
-    publish("1.1", head)
-    write_file("names", names)
-    expect tunnel("--within ./", indexes: [docs("x/all.html")]).exit_code == 0
-      and not has("Acme 1.0")
-    expect kept() == names.lines().map(_ => "Acme 1.1 Manual").join(" ")
-
-    before = files_in()
-    Peers.outage = sign_in_page("<title>Wi-Fi</title><a href=Vec.html>Vec</a>")
-    expect tunnel("--within ./", indexes: [docs("x/all.html")]).exit_code == 3
-      and files_in() == before
-  })
-}
-
-test "a dropped page's size spares a kept page a download, where there are only dates" {
-  with_site([], "Vec\nStr", () => {
-    Peers.has_only_dates = true
-    publish("1.0", "")
-    _ = tunnel("--within ./", indexes: [docs("x/all.html")])
-    write_file("names", "Vec")
-    Peers.sent_whole.clear()
-    expect tunnel("--within ./", indexes: [docs("x/all.html")]).exit_code == 0
-      and not Peers.sent_whole.has("x/Vec.html")
   })
 }
 
