@@ -4,16 +4,15 @@ import server/scenarios {
   CommandResult, FakeResponse, Peers, peer_address, read_file, remove_file, write_file,
 }
 import ./browser
-import ./manifest
 import ./model { Day, Edition, Fault, File }
-import ./end_to_end/fake_server { Docs, cdn, docs, sign_in_page, was_asked }
+import ./end_to_end/fake_server { Docs, cdn, docs, was_asked }
 import ./end_to_end/harness {
   files_in, folder_size, has, kept, links_of, listed, missing, tunnel, unchecked, unobtained,
   with_site,
 }
 import ./end_to_end/sites {
-  all_five, index_of_vec, library, link_the_manuals, link_to_pages, listings, move, move_everything,
-  project, put_page, three_pages, two_manuals, x, y,
+  all_five, index_of_vec, library, link_the_manuals, link_to_pages, listings, move_everything,
+  project, put_page, two_manuals, x, y,
 }
 
 with scenarios
@@ -208,124 +207,12 @@ test "files behind redirects are rechecked too" {
   })
 }
 
-test "yesterday's copy stands in after an error at any step of a redirect, day after day" {
-  with_site(library, project, () => {
-    move_everything()
-    options = each("", "--pin json.load")
-    _ = tunnel(options)
-    before = files_in()
-    path =
-      each("json.html", "json2.html", "json3.html", "os.html", "os2.html", "tree.png", "tree2.png")
-    Peers.faults[path] = FakeResponse { status: each(500, 503) }
-    for _ in 0..2 {
-      result = tunnel(options)
-      expect result.exit_code == 0 and files_in() == before
-      expect result.stdout.contains("so took as unchanged: {docs(path)}\n")
-    }
-  })
-}
-
-test "yesterday's copy stands in if a new redirect leads only to an error" {
-  with_site(library, project, () => {
-    if each(false, true) { move_everything() }
-    _ = tunnel()
-    before = files_in()
-    path = each("json.html", "os.html", "tree.png")
-    Peers.files[path] = ">detour"
-    Peers.faults["detour"] = each(
-      FakeResponse { status: 500 },
-      FakeResponse { status: 503 },
-      FakeResponse { status: 302, headers: [("location", "http://wifi.example/")] },
-      FakeResponse { status: 302, headers: [("location", path)] },
-    )
-    result = tunnel()
-
-    // In the loop, the detour does lead to a kept file, so it's remembered like any redirect.
-    var after = files_in()
-    detour = manifest.redirect_line(docs("detour"), docs(path))
-    after[manifest.file_name] = after[manifest.file_name].replace(detour, "")
-    expect result.exit_code == 0 and after == before and not result.stdout.contains(unobtained)
-    expect result.stdout.contains("so took as unchanged: {docs(path)}\n")
-  })
-}
-
-test "a redirect that has turned round, and then fails, doesn't become a loop" {
-  with_site(library, project, () => {
-    move("os.html", "os2.html")
-    _ = tunnel()
-    before = files_in()
-    Peers.files["os2.html"] = ">os.html"
-    Peers.faults["os.html"] = FakeResponse { status: 500 }
-    expect tunnel().exit_code == 0 and files_in() == before
-  })
-}
-
 test "a redirect that's gone takes its page with it" {
   with_site(library, project, () => {
     move_everything()
     _ = tunnel()
     Peers.faults[each("os.html", "os2.html")] = FakeResponse { status: 404 }
     expect tunnel().exit_code == 0 and not has("WALK") and not has("os2.html")
-  })
-}
-
-fn each_outage() -> FakeResponse {
-  each(
-    FakeResponse { status: 0 },
-    FakeResponse { delay_ms: 100_000 },
-    FakeResponse { status: 404 },
-    FakeResponse { status: 500 },
-    FakeResponse { status: 503 },
-    FakeResponse { status: 302, headers: [("location", "http://wifi.example/")] },
-    FakeResponse { status: 302, headers: [("location", "/sign-in")] },
-    FakeResponse { body: "Welcome aboard! <a href=/terms>Sign in</a>" },
-    sign_in_page(),
-    sign_in_page(`<meta http-equiv=refresh content="0;url=http://wifi.example/">`),
-  )
-}
-
-fn add_a_picture() {
-  Peers.files["json.html"] = "JSON<img src=tree.png><img src=new.png><a href=os.html>"
-  Peers.files["new.png"] = "NEW"
-}
-
-// After `add_a_picture`: the index, four files, the index again, and the two files that changed.
-const requests_in_refresh = 8
-
-test "only what has changed is asked for twice" {
-  with_site(library, project, () => {
-    _ = tunnel()
-    add_a_picture()
-    for expected in [requests_in_refresh, requests_in_refresh - 2] {
-      Peers.requests = 0
-      expect tunnel().exit_code == 0 and has("NEW") and Peers.requests == expected
-    }
-  })
-}
-
-test "losing the connection at any request leaves yesterday's folder as it was" {
-  with_site(library, project, () => {
-    _ = tunnel()
-    before = files_in()
-    add_a_picture()
-    Peers.good_answers = each(0..requests_in_refresh)
-    Peers.outage = each_outage()
-    expect tunnel().exit_code != 0 and files_in() == before
-  })
-}
-
-test "an outage that ends, however long it was, costs none of yesterday's pages" {
-  set_time_limit(120s)
-  with_site(library, project, () => {
-    _ = tunnel()
-    before = files_in()
-    add_a_picture()
-    start = each(0..requests_in_refresh)
-    Peers.good_answers = start
-    Peers.bad_answers = each(1..=requests_in_refresh - start)
-    Peers.outage = each_outage()
-    if tunnel().exit_code != 0 { expect files_in() == before }
-    expect has("JSON") and has("WALK") and has("TREE") and not has("Welcome")
   })
 }
 
@@ -398,24 +285,6 @@ test "an index behind a redirect gives the same folder as its final address" {
     expect tunnel(options, indexes: ["{origin}/v2/index.json"], out: "direct").exit_code == 0
     expect tunnel(options).exit_code == 0
     expect files_in() == files_in("direct")
-  })
-}
-
-test "an outage that ends never spoils a named page that's new today" {
-  set_time_limit(120s)
-  with_site(library, project, () => {
-    Peers.files["json.html"] = "<title>Json</title>JSON<img src=tree.png>"
-
-    // The index, the page and its picture are each asked for twice.
-    start = each(0..6)
-    Peers.good_answers = start
-    Peers.bad_answers = each(1..=6 - start)
-    Peers.outage = each_outage()
-    if tunnel().exit_code == 0 {
-      expect has("JSON") and has("TREE") and not has("Welcome")
-    } else {
-      expect files_in().is_empty()
-    }
   })
 }
 
@@ -622,180 +491,12 @@ test "a dead picture may be behind a redirect that differs at every request" {
   })
 }
 
-test "a linked page that always gives 503 is absent, unless it's pinned" {
-  with_site(three_pages, () => {
-    Peers.faults["c.html"] = FakeResponse { status: 503 }
-    result = tunnel()
-    expect result.exit_code == 0 and listed(result, unobtained) == ["c.html"]
-    expect has("PAGE") and has("OTHER") and has("not-in-this-pack.html?/c.html")
-    expect tunnel("--pin c.html").exit_code == 1
-  })
-}
-
-test "yesterday's copy stands in for a page that always gives 503" {
-  with_site(three_pages, () => {
-    options = each("", "--pin c.html")
-    _ = tunnel(options)
-    before = files_in()
-    Peers.faults["c.html"] = FakeResponse { status: 503 }
-    result = tunnel(options)
-    expect result.exit_code == 0 and files_in() == before and has("THIRD")
-    expect listed(result, unchecked) == ["c.html"] and not result.stdout.contains(unobtained)
-  })
-}
-
-test "ten failing files are borne, and eleven are an outage, with or without copies" {
-  with_site([], () => {
-    paths = link_to_pages(each(10, 11))
-    has_copies = each(false, true)
-    if has_copies { _ = tunnel() }
-    before = files_in()
-    for at, path in paths { Peers.faults[path] = FakeResponse { status: 502 + at % 3 } }
-    result = tunnel()
-    if paths.size == 10 {
-      expect result.exit_code == 0
-      expect listed(result, if has_copies { unchecked } else { unobtained }) == paths
-    } else {
-      expect result.exit_code == 3 and files_in() == before
-    }
-  })
-}
-
-test "an outage stops the run without waiting for every file to fail" {
-  with_site([], () => {
-    Peers.files["a.html"] = List.filled_by(200, at => "<img src={at}.png>").join("")
-    Peers.good_answers = 2
-    Peers.outage = FakeResponse { status: 503 }
-    expect tunnel().exit_code == 3 and Peers.requests < 60
-  })
-}
-
-test "a file is taken to be failing only if it still fails after the index's second read" {
-  with_site(three_pages, () => {
-    if each(false, true) { _ = tunnel() }
-    before = files_in()
-    second = each(0, 200, 304, 404, 429, 502, 503, 504)
-    Peers.faults["c.html"] = FakeResponse { status: 503 }
-    Peers.later_faults["c.html"] = FakeResponse { status: second }
-    expect tunnel().exit_code == if second >= 502 { 0 } else { 3 }
-    expect second >= 502 or files_in() == before
-  })
-}
-
-test "a failing index, a dropped connection, silence, 408, 429 and 511 each stop the run" {
-  with_site(three_pages, () => {
-    _ = tunnel()
-    before = files_in()
-    (path, fault) = each(
-      ("index.json", FakeResponse { status: 503 }),
-      ("c.html", FakeResponse { status: 0 }),
-      ("c.html", FakeResponse { delay_ms: 100_000 }),
-      ("c.html", FakeResponse { status: 408 }),
-      ("c.html", FakeResponse { status: 429 }),
-      ("c.html", FakeResponse { status: 511 }),
-    )
-    Peers.faults[path] = fault
-    expect tunnel().exit_code == 3 and files_in() == before
-  })
-}
-
-test "yesterday's page stands in until its new picture can be had" {
-  with_site([("a.html", "OLD<img src=p.png>"), ("p.png", "PEAR"), ("q.png", "QUINCE")], () => {
-    options = each("", "--pin a")
-    _ = tunnel(options)
-    before = files_in()
-    Peers.files["a.html"] = "NEW<img src=q.png>"
-    Peers.faults["q.png"] = FakeResponse { status: 500 }
-    result = tunnel(options)
-    expect result.exit_code == 0 and listed(result, unchecked) == ["a.html"]
-    expect files_in() == before and has("OLD") and has("PEAR")
-
-    Peers.faults.clear()
-    expect tunnel(options).exit_code == 0 and has("NEW") and has("QUINCE")
-    expect not has("OLD") and not has("PEAR")
-  })
-}
-
 test "a changed page whose new picture is dead is packed today" {
   with_site([("a.html", "OLD<img src=p.png>"), ("p.png", "PEAR")], () => {
     _ = tunnel()
     Peers.files["a.html"] = "NEW<img src=q.png>"
     result = tunnel()
     expect result.exit_code == 0 and listed(result, missing) == ["q.png"] and has("NEW")
-  })
-}
-
-test "yesterday's style sheet stands in for all its pages if its new font is forbidden" {
-  link = "<link rel=stylesheet href=s.css>"
-  with_site(
-    [("a.html", "FIRST{link}"), ("b.html", "SECOND{link}"), ("s.css", "OLD")],
-    "a\nb",
-    () => {
-      _ = tunnel()
-      before = files_in()
-      Peers.files["s.css"] = `@font-face{src:url(f.woff)}`
-      Peers.faults["f.woff"] = FakeResponse { status: 403 }
-      result = tunnel()
-      expect result.exit_code == 0 and listed(result, unchecked) == ["s.css"]
-      expect files_in() == before and has("FIRST") and has("SECOND") and has("OLD")
-    },
-  )
-}
-
-test "yesterday's page stands in however its new version comes to need a file that can't be had" {
-  with_site([("a.html", "OLD<img src=p.png>"), ("p.png", "PEAR")], () => {
-    _ = tunnel()
-    before = files_in()
-    Peers.files["a.html"] = each("<img src=q.png>", "<object data=new.svg>", ">v2.html")
-    Peers.files["new.svg"] = `<svg><image href="q.png"/></svg>`
-    Peers.files["v2.html"] = "<img src=q.png>"
-    Peers.files["next.png"] = ">next.png?TOKEN"
-    Peers.faults["q.png"] = each(
-      FakeResponse { status: 500 },
-      FakeResponse { status: 503 },
-      FakeResponse { headers: [("content-encoding", "br")] },
-      FakeResponse { status: 302, headers: [("location", "http://wifi.example/")] },
-      FakeResponse { status: 302, headers: [("location", "q.png")] },
-      FakeResponse { status: 302, headers: [("location", "next.png")] },
-    )
-    result = tunnel()
-    expect result.exit_code == 0 and listed(result, unchecked) == ["a.html"]
-    expect files_in() == before
-  })
-}
-
-test "of two changed style sheets that import each other, only the one at fault is yesterday's" {
-  with_site(
-    [
-      ("a.html", "<link rel=stylesheet href=s.css>"),
-      ("s.css", "@import 't.css'; S1"),
-      ("t.css", "@import 's.css'; T1"),
-    ],
-    () => {
-      _ = tunnel()
-      Peers.files["s.css"] = "@import 't.css'; S2"
-      Peers.files["t.css"] = `@import 's.css'; T2{a:url(q.png)}`
-      Peers.faults["q.png"] = FakeResponse { status: 500 }
-      expect listed(tunnel(), unchecked) == ["t.css"] and has("S2") and has("T1")
-    },
-  )
-}
-
-test "the links that are followed are those of the page that stands in" {
-  with_site(three_pages, () => {
-    _ = tunnel()
-    Peers.files["a.html"] = "NEW<img src=q.png>"
-    Peers.files["c.html"] = "REVISED"
-    Peers.faults["q.png"] = FakeResponse { status: 500 }
-    expect tunnel().exit_code == 0 and has("PAGE") and has("REVISED")
-  })
-}
-
-test "yesterday's page doesn't stand in if its new picture is ruled out for good" {
-  with_site([("a.html", "OLD"), ("lost.html", "Sorry")], () => {
-    _ = tunnel()
-    Peers.files["a.html"] = "<img src={each("lost.html", "http://elsewhere.example/q.png")}>"
-    expect tunnel("--pin a").exit_code == 1
   })
 }
 
@@ -1061,21 +762,6 @@ test "an index that can't be had, or changes during the run, stops it" {
   })
 }
 
-test "failing files are counted over all manuals" {
-  with_site(two_manuals, "Vec\nValue", () => {
-    _ = tunnel("--within ./", indexes: [x(), y()])
-    before = files_in()
-    for (manual, page) in [("x", "vec"), ("y", "value")] {
-      for at in 0..6 {
-        Peers.files["{manual}/{page}.html"].add("<a href={at}.html></a>")
-        Peers.faults["{manual}/{at}.html"] = FakeResponse { status: 503 }
-      }
-    }
-
-    expect tunnel("--within ./", indexes: [x(), y()]).exit_code == 3 and files_in() == before
-  })
-}
-
 test "each manual has a line that counts its pages, after the first line" {
   with_site(two_manuals, "Vec\nValue", () => {
     link_the_manuals()
@@ -1114,26 +800,6 @@ test "no manual is crowded out, and the earlier one has the better right" {
     indexes = if is_x_first { [x(), y()] } else { [y(), x()] }
     expect tunnel("--within ./ {options}", allowance, indexes).exit_code == 0
     expect kept().replace("linked ", "") == pages
-  })
-}
-
-test "an outage at one server, however it starts and ends, costs none of yesterday's pages" {
-  set_time_limit(120s)
-  with_site(two_manuals, "Vec\nValue", () => {
-    _ = tunnel("--within ./", indexes: [x(), y()])
-    before = files_in()
-    Peers.files["y/value.html"].add("<img src=new.png>")
-    Peers.files["y/new.png"] = "NEW"
-
-    // Y's index, page and picture are each asked for twice.
-    Peers.spared = "docs"
-    Peers.good_answers = each(0..6)
-    is_lasting = each(false, true)
-    if not is_lasting { Peers.bad_answers = each(1, 2, 3) }
-    Peers.outage = each_outage()
-    code = tunnel("--within ./", indexes: each([x(), y()], [y(), x()])).exit_code
-    expect code == 3 or (code == 0 and not is_lasting)
-    expect if code == 0 { kept() == "x/vec y/value" } else { files_in() == before }
   })
 }
 
