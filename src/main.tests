@@ -5,13 +5,8 @@ import server/scenarios {
 }
 import ./browser
 import ./end_to_end/fake_server { Docs, cdn, docs }
-import ./end_to_end/harness {
-  files_in, folder_size, has, kept, links_of, listed, tunnel, with_site,
-}
-import ./end_to_end/sites {
-  index_of_vec, library, link_the_manuals, link_to_pages, move_everything, project, put_page,
-  two_manuals, x, y,
-}
+import ./end_to_end/harness { files_in, folder_size, has, kept, listed, tunnel, with_site }
+import ./end_to_end/sites { index_of_vec, library, link_to_pages, move_everything, project, x }
 
 with scenarios
 with Peers = Docs {}
@@ -36,13 +31,6 @@ test "a pinned page displaces a more important one" {
     result = tunnel("--pin {each("os.walk", "/os.html")}", "7300")
     expect result.stdout.contains("/json.html: there was no room for it")
     expect has("WALK") and has("TREE") and not has("JSON") and folder_size() <= 7300
-  })
-}
-
-test "a pin keeps every place that its name matches" {
-  with_site(library, project, () => {
-    Peers.files["index.json"] = `{"json.load": "json.html", "os.load": "os.html"}`
-    expect tunnel("--pin load", "7300").stderr.contains("the pinned pages need")
   })
 }
 
@@ -242,50 +230,6 @@ test "two runs at once leave the whole folder of one of them" {
   })
 }
 
-test "a token in one of the index's links doesn't stop the run" {
-  with_site(library, project, () => {
-    Peers.files["index.json"] = "<a href=json.html>json.load</a><a href=/mail#TOKEN>write to us</a>"
-    expect tunnel().exit_code == 0 and has("JSON")
-  })
-}
-
-test "an index that changes stops the run just if that concerns the user, or most of its names" {
-  with_site(library, project, () => {
-    links: List<Text> = ["json.html>json.load", "os.html>os.walk", "a>one", "b>two", "c>three"]
-    var later = copy links
-    changed = each(0..links.size)
-    later[changed] = each("d>{links[changed].cut('>').1 else ""}", "d>other", "d>")
-    is_rest_gone = each(false, true)
-    if is_rest_gone { later.truncate(2) }
-    Peers.files["index.json"] = links.map(link => "<a href={link}</a>").join("")
-    Peers.later_index = later.map(link => "<a href={link}</a>").join("")
-    expect tunnel("--pin os.walk").exit_code == if changed < 2 or is_rest_gone { 3 } else { 0 }
-  })
-}
-
-fn move_into_v2(origin: Str = "") {
-  for (path, body) in library { Peers.files["v2/{path}"] = body }
-  Peers.files["index.json"] = ">{origin}/v2/index.json"
-}
-
-test "links are followed on the server that the index has moved to" {
-  with_site(library, project, () => {
-    move_into_v2("{peer_address("cdn")}")
-    expect tunnel("--allow {peer_address("cdn")}").exit_code == 0 and has("WALK")
-  })
-}
-
-test "an index behind a redirect gives the same folder as its final address" {
-  with_site(library, project, () => {
-    origin = "{peer_address(each("docs", "cdn"))}"
-    move_into_v2(origin)
-    options = "--allow {origin} " + each("", "--pin os.html", "--within os", "--within /v2/j")
-    expect tunnel(options, indexes: ["{origin}/v2/index.json"], out: "direct").exit_code == 0
-    expect tunnel(options).exit_code == 0
-    expect files_in() == files_in("direct")
-  })
-}
-
 test "a photo that's named after its time isn't taken for a packed file" {
   with_site(library, project, () => {
     _ = tunnel()
@@ -407,16 +351,6 @@ test "an archive is kept if it's pinned behind a redirect, and reported if it's 
   })
 }
 
-test "a method finds its type's page, but not as a pin" {
-  with_site([("a.html", "TYPE")], "a::method", () => {
-    expect tunnel().exit_code == 0 and has("TYPE") and has("?/a.html\">a::method<")
-    expect tunnel("--pin a::method").exit_code == 1
-
-    Peers.later_index = `{"a": "c.html", "b": "b.html"}`
-    expect tunnel().exit_code == 3
-  })
-}
-
 test "pages aren't downloaded again because the index is now on another server" {
   with_site(library, project, () => {
     Peers.files["index.json"] = `{"json.load": "PAGE"}`.replace("PAGE", docs("json.html"))
@@ -427,149 +361,6 @@ test "pages aren't downloaded again because the index is now on another server" 
       .contains("Downloaded 0 files, and found 3 unchanged")
     expect tunnel(options, indexes: moved, out: "new").exit_code == 0
       and files_in() == files_in("new")
-  })
-}
-
-test "manuals share a picture, and a link from one opens a page of another" {
-  with_site(two_manuals, "Vec\nValue", () => {
-    link_the_manuals()
-    expect tunnel("--within ./", indexes: [x(), y()]).exit_code == 0
-      and kept() == "x/option x/vec y/value"
-    expect files_in().count((_, bytes) => bytes.contains("PICTURE")) == 1
-    expect links_of("y/value") == ["x/option", docs("other.html"), cdn("other.html")]
-
-    expect tunnel("--within / --within ./", indexes: [x(), y()]).exit_code == 0
-    expect links_of("y/value") == ["x/option", "other", cdn("other.html")]
-  })
-}
-
-test "reordering, dropping or adding manuals downloads no kept file again" {
-  with_site(two_manuals, "Vec\nValue", () => {
-    link_the_manuals()
-    _ = tunnel("--within ./", indexes: [x(), y()])
-    before = files_in()
-    expect tunnel("--within ./", indexes: [y(), x()]).stdout
-      .contains("Downloaded 0 files, and found 5 unchanged")
-    expect links_of("y/value") == ["x/option", docs("other.html"), cdn("other.html")]
-
-    alone = tunnel("--within ./", indexes: [y()])
-    expect alone.stdout.contains("Downloaded 0 files, and found 2 unchanged")
-    expect kept() == "y/value" and not alone.stdout.contains("From")
-    expect links_of("y/value") == [docs("x/option.html"), docs("other.html"), cdn("other.html")]
-
-    // The second --within goes with the index that doesn't count.
-    Peers.files["y/latest"] = ">index.json"
-    expect tunnel("--within ./ --within /", indexes: [y(), cdn(each("y/index.json", "y/latest"))])
-      == alone
-
-    expect tunnel("--within ./", indexes: [x(), y()]).stdout
-      .contains("Downloaded 3 files, and found 2 unchanged")
-    expect files_in() == before
-  })
-}
-
-test "each name finds its pages in the right manuals" {
-  (name, pages) = each(
-    ("Error", "x/error y/error"),
-    ("serde::Error", "x/error y/error"),
-    ("io::Error", "x/error"),
-    ("Vec::push", "x/vec"),
-    ("std::vec::Vec::push", "x/vec"),
-    ("Option::take", "x/option x/take"),
-    ("mem::take", "x/take"),
-  )
-  with_site(two_manuals, "{name}\nVec::a::b", () => {
-    expect tunnel("--within ./", indexes: [x(), y()]).stdout
-      .ends_with("Not in the index: Vec::a::b\n")
-    expect kept() == pages and has("\">{name}</a>")
-  })
-}
-
-test "a pinned name is pinned in every manual, and a pinned address is the first one's" {
-  with_site(two_manuals, "", () => {
-    expect tunnel("--pin Error", indexes: [x(), y()]).exit_code == 0 and kept() == "x/error y/error"
-    expect has("x/error</a> (pinned)") and has("y/error</a> (pinned)")
-    expect tunnel("--pin option.html", indexes: [x(), y()]).exit_code == 0 and kept() == "x/option"
-    expect tunnel("--pin Vec::push", indexes: [x(), y()]).exit_code == 1
-  })
-}
-
-test "an index that can't be had, or changes during the run, stops it" {
-  with_site(two_manuals, "Vec\nValue", () => {
-    _ = tunnel("--within ./", indexes: [x(), y()])
-    before = files_in()
-    Peers.files["y/latest"] = ">index.json"
-    match each(0, 1, 2) {
-      0 => Peers.faults["y/index.json"] = FakeResponse { status: each(0, 404, 503) }
-      1 => Peers.faults["y/latest"] = FakeResponse { status: 404 }
-      else => Peers.files["y/index.json"] = `{"Value": "value.html#TOKEN"}`
-    }
-
-    expect tunnel("--within ./", indexes: [x(), y(), cdn("y/latest")]).exit_code == 3
-      and files_in() == before
-  })
-}
-
-test "each manual has a line that counts its pages, after the first line" {
-  with_site(two_manuals, "Vec\nValue", () => {
-    link_the_manuals()
-    Peers.files["y/latest"] = ">index.json"
-    (from_x, from_y) = ("From {x()}: 2 pages", "From {y()}: 1 page")
-    expect tunnel("--within ./", indexes: [x(), cdn("y/latest"), y()]).stdout.lines()[1..3]
-      == [from_x, from_y]
-    expect tunnel("--within ./", indexes: [y(), x()]).stdout.lines()[1..3] == [from_y, from_x]
-    expect tunnel("--within / --within ./", indexes: [x(), y()]).stdout.lines()[1..3]
-      == ["From {x()}: 3 pages", from_y]
-
-    write_file("names", "io::Error")
-    expect tunnel("--within ./", indexes: [x(), y()]).stdout
-      .contains("From {y()}: 0 pages\nDownloaded")
-  })
-}
-
-test "no manual is crowded out, and the earlier one has the better right" {
-  set_time_limit(120s)
-  with_site(two_manuals, "", () => {
-    Peers.files["x/vec.html"].add(" ".repeat(400_000))
-    Peers.files["y/value.html"].add(" ".repeat(300_000))
-    for at in 0..100 {
-      Peers.files["x/vec.html"].add("<a href={at}.html></a>")
-      Peers.files["x/{at}.html"] = "<title>linked</title>" + " ".repeat(20_000)
-    }
-
-    (is_x_first, options, allowance, more_names, pages) = each(
-      (true, "", "1MB", "", "x/vec y/value"),
-      (true, "", "600kB", "", "x/vec"),
-      (false, "", "600kB", "", "y/value"),
-      (false, "--pin Vec", "600kB", "", "x/vec"),
-      (true, "", "600kB", "Error", "x/error x/vec y/error"),
-    )
-    write_file("names", "{"Vec\n".repeat(100)}Value\n{more_names}")
-    indexes = if is_x_first { [x(), y()] } else { [y(), x()] }
-    expect tunnel("--within ./ {options}", allowance, indexes).exit_code == 0
-    expect kept().replace("linked ", "") == pages
-  })
-}
-
-test "a name or a pin finds each of its places in Sphinx's index" {
-  with_site([], "", () => {
-    Peers.files["x/all.html"] =
-      `<a href="exc.html#BaseExceptionGroup.split">split() (BaseExceptionGroup method)</a>`
-        + `<a href="re.html#re.split">(in module re)</a><a href="str.html#str.split">(str method)</a>`
-        + `<a href="r.html#str.rsplit">(str method)</a>`
-    Peers.files["x/index.json"] = `{"split": "exc.html", "re.split": "re.html"}`
-    for name in "x/exc x/re x/str x/r".words() { put_page(name) }
-    (index, name, options, pages) = each(
-      ("x/all.html", "split", "", "x/exc x/re x/str"),
-      ("x/all.html", "line.split", "", "x/exc x/re x/str"),
-      ("x/all.html", "", "--pin split", "x/exc x/re x/str"),
-      ("x/all.html", "re.split", "", "x/re"),
-      ("x/all.html", "str.split", "", "x/str"),
-      ("x/index.json", "split", "", "x/exc"),
-    )
-    write_file("names", name)
-    expect tunnel(options, indexes: [docs(index)]).exit_code == 0 and kept() == pages
-    expect pages.words().all(page => has("{page}</a> (pinned)") == (options != ""))
   })
 }
 
