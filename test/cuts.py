@@ -1,44 +1,30 @@
 #!/usr/bin/env python3
 """Runs the built program against a real server that ends a page only by closing the connection."""
 import gzip
-import os
 import shutil
-import subprocess
-import threading
-from http.server import BaseHTTPRequestHandler, ThreadingHTTPServer
 from itertools import count
-from pathlib import Path
+
+from harness import Server, folder, tunnel
 
 SIZE = 45_045
 TWICE = [[18_018, 9_009], [9_009, 18_018]]
-CONDITIONS = {"ETag": "If-None-Match", "Last-Modified": "If-Modified-Since"}
 
 site = {}  # Each path has a text, and the header that says which version it is.
 cuts = {}  # Each path has the lengths of its next downloads.
 compressed = set()
 
 
-class Handler(BaseHTTPRequestHandler):
-    protocol_version = "HTTP/1.1"
+def respond(request):
+    text, header, version = site[request.path]
+    headers = {header: version, "Connection": "close"}
+    if request.has_version(header, version):
+        return request.reply(304, headers)
 
-    def do_GET(self):
-        text, header, version = site[self.path]
-        is_unchanged = self.headers[CONDITIONS[header]] == version
-        self.send_response(304 if is_unchanged else 200)
-        self.send_header(header, version)
-        self.send_header("Connection", "close")
-        if is_unchanged:
-            return self.end_headers()
-
-        body = text.encode()[: next(cuts.get(self.path, iter([])), None)]
-        if self.path in compressed:
-            self.send_header("Content-Encoding", "gzip")
-            body = gzip.compress(body)
-        self.end_headers()
-        self.wfile.write(body)
-
-    def log_message(self, *_):
-        pass
+    body = text.encode()[: next(cuts.get(request.path, iter([])), None)]
+    if request.path in compressed:
+        headers["Content-Encoding"] = "gzip"
+        body = gzip.compress(body)
+    request.reply(200, headers, body)
 
 
 def serve(path, text, header="ETag", version='"1"', lengths=()):
@@ -50,12 +36,8 @@ def page(word):
     return f'{word} end<a href="a.html"></a>'.rjust(SIZE, ".")
 
 
-def folder():
-    return {path.name: path.read_text() for path in Path("docs").iterdir()}
-
-
 def has(text):
-    return any(text in body for body in folder().values())
+    return any(text.encode() in body for body in folder().values())
 
 
 def start_anew():
@@ -66,13 +48,10 @@ def start_anew():
 
 
 def pack(*options):
-    command = [os.environ["PROGRAM"], "-", "--index", os.environ["URL"] + "/x/index.json"]
-    command += ["--allowance", "1MB", "--out", "docs", *options]
-    return subprocess.run(command, input="Vec\n", capture_output=True, text=True, timeout=120)
+    return tunnel("Vec\n", [f"{home}/x/index.json"], "1MB", *options)
 
 
-server = ThreadingHTTPServer(("127.0.0.1", int(os.environ["PORT"])), Handler)
-threading.Thread(target=server.serve_forever, daemon=True).start()
+home = Server(respond).origin
 
 # A pinned page has changed, and has a strong ETag.
 for lengths, code in [(TWICE[0], 0), (TWICE[1], 0), ([18_018], 0), (count(9_009, 100), 3)]:

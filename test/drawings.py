@@ -2,15 +2,12 @@
 """Packs a drawing and an XHTML page for each pair of awkward pieces of XML. Python's parsers then
 have to read the same from each packed file as from the original, with every need in the folder."""
 import itertools
-import os
 import re
-import subprocess
-import threading
 from html.parser import HTMLParser
-from http.server import BaseHTTPRequestHandler, ThreadingHTTPServer
-from pathlib import Path
 from urllib.parse import unquote
 from xml.etree import ElementTree
+
+from harness import Server, folder, tunnel
 
 # An address that starts with /need is needed, and an element whose class is "gone" is dropped.
 PIECES = [
@@ -51,29 +48,14 @@ sources = [DRAWING % (n, "".join(pair)) for n, pair in enumerate(drawings)]
 sources += [PAGE % (len(drawings) + n, "".join(pair)) for n, pair in enumerate(pages)]
 
 
-class Handler(BaseHTTPRequestHandler):
-    protocol_version = "HTTP/1.1"
-    disable_nagle_algorithm = True
-
-    def do_GET(self):
-        kind, body = "text/css", ""
-        if self.path == "/":
-            kind, body = "text/html", "".join(f"<a href={n}>all</a>" for n in range(len(sources)))
-        elif self.path[1:].isdigit():
-            body = sources[int(self.path[1:])]
-            kind = "image/svg+xml" if "<svg" in body else "application/xhtml+xml; charset=latin1"
-        self.send_response(200)
-        self.send_header("Content-Type", kind)
-        self.send_header("Content-Length", str(len(body)))
-        self.end_headers()
-        self.wfile.write(body.encode("latin-1"))
-
-    def log_message(self, *_):
-        pass
-
-
-class Server(ThreadingHTTPServer):
-    request_queue_size = 64
+def respond(request):
+    kind, body = "text/css", ""
+    if request.path == "/":
+        kind, body = "text/html", "".join(f"<a href={n}>all</a>" for n in range(len(sources)))
+    elif request.path[1:].isdigit():
+        body = sources[int(request.path[1:])]
+        kind = "image/svg+xml" if "<svg" in body else "application/xhtml+xml; charset=latin1"
+    request.reply(200, {"Content-Type": kind}, body.encode("latin-1"))
 
 
 def xml_tree(element):
@@ -109,12 +91,10 @@ def marked(tree, need):
     return re.sub(need, lambda match: "PACKED" + unquote(match[1]), repr(tree))
 
 
-server = Server(("127.0.0.1", int(os.environ["PORT"])), Handler)
-threading.Thread(target=server.serve_forever, daemon=True).start()
-command = [os.environ["PROGRAM"], "-", "--index", os.environ["URL"] + "/"]
-subprocess.run(command + ["--allowance", "9MB", "--out", "docs"], input=b"all", check=True, timeout=120)
+home = Server(respond).origin
+assert tunnel("all", [f"{home}/"], "9MB").returncode == 0
 
-files = {path.name: path.read_bytes() for path in Path("docs").iterdir()}
+files = folder()
 names = "|".join(re.escape(name) for name in files if name.endswith(".css"))
 seen = set()
 for name, body in files.items():

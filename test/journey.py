@@ -3,15 +3,12 @@
 import gzip
 import os
 import re
-import subprocess
-import threading
 import zlib
 from html.parser import HTMLParser
-from http.server import BaseHTTPRequestHandler, ThreadingHTTPServer
-from pathlib import Path
+
+from harness import ABSENT, Server, folder, folder_size, tunnel
 
 PAGES = 3000
-ABSENT = "not-in-this-pack.html"
 MARK = r'a\[href\^=([\w-]+)\]::after\{content:"\[absent\]"'
 
 site = {
@@ -36,40 +33,22 @@ statuses = {}
 sign_in_once = set()
 
 
-class Handler(BaseHTTPRequestHandler):
-    protocol_version = "HTTP/1.1"
-    disable_nagle_algorithm = True
+def respond(request):
+    path = request.path
+    if path in statuses:
+        return request.reply(statuses[path], {"Location": "/moved.png"}, b"")
 
-    def do_GET(self):
-        if self.path in statuses:
-            self.send_response(statuses[self.path])
-            self.send_header("Location", "/moved.png")
-            self.send_header("Content-Length", "0")
-            return self.end_headers()
+    text = "<title>Wi-Fi</title>" if path in sign_in_once else site[path]
+    sign_in_once.discard(path)
+    body = gzip.compress(text.encode("latin-1"), mtime=0)
+    etag = f'"{zlib.crc32(body)}"'
+    if request.has_version("ETag", etag):
+        return request.reply(304, {"ETag": etag})
 
-        text = "<title>Wi-Fi</title>" if self.path in sign_in_once else site[self.path]
-        sign_in_once.discard(self.path)
-        body = gzip.compress(text.encode("latin-1"), mtime=0)
-        etag = f'"{zlib.crc32(body)}"'
-        is_unchanged = self.headers["If-None-Match"] == etag
-        self.send_response(304 if is_unchanged else 200)
-        self.send_header("ETag", etag)
-        if is_unchanged:
-            return self.end_headers()
-
-        sent.append(self.path)
-        self.send_header("Content-Encoding", "gzip")
-        self.send_header("Content-Length", str(len(body)))
-        self.end_headers()
-        self.close_connection = self.path in cut_off
-        self.wfile.write(body[: len(body) // 2] if self.path in cut_off else body)
-
-    def log_message(self, *_):
-        pass
-
-
-class Server(ThreadingHTTPServer):
-    request_queue_size = 64
+    sent.append(path)
+    headers = {"ETag": etag, "Content-Encoding": "gzip", "Content-Length": len(body)}
+    request.close_connection = path in cut_off
+    request.reply(200, headers, body[: len(body) // 2] if path in cut_off else body)
 
 
 class Auditor(HTMLParser):
@@ -97,10 +76,6 @@ class Auditor(HTMLParser):
                 assert name == self.titles.get(f"Café {page[1]}", ABSENT), value
 
 
-def folder():
-    return {path.name: path.read_bytes() for path in Path("docs").iterdir()}
-
-
 def audit(allowance):
     """Returns the paths of the pages that were kept."""
     files = folder()
@@ -116,13 +91,11 @@ def audit(allowance):
 
 def pack(allowance):
     sent.clear()
-    command = [os.environ["PROGRAM"], "-", "--index", os.environ["URL"] + "/index.html"]
-    command += ["--allowance", str(allowance), "--out", "docs", "--pin", "name49"]
-    return subprocess.run(command, input=b"name1\nlib.name2\n", timeout=120).returncode
+    run = tunnel("name1\nlib.name2\n", [f"{home}/index.html"], allowance, "--pin", "name49")
+    return run.returncode
 
 
-server = Server(("127.0.0.1", int(os.environ["PORT"])), Handler)
-threading.Thread(target=server.serve_forever, daemon=True).start()
+home = Server(respond).origin
 
 assert pack(100_000_000) == 0
 assert len(audit(100_000_000)) == PAGES
@@ -131,7 +104,7 @@ for allowance in [1_000_000, 40_000, 300_000]:
     assert pack(allowance) == 0
     kept = audit(allowance)
     assert "/p49.html" in kept
-    assert sum(map(len, folder().values())) > allowance - 15_000, "room was wasted"
+    assert folder_size() > allowance - 15_000, "room was wasted"
 
 yesterday = folder()
 assert pack(300_000) == 0

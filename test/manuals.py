@@ -1,55 +1,29 @@
 #!/usr/bin/env python3
 """Runs the built program against two real servers of 1,500 pages each, which give only dates."""
 import json
-import os
 import re
-import subprocess
-import threading
-from http.server import BaseHTTPRequestHandler, ThreadingHTTPServer
-from pathlib import Path
 from urllib.parse import unquote
 
+from harness import ABSENT, Server, folder, folder_size, tunnel
+
 PAGES = 1500
-ABSENT = "not-in-this-pack.html"
 DATE = "Thu, 07 Jan 2027 09:00:00 GMT"
 FONT = "font" * 50_000
 
 asked, sent = [], []
 
 
-class Handler(BaseHTTPRequestHandler):
-    protocol_version = "HTTP/1.1"
-    disable_nagle_algorithm = True
+def respond(request):
+    asked.append(request.path)
+    if request.has_version("Last-Modified", DATE):
+        return request.reply(304, {"Last-Modified": DATE})
 
-    def do_GET(self):
-        asked.append(self.path)
-        is_unchanged = self.headers["If-Modified-Since"] == DATE
-        self.send_response(304 if is_unchanged else 200)
-        self.send_header("Last-Modified", DATE)
-        if is_unchanged:
-            return self.end_headers()
-
-        address = self.server.origin + self.path
-        sent.append(address)
-        body = site[address].encode()
-        self.send_header("Content-Length", str(len(body)))
-        self.end_headers()
-        self.wfile.write(body)
-
-    def log_message(self, *_):
-        pass
+    address = request.server.origin + request.path
+    sent.append(address)
+    request.reply(200, {"Last-Modified": DATE}, site[address].encode())
 
 
-class Server(ThreadingHTTPServer):
-    request_queue_size = 64
-
-    def __init__(self, port):
-        super().__init__(("127.0.0.1", port), Handler)
-        self.origin = f"http://127.0.0.1:{self.server_port}"
-        threading.Thread(target=self.serve_forever, daemon=True).start()
-
-
-x, y = Server(int(os.environ["PORT"])), Server(0)
+x, y = Server(respond), Server(respond, port=0)
 site = {}
 for label, own, other in [("x", x, y), ("y", y, x)]:
     site[f"{own.origin}/index.json"] = json.dumps({f"{label}{n}": f"{n}.html" for n in range(PAGES)})
@@ -64,26 +38,20 @@ for label, own, other in [("x", x, y), ("y", y, x)]:
         )
 
 
-def folder():
-    return {path.name: path.read_text() for path in Path("docs").iterdir()}
-
-
 def pack(servers, allowance, code=0, skips=()):
     asked.clear()
     sent.clear()
-    command = [os.environ["PROGRAM"], "-", "--allowance", str(allowance), "--out", "docs"]
-    command += [f"--index={server.origin}/index.json" for server in servers]
-    command += [f"--skip={path}" for path in skips]
     names = "x0\n" * 100 + "y0::method\n"
-    run = subprocess.run(command, input=names, stdout=subprocess.PIPE, text=True, timeout=120)
+    indexes = [f"{server.origin}/index.json" for server in servers]
+    run = tunnel(names, indexes, allowance, *(f"--skip={path}" for path in skips))
     assert run.returncode == code, run
-    assert sum(path.stat().st_size for path in Path("docs").iterdir()) <= allowance
+    assert folder_size() <= allowance
     return run.stdout.splitlines()
 
 
 def audit():
     """Checks where each link leads, and returns the addresses of the pages that were kept."""
-    files = folder()
+    files = {name: body.decode() for name, body in folder().items()}
     assert list(files.values()).count(FONT) == 1
     home = re.search('data-home="(.*?)"', files[ABSENT])[1]
     kept = {m[1]: name for name, text in files.items() if (m := re.search("<title>(http.*?)<", text))}
