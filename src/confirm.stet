@@ -6,7 +6,7 @@
 // packed without. One outage can't spoil both of a file's answers and yet leave the index alone.
 import tasks
 import ./answers { Outcome, Unreachable }
-import ./crawl { Tally }
+import ./fallback { Tally }
 import ./manuals { Asked, Manual }
 import ./remote { Remote }
 import ./site { Site }

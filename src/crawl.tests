@@ -1,5 +1,5 @@
 import web
-import ./answers { Version }
+import ./answers { Outcome, Version }
 import ./samples { docs, home }
 
 with Http = web.FakeHttp {}

@@ -1,5 +1,5 @@
 // What the user is told after a run.
-import ./crawl { Tally }
+import ./fallback { Tally }
 import ./formats
 import ./pack { Order, Pack }
 import ./site { Site }

@@ -8,7 +8,7 @@
 // - `refuse_unfamiliar`: the index has none of the names, and no file is like yesterday's.
 import ./addresses
 import ./answers { Answer, Difference, Outcome, Unreachable }
-import ./crawl { Tally }
+import ./fallback { Tally }
 import ./manuals { Asked, Manual }
 import ./remote { Remote }
 import ./skips { Skips }

@@ -73,7 +73,7 @@ test "a file is taken for dead only if it's still dead after the index's second 
   )
 }
 
-test "a picture isn't taken for dead because a bad network once sent it to a dead end" {
+test "a picture isn't taken for dead because a bad network once sent it to a 404" {
   with_site([("a.html", "<a href=c.html></a>"), ("c.html", "<img src=p.png>")], () => {
     Peers.files["p.png"] = ">sign-in"
     Peers.later_faults["p.png"] = FakeResponse { body: "PICTURE" }
