@@ -5,8 +5,9 @@ import ./budget { Budget }
 import ./fallback { Ledger, Tally }
 import ./importance
 import ./pack { Order }
-import ./remote { Remote, Types }
+import ./remote { Remote }
 import ./site { Site, Yesterday }
+import ./transfer { Types }
 
 const pages_per_round = 12
 const max_failing_files = 10

@@ -1,14 +1,15 @@
 // All calls to other servers.
-import net
 import web
 import extra/mime
 import ./addresses
 import ./answers { Answer, Outcome, Unreachable, Validators, Version }
+import ./cuts
 import ./document { Document }
 import ./formats
 import ./index { Index }
 import ./rewrite
 import ./skips { Skips }
+import ./transfer { Reply, Transfer, Types }
 import ./xml_markup
 
 // `allowed` has the origins that may be called, among them `home`, the first manual's. Only an
@@ -17,11 +18,7 @@ pub data Remote { allowed: List<Url>, home: Text, max_download: Int, skips: Skip
 
 pub const max_redirects = 20  // as in browsers
 pub const parallel_requests = 6
-const max_downloads = 4           // enough for two in a row to be whole, if any one is cut
 const max_index_size = 256 << 20  // only so that an endless answer can't fill the memory
-
-// Which types of file to download. A linked file is of no use unless a browser shows it.
-pub type Types = any_type | shown
 
 // Fetches one file. Returns none if it's still the version that `known` describes.
 pub fn Remote.fetch(self, address: Str, known: Validators, types: Types = :any_type) -> Answer? {
@@ -69,7 +66,8 @@ fn Remote.request(self, address: Str, known: Validators, types: Types) -> Answer
     return Answer { outcome: :absent("isn't on a server that's allowed (see --allow)") }
   }
 
-  Reply { sent, is_failing, may_be_cut } = @get(address, known, @max_download, types)
+  Reply { sent, is_failing, may_be_cut } =
+    cuts.download_uncut(Transfer(@allowed, address, known, @max_download), types)
   if sent is :response(web.Response { status: 304, .. }) and known != Validators {} { return none }
 
   sent_size = if sent is :response(response) { response.body.size } else { 0 }
@@ -172,7 +170,7 @@ pub fn Remote.read_index(self, first_address: Str) -> Index {
       fail Unreachable { address: first_address, reason: "it redirects to {address}" }
     }
 
-    sent = @get(address, Validators {}, max_index_size, :any_type).sent
+    sent = cuts.download_uncut(Transfer(@allowed, address, Validators {}, max_index_size)).sent
     :response(response) = sent else fail Unreachable { address, reason: sent.describe() }
     if response.ok() {
       return index.parse(text_of(response), address)
@@ -184,107 +182,4 @@ pub fn Remote.read_index(self, first_address: Str) -> Index {
   }
 
   fail Unreachable { address: first_address, reason: "it redirects in a loop" }
-}
-
-type Reply { sent: web.SendResult, is_failing: Bool = false, may_be_cut: Bool = false }
-
-fn Remote.get(self, address: Str, known: Validators, max_body: Int, types: Types) -> Reply {
-  var headers: List<(Str, Str)> = [("user-agent", "tunnel")]
-  if known.etag is some(etag) { headers.push(("if-none-match", etag)) }
-  if known.last_modified is some(date) { headers.push(("if-modified-since", date)) }
-  request = web.Request { headers, timeout: 30s, max_body, decompress: true }
-  first = @download_with_retries(address, request, types)
-  :response(a) = first.sent else return first
-  if a.status is not 200 | 203 or not a.may_have_dropped { return first }
-
-  // A body with no stated length looks whole even if it was cut off, so get a second opinion.
-  second = @download_with_retries(address, request, types)
-  :response(b) = second.sent else return second
-  if not b.ok() or b.body.size == a.body.size { return second }
-
-  longer = if b.body.size > a.body.size { b } else { a }
-  if longer.may_have_dropped and have_same_strong_tag(a, b) {
-    if @download_whole(address, request, a, b) is some(whole) { return whole }
-    if not @is_compressed(address, request, a) {
-      fail Unreachable { address, reason: "its download was cut short" }
-    }
-  }
-
-  Reply { sent: :response(longer), may_be_cut: longer.may_have_dropped }
-}
-
-// `a` and `b` are one version, so the shorter was cut, and the longer may have been too. This goes
-// on until two downloads in a row agree, and none was longer.
-fn Remote.download_whole(
-  self,
-  address: Str,
-  request: web.Request,
-  a: web.Response,
-  b: web.Response,
-) -> Reply? {
-  var longest = max(a.body.size, b.body.size), previous = b.body.size
-  for _ in 2..max_downloads {
-    reply = @download_with_retries(address, request, :any_type)
-    :response(next) = reply.sent else break
-    if next.status != a.status or not have_same_strong_tag(a, next) { break }
-    if next.body.size == previous and previous == longest { return reply }
-    previous = next.body.size
-    longest = max(longest, previous)
-  }
-
-  none
-}
-
-// Gzip marks its own end, and the client checks that. But it doesn't say whether it undid any, so
-// this asks for the version `seen` once more, as it's sent.
-fn Remote.is_compressed(self, address: Str, request: web.Request, seen: web.Response) -> Bool {
-  headers = request.headers + [("accept-encoding", "gzip")]
-  raw = web.Request { ..request, headers, decompress: false }
-  @download(address, raw, :any_type) is :response(response)
-    and have_same_strong_tag(seen, response)
-    and response.header("content-encoding") == "gzip"
-}
-
-// A strong tag stands for the very bytes. A weak one, or a date, lets them vary.
-fn have_same_strong_tag(a: web.Response, b: web.Response) -> Bool {
-  tag = a.header("etag") else return false
-  b.header("etag") == tag and not tag.is_empty() and not tag.upper_ascii().starts_with("W/")
-}
-
-// A 503 after a dropped connection doesn't make the file a failing one.
-fn Remote.download_with_retries(self, address: Str, request: web.Request, types: Types) -> Reply {
-  retry = web.Retry { max_attempts: 3, first_delay: 500ms, retry_truncated: true }
-  var is_failing = true
-  last = web.with_retries(request, retry, () => {
-    sent = @download(address, request, types)
-    if sent is not :response(web.Response { status: 502..=504, .. }) { is_failing = false }
-    sent
-  })
-
-  Reply { sent: last, is_failing }
-}
-
-// This reads in pieces so that the timeout limits a silence, and not a slow download of a large
-// file.
-fn Remote.download(self, address: Str, request: web.Request, types: Types) -> web.SendResult {
-  {
-    var call = web.open(request, each => web.send_listed(@allowed, web.full_url(address), each))
-    if types is :shown and is_never_shown(address, call.response) {
-      return :too_large(call.response.status, :unwanted)
-    }
-
-    var body = List<u8>(), piece = List<u8>()
-    while call.next(edit piece) { body.extend(piece) }
-    web.SendResult.response(web.Response { ..call.response, body })
-  } catch e {
-    match e {
-      web.SendResult(other) => other
-      net.NotAllowed(why) => :invalid(why.text())
-    }
-  }
-}
-
-fn is_never_shown(address: Str, response: web.Response) -> Bool {
-  response.status is 200 | 203
-    and formats.extension(response.header("content-type") else "", address) == formats.unknown
 }

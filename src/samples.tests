@@ -7,6 +7,7 @@ import ./rewrite
 import ./site { Site }
 
 pub const home = "https://docs.example"
+pub const address = "https://docs.example/a"
 
 pub fn docs(max_download: Int = 1 << 20) -> Remote {
   Remote { allowed: ["https://docs.example"], home, max_download }
@@ -26,16 +27,16 @@ pub fn site_of(files: [(Str, Str)]) -> Site {
   found
 }
 
-fn outcome(address: Str, source: Str) -> Outcome {
+fn outcome(place: Str, source: Str) -> Outcome {
   if source == "404" { return :gone("is gone") }
   if source == "500" { return :absent("gives an error") }
   if source.strip_prefix(">") is some(name) { return :moved("{home}/{name}") }
   :file(Version {
-    document: match address.last_bytes(4) {
+    document: match place.last_bytes(4) {
       ".png" => Document { extension: "png", body: copy source.bytes }
-      ".css" => rewrite.style_sheet(source, address, home)
-      ".svg" => rewrite.drawing(source, address, home)
-      else => rewrite.page(source, address, home).document
+      ".css" => rewrite.style_sheet(source, place, home)
+      ".svg" => rewrite.drawing(source, place, home)
+      else => rewrite.page(source, place, home).document
     },
   })
 }
