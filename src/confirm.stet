@@ -7,6 +7,7 @@
 import tasks
 import ./answers { Outcome, Unreachable }
 import ./fallback { Tally }
+import ./index_reader
 import ./manuals { Asked, Manual }
 import ./remote { Remote }
 import ./site { Site }
@@ -18,7 +19,7 @@ pub fn refuse_changed_indexes(server: Remote, given: [Text], shelf: [Manual], as
   looked_up = asked.queries + asked.pins
   for address in given {
     manual = shelf.first_where(each => each.given.has(address)) else panic("it was read")
-    if not server.read_index(address).agrees_with(manual.index, looked_up) {
+    if not index_reader.read(server, address).agrees_with(manual.index, looked_up) {
       fail Unreachable { address, reason: changed }
     }
   }

@@ -13,6 +13,7 @@ import ./confirm
 import ./crawl
 import ./folder
 import ./index { Index }
+import ./index_reader
 import ./manuals { Manual }
 import ./pack { Order }
 import ./remote { Remote }
@@ -61,7 +62,7 @@ fn run(options: Options) {
   // A lost connection stops the run before the folder is touched.
   claim before folder.replace_with(_, _) {
     crawl.explore returned _
-      and Remote.read_index never failed
+      and index_reader.read never failed
       and sign_in.refuse_by_landmarks returned _
       and sign_in.refuse_index_for_pages never failed
       and sign_in.refuse_lost_landmarks never failed
@@ -77,13 +78,13 @@ fn run(options: Options) {
 
   // Every index is read between a file's first answer and its second.
   claim before confirm.refuse_changed_files(_, _, _, _) {
-    Remote.read_index.calls.size == 2 * options.index.size
+    index_reader.read.calls.size == 2 * options.index.size
   }
 
-  claim before crawl.explore(_, _, _, _, _) { Remote.read_index.calls.size == options.index.size }
+  claim before crawl.explore(_, _, _, _, _) { index_reader.read.calls.size == options.index.size }
 
   // Apart from the indexes, every file is fetched under the skips, and none of theirs is packed.
-  claim never uses Http except [Remote.fetch, Remote.read_index, Remote.fetch_index_page]
+  claim never uses Http except [Remote.fetch, index_reader.read, Remote.fetch_index_page]
   claim before Remote.fetch(fetcher, _, _, _) {
     last skips.resolve(options.skip, _) returned some(skipped) and fetcher.skips == skipped
   }
@@ -160,7 +161,7 @@ fn parse_allowance(text: Str) -> Size? { Size.of(try settings.SizeBase.decimal.p
 fn read_manuals(server: Remote, given: [Text], within: [Text]) -> List<Manual> {
   var shelf = List<Manual>()
   for at, address in given {
-    entries = server.read_index(address)
+    entries = index_reader.read(server, address)
     path = within.get(at) else within.first() else "/"
     scope = addresses.resolve(entries.address, path)?.address
       else fail Failure.usage("--within must be a path, such as /3/library/")

@@ -6,6 +6,8 @@ import ./remote { Remote }
 import ./rewrite
 import ./site { Site }
 
+with Http = web.FakeHttp {}
+
 pub const home = "https://docs.example"
 pub const address = "https://docs.example/a"
 
@@ -15,6 +17,12 @@ pub fn docs(max_download: Int = 1 << 20) -> Remote {
 
 pub fn page(source: Str) -> web.SendResult {
   web.reply(200, source, [("content-type", "text/html")])
+}
+
+// Returns what a fetch of `address` makes of this reply.
+pub fn answer_to(reply: web.SendResult) -> Outcome {
+  Http.by_url[address] = reply
+  docs(max_download: 100).fetch_afresh(address).outcome
 }
 
 // A source that starts with > is a redirect. Otherwise the name says what kind of file it is.
