@@ -1,6 +1,6 @@
 // A browser that reads from a folder goes by a file's extension, so each has to get the right one.
 
-// For a file of any other format. It's kept only if a page needs it.
+// For a file of any other format. It's kept only if it's pinned, or a page needs it.
 pub const unknown = "bin"
 pub const not_shown = "isn't something that a browser shows"
 

@@ -10,6 +10,7 @@ import ./manifest
 import ./manuals { Section, Wish }
 import ./pieces { Piece, PieceId, Pieces, Shortlist }
 import ./plan
+import ./sharing { Choice, Demands }
 import ./site { Site }
 
 // What the user asked for. `pins` are addresses. There's a section for each manual, unless there's
@@ -95,31 +96,23 @@ pub fn assemble(found: Site, order: Order) -> Pack {
 
   items = list_items(found, order)
   offered = pieces_for(found, items, order.sections)
-  pins = routes_to(found, order.pins)
   absent_page = contents.absent_page(order.home).into_text()
   own_size = absent_page.size + contents.bare_top_size
-  needed = own_size + pieces.room_for(offered, pins)
-  reserved =
-    pieces.reserve(offered, pins, shortlists(found, order, items), order.allowance - own_size)
-
-  // The list of names gets up to a twentieth of what the pins leave, but no first page's room.
-  twentieth = (order.allowance - needed) / 20
-  spare = order.allowance - own_size - pieces.room_for(offered, reserved)
-  var top = contents.top(order.wishes, min(twentieth, spare), order.home)
-  room = order.allowance - absent_page.size - top.body.size
-  candidates = candidates_of(items)
-  var kept = pieces.choose(offered, reserved, candidates, room) catch plan.PinsTooLarge(_) {
-    fail Refusal.too_small(needed)
+  room = order.allowance - own_size
+  pins = routes_to(found, order.pins)
+  pins_size = pieces.size_with_needs(offered, pins)
+  demands = Demands {
+    room,
+    offered,
+    reserved: pieces.reserve(offered, pins, shortlists(found, order, items), room),
+    candidates: candidates_of(items),
+    wishes: order.wishes,
+    max_list_size: (room - pins_size) / 20,  // a twentieth of what the pins leave
+    home: order.home,
   }
 
-  // If no page fits beside that list, the pages go first, and the list gets what they leave.
-  if kept.is_empty() {
-    kept = pieces.choose(offered, reserved, candidates, order.allowance - own_size) catch _ {
-      panic("what's reserved fitted in less room")
-    }
-
-    left = order.allowance - own_size - pieces.bytes_in(offered, kept.keys())
-    top = contents.top(order.wishes, min(twentieth, left), order.home)
+  Choice { kept, top } = demands.choose() catch plan.PinsTooLarge(_) {
+    fail Refusal.too_small(own_size + pins_size)
   }
 
   (names, pages) = list_kept(found, items, kept)

@@ -33,7 +33,8 @@ pub spec fn total(pieces: Pieces, ids: [PieceId]) -> Int {
   ids.sum(id => if pieces.get(id) is some(piece) { size_of(piece) } else { 0 })
 }
 
-pub fn bytes_in(pieces: Pieces, ids: [PieceId]) -> Int {
+// Returns the room that just these pieces take.
+pub fn size_without_needs(pieces: Pieces, ids: [PieceId]) -> Int {
   claim result == total(pieces, ids)
 
   ids.sum(id => Int(part_of(pieces[id], pieces).size))
@@ -76,10 +77,13 @@ fn positions(pieces: Pieces, ids: [PieceId]) -> List<Size> {
   ids.map(id => Size(pieces.position(id) else panic("a file that has no problem has its pieces")))
 }
 
-// Returns the room that `pins` take, with all that they need.
-pub fn room_for(pieces: Pieces, pins: [PieceId]) -> Int { room_in(pieces, parts_of(pieces), pins) }
+// Returns the room that some pieces take, with all that they need.
+pub fn size_with_needs(pieces: Pieces, ids: [PieceId]) -> Int {
+  size_with_needs_in(pieces, parts_of(pieces), ids)
+}
 
-fn room_in(pieces: Pieces, parts: [Part], ids: [PieceId]) -> Int {
+// The same, for a caller that has the pieces' `parts` already.
+fn size_with_needs_in(pieces: Pieces, parts: [Part], ids: [PieceId]) -> Int {
   plan.size_of(parts, plan.bundle(parts, positions(pieces, ids)))
 }
 
@@ -96,7 +100,7 @@ pub fn reserve(
   claim every pin in pins { result.has(pin) }
 
   // It never takes more than there is, so it can't get the pins refused.
-  claim result == pins or room_for(pieces, result) <= room
+  claim result == pins or size_with_needs(pieces, result) <= room
 
   // Each manual's choice is made once, in order, with just the pins and the earlier choices taken.
   claim if succeeds { add_first_fit.calls.size == shortlists.size }
@@ -146,14 +150,14 @@ fn add_first_fit(
         and every better in 0..at { not fits(pieces, parts, taken, options[better], room) }
     }
 
-  claim result == taken or room_in(pieces, parts, result) <= room
+  claim result == taken or size_with_needs_in(pieces, parts, result) <= room
 
   first = options.first_where(option => fits(pieces, parts, taken, option, room)) else return taken
   taken + first
 }
 
 fn fits(pieces: Pieces, parts: [Part], taken: [PieceId], option: [PieceId], room: Int) -> Bool {
-  room_in(pieces, parts, taken + option) <= room
+  size_with_needs_in(pieces, parts, taken + option) <= room
 }
 
 // Returns the pieces to keep, in their order. `pages` has the importance of each candidate.
@@ -163,7 +167,7 @@ pub fn choose(
   pages: Map<PieceId, F64>,
   room: Int,
 ) -> Set<PieceId> {
-  claim fails == (room_for(pieces, pins) > room)
+  claim fails == (size_with_needs(pieces, pins) > room)
   claim if succeeds { total(pieces, result.keys()) <= room }
   claim if succeeds {
     every pin in pins { result.has(pin) }
