@@ -1,4 +1,5 @@
-// tunnel (--index URL)... --allowance SIZE --out FOLDER [--pin PAGE]... [--skip PATH]... NAMES
+// tunnel (--index URL)... --allowance SIZE --out FOLDER [--pin PAGE]... [--within PATH]...
+//   [--skip PATH]... [--allow ORIGINS] NAMES
 import cli
 import client
 import error
@@ -94,20 +95,60 @@ fn run(options: Options) {
       and every address, _ in packed.names { not skipped.covers(address) }
   }
 
+  job = check_options(options)
+  folder.prepare(options.out.path())
+
+  // Find out what's wanted.
+  (shelf, server) = open_manuals(job, options)
+  order = place_order(shelf, job, options.pin, server.home)
+  asked = manuals.asked(shelf, order.wishes, options.pin)
+
+  // Fetch it.
+  yesterday = folder.read(options.out.path(), server.home)
+  pasts = sign_in.pasts(server, yesterday.outcomes, shelf)
+  scopes = shelf.map(manual => copy manual.scope)
+  (found, tally) = crawl.explore(server, order, scopes, budget.limit_for(job.allowance), yesterday)
+
+  // Make sure that it's the documentation, and not a sign-in page's answers or an outage's.
+  sign_in.refuse_by_landmarks(server, pasts, tally, asked)
+  confirm.refuse_changed_indexes(server, job.indexes, shelf, asked)
+  confirm.refuse_changed_files(server, found, tally, order.seeds().keys())
+  sign_in.refuse_unfamiliar(pasts, tally, asked)
+
+  // Pack it, and save it.
+  packed = pack.assemble(found, order) catch refusal {
+    fail Failure.refused(report.refusal(refusal, order, found))
+  }
+
+  folder.replace_with(options.out.path(), packed)
+  for line in report.lines(order, found, tally, packed) {
+    Console.print(printf.replace_control_chars(line))
+  }
+}
+
+// What the options say, once they're parsed. `indexes` are the addresses that were given, `allowed`
+// has every origin that may be called, and `names` is the text of NAMES.
+type Job { allowance: Size, indexes: List<Text>, allowed: List<Url>, names: Text }
+
+// Refuses all that can be seen to be wrong before any request, and reads the names.
+fn check_options(options: Options) -> Job {
+  claim if succeeds { result.indexes.size == options.index.size }
+
   allowance = parse_allowance(options.allowance)
     else fail Failure.usage("--allowance must be a size, such as 50MB")
   if options.within.size > 1 and options.within.size != options.index.size {
     fail Failure.usage("--within must be given once, or once for each --index")
   }
 
-  var allowed = List<Url>(), given = List<Text>()
+  var allowed = List<Url>(), indexes = List<Text>()
   for option in options.index {
     url = settings.parse_url(option.setting()) else fail Failure.usage(wrong_index)
-    given.push(addresses.resolve(url, "")?.address else fail Failure.usage(wrong_index))
+    indexes.push(addresses.resolve(url, "")?.address else fail Failure.usage(wrong_index))
     allowed.push(url.origin())
   }
 
-  if skips.resolve(options.skip, given) is none { fail Failure.usage(wrong_skip) }
+  // This is only a trial. The skips that count are resolved once the indexes have been read.
+  if skips.resolve(options.skip, indexes) is none { fail Failure.usage(wrong_skip) }
 
   names = io.reader_or_stdin(options.names.path()).read_all().into_text()
     else fail Failure.usage("the names aren't UTF-8 text")
@@ -119,43 +160,26 @@ fn run(options: Options) {
     )
   }
 
-  max_download = max(allowance, min_download_limit)
-  var server = Remote { allowed, home: addresses.origin(given[0]), max_download }
-  folder.prepare(options.out.path())
-  shelf = read_manuals(server, given, options.within)
-
-  // A manual is wherever its index's redirects ended.
-  home = addresses.origin(shelf[0].index.address)
-  server.home = home
-  server.skips = skips.resolve(options.skip, shelf.map(manual => copy manual.index.address))
-    else fail Failure.usage(wrong_skip)
-  pins = options.pin.flat_map(pin => find_pin(shelf, pin))
-  wishes = manuals.wishes(shelf, names)
-  order = Order { wishes, pins, allowance, home, sections: manuals.sections(shelf, wishes) }
-  seeds = order.seeds()
-  if seeds.is_empty() { fail Failure.refused("none of the names is in the index") }
-
-  yesterday = folder.read(options.out.path(), home)
-  pasts = sign_in.pasts(server, yesterday.outcomes, shelf)
-  scopes = shelf.map(manual => copy manual.scope)
-  (found, tally) = crawl.explore(server, order, scopes, budget.limit_for(allowance), yesterday)
-  asked = manuals.asked(shelf, order.wishes, options.pin)
-  sign_in.refuse_by_landmarks(server, pasts, tally, asked)
-  confirm.refuse_changed_indexes(server, given, shelf, asked)
-  confirm.refuse_changed_files(server, found, tally, seeds.keys())
-  sign_in.refuse_unfamiliar(pasts, tally, asked)
-
-  packed = pack.assemble(found, order) catch refusal {
-    fail Failure.refused(report.refusal(refusal, order, found))
-  }
-
-  folder.replace_with(options.out.path(), packed)
-  for line in report.lines(order, found, tally, packed) {
-    Console.print(printf.replace_control_chars(line))
-  }
+  Job { allowance, indexes, allowed, names }
 }
 
 fn parse_allowance(text: Str) -> Size? { Size.of(try settings.SizeBase.decimal.parse_size(text)) }
+
+// Reads the indexes, and returns their manuals and a way to fetch from them. A manual is wherever
+// its index's redirects ended, so the home server and the skips are only known afterward.
+fn open_manuals(job: Job, options: Options) -> (List<Manual>, Remote) {
+  var server = Remote {
+    allowed: job.allowed,
+    home: addresses.origin(job.indexes[0]),
+    max_download: max(job.allowance, min_download_limit),
+  }
+
+  shelf = read_manuals(server, job.indexes, options.within)
+  server.home = addresses.origin(shelf[0].index.address)
+  server.skips = skips.resolve(options.skip, shelf.map(manual => copy manual.index.address))
+    else fail Failure.usage(wrong_skip)
+  (shelf, server)
+}
 
 // `within` has a path for each of the `given` indexes, or one for all, or none.
 fn read_manuals(server: Remote, given: [Text], within: [Text]) -> List<Manual> {
@@ -169,6 +193,18 @@ fn read_manuals(server: Remote, given: [Text], within: [Text]) -> List<Manual> {
   }
 
   shelf
+}
+
+// Looks up the names and the pins, and fails if that leaves nothing to pack.
+fn place_order(shelf: [Manual], job: Job, pinned: [Text], home: Str) -> Order {
+  pins = pinned.flat_map(pin => find_pin(shelf, pin))
+  wishes = manuals.wishes(shelf, job.names)
+  if pins.is_empty() and wishes.all(wish => wish.targets.is_empty()) {
+    fail Failure.refused("none of the names is in the index")
+  }
+
+  sections = manuals.sections(shelf, wishes)
+  Order { wishes, pins, allowance: job.allowance, home, sections }
 }
 
 // A pin is a name in any index, or else an address relative to the first index's.
