@@ -1,33 +1,57 @@
 # Manuals for the Tunnel
 
-Packs the documentation that your project is likeliest to need into a folder of a fixed size, to read where there's no signal.
+This command packs programming manuals into a folder that you can read where there's no signal, such as on a train. You give it the names that your project uses, the address of a manual's index, and a storage allowance. It keeps the pages that you're likeliest to need, with their pictures and styles, and marks the links to those that it left out.
+
+It's proved that the packed files never add up to more than your allowance, and that they include every page that you pinned. That it picks good pages, notices a bad network and saves safely is only tested. [What's proved and what's tested](#whats-proved-and-whats-tested) has the whole list, and it's worth reading the first of the [known limits](#known-limits) before you rely on it.
+
+## A first run
+This example needs Stet and Python 3, but no internet. From the top of this project, build the program, and serve the tiny manual in example/manual:
 
     stet build
+    python3 -m http.server 8000 --bind 127.0.0.1 --directory example/manual
+
+The file example/names.txt lists a project's names, one on each line: `Kettle::boil` twice, `Teapot` and `my_breakfast`. In a second terminal, pack the pages for those names into 4,500 bytes:
+
+    tmp/main example/names.txt --index http://127.0.0.1:8000/index.html --allowance 4500 --out tmp/docs
+
+It prints:
+
+    Packed 3 pages in 4,173 of 4,500 bytes.
+    Downloaded 5 files, and found 0 unchanged.
+    Not in the index: my_breakfast
+
+Now stop the server with Ctrl-C, and open tmp/docs/index.html in a browser. It lists the pages for Kettle and Teapot, which the names found, and the one for Cup, which Teapot links to. There was no room for Strainer, so Cup's link to it is marked **[absent]**, and leads to a page that gives its online address. In a drawing, such a link is faded and outlined instead, and its text is red and struck through.
+
+## Everyday use
+A real manual is packed in the same way. This takes 20 MB of Rust's documentation, and makes sure of the page for `BufReader`:
+
     printf 'Vec\nVec\nstd::collections::HashMap\n' > names.txt
     tmp/main names.txt --index https://doc.rust-lang.org/std/all.html \
       --allowance 20MB --out docs --pin BufReader
 
-Then open docs/index.html. A link to a page that wasn't packed is marked **[absent]**, and leads to a page that gives its online address. In a drawing, such a link is faded and outlined instead, and its text is red and struck through. Run the same command tomorrow, and the folder's files are only downloaded again if they've changed, or may have been cut short.
+Run the same command tomorrow to refresh the folder. Its files are only downloaded again if they've changed, or may have been cut short. Keep your own files and notes somewhere else, since each run replaces the folder whole.
 
 | Argument | Meaning |
 |-|-|
-| `NAMES` | A file with a name on each line, or `-` for standard input. Repeat a name to give it more weight |
-| `--index URL` | An HTML page whose links are labeled with names, or JSON such as `{"json.load": "library/json.html#load"}`. Repeat it for each manual |
-| `--allowance SIZE` | The most bytes that the folder's files may add up to. `1MB` is 1,000,000, and `1MiB` is 1,048,576 |
-| `--out FOLDER` | A new, empty or previously packed folder. It's replaced whole, so it can't be `.` or a symbolic link |
-| `--pin PAGE` | A name in any index, or an address relative to the first, that has to be kept. Can be repeated |
-| `--within PATH` | Follow links only to addresses that start with this, as it's spelled, such as `/std/` or `./`. It's relative to each index. Give it once, or once for each `--index` |
-| `--skip PATH` | Never ask for or pack an address that starts with this, such as `/src/`. It's relative to each index, or a whole address. Can be repeated |
-| `--allow ORIGINS` | Other servers that may be called, for pictures and styles, such as `https://cdn.example` |
+| `NAMES` | This is a file with a name on each line, or `-` for standard input. Repeat a name to give it more weight. |
+| `--index URL` | This is an HTML page whose links are labeled with names, or JSON such as `{"json.load": "library/json.html#load"}`. Repeat it for each manual. |
+| `--allowance SIZE` | The folder's files may add up to this many bytes. `1MB` is 1,000,000, and `1MiB` is 1,048,576. |
+| `--out FOLDER` | The folder has to be new, empty or packed before. It's replaced whole, so it can't be `.` or a symbolic link. |
+| `--pin PAGE` | This page has to be kept. Give a name in any index, or an address relative to the first. It can be repeated. |
+| `--within PATH` | Links are followed only to addresses that start with this, as it's spelled, such as `/std/` or `./`. It's relative to each index. Give it once, or once for each `--index`. |
+| `--skip PATH` | No address that starts with this, such as `/src/`, is asked for or packed. It's relative to each index, or a whole address. It can be repeated. |
+| `--allow ORIGINS` | These other servers, such as `https://cdn.example`, may be called for pictures and styles. Put commas between them. Apart from them, only the indexes' servers are called. |
 
 It exits with 0 if it packed the folder, 1 if the pins or all pages can't be kept, 2 for a wrong argument, 3 if a server couldn't be reached, its downloads kept being cut short or its answers changed during the run, and 4 for a problem with a file. After 1, 2 or 3, the folder's files are as they were.
 
-## How it chooses
+### How it chooses
 Each use of a name gives its page an importance of 1, split evenly if it finds several. A name such as `Vec::push` also finds `Vec`, unless an index has `Vec::push` itself. A page passes half of its importance on, split evenly among the pages that it links to. The pins are kept first, then each manual's first page if there are several, and then the pages with the most importance per byte, where a picture or a style sheet that's already kept costs nothing more. That's a good choice, though not always the best possible one. Scripts aren't packed, and linked archives aren't downloaded.
 
 A run works in memory. Packing 200 MB of Rust's documentation from a local server took 15 seconds and 1 GB. Pages that can't be kept are held too, and the search may look at five times as much of those.
 
-## Several manuals
+### Several manuals
+Give `--index` once for each manual:
+
     tmp/main names.txt --within ./ --allowance 15MB --out docs \
       --index https://doc.rust-lang.org/std/all.html \
       --index https://docs.rs/serde_json/latest/serde_json/all.html
@@ -36,7 +60,9 @@ They share the folder and the allowance, and links between them work. A name goe
 
 The contents page groups the pages by manual, and the run has a line for each, such as `From ADDRESS: 12 pages`. You can add, drop and reorder manuals without downloading the kept files again.
 
-## Skipping parts of a manual
+### Skipping parts of a manual
+Use `--skip` for the parts that you never read, such as source listings:
+
     tmp/main names.txt --index https://doc.rust-lang.org/std/all.html \
       --skip /src/ --allowance 50MB --out docs
 
@@ -48,23 +74,25 @@ A page that needs a skipped picture, style sheet, font or frame is left out, so 
 
 Skips aren't remembered, and you can add and drop them without downloading the kept files again. The exception is on a server that gives no ETags: the check for a sign-in page may read a kept page again, if files are dropped and no dropped web page can be told from the index by its title, type or size.
 
-## Bad files on the server
+## When the server or the network is bad
+
+### Bad files on the server
 One bad file needn't cost you a page. The run exits with 0, and has a line for each:
 
 | Line | Meaning |
 |-|-|
-| `Missing on the server too: ADDRESS` | A picture, style sheet, font or frame gave 404 or 410 twice. Its pages are kept without it, and every run asks for it again. If it then gives another error, it stays missing, and has the next line too |
-| `Couldn't recheck, so took as unchanged: ADDRESS` | Yesterday's version stands in, because the file gave another error, or because it has changed and now needs a file that did |
-| `Couldn't get: ADDRESS` | The file keeps giving 502, 503 or 504, and there's no copy to stand in |
+| `Missing on the server too: ADDRESS` | A picture, style sheet, font or frame gave 404 or 410 twice. Its pages are kept without it, and every run asks for it again. If it then gives another error, it stays missing, and has the next line too. |
+| `Couldn't recheck, so took as unchanged: ADDRESS` | Yesterday's version stands in, because the file gave another error, or because it has changed and now needs a file that did. |
+| `Couldn't get: ADDRESS` | The file keeps giving 502, 503 or 504, and there's no copy to stand in. |
 
 A page is still left out if it needs a file that gave such an error and nothing can stand in, that was answered with a web page, that's skipped, or that's on a server that isn't allowed. More than ten files that keep giving 502, 503 or 504, in all manuals together, are an outage, and the run stops with 3. It also does if a missing or failing file answers otherwise when it's asked for again at the end.
 
-## Downloads that are cut short
+### Downloads that are cut short
 Some servers mark a file's end only by closing the connection, so a part looks like the whole. Such a file is downloaded twice. If the lengths differ under one strong ETag, the run gets the whole file or stops with 3. If they differ without one, the page may just vary, so the longer is used, and the next run downloads it afresh. So with no strong ETag, two cuts can put a part in place of yesterday's page until the next run.
 
-Cuts at the very same byte can't be seen, and nor can a cut that's made before the server closes its TLS connection cleanly. The part is then packed, and kept until the file changes. To download everything again, delete tunnel-manifest.jsonl from the folder.
+Cuts at the very same byte can't be seen, and nor can a cut that's made before the server closes its TLS connection cleanly. The part is then packed, and kept until the file changes, or you [download everything again](#downloading-everything-again).
 
-## Sign-in pages
+### Sign-in pages
 A train's network may answer with its own sign-in page, as if that were the page that was asked for. So after the crawl, each index is read again. Then each answer that would change one of yesterday's pages, or be packed for a pin or a name, is asked for a second time. If either disagrees with the first, the run stops with 3. It also does if an index's own page answers for yesterday's pages of that manual, however well the others are. An answer that's more than twice the index's size, or less than half, isn't taken for that page, whatever its title.
 
 So if a real index and its first pages all get the same new title, and those pages are between half and twice its size, they can't be told from a sign-in page, and every run stops with 3. Then pack into a new folder.
@@ -78,12 +106,15 @@ These can't be told from a real change, so the sign-in page is packed and the ru
 
 With several manuals, one whose index is a sign-in page from the start may get 0 pages, if yesterday's folder has no page at an address like that index's.
 
-A page that isn't named, pinned or in yesterday's folder is asked for only once. So a sign-in page may be packed in its place too, and the pages that only it led to are dropped.
+A page that isn't named, pinned or in yesterday's folder isn't asked for a second time in that way. So a sign-in page may be packed in its place too, and the pages that only it led to are dropped.
 
-The next run on a good network mends all this, unless the server goes by dates alone and the sign-in page had a later one. Then delete tunnel-manifest.jsonl from the folder first.
+The next run on a good network mends all this, unless the server goes by dates alone and the sign-in page had a later one. Then you have to download everything again.
 
-## What's checked
-**Proved** of the files that are handed over to be saved, whatever the servers sent:
+### Downloading everything again
+The safest way is to pack into a new folder. You can also delete tunnel-manifest.jsonl from the old one, but move any files of your own out first. **Without the manifest, a file of yours that's named like a packed one, such as 20270108123045123.jpg, is deleted by the next run.**
+
+## What's proved and what's tested
+These rules are **proved** of the files that are handed over to be saved, whatever the servers sent:
 - They fit in the allowance, counting the contents page, the absent page and the manifest.
 - Every pinned page is among them. If the pins are refused for lack of room, the size that the message asks for is more than your allowance. That it's just enough, and that no other page or name adds to it, is only tested.
 - Each manual in turn gets the first of its candidate pages that fits beside the pins and the earlier first pages. That page is kept, and never gets the pins refused. Listing the candidates in the right order, and working out the room for them, is only tested.
@@ -94,22 +125,22 @@ The next run on a good network mends all this, unless the server goes by dates a
 
 These assume that different files get different names. A name has at least 60 bits of a SHA-256 hash.
 
-**Proved** of a run:
+These are **proved** of a run:
 - The folder is replaced only after the crawl, the indexes' second read and the second round of requests, in that order. It isn't replaced if any of those, or the check of yesterday's pages, reports a failure, or if an index is found to have changed. Whether those checks look at the right things and judge them rightly is only tested.
 - Apart from reading the indexes, it never asks for an address that starts with a skip, as they're spelled or with their escapes undone. The folder has no file from such an address either, today's or yesterday's, given the first check below. Undoing the escapes, and turning each `--skip` into a whole address, are only tested. So is that nothing else is read as an index, and that the HTTP client follows no redirect by itself.
 
-**Checked on every run,** before anything is saved:
+These are **checked on every run,** before anything is saved:
 - The crawl treats a skipped address as absent.
 - A page that may be chosen has all that it needs, apart from files that are missing on the server too.
 - Rewritten references don't overlap, or run past the end of their file.
 
-**Only tested,** though the proved rules rely on some of it:
-- Reading the options, looking up names and pins, and telling which manual a page belongs to.
-- Finding a page's needs and links, and where redirects end. That rewriting keeps what a file means, and marks its absent links.
-- Spreading importance, and how far the search goes. That unpinned pages are kept when there's room, and that a run isn't refused when it needn't be.
-- Conditional requests, reusing files when the manuals or the skips change, and yesterday's copy standing in.
-- Noticing a lost connection, a cut download, an outage or a sign-in page.
-- What the contents page, the manifest and the lines about bad files say.
-- Saving the files, and telling yours from packed ones. That a kill, a power cut, a failing disk or a second run leaves a whole folder, old or new.
+The rest is **only tested,** though the proved rules rely on some of it. The tests check that:
+- The options are read rightly, names and pins find their pages, and each page is put under the right manual.
+- A page's needs and links are found, and so are the ends of redirects. Rewriting keeps what a file means, and marks its absent links.
+- Importance is spread as described, and the search goes as far as it should. Unpinned pages are kept when there's room, and a run isn't refused when it needn't be.
+- Requests are conditional, files are reused when the manuals or the skips change, and yesterday's copy stands in when it should.
+- A lost connection, a cut download, an outage or a sign-in page is noticed.
+- The contents page, the manifest and the lines about bad files say the right things.
+- The files are saved, and yours are told from packed ones. A kill, a power cut, a failing disk or a second run leaves a whole folder, old or new.
 
 The folders have been audited by scripts and a small model of a browser, but not viewed in a real one. REVIEWS.md lists the known bugs.

@@ -1,0 +1,1 @@
+body { font-family: sans-serif; max-width: 40em; margin: auto }

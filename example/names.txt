@@ -1,0 +1,4 @@
+Kettle::boil
+Kettle::boil
+Teapot
+my_breakfast
