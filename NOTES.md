@@ -10,6 +10,8 @@
 7. Nothing but my pins and the earlier manuals' first pages takes the room of a manual's first page.
 8. Apart from reading the indexes, a run never asks for a skipped address, however it's escaped, and the folder that it packs has no file from one.
 
+The known limits in README.md include the cases where the program falls short of rules 2, 4 and 6.
+
 ## Other rules
 These add to what SPEC.md and README.md say.
 
@@ -40,7 +42,7 @@ These add to what SPEC.md and README.md say.
 - A style sheet is shared only where the addresses in it are the same too, as a drawing is.
 - Addresses on the first manual's server are stored short, so a page's size depends a little on which manual comes first.
 - The contents page lists every kept page, apart from a picture that another page needs if there's no room for its row. It lists as many of the user's names as fit in a twentieth of the room that the pins leave, without taking a first page's. If no page would be kept beside that list, the pages are chosen as if there were none, and the list gets what they leave, up to that twentieth.
-- A run is refused if the folder has a file that the manifest doesn't list, apart from .DS_Store and Thumbs.db. If the manifest is missing or damaged, any file that's named like a packed one is taken for one.
+- A run is refused if the folder has a file that the manifest doesn't list, apart from .DS_Store and Thumbs.db.
 - Files that an earlier edition of the rewriting packed are downloaded again, once.
 
 ### Skips

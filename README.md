@@ -2,7 +2,7 @@
 
 This command packs programming manuals into a folder that you can read where there's no signal, such as on a train. You give it the names that your project uses, the address of a manual's index, and a storage allowance. It keeps the pages that you're likeliest to need, with their pictures and styles, and marks the links to those that it left out.
 
-It's proved that the packed files never add up to more than your allowance, and that they include every page that you pinned. That it picks good pages, notices a bad network and saves safely is only tested. [What's proved and what's tested](#whats-proved-and-whats-tested) has the whole list, and it's worth reading the first of the [known limits](#known-limits) before you rely on it.
+It's proved that the packed files never add up to more than your allowance, and that they include every page that you pinned. That it picks good pages, notices a bad network and saves safely is only tested. [What's proved and what's tested](#whats-proved-and-whats-tested) has the whole list, and [Known limits](#known-limits) starts with the ways that you could lose data.
 
 ## A first run
 This example needs Stet and Python 3, but no internet. From the top of this project, build the program, and serve the tiny manual in example/manual:
@@ -113,6 +113,33 @@ The next run on a good network mends all this, unless the server goes by dates a
 ### Downloading everything again
 The safest way is to pack into a new folder. You can also delete tunnel-manifest.jsonl from the old one, but move any files of your own out first. **Without the manifest, a file of yours that's named like a packed one, such as 20270108123045123.jpg, is deleted by the next run.**
 
+## Known limits
+These can lose or spoil your data, and the run still exits with 0:
+- If the manifest is missing or damaged, a file of yours in the folder that's named like a packed one is deleted.
+- If you change a packed file, as a PDF reader does when it saves your notes, the next run puts the server's copy back.
+- A [sign-in page](#sign-in-pages) can replace a good page, or even the whole folder, and a [cut download](#downloads-that-are-cut-short) can replace a whole page with a part.
+- A page with an odd Content-Encoding, such as `gzip, gzip` or `gzip,aws-chunked`, is packed as garbage, even over a good copy.
+- Linked pages are dropped with no line about them if they need a skipped file, or if the only way to them is a page that wasn't kept and now gives an error.
+- An XHTML page is kept without a style sheet that it names by `<?xml-stylesheet?>`, and its prefixed pictures and links, such as `<svg:image>`, lead nowhere.
+- Links lose the target that `<base>` gave them, so a framed manual's pages open in place of its menu. A redirect's fragment is lost too.
+
+These stop a run that could have gone on:
+- Pages that have a random part whose size varies widely are taken to have changed during the run.
+- An error page that wrongly says that it's in gzip stops the run.
+- A manual that's only linked to stops every run once its packed pages get new titles, until you leave it out for one run.
+- An index isn't followed if it's a meta refresh. It's refused if it's XHTML with a `<script/>`, or JSON with one bad entry, such as a `mailto:` address, a null or a repeated name.
+- `--index` refuses an address that has a fragment or a password.
+
+These leave out pages that could have been kept:
+- A label such as `ArrayList<E>` or `List[T]` isn't found by the name `ArrayList` or `List`.
+- A page can be ruled out by a file that no browser would load, such as a font in a drawing that's shown by `<img>`, an `<object>`'s fallback, or a picture that has a `file:` or malformed address or is answered with 204.
+- Copies of one picture at many addresses can end the search early, and one page at several addresses is paid for at each.
+
+These cost time or downloads:
+- Large linked files are downloaded even if they can't fit. With 100 PDFs of 15 MB, packing 1 MB downloaded 1.26 GB, and the search ended early.
+- A shared style sheet that names thousands of pictures can make a run take minutes, and over a gigabyte of memory.
+- On a server that gives no ETags, adding a skip can download a kept page again.
+
 ## What's proved and what's tested
 These rules are **proved** of the files that are handed over to be saved, whatever the servers sent:
 - They fit in the allowance, counting the contents page, the absent page and the manifest.
@@ -143,4 +170,4 @@ The rest is **only tested,** though the proved rules rely on some of it. The tes
 - The contents page, the manifest and the lines about bad files say the right things.
 - The files are saved, and yours are told from packed ones. A kill, a power cut, a failing disk or a second run leaves a whole folder, old or new.
 
-The folders have been audited by scripts and a small model of a browser, but not viewed in a real one. REVIEWS.md lists the known bugs.
+The folders have been audited by scripts and a small model of a browser, but not viewed in a real one. The known limits above are the cases where the program has been seen to fall short.
