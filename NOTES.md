@@ -63,6 +63,6 @@ An *error* here is a bad status other than 404, 410 and those that stop the run,
 ### Sign-in pages
 Each manual is judged by itself, and yesterday's skipped files are left out. Its *landmarks* are its first three pages in yesterday's folder, among those on allowed servers that share the deepest folder with its index, by the index's address before or after redirects. With two or more manuals, only its files in that folder count as yesterday's. If a JSON index's deepest folder has only skipped pages, it has no landmarks. What skipped files needed or linked to, apart from linked web pages, doesn't count as a file that wasn't asked for. The run stops for any of these reasons:
 - **The index has changed.** At its second read it's gone, has another place for one of the user's names or pins, or shares no more than half of its names with the first read.
-- **The index's own page answers for every landmark,** apart from failing ones. The sizes that README.md compares are as sent, once gzip is undone. A page that redirects to the index's own address, whatever its query or escapes, is answered with the index's page even if that's skipped. If a landmark was found unchanged by its date alone, a page that's being dropped is asked for first, and it clears the manual if it's gone or isn't the index's page by its title, type or size.
+- **The index's own page answers for every landmark,** apart from failing ones. They aren't asked for if the crawl found one of the manual's files unchanged, and asked for all the rest. The sizes that README.md compares are as sent, once gzip is undone. A page that redirects to the index's own address, whatever its query or escapes, is answered with the index's page even if that's skipped. If a landmark was found unchanged by its date alone, a page that's being dropped is asked for first, and it clears the manual if it's gone or isn't the index's page by its title, type or size.
 - **A manual that nothing led to has lost its landmarks.** There are two or more manuals, its index is HTML and has none of the names or pins, none of its files was asked for, and its landmarks are all gone, give errors, or have another type or title. If they really were removed, leave that manual out for one run.
 - **Nothing is familiar.** The index has none of the names or pins, and every file of yesterday's that was asked for is gone, or has another type or title. A file that has an error counts with those, if any of yesterday's wasn't asked for. If the site really changed so, pack into a new folder.
