@@ -54,11 +54,13 @@ pub fn Outcome.compare(self, other: Outcome) -> Difference {
     (:moved(a), :moved(b)) if a == b => :same
     (:moved(a), :moved(b)) => if a.cut('?').0 == b.cut('?').0 { :slight } else { :large }
     (:unwanted(_), :unwanted(_)) => :same
-    else => if @is_refusal() and other.is_refusal() { :same } else { :total }
+    else => if @is_unavailable() and other.is_unavailable() { :same } else { :total }
   }
 }
 
-fn Outcome.is_refusal(self) -> Bool { self is :gone(_) | :absent(_) | :doubtful(_) | :failing(_) }
+fn Outcome.is_unavailable(self) -> Bool {
+  self is :gone(_) | :absent(_) | :doubtful(_) | :failing(_)
+}
 
 fn compare_documents(a: Document, b: Document) -> Difference {
   if a == b { return :same }

@@ -67,6 +67,7 @@ fn run(options: Options) {
       and sign_in.refuse_by_landmarks returned _
       and sign_in.refuse_index_for_pages never failed
       and sign_in.refuse_lost_landmarks never failed
+      and confirm.refuse_changed_indexes returned _
       and confirm.refuse_changed_files returned _
       and sign_in.refuse_unfamiliar returned _
   }
